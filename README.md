@@ -1,0 +1,3 @@
+# lookalike
+
+Finds lookalike subtrees across a forest of your own trees. SPEC.md describes it.
