@@ -47,3 +47,16 @@ pub fn Tree.unfold<Label: Owned, Node, E>(
 
 // The number of nodes.
 pub fn Tree.size(self) -> Int { @labels.size }
+
+// Returns the number of nodes in each node's subtree.
+internal fn Tree.subtree_sizes(self) -> List<Int> {
+  var sizes = List.filled(@size(), 1)
+  for node in reverse 0..@size() {
+    // Each pass takes in one child's subtree, whose size is already known.
+    while node + sizes[node] < @size() and @depths[node + sizes[node]] > @depths[node] {
+      sizes[node] += sizes[node + sizes[node]]
+    }
+  }
+
+  sizes
+}

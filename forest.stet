@@ -1,0 +1,136 @@
+// Holds the fragments of every subtree of some trees, in space that's linear in their nodes.
+//
+// A subtree is described as if it stood alone, with blanks above its root, so that its surroundings
+// make no difference. Each fragment is stored with its topmost node. One with no blank ancestor is
+// *inner*, and belongs to every subtree that has that node. Any other is *rooted*, and belongs only
+// to that node's own subtree. Nodes are in preorder, so a subtree's inner fragments are one slice.
+import ./fragment { Dictionary, FragmentId, FragmentShape, LabelId, blank }
+import ./profile { Profile }
+import ./tree { Tree }
+
+// A node's position among the nodes of all the trees. It also stands for that node's subtree.
+pub type Node = Int
+
+pub type Forest {
+  pub readonly roots: List<Node> = [],
+  node_counts: List<u32> = [],
+  inner: FragmentsByNode = FragmentsByNode {},
+  rooted: FragmentsByNode = FragmentsByNode {},
+}
+
+// The fragments of node n are those from starts[n] up to starts[n + 1].
+type FragmentsByNode { ids: List<FragmentId> = [], starts: List<u32> = [0] }
+
+fn FragmentsByNode.between(self, start: Node, end: Node) -> [FragmentId] {
+  @ids[@starts[start]..@starts[end]]
+}
+
+fn FragmentsByNode.end_node(edit self) { @starts.push(u32(@ids.size)) }
+
+// Fragments are numbered in 32 bits, which allows 536 million nodes with the default shape.
+pub data TooLarge { max_nodes: Int }
+
+TooLarge is Shown {
+  fn text(self) -> Text { "fragments of this shape allow at most {@max_nodes} nodes" }
+}
+
+// A node is the parent in at most `siblings + 1` fragments on average, each of which is stored for
+// at most `ancestors` topmost nodes.
+fn max_nodes(shape: FragmentShape) -> Int {
+  Int(i128(0xffff_ffff / shape.ancestors) / (i128(shape.siblings) + 1))
+}
+
+pub fn Forest.new() -> Forest { Forest {} }
+
+// Adds a tree, and returns its root. Every call has to be given the same dictionary.
+pub fn Forest.add<Label: Key + Copy + Owned>(
+  edit self,
+  tree: Tree<Label>,
+  edit dictionary: Dictionary<Label>,
+) -> Node fails TooLarge {
+  root = @node_counts.size
+  limit = max_nodes(dictionary.shape)
+  if root + tree.size() > limit { fail TooLarge { max_nodes: limit } }
+
+  labels = tree.labels.map(label => dictionary.add_label(label))
+  sizes = tree.subtree_sizes()
+  height = dictionary.shape.ancestors
+  var row = List.filled(height + dictionary.shape.siblings, blank), path = List<LabelId>()
+  for top in 0..tree.size() {
+    var parent = top
+    while parent < top + sizes[top] {
+      path.truncate(tree.depths[parent] - tree.depths[top])
+      path.push(labels[parent])
+      row[..height - path.size].fill(blank)
+      row[height - path.size..height].copy_from(path)
+
+      is_inner = path.size == height
+      edit stored = if is_inner { @inner.ids } else { @rooted.ids }
+      slide_over_children(parent, labels, sizes, edit row, height, full_row => {
+        stored.push(dictionary.add_row(full_row))
+      })
+
+      // The fragments that are deeper than this have another topmost node.
+      parent += if is_inner { sizes[parent] } else { 1 }
+    }
+
+    @inner.end_node()
+    @rooted.end_node()
+    @node_counts.push(u32(sizes[top]))
+  }
+
+  @roots.push(root)
+  root
+}
+
+// Uses the end of `row`, from `start` on, as a window that slides over a node's children, with
+// blanks on both sides of them. A leaf has one window, which is all blanks.
+fn slide_over_children(
+  parent: Int,
+  labels: [LabelId],
+  sizes: [Int],
+  edit row: [LabelId],
+  start: Int,
+  visit: fn([LabelId]),
+) {
+  row[start..].fill(blank)
+  if sizes[parent] == 1 { return visit(row) }
+
+  var child = parent + 1
+  while child < parent + sizes[parent] {
+    shift_in(edit row[start..], labels[child])
+    visit(row)
+    child += sizes[child]
+  }
+
+  for _ in start + 1..row.size {
+    shift_in(edit row[start..], blank)
+    visit(row)
+  }
+}
+
+fn shift_in(edit window: [LabelId], label: LabelId) {
+  for at in 1..window.size { window[at - 1] = window[at] }
+  window[window.size - 1] = label
+}
+
+// The first node after a subtree.
+pub fn Forest.end(self, node: Node) -> Node { node + @node_counts[node] }
+
+pub fn Forest.inner_fragments(self, start: Node, end: Node) -> [FragmentId] {
+  @inner.between(start, end)
+}
+
+pub fn Forest.rooted_fragments(self, node: Node) -> [FragmentId] { @rooted.between(node, node + 1) }
+
+// How many fragments a subtree has, counting repeats.
+pub fn Forest.fragment_count(self, node: Node) -> Int {
+  @rooted_fragments(node).size + @inner_fragments(node, @end(node)).size
+}
+
+pub fn Forest.profile(self, node: Node) -> Profile {
+  var profile = Profile.new()
+  profile.add(@rooted_fragments(node))
+  profile.add(@inner_fragments(node, @end(node)))
+  profile
+}

@@ -1,0 +1,55 @@
+import lookalike { FragmentShape, TooLarge, compare }
+import ./model
+import ./samples { World, as_counts, described, tree }
+
+// This is the worked example of Augsten, Böhlen and Gamper (2005), who give 0.31.
+test "two trees of 13 fragments that share 9" {
+  comparison = compare(tree("a(a(e b) b c)"), tree("a(a(e b) b x)"))
+  expect comparison.distance == 8.0 / 26.0
+  expect described(comparison.missing) == [
+    "1 of * > a > [a b c]",
+    "1 of * > a > [b c *]",
+    "1 of * > a > [c * *]",
+    "1 of a > c > [* * *]",
+  ]
+
+  expect described(comparison.extra) == [
+    "1 of * > a > [a b x]",
+    "1 of * > a > [b x *]",
+    "1 of * > a > [x * *]",
+    "1 of a > x > [* * *]",
+  ]
+}
+
+test "repeats of a fragment are counted" {
+  comparison = compare(tree("a(b b b)"), tree("a(b b b b b)"))
+  expect comparison.missing.is_empty()
+  expect described(comparison.extra) == ["2 of * > a > [b b b]", "2 of a > b > [* * *]"]
+}
+
+test "trees with nothing in common are at distance 1" {
+  expect compare(tree("a(b)"), tree("c")).distance == 1.0
+}
+
+test "identical trees are at distance 0" (world: World) {
+  node = world.trees(1)[0]
+  comparison = compare(node.tree(), node.tree(), world.shape())
+  expect comparison.distance == 0.0
+  expect comparison.missing.is_empty() and comparison.extra.is_empty()
+}
+
+test "a comparison agrees with the model" (world: World) {
+  nodes = world.trees(2)
+  first = model.counts(nodes[0], world.shape())
+  second = model.counts(nodes[1], world.shape())
+  comparison = compare(nodes[0].tree(), nodes[1].tree(), world.shape())
+  expect comparison.distance == model.distance(first, second)
+  expect as_counts(comparison.missing) == model.minus(first, second)
+  expect as_counts(comparison.extra) == model.minus(second, first)
+}
+
+test "a shape with too many fragments to number is refused" {
+  huge = Int.max_value()
+  shape = each(FragmentShape { ancestors: huge }, FragmentShape { siblings: huge })
+  expect compare(tree("a"), tree("a"), shape) fails TooLarge { max_nodes: 0 }
+}

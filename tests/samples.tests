@@ -1,0 +1,92 @@
+// Trees for the tests, written out or generated.
+import lookalike { FragmentShape, Tree, Unshared }
+import random
+
+pub data Node { label: Text, children: List<Node> = [] }
+
+pub fn Node.tree(self) -> Tree<Text> {
+  Tree<Text>.new(self, node => node.label, node => node.children)
+}
+
+// Reads a tree such as "a(b c(d))", where each label is one letter.
+pub fn parse(text: Str) -> Node {
+  var open: List<Node> = [Node { label: "" }]
+  for letter in text.chars {
+    match letter {
+      ' ' => {}
+      '(' => open.push(open[open.size - 1].children.pop() else panic("no label before ("))
+      ')' => {
+        closed = open.remove(open.size - 1)
+        open[open.size - 1].children.push(closed)
+      }
+      else => open[open.size - 1].children.push(Node { label: "{letter}" })
+    }
+  }
+
+  open[0].children[0]
+}
+
+pub fn tree(text: Str) -> Tree<Text> { parse(text).tree() }
+
+pub type SmallWidth = Int where 1 <= it <= 4
+
+// What a generated test varies. Few labels make accidental likenesses, and many make none.
+pub data World { seed: u32, ancestors: SmallWidth, siblings: SmallWidth, labels: SmallWidth }
+
+pub fn World.shape(self) -> FragmentShape {
+  FragmentShape { ancestors: @ancestors, siblings: @siblings }
+}
+
+// Grows trees out of new nodes and copies of earlier subtrees, some of them changed a little.
+pub fn World.trees(self, count: Int, max_size: Int = 24) -> List<Node> {
+  var grower = Grower { rng: random.new(@seed), labels: @labels * @labels, grown: [] }
+  List.filled_by(count, _ => grower.grow(1 + grower.rng.below(max_size)))
+}
+
+type Grower { rng: random.Rng, labels: Int, grown: List<(Int, Node)> }
+
+fn Grower.grow(edit self, size: Int) -> Node {
+  var node = Node { label: @label() }
+  fitting = @grown.filter(((grown_size, _)) => size / 2 < grown_size <= size)
+  if not fitting.is_empty() and @rng.below(2) == 0 {
+    node = fitting[@rng.below(fitting.size)].1
+    for _ in 0..@rng.below(3) { @change(edit node) }
+  } else {
+    var left = size - 1
+    while left > 0 {
+      child_size = if @rng.below(4) == 0 { left } else { 1 + @rng.below(left) }
+      node.children.push(@grow(child_size))
+      left -= child_size
+    }
+  }
+
+  @grown.push((size, node))
+  node
+}
+
+fn Grower.label(edit self) -> Text { "{@rng.below(@labels)}" }
+
+fn Grower.change(edit self, edit node: Node) {
+  if node.children.is_empty() {
+    node.label = @label()
+    return
+  }
+
+  at = @rng.below(node.children.size)
+  match @rng.below(6) {
+    0 => node.children.insert(at, Node { label: @label() })
+    1 => node.children.remove(at)
+    else => @change(edit node.children[at])
+  }
+}
+
+// Puts the package's answer in the model's form. A fragment mustn't be listed twice.
+pub fn as_counts(unshared: [Unshared<Text>]) -> Map<List<Text?>, Int> {
+  counts = Map.of(unshared, item => (item.fragment.ancestors + item.fragment.siblings, item.count))
+  if counts.size != unshared.size { panic("a fragment is listed twice") }
+  counts
+}
+
+pub fn described(unshared: [Unshared<Text>]) -> List<Text> {
+  unshared.map(item => "{item.count} of {item.fragment}")
+}
