@@ -6,13 +6,15 @@
 // to that node's own subtree. Nodes are in preorder, so a subtree's inner fragments are one slice.
 import ./fragment { Dictionary, FragmentId, FragmentShape, LabelId, blank }
 import ./profile { Profile }
+import ./subtree { Subtree }
 import ./tree { Tree }
 
 // A node's position among the nodes of all the trees. It also stands for that node's subtree.
 pub type Node = Int
 
 pub type Forest {
-  pub readonly roots: List<Node> = [],
+  roots: List<Node> = [],
+  parents: List<u32> = [],  // A root is its own parent here.
   node_counts: List<u32> = [],
   inner: FragmentsByNode = FragmentsByNode {},
   rooted: FragmentsByNode = FragmentsByNode {},
@@ -48,7 +50,7 @@ pub fn Forest.add<Label: Key + Copy + Owned>(
   tree: Tree<Label>,
   edit dictionary: Dictionary<Label>,
 ) -> Node fails TooLarge {
-  root = @node_counts.size
+  root = @size()
   limit = max_nodes(dictionary.shape)
   if root + tree.size() > limit { fail TooLarge { max_nodes: limit } }
 
@@ -79,8 +81,20 @@ pub fn Forest.add<Label: Key + Copy + Owned>(
     @node_counts.push(u32(sizes[top]))
   }
 
+  @link_to_parents(root)
   @roots.push(root)
   root
+}
+
+fn Forest.link_to_parents(edit self, root: Node) {
+  @parents.grow_to(@size(), u32(root))
+  for parent in root..@size() {
+    var child = parent + 1
+    while child < @end(parent) {
+      @parents[child] = u32(parent)
+      child = @end(child)
+    }
+  }
 }
 
 // Uses the end of `row`, from `start` on, as a window that slides over a node's children, with
@@ -113,6 +127,20 @@ fn shift_in(edit window: [LabelId], label: LabelId) {
   for at in 1..window.size { window[at - 1] = window[at] }
   window[window.size - 1] = label
 }
+
+// The number of nodes.
+pub fn Forest.size(self) -> Int { @node_counts.size }
+
+pub fn Forest.parent(self, node: Node) -> Node? {
+  if @parents[node] == node { none } else { Int(@parents[node]) }
+}
+
+pub fn Forest.subtree(self, node: Node) -> Subtree {
+  tree = @roots.partition_point(root => root <= node) - 1
+  Subtree.at(tree, node - @roots[tree], @node_counts[node])
+}
+
+pub fn Forest.node(self, subtree: Subtree) -> Node { @roots[subtree.tree] + subtree.position }
 
 // The first node after a subtree.
 pub fn Forest.end(self, node: Node) -> Node { node + @node_counts[node] }

@@ -44,6 +44,21 @@ pub fn Dictionary.add_row(edit self, row: [LabelId]) -> FragmentId {
   u32(@rows.position_or_insert(row, ()))
 }
 
+// How many different fragments there are.
+pub fn Dictionary.size(self) -> Size { @rows.size }
+
+pub fn Dictionary.find(self, fragment: Fragment<Label>) -> FragmentId? {
+  var row = List<LabelId>()
+  for label in fragment.ancestors { row.push(try @find_label(label)) }
+  for label in fragment.siblings { row.push(try @find_label(label)) }
+  u32(try @rows.position(row))
+}
+
+fn Dictionary.find_label(self, label: Label?) -> LabelId? {
+  known = label else return blank
+  u32((try @labels.position(known)) + 1)
+}
+
 pub fn Dictionary.fragment(self, id: FragmentId) -> Fragment<Label> {
   row = @rows.key_at(id)
   Fragment {

@@ -5,6 +5,9 @@ pub module
 import ./forest { Forest }
 import ./fragment { Dictionary }
 import ./profile { Profile }
+import ./runs { Runs }
+import ./search { Probe, Searcher }
+import ./subtree { Hit, outermost }
 import ./tree
 
 pub type Width = fragment.Width
@@ -13,6 +16,7 @@ pub type Tree<Label: Owned> = tree.Tree<Label>
 pub type Fragment<Label: Owned> = fragment.Fragment<Label>
 pub type FragmentShape = fragment.FragmentShape
 pub type Distance = profile.Distance
+pub type Subtree = subtree.Subtree
 pub type TooLarge = forest.TooLarge
 
 // A fragment that one side has `count` more of than the other.
@@ -39,6 +43,71 @@ pub fn compare<Label: Key + Copy + Owned>(
   shared = both.fragment_count(a) - missing.sum(unshared => unshared.count)
   total = both.fragment_count(a) + both.fragment_count(b)
   Comparison { distance: profile.distance(shared, total), missing, extra }
+}
+
+// A subtree that's like a query: it lacks the query's `missing` fragments, and adds the `extra`
+// ones.
+pub data Match<Label: Owned> {
+  subtree: Subtree,
+  distance: Distance,
+  missing: List<Unshared<Label>>,
+  extra: List<Unshared<Label>>,
+}
+
+// The fragment counts of every subtree of some trees.
+pub type Index<Label: Key + Copy + Owned> {
+  dictionary: Dictionary<Label>,
+  forest: Forest,
+  runs: Runs,
+}
+
+pub fn Index.new(trees: [Tree<Label>], shape: FragmentShape = FragmentShape {}) -> Index<Label>
+    fails TooLarge {
+  var dictionary = Dictionary<Label>.new(shape), all = Forest.new()
+  for each_tree in trees { _ = all.add(each_tree, edit dictionary) }
+  runs = Runs.new(all)
+  Index { dictionary, forest: all, runs }
+}
+
+// Returns the subtrees that are at most `max_distance` from the query, nearest first. One that's
+// inside another is left out, even if it's nearer.
+pub fn Index.within(self, query: Tree<Label>, max_distance: Distance) -> List<Match<Label>>
+    fails TooLarge {
+  target = @outside_target(query)
+  var searcher = @searcher()
+  outermost(searcher.hits(target.probe, max_distance)).map(hit => @explain(hit, target))
+}
+
+fn Index.searcher(self) -> Searcher { Searcher.new(@forest, @runs, @dictionary.size()) }
+
+// A query in the index's terms. No subtree of the index has any of its `unknown` fragments.
+type Target<Label: Owned> { probe: Probe, unknown: List<Unshared<Label>> }
+
+// The query gets a dictionary of its own, so that a search doesn't change the index.
+fn Index.outside_target(self, query: Tree<Label>) -> Target<Label> {
+  var own = Dictionary<Label>.new(@dictionary.shape), alone = Forest.new()
+  root = alone.add(query, edit own)
+
+  var known = Profile.new(), unknown = List<Unshared<Label>>()
+  for own_id, count in alone.profile(root).counts {
+    found = own.fragment(own_id)
+    match @dictionary.find(found) {
+      some(id) => known.set(id, count)
+      none => unknown.push(Unshared { fragment: found, count })
+    }
+  }
+
+  Target { probe: Probe { profile: known, fragment_count: alone.fragment_count(root) }, unknown }
+}
+
+fn Index.explain(self, hit: Hit, target: Target<Label>) -> Match<Label> {
+  found = @forest.profile(@forest.node(hit.subtree))
+  Match {
+    subtree: hit.subtree,
+    distance: hit.distance,
+    missing: surplus(target.probe.profile, found, @dictionary) + target.unknown,
+    extra: surplus(found, target.probe.profile, @dictionary),
+  }
 }
 
 fn surplus<Label: Key + Copy + Owned>(

@@ -15,6 +15,8 @@ pub fn Profile.add(edit self, fragments: [FragmentId]) {
   for id in fragments { @counts.increment(id) }
 }
 
+pub fn Profile.set(edit self, id: FragmentId, count: Int) { @counts[id] = count }
+
 pub fn Profile.count(self, id: FragmentId) -> Int { @counts.get(id) else 0 }
 
 // Returns the fragments that this has more of than `other`, each with how many more.

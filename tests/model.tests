@@ -1,7 +1,7 @@
 // A slow, plain version of the package, written from the definition of pq-grams. It calls none of
 // the package's code.
-import lookalike { FragmentShape }
-import ./samples { Node }
+import lookalike { FragmentShape, Match }
+import ./samples { Node, as_counts }
 
 // A fragment is its ancestors followed by its siblings.
 pub type Counts = Map<List<Text?>, Int>
@@ -34,4 +34,75 @@ pub fn minus(a: Counts, b: Counts) -> Counts {
 pub fn distance(a: Counts, b: Counts) -> F64 {
   unshared = minus(a, b).values().sum() + minus(b, a).values().sum()
   F64(unshared) / F64(a.values().sum() + b.values().sum())
+}
+
+// A subtree, with its counts worked out as if it stood alone.
+pub data Place { tree: Int, path: List<Int>, position: Int, size: Int, counts: Counts }
+
+pub fn places(roots: [Node], shape: FragmentShape) -> List<Place> {
+  var all = List<Place>()
+  for tree, root in roots {
+    for position, (path, node) in descendants(root, []) {
+      size = descendants(node, []).size
+      all.push(Place { tree, path, position, size, counts: counts(node, shape) })
+    }
+  }
+
+  all
+}
+
+fn descendants(node: Node, path: [Int]) -> List<(List<Int>, Node)> {
+  var all: List<(List<Int>, Node)> = [(path.list(), node)]
+  for at, child in node.children { all.append(descendants(child, path.list() + [at])) }
+  all
+}
+
+pub fn Place.is_in(self, other: Place) -> Bool {
+  @tree == other.tree and @path.starts_with(other.path)
+}
+
+pub data Answer {
+  tree: Int,
+  position: Int,
+  size: Int,
+  distance: F64,
+  missing: Counts,
+  extra: Counts,
+}
+
+pub fn within(all: [Place], query: Counts, max_distance: F64) -> List<Answer> {
+  near = all.filter(place => distance(query, place.counts) <= max_distance)
+  largest =
+    near.filter(place => not near.any(other => other.size > place.size and place.is_in(other)))
+  nearest_first(largest, query).map(place => answer(place, query))
+}
+
+fn nearest_first(all: [Place], query: Counts) -> List<Place> {
+  all
+    .map(place => (distance(query, place.counts), place))
+    .sorted_by(((apart, place)) => (apart, -place.size))
+    .map(((_, place)) => place)
+}
+
+fn answer(place: Place, query: Counts) -> Answer {
+  Answer {
+    tree: place.tree,
+    position: place.position,
+    size: place.size,
+    distance: distance(query, place.counts),
+    missing: minus(query, place.counts),
+    extra: minus(place.counts, query),
+  }
+}
+
+// Puts the package's matches in the model's form.
+pub fn answers(matches: [Match<Text>]) -> List<Answer> {
+  matches.map(found => Answer {
+    tree: found.subtree.tree,
+    position: found.subtree.position,
+    size: found.subtree.size,
+    distance: found.distance,
+    missing: as_counts(found.missing),
+    extra: as_counts(found.extra),
+  })
 }

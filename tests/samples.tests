@@ -1,5 +1,5 @@
 // Trees for the tests, written out or generated.
-import lookalike { FragmentShape, Tree, Unshared }
+import lookalike { FragmentShape, Index, Match, Tree, Unshared }
 import random
 
 pub data Node { label: Text, children: List<Node> = [] }
@@ -28,6 +28,13 @@ pub fn parse(text: Str) -> Node {
 
 pub fn tree(text: Str) -> Tree<Text> { parse(text).tree() }
 
+pub fn indexed(texts: [Str]) -> Index<Text> { Index.new(texts.map(text => tree(text))) }
+
+// The tree and the position of each match.
+pub fn places(matches: [Match<Text>]) -> List<(Int, Int)> {
+  matches.map(found => (Int(found.subtree.tree), Int(found.subtree.position)))
+}
+
 pub type SmallWidth = Int where 1 <= it <= 4
 
 // What a generated test varies. Few labels make accidental likenesses, and many make none.
@@ -35,6 +42,10 @@ pub data World { seed: u32, ancestors: SmallWidth, siblings: SmallWidth, labels:
 
 pub fn World.shape(self) -> FragmentShape {
   FragmentShape { ancestors: @ancestors, siblings: @siblings }
+}
+
+pub fn World.index(self, roots: [Node]) -> Index<Text> {
+  Index.new(roots.map(root => root.tree()), @shape())
 }
 
 // Grows trees out of new nodes and copies of earlier subtrees, some of them changed a little.

@@ -1,0 +1,57 @@
+// Groups a forest's subtrees into runs, which are what a search looks at.
+//
+// Subtrees are of one *scale* if their fragment counts are between the same two powers of two. A
+// parent has more fragments than its children have together, so at most one child is of its scale.
+// A *run* is a path down a tree that stays at one scale. A node lies inside at most one run of each
+// scale, so all the runs can be read in n log n steps, however deep the trees are.
+import ./forest { Forest, Node }
+
+pub type RunId = Int
+
+// The runs are in order of their largest subtrees' fragment counts.
+pub type Runs { nodes: List<u32> = [], starts: List<u32> = [0] }
+
+pub fn Runs.new(forest: Forest) -> Runs {
+  var tops = List<Node>()
+  for node in 0..forest.size() {
+    if forest.parent(node) is some(parent) and is_same_scale(forest, parent, node) { continue }
+    tops.push(node)
+  }
+
+  tops.sort_by_int(top => forest.fragment_count(top))
+
+  var runs = Runs {}
+  for top in tops {
+    var next: Node? = top
+    while next is some(node) {
+      runs.nodes.push(u32(node))
+      next = next_in_run(forest, node)
+    }
+
+    runs.starts.push(u32(runs.nodes.size))
+  }
+
+  runs
+}
+
+// The least fragment count that's of the same scale as this one.
+fn scale_floor(fragment_count: Int) -> Int { 1 << (63 - Int(u64(fragment_count).leading_zeros())) }
+
+fn is_same_scale(forest: Forest, parent: Node, child: Node) -> Bool {
+  forest.fragment_count(child) >= scale_floor(forest.fragment_count(parent))
+}
+
+fn next_in_run(forest: Forest, parent: Node) -> Node? {
+  var child = parent + 1
+  while child < forest.end(parent) {
+    if is_same_scale(forest, parent, child) { return child }
+    child = forest.end(child)
+  }
+
+  none
+}
+
+pub fn Runs.size(self) -> Int { @starts.size - 1 }
+
+// A run's subtrees, from the largest down.
+pub fn Runs.members(self, run: RunId) -> [u32] { @nodes[@starts[run]..@starts[run + 1]] }
