@@ -156,6 +156,13 @@ pub fn Forest.fragment_count(self, node: Node) -> Int {
   @rooted_fragments(node).size + @inner_fragments(node, @end(node)).size
 }
 
+// Takes subtrees that each contain the next. Visits slices that between them have every fragment at
+// least as many times as any of those subtrees does, and exactly as many if there's only one.
+pub fn Forest.each_slice(self, nested: [u32], visit: fn([FragmentId])) {
+  for node in nested { visit(@rooted_fragments(node)) }
+  visit(@inner_fragments(nested[0], @end(nested[0])))
+}
+
 pub fn Forest.profile(self, node: Node) -> Profile {
   var profile = Profile.new()
   profile.add(@rooted_fragments(node))

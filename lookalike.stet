@@ -4,6 +4,7 @@ pub module
 
 import ./forest { Forest }
 import ./fragment { Dictionary }
+import ./postings { Postings }
 import ./profile { Profile }
 import ./runs { Runs }
 import ./search { Probe, Searcher }
@@ -59,6 +60,7 @@ pub type Index<Label: Key + Copy + Owned> {
   dictionary: Dictionary<Label>,
   forest: Forest,
   runs: Runs,
+  postings: Postings,
 }
 
 pub fn Index.new(trees: [Tree<Label>], shape: FragmentShape = FragmentShape {}) -> Index<Label>
@@ -66,7 +68,8 @@ pub fn Index.new(trees: [Tree<Label>], shape: FragmentShape = FragmentShape {}) 
   var dictionary = Dictionary<Label>.new(shape), all = Forest.new()
   for each_tree in trees { _ = all.add(each_tree, edit dictionary) }
   runs = Runs.new(all)
-  Index { dictionary, forest: all, runs }
+  postings = Postings.new(all, runs, dictionary.size())
+  Index { dictionary, forest: all, runs, postings }
 }
 
 // Returns the subtrees that are at most `max_distance` from the query, nearest first. One that's
@@ -78,7 +81,7 @@ pub fn Index.within(self, query: Tree<Label>, max_distance: Distance) -> List<Ma
   outermost(searcher.hits(target.probe, max_distance)).map(hit => @explain(hit, target))
 }
 
-fn Index.searcher(self) -> Searcher { Searcher.new(@forest, @runs, @dictionary.size()) }
+fn Index.searcher(self) -> Searcher { Searcher.new(@forest, @runs, @postings) }
 
 // A query in the index's terms. No subtree of the index has any of its `unknown` fragments.
 type Target<Label: Owned> { probe: Probe, unknown: List<Unshared<Label>> }

@@ -9,7 +9,12 @@ import ./forest { Forest, Node }
 pub type RunId = Int
 
 // The runs are in order of their largest subtrees' fragment counts.
-pub type Runs { nodes: List<u32> = [], starts: List<u32> = [0] }
+pub type Runs {
+  nodes: List<u32> = [],
+  starts: List<u32> = [0],
+  largest: List<Int> = [],
+  smallest: List<Int> = [],
+}
 
 pub fn Runs.new(forest: Forest) -> Runs {
   var tops = List<Node>()
@@ -29,13 +34,17 @@ pub fn Runs.new(forest: Forest) -> Runs {
     }
 
     runs.starts.push(u32(runs.nodes.size))
+    runs.largest.push(forest.fragment_count(top))
+    runs.smallest.push(forest.fragment_count(runs.nodes[runs.nodes.size - 1]))
   }
 
   runs
 }
 
 // The least fragment count that's of the same scale as this one.
-fn scale_floor(fragment_count: Int) -> Int { 1 << (63 - Int(u64(fragment_count).leading_zeros())) }
+pub fn scale_floor(fragment_count: Int) -> Int {
+  1 << (63 - Int(u64(fragment_count).leading_zeros()))
+}
 
 fn is_same_scale(forest: Forest, parent: Node, child: Node) -> Bool {
   forest.fragment_count(child) >= scale_floor(forest.fragment_count(parent))
@@ -55,3 +64,9 @@ pub fn Runs.size(self) -> Int { @starts.size - 1 }
 
 // A run's subtrees, from the largest down.
 pub fn Runs.members(self, run: RunId) -> [u32] { @nodes[@starts[run]..@starts[run + 1]] }
+
+// The fragment count of a run's smallest subtree.
+pub fn Runs.smallest(self, run: RunId) -> Int { @smallest[run] }
+
+// Counts the runs whose largest fragment count passes a test, which has to pass all lower counts.
+pub fn Runs.count_while(self, passes: fn(Int) -> Bool) -> Int { @largest.partition_point(passes) }

@@ -1,13 +1,32 @@
 // Finds every subtree that's within some distance of a query.
+//
+// The postings rule out most runs, and the rest are measured exactly. A run is ruled out only if
+// `is_near` is false for the most that it could share and the fewest fragments that it could have.
 import ./forest { Forest }
 import ./fragment { FragmentId }
+import ./postings { Posting, Postings }
 import ./profile { Distance, Profile, distance }
-import ./runs { Runs }
+import ./runs { RunId, Runs, scale_floor }
 import ./subtree { Hit }
 
 // What a search looks for. The fragment count includes those that the forest doesn't have, which
 // the profile leaves out.
 pub data Probe { profile: Profile, fragment_count: Int }
+
+fn Probe.is_near(self, shared: Int, other_count: Int, max_distance: Distance) -> Bool {
+  distance(shared, @fragment_count + other_count) <= max_distance
+}
+
+// The fewest fragments that a match can share. That's when it has no others.
+fn Probe.least_shared(self, max_distance: Distance) -> Int {
+  var low = 0, high = @fragment_count
+  while low < high {
+    middle = low + (high - low) / 2
+    if @is_near(middle, middle, max_distance) { high = middle } else { low = middle + 1 }
+  }
+
+  low
+}
 
 // Keeps count of how many fragments a subtree shares with a probe, as its fragments come and go.
 // `wanted` has how many more of each fragment the probe has than the subtree.
@@ -28,17 +47,24 @@ fn Tally.remove(edit self, fragments: [FragmentId]) {
 }
 
 // Holds the scratch space for a series of searches. It's all zeros between them.
-pub type Searcher { forest: read Forest, runs: read Runs, tally: Tally }
+pub type Searcher {
+  forest: read Forest,
+  runs: read Runs,
+  postings: read Postings,
+  tally: Tally,
+  shared_by_run: List<u32>,
+}
 
-pub fn Searcher.new(forest: Forest, runs: Runs, distinct_fragments: Size) -> Searcher {
-  Searcher { forest, runs, tally: Tally { wanted: List.filled(distinct_fragments, 0) } }
+pub fn Searcher.new(forest: Forest, runs: Runs, postings: Postings) -> Searcher {
+  tally = Tally { wanted: List.filled(postings.distinct_fragments(), 0) }
+  Searcher { forest, runs, postings, tally, shared_by_run: List.filled(runs.size(), u32(0)) }
 }
 
 // Returns the subtrees that are near enough, including any that are inside others.
 pub fn Searcher.hits(edit self, probe: Probe, max_distance: Distance) -> List<Hit> {
   var hits = List<Hit>()
   for id, count in probe.profile.counts { @tally.wanted[id] = count }
-  for run in 0..@runs.size() {
+  for run in @candidates(probe, max_distance) {
     measure(@forest, @runs.members(run), edit @tally, (node, shared) => {
       apart = distance(shared, probe.fragment_count + @forest.fragment_count(node))
       if apart <= max_distance {
@@ -49,6 +75,50 @@ pub fn Searcher.hits(edit self, probe: Probe, max_distance: Distance) -> List<Hi
 
   for id, _ in probe.profile.counts { @tally.wanted[id] = 0 }
   hits
+}
+
+// One of the probe's fragments: how many it has, and which runs of a suitable size have some.
+data Term { count: Int, postings: [Posting] }
+
+// Returns the runs that may have a match.
+fn Searcher.candidates(edit self, probe: Probe, max_distance: Distance) -> List<RunId> {
+  least = probe.least_shared(max_distance)
+  if least == 0 { return List.filled_by(@runs.size(), run => run) }
+
+  whole = probe.fragment_count
+  start = @runs.count_while(largest => largest < least)
+  end = @runs.count_while(largest => {
+    largest <= whole or probe.is_near(whole, scale_floor(largest), max_distance)
+  })
+
+  var terms = List<Term>()
+  for id, count in probe.profile.counts {
+    terms.push(Term { count, postings: @postings.between(id, start, end) })
+  }
+
+  // The commonest fragments have the most postings and say the least, so every run is assumed to
+  // have them. They're too few to make a match, so a match still turns up under another fragment.
+  terms.sort_by_int(term => -term.postings.size / term.count)
+  var assumed = 0, touched = List<RunId>()
+  for term in terms {
+    if assumed + term.count <= least * 3 / 4 {
+      assumed += term.count
+      continue
+    }
+
+    for posting in term.postings {
+      edit shared = @shared_by_run[posting.run]
+      if shared == 0 { touched.push(posting.run) }
+      shared += u32(min(term.count, Int(posting.count)))
+    }
+  }
+
+  touched.retain(run => {
+    most = assumed + replace(edit @shared_by_run[run], 0)
+    most >= least and probe.is_near(most, @runs.smallest(run), max_distance)
+  })
+
+  touched
 }
 
 // Reports how many fragments each member of a run shares with the probe. It works upward, so that
