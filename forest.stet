@@ -15,6 +15,7 @@ pub type Node = Int
 pub type Forest {
   roots: List<Node> = [],
   parents: List<u32> = [],  // A root is its own parent here.
+  ranks: List<u32> = [],    // Each node's position among its siblings.
   node_counts: List<u32> = [],
   inner: FragmentsByNode = FragmentsByNode {},
   rooted: FragmentsByNode = FragmentsByNode {},
@@ -88,11 +89,14 @@ pub fn Forest.add<Label: Key + Copy + Owned>(
 
 fn Forest.link_to_parents(edit self, root: Node) {
   @parents.grow_to(@size(), u32(root))
+  @ranks.grow_to(@size(), 0)
   for parent in root..@size() {
-    var child = parent + 1
+    var child = parent + 1, rank = u32(0)
     while child < @end(parent) {
       @parents[child] = u32(parent)
+      @ranks[child] = rank
       child = @end(child)
+      rank += 1
     }
   }
 }
@@ -141,6 +145,35 @@ pub fn Forest.subtree(self, node: Node) -> Subtree {
 }
 
 pub fn Forest.node(self, subtree: Subtree) -> Node { @roots[subtree.tree] + subtree.position }
+
+pub fn Forest.has(self, subtree: Subtree) -> Bool {
+  root = @roots.get(subtree.tree) else return false
+  subtree.position < @node_counts[root] and subtree.size == @node_counts[root + subtree.position]
+}
+
+// Which child to take at each step, to get from a tree's root to a node.
+pub fn Forest.path(self, node: Node) -> List<Int> {
+  var path = List<Int>(), at = node
+  while @parent(at) is some(parent) {
+    path.push(@ranks[at])
+    at = parent
+  }
+
+  path.reverse()
+  path
+}
+
+pub fn Forest.follow(self, tree: Int, path: [Int]) -> Node? {
+  var node = try @roots.get(tree)
+  for rank in path {
+    var child = node + 1
+    while child < @end(node) and @ranks[child] != rank { child = @end(child) }
+    if child == @end(node) { return none }
+    node = child
+  }
+
+  node
+}
 
 // The first node after a subtree.
 pub fn Forest.end(self, node: Node) -> Node { node + @node_counts[node] }

@@ -2,7 +2,7 @@
 
 pub module
 
-import ./forest { Forest }
+import ./forest { Forest, Node }
 import ./fragment { Dictionary }
 import ./postings { Postings }
 import ./profile { Profile }
@@ -72,11 +72,28 @@ pub fn Index.new(trees: [Tree<Label>], shape: FragmentShape = FragmentShape {}) 
   Index { dictionary, forest: all, runs, postings }
 }
 
+// Returns the subtree that's reached from a tree's root by taking these children, counted from 0.
+pub fn Index.subtree(self, tree: Int, path: [Int]) -> Subtree? {
+  @forest.subtree(try @forest.follow(tree, path))
+}
+
+// Returns which child to take at each step, to get from the root of a subtree's tree to its own.
+pub fn Index.path(self, subtree: Subtree) -> List<Int> { @forest.path(@node(subtree)) }
+
+fn Index.node(self, subtree: Subtree) -> Node {
+  if not @forest.has(subtree) { panic("the subtree is from another index") }
+  @forest.node(subtree)
+}
+
+// What to search for: any tree, or a subtree of the index. A subtree doesn't match itself, its
+// ancestors or its descendants.
+pub type Query<Label: Owned> = tree(Tree<Label>) | subtree(Subtree)
+
 // Returns the subtrees that are at most `max_distance` from the query, nearest first. One that's
 // inside another is left out, even if it's nearer.
-pub fn Index.within(self, query: Tree<Label>, max_distance: Distance) -> List<Match<Label>>
+pub fn Index.within(self, query: Query<Label>, max_distance: Distance) -> List<Match<Label>>
     fails TooLarge {
-  target = @outside_target(query)
+  target = @target(query)
   var searcher = @searcher()
   outermost(searcher.hits(target.probe, max_distance)).map(hit => @explain(hit, target))
 }
@@ -85,6 +102,13 @@ fn Index.searcher(self) -> Searcher { Searcher.new(@forest, @runs, @postings) }
 
 // A query in the index's terms. No subtree of the index has any of its `unknown` fragments.
 type Target<Label: Owned> { probe: Probe, unknown: List<Unshared<Label>> }
+
+fn Index.target(self, query: Query<Label>) -> Target<Label> {
+  match query {
+    :tree(outside) => @outside_target(outside)
+    :subtree(own) => Target { probe: Probe.of(@forest, @node(own)), unknown: [] }
+  }
+}
 
 // The query gets a dictionary of its own, so that a search doesn't change the index.
 fn Index.outside_target(self, query: Tree<Label>) -> Target<Label> {

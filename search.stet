@@ -2,16 +2,25 @@
 //
 // The postings rule out most runs, and the rest are measured exactly. A run is ruled out only if
 // `is_near` is false for the most that it could share and the fewest fragments that it could have.
-import ./forest { Forest }
+import ./forest { Forest, Node }
 import ./fragment { FragmentId }
 import ./postings { Posting, Postings }
 import ./profile { Distance, Profile, distance }
 import ./runs { RunId, Runs, scale_floor }
-import ./subtree { Hit }
+import ./subtree { Hit, Subtree }
 
 // What a search looks for. The fragment count includes those that the forest doesn't have, which
-// the profile leaves out.
-pub data Probe { profile: Profile, fragment_count: Int }
+// the profile leaves out. If the query is in the forest, nothing that overlaps its `source`
+// matches.
+pub data Probe { profile: Profile, fragment_count: Int, source: Subtree? = none }
+
+pub fn Probe.of(forest: Forest, node: Node) -> Probe {
+  Probe {
+    profile: forest.profile(node),
+    fragment_count: forest.fragment_count(node),
+    source: forest.subtree(node),
+  }
+}
 
 fn Probe.is_near(self, shared: Int, other_count: Int, max_distance: Distance) -> Bool {
   distance(shared, @fragment_count + other_count) <= max_distance
@@ -67,9 +76,10 @@ pub fn Searcher.hits(edit self, probe: Probe, max_distance: Distance) -> List<Hi
   for run in @candidates(probe, max_distance) {
     measure(@forest, @runs.members(run), edit @tally, (node, shared) => {
       apart = distance(shared, probe.fragment_count + @forest.fragment_count(node))
-      if apart <= max_distance {
-        hits.push(Hit { subtree: @forest.subtree(node), distance: apart })
-      }
+      if apart > max_distance { return }
+      subtree = @forest.subtree(node)
+      if probe.source is some(source) and subtree.overlaps(source) { return }
+      hits.push(Hit { subtree, distance: apart })
     })
   }
 

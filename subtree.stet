@@ -19,6 +19,9 @@ pub fn Subtree.contains(self, other: Subtree) -> Bool {
   @tree == other.tree and @position <= other.position < @position + @size
 }
 
+// Whether either contains the other.
+pub fn Subtree.overlaps(self, other: Subtree) -> Bool { @contains(other) or other.contains(self) }
+
 pub data Hit { subtree: Subtree, distance: Distance }
 
 // Leaves out each hit that's inside another, and puts the rest nearest first.

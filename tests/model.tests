@@ -61,6 +61,12 @@ pub fn Place.is_in(self, other: Place) -> Bool {
   @tree == other.tree and @path.starts_with(other.path)
 }
 
+pub fn Place.overlaps(self, other: Place) -> Bool { @is_in(other) or other.is_in(self) }
+
+pub fn apart_from(all: [Place], source: Place) -> List<Place> {
+  all.filter(place => not place.overlaps(source))
+}
+
 pub data Answer {
   tree: Int,
   position: Int,

@@ -3,7 +3,7 @@ import ./samples { World, described, indexed, places, tree }
 
 test "a copy is at distance 0 whatever is around it" {
   index = indexed(["f(a b)", "x(y f(a b) z)", "g(g(g(f(a b))))", "f(b a)"])
-  matches = index.within(tree("f(a b)"), 0.0)
+  matches = index.within(:tree(tree("f(a b)")), 0.0)
   expect places(matches) == [(0, 0), (1, 2), (2, 3)]
   expect matches.all(found => found.missing.is_empty() and found.extra.is_empty())
 }
@@ -11,30 +11,30 @@ test "a copy is at distance 0 whatever is around it" {
 test "a distance that equals the threshold is within it" {
   index = indexed(["a(a(e b) b x)"])
   query = tree("a(a(e b) b c)")
-  expect places(index.within(query, 8.0 / 26.0)) == [(0, 0)]
-  expect index.within(query, 8.0 / 26.0 - 1e-15).is_empty()
+  expect places(index.within(:tree(query), 8.0 / 26.0)) == [(0, 0)]
+  expect index.within(:tree(query), 8.0 / 26.0 - 1e-15).is_empty()
 }
 
 test "a match inside a larger match is left out, even if it's nearer" {
   index = indexed(["r(f(a b c d e g h))"])
   query = tree("f(a b c d e g h)")
-  expect places(index.within(query, 0.5)) == [(0, 1)]
-  expect places(index.within(query, 0.7)) == [(0, 0)]
+  expect places(index.within(:tree(query), 0.5)) == [(0, 1)]
+  expect places(index.within(:tree(query), 0.7)) == [(0, 0)]
 }
 
 test "fragments that the index has never seen count as missing" {
-  matches = indexed(["f(a)"]).within(tree("f(a z)"), 0.7)
+  matches = indexed(["f(a)"]).within(:tree(tree("f(a z)")), 0.7)
   expect matches.map(found => found.distance) == [0.6]
   expect described(matches[0].missing).has("1 of f > z > [* * *]")
   expect described(matches[0].extra) == ["1 of * > f > [* a *]", "1 of * > f > [a * *]"]
 }
 
 test "a threshold of 1 finds every whole tree" {
-  expect places(indexed(["a", "b(c d)"]).within(tree("z"), 1.0)) == [(1, 0), (0, 0)]
+  expect places(indexed(["a", "b(c d)"]).within(:tree(tree("z")), 1.0)) == [(1, 0), (0, 0)]
 }
 
 test "an empty index finds nothing" {
-  expect indexed([]).within(tree("a"), each(0.0, 1.0)).is_empty()
+  expect indexed([]).within(:tree(tree("a")), each(0.0, 1.0)).is_empty()
 }
 
 test "a search agrees with comparing every subtree's counts" (world: World) {
@@ -47,7 +47,7 @@ test "a search agrees with comparing every subtree's counts" (world: World) {
   var thresholds = all.map(place => model.distance(query, place.counts)).sorted()
   thresholds.dedup()
   for threshold in thresholds.first_items(6).list() + [0.0, 0.5, 0.9, 1.0] {
-    expect model.answers(index.within(roots[0].tree(), threshold))
+    expect model.answers(index.within(:tree(roots[0].tree()), threshold))
       == model.within(all, query, threshold)
   }
 }

@@ -1,0 +1,43 @@
+import ./model
+import ./samples { World, indexed, places }
+
+test "a subtree doesn't match itself, its ancestors or its descendants" {
+  index = indexed(["a(a(a(a(a(a)))))"])
+  expect index.within(:subtree(try index.subtree(0, [0, 0])), each(0.0, 0.5, 1.0)).is_empty()
+}
+
+test "an ancestor that's near doesn't hide a match inside it" {
+  index = indexed(["r(f(a) f(a))"])
+  expect places(index.within(:subtree(try index.subtree(0, [0])), 1.0)) == [(0, 3)]
+}
+
+test "a path that leads nowhere has no subtree" {
+  index = indexed(["a(b(c) d)", "e"])
+  expect index.subtree(each(-1, 2), []) is none
+  expect index.subtree(0, [each(-1, 2)]) is none
+  expect index.subtree(0, [0, 1]) is none and index.subtree(0, [1, 0]) is none
+}
+
+test "a path and a subtree lead to each other" (world: World) {
+  roots = world.trees(3)
+  index = world.index(roots)
+  for place in model.places(roots, world.shape()) {
+    subtree = try index.subtree(place.tree, place.path)
+    expect subtree.tree == place.tree and subtree.position == place.position
+    expect subtree.size == place.size
+    expect index.path(subtree) == place.path
+  }
+}
+
+test "a search for a subtree agrees with the model" (world: World, pick: u8) {
+  roots = world.trees(5)
+  index = world.index(roots)
+  all = model.places(roots, world.shape())
+  source = all[Int(pick) % all.size]
+  subtree = try index.subtree(source.tree, source.path)
+  others = model.apart_from(all, source)
+  for threshold in [0.0, 0.2, 0.4, 0.7, 1.0] {
+    expect model.answers(index.within(:subtree(subtree), threshold))
+      == model.within(others, source.counts, threshold)
+  }
+}
