@@ -8,7 +8,7 @@ import ./postings { Postings }
 import ./profile { Profile }
 import ./runs { Runs }
 import ./search { Probe, Searcher }
-import ./subtree { Hit, outermost }
+import ./subtree { Hit, nearest_apart, outermost }
 import ./tree
 
 pub type Width = fragment.Width
@@ -96,6 +96,23 @@ pub fn Index.within(self, query: Query<Label>, max_distance: Distance) -> List<M
   target = @target(query)
   var searcher = @searcher()
   outermost(searcher.hits(target.probe, max_distance)).map(hit => @explain(hit, target))
+}
+
+// Narrow searches are much cheaper, so they're tried first. The last of these admits every subtree
+// that shares a fragment.
+const widening_distances: List<Distance> = [0.1, 0.25, 0.5, 0.75, 1.0 - F64.epsilon()]
+
+// Returns the `count` nearest subtrees that don't overlap each other, nearest first. There are
+// fewer if too few share any fragment with the query.
+pub fn Index.nearest(self, query: Query<Label>, count: Size) -> List<Match<Label>> fails TooLarge {
+  target = @target(query)
+  var searcher = @searcher(), nearest = List<Hit>()
+  for max_distance in widening_distances {
+    if nearest.size == count { break }
+    nearest = nearest_apart(searcher.hits(target.probe, max_distance), count)
+  }
+
+  nearest.map(hit => @explain(hit, target))
 }
 
 fn Index.searcher(self) -> Searcher { Searcher.new(@forest, @runs, @postings) }

@@ -83,6 +83,17 @@ pub fn within(all: [Place], query: Counts, max_distance: F64) -> List<Answer> {
   nearest_first(largest, query).map(place => answer(place, query))
 }
 
+pub fn nearest(all: [Place], query: Counts, count: Int) -> List<Answer> {
+  var taken = List<Place>()
+  for place in nearest_first(all, query) {
+    if distance(query, place.counts) < 1.0 and not taken.any(other => other.overlaps(place)) {
+      taken.push(place)
+    }
+  }
+
+  taken.first_items(count).map(place => answer(place, query))
+}
+
 fn nearest_first(all: [Place], query: Counts) -> List<Place> {
   all
     .map(place => (distance(query, place.counts), place))

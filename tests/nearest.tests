@@ -1,0 +1,43 @@
+import ./model
+import ./samples { World, indexed, places, tree }
+
+test "the nearest come first, and only as many as were asked for" {
+  index = indexed(["f(a x y z)", "f(a b c d)", "f(a b c z)"])
+  query = tree("f(a b c d)")
+  expect places(index.nearest(:tree(query), 2)) == [(1, 0), (2, 0)]
+  expect places(index.nearest(:tree(query), 9)) == [(1, 0), (2, 0), (0, 0)]
+  expect index.nearest(:tree(query), 0).is_empty()
+}
+
+test "an exact copy isn't displaced by its parent, or reported along with it" {
+  index = indexed(["r(f(a b c d e g h))"])
+  expect places(index.nearest(:tree(tree("f(a b c d e g h)")), 5)) == [(0, 1)]
+}
+
+test "a subtree that shares nothing isn't near" {
+  expect indexed(["a(b)", "c"]).nearest(:tree(tree("z")), 3).is_empty()
+}
+
+test "the nearest to a tree agree with the model" (world: World) {
+  roots = world.trees(6)
+  index = world.index(roots[1..])
+  all = model.places(roots[1..], world.shape())
+  query = model.counts(roots[0], world.shape())
+  for count in [1, 3, 1000] {
+    expect model.answers(index.nearest(:tree(roots[0].tree()), count))
+      == model.nearest(all, query, count)
+  }
+}
+
+test "the nearest to a subtree agree with the model" (world: World, pick: u8) {
+  roots = world.trees(5)
+  index = world.index(roots)
+  all = model.places(roots, world.shape())
+  source = all[Int(pick) % all.size]
+  subtree = try index.subtree(source.tree, source.path)
+  others = model.apart_from(all, source)
+  for count in [1, 3, 1000] {
+    expect model.answers(index.nearest(:subtree(subtree), count))
+      == model.nearest(others, source.counts, count)
+  }
+}
