@@ -175,6 +175,8 @@ pub fn Forest.follow(self, tree: Int, path: [Int]) -> Node? {
   node
 }
 
+pub fn Forest.node_count(self, node: Node) -> Int { @node_counts[node] }
+
 // The first node after a subtree.
 pub fn Forest.end(self, node: Node) -> Node { node + @node_counts[node] }
 

@@ -2,6 +2,7 @@
 
 pub module
 
+import ./families { groups }
 import ./forest { Forest, Node }
 import ./fragment { Dictionary }
 import ./postings { Postings }
@@ -115,6 +116,21 @@ pub fn Index.nearest(self, query: Query<Label>, count: Size) -> List<Match<Label
   nearest.map(hit => @explain(hit, target))
 }
 
+// A subtree and its near copies. The copies are what a search for the center finds, so their
+// distances and unshared fragments are measured from it.
+pub data Family<Label: Owned> { center: Subtree, copies: List<Match<Label>> }
+
+// Returns the families of near copies, largest center first, among the subtrees that have at least
+// `min_size` nodes. No center is in or inside another family, and every subtree that has a near
+// copy is in or inside some family.
+pub fn Index.families(self, max_distance: Distance, min_size: Size) -> List<Family<Label>> {
+  var searcher = @searcher()
+  groups(@forest, edit searcher, max_distance, min_size).map(group => {
+    target = @own_target(group.center)
+    Family { center: group.center, copies: group.copies.map(hit => @explain(hit, target)) }
+  })
+}
+
 fn Index.searcher(self) -> Searcher { Searcher.new(@forest, @runs, @postings) }
 
 // A query in the index's terms. No subtree of the index has any of its `unknown` fragments.
@@ -123,8 +139,12 @@ type Target<Label: Owned> { probe: Probe, unknown: List<Unshared<Label>> }
 fn Index.target(self, query: Query<Label>) -> Target<Label> {
   match query {
     :tree(outside) => @outside_target(outside)
-    :subtree(own) => Target { probe: Probe.of(@forest, @node(own)), unknown: [] }
+    :subtree(own) => @own_target(own)
   }
+}
+
+fn Index.own_target(self, query: Subtree) -> Target<Label> {
+  Target { probe: Probe.of(@forest, @node(query)), unknown: [] }
 }
 
 // The query gets a dictionary of its own, so that a search doesn't change the index.

@@ -94,6 +94,31 @@ pub fn nearest(all: [Place], query: Counts, count: Int) -> List<Answer> {
   taken.first_items(count).map(place => answer(place, query))
 }
 
+pub data Kin { tree: Int, position: Int, copies: List<Answer> }
+
+pub fn families(all: [Place], max_distance: F64, min_size: Int) -> List<Kin> {
+  large = all.filter(place => place.size >= min_size)
+  var found = List<Kin>(), members = List<Place>()
+  for center in large.sorted_by(place => -place.size) {
+    if members.any(member => center.is_in(member)) { continue }
+    copies = within(apart_from(large, center), center.counts, max_distance)
+    if copies.is_empty() { continue }
+    members.push(center)
+    for found_copy in copies {
+      members.push(place_at(all, found_copy.tree, found_copy.position))
+    }
+
+    found.push(Kin { tree: center.tree, position: center.position, copies })
+  }
+
+  found
+}
+
+pub fn place_at(all: [Place], tree: Int, position: Int) -> Place {
+  all.first_where(place => place.tree == tree and place.position == position)
+    else panic("no such place")
+}
+
 fn nearest_first(all: [Place], query: Counts) -> List<Place> {
   all
     .map(place => (distance(query, place.counts), place))

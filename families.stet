@@ -1,0 +1,38 @@
+// Gathers a forest's near copies into families.
+import ./forest { Forest }
+import ./profile { Distance }
+import ./search { Probe, Searcher }
+import ./subtree { Hit, Subtree, outermost }
+
+pub data Group { center: Subtree, copies: List<Hit> }
+
+// Tries each subtree as a center, largest first, unless it's in or inside an earlier group.
+//
+// No center ends up inside a later group's member either. That member would be larger and have a
+// near copy, so it would already have been in or inside a group when the center's turn came.
+pub fn groups(
+  forest: Forest,
+  edit searcher: Searcher,
+  max_distance: Distance,
+  min_size: Size,
+) -> List<Group> {
+  var centers = List.filled_by(forest.size(), node => node)
+  centers.retain(node => forest.node_count(node) >= min_size)
+  centers.sort_by_int(node => -forest.node_count(node))
+
+  var found = List<Group>(), is_settled = List.filled(forest.size(), false)
+  for center in centers {
+    if is_settled[center] { continue }
+    hits = searcher.hits(Probe.of(forest, center), max_distance)
+    copies = outermost(hits.into_filtered(hit => hit.subtree.size >= min_size))
+    if copies.is_empty() { continue }
+
+    for member in [center] + copies.map(hit => forest.node(hit.subtree)) {
+      is_settled[member..forest.end(member)].fill(true)
+    }
+
+    found.push(Group { center: forest.subtree(center), copies })
+  }
+
+  found
+}

@@ -1,0 +1,79 @@
+import lookalike { Family }
+import ./model { Kin, Place }
+import ./samples { SmallWidth, World, described, indexed, places }
+
+// Each family's members, with its center first.
+fn members(families: [Family<Text>]) -> List<List<(Int, Int)>> {
+  families.map(
+    family => [(Int(family.center.tree), Int(family.center.position))] + places(family.copies)
+  )
+}
+
+test "copies make one family, and their parts make no more" {
+  index = indexed(["f(g(a b) g(a b))", "r(x f(g(a b) g(a b)))", "f(g(a b) g(a b))"])
+  expect members(index.families(0.0, 1)) == [[(0, 0), (1, 2), (2, 0)]]
+}
+
+test "a part that also stands alone has a family" {
+  index = indexed(["f(g(a b) c)", "f(g(a b) c)", "g(a b)"])
+  expect members(index.families(0.0, 1)) == [[(0, 0), (1, 0)], [(2, 0), (0, 1), (1, 1)]]
+}
+
+test "a copy says how it differs from the center" {
+  families = indexed(["f(g(a b c) h(d e))", "f(g(a b c) h(d e x))"]).families(0.3, 2)
+  expect members(families) == [[(1, 0), (0, 0)]]
+  expect described(families[0].copies[0].missing).has("1 of h > x > [* * *]")
+  expect described(families[0].copies[0].extra) == ["1 of f > h > [d e *]", "1 of f > h > [e * *]"]
+}
+
+test "a chain isn't a family with itself" {
+  expect indexed(["a(a(a(a(a(a)))))"]).families(each(0.0, 0.5, 1.0), 1).is_empty()
+}
+
+test "subtrees under the least size are neither centers nor copies" {
+  index = indexed(["f(a b c d e)", "f(a b c d)"])
+  expect members(index.families(0.5, 5)) == [[(0, 0), (1, 0)]]
+  expect index.families(0.5, 6).is_empty()
+}
+
+test "an empty index has no families" { expect indexed([]).families(1.0, 0).is_empty() }
+
+type Tenths = Int where 0 <= it <= 10
+
+test "families agree with the model" (world: World, tenths: Tenths, min_size: SmallWidth) {
+  roots = world.trees(5)
+  threshold = F64(tenths) / 10.0
+  found = world.index(roots).families(threshold, min_size).map(family => Kin {
+    tree: family.center.tree,
+    position: family.center.position,
+    copies: model.answers(family.copies),
+  })
+
+  expect found == model.families(model.places(roots, world.shape()), threshold, min_size)
+}
+
+// This asks what a user would, and doesn't depend on how centers are chosen.
+test "no copy is overlooked, and no family repeats another" (world: World, tenths: Tenths) {
+  roots = world.trees(4)
+  threshold = F64(tenths) / 10.0
+  all = model.places(roots, world.shape())
+  families: List<List<Place>> = members(world.index(roots).families(threshold, 1))
+    .map(family => family.map(((tree, position)) => model.place_at(all, tree, position)))
+
+  for place in all {
+    has_copy = all.any(other => {
+      not other.overlaps(place) and model.distance(place.counts, other.counts) <= threshold
+    })
+
+    if has_copy {
+      expect families.any(family => family.any(member => place.is_in(member)))
+    }
+  }
+
+  for at, family in families {
+    for member in family { expect family.count(other => other.overlaps(member)) == 1 }
+    for other_at, other in families {
+      expect other_at == at or not other.any(member => family[0].is_in(member))
+    }
+  }
+}
