@@ -111,7 +111,7 @@ fn Searcher.candidates(edit self, probe: Probe, max_distance: Distance) -> List<
   terms.sort_by_int(term => -term.postings.size / term.count)
   var assumed = 0, touched = List<RunId>()
   for term in terms {
-    if assumed + term.count <= least * 3 / 4 {
+    if assumed + term.count <= least * 2 / 3 {
       assumed += term.count
       continue
     }

@@ -1,0 +1,75 @@
+// Runs the built package on a forest of a million nodes, and prints how long each part takes.
+import lookalike { Index, Tree }
+import random
+
+data Wrong { what: Text }
+
+fn check(holds: Bool, what: Str) {
+  if not holds { fail Wrong { what } }
+}
+
+fn timed(what: Str, work: fn() fails Wrong | lookalike.TooLarge) {
+  start = Clock.monotonic()
+  work()
+  Console.print("{what}: {Clock.monotonic() - start}")
+}
+
+// Trees with one seed differ only in the label of node `changed`. Low labels are the commonest.
+fn random_tree(seed: Int, size: Int, changed: Int? = none) -> Tree<Int> {
+  var rng = random.new(u64(seed)), children = List.filled(size, List<Int>())
+  for node in 1..size { children[rng.below(node)].push(node) }
+  var labels = List.filled_by(size, _ => rng.below(1 + rng.below(40)))
+  if changed is some(node) { labels[node] = -1 }
+  Tree.new(0, node => labels[node], node => children[node])
+}
+
+// Tree 5000 + n is a near copy of tree n.
+fn bushy_forest() {
+  trees = List.filled_by(10_000, n => random_tree(n % 5000, 100, if n >= 5000 { 99 } else { none }))
+  var index = Index<Int>.new([])
+  timed("index 1,000,000 nodes", () => index = Index.new(trees))
+
+  timed("100 searches within 0.2", () => {
+    for n in 0..100 {
+      found = index.within(:tree(trees[n]), 0.2).map(near => Int(near.subtree.tree))
+      check(found == [n, 5000 + n], "a tree is within 0.2 of itself and its copy")
+    }
+  })
+
+  timed("10 searches for the 10 nearest", () => {
+    for n in 0..10 {
+      found = index.nearest(:tree(trees[n]), 10).map(near => Int(near.subtree.tree))
+      check(found.size == 10 and found[..2] == [n, 5000 + n], "a tree and its copy are nearest")
+    }
+  })
+
+  timed("families", () => {
+    families = index.families(0.2, 10)
+    check(families.size == 5000, "each tree and its copy are one family")
+    for n, family in families {
+      copies = family.copies.map(near => Int(near.subtree.tree))
+      check(family.center.tree == n and copies == [5000 + n], "a family is a tree and its copy")
+    }
+  })
+}
+
+fn wide_tree() {
+  leaves = List.filled_by(1_000_000, n => n + 1)
+  tree = Tree.new(0, node => min(node, 1), node => if node == 0 { leaves[..] } else { leaves[..0] })
+  timed("a node with 1,000,000 equal children", () => {
+    index = Index.new([tree])
+    families = index.families(0.2, 1)
+    check(families.size == 1 and families[0].copies.size == 999_999, "the leaves are one family")
+    nearest = index.nearest(:subtree(families[0].center), 1_000_000)
+    for n, found in nearest {
+      check(index.path(found.subtree) == [n + 1], "ties are in order")
+    }
+
+    check(nearest.size == 999_999, "every other leaf is near the first")
+  })
+}
+
+fn main() {
+  bushy_forest()
+  wide_tree()
+}
