@@ -1,6 +1,7 @@
 // Gathers a forest's near copies into families.
-import ./forest { Forest }
+import ./forest { Forest, Node }
 import ./profile { Distance }
+import ./runs { push_rest_of_run }
 import ./search { Probe, Searcher }
 import ./subtree { Hit, Subtree, outermost }
 
@@ -23,6 +24,11 @@ pub fn groups(
   var found = List<Group>(), is_settled = List.filled(forest.size(), false)
   for center in centers {
     if is_settled[center] { continue }
+    for node in without_copies(forest, edit searcher, center, max_distance, min_size) {
+      is_settled[node] = true
+    }
+
+    if is_settled[center] { continue }
     hits = searcher.hits(Probe.of(forest, center), max_distance)
     copies = outermost(hits.into_filtered(hit => hit.subtree.size >= min_size))
     if copies.is_empty() { continue }
@@ -35,4 +41,26 @@ pub fn groups(
   }
 
   found
+}
+
+// A shorter stretch is cheaper to search one subtree at a time.
+const shortest_stretch = 8
+
+// Returns a stretch of subtrees, from `top` down its run, that have no near copies. It may be
+// empty. Without this, a search for each subtree of a deep tree would take quadratic time in all.
+fn without_copies(
+  forest: Forest,
+  edit searcher: Searcher,
+  top: Node,
+  max_distance: Distance,
+  min_size: Size,
+) -> List<u32> {
+  var stretch = List<u32>()
+  push_rest_of_run(forest, top, edit stretch)
+  while stretch.size >= shortest_stretch {
+    if not searcher.may_have_copy(stretch, max_distance, min_size) { return stretch }
+    stretch.truncate(stretch.size / 2)
+  }
+
+  []
 }

@@ -19,6 +19,8 @@ pub fn Profile.set(edit self, id: FragmentId, count: Int) { @counts[id] = count 
 
 pub fn Profile.count(self, id: FragmentId) -> Int { @counts.get(id) else 0 }
 
+pub fn Profile.total(self) -> Int { @counts.values().sum() }
+
 // Returns the fragments that this has more of than `other`, each with how many more.
 pub fn Profile.surplus(self, other: Profile) -> Map<FragmentId, Int> {
   var surplus = Map<FragmentId, Int>()

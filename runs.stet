@@ -27,12 +27,7 @@ pub fn Runs.new(forest: Forest) -> Runs {
 
   var runs = Runs {}
   for top in tops {
-    var next: Node? = top
-    while next is some(node) {
-      runs.nodes.push(u32(node))
-      next = next_in_run(forest, node)
-    }
-
+    push_rest_of_run(forest, top, edit runs.nodes)
     runs.starts.push(u32(runs.nodes.size))
     runs.largest.push(forest.fragment_count(top))
     runs.smallest.push(forest.fragment_count(runs.nodes[runs.nodes.size - 1]))
@@ -48,6 +43,15 @@ pub fn scale_floor(fragment_count: Int) -> Int {
 
 fn is_same_scale(forest: Forest, parent: Node, child: Node) -> Bool {
   forest.fragment_count(child) >= scale_floor(forest.fragment_count(parent))
+}
+
+// Adds a node to `nodes`, and then those that are below it in its run.
+pub fn push_rest_of_run(forest: Forest, first: Node, edit nodes: List<u32>) {
+  var next: Node? = first
+  while next is some(node) {
+    nodes.push(u32(node))
+    next = next_in_run(forest, node)
+  }
 }
 
 fn next_in_run(forest: Forest, parent: Node) -> Node? {

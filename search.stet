@@ -72,6 +72,33 @@ pub fn Searcher.new(forest: Forest, runs: Runs, postings: Postings) -> Searcher 
 // Returns the subtrees that are near enough, including any that are inside others.
 pub fn Searcher.hits(edit self, probe: Probe, max_distance: Distance) -> List<Hit> {
   var hits = List<Hit>()
+  @each_near(probe, max_distance, (subtree, apart) => hits.push(Hit { subtree, distance: apart }))
+  hits
+}
+
+// Takes subtrees that each contain the next. If this is false, none of them has a near copy with
+// at least `min_size` nodes. It costs one search, for a probe that's at least as near to everything
+// as any of them is: it has all of their fragments, but the count and the place of the smallest.
+pub fn Searcher.may_have_copy(
+  edit self,
+  nested: [u32],
+  max_distance: Distance,
+  min_size: Size,
+) -> Bool {
+  var profile = Profile.new(), has_copy = false
+  @forest.each_slice(nested, fragments => profile.add(fragments))
+  smallest = nested[nested.size - 1]
+  probe = Probe {
+    profile,
+    fragment_count: @forest.fragment_count(smallest),
+    source: @forest.subtree(smallest),
+  }
+
+  @each_near(probe, max_distance, (subtree, _) => if subtree.size >= min_size { has_copy = true })
+  has_copy
+}
+
+fn Searcher.each_near(edit self, probe: Probe, max_distance: Distance, visit: fn(Subtree, F64)) {
   for id, count in probe.profile.counts { @tally.wanted[id] = count }
   for run in @candidates(probe, max_distance) {
     measure(@forest, @runs.members(run), edit @tally, (node, shared) => {
@@ -79,12 +106,11 @@ pub fn Searcher.hits(edit self, probe: Probe, max_distance: Distance) -> List<Hi
       if apart > max_distance { return }
       subtree = @forest.subtree(node)
       if probe.source is some(source) and subtree.overlaps(source) { return }
-      hits.push(Hit { subtree, distance: apart })
+      visit(subtree, apart)
     })
   }
 
   for id, _ in probe.profile.counts { @tally.wanted[id] = 0 }
-  hits
 }
 
 // One of the probe's fragments: how many it has, and which runs of a suitable size have some.
@@ -95,11 +121,10 @@ fn Searcher.candidates(edit self, probe: Probe, max_distance: Distance) -> List<
   least = probe.least_shared(max_distance)
   if least == 0 { return List.filled_by(@runs.size(), run => run) }
 
-  whole = probe.fragment_count
+  // A run can be too small to share enough, or too large even if it has all of the probe.
+  all = probe.profile.total()
   start = @runs.count_while(largest => largest < least)
-  end = @runs.count_while(largest => {
-    largest <= whole or probe.is_near(whole, scale_floor(largest), max_distance)
-  })
+  end = @runs.count_while(largest => probe.is_near(all, scale_floor(largest), max_distance))
 
   var terms = List<Term>()
   for id, count in probe.profile.counts {

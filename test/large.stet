@@ -69,7 +69,33 @@ fn wide_tree() {
   })
 }
 
+// A list as a parser might nest it: each cell has an item, and then the rest of the list.
+fn nested_list(seed: Int, labels: Int, changed: Int? = none) -> Tree<Int> {
+  var rng = random.new(u64(seed))
+  drawn = List.filled_by(200_001, _ => rng.below(labels))
+  Tree.unfold(
+    0,
+    node => if node == changed { -1 } else { drawn[node] },
+    (take node) => if node % 2 == 0 and node < 200_000 { [node + 1, node + 2] } else { [] },
+  )
+}
+
+fn deep_trees() {
+  timed("one tree of depth 100,000", () => {
+    families = Index.new([nested_list(1, 1)]).families(0.2, 2)
+    check(families.is_empty(), "a list isn't a copy of its own tail")
+  })
+
+  timed("three trees of depth 100,000", () => {
+    index = Index.new([nested_list(1, 40), nested_list(2, 40), nested_list(1, 40, 99_999)])
+    families = index.families(0.2, 10)
+    check(families.size == 1 and families[0].copies.size == 1, "only the whole copy is reported")
+    check(families[0].copies[0].subtree == index.subtree(2, []), "the copy is the third tree")
+  })
+}
+
 fn main() {
   bushy_forest()
   wide_tree()
+  deep_trees()
 }

@@ -1,6 +1,6 @@
 import lookalike { Family }
 import ./model { Kin, Place }
-import ./samples { SmallWidth, World, described, indexed, places }
+import ./samples { Node, SmallWidth, World, described, indexed, places }
 
 // Each family's members, with its center first.
 fn members(families: [Family<Text>]) -> List<List<(Int, Int)>> {
@@ -36,20 +36,37 @@ test "subtrees under the least size are neither centers nor copies" {
   expect index.families(0.5, 6).is_empty()
 }
 
+// The nine nodes above the larger copy are in its run, so they're all screened together with it.
+test "a copy that's just large enough is found beside the foot of a long stem" {
+  fork = "r(f({"a ".repeat(128)}) f({"a ".repeat(90)}))"
+  index = indexed(["{"s(".repeat(8)}{fork}{")".repeat(8)}"])
+  expect members(index.families(0.2, 91)) == [[(0, 9), (0, 138)]]
+}
+
 test "an empty index has no families" { expect indexed([]).families(1.0, 0).is_empty() }
 
 type Tenths = Int where 0 <= it <= 10
 
-test "families agree with the model" (world: World, tenths: Tenths, min_size: SmallWidth) {
-  roots = world.trees(5)
-  threshold = F64(tenths) / 10.0
+fn agrees_with_model(world: World, roots: [Node], threshold: F64, min_size: Size) -> Bool {
   found = world.index(roots).families(threshold, min_size).map(family => Kin {
     tree: family.center.tree,
     position: family.center.position,
     copies: model.answers(family.copies),
   })
 
-  expect found == model.families(model.places(roots, world.shape()), threshold, min_size)
+  found == model.families(model.places(roots, world.shape()), threshold, min_size)
+}
+
+test "families agree with the model" (world: World, tenths: Tenths, min_size: SmallWidth) {
+  expect agrees_with_model(world, world.trees(5), F64(tenths) / 10.0, min_size)
+}
+
+test "families of tall trees agree with the model" (
+  world: World,
+  tenths: Tenths,
+  min_size: SmallWidth,
+) {
+  expect agrees_with_model(world, world.tall_trees(2), F64(tenths) / 20.0, min_size)
 }
 
 // This asks what a user would, and doesn't depend on how centers are chosen.

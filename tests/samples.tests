@@ -54,6 +54,18 @@ pub fn World.trees(self, count: Int, max_size: Int = 24) -> List<Node> {
   List.filled_by(count, _ => grower.grow(1 + grower.rng.below(max_size)))
 }
 
+// Tall, thin trees, which each hang one random spine over a part of a common one.
+pub fn World.tall_trees(self, count: Int) -> List<Node> {
+  var grower = Grower { rng: random.new(@seed), labels: @labels * @labels, grown: [] }
+  var tails: List<Node> = [Node { label: grower.label() }]
+  for _ in 0..28 { tails.push(grower.extended(tails[tails.size - 1])) }
+  List.filled_by(count, _ => {
+    var node = tails[grower.rng.below(tails.size)]
+    for _ in 0..grower.rng.below(24) { node = grower.extended(node) }
+    node
+  })
+}
+
 type Grower { rng: random.Rng, labels: Int, grown: List<(Int, Node)> }
 
 fn Grower.grow(edit self, size: Int) -> Node {
@@ -72,6 +84,15 @@ fn Grower.grow(edit self, size: Int) -> Node {
   }
 
   @grown.push((size, node))
+  node
+}
+
+fn Grower.extended(edit self, take below: Node) -> Node {
+  var node = Node { label: @label(), children: [below] }
+  if @rng.below(4) == 0 {
+    node.children.insert(@rng.below(2), Node { label: @label() })
+  }
+
   node
 }
 
