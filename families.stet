@@ -3,7 +3,7 @@ import ./forest { Forest, Node }
 import ./profile { Distance }
 import ./runs { push_rest_of_run }
 import ./search { Probe, Searcher }
-import ./subtree { Hit, Subtree, outermost }
+import ./subtree { Hit, Subtree, all_apart, is_apart, outermost }
 
 pub data Group { center: Subtree, copies: List<Hit> }
 
@@ -17,6 +17,12 @@ pub fn groups(
   max_distance: Distance,
   min_size: Size,
 ) -> List<Group> {
+  claim every group in result {
+    all_apart(group.copies) and not group.copies.is_empty() and every hit in group.copies {
+      is_apart(hit.subtree, group.center) and hit.distance <= max_distance
+    }
+  }
+
   var centers = List.filled_by(forest.size(), node => node)
   centers.retain(node => forest.node_count(node) >= min_size)
   centers.sort_by_int(node => -forest.node_count(node))
@@ -29,7 +35,8 @@ pub fn groups(
     }
 
     if is_settled[center] { continue }
-    hits = searcher.hits(Probe.of(forest, center), max_distance)
+    subtree = forest.subtree(center)
+    hits = searcher.hits(Probe.of(forest, subtree), max_distance)
     copies = outermost(hits.into_filtered(hit => hit.subtree.size >= min_size))
     if copies.is_empty() { continue }
 
@@ -37,7 +44,7 @@ pub fn groups(
       is_settled[member..forest.end(member)].fill(true)
     }
 
-    found.push(Group { center: forest.subtree(center), copies })
+    found.push(Group { center: subtree, copies })
   }
 
   found

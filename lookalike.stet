@@ -3,13 +3,13 @@
 pub module
 
 import ./families { groups }
-import ./forest { Forest, Node }
+import ./forest { Forest }
 import ./fragment { Dictionary }
 import ./postings { Postings }
 import ./profile { Profile }
 import ./runs { Runs }
 import ./search { Probe, Searcher }
-import ./subtree { Hit, nearest_apart, outermost }
+import ./subtree { Hit, is_apart, nearest_apart, outermost }
 import ./tree
 
 pub type Width = fragment.Width
@@ -79,11 +79,13 @@ pub fn Index.subtree(self, tree: Int, path: [Int]) -> Subtree? {
 }
 
 // Returns which child to take at each step, to get from the root of a subtree's tree to its own.
-pub fn Index.path(self, subtree: Subtree) -> List<Int> { @forest.path(@node(subtree)) }
+pub fn Index.path(self, subtree: Subtree) -> List<Int> {
+  @check_is_own(subtree)
+  @forest.path(@forest.node(subtree))
+}
 
-fn Index.node(self, subtree: Subtree) -> Node {
+fn Index.check_is_own(self, subtree: Subtree) {
   if not @forest.has(subtree) { panic("the subtree is from another index") }
-  @forest.node(subtree)
 }
 
 // What to search for: any tree, or a subtree of the index. A subtree doesn't match itself, its
@@ -94,6 +96,12 @@ pub type Query<Label: Owned> = tree(Tree<Label>) | subtree(Subtree)
 // inside another is left out, even if it's nearer.
 pub fn Index.within(self, query: Query<Label>, max_distance: Distance) -> List<Match<Label>>
     fails TooLarge {
+  claim if succeeds {
+    are_apart(result) and every found in result { found.distance <= max_distance }
+  }
+
+  claim if query is :subtree(source) { succeeds and are_apart_from(result, source) }
+
   target = @target(query)
   var searcher = @searcher()
   outermost(searcher.hits(target.probe, max_distance)).map(hit => @explain(hit, target))
@@ -106,6 +114,9 @@ const widening_distances: List<Distance> = [0.1, 0.25, 0.5, 0.75, 1.0 - F64.epsi
 // Returns the `count` nearest subtrees that don't overlap each other, nearest first. There are
 // fewer if too few share any fragment with the query.
 pub fn Index.nearest(self, query: Query<Label>, count: Size) -> List<Match<Label>> fails TooLarge {
+  claim if succeeds { are_apart(result) and result.size <= count }
+  claim if query is :subtree(source) { succeeds and are_apart_from(result, source) }
+
   target = @target(query)
   var searcher = @searcher(), nearest = List<Hit>()
   for max_distance in widening_distances {
@@ -124,6 +135,12 @@ pub data Family<Label: Owned> { center: Subtree, copies: List<Match<Label>> }
 // `min_size` nodes. No center is in or inside another family, and every subtree that has a near
 // copy is in or inside some family.
 pub fn Index.families(self, max_distance: Distance, min_size: Size) -> List<Family<Label>> {
+  claim every family in result {
+    are_apart(family.copies)
+      and are_apart_from(family.copies, family.center)
+      and every found in family.copies { found.distance <= max_distance }
+  }
+
   var searcher = @searcher()
   groups(@forest, edit searcher, max_distance, min_size).map(group => {
     target = @own_target(group.center)
@@ -144,7 +161,8 @@ fn Index.target(self, query: Query<Label>) -> Target<Label> {
 }
 
 fn Index.own_target(self, query: Subtree) -> Target<Label> {
-  Target { probe: Probe.of(@forest, @node(query)), unknown: [] }
+  @check_is_own(query)
+  Target { probe: Probe.of(@forest, query), unknown: [] }
 }
 
 // The query gets a dictionary of its own, so that a search doesn't change the index.
@@ -180,4 +198,15 @@ fn surplus<Label: Key + Copy + Owned>(
   dictionary: Dictionary<Label>,
 ) -> List<Unshared<Label>> {
   more.surplus(fewer).map((id, count) => Unshared { fragment: dictionary.fragment(id), count })
+}
+
+// No two matches have a node in common.
+spec fn are_apart<Label: Owned>(matches: [Match<Label>]) -> Bool {
+  every i, a in matches {
+    every j, b in matches { i == j or is_apart(a.subtree, b.subtree) }
+  }
+}
+
+spec fn are_apart_from<Label: Owned>(matches: [Match<Label>], source: Subtree) -> Bool {
+  every found in matches { is_apart(found.subtree, source) }
 }

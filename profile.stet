@@ -5,17 +5,30 @@ import ./fragment { FragmentId }
 pub type Distance = F64 where 0.0 <= it <= 1.0
 
 // `total` counts the fragments of both subtrees, so it has each shared one twice.
-pub fn distance(shared: Int, total: Int) -> F64 { F64(total - 2 * shared) / F64(total) }
+pub fn distance(shared: Int, total: Int) -> F64 {
+  claim if 0 <= shared and 2 * shared <= total and 1 <= total <= 1 << 48 {
+    (result == 0.0) == (2 * shared == total)
+  }
+
+  F64(total - 2 * shared) / F64(total)
+}
 
 pub type Profile { pub readonly counts: Map<FragmentId, Int> = Map() }
+  claim every _, count in @counts { count >= 1 }
 
 pub fn Profile.new() -> Profile { Profile {} }
 
 pub fn Profile.add(edit self, fragments: [FragmentId]) {
-  for id in fragments { @counts.increment(id) }
+  claim every id: FragmentId { @count(id) == (old self).count(id) + fragments.count_of(id) }
+
+  for id in fragments { @counts.get_or_insert(id, 0) += 1 }
 }
 
-pub fn Profile.set(edit self, id: FragmentId, count: Int) { @counts[id] = count }
+pub fn Profile.set(edit self, id: FragmentId, count: Int) {
+  require count >= 1
+
+  @counts[id] = count
+}
 
 pub fn Profile.count(self, id: FragmentId) -> Int { @counts.get(id) else 0 }
 
@@ -23,6 +36,11 @@ pub fn Profile.total(self) -> Int { @counts.values().sum() }
 
 // Returns the fragments that this has more of than `other`, each with how many more.
 pub fn Profile.surplus(self, other: Profile) -> Map<FragmentId, Int> {
+  claim every id: FragmentId {
+    result.get(id)
+      == if @count(id) > other.count(id) { some(@count(id) - other.count(id)) } else { none }
+  }
+
   var surplus = Map<FragmentId, Int>()
   for id, count in @counts {
     if count > other.count(id) { surplus[id] = count - other.count(id) }

@@ -2,24 +2,21 @@
 //
 // The postings rule out most runs, and the rest are measured exactly. A run is ruled out only if
 // `is_near` is false for the most that it could share and the fewest fragments that it could have.
-import ./forest { Forest, Node }
+import ./forest { Forest }
 import ./fragment { FragmentId }
 import ./postings { Posting, Postings }
 import ./profile { Distance, Profile, distance }
 import ./runs { RunId, Runs, scale_floor }
-import ./subtree { Hit, Subtree }
+import ./subtree { Hit, Subtree, is_apart }
 
 // What a search looks for. The fragment count includes those that the forest doesn't have, which
 // the profile leaves out. If the query is in the forest, nothing that overlaps its `source`
 // matches.
 pub data Probe { profile: Profile, fragment_count: Int, source: Subtree? = none }
 
-pub fn Probe.of(forest: Forest, node: Node) -> Probe {
-  Probe {
-    profile: forest.profile(node),
-    fragment_count: forest.fragment_count(node),
-    source: forest.subtree(node),
-  }
+pub fn Probe.of(forest: Forest, source: Subtree) -> Probe {
+  node = forest.node(source)
+  Probe { profile: forest.profile(node), fragment_count: forest.fragment_count(node), source }
 }
 
 fn Probe.is_near(self, shared: Int, other_count: Int, max_distance: Distance) -> Bool {
@@ -71,6 +68,11 @@ pub fn Searcher.new(forest: Forest, runs: Runs, postings: Postings) -> Searcher 
 
 // Returns the subtrees that are near enough, including any that are inside others.
 pub fn Searcher.hits(edit self, probe: Probe, max_distance: Distance) -> List<Hit> {
+  claim every hit in result { hit.distance <= max_distance }
+  claim if probe.source is some(source) {
+    every hit in result { is_apart(hit.subtree, source) }
+  }
+
   var hits = List<Hit>()
   @each_near(probe, max_distance, (subtree, apart) => hits.push(Hit { subtree, distance: apart }))
   hits

@@ -23,15 +23,48 @@ pub fn Subtree.contains(self, other: Subtree) -> Bool {
 // Whether either contains the other.
 pub fn Subtree.overlaps(self, other: Subtree) -> Bool { @contains(other) or other.contains(self) }
 
+// Whether two subtrees have no node in common.
+pub spec fn is_apart(a: Subtree, b: Subtree) -> Bool {
+  a.tree != b.tree or a.position + a.size <= b.position or b.position + b.size <= a.position
+}
+
 // Orders subtrees by their trees, and then in preorder.
 fn Subtree.place(self) -> (Int, Int) { (@tree, @position) }
 
 pub data Hit { subtree: Subtree, distance: Distance }
 
+pub spec fn all_apart(hits: [Hit]) -> Bool {
+  every i, a in hits {
+    every j, b in hits { i == j or is_apart(a.subtree, b.subtree) }
+  }
+}
+
 // Leaves out each hit that's inside another, and puts the rest nearest first.
 pub fn outermost(take hits: List<Hit>) -> List<Hit> {
+  claim all_apart(result)
+  claim every hit in result {
+    any given in old hits { identical(given, hit) }
+  }
+
+  claim every given in old hits {
+    any hit in result { hit.subtree.contains(given.subtree) }
+  }
+
   var kept = List<Hit>()
-  for hit in hits.sorted_by(hit => hit.subtree.place()) {
+  in_preorder = hits.sorted_by(hit => hit.subtree.place())
+  for at, hit in in_preorder {
+    invariant every i, a in kept {
+      every b in kept[i + 1..] { ends_before(a.subtree, b.subtree) }
+    }
+
+    invariant every a in kept {
+      any given in in_preorder[..at] { identical(given, a) }
+    }
+
+    invariant every given in in_preorder[..at] {
+      any a in kept { a.subtree.contains(given.subtree) }
+    }
+
     // In preorder, a subtree's descendants come straight after it.
     if kept.last() is some(last) and last.subtree.contains(hit.subtree) { continue }
     kept.push(hit)
@@ -40,10 +73,25 @@ pub fn outermost(take hits: List<Hit>) -> List<Hit> {
   nearest_first(kept)
 }
 
+spec fn ends_before(a: Subtree, b: Subtree) -> Bool {
+  a.tree < b.tree or (a.tree == b.tree and a.position + a.size <= b.position)
+}
+
 // Takes up to `count` hits, nearest first, and passes over each that overlaps one already taken.
 pub fn nearest_apart(take hits: List<Hit>, count: Size) -> List<Hit> {
+  claim all_apart(result) and result.size <= count
+  claim every hit in result {
+    any given in old hits { identical(given, hit) }
+  }
+
   var taken = List<Hit>(), by_place = SortedMap<(Int, Int), Subtree>.new()
   for hit in nearest_first(hits) {
+    invariant all_apart(taken) and by_place.is_valid()
+    invariant every a in taken { by_place.get(a.subtree.place()) == a.subtree }
+    invariant every entry in by_place.entries() {
+      entry.key == entry.value.place() and any a in taken { a.subtree == entry.value }
+    }
+
     if taken.size == count { break }
 
     // Those that were taken don't overlap, so only the two on either side can overlap this one.
