@@ -51,3 +51,17 @@ test "a search agrees with comparing every subtree's counts" (world: World) {
       == model.within(all, query, threshold)
   }
 }
+
+test "a search among larger trees agrees with the model" {
+  world = World { seed: each(1, 2, 3), ancestors: each(2, 3), siblings: 3, labels: 2 }
+  roots = world.trees(5, max_size: 200)
+  index = world.index(roots)
+  all = model.places(roots, world.shape())
+  for root in roots {
+    query = model.counts(root, world.shape())
+    for threshold in [0.1, 0.6] {
+      expect model.answers(index.within(:tree(root.tree()), threshold))
+        == model.within(all, query, threshold)
+    }
+  }
+}
