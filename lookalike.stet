@@ -12,11 +12,10 @@ import ./search { Probe, Searcher }
 import ./subtree { Hit, is_apart, nearest_apart, outermost }
 import ./tree
 
-pub type Width = fragment.Width
-
 pub type Tree<Label: Owned> = tree.Tree<Label>
 pub type Fragment<Label: Owned> = fragment.Fragment<Label>
 pub type FragmentShape = fragment.FragmentShape
+pub type Width = fragment.Width
 pub type Distance = profile.Distance
 pub type Subtree = subtree.Subtree
 pub type TooLarge = forest.TooLarge

@@ -21,7 +21,11 @@ pub fn Subtree.contains(self, other: Subtree) -> Bool {
 }
 
 // Whether either contains the other.
-pub fn Subtree.overlaps(self, other: Subtree) -> Bool { @contains(other) or other.contains(self) }
+pub fn Subtree.overlaps(self, other: Subtree) -> Bool {
+  claim result == not is_apart(self, other)
+
+  @contains(other) or other.contains(self)
+}
 
 // Whether two subtrees have no node in common.
 pub spec fn is_apart(a: Subtree, b: Subtree) -> Bool {
