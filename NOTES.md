@@ -19,3 +19,15 @@
 4. No match is reported that lies wholly inside a larger reported match.
 5. Every subtree that has a near copy, and is large enough, is in a family or inside a member of one.
 6. The fragments reported as unshared are exactly those whose counts differ, by those amounts.
+
+## Other rules
+- Matches at the same distance are listed larger first, and then by tree and position. Centers of the
+  same size are tried by tree and position.
+- The order of children matters, and labels match only if they're equal.
+- A distance is the nearest F64 to the exact ratio, and that's what is compared with a threshold. So
+  3 unshared of 10 is within 0.3, and a match is within its own reported distance.
+- A `:tree` query has no place in the index, so it matches its own copy there, if it was indexed.
+- The caller's label and children functions are each called once for each node, in preorder, and a
+  failure of either is passed on.
+- Passing an index a subtree that it doesn't have is a panic. One from another index that happens
+  to have the same tree, position and size isn't noticed.
