@@ -1,4 +1,4 @@
-import lookalike { FragmentShape, TooLarge, compare }
+import lookalike { FragmentShape, Index, TooLarge, compare }
 import ./model
 import ./samples { World, as_counts, described, tree }
 
@@ -52,4 +52,18 @@ test "a shape with too many fragments to number is refused" {
   huge = Int.max_value()
   shape = each(FragmentShape { ancestors: huge }, FragmentShape { siblings: huge })
   expect compare(tree("a"), tree("a"), shape) fails TooLarge { max_nodes: 0 }
+}
+
+test "the limit is on the nodes of all the trees together" {
+  shape = FragmentShape { ancestors: 32_768, siblings: 32_767 }
+  leaves = List.filled_by(4, _ => tree("a"))
+  expect Index.new(leaves[..3], shape).within(:tree(tree("a")), 0.0).size == 3
+  expect Index.new(leaves, shape) fails TooLarge { max_nodes: 3 }
+  expect compare(tree("a"), tree("a(b c)"), shape) fails TooLarge { max_nodes: 3 }
+}
+
+test "a query that's too large is refused" {
+  index = Index.new([tree("a")], FragmentShape { ancestors: 32_768, siblings: 32_767 })
+  expect index.within(:tree(tree("a(b c d)")), 0.5) fails TooLarge { max_nodes: 3 }
+  expect index.nearest(:tree(tree("a(b c d)")), 1) fails TooLarge { max_nodes: 3 }
 }

@@ -18,6 +18,14 @@ test "a subtree that shares nothing isn't near" {
   expect indexed(["a(b)", "c"]).nearest(:tree(tree("z")), 3).is_empty()
 }
 
+// The two lists have just their first fragment in common.
+test "a subtree that shares one fragment of very many is near" {
+  items = each(10, 100, 100_000)
+  matches = indexed(["u(a {"x ".repeat(items)})"]).nearest(:tree(tree("u(a(b) y)")), 3)
+  expect places(matches) == [(0, 0)]
+  expect matches[0].distance == F64(2 * items + 11) / F64(2 * items + 13)
+}
+
 test "the nearest to a tree agree with the model" (world: World) {
   roots = world.trees(6)
   index = world.index(roots[1..])

@@ -1,3 +1,6 @@
+import runtime
+import sim
+import tasks
 import ./model
 import ./samples { World, indexed, places }
 
@@ -40,4 +43,29 @@ test "a search for a subtree agrees with the model" (world: World, pick: u8) {
     expect model.answers(index.within(:subtree(subtree), threshold))
       == model.within(others, source.counts, threshold)
   }
+}
+
+type Call = within | nearest | path
+
+test "a subtree that the index doesn't have is refused" {
+  index = indexed(["a(b c)", "d"])
+  other = indexed(["a(b(c) d)", "d", "e"])
+
+  // One is too large, one too small, one is past its tree's end, and one's tree isn't there.
+  foreign = each(
+    try other.subtree(0, []),
+    try indexed(["a(b)"]).subtree(0, []),
+    try other.subtree(0, [1]),
+    try other.subtree(2, []),
+  )
+
+  call = each(Call.all)
+  sim.allow_panics(1)
+  expect tasks.isolated(() => match call {
+    :within => index.within(:subtree(foreign), 0.5).size
+    :nearest => index.nearest(:subtree(foreign), 1).size
+    :path => index.path(foreign).size
+  }) fails tasks.StopReport { .. }
+
+  expect (try runtime.last_stop()).message.contains("the subtree is from another index")
 }

@@ -1,5 +1,6 @@
+import lookalike { FragmentShape }
 import ./model
-import ./samples { World, described, indexed, places, tree }
+import ./samples { World, described, indexed, parse, places, tree }
 
 test "a copy is at distance 0 whatever is around it" {
   index = indexed(["f(a b)", "x(y f(a b) z)", "g(g(g(f(a b))))", "f(b a)"])
@@ -63,5 +64,31 @@ test "a search among larger trees agrees with the model" {
       expect model.answers(index.within(:tree(root.tree()), threshold))
         == model.within(all, query, threshold)
     }
+  }
+}
+
+// The counts are on either side of what 8 and 16 bits can hold.
+test "a fragment that's repeated very many times is counted in full" {
+  items = each(255, 256, 257, 300, 600, 65_536, 66_000)
+  list = "u({"i ".repeat(items)})"
+  longer = "u({"i ".repeat(items + 1)})"
+  index = indexed(["p({list})", longer])
+  expect places(index.within(:tree(tree(list)), 0.0)) == [(0, 1)]
+
+  matches = index.within(:subtree(try index.subtree(0, [0])), 0.1)
+  expect places(matches) == [(1, 0)]
+  expect matches[0].distance == 2.0 / F64(4 * items + 6)
+  expect described(matches[0].extra) == ["1 of * > u > [i i i]", "1 of u > i > [* * *]"]
+}
+
+test "a search among tables agrees with the model" {
+  row = "r(c c d) "
+  tables = ["t({row.repeat(260)})", "t({row.repeat(130)})", "t({row.repeat(250)} r(c) h)"]
+  roots = tables.map(text => parse(text))
+  all = model.places(roots, FragmentShape {})
+  query = each(0..3)
+  for threshold in [0.0, 0.05, 0.35] {
+    expect model.answers(indexed(tables).within(:tree(roots[query].tree()), threshold))
+      == model.within(all, model.counts(roots[query], FragmentShape {}), threshold)
   }
 }
