@@ -4,6 +4,7 @@
 // make no difference. Each fragment is stored with its topmost node. One with no blank ancestor is
 // *inner*, and belongs to every subtree that has that node. Any other is *rooted*, and belongs only
 // to that node's own subtree. Nodes are in preorder, so a subtree's inner fragments are one slice.
+import ./cut { cut, numbered }
 import ./fragment { Dictionary, FragmentId, FragmentShape, LabelId, blank }
 import ./profile { Profile }
 import ./subtree { Subtree }
@@ -55,31 +56,17 @@ pub fn Forest.add<Label: Key + Copy + Owned>(
   limit = max_nodes(dictionary.shape)
   if root + tree.size() > limit { fail TooLarge { max_nodes: limit } }
 
-  labels = tree.labels.map(label => dictionary.add_label(label))
-  sizes = tree.subtree_sizes()
-  height = dictionary.shape.ancestors
-  var row = List.filled(height + dictionary.shape.siblings, blank), path = List<LabelId>()
+  nodes = numbered(tree, edit dictionary)
+  var row = List.filled(dictionary.shape.ancestors + dictionary.shape.siblings, blank)
+  var path = List<LabelId>()
   for top in 0..tree.size() {
-    var parent = top
-    while parent < top + sizes[top] {
-      path.truncate(tree.depths[parent] - tree.depths[top])
-      path.push(labels[parent])
-      row[..height - path.size].fill(blank)
-      row[height - path.size..height].copy_from(path)
+    invariant nodes.is_named_by(dictionary.names())
+      and row.size == dictionary.shape.ancestors + dictionary.shape.siblings
 
-      is_inner = path.size == height
-      edit stored = if is_inner { @inner.ids } else { @rooted.ids }
-      slide_over_children(parent, labels, sizes, edit row, height, full_row => {
-        stored.push(dictionary.add_row(full_row))
-      })
-
-      // The fragments that are deeper than this have another topmost node.
-      parent += if is_inner { sizes[parent] } else { 1 }
-    }
-
+    cut(nodes, top, edit dictionary, edit @rooted.ids, edit @inner.ids, edit row, edit path)
     @inner.end_node()
     @rooted.end_node()
-    @node_counts.push(u32(sizes[top]))
+    @node_counts.push(u32(nodes.sizes[top]))
   }
 
   @link_to_parents(root)
@@ -99,37 +86,6 @@ fn Forest.link_to_parents(edit self, root: Node) {
       rank += 1
     }
   }
-}
-
-// Uses the end of `row`, from `start` on, as a window that slides over a node's children, with
-// blanks on both sides of them. A leaf has one window, which is all blanks.
-fn slide_over_children(
-  parent: Int,
-  labels: [LabelId],
-  sizes: [Int],
-  edit row: [LabelId],
-  start: Int,
-  visit: fn([LabelId]),
-) {
-  row[start..].fill(blank)
-  if sizes[parent] == 1 { return visit(row) }
-
-  var child = parent + 1
-  while child < parent + sizes[parent] {
-    shift_in(edit row[start..], labels[child])
-    visit(row)
-    child += sizes[child]
-  }
-
-  for _ in start + 1..row.size {
-    shift_in(edit row[start..], blank)
-    visit(row)
-  }
-}
-
-fn shift_in(edit window: [LabelId], label: LabelId) {
-  for at in 1..window.size { window[at - 1] = window[at] }
-  window[window.size - 1] = label
 }
 
 // The number of nodes.

@@ -1,4 +1,5 @@
 // Fragments, which are pq-grams, and the numbers that stand for them.
+import ./grams { Gram }
 
 pub type Width = Int where it >= 1
 
@@ -30,36 +31,232 @@ pub type Dictionary<Label: Key + Copy + Owned> {
   labels: Map<Label, ()>,  // A label's id is one more than its position, to leave room for blank.
   rows: Map<List<LabelId>, ()>,  // A fragment's id is its position.
 }
+  claim every row, _ in @rows {
+    row.size == @shape.ancestors + @shape.siblings and every id in row { id <= @labels.size }
+  }
+
+// What each label id stands for.
+pub spec fn Dictionary.names(self) -> List<Label?> {
+  opaque
+
+  claim result.size == @labels.size + 1 and result[0] is none
+  claim every id in 1..result.size {
+    identical(result[id], some(@labels.entry_list()[id - 1].key))
+  }
+
+  var names: List<Label?> = [none]
+  for at, entry in @labels.entry_list() {
+    invariant names.size == at + 1 and names[0] is none
+    invariant every id in 1..names.size {
+      identical(names[id], some(@labels.entry_list()[id - 1].key))
+    }
+
+    names = names + [some(entry.key)]
+  }
+
+  names
+}
+
+// What each fragment id stands for.
+pub spec fn Dictionary.meanings(self) -> List<Gram<Label>> {
+  opaque
+
+  claim result.size == @rows.size
+  claim every id, gram in result { spells(@names(), @rows.entry_list()[id].key, gram) }
+
+  var meanings: List<Gram<Label>> = []
+  for at, entry in @rows.entry_list() {
+    invariant meanings.size == at
+    invariant every id, gram in meanings { spells(@names(), @rows.entry_list()[id].key, gram) }
+
+    meanings = meanings + [spelled(@names(), entry.key)]
+  }
+
+  meanings
+}
+
+spec fn spelled<Label: Owned>(names: [Label?], row: [LabelId]) -> Gram<Label> {
+  require every id in row { id < names.size }
+  claim spells(names, row, result)
+
+  if row.size == 0 {
+    []
+  } else {
+    spelled(names, row[..row.size - 1]) + [names[row[row.size - 1]]]
+  }
+}
+
+proof fn meanings_are_kept<Label: Key + Copy + Owned>(
+  earlier: Dictionary<Label>,
+  later: Dictionary<Label>,
+) {
+  require earlier.shape == later.shape
+  require earlier.labels.entry_list().is_prefix_of(later.labels.entry_list())
+  require earlier.rows.entry_list().is_prefix_of(later.rows.entry_list())
+  claim later.extends(earlier)
+  claim if later.labels.size == earlier.labels.size { identical(later.names(), earlier.names()) }
+
+  prove earlier.names().is_prefix_of(later.names())
+  prove every id in 0..earlier.rows.size {
+    identical(earlier.meanings()[id], later.meanings()[id])
+  } by {
+    one_spelling(
+      earlier.names(),
+      later.names(),
+      earlier.rows.entry_list()[id].key,
+      earlier.meanings()[id],
+      later.meanings()[id],
+    )
+  }
+}
+
+pub proof fn one_spelling<T: Exact>(earlier: [T], later: [T], ids: [u32], a: [T], b: [T]) {
+  require earlier.is_prefix_of(later), spells(earlier, ids, a), spells(later, ids, b)
+  claim identical(a, b)
+}
+
+// Whether some ids stand for these items, in order, where `meanings` has what each id stands for.
+pub spec fn spells<T: Exact>(meanings: [T], ids: [u32], items: [T]) -> Bool {
+  ids.size == items.size
+    and every at, id in ids { id < meanings.size and identical(meanings[id], items[at]) }
+}
+
+// Whether this has all of an earlier dictionary's ids, with the same meanings.
+pub spec fn Dictionary.extends(self, earlier: Dictionary<Label>) -> Bool {
+  @shape == earlier.shape
+    and earlier.names().is_prefix_of(@names())
+    and earlier.meanings().is_prefix_of(@meanings())
+}
+
+pub spec fn Dictionary.keeps_labels_of(self, earlier: Dictionary<Label>) -> Bool {
+  @extends(earlier) and identical(@names(), earlier.names())
+}
+
+// No fragment has two ids.
+pub proof fn ids_are_unique<Label: Key + Copy + Owned>(
+  dictionary: Dictionary<Label>,
+  a: Int,
+  b: Int,
+) {
+  require 0 <= a < dictionary.meanings().size, 0 <= b < dictionary.meanings().size
+  require identical(dictionary.meanings()[a], dictionary.meanings()[b])
+  claim a == b
+
+  rows = dictionary.rows.entry_list()
+  rows_are_unique(dictionary, rows[a].key, rows[b].key, dictionary.meanings()[a])
+}
+
+proof fn rows_are_unique<Label: Key + Copy + Owned>(
+  dictionary: Dictionary<Label>,
+  a: [LabelId],
+  b: [LabelId],
+  gram: Gram<Label>,
+) {
+  require spells(dictionary.names(), a, gram), spells(dictionary.names(), b, gram)
+  claim a == b
+
+  prove every at in 0..a.size { a[at] == b[at] } by { names_are_unique(dictionary, a[at], b[at]) }
+}
+
+proof fn names_are_unique<Label: Key + Copy + Owned>(
+  dictionary: Dictionary<Label>,
+  a: Int,
+  b: Int,
+) {
+  require 0 <= a < dictionary.names().size, 0 <= b < dictionary.names().size
+  require identical(dictionary.names()[a], dictionary.names()[b])
+  claim a == b
+
+  labels = dictionary.labels.entry_list()
+  if a > 0 {
+    prove identical(dictionary.names()[a], some(labels[a - 1].key))
+  }
+
+  if b > 0 {
+    prove identical(dictionary.names()[b], some(labels[b - 1].key))
+  }
+}
 
 pub fn Dictionary.new(shape: FragmentShape) -> Dictionary<Label> {
+  claim result.shape == shape
+
   Dictionary { shape, labels: Map(), rows: Map() }
 }
 
 pub fn Dictionary.add_label(edit self, label: Label) -> LabelId {
-  u32(@labels.position_or_insert(label, ()) + 1)
+  claim @extends(old self)
+  claim result < @names().size and identical(@names()[result], some(label))
+
+  id = @labels.position_or_insert(label, ()) + 1
+  proof meanings_are_kept(old self, self)
+  u32(id)
 }
 
 // A row has a fragment's ancestors and then its siblings.
 pub fn Dictionary.add_row(edit self, row: [LabelId]) -> FragmentId {
-  u32(@rows.position_or_insert(row, ()))
+  proved require row.size == @shape.ancestors + @shape.siblings
+  proved require every id in row { id < @names().size }
+  claim @keeps_labels_of(old self)
+  claim result < @meanings().size and spells(@names(), row, @meanings()[result])
+
+  id = @rows.position_or_insert(row, ())
+  proof meanings_are_kept(old self, self)
+  u32(id)
 }
 
 // How many different fragments there are.
 pub fn Dictionary.size(self) -> Size { @rows.size }
 
 pub fn Dictionary.find(self, fragment: Fragment<Label>) -> FragmentId? {
+  spec gram = fragment.ancestors + fragment.siblings
+
+  claim match result {
+    some(id) => id < @meanings().size and identical(@meanings()[id], gram)
+    none => every meaning in @meanings() { not identical(meaning, gram) }
+  }
+
   var row = List<LabelId>()
-  for label in fragment.ancestors { row.push(try @find_label(label)) }
-  for label in fragment.siblings { row.push(try @find_label(label)) }
+  for at, label in fragment.ancestors {
+    invariant spells(@names(), row, gram[..at])
+
+    prove identical(gram[at], label)
+    row.push(try @find_label(label))
+  }
+
+  for at, label in fragment.siblings {
+    invariant spells(@names(), row, gram[..fragment.ancestors.size + at])
+
+    prove identical(gram[fragment.ancestors.size + at], label)
+    row.push(try @find_label(label))
+  }
+
+  prove every id, entry in @rows.entry_list() {
+    if identical(@meanings()[id], gram) { entry.key == row }
+  } by {
+    rows_are_unique(self, entry.key, row, gram)
+  }
+
   u32(try @rows.position(row))
 }
 
 fn Dictionary.find_label(self, label: Label?) -> LabelId? {
+  claim match result {
+    some(id) => id < @names().size and identical(@names()[id], label)
+    none => every name in @names() { not identical(name, label) }
+  }
+
+  prove every id in 1..@names().size {
+    identical(@names()[id], some(@labels.entry_list()[id - 1].key))
+  }
+
   known = label else return blank
   u32((try @labels.position(known)) + 1)
 }
 
 pub fn Dictionary.fragment(self, id: FragmentId) -> Fragment<Label> {
+  claim id < @meanings().size and identical(result.ancestors + result.siblings, @meanings()[id])
+  claim result.ancestors.size == @shape.ancestors
+
   row = @rows.key_at(id)
   Fragment {
     ancestors: row[..@shape.ancestors].map(label => @label(label)),
@@ -68,5 +265,7 @@ pub fn Dictionary.fragment(self, id: FragmentId) -> Fragment<Label> {
 }
 
 fn Dictionary.label(self, id: LabelId) -> Label? {
+  claim id < @names().size and identical(result, @names()[id])
+
   if id == blank { none } else { some(@labels.key_at(id - 1)) }
 }
