@@ -4,10 +4,13 @@
 // make no difference. Each fragment is stored with its topmost node. One with no blank ancestor is
 // *inner*, and belongs to every subtree that has that node. Any other is *rooted*, and belongs only
 // to that node's own subtree. Nodes are in preorder, so a subtree's inner fragments are one slice.
-import ./cut { cut, numbered }
-import ./fragment { Dictionary, FragmentId, FragmentShape, LabelId, blank }
+part proofs/forest
+
+import ./cut { Stored, adds, cut, is_cut, numbered, spells_joined }
+import ./grams { grams, grams_from, inner_grams, rooted_and_inner_are_all, stored_grams }
+import ./fragment { Dictionary, FragmentId, FragmentShape, LabelId, blank, spells }
 import ./profile { Profile }
-import ./subtree { Subtree }
+import ./subtree { Subtree, is_apart }
 import ./tree { Tree }
 
 // A node's position among the nodes of all the trees. It also stands for that node's subtree.
@@ -21,11 +24,17 @@ pub type Forest {
   inner: FragmentsByNode = FragmentsByNode {},
   rooted: FragmentsByNode = FragmentsByNode {},
 }
+  claim @inner.is_valid() and @inner.starts.size == @node_counts.size + 1
+  claim @rooted.is_valid() and @rooted.starts.size == @node_counts.size + 1
+  claim are_nested(@node_counts) and are_roots(@roots, @node_counts)
+  claim have_fragments(@rooted, @inner, @node_counts)
 
 // The fragments of node n are those from starts[n] up to starts[n + 1].
 type FragmentsByNode { ids: List<FragmentId> = [], starts: List<u32> = [0] }
 
 fn FragmentsByNode.between(self, start: Node, end: Node) -> [FragmentId] {
+  claim if @is_valid() { result == @span(start, end) } by { unfold @span(start, end) }
+
   @ids[@starts[start]..@starts[end]]
 }
 
@@ -44,7 +53,12 @@ fn max_nodes(shape: FragmentShape) -> Int {
   Int(i128(0xffff_ffff / shape.ancestors) / (i128(shape.siblings) + 1))
 }
 
-pub fn Forest.new() -> Forest { Forest {} }
+pub fn Forest.new() -> Forest {
+  claim result.size() == 0 and result.tree_count() == 0
+
+  proof an_empty_forest_is_valid(FragmentsByNode {})
+  Forest {}
+}
 
 // Adds a tree, and returns its root. Every call has to be given the same dictionary.
 pub fn Forest.add<Label: Key + Copy + Owned>(
@@ -52,29 +66,70 @@ pub fn Forest.add<Label: Key + Copy + Owned>(
   tree: Tree<Label>,
   edit dictionary: Dictionary<Label>,
 ) -> Node fails TooLarge {
+  claim fails == ((old self).size() + tree.size() > max_nodes(old dictionary.shape))
+  claim if succeeds {
+    dictionary.extends(old dictionary)
+      and @extends(old self)
+      and @size() == result + tree.size()
+      and @roots == old @roots + [result]
+      and result == (old self).size()
+      and @holds((old self).tree_count(), tree, dictionary)
+  }
+
   root = @size()
   limit = max_nodes(dictionary.shape)
   if root + tree.size() > limit { fail TooLarge { max_nodes: limit } }
 
-  nodes = numbered(tree, edit dictionary)
-  var row = List.filled(dictionary.shape.ancestors + dictionary.shape.siblings, blank)
-  var path = List<LabelId>()
-  for top in 0..tree.size() {
-    invariant nodes.is_named_by(dictionary.names())
-      and row.size == dictionary.shape.ancestors + dictionary.shape.siblings
-
-    cut(nodes, top, edit dictionary, edit @rooted.ids, edit @inner.ids, edit row, edit path)
-    @inner.end_node()
-    @rooted.end_node()
-    @node_counts.push(u32(nodes.sizes[top]))
+  store_nodes(tree, edit dictionary, edit @rooted, edit @inner, edit @node_counts)
+  @roots.push(root)
+  proof {
+    sizes_stay_nested(old @roots, old @node_counts, @node_counts, tree)
+    earlier_nodes_are_kept(old self, @rooted, @inner, @node_counts)
+    tree_is_stored(@rooted, @inner, @node_counts, root, tree, dictionary)
+    all_have_fragments(old self, @rooted, @inner, @node_counts, tree, dictionary)
   }
 
   @link_to_parents(root)
-  @roots.push(root)
   root
 }
 
+fn store_nodes<Label: Key + Copy + Owned>(
+  tree: Tree<Label>,
+  edit dictionary: Dictionary<Label>,
+  edit rooted: FragmentsByNode,
+  edit inner: FragmentsByNode,
+  edit node_counts: List<u32>,
+) {
+  proved require rooted.is_valid() and inner.is_valid()
+  claim dictionary.extends(old dictionary)
+  claim rooted.adds(old rooted, :rooted, tree, tree.size(), dictionary)
+  claim inner.adds(old inner, :inner, tree, tree.size(), dictionary)
+  claim adds_sizes(old node_counts, node_counts, tree, tree.size())
+
+  nodes = numbered(tree, edit dictionary)
+  width = dictionary.shape.ancestors + dictionary.shape.siblings
+  var row = List.filled(width, blank), path = List<LabelId>()
+  proof no_node_is_added(rooted, :rooted, tree, dictionary)
+  proof no_node_is_added(inner, :inner, tree, dictionary)
+  for top in 0..tree.size() {
+    invariant dictionary.extends(old dictionary) and nodes.is_named_by(dictionary.names())
+    invariant row.size == width and adds_sizes(old node_counts, node_counts, tree, top)
+    invariant rooted.adds(old rooted, :rooted, tree, top, dictionary)
+    invariant inner.adds(old inner, :inner, tree, top, dictionary)
+
+    spec (earlier, rooted_before, inner_before) = (dictionary, rooted, inner)
+    cut(nodes, top, edit dictionary, edit rooted.ids, edit inner.ids, edit row, edit path)
+    inner.end_node()
+    rooted.end_node()
+    node_counts.push(u32(nodes.sizes[top]))
+    proof node_is_added(old rooted, rooted_before, rooted, :rooted, tree, top, earlier, dictionary)
+    proof node_is_added(old inner, inner_before, inner, :inner, tree, top, earlier, dictionary)
+  }
+}
+
 fn Forest.link_to_parents(edit self, root: Node) {
+  claim identical(self, Forest { ..old self, parents: @parents, ranks: @ranks })
+
   @parents.grow_to(@size(), u32(root))
   @ranks.grow_to(@size(), 0)
   for parent in root..@size() {
@@ -96,6 +151,9 @@ pub fn Forest.parent(self, node: Node) -> Node? {
 }
 
 pub fn Forest.subtree(self, node: Node) -> Subtree {
+  claim @has(result) and @node(result) == node and result.size == @node_counts[node]
+
+  proof unfold are_roots(@roots, @node_counts)
   tree = @roots.partition_point(root => root <= node) - 1
   Subtree.at(tree, node - @roots[tree], @node_counts[node])
 }
@@ -137,13 +195,21 @@ pub fn Forest.node_count(self, node: Node) -> Int { @node_counts[node] }
 pub fn Forest.end(self, node: Node) -> Node { node + @node_counts[node] }
 
 pub fn Forest.inner_fragments(self, start: Node, end: Node) -> [FragmentId] {
+  claim result == @inner_ids(start, end)
+
   @inner.between(start, end)
 }
 
-pub fn Forest.rooted_fragments(self, node: Node) -> [FragmentId] { @rooted.between(node, node + 1) }
+pub fn Forest.rooted_fragments(self, node: Node) -> [FragmentId] {
+  claim result == @rooted_ids(node)
+
+  @rooted.between(node, node + 1)
+}
 
 // How many fragments a subtree has, counting repeats.
 pub fn Forest.fragment_count(self, node: Node) -> Int {
+  claim result == @ids(node).size
+
   @rooted_fragments(node).size + @inner_fragments(node, @end(node)).size
 }
 
@@ -155,8 +221,39 @@ pub fn Forest.each_slice(self, nested: [u32], visit: fn([FragmentId])) {
 }
 
 pub fn Forest.profile(self, node: Node) -> Profile {
+  claim result.counts_all(@ids(node))
+
   var profile = Profile.new()
   profile.add(@rooted_fragments(node))
   profile.add(@inner_fragments(node, @end(node)))
   profile
+}
+
+// The ids of a subtree's fragments.
+pub spec fn Forest.ids(self, node: Node) -> List<FragmentId> {
+  ids_at(@rooted, @inner, @node_counts, node)
+}
+
+pub spec fn Forest.rooted_ids(self, node: Node) -> List<FragmentId> { @rooted.span(node, node + 1) }
+
+pub spec fn Forest.inner_ids(self, start: Node, end: Node) -> List<FragmentId> {
+  @inner.span(start, end)
+}
+
+pub spec fn Forest.tree_count(self) -> Int { @roots.size }
+
+// Whether one of the trees is this one: each of its subtrees has the right size and fragments.
+pub spec fn Forest.holds<Label: Key + Copy + Owned>(
+  self,
+  number: Int,
+  tree: Tree<Label>,
+  dictionary: Dictionary<Label>,
+) -> Bool {
+  0 <= number < @roots.size
+    and is_stored(@rooted, @inner, @node_counts, @roots[number], tree, dictionary)
+}
+
+// Whether this has all of an earlier forest's trees, unchanged.
+pub spec fn Forest.extends(self, earlier: Forest) -> Bool {
+  earlier.roots.is_prefix_of(@roots) and keeps_nodes(earlier, @rooted, @inner, @node_counts)
 }

@@ -16,6 +16,7 @@ pub spec fn grams<Label: Owned>(
   opaque
 
   require 0 <= root < tree.size()
+  claim result.size >= 1
 
   grams_before(tree, root, tree.end(root), shape)
 }

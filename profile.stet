@@ -32,6 +32,11 @@ pub fn Profile.set(edit self, id: FragmentId, count: Int) {
 
 pub fn Profile.count(self, id: FragmentId) -> Int { @counts.get(id) else 0 }
 
+// Whether these are the counts of just those fragments.
+pub spec fn Profile.counts_all(self, fragments: [FragmentId]) -> Bool {
+  every id: FragmentId { @count(id) == fragments.count_of(id) }
+}
+
 pub fn Profile.total(self) -> Int { @counts.values().sum() }
 
 // Returns the fragments that this has more of than `other`, each with how many more.

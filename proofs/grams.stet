@@ -227,6 +227,17 @@ pub spec fn inner_grams<Label: Owned>(
   inner_grams(tree, start, top, shape) + grams_from(tree, top, shape, tree.end(top), top, end)
 }
 
+// A subtree's fragments, in the order that a forest has them.
+pub spec fn stored_grams<Label: Owned>(
+  tree: Tree<Label>,
+  root: Int,
+  shape: FragmentShape,
+) -> List<Gram<Label>> {
+  require 0 <= root < tree.size()
+
+  rooted_grams(tree, root, shape) + inner_grams(tree, root, tree.end(root), shape)
+}
+
 // Storing each fragment with its topmost node loses none, and repeats none.
 pub proof fn rooted_and_inner_are_all<Label: Owned>(
   tree: Tree<Label>,
@@ -235,7 +246,7 @@ pub proof fn rooted_and_inner_are_all<Label: Owned>(
 ) {
   require 0 <= root < tree.size()
 
-  spec stored = rooted_grams(tree, root, shape) + inner_grams(tree, root, tree.end(root), shape)
+  spec stored = stored_grams(tree, root, shape)
   claim is_permutation(stored, grams(tree, root, shape))
 
   end = tree.end(root)

@@ -1,0 +1,432 @@
+part of forest
+
+spec fn FragmentsByNode.is_valid(self) -> Bool {
+  @starts.size >= 1 and @starts[@starts.size - 1] == @ids.size and never_fall(@starts)
+}
+
+spec fn never_fall(starts: [u32]) -> Bool {
+  every j in 0..starts.size {
+    every i in 0..j { starts[i] <= starts[j] }
+  }
+}
+
+spec fn FragmentsByNode.span(self, start: Int, end: Int) -> List<FragmentId> {
+  opaque
+
+  claim result.size <= 0xffff_ffff
+
+  is_inside = 0 <= start < @starts.size and 0 <= end < @starts.size
+  if is_inside and @starts[start] <= @starts[end] <= @ids.size {
+    @ids[@starts[start]..@starts[end]]
+  } else {
+    []
+  }
+}
+
+spec fn ids_at(
+  rooted: FragmentsByNode,
+  inner: FragmentsByNode,
+  sizes: [u32],
+  node: Int,
+) -> List<FragmentId> {
+  if 0 <= node < sizes.size {
+    rooted.span(node, node + 1) + inner.span(node, node + sizes[node])
+  } else {
+    []
+  }
+}
+
+// A subtree that starts inside another ends inside it too.
+spec fn are_nested(sizes: [u32]) -> Bool {
+  opaque
+
+  (every node, size in sizes { 1 <= size and node + size <= sizes.size })
+    and every a in 0..sizes.size {
+      every b in a..sizes.size {
+        if b < a + sizes[a] { b + sizes[b] <= a + sizes[a] }
+      }
+    }
+}
+
+// Each tree starts where the one before it ends.
+spec fn are_roots(roots: [Node], sizes: [u32]) -> Bool {
+  opaque
+
+  (if roots.size == 0 { sizes.size == 0 } else { roots[0] == 0 })
+    and (every at, root in roots {
+      0 <= root < sizes.size
+        and root + sizes[root] == if at + 1 < roots.size { roots[at + 1] } else { sizes.size }
+    })
+    and every j in 0..roots.size {
+      every i in 0..j { roots[i] + sizes[roots[i]] <= roots[j] }
+    }
+}
+
+spec fn have_fragments(rooted: FragmentsByNode, inner: FragmentsByNode, sizes: [u32]) -> Bool {
+  opaque
+
+  every node in 0..sizes.size { ids_at(rooted, inner, sizes, node).size >= 1 }
+}
+
+proof fn an_empty_forest_is_valid(stored: FragmentsByNode) {
+  claim are_nested([]) and are_roots([], []) and have_fragments(stored, stored, [])
+}
+
+spec type Kind = rooted | inner
+
+spec fn own_grams<Label: Owned>(
+  kind: Kind,
+  tree: Tree<Label>,
+  top: Int,
+  shape: FragmentShape,
+) -> List<List<Label?>> {
+  require 0 <= top < tree.size()
+
+  match kind {
+    :rooted => grams_from(tree, top, shape, tree.end(top), -1, top)
+    :inner => grams_from(tree, top, shape, tree.end(top), top, top + 1)
+  }
+}
+
+spec fn FragmentsByNode.extends(self, earlier: FragmentsByNode) -> Bool {
+  @is_valid()
+    and earlier.is_valid()
+    and earlier.ids.is_prefix_of(@ids)
+    and earlier.starts.is_prefix_of(@starts)
+}
+
+// Whether this is `earlier`, and then the fragments of a tree's first `count` nodes.
+spec fn FragmentsByNode.adds<Label: Key + Copy + Owned>(
+  self,
+  earlier: FragmentsByNode,
+  kind: Kind,
+  tree: Tree<Label>,
+  count: Int,
+  dictionary: Dictionary<Label>,
+) -> Bool {
+  require count <= tree.size()
+
+  root = earlier.starts.size - 1
+  @extends(earlier) and @starts.size == earlier.starts.size + count and every top in 0..count {
+    spells(
+      dictionary.meanings(),
+      @span(root + top, root + top + 1),
+      own_grams(kind, tree, top, dictionary.shape),
+    )
+  }
+}
+
+spec fn adds_sizes<Label: Owned>(
+  earlier: [u32],
+  sizes: [u32],
+  tree: Tree<Label>,
+  count: Int,
+) -> Bool {
+  require count <= tree.size()
+
+  earlier.is_prefix_of(sizes)
+    and sizes.size == earlier.size + count
+    and every node in earlier.size..sizes.size {
+      node + sizes[node] == earlier.size + tree.end(node - earlier.size)
+    }
+}
+
+proof fn no_node_is_added<Label: Key + Copy + Owned>(
+  stored: FragmentsByNode,
+  kind: Kind,
+  tree: Tree<Label>,
+  dictionary: Dictionary<Label>,
+) {
+  require stored.is_valid()
+  claim stored.adds(stored, kind, tree, 0, dictionary)
+}
+
+proof fn node_is_added<Label: Key + Copy + Owned>(
+  first: FragmentsByNode,
+  before: FragmentsByNode,
+  after: FragmentsByNode,
+  kind: Kind,
+  tree: Tree<Label>,
+  top: Int,
+  earlier: Dictionary<Label>,
+  dictionary: Dictionary<Label>,
+) {
+  spec meanings = dictionary.meanings()
+
+  require 0 <= top < tree.size(),
+    dictionary.extends(earlier),
+    before.adds(first, kind, tree, top, earlier)
+  require adds(meanings, before.ids, after.ids, own_grams(kind, tree, top, dictionary.shape))
+  require after.starts.size == before.starts.size + 1, before.starts.is_prefix_of(after.starts)
+  require after.starts[before.starts.size] == after.ids.size
+
+  claim after.adds(first, kind, tree, top + 1, dictionary)
+
+  root = first.starts.size - 1
+  unfold adds(meanings, before.ids, after.ids, own_grams(kind, tree, top, dictionary.shape))
+  prove after.extends(before)
+  prove after.span(root + top, root + top + 1) == after.ids[before.ids.size..] by {
+    unfold after.span(root + top, root + top + 1)
+  }
+
+  prove every node in 0..top {
+    spells(
+      meanings,
+      after.span(root + node, root + node + 1),
+      own_grams(kind, tree, node, dictionary.shape),
+    )
+  } by {
+    span_is_kept(before, after, root + node, root + node + 1)
+    spelling_is_kept(
+      earlier.meanings(),
+      meanings,
+      before.span(root + node, root + node + 1),
+      own_grams(kind, tree, node, dictionary.shape),
+    )
+  }
+}
+
+proof fn spelling_is_kept<T: Exact>(earlier: [T], meanings: [T], ids: [u32], items: [T]) {
+  require earlier.is_prefix_of(meanings), spells(earlier, ids, items)
+  claim spells(meanings, ids, items)
+}
+
+proof fn span_is_kept(earlier: FragmentsByNode, later: FragmentsByNode, start: Int, end: Int) {
+  require later.extends(earlier), 0 <= start <= end < earlier.starts.size
+  claim later.span(start, end) == earlier.span(start, end)
+
+  unfold later.span(start, end)
+  unfold earlier.span(start, end)
+}
+
+proof fn spans_join(stored: FragmentsByNode, start: Int, middle: Int, end: Int) {
+  require stored.is_valid(), 0 <= start <= middle <= end < stored.starts.size
+  claim stored.span(start, end) == stored.span(start, middle) + stored.span(middle, end)
+  claim stored.span(start, start).size == 0
+
+  unfold stored.span(start, end)
+  unfold stored.span(start, middle)
+  unfold stored.span(middle, end)
+  unfold stored.span(start, start)
+}
+
+proof fn sizes_stay_nested<Label: Owned>(
+  roots: [Node],
+  earlier: [u32],
+  sizes: [u32],
+  tree: Tree<Label>,
+) {
+  require are_nested(earlier),
+    are_roots(roots, earlier),
+    adds_sizes(earlier, sizes, tree, tree.size())
+  claim are_nested(sizes), are_roots(roots + [earlier.size], sizes)
+
+  unfold are_nested(earlier)
+  unfold are_nested(sizes)
+  unfold are_roots(roots, earlier)
+  unfold are_roots(roots + [earlier.size], sizes)
+  prove tree.end(0) == tree.size()
+  prove earlier.size + sizes[earlier.size] == sizes.size
+  prove every a in 0..tree.size() {
+    every b in a..tree.end(a) { tree.end(b) <= tree.end(a) }
+  }
+}
+
+spec fn keeps_nodes(
+  earlier: Forest,
+  rooted: FragmentsByNode,
+  inner: FragmentsByNode,
+  sizes: [u32],
+) -> Bool {
+  earlier.node_counts.is_prefix_of(sizes)
+    and every node in 0..earlier.size() { ids_at(rooted, inner, sizes, node) == earlier.ids(node) }
+}
+
+proof fn earlier_nodes_are_kept(
+  earlier: Forest,
+  rooted: FragmentsByNode,
+  inner: FragmentsByNode,
+  sizes: [u32],
+) {
+  require rooted.extends(earlier.rooted),
+    inner.extends(earlier.inner),
+    earlier.node_counts.is_prefix_of(sizes)
+  claim keeps_nodes(earlier, rooted, inner, sizes)
+
+  prove every node in 0..earlier.size() {
+    ids_at(rooted, inner, sizes, node) == earlier.ids(node)
+  } by {
+    subtree_is_inside(earlier, node)
+    span_is_kept(earlier.rooted, rooted, node, node + 1)
+    span_is_kept(earlier.inner, inner, node, node + sizes[node])
+  }
+}
+
+spec fn is_stored<Label: Key + Copy + Owned>(
+  rooted: FragmentsByNode,
+  inner: FragmentsByNode,
+  sizes: [u32],
+  root: Int,
+  tree: Tree<Label>,
+  dictionary: Dictionary<Label>,
+) -> Bool {
+  opaque
+
+  0 <= root and root + tree.size() <= sizes.size and every top in 0..tree.size() {
+    top + sizes[root + top] == tree.end(top)
+      and spells(
+        dictionary.meanings(),
+        ids_at(rooted, inner, sizes, root + top),
+        stored_grams(tree, top, dictionary.shape),
+      )
+  }
+}
+
+spec fn FragmentsByNode.has_tree<Label: Key + Copy + Owned>(
+  self,
+  root: Int,
+  kind: Kind,
+  tree: Tree<Label>,
+  dictionary: Dictionary<Label>,
+) -> Bool {
+  @is_valid() and 0 <= root and root + tree.size() < @starts.size and every top in 0..tree.size() {
+    spells(
+      dictionary.meanings(),
+      @span(root + top, root + top + 1),
+      own_grams(kind, tree, top, dictionary.shape),
+    )
+  }
+}
+
+proof fn tree_is_stored<Label: Key + Copy + Owned>(
+  rooted: FragmentsByNode,
+  inner: FragmentsByNode,
+  sizes: [u32],
+  root: Int,
+  tree: Tree<Label>,
+  dictionary: Dictionary<Label>,
+) {
+  require rooted.has_tree(root, :rooted, tree, dictionary),
+    inner.has_tree(root, :inner, tree, dictionary)
+  require root + tree.size() <= sizes.size,
+    every top in 0..tree.size() { top + sizes[root + top] == tree.end(top) }
+  claim is_stored(rooted, inner, sizes, root, tree, dictionary)
+
+  (meanings, shape) = (dictionary.meanings(), dictionary.shape)
+  prove every top in 0..tree.size() {
+    spells(meanings, ids_at(rooted, inner, sizes, root + top), stored_grams(tree, top, shape))
+  } by {
+    inner_span_is_stored(inner, root, tree, top, tree.end(top), dictionary)
+    spells_joined(
+      meanings,
+      meanings,
+      rooted.span(root + top, root + top + 1),
+      own_grams(:rooted, tree, top, shape),
+      inner.span(root + top, root + tree.end(top)),
+      inner_grams(tree, top, tree.end(top), shape),
+    )
+  }
+
+  unfold is_stored(rooted, inner, sizes, root, tree, dictionary)
+}
+
+proof fn inner_span_is_stored<Label: Key + Copy + Owned>(
+  inner: FragmentsByNode,
+  root: Int,
+  tree: Tree<Label>,
+  start: Int,
+  end: Int,
+  dictionary: Dictionary<Label>,
+) {
+  spec (meanings, shape) = (dictionary.meanings(), dictionary.shape)
+
+  require inner.has_tree(root, :inner, tree, dictionary), 0 <= start <= end <= tree.size()
+  decreases end
+
+  claim spells(meanings, inner.span(root + start, root + end), inner_grams(tree, start, end, shape))
+
+  spans_join(inner, root + start, root + max(start, end - 1), root + end)
+  if end > start {
+    top = end - 1
+    inner_span_is_stored(inner, root, tree, start, top, dictionary)
+    spells_joined(
+      meanings,
+      meanings,
+      inner.span(root + start, root + top),
+      inner_grams(tree, start, top, shape),
+      inner.span(root + top, root + top + 1),
+      own_grams(:inner, tree, top, shape),
+    )
+  }
+}
+
+proof fn all_have_fragments<Label: Key + Copy + Owned>(
+  earlier: Forest,
+  rooted: FragmentsByNode,
+  inner: FragmentsByNode,
+  sizes: [u32],
+  tree: Tree<Label>,
+  dictionary: Dictionary<Label>,
+) {
+  require keeps_nodes(earlier, rooted, inner, sizes), sizes.size == earlier.size() + tree.size()
+  require is_stored(rooted, inner, sizes, earlier.size(), tree, dictionary)
+  claim have_fragments(rooted, inner, sizes)
+
+  unfold is_stored(rooted, inner, sizes, earlier.size(), tree, dictionary)
+  prove every node in 0..sizes.size { ids_at(rooted, inner, sizes, node).size >= 1 } by {
+    top = node - earlier.size()
+    if top < 0 {
+      subtree_is_inside(earlier, node)
+    } else {
+      rooted_and_inner_are_all(tree, top, dictionary.shape)
+      permutation_size(
+        stored_grams(tree, top, dictionary.shape),
+        grams(tree, top, dictionary.shape),
+      )
+      prove top + sizes[earlier.size() + top] == tree.end(top)
+    }
+  }
+
+  unfold have_fragments(rooted, inner, sizes)
+}
+
+pub proof fn subtree_is_inside(forest: Forest, node: Int) {
+  require 0 <= node < forest.size()
+  claim node < forest.end(node) <= forest.size() and forest.ids(node).size >= 1
+
+  unfold are_nested(forest.node_counts)
+  unfold have_fragments(forest.rooted, forest.inner, forest.node_counts)
+}
+
+pub proof fn trees_are_kept<Label: Key + Copy + Owned>(
+  earlier: Forest,
+  later: Forest,
+  number: Int,
+  tree: Tree<Label>,
+  was: Dictionary<Label>,
+  dictionary: Dictionary<Label>,
+) {
+  require later.extends(earlier), dictionary.extends(was), earlier.holds(number, tree, was)
+  claim later.holds(number, tree, dictionary)
+
+  root = earlier.roots[number]
+  unfold is_stored(earlier.rooted, earlier.inner, earlier.node_counts, root, tree, was)
+  prove every top in 0..tree.size() {
+    top + later.node_counts[root + top] == tree.end(top)
+      and spells(
+        dictionary.meanings(),
+        later.ids(root + top),
+        stored_grams(tree, top, dictionary.shape),
+      )
+  } by {
+    prove top + earlier.node_counts[root + top] == tree.end(top)
+    spelling_is_kept(
+      was.meanings(),
+      dictionary.meanings(),
+      earlier.ids(root + top),
+      stored_grams(tree, top, dictionary.shape),
+    )
+  }
+
+  unfold is_stored(later.rooted, later.inner, later.node_counts, root, tree, dictionary)
+}
