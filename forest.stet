@@ -71,7 +71,8 @@ pub fn Forest.add<Label: Key + Copy + Owned>(
     dictionary.extends(old dictionary)
       and @extends(old self)
       and @size() == result + tree.size()
-      and @roots == old @roots + [result]
+      and @tree_count() == (old self).tree_count() + 1
+      and @roots[@roots.size - 1] == result
       and result == (old self).size()
       and @holds((old self).tree_count(), tree, dictionary)
   }
@@ -151,16 +152,23 @@ pub fn Forest.parent(self, node: Node) -> Node? {
 }
 
 pub fn Forest.subtree(self, node: Node) -> Subtree {
-  claim @has(result) and @node(result) == node and result.size == @node_counts[node]
+  claim @owns(result) and @top(result) == node and result.size == @node_counts[node]
 
   proof unfold are_roots(@roots, @node_counts)
   tree = @roots.partition_point(root => root <= node) - 1
   Subtree.at(tree, node - @roots[tree], @node_counts[node])
 }
 
-pub fn Forest.node(self, subtree: Subtree) -> Node { @roots[subtree.tree] + subtree.position }
+pub fn Forest.node(self, subtree: Subtree) -> Node {
+  claim result == @top(subtree)
+
+  @roots[subtree.tree] + subtree.position
+}
 
 pub fn Forest.has(self, subtree: Subtree) -> Bool {
+  claim result == @owns(subtree)
+
+  proof unfold are_roots(@roots, @node_counts)
   root = @roots.get(subtree.tree) else return false
   subtree.position < @node_counts[root] and subtree.size == @node_counts[root + subtree.position]
 }
@@ -242,6 +250,20 @@ pub spec fn Forest.inner_ids(self, start: Node, end: Node) -> List<FragmentId> {
 
 pub spec fn Forest.tree_count(self) -> Int { @roots.size }
 
+// Whether a subtree is one of this forest's.
+pub spec fn Forest.owns(self, subtree: Subtree) -> Bool {
+  top = @top(subtree)
+  subtree.tree < @roots.size
+    and 0 <= @roots[subtree.tree]
+    and top < @size()
+    and subtree.position < @node_counts[@roots[subtree.tree]]
+    and subtree.size == @node_counts[top]
+}
+
+pub spec fn Forest.top(self, subtree: Subtree) -> Int {
+  if subtree.tree < @roots.size { @roots[subtree.tree] + subtree.position } else { -1 }
+}
+
 // Whether one of the trees is this one: each of its subtrees has the right size and fragments.
 pub spec fn Forest.holds<Label: Key + Copy + Owned>(
   self,
@@ -251,6 +273,14 @@ pub spec fn Forest.holds<Label: Key + Copy + Owned>(
 ) -> Bool {
   0 <= number < @roots.size
     and is_stored(@rooted, @inner, @node_counts, @roots[number], tree, dictionary)
+}
+
+pub spec fn Forest.holds_just<Label: Key + Copy + Owned>(
+  self,
+  trees: [Tree<Label>],
+  dictionary: Dictionary<Label>,
+) -> Bool {
+  trees.size == @roots.size and every number, tree in trees { @holds(number, tree, dictionary) }
 }
 
 // Whether this has all of an earlier forest's trees, unchanged.

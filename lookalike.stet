@@ -2,15 +2,17 @@
 
 pub module
 
+part rules, proofs/lookalike
+
 import ./families { groups }
-import ./forest { Forest }
+import ./forest { Forest, trees_are_kept, subtrees_are_the_trees }
 import ./fragment { Dictionary }
 import ./postings { Postings }
 import ./profile { Profile }
 import ./runs { Runs }
 import ./search { Probe, Searcher }
 import ./subtree { Hit, is_apart, nearest_apart, outermost }
-import ./tree
+import ./tree { nodes_under }
 
 pub type Tree<Label: Owned> = tree.Tree<Label>
 pub type Fragment<Label: Owned> = fragment.Fragment<Label>
@@ -61,29 +63,52 @@ pub type Index<Label: Key + Copy + Owned> {
   forest: Forest,
   runs: Runs,
   postings: Postings,
+  trees: ProofOnly<List<Tree<Label>>>,
 }
+  claim @forest.holds_just(@trees, @dictionary)
 
 pub fn Index.new(trees: [Tree<Label>], shape: FragmentShape = FragmentShape {}) -> Index<Label>
     fails TooLarge {
+  claim if succeeds {
+    identical(result.trees, trees) and result.dictionary.shape == shape
+  }
+
   var dictionary = Dictionary<Label>.new(shape), all = Forest.new()
-  for each_tree in trees { _ = all.add(each_tree, edit dictionary) }
+  for at, each_tree in trees {
+    invariant all.holds_just(trees[..at], dictionary) and dictionary.shape == shape
+
+    spec (before, earlier) = (all, dictionary)
+    _ = all.add(each_tree, edit dictionary)
+    prove every number in 0..at { all.holds(number, trees[number], dictionary) } by {
+      trees_are_kept(before, all, number, trees[number], earlier, dictionary)
+    }
+  }
+
   runs = Runs.new(all)
   postings = Postings.new(all, runs, dictionary.size())
-  Index { dictionary, forest: all, runs, postings }
+  Index { dictionary, forest: all, runs, postings, trees: proof_only(trees) }
 }
 
 // Returns the subtree that's reached from a tree's root by taking these children, counted from 0.
 pub fn Index.subtree(self, tree: Int, path: [Int]) -> Subtree? {
+  claim if result is some(found) { @has(found) }
+
+  proof subtrees_are_right(self)
   @forest.subtree(try @forest.follow(tree, path))
 }
 
 // Returns which child to take at each step, to get from the root of a subtree's tree to its own.
 pub fn Index.path(self, subtree: Subtree) -> List<Int> {
+  claim @has(subtree)
+
   @check_is_own(subtree)
   @forest.path(@forest.node(subtree))
 }
 
 fn Index.check_is_own(self, subtree: Subtree) {
+  claim @has(subtree) and @forest.owns(subtree)
+
+  proof subtrees_are_right(self)
   if not @forest.has(subtree) { panic("the subtree is from another index") }
 }
 

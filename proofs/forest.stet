@@ -430,3 +430,29 @@ pub proof fn trees_are_kept<Label: Key + Copy + Owned>(
 
   unfold is_stored(later.rooted, later.inner, later.node_counts, root, tree, dictionary)
 }
+
+pub proof fn subtrees_are_the_trees<Label: Key + Copy + Owned>(
+  forest: Forest,
+  tree: Tree<Label>,
+  dictionary: Dictionary<Label>,
+  subtree: Subtree,
+) {
+  spec top = subtree.position
+
+  require forest.holds(subtree.tree, tree, dictionary)
+
+  claim forest.owns(subtree) == (top < tree.size() and top + subtree.size == tree.end(top))
+  claim if forest.owns(subtree) {
+    spells(
+      dictionary.meanings(),
+      forest.ids(forest.top(subtree)),
+      stored_grams(tree, top, dictionary.shape),
+    )
+  }
+
+  root = forest.roots[subtree.tree]
+  unfold is_stored(forest.rooted, forest.inner, forest.node_counts, root, tree, dictionary)
+  prove tree.end(0) == tree.size()
+  prove 0 + forest.node_counts[root + 0] == tree.end(0)
+  if top < tree.size() { prove top + forest.node_counts[root + top] == tree.end(top) }
+}

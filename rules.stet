@@ -1,0 +1,35 @@
+// The words that the package's claims are written in. They're about the trees that were indexed,
+// and know nothing of how an index is stored or searched.
+part of lookalike
+
+// Whether a subtree's position is that of a node of its tree, and its size is that node's.
+spec fn Index.has(self, part: Subtree) -> Bool {
+  part.tree < @trees.size
+    and part.position < @trees[part.tree].size()
+    and part.position + part.size == @trees[part.tree].end(part.position)
+}
+
+// Whether `outer` is `inner` or one of its ancestors, going by the tree's parents and children.
+spec fn Index.is_in(self, inner: Subtree, outer: Subtree) -> Bool {
+  inner.tree == outer.tree
+    and inner.tree < @trees.size
+    and @trees[inner.tree].is_under(inner.position, outer.position)
+}
+
+spec fn Index.are_related(self, a: Subtree, b: Subtree) -> Bool { @is_in(a, b) or @is_in(b, a) }
+
+// What `contains` and `is_apart` work out from positions and sizes is true of the trees.
+pub proof fn positions_show_ancestry<Label: Key + Copy + Owned>(
+  index: Index<Label>,
+  a: Subtree,
+  b: Subtree,
+) {
+  require index.has(a), index.has(b)
+  claim a.contains(b) == index.is_in(b, a)
+  claim is_apart(a, b) == not index.are_related(a, b)
+
+  if a.tree == b.tree {
+    nodes_under(index.trees[a.tree], a.position, b.position)
+    nodes_under(index.trees[a.tree], b.position, a.position)
+  }
+}
