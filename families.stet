@@ -62,6 +62,8 @@ fn without_copies(
   max_distance: Distance,
   min_size: Size,
 ) -> List<u32> {
+  proved require 0 <= top < forest.size()
+
   var stretch = List<u32>()
   push_rest_of_run(forest, top, edit stretch)
   while stretch.size >= shortest_stretch {

@@ -26,7 +26,9 @@ pub type Forest {
 }
   claim @inner.is_valid() and @inner.starts.size == @node_counts.size + 1
   claim @rooted.is_valid() and @rooted.starts.size == @node_counts.size + 1
-  claim are_nested(@node_counts) and are_roots(@roots, @node_counts)
+  claim @node_counts.size <= 0xffff_ffff
+    and sizes_nest(@node_counts)
+    and are_roots(@roots, @node_counts)
   claim have_fragments(@rooted, @inner, @node_counts)
 
 // The fragments of node n are those from starts[n] up to starts[n + 1].
@@ -50,6 +52,8 @@ TooLarge is Shown {
 // A node is the parent in at most `siblings + 1` fragments on average, each of which is stored for
 // at most `ancestors` topmost nodes.
 fn max_nodes(shape: FragmentShape) -> Int {
+  claim 0 <= result <= 0xffff_ffff
+
   Int(i128(0xffff_ffff / shape.ancestors) / (i128(shape.siblings) + 1))
 }
 
@@ -262,6 +266,13 @@ pub spec fn Forest.owns(self, subtree: Subtree) -> Bool {
 
 pub spec fn Forest.top(self, subtree: Subtree) -> Int {
   if subtree.tree < @roots.size { @roots[subtree.tree] + subtree.position } else { -1 }
+}
+
+// Whether there are some subtrees, and each contains the next.
+pub spec fn Forest.are_nested(self, nodes: [u32]) -> Bool {
+  nodes.size >= 1 and (every node in nodes { node < @size() }) and every j in 0..nodes.size {
+    every i in 0..j { nodes[i] < nodes[j] and @end(nodes[j]) <= @end(nodes[i]) }
+  }
 }
 
 // Whether one of the trees is this one: each of its subtrees has the right size and fragments.

@@ -4,7 +4,9 @@
 // parent has more fragments than its children have together, so at most one child is of its scale.
 // A *run* is a path down a tree that stays at one scale. A node lies inside at most one run of each
 // scale, so all the runs can be read in n log n steps, however deep the trees are.
-import ./forest { Forest, Node }
+part proofs/runs
+
+import ./forest { Forest, Node, subtree_is_inside, subtrees_nest }
 
 pub type RunId = Int
 
@@ -12,51 +14,94 @@ pub type RunId = Int
 pub type Runs {
   nodes: List<u32> = [],
   starts: List<u32> = [0],
-  largest: List<Int> = [],
+  pub readonly largest: List<Int> = [],
   smallest: List<Int> = [],
 }
 
 pub fn Runs.new(forest: Forest) -> Runs {
-  var tops = List<Node>()
-  for node in 0..forest.size() {
-    if forest.parent(node) is some(parent) and is_same_scale(forest, parent, node) { continue }
-    tops.push(node)
-  }
+  claim result.cover(forest)
 
-  tops.sort_by_int(top => forest.fragment_count(top))
-
+  tops = tops_by_fragment_count(forest)
   var runs = Runs {}
-  for top in tops {
+  for at, top in tops {
+    invariant runs.start_at(forest, tops[..at])
+
+    spec before = runs
     push_rest_of_run(forest, top, edit runs.nodes)
     runs.starts.push(u32(runs.nodes.size))
     runs.largest.push(forest.fragment_count(top))
     runs.smallest.push(forest.fragment_count(runs.nodes[runs.nodes.size - 1]))
+    proof run_is_added(before, runs, forest, tops[..at], top)
+    prove tops[..at] + [top] == tops[..at + 1]
   }
 
+  proof tops_give_a_cover(runs, forest, tops)
   runs
+}
+
+// Returns the nodes that aren't the next in any run.
+fn tops_by_fragment_count(forest: Forest) -> List<Node> {
+  claim are_tops(forest, result)
+
+  var is_top = List.filled(forest.size(), true), tops = List<Node>()
+  for node in 0..forest.size() {
+    invariant is_top.size == forest.size() and every top in tops { 0 <= top < forest.size() }
+    invariant every other in 0..forest.size() { is_top[other] or has_node_above(forest, other) }
+    invariant every other in 0..node { tops.has(other) or has_node_above(forest, other) }
+
+    if is_top[node] { tops.push(node) }
+    if next_in_run(forest, node) is some(next) { is_top[next] = false }
+  }
+
+  tops.sort_by_int(top => forest.fragment_count(top))
+  tops
 }
 
 // The least fragment count that's of the same scale as this one.
 pub fn scale_floor(fragment_count: Int) -> Int {
+  claim if 1 <= fragment_count <= 1 << 48 { result == scale_of(fragment_count) }
+
   1 << (63 - Int(u64(fragment_count).leading_zeros()))
 }
 
 fn is_same_scale(forest: Forest, parent: Node, child: Node) -> Bool {
-  forest.fragment_count(child) >= scale_floor(forest.fragment_count(parent))
+  proved require 0 <= parent < forest.size()
+  claim result == shares_scale(forest, parent, child)
+
+  proof subtree_is_inside(forest, parent)
+  count = forest.fragment_count(parent)
+  scale_floor(count) <= forest.fragment_count(child) <= count
 }
 
 // Adds a node to `nodes`, and then those that are below it in its run.
 pub fn push_rest_of_run(forest: Forest, first: Node, edit nodes: List<u32>) {
+  proved require 0 <= first < forest.size()
+  claim nodes == old nodes + run_from(forest, first)
+
   var next: Node? = first
   while next is some(node) {
+    invariant match next {
+      some(top) => 0 <= top < forest.size()
+        and nodes + run_from(forest, top) == old nodes + run_from(forest, first)
+      none => nodes == old nodes + run_from(forest, first)
+    }
+
     nodes.push(u32(node))
     next = next_in_run(forest, node)
   }
 }
 
 fn next_in_run(forest: Forest, parent: Node) -> Node? {
+  proved require 0 <= parent < forest.size()
+  claim result == next_from(forest, parent, parent + 1)
+
+  proof subtree_is_inside(forest, parent)
   var child = parent + 1
   while child < forest.end(parent) {
+    invariant child > parent
+      and next_from(forest, parent, child) == next_from(forest, parent, parent + 1)
+
+    proof subtree_is_inside(forest, child)
     if is_same_scale(forest, parent, child) { return child }
     child = forest.end(child)
   }
@@ -67,10 +112,47 @@ fn next_in_run(forest: Forest, parent: Node) -> Node? {
 pub fn Runs.size(self) -> Int { @starts.size - 1 }
 
 // A run's subtrees, from the largest down.
-pub fn Runs.members(self, run: RunId) -> [u32] { @nodes[@starts[run]..@starts[run + 1]] }
+pub fn Runs.members(self, run: RunId) -> [u32] {
+  claim 0 <= run < @size() and result == @run(run)
+
+  proof unfold @run(run)
+  @nodes[@starts[run]..@starts[run + 1]]
+}
 
 // The fragment count of a run's smallest subtree.
 pub fn Runs.smallest(self, run: RunId) -> Int { @smallest[run] }
 
 // Counts the runs whose largest fragment count passes a test, which has to pass all lower counts.
 pub fn Runs.count_while(self, passes: fn(Int) -> Bool) -> Int { @largest.partition_point(passes) }
+
+pub spec fn Runs.run(self, run: RunId) -> List<u32> {
+  opaque
+
+  is_inside = 0 <= run < @starts.size - 1 and @starts[run] <= @starts[run + 1] <= @nodes.size
+  if is_inside { @nodes[@starts[run]..@starts[run + 1]] } else { [] }
+}
+
+// Whether every node is in a run, and the runs are as this module describes them.
+pub spec fn Runs.cover(self, forest: Forest) -> Bool {
+  @largest.size == @size()
+    and @smallest.size == @size()
+    and (every run in 0..@size() { is_run(forest, @run(run), @largest[run], @smallest[run]) })
+    and (every b in 0..@size() {
+      every a in 0..b { @largest[a] <= @largest[b] }
+    })
+    and every node in 0..forest.size() { @has(node) }
+}
+
+pub spec fn Runs.has(self, node: Node) -> Bool {
+  opaque
+
+  any run in 0..@size() {
+    any member in @run(run) { member == node }
+  }
+}
+
+pub spec fn is_run(forest: Forest, members: [u32], largest: Int, smallest: Int) -> Bool {
+  forest.are_nested(members) and every node in members {
+    scale_of(largest) <= forest.ids(node).size <= largest and smallest <= forest.ids(node).size
+  }
+}

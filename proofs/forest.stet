@@ -37,7 +37,7 @@ spec fn ids_at(
 }
 
 // A subtree that starts inside another ends inside it too.
-spec fn are_nested(sizes: [u32]) -> Bool {
+spec fn sizes_nest(sizes: [u32]) -> Bool {
   opaque
 
   (every node, size in sizes { 1 <= size and node + size <= sizes.size })
@@ -69,7 +69,7 @@ spec fn have_fragments(rooted: FragmentsByNode, inner: FragmentsByNode, sizes: [
 }
 
 proof fn an_empty_forest_is_valid(stored: FragmentsByNode) {
-  claim are_nested([]) and are_roots([], []) and have_fragments(stored, stored, [])
+  claim sizes_nest([]) and are_roots([], []) and have_fragments(stored, stored, [])
 }
 
 spec type Kind = rooted | inner
@@ -216,13 +216,13 @@ proof fn sizes_stay_nested<Label: Owned>(
   sizes: [u32],
   tree: Tree<Label>,
 ) {
-  require are_nested(earlier),
+  require sizes_nest(earlier),
     are_roots(roots, earlier),
     adds_sizes(earlier, sizes, tree, tree.size())
-  claim are_nested(sizes), are_roots(roots + [earlier.size], sizes)
+  claim sizes_nest(sizes), are_roots(roots + [earlier.size], sizes)
 
-  unfold are_nested(earlier)
-  unfold are_nested(sizes)
+  unfold sizes_nest(earlier)
+  unfold sizes_nest(sizes)
   unfold are_roots(roots, earlier)
   unfold are_roots(roots + [earlier.size], sizes)
   prove tree.end(0) == tree.size()
@@ -392,10 +392,17 @@ proof fn all_have_fragments<Label: Key + Copy + Owned>(
 
 pub proof fn subtree_is_inside(forest: Forest, node: Int) {
   require 0 <= node < forest.size()
-  claim node < forest.end(node) <= forest.size() and forest.ids(node).size >= 1
+  claim node < forest.end(node) <= forest.size() and 1 <= forest.ids(node).size <= 1 << 33
 
-  unfold are_nested(forest.node_counts)
+  unfold sizes_nest(forest.node_counts)
   unfold have_fragments(forest.rooted, forest.inner, forest.node_counts)
+}
+
+pub proof fn subtrees_nest(forest: Forest, outer: Int, inner: Int) {
+  require 0 <= outer < forest.size(), outer <= inner < forest.end(outer)
+  claim inner < forest.size() and inner < forest.end(inner) <= forest.end(outer)
+
+  unfold sizes_nest(forest.node_counts)
 }
 
 pub proof fn trees_are_kept<Label: Key + Copy + Owned>(
