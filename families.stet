@@ -17,6 +17,7 @@ pub fn groups(
   max_distance: Distance,
   min_size: Size,
 ) -> List<Group> {
+  proved require identical(searcher.forest, forest)
   claim every group in result {
     all_apart(group.copies) and not group.copies.is_empty() and every hit in group.copies {
       is_apart(hit.subtree, group.center) and hit.distance <= max_distance

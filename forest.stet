@@ -76,7 +76,7 @@ pub fn Forest.add<Label: Key + Copy + Owned>(
       and @extends(old self)
       and @size() == result + tree.size()
       and @tree_count() == (old self).tree_count() + 1
-      and @roots[@roots.size - 1] == result
+      and @root((old self).tree_count()) == result
       and result == (old self).size()
       and @holds((old self).tree_count(), tree, dictionary)
   }
@@ -253,6 +253,10 @@ pub spec fn Forest.inner_ids(self, start: Node, end: Node) -> List<FragmentId> {
 }
 
 pub spec fn Forest.tree_count(self) -> Int { @roots.size }
+
+pub spec fn Forest.root(self, number: Int) -> Int {
+  if 0 <= number < @roots.size { @roots[number] } else { -1 }
+}
 
 // Whether a subtree is one of this forest's.
 pub spec fn Forest.owns(self, subtree: Subtree) -> Bool {

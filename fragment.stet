@@ -132,12 +132,27 @@ pub spec fn Dictionary.keeps_labels_of(self, earlier: Dictionary<Label>) -> Bool
   @extends(earlier) and identical(@names(), earlier.names())
 }
 
+pub spec fn are_distinct<T: Exact>(items: [T]) -> Bool {
+  every i, a in items {
+    every j, b in items { i == j or not identical(a, b) }
+  }
+}
+
 // No fragment has two ids.
-pub proof fn ids_are_unique<Label: Key + Copy + Owned>(
-  dictionary: Dictionary<Label>,
-  a: Int,
-  b: Int,
-) {
+pub proof fn meanings_are_distinct<Label: Key + Copy + Owned>(dictionary: Dictionary<Label>) {
+  spec meanings = dictionary.meanings()
+  claim are_distinct(meanings)
+
+  prove every a in 0..meanings.size {
+    every b in 0..meanings.size {
+      if identical(meanings[a], meanings[b]) { a == b }
+    }
+  } by {
+    if identical(meanings[a], meanings[b]) { ids_are_unique(dictionary, a, b) }
+  }
+}
+
+proof fn ids_are_unique<Label: Key + Copy + Owned>(dictionary: Dictionary<Label>, a: Int, b: Int) {
   require 0 <= a < dictionary.meanings().size, 0 <= b < dictionary.meanings().size
   require identical(dictionary.meanings()[a], dictionary.meanings()[b])
   claim a == b

@@ -144,3 +144,19 @@ pub spec fn common<T: Exact>(a: [T], b: [T]) -> Int {
   (earlier, last) = (b[..b.size - 1], b[b.size - 1])
   common(a, earlier) + Int(earlier.count_of(last) < a.count_of(last))
 }
+
+// The part of two lists of fragments that they don't share.
+pub spec fn distance_between<T: Exact>(a: [T], b: [T]) -> F64 {
+  unshared_part(common(a, b), a.size + b.size)
+}
+
+// A subtree of an index has fewer than 2^33 fragments, so the limits leave no real case out.
+pub spec fn unshared_part(shared: Int, total: Int) -> F64 {
+  opaque
+
+  if 0 <= shared <= 1 << 40 and 1 <= total <= 1 << 40 {
+    F64(total - 2 * shared) / F64(total)
+  } else {
+    2.0
+  }
+}

@@ -5,10 +5,14 @@ pub module
 part rules, proofs/lookalike
 
 import ./families { groups }
-import ./forest { Forest, trees_are_kept, subtrees_are_the_trees }
-import ./fragment { Dictionary }
+import ./forest { Forest, trees_are_kept, subtrees_are_the_trees, whole_tree_is_stored }
+import ./fragment { Dictionary, meanings_are_distinct, spells }
+import ./grams {
+  Gram, common_is_symmetric, common_only_counts, distance_between, grams, rooted_and_inner_are_all,
+  stored_grams,
+}
 import ./postings { Postings }
-import ./profile { Profile }
+import ./profile { Profile, ids_count_as_grams, shared_is_common }
 import ./runs { Runs }
 import ./search { Probe, Searcher }
 import ./subtree { Hit, is_apart, nearest_apart, outermost }
@@ -65,7 +69,7 @@ pub type Index<Label: Key + Copy + Owned> {
   postings: Postings,
   trees: ProofOnly<List<Tree<Label>>>,
 }
-  claim @forest.holds_just(@trees, @dictionary)
+  claim @forest.holds_just(@trees, @dictionary) and @runs.cover(@forest)
 
 pub fn Index.new(trees: [Tree<Label>], shape: FragmentShape = FragmentShape {}) -> Index<Label>
     fails TooLarge {
@@ -126,7 +130,10 @@ pub fn Index.within(self, query: Query<Label>, max_distance: Distance) -> List<M
 
   claim if query is :subtree(source) { succeeds and are_apart_from(result, source) }
 
+  claim if succeeds { @are_true(result, query, max_distance) }
+
   target = @target(query)
+  proof matches_are_right(self, target.probe, query, max_distance)
   var searcher = @searcher()
   outermost(searcher.hits(target.probe, max_distance)).map(hit => @explain(hit, target))
 }
@@ -172,12 +179,19 @@ pub fn Index.families(self, max_distance: Distance, min_size: Size) -> List<Fami
   })
 }
 
-fn Index.searcher(self) -> Searcher { Searcher.new(@forest, @runs, @postings) }
+fn Index.searcher(self) -> Searcher {
+  claim identical(result.forest, @forest)
+
+  Searcher.new(@forest, @runs, @postings)
+}
 
 // A query in the index's terms. No subtree of the index has any of its `unknown` fragments.
 type Target<Label: Owned> { probe: Probe, unknown: List<Unshared<Label>> }
 
 fn Index.target(self, query: Query<Label>) -> Target<Label> {
+  claim if succeeds { @is_probe_for(result.probe, query) }
+  claim if query is :subtree(_) { succeeds }
+
   match query {
     :tree(outside) => @outside_target(outside)
     :subtree(own) => @own_target(own)
@@ -185,17 +199,32 @@ fn Index.target(self, query: Query<Label>) -> Target<Label> {
 }
 
 fn Index.own_target(self, query: Subtree) -> Target<Label> {
+  claim @is_probe_for(result.probe, :subtree(query))
+
   @check_is_own(query)
-  Target { probe: Probe.of(@forest, query), unknown: [] }
+  probe = Probe.of(@forest, query)
+  proof own_probe_is_right(self, probe, query)
+  Target { probe, unknown: [] }
 }
 
 // The query gets a dictionary of its own, so that a search doesn't change the index.
 fn Index.outside_target(self, query: Tree<Label>) -> Target<Label> {
+  claim if succeeds { @is_probe_for(result.probe, :tree(query)) }
+
   var own = Dictionary<Label>.new(@dictionary.shape), alone = Forest.new()
   root = alone.add(query, edit own)
+  counted = alone.profile(root)
+  proof lone_tree_is_right(alone, own, query, root, counted)
+  proof meanings_are_distinct(@dictionary)
+  spec (all, from, to) = (grams(query, 0, own.shape), own.meanings(), @dictionary.meanings())
 
   var known = Profile.new(), unknown = List<Unshared<Label>>()
-  for own_id, count in alone.profile(root).counts {
+  for own_id, count in counted.counts {
+    invariant has_only_true_counts(known, to, all)
+    invariant every done, _ in counted.counts {
+      _rest.has(done) or is_translated(from, done, known, to)
+    }
+
     found = own.fragment(own_id)
     match @dictionary.find(found) {
       some(id) => known.set(id, count)
@@ -203,10 +232,13 @@ fn Index.outside_target(self, query: Tree<Label>) -> Target<Label> {
     }
   }
 
+  proof translation_is_whole(counted, from, known, to, all)
   Target { probe: Probe { profile: known, fragment_count: alone.fragment_count(root) }, unknown }
 }
 
 fn Index.explain(self, hit: Hit, target: Target<Label>) -> Match<Label> {
+  claim result.subtree == hit.subtree and identical(result.distance, hit.distance)
+
   found = @forest.profile(@forest.node(hit.subtree))
   Match {
     subtree: hit.subtree,

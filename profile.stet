@@ -1,5 +1,8 @@
 // The fragment counts of one subtree, and how two subtrees' counts compare.
-import ./fragment { FragmentId }
+part proofs/profile
+
+import ./fragment { FragmentId, are_distinct, spells }
+import ./grams { common, unshared_part }
 
 // The part of two subtrees' fragments that they don't share, from 0 for none to 1 for all.
 pub type Distance = F64 where 0.0 <= it <= 1.0
@@ -10,13 +13,22 @@ pub fn distance(shared: Int, total: Int) -> F64 {
     (result == 0.0) == (2 * shared == total)
   }
 
+  claim if 0 <= shared <= 1 << 40 and 1 <= total <= 1 << 40 {
+    identical(result, unshared_part(shared, total))
+  }
+
+  proof unfold unshared_part(shared, total)
   F64(total - 2 * shared) / F64(total)
 }
 
 pub type Profile { pub readonly counts: Map<FragmentId, Int> = Map() }
   claim every _, count in @counts { count >= 1 }
 
-pub fn Profile.new() -> Profile { Profile {} }
+pub fn Profile.new() -> Profile {
+  claim result.counts.is_empty()
+
+  Profile {}
+}
 
 pub fn Profile.add(edit self, fragments: [FragmentId]) {
   claim every id: FragmentId { @count(id) == (old self).count(id) + fragments.count_of(id) }
@@ -26,6 +38,9 @@ pub fn Profile.add(edit self, fragments: [FragmentId]) {
 
 pub fn Profile.set(edit self, id: FragmentId, count: Int) {
   require count >= 1
+  claim every other: FragmentId {
+    @count(other) == if other == id { count } else { (old self).count(other) }
+  }
 
   @counts[id] = count
 }
@@ -35,6 +50,20 @@ pub fn Profile.count(self, id: FragmentId) -> Int { @counts.get(id) else 0 }
 // Whether these are the counts of just those fragments.
 pub spec fn Profile.counts_all(self, fragments: [FragmentId]) -> Bool {
   every id: FragmentId { @count(id) == fragments.count_of(id) }
+}
+
+// How many of some fragments this has too, counting repeats.
+pub spec fn Profile.shared(self, fragments: [FragmentId]) -> Int {
+  opaque
+
+  @counts.entry_list().sum(entry => min(entry.value, fragments.count_of(entry.key)))
+}
+
+// Whether this has the counts of `grams`, for every fragment that has an id.
+pub spec fn Profile.stands_for<T: Exact>(self, meanings: [T], grams: [T]) -> Bool {
+  every id: FragmentId {
+    @count(id) == if id < meanings.size { grams.count_of(meanings[id]) } else { 0 }
+  }
 }
 
 pub fn Profile.total(self) -> Int { @counts.values().sum() }

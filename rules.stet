@@ -33,3 +33,41 @@ pub proof fn positions_show_ancestry<Label: Key + Copy + Owned>(
     nodes_under(index.trees[a.tree], b.position, a.position)
   }
 }
+
+spec fn Index.grams(self, part: Subtree) -> List<Gram<Label>> {
+  if @has(part) { grams(@trees[part.tree], part.position, @dictionary.shape) } else { [] }
+}
+
+spec fn Index.query_grams(self, query: Query<Label>) -> List<Gram<Label>> {
+  match query {
+    :tree(outside) => grams(outside, 0, @dictionary.shape)
+    :subtree(own) => @grams(own)
+  }
+}
+
+// The distance that comparing all the fragment counts directly gives.
+spec fn Index.distance(self, query: Query<Label>, part: Subtree) -> F64 {
+  opaque
+
+  distance_between(@query_grams(query), @grams(part))
+}
+
+// Whether a subtree is near enough to a query, and isn't the query, its ancestor or its descendant.
+spec fn Index.is_near(self, query: Query<Label>, part: Subtree, max_distance: F64) -> Bool {
+  @has(part)
+    and @distance(query, part) <= max_distance
+    and if query is :subtree(source) { not @are_related(part, source) }
+}
+
+// Whether each match is near enough, and states its true distance.
+spec fn Index.are_true(
+  self,
+  matches: [Match<Label>],
+  query: Query<Label>,
+  max_distance: F64,
+) -> Bool {
+  every found in matches {
+    @is_near(query, found.subtree, max_distance)
+      and identical(found.distance, @distance(query, found.subtree))
+  }
+}

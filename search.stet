@@ -2,19 +2,54 @@
 //
 // The postings rule out most runs, and the rest are measured exactly. A run is ruled out only if
 // `is_near` is false for the most that it could share and the fewest fragments that it could have.
-import ./forest { Forest }
+import ./forest { Forest, subtree_is_inside, tops_tell_apart }
+import ./grams { unshared_part }
 import ./fragment { FragmentId }
 import ./postings { Posting, Postings }
-import ./profile { Distance, Profile, distance }
+import ./profile { Distance, Profile, distance, shared_is_bounded }
 import ./runs { RunId, Runs, scale_floor }
 import ./subtree { Hit, Subtree, is_apart }
+import ./tally { Tally }
 
 // What a search looks for. The fragment count includes those that the forest doesn't have, which
 // the profile leaves out. If the query is in the forest, nothing that overlaps its `source`
 // matches.
-pub data Probe { profile: Profile, fragment_count: Int, source: Subtree? = none }
+pub data Probe { profile: Profile, fragment_count: FragmentCount, source: Subtree? = none }
+
+type FragmentCount = Int where 1 <= it <= 1 << 33
+
+pub spec fn Probe.distance_to(self, forest: Forest, node: Int) -> F64 {
+  ids = forest.ids(node)
+  unshared_part(@profile.shared(ids), @fragment_count + ids.size)
+}
+
+// Whether a search should find a subtree.
+pub spec fn Probe.matches(self, forest: Forest, subtree: Subtree, max_distance: F64) -> Bool {
+  forest.owns(subtree)
+    and @distance_to(forest, forest.top(subtree)) <= max_distance
+    and if @source is some(source) { is_apart(subtree, source) }
+}
+
+// Whether a subtree should be found, and this is its distance.
+pub spec fn Probe.has_match(
+  self,
+  forest: Forest,
+  subtree: Subtree,
+  apart: F64,
+  max_distance: F64,
+) -> Bool {
+  @matches(forest, subtree, max_distance)
+    and identical(apart, @distance_to(forest, forest.top(subtree)))
+}
+
+pub spec fn Probe.is_of(self, forest: Forest, source: Subtree) -> Bool {
+  ids = forest.ids(forest.top(source))
+  @profile.counts_all(ids) and @fragment_count == ids.size and @source == source
+}
 
 pub fn Probe.of(forest: Forest, source: Subtree) -> Probe {
+  claim result.is_of(forest, source)
+
   node = forest.node(source)
   Probe { profile: forest.profile(node), fragment_count: forest.fragment_count(node), source }
 }
@@ -34,35 +69,21 @@ fn Probe.least_shared(self, max_distance: Distance) -> Int {
   low
 }
 
-// Keeps count of how many fragments a subtree shares with a probe, as its fragments come and go.
-// `wanted` has how many more of each fragment the probe has than the subtree.
-type Tally { wanted: List<Int>, shared: Int = 0 }
-
-fn Tally.add(edit self, fragments: [FragmentId]) {
-  for id in fragments {
-    @shared += Int(@wanted[id] > 0)
-    @wanted[id] -= 1
-  }
-}
-
-fn Tally.remove(edit self, fragments: [FragmentId]) {
-  for id in fragments {
-    @wanted[id] += 1
-    @shared -= Int(@wanted[id] > 0)
-  }
-}
-
 // Holds the scratch space for a series of searches. It's all zeros between them.
 pub type Searcher {
-  forest: read Forest,
+  pub readonly forest: read Forest,
   runs: read Runs,
   postings: read Postings,
   tally: Tally,
   shared_by_run: List<u32>,
 }
+  claim @runs.cover(@forest) and @tally.is_empty()
 
 pub fn Searcher.new(forest: Forest, runs: Runs, postings: Postings) -> Searcher {
-  tally = Tally { wanted: List.filled(postings.distinct_fragments(), 0) }
+  proved require runs.cover(forest)
+  claim identical(result.forest, forest)
+
+  tally = Tally.new(postings.distinct_fragments())
   Searcher { forest, runs, postings, tally, shared_by_run: List.filled(runs.size(), u32(0)) }
 }
 
@@ -73,9 +94,12 @@ pub fn Searcher.hits(edit self, probe: Probe, max_distance: Distance) -> List<Hi
     every hit in result { is_apart(hit.subtree, source) }
   }
 
-  var hits = List<Hit>()
-  @each_near(probe, max_distance, (subtree, apart) => hits.push(Hit { subtree, distance: apart }))
-  hits
+  claim identical(@forest, old @forest)
+  claim every hit in result {
+    probe.has_match(@forest, hit.subtree, hit.distance, max_distance)
+  }
+
+  @near(probe, max_distance).map(near => Hit { subtree: near.subtree, distance: near.distance })
 }
 
 // Takes subtrees that each contain the next. If this is false, none of them has a near copy with
@@ -87,7 +111,9 @@ pub fn Searcher.may_have_copy(
   max_distance: Distance,
   min_size: Size,
 ) -> Bool {
-  var profile = Profile.new(), has_copy = false
+  claim identical(@forest, old @forest)
+
+  var profile = Profile.new()
   @forest.each_slice(nested, fragments => profile.add(fragments))
   smallest = nested[nested.size - 1]
   probe = Probe {
@@ -96,23 +122,62 @@ pub fn Searcher.may_have_copy(
     source: @forest.subtree(smallest),
   }
 
-  @each_near(probe, max_distance, (subtree, _) => if subtree.size >= min_size { has_copy = true })
-  has_copy
+  @near(probe, max_distance).any(near => near.subtree.size >= min_size)
 }
 
-fn Searcher.each_near(edit self, probe: Probe, max_distance: Distance, visit: fn(Subtree, F64)) {
-  for id, count in probe.profile.counts { @tally.wanted[id] = count }
-  for run in @candidates(probe, max_distance) {
-    measure(@forest, @runs.members(run), edit @tally, (node, shared) => {
-      apart = distance(shared, probe.fragment_count + @forest.fragment_count(node))
-      if apart > max_distance { return }
-      subtree = @forest.subtree(node)
-      if probe.source is some(source) and subtree.overlaps(source) { return }
-      visit(subtree, apart)
-    })
+// Unlike a Hit's, this distance can be negative, since `may_have_copy` understates a probe's count.
+data Near { subtree: Subtree, distance: F64 }
+
+fn Searcher.near(edit self, probe: Probe, max_distance: Distance) -> List<Near> {
+  claim identical(@forest, old @forest)
+  claim are_matches(result, probe, @forest, max_distance)
+
+  candidates = @candidates(probe, max_distance)
+  var found = List<Near>(), shared = List<Int>()
+  @tally.load(probe.profile)
+  for run in candidates {
+    invariant @tally.is_loaded_with(probe.profile)
+      and are_matches(found, probe, @forest, max_distance)
+
+    members = @runs.members(run)
+    @tally.measure(@forest, members, edit shared)
+    for at, node in members {
+      invariant are_matches(found, probe, @forest, max_distance)
+
+      if probe.judge(@forest, node, shared[at], max_distance) is some(near) { found.push(near) }
+    }
   }
 
-  for id, _ in probe.profile.counts { @tally.wanted[id] = 0 }
+  @tally.unload(probe.profile)
+  found
+}
+
+// Returns a subtree and its distance, if it's a match.
+inline fn Probe.judge(
+  self,
+  forest: Forest,
+  node: Int,
+  shared: Int,
+  max_distance: Distance,
+) -> Near? {
+  proved require 0 <= node < forest.size() and shared == @profile.shared(forest.ids(node))
+  claim if result is some(near) {
+    @has_match(forest, near.subtree, near.distance, max_distance)
+  }
+
+  proof subtree_is_inside(forest, node)
+  proof shared_is_bounded(@profile, forest.ids(node))
+  apart = distance(shared, @fragment_count + forest.fragment_count(node))
+  if apart > max_distance { return none }
+  subtree = forest.subtree(node)
+  if @source is some(source) and subtree.overlaps(source) { return none }
+  Near { subtree, distance: apart }
+}
+
+spec fn are_matches(found: [Near], probe: Probe, forest: Forest, max_distance: F64) -> Bool {
+  every near in found {
+    probe.has_match(forest, near.subtree, near.distance, max_distance)
+  }
 }
 
 // One of the probe's fragments: how many it has, and which runs of a suitable size have some.
@@ -120,6 +185,8 @@ data Term { count: Int, postings: [Posting] }
 
 // Returns the runs that may have a match.
 fn Searcher.candidates(edit self, probe: Probe, max_distance: Distance) -> List<RunId> {
+  claim identical(self, Searcher { ..old self, shared_by_run: @shared_by_run })
+
   least = probe.least_shared(max_distance)
   if least == 0 { return List.filled_by(@runs.size(), run => run) }
 
@@ -156,21 +223,4 @@ fn Searcher.candidates(edit self, probe: Probe, max_distance: Distance) -> List<
   })
 
   touched
-}
-
-// Reports how many fragments each member of a run shares with the probe. It works upward, so that
-// each member adds only the inner fragments that the one below it lacks.
-fn measure(forest: Forest, members: [u32], edit tally: Tally, report: fn(Int, Int)) {
-  var start = Int(members[members.size - 1]), end = start
-  for node in reverse members {
-    tally.add(forest.inner_fragments(node, start))
-    tally.add(forest.inner_fragments(end, forest.end(node)))
-    (start, end) = (node, forest.end(node))
-
-    tally.add(forest.rooted_fragments(node))
-    report(node, tally.shared)
-    tally.remove(forest.rooted_fragments(node))
-  }
-
-  tally.remove(forest.inner_fragments(start, end))
 }

@@ -463,3 +463,46 @@ pub proof fn subtrees_are_the_trees<Label: Key + Copy + Owned>(
   prove 0 + forest.node_counts[root + 0] == tree.end(0)
   if top < tree.size() { prove top + forest.node_counts[root + top] == tree.end(top) }
 }
+
+pub proof fn whole_tree_is_stored<Label: Key + Copy + Owned>(
+  forest: Forest,
+  number: Int,
+  tree: Tree<Label>,
+  dictionary: Dictionary<Label>,
+) {
+  require forest.holds(number, tree, dictionary)
+  claim spells(
+    dictionary.meanings(),
+    forest.ids(forest.root(number)),
+    stored_grams(tree, 0, dictionary.shape),
+  )
+
+  root = forest.roots[number]
+  unfold is_stored(forest.rooted, forest.inner, forest.node_counts, root, tree, dictionary)
+  prove 0 + forest.node_counts[root + 0] == tree.end(0)
+}
+
+pub proof fn inner_ids_join(forest: Forest, start: Int, middle: Int, end: Int) {
+  require 0 <= start <= middle <= end <= forest.size()
+  claim forest.inner_ids(start, end)
+    == forest.inner_ids(start, middle) + forest.inner_ids(middle, end)
+  claim forest.inner_ids(start, start).size == 0
+
+  spans_join(forest.inner, start, middle, end)
+}
+
+// Two subtrees are apart just if their nodes are.
+pub proof fn tops_tell_apart(forest: Forest, a: Subtree, b: Subtree) {
+  require forest.owns(a), forest.owns(b)
+
+  spec (a_top, b_top) = (forest.top(a), forest.top(b))
+  claim is_apart(a, b) == (a_top + a.size <= b_top or b_top + b.size <= a_top)
+  claim a.contains(b) == (a_top <= b_top < a_top + a.size)
+  claim (a == b) == (a_top == b_top)
+  claim if a.contains(b) { b_top + b.size <= a_top + a.size }
+
+  unfold are_roots(forest.roots, forest.node_counts)
+  subtrees_nest(forest, forest.roots[a.tree], a_top)
+  subtrees_nest(forest, forest.roots[b.tree], b_top)
+  if a.contains(b) { subtrees_nest(forest, a_top, b_top) }
+}

@@ -7,3 +7,214 @@ proof fn subtrees_are_right<Label: Key + Copy + Owned>(index: Index<Label>) {
     }
   }
 }
+
+spec fn Index.stored_grams(self, part: Subtree) -> List<Gram<Label>> {
+  if @has(part) {
+    stored_grams(@trees[part.tree], part.position, @dictionary.shape)
+  } else {
+    []
+  }
+}
+
+proof fn ids_are_right<Label: Key + Copy + Owned>(index: Index<Label>, part: Subtree) {
+  require index.has(part)
+
+  spec ids = index.forest.ids(index.forest.top(part))
+  claim index.forest.owns(part) and ids.size == index.grams(part).size
+  claim spells(index.dictionary.meanings(), ids, index.stored_grams(part))
+  claim is_permutation(index.stored_grams(part), index.grams(part))
+
+  subtrees_are_the_trees(index.forest, index.trees[part.tree], index.dictionary, part)
+  rooted_and_inner_are_all(index.trees[part.tree], part.position, index.dictionary.shape)
+  permutation_size(index.stored_grams(part), index.grams(part))
+}
+
+proof fn profile_is_right<Label: Key + Copy + Owned>(
+  dictionary: Dictionary<Label>,
+  profile: Profile,
+  ids: [u32],
+  stored: [Gram<Label>],
+  all: [Gram<Label>],
+) {
+  spec meanings = dictionary.meanings()
+
+  require profile.counts_all(ids), spells(meanings, ids, stored), is_permutation(stored, all)
+
+  claim profile.stands_for(meanings, all)
+
+  meanings_are_distinct(dictionary)
+  prove every id: u32 {
+    profile.count(id) == if id < meanings.size { all.count_of(meanings[id]) } else { 0 }
+  } by {
+    ids_count_as_grams(meanings, ids, stored, id)
+    if id < meanings.size { permutation_count_of(stored, all, meanings[id]) }
+  }
+}
+
+// Whether a probe is a query, put in the index's terms.
+spec fn Index.is_probe_for(self, probe: Probe, query: Query<Label>) -> Bool {
+  probe.profile.stands_for(@dictionary.meanings(), @query_grams(query))
+    and probe.fragment_count == @query_grams(query).size
+    and match query {
+      :tree(_) => probe.source is none
+      :subtree(own) => probe.source == own and @has(own)
+    }
+}
+
+proof fn own_probe_is_right<Label: Key + Copy + Owned>(
+  index: Index<Label>,
+  probe: Probe,
+  own: Subtree,
+) {
+  require index.has(own), probe.is_of(index.forest, own)
+  claim index.is_probe_for(probe, :subtree(own))
+
+  ids_are_right(index, own)
+  ids = index.forest.ids(index.forest.top(own))
+  profile_is_right(index.dictionary, probe.profile, ids, index.stored_grams(own), index.grams(own))
+}
+
+proof fn distance_is_right<Label: Key + Copy + Owned>(
+  index: Index<Label>,
+  probe: Probe,
+  query: Query<Label>,
+  part: Subtree,
+) {
+  require index.is_probe_for(probe, query), index.has(part)
+  claim identical(
+    probe.distance_to(index.forest, index.forest.top(part)),
+    index.distance(query, part),
+  )
+
+  (wanted, stored) = (index.query_grams(query), index.stored_grams(part))
+  ids_are_right(index, part)
+  meanings_are_distinct(index.dictionary)
+  shared_is_common(
+    probe.profile,
+    index.dictionary.meanings(),
+    wanted,
+    index.forest.ids(index.forest.top(part)),
+    stored,
+  )
+  common_is_symmetric(wanted, stored)
+  common_only_counts(stored, index.grams(part), wanted)
+  common_is_symmetric(wanted, index.grams(part))
+  unfold index.distance(query, part)
+}
+
+// Whether what a probe matches in the forest is what's near the query in the trees.
+spec fn Index.agrees_with(self, probe: Probe, query: Query<Label>, max_distance: F64) -> Bool {
+  every part: Subtree {
+    probe.matches(@forest, part, max_distance) == @is_near(query, part, max_distance)
+      and if @has(part) {
+        identical(probe.distance_to(@forest, @forest.top(part)), @distance(query, part))
+      }
+  }
+}
+
+proof fn matches_are_right<Label: Key + Copy + Owned>(
+  index: Index<Label>,
+  probe: Probe,
+  query: Query<Label>,
+  max_distance: F64,
+) {
+  require index.is_probe_for(probe, query)
+  claim index.agrees_with(probe, query, max_distance)
+
+  subtrees_are_right(index)
+  prove every part: Subtree {
+    probe.matches(index.forest, part, max_distance) == index.is_near(query, part, max_distance)
+      and if index.has(part) {
+        identical(
+          probe.distance_to(index.forest, index.forest.top(part)),
+          index.distance(query, part),
+        )
+      }
+  } by {
+    if index.has(part) {
+      distance_is_right(index, probe, query, part)
+      if query is :subtree(own) { positions_show_ancestry(index, part, own) }
+    }
+  }
+}
+
+proof fn lone_tree_is_right<Label: Key + Copy + Owned>(
+  alone: Forest,
+  own: Dictionary<Label>,
+  lone: Tree<Label>,
+  root: Int,
+  profile: Profile,
+) {
+  require alone.holds(0, lone, own), alone.root(0) == root, profile.counts_all(alone.ids(root))
+
+  spec all = grams(lone, 0, own.shape)
+  claim profile.stands_for(own.meanings(), all) and has_ids(own.meanings(), all)
+  claim alone.ids(root).size == all.size
+
+  stored = stored_grams(lone, 0, own.shape)
+  whole_tree_is_stored(alone, 0, lone, own)
+  rooted_and_inner_are_all(lone, 0, own.shape)
+  permutation_size(stored, all)
+  profile_is_right(own, profile, alone.ids(root), stored, all)
+  all_have_ids(own.meanings(), alone.ids(root), stored, all)
+}
+
+// Whether each of some fragments is what some id stands for.
+spec fn has_ids<T: Exact>(meanings: [T], all: [T]) -> Bool {
+  every gram in all {
+    any id: u32 { id < meanings.size and identical(meanings[id], gram) }
+  }
+}
+
+proof fn all_have_ids<T: Exact>(meanings: [T], ids: [u32], stored: [T], all: [T]) {
+  require spells(meanings, ids, stored), is_permutation(stored, all)
+  claim has_ids(meanings, all)
+
+  prove every gram in all {
+    any id: u32 { id < meanings.size and identical(meanings[id], gram) }
+  } by {
+    permutation_count_of(stored, all, gram)
+    count_of_identical(all, gram)
+    count_of_identical(stored, gram)
+    if stored.find_where(other => identical(other, gram)) is some(at) {
+      prove identical(meanings[ids[at]], gram)
+    }
+  }
+}
+
+proof fn translation_is_whole<T: Exact>(
+  profile: Profile,
+  from: [T],
+  known: Profile,
+  to: [T],
+  all: [T],
+) {
+  require profile.stands_for(from, all), has_ids(from, all), has_only_true_counts(known, to, all)
+  require every own_id, _ in profile.counts { is_translated(from, own_id, known, to) }
+  claim known.stands_for(to, all)
+
+  prove every id: u32 {
+    if id < to.size and all.count_of(to[id]) > 0 { known.count(id) > 0 }
+  } by {
+    count_of_identical(all, to[id])
+    prove any own_id: u32 { own_id < from.size and identical(from[own_id], to[id]) }
+    prove every own_id: u32 {
+      if own_id < from.size and identical(from[own_id], to[id]) { known.count(id) > 0 }
+    } by {
+      prove profile.count(own_id) > 0
+      prove is_translated(from, own_id, known, to)
+    }
+  }
+}
+
+spec fn has_only_true_counts<T: Exact>(known: Profile, meanings: [T], all: [T]) -> Bool {
+  every id: u32 {
+    known.count(id) == 0 or (id < meanings.size and known.count(id) == all.count_of(meanings[id]))
+  }
+}
+
+spec fn is_translated<T: Exact>(from: [T], own_id: u32, known: Profile, to: [T]) -> Bool {
+  own_id < from.size and every id: u32 {
+    if id < to.size and identical(to[id], from[own_id]) { known.count(id) > 0 }
+  }
+}

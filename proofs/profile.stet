@@ -1,0 +1,92 @@
+part of profile
+
+proof fn one_more_is_shared(profile: Profile, earlier: [FragmentId], id: FragmentId) {
+  claim profile.shared(earlier + [id])
+    == profile.shared(earlier) + Int(earlier.count_of(id) < profile.count(id))
+
+  (entries, all) = (profile.counts.entry_list(), earlier + [id])
+  unfold profile.shared(earlier)
+  unfold profile.shared(all)
+  if profile.counts.position(id) is some(at) {
+    sum_differs_at(
+      entries,
+      at,
+      entry => min(entry.value, earlier.count_of(entry.key)),
+      entry => min(entry.value, all.count_of(entry.key)),
+    )
+  } else {
+    sum_same(
+      entries,
+      entry => min(entry.value, earlier.count_of(entry.key)),
+      entry => min(entry.value, all.count_of(entry.key)),
+    )
+  }
+}
+
+// Says what's shared of some fragments, given what's shared of all but the last.
+proof fn shared_by_steps(profile: Profile, fragments: [FragmentId]) {
+  claim profile.shared(fragments)
+    == if fragments.size == 0 {
+      0
+    } else {
+      (earlier, last) = (fragments[..fragments.size - 1], fragments[fragments.size - 1])
+      profile.shared(earlier) + Int(earlier.count_of(last) < profile.count(last))
+    }
+
+  if fragments.size == 0 {
+    unfold profile.shared(fragments)
+    sum_bounds(
+      profile.counts.entry_list(),
+      entry => min(entry.value, fragments.count_of(entry.key)),
+      0,
+      0,
+    )
+  } else {
+    (earlier, last) = (fragments[..fragments.size - 1], fragments[fragments.size - 1])
+    one_more_is_shared(profile, earlier, last)
+    prove earlier + [last] == fragments
+  }
+}
+
+pub proof fn shared_is_bounded(profile: Profile, fragments: [FragmentId]) {
+  decreases fragments.size
+  claim 0 <= profile.shared(fragments) <= fragments.size
+
+  shared_by_steps(profile, fragments)
+  if fragments.size > 0 { shared_is_bounded(profile, fragments[..fragments.size - 1]) }
+}
+
+pub proof fn ids_count_as_grams<T: Exact>(
+  meanings: [T],
+  ids: [FragmentId],
+  grams: [T],
+  id: FragmentId,
+) {
+  require are_distinct(meanings), spells(meanings, ids, grams)
+  decreases ids.size
+  claim ids.count_of(id) == if id < meanings.size { grams.count_of(meanings[id]) } else { 0 }
+
+  if ids.size > 0 {
+    ids_count_as_grams(meanings, ids[..ids.size - 1], grams[..ids.size - 1], id)
+  }
+}
+
+// Counting ids gives what counting the fragments themselves would.
+pub proof fn shared_is_common<T: Exact>(
+  profile: Profile,
+  meanings: [T],
+  query: [T],
+  ids: [FragmentId],
+  grams: [T],
+) {
+  require are_distinct(meanings), profile.stands_for(meanings, query), spells(meanings, ids, grams)
+  decreases ids.size
+  claim profile.shared(ids) == common(query, grams)
+
+  shared_by_steps(profile, ids)
+  if ids.size > 0 {
+    last = ids.size - 1
+    shared_is_common(profile, meanings, query, ids[..last], grams[..last])
+    ids_count_as_grams(meanings, ids[..last], grams[..last], ids[last])
+  }
+}
