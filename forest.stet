@@ -225,11 +225,20 @@ pub fn Forest.fragment_count(self, node: Node) -> Int {
   @rooted_fragments(node).size + @inner_fragments(node, @end(node)).size
 }
 
-// Takes subtrees that each contain the next. Visits slices that between them have every fragment at
-// least as many times as any of those subtrees does, and exactly as many if there's only one.
-pub fn Forest.each_slice(self, nested: [u32], visit: fn([FragmentId])) {
-  for node in nested { visit(@rooted_fragments(node)) }
-  visit(@inner_fragments(nested[0], @end(nested[0])))
+// Counts the fragments of `all_ids`.
+pub fn Forest.joint_profile(self, nested: [u32]) -> Profile {
+  proved require @are_nested(nested)
+  claim result.counts_all(@all_ids(nested))
+
+  var profile = Profile.new()
+  for at, node in nested {
+    invariant profile.counts_all(@all_rooted_ids(nested[..at]))
+
+    profile.add(@rooted_fragments(node))
+  }
+
+  profile.add(@inner_fragments(nested[0], @end(nested[0])))
+  profile
 }
 
 pub fn Forest.profile(self, node: Node) -> Profile {
@@ -250,6 +259,18 @@ pub spec fn Forest.rooted_ids(self, node: Node) -> List<FragmentId> { @rooted.sp
 
 pub spec fn Forest.inner_ids(self, start: Node, end: Node) -> List<FragmentId> {
   @inner.span(start, end)
+}
+
+// Takes subtrees that each contain the next. The result has every fragment at least as many times
+// as any of those subtrees does.
+pub spec fn Forest.all_ids(self, nested: [u32]) -> List<FragmentId> {
+  if nested.size == 0 or nested[0] >= @size() { return [] }
+  @all_rooted_ids(nested) + @inner_ids(nested[0], nested[0] + @node_counts[nested[0]])
+}
+
+pub spec fn Forest.all_rooted_ids(self, nodes: [u32]) -> List<FragmentId> {
+  if nodes.size == 0 { return [] }
+  @all_rooted_ids(nodes[..nodes.size - 1]) + @rooted_ids(nodes[nodes.size - 1])
 }
 
 pub spec fn Forest.tree_count(self) -> Int { @roots.size }

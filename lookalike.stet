@@ -69,7 +69,8 @@ pub type Index<Label: Key + Copy + Owned> {
   postings: Postings,
   trees: ProofOnly<List<Tree<Label>>>,
 }
-  claim @forest.holds_just(@trees, @dictionary) and @runs.cover(@forest)
+  claim @forest.holds_just(@trees, @dictionary)
+  claim @runs.cover(@forest) and @postings.cover(@forest, @runs)
 
 pub fn Index.new(trees: [Tree<Label>], shape: FragmentShape = FragmentShape {}) -> Index<Label>
     fails TooLarge {

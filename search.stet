@@ -111,13 +111,12 @@ pub fn Searcher.may_have_copy(
   max_distance: Distance,
   min_size: Size,
 ) -> Bool {
+  proved require @forest.are_nested(nested)
   claim identical(@forest, old @forest)
 
-  var profile = Profile.new()
-  @forest.each_slice(nested, fragments => profile.add(fragments))
   smallest = nested[nested.size - 1]
   probe = Probe {
-    profile,
+    profile: @forest.joint_profile(nested),
     fragment_count: @forest.fragment_count(smallest),
     source: @forest.subtree(smallest),
   }
