@@ -120,7 +120,15 @@ pub fn Runs.members(self, run: RunId) -> [u32] {
 }
 
 // The fragment count of a run's smallest subtree.
-pub fn Runs.smallest(self, run: RunId) -> Int { @smallest[run] }
+pub fn Runs.smallest(self, run: RunId) -> Int {
+  claim result == @fewest(run)
+
+  @smallest[run]
+}
+
+pub spec fn Runs.fewest(self, run: RunId) -> Int {
+  if 0 <= run < @smallest.size { @smallest[run] } else { 0 }
+}
 
 // Counts the runs whose largest fragment count passes a test, which has to pass all lower counts.
 pub fn Runs.count_while(self, passes: fn(Int) -> Bool) -> Int { @largest.partition_point(passes) }
@@ -152,7 +160,7 @@ pub spec fn Runs.has(self, node: Node) -> Bool {
 }
 
 pub spec fn is_run(forest: Forest, members: [u32], largest: Int, smallest: Int) -> Bool {
-  forest.are_nested(members) and every node in members {
+  1 <= largest <= 1 << 33 and forest.are_nested(members) and every node in members {
     scale_of(largest) <= forest.ids(node).size <= largest and smallest <= forest.ids(node).size
   }
 }

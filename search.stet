@@ -1,13 +1,18 @@
 // Finds every subtree that's within some distance of a query.
 //
 // The postings rule out most runs, and the rest are measured exactly. A run is ruled out only if
-// `is_near` is false for the most that it could share and the fewest fragments that it could have.
-import ./forest { Forest, subtree_is_inside, tops_tell_apart }
+// the sieve refuses the most that it could share, with the fewest fragments that it could have.
+part proofs/search
+
+import ./forest { Forest, all_ids_have_each, subtree_is_inside, tops_tell_apart }
 import ./grams { unshared_part }
 import ./fragment { FragmentId }
-import ./postings { Posting, Postings }
-import ./profile { Distance, Profile, distance, shared_is_bounded }
-import ./runs { RunId, Runs, scale_floor }
+import ./postings { Posting, Postings, count_in_run, cover_runs }
+import ./profile {
+  Distance, Profile, distance, more_fragments_share_more, shared_is_at_most_all, shared_is_bounded,
+}
+import ./runs { RunId, Runs, is_run, scale_floor, scale_of, scales_rise }
+import ./sieve { FragmentCount, Sieve, bounds_pass_too, matches_pass }
 import ./subtree { Hit, Subtree, is_apart }
 import ./tally { Tally }
 
@@ -15,8 +20,6 @@ import ./tally { Tally }
 // the profile leaves out. If the query is in the forest, nothing that overlaps its `source`
 // matches.
 pub data Probe { profile: Profile, fragment_count: FragmentCount, source: Subtree? = none }
-
-type FragmentCount = Int where 1 <= it <= 1 << 33
 
 pub spec fn Probe.distance_to(self, forest: Forest, node: Int) -> F64 {
   ids = forest.ids(node)
@@ -54,21 +57,6 @@ pub fn Probe.of(forest: Forest, source: Subtree) -> Probe {
   Probe { profile: forest.profile(node), fragment_count: forest.fragment_count(node), source }
 }
 
-fn Probe.is_near(self, shared: Int, other_count: Int, max_distance: Distance) -> Bool {
-  distance(shared, @fragment_count + other_count) <= max_distance
-}
-
-// The fewest fragments that a match can share. That's when it has no others.
-fn Probe.least_shared(self, max_distance: Distance) -> Int {
-  var low = 0, high = @fragment_count
-  while low < high {
-    middle = low + (high - low) / 2
-    if @is_near(middle, middle, max_distance) { high = middle } else { low = middle + 1 }
-  }
-
-  low
-}
-
 // Holds the scratch space for a series of searches. It's all zeros between them.
 pub type Searcher {
   pub readonly forest: read Forest,
@@ -77,10 +65,11 @@ pub type Searcher {
   tally: Tally,
   shared_by_run: List<u32>,
 }
-  claim @runs.cover(@forest) and @tally.is_empty()
+  claim @runs.cover(@forest) and @postings.cover(@forest, @runs)
+  claim @tally.is_empty() and every shared in @shared_by_run { shared == 0 }
 
 pub fn Searcher.new(forest: Forest, runs: Runs, postings: Postings) -> Searcher {
-  proved require runs.cover(forest)
+  proved require runs.cover(forest) and postings.cover(forest, runs)
   claim identical(result.forest, forest)
 
   tally = Tally.new(postings.distinct_fragments())
@@ -97,6 +86,12 @@ pub fn Searcher.hits(edit self, probe: Probe, max_distance: Distance) -> List<Hi
   claim identical(@forest, old @forest)
   claim every hit in result {
     probe.has_match(@forest, hit.subtree, hit.distance, max_distance)
+  }
+
+  claim every subtree: Subtree {
+    if probe.matches(@forest, subtree, max_distance) {
+      any hit in result { hit.subtree == subtree }
+    }
   }
 
   @near(probe, max_distance).map(near => Hit { subtree: near.subtree, distance: near.distance })
@@ -130,17 +125,29 @@ data Near { subtree: Subtree, distance: F64 }
 fn Searcher.near(edit self, probe: Probe, max_distance: Distance) -> List<Near> {
   claim identical(@forest, old @forest)
   claim are_matches(result, probe, @forest, max_distance)
+  claim every subtree: Subtree {
+    if probe.matches(@forest, subtree, max_distance) {
+      any near in result { near.subtree == subtree }
+    }
+  }
 
   candidates = @candidates(probe, max_distance)
   var found = List<Near>(), shared = List<Int>()
   @tally.load(probe.profile)
-  for run in candidates {
+  for done, run in candidates {
+    invariant every other in candidates[..done] {
+      probe.are_found(found, @forest, @runs.run(other), max_distance)
+    }
+
     invariant @tally.is_loaded_with(probe.profile)
       and are_matches(found, probe, @forest, max_distance)
 
     members = @runs.members(run)
     @tally.measure(@forest, members, edit shared)
+    spec before = found
     for at, node in members {
+      invariant before.is_prefix_of(found)
+        and probe.are_found(found, @forest, members[..at], max_distance)
       invariant are_matches(found, probe, @forest, max_distance)
 
       if probe.judge(@forest, node, shared[at], max_distance) is some(near) { found.push(near) }
@@ -148,6 +155,7 @@ fn Searcher.near(edit self, probe: Probe, max_distance: Distance) -> List<Near> 
   }
 
   @tally.unload(probe.profile)
+  proof all_are_found(probe, @forest, @runs, candidates, found, max_distance)
   found
 }
 
@@ -160,15 +168,20 @@ inline fn Probe.judge(
   max_distance: Distance,
 ) -> Near? {
   proved require 0 <= node < forest.size() and shared == @profile.shared(forest.ids(node))
-  claim if result is some(near) {
-    @has_match(forest, near.subtree, near.distance, max_distance)
+  claim match result {
+    some(near) => forest.top(near.subtree) == node
+      and @has_match(forest, near.subtree, near.distance, max_distance)
+    none => not @matches_at(forest, node, max_distance)
   }
+
+  proof far_nodes_dont_match(self, forest, node, max_distance)
 
   proof subtree_is_inside(forest, node)
   proof shared_is_bounded(@profile, forest.ids(node))
   apart = distance(shared, @fragment_count + forest.fragment_count(node))
   if apart > max_distance { return none }
   subtree = forest.subtree(node)
+  proof match_is_the_nodes(self, forest, subtree, max_distance)
   if @source is some(source) and subtree.overlaps(source) { return none }
   Near { subtree, distance: apart }
 }
@@ -180,46 +193,156 @@ spec fn are_matches(found: [Near], probe: Probe, forest: Forest, max_distance: F
 }
 
 // One of the probe's fragments: how many it has, and which runs of a suitable size have some.
-data Term { count: Int, postings: [Posting] }
+data Term { id: FragmentId, count: Int, postings: [Posting] } where count >= 1
 
 // Returns the runs that may have a match.
 fn Searcher.candidates(edit self, probe: Probe, max_distance: Distance) -> List<RunId> {
   claim identical(self, Searcher { ..old self, shared_by_run: @shared_by_run })
-
-  least = probe.least_shared(max_distance)
-  if least == 0 { return List.filled_by(@runs.size(), run => run) }
-
-  // A run can be too small to share enough, or too large even if it has all of the probe.
-  all = probe.profile.total()
-  start = @runs.count_while(largest => largest < least)
-  end = @runs.count_while(largest => probe.is_near(all, scale_floor(largest), max_distance))
-
-  var terms = List<Term>()
-  for id, count in probe.profile.counts {
-    terms.push(Term { count, postings: @postings.between(id, start, end) })
+  claim every run in 0..@runs.size() {
+    if probe.reaches(@forest, @runs, run, max_distance) { result.has(run) }
   }
+
+  sieve = Sieve.new(probe.fragment_count, max_distance)
+  if sieve.least == 0 { return List.filled_by(@runs.size(), run => run) }
+
+  (start, end) = suitable_runs(@runs, sieve, probe.profile.total())
+  proof reached_runs_are_in_range(probe, @forest, @runs, sieve, start, end, max_distance)
 
   // The commonest fragments have the most postings and say the least, so every run is assumed to
   // have them. They're too few to make a match, so a match still turns up under another fragment.
-  terms.sort_by_int(term => -term.postings.size / term.count)
+  terms = terms_of(probe.profile, @forest, @runs, @postings, start, end)
   var assumed = 0, touched = List<RunId>()
-  for term in terms {
-    if assumed + term.count <= least * 2 / 3 {
-      assumed += term.count
-      continue
+  for at, term in terms {
+    invariant 0 <= assumed < sieve.least and lists_all(touched, @shared_by_run)
+    invariant every run in start..end {
+      assumed + shared_at(@shared_by_run, run)
+        >= most_shared(terms[..at], run_ids(@forest, @runs, run))
     }
 
-    for posting in term.postings {
-      edit shared = @shared_by_run[posting.run]
-      if shared == 0 { touched.push(posting.run) }
-      shared += u32(min(term.count, Int(posting.count)))
+    prove every run in start..end {
+      ids = run_ids(@forest, @runs, run)
+      most_shared(terms[..at + 1], ids)
+        == most_shared(terms[..at], ids)
+          + min(term.count, count_in_run(@forest, @runs, run, term.id))
+    } by {
+      one_more_term(terms, at, run_ids(@forest, @runs, run))
+    }
+
+    if assumed + term.count <= sieve.least * 2 / 3 {
+      assumed += term.count
+    } else {
+      add_postings(term, edit @shared_by_run, edit touched)
     }
   }
 
-  touched.retain(run => {
-    most = assumed + replace(edit @shared_by_run[run], 0)
-    most >= least and probe.is_near(most, @runs.smallest(run), max_distance)
-  })
+  passing(touched, assumed, sieve, @runs, edit @shared_by_run)
+}
 
-  touched
+// A run can be too small to share enough, or too large even if it has `all` of the probe.
+fn suitable_runs(runs: Runs, sieve: Sieve, all: Int) -> (RunId, RunId) {
+  proved require every largest in runs.largest { 1 <= largest <= 1 << 33 }
+  claim are_suitable(runs, sieve, all, result.0, result.1)
+
+  start = runs.count_while(largest => largest < sieve.least)
+  end = runs.count_while(largest => sieve.passes(all, scale_floor(largest)))
+  (start, end)
+}
+
+// Returns a term for each of a profile's fragments, commonest first, with its postings for the
+// runs from `start` up to `end`.
+fn terms_of(
+  profile: Profile,
+  forest: Forest,
+  runs: Runs,
+  postings: Postings,
+  start: RunId,
+  end: RunId,
+) -> List<Term> {
+  proved require postings.cover(forest, runs) and 0 <= start and end <= runs.size()
+  claim every term in result { cover_runs(term.postings, forest, runs, term.id, start, end) }
+  claim every run in start..end {
+    most_shared(result, run_ids(forest, runs, run)) == profile.shared(run_ids(forest, runs, run))
+  }
+
+  var terms = List<Term>()
+  for at in 0..profile.counts.size {
+    invariant terms.size == at and every done, term in terms {
+      entry = profile.counts.entry_list()[done]
+      term.id == entry.key
+        and term.count == entry.value
+        and cover_runs(term.postings, forest, runs, term.id, start, end)
+    }
+
+    id = profile.counts.key_at(at)
+    terms.push(Term {
+      id,
+      count: profile.counts.value_at(at),
+      postings: postings.between(id, start, end),
+    })
+  }
+
+  spec unsorted = terms
+  terms.sort_by_int(term => -term.postings.size / term.count)
+  prove every run in start..end {
+    most_shared(terms, run_ids(forest, runs, run)) == profile.shared(run_ids(forest, runs, run))
+  } by {
+    terms_are_the_profile(unsorted, profile, run_ids(forest, runs, run))
+    permutation_sum(terms, unsorted, term => term.most(run_ids(forest, runs, run)))
+  }
+
+  terms
+}
+
+// Adds what each run could share of one fragment, and lists the runs that had nothing before.
+fn add_postings(term: Term, edit shared_by_run: [u32], edit touched: List<RunId>) {
+  proved require lists_all(touched, shared_by_run)
+  claim lists_all(touched, shared_by_run)
+  claim every run, shared in shared_by_run { shared >= (old shared_by_run)[run] }
+  claim every posting in term.postings {
+    shared_at(shared_by_run, posting.run)
+      >= shared_at(old shared_by_run, posting.run) + min(term.count, Int(posting.count))
+  }
+
+  for at, posting in term.postings {
+    invariant lists_all(touched, shared_by_run)
+    invariant every run, shared in shared_by_run { shared >= (old shared_by_run)[run] }
+    invariant every done in term.postings[..at] {
+      shared_at(shared_by_run, done.run)
+        >= shared_at(old shared_by_run, done.run) + min(term.count, Int(done.count))
+    }
+
+    edit shared = shared_by_run[posting.run]
+    if shared == 0 { touched.push(posting.run) }
+    shared += u32(min(term.count, Int(posting.count)))
+  }
+}
+
+// Returns the runs that could share enough, and puts every count back to 0.
+fn passing(
+  touched: [RunId],
+  assumed: Int,
+  sieve: Sieve,
+  runs: Runs,
+  edit shared_by_run: [u32],
+) -> List<RunId> {
+  proved require lists_all(touched, shared_by_run)
+  claim every shared in shared_by_run { shared == 0 }
+  claim every run, shared in old shared_by_run {
+    if could_match(runs, run, shared, assumed, sieve) { result.has(run) }
+  }
+
+  var kept = List<RunId>()
+  for at, run in touched {
+    invariant lists_all(touched[at..], shared_by_run)
+    invariant every other, shared in old shared_by_run {
+      shared_by_run[other] == shared
+        or kept.has(other)
+        or not could_match(runs, other, shared, assumed, sieve)
+    }
+
+    most = assumed + replace(edit shared_by_run[run], 0)
+    if most >= sieve.least and sieve.passes(most, runs.smallest(run)) { kept.push(run) }
+  }
+
+  kept
 }

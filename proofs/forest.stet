@@ -506,3 +506,29 @@ pub proof fn tops_tell_apart(forest: Forest, a: Subtree, b: Subtree) {
   subtrees_nest(forest, forest.roots[b.tree], b_top)
   if a.contains(b) { subtrees_nest(forest, a_top, b_top) }
 }
+
+pub proof fn all_ids_have_each(forest: Forest, nested: [u32], at: Int) {
+  require forest.are_nested(nested), 0 <= at < nested.size
+  claim every id: FragmentId {
+    forest.ids(nested[at]).count_of(id) <= forest.all_ids(nested).count_of(id)
+  }
+
+  (top, node) = (Int(nested[0]), Int(nested[at]))
+  subtree_is_inside(forest, top)
+  subtree_is_inside(forest, node)
+  inner_ids_join(forest, top, node, forest.end(node))
+  inner_ids_join(forest, top, forest.end(node), forest.end(top))
+  all_rooted_ids_have_each(forest, nested, at)
+}
+
+proof fn all_rooted_ids_have_each(forest: Forest, nodes: [u32], at: Int) {
+  require 0 <= at < nodes.size
+  decreases nodes.size
+  claim every id: FragmentId {
+    forest.rooted_ids(nodes[at]).count_of(id) <= forest.all_rooted_ids(nodes).count_of(id)
+  }
+
+  if at < nodes.size - 1 {
+    all_rooted_ids_have_each(forest, nodes[..nodes.size - 1], at)
+  }
+}

@@ -56,6 +56,30 @@ pub proof fn shared_is_bounded(profile: Profile, fragments: [FragmentId]) {
   if fragments.size > 0 { shared_is_bounded(profile, fragments[..fragments.size - 1]) }
 }
 
+pub proof fn shared_is_at_most_all(profile: Profile, fragments: [FragmentId]) {
+  claim profile.shared(fragments) <= profile.counts.values().sum()
+
+  unfold profile.shared(fragments)
+  sum_le(
+    profile.counts.entry_list(),
+    entry => min(entry.value, fragments.count_of(entry.key)),
+    entry => entry.value,
+  )
+}
+
+pub proof fn more_fragments_share_more(profile: Profile, fewer: [FragmentId], more: [FragmentId]) {
+  require every id: FragmentId { fewer.count_of(id) <= more.count_of(id) }
+  claim profile.shared(fewer) <= profile.shared(more)
+
+  unfold profile.shared(fewer)
+  unfold profile.shared(more)
+  sum_le(
+    profile.counts.entry_list(),
+    entry => min(entry.value, fewer.count_of(entry.key)),
+    entry => min(entry.value, more.count_of(entry.key)),
+  )
+}
+
 pub proof fn ids_count_as_grams<T: Exact>(
   meanings: [T],
   ids: [FragmentId],

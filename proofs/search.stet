@@ -1,0 +1,235 @@
+part of search
+
+spec fn Term.most(self, fragments: [FragmentId]) -> Int { min(@count, fragments.count_of(@id)) }
+
+spec fn most_shared(terms: [Term], fragments: [FragmentId]) -> Int {
+  terms.sum(term => term.most(fragments))
+}
+
+spec fn run_ids(forest: Forest, runs: Runs, run: Int) -> List<FragmentId> {
+  forest.all_ids(runs.run(run))
+}
+
+// The most that any subtree of a run shares with a probe.
+spec fn Probe.bound(self, forest: Forest, runs: Runs, run: Int) -> Int {
+  @profile.shared(run_ids(forest, runs, run))
+}
+
+spec fn Probe.reaches(self, forest: Forest, runs: Runs, run: Int, max_distance: F64) -> Bool {
+  any node in runs.run(run) { @distance_to(forest, node) <= max_distance }
+}
+
+proof fn terms_are_the_profile(terms: [Term], profile: Profile, fragments: [FragmentId]) {
+  spec entries = profile.counts.entry_list()
+
+  require terms.size == entries.size,
+    every at, term in terms {
+      term.id == entries[at].key and term.count == entries[at].value
+    }
+
+  claim most_shared(terms, fragments) == profile.shared(fragments)
+
+  unfold profile.shared(fragments)
+  prove every end in 0..terms.size + 1 {
+    terms[..end].sum(term => term.most(fragments))
+      == entries[..end].sum(entry => min(entry.value, fragments.count_of(entry.key)))
+  }
+}
+
+proof fn one_more_term(terms: [Term], at: Int, fragments: [FragmentId]) {
+  require 0 <= at < terms.size
+  claim most_shared(terms[..at + 1], fragments)
+    == most_shared(terms[..at], fragments) + terms[at].most(fragments)
+}
+
+// What a run with a match has to be like, which is all that the postings are asked.
+proof fn reached_runs_pass(
+  probe: Probe,
+  forest: Forest,
+  runs: Runs,
+  run: Int,
+  sieve: Sieve,
+  max_distance: Distance,
+) {
+  require runs.cover(forest),
+    0 <= run < runs.size(),
+    sieve.is_for(probe.fragment_count, max_distance)
+  require probe.reaches(forest, runs, run, max_distance)
+
+  spec bound = probe.bound(forest, runs, run)
+  claim bound >= sieve.least and sieve.admits(bound, runs.fewest(run))
+  claim runs.largest[run] >= max(sieve.least, 1)
+  claim sieve.admits(probe.profile.counts.values().sum(), scale_of(runs.largest[run]))
+
+  members = runs.run(run)
+  if members.find_where(node => probe.distance_to(forest, node) <= max_distance) is some(at) {
+    ids = forest.ids(members[at])
+    shared = probe.profile.shared(ids)
+    prove is_run(forest, members, runs.largest[run], runs.fewest(run))
+    subtree_is_inside(forest, members[at])
+    shared_is_bounded(probe.profile, ids)
+    shared_is_at_most_all(probe.profile, ids)
+    all_ids_have_each(forest, members, at)
+    more_fragments_share_more(probe.profile, ids, run_ids(forest, runs, run))
+    matches_pass(sieve, probe.fragment_count, max_distance, shared, ids.size)
+    bounds_pass_too(sieve, shared, ids.size, bound, runs.fewest(run))
+    bounds_pass_too(
+      sieve,
+      shared,
+      ids.size,
+      probe.profile.counts.values().sum(),
+      scale_of(runs.largest[run]),
+    )
+  }
+}
+
+spec fn Probe.is_in_range(
+  self,
+  forest: Forest,
+  runs: Runs,
+  sieve: Sieve,
+  start: Int,
+  end: Int,
+  max_distance: F64,
+) -> Bool {
+  every run in 0..runs.size() {
+    if @reaches(forest, runs, run, max_distance) {
+      bound = @bound(forest, runs, run)
+      start <= run < end and bound >= sieve.least and sieve.admits(bound, runs.fewest(run))
+    }
+  }
+}
+
+spec fn are_suitable(runs: Runs, sieve: Sieve, all: Int, start: Int, end: Int) -> Bool {
+  0 <= start <= runs.largest.size
+    and 0 <= end <= runs.largest.size
+    and (start == 0 or runs.largest[start - 1] < sieve.least)
+    and (end == runs.largest.size or not sieve.admits(all, scale_of(runs.largest[end])))
+}
+
+proof fn reached_runs_are_in_range(
+  probe: Probe,
+  forest: Forest,
+  runs: Runs,
+  sieve: Sieve,
+  start: Int,
+  end: Int,
+  max_distance: Distance,
+) {
+  spec all = probe.profile.counts.values().sum()
+
+  require runs.cover(forest), sieve.is_for(probe.fragment_count, max_distance)
+  require are_suitable(runs, sieve, all, start, end)
+
+  claim probe.is_in_range(forest, runs, sieve, start, end, max_distance)
+
+  prove every run in 0..runs.size() {
+    if probe.reaches(forest, runs, run, max_distance) {
+      bound = probe.bound(forest, runs, run)
+      start <= run < end and bound >= sieve.least and sieve.admits(bound, runs.fewest(run))
+    }
+  } by {
+    reached_runs_pass(probe, forest, runs, run, sieve, max_distance)
+    if run >= end {
+      scales_rise(max(runs.largest[end], 1), runs.largest[run])
+      bounds_pass_too(sieve, all, scale_of(runs.largest[run]), all, scale_of(runs.largest[end]))
+    }
+  }
+}
+
+// Whether every run whose count isn't 0 is listed.
+spec fn lists_all(touched: [Int], shared_by_run: [u32]) -> Bool {
+  every run, shared in shared_by_run { shared == 0 or touched.has(run) }
+}
+
+spec fn shared_at(shared_by_run: [u32], run: Int) -> Int {
+  if 0 <= run < shared_by_run.size { shared_by_run[run] } else { 0 }
+}
+
+spec fn could_match(runs: Runs, run: Int, shared: Int, assumed: Int, sieve: Sieve) -> Bool {
+  most = assumed + shared
+  shared > 0 and most >= sieve.least and sieve.admits(most, runs.fewest(run))
+}
+
+// Whether each of these nodes was found, if it's a match.
+spec fn Probe.are_found(
+  self,
+  found: [Near],
+  forest: Forest,
+  nodes: [u32],
+  max_distance: F64,
+) -> Bool {
+  every node in nodes { @is_found(found, forest, node, max_distance) }
+}
+
+spec fn Probe.is_found(self, found: [Near], forest: Forest, node: Int, max_distance: F64) -> Bool {
+  (any near in found { forest.top(near.subtree) == node })
+    or not @matches_at(forest, node, max_distance)
+}
+
+spec fn Probe.matches_at(self, forest: Forest, node: Int, max_distance: F64) -> Bool {
+  opaque
+
+  any subtree: Subtree {
+    forest.top(subtree) == node and @matches(forest, subtree, max_distance)
+  }
+}
+
+proof fn match_is_the_nodes(probe: Probe, forest: Forest, own: Subtree, max_distance: F64) {
+  require forest.owns(own)
+  claim if probe.matches_at(forest, forest.top(own), max_distance) {
+    probe.matches(forest, own, max_distance)
+  }
+
+  unfold probe.matches_at(forest, forest.top(own), max_distance)
+  prove every other: Subtree {
+    if forest.owns(other) and forest.top(other) == forest.top(own) { other == own }
+  } by {
+    tops_tell_apart(forest, own, other)
+  }
+}
+
+proof fn far_nodes_dont_match(probe: Probe, forest: Forest, node: Int, max_distance: F64) {
+  claim if probe.matches_at(forest, node, max_distance) {
+    probe.distance_to(forest, node) <= max_distance
+  }
+
+  unfold probe.matches_at(forest, node, max_distance)
+}
+
+proof fn all_are_found(
+  probe: Probe,
+  forest: Forest,
+  runs: Runs,
+  candidates: [Int],
+  found: [Near],
+  max_distance: F64,
+) {
+  require runs.cover(forest), are_matches(found, probe, forest, max_distance)
+  require every run in 0..runs.size() {
+    if probe.reaches(forest, runs, run, max_distance) { candidates.has(run) }
+  }
+
+  require every run in candidates { probe.are_found(found, forest, runs.run(run), max_distance) }
+  claim every subtree: Subtree {
+    if probe.matches(forest, subtree, max_distance) {
+      any near in found { near.subtree == subtree }
+    }
+  } by {
+    node = forest.top(subtree)
+    unfold probe.matches_at(forest, node, max_distance)
+    prove probe.matches_at(forest, node, max_distance) and runs.has(node)
+    unfold runs.has(node)
+    prove every run in 0..runs.size() {
+      if any member in runs.run(run) { member == node } {
+        probe.is_found(found, forest, node, max_distance)
+      }
+    } by {
+      prove probe.reaches(forest, runs, run, max_distance)
+    }
+
+    if found.first_where(near => forest.top(near.subtree) == node) is some(near) {
+      tops_tell_apart(forest, subtree, near.subtree)
+    }
+  }
+}

@@ -1,0 +1,89 @@
+// Says when a subtree is too far from a query, given bounds on what it shares and on its size.
+//
+// It works in whole numbers, with the threshold loosened by up to two millionths. Then sharing more
+// or being smaller never rules a subtree out, whichever way a float would have rounded.
+import ./grams { unshared_part }
+import ./profile { Distance }
+
+pub type FragmentCount = Int where 1 <= it <= 1 << 33
+
+const whole = 1 << 20
+
+type Portion = Int where 0 <= it <= whole
+
+// At least `likeness / whole` of two subtrees' fragments have to be shared. `least` is the fewest
+// that a match can share, which is when it has no others.
+pub type Sieve { query_count: FragmentCount, likeness: Portion, pub readonly least: Size }
+
+pub fn Sieve.new(query_count: FragmentCount, max_distance: Distance) -> Sieve {
+  claim result.is_for(query_count, max_distance)
+
+  likeness = least_likeness(max_distance)
+  least = (query_count * likeness).ceil_div(2 * whole - likeness)
+  Sieve { query_count, likeness, least: max(least, Int(max_distance < 1.0)) }
+}
+
+fn least_likeness(max_distance: Distance) -> Portion {
+  max(whole - (max_distance * F64(whole)).to_int_clamped(0, whole) - 2, 0)
+}
+
+pub fn Sieve.passes(self, shared: Int, other_count: Int) -> Bool {
+  claim result == @admits(shared, other_count)
+
+  (@query_count + other_count) * @likeness <= 2 * whole * shared
+}
+
+pub spec fn Sieve.admits(self, shared: Int, other_count: Int) -> Bool {
+  opaque
+
+  (@query_count + other_count) * @likeness <= 2 * whole * shared
+}
+
+pub spec fn Sieve.is_for(self, query_count: Int, max_distance: Distance) -> Bool {
+  @query_count == query_count
+    and @likeness == least_likeness(max_distance)
+    and ((@least - 1) * (2 * whole - @likeness) < query_count * @likeness
+      or (@least == 1 and max_distance < 1.0))
+}
+
+// No subtree that's near enough is ruled out.
+pub proof fn matches_pass(
+  sieve: Sieve,
+  query_count: Int,
+  max_distance: Distance,
+  shared: Int,
+  other_count: Int,
+) {
+  require sieve.is_for(query_count, max_distance), 0 <= shared <= other_count <= 1 << 33
+  require unshared_part(shared, query_count + other_count) <= max_distance
+  claim shared >= sieve.least and sieve.admits(shared, other_count)
+
+  total = query_count + other_count
+  unfold unshared_part(shared, total)
+  rounding_is_allowed_for(shared, total, max_distance)
+  prove (query_count + shared) * sieve.likeness <= total * sieve.likeness
+  prove if shared < sieve.least {
+    shared * (2 * whole - sieve.likeness) <= (sieve.least - 1) * (2 * whole - sieve.likeness)
+  }
+}
+
+proof fn rounding_is_allowed_for(shared: Int, total: Int, max_distance: Distance) {
+  require 0 <= shared <= 1 << 40, 1 <= total <= 1 << 40
+  require F64(total - 2 * shared) / F64(total) <= max_distance
+  claim total * least_likeness(max_distance) <= 2 * whole * shared
+  claim shared > 0 or max_distance >= 1.0
+
+  steps = (max_distance * F64(whole)).to_int_clamped(0, whole) + 2
+  prove (total - 2 * shared) * whole <= steps * total
+  if shared == 0 { all_unshared_is_one(total) }
+}
+
+proof fn all_unshared_is_one(total: Int) {
+  require 1 <= total <= 1 << 40
+  claim F64(total - 2 * 0) / F64(total) == 1.0
+}
+
+pub proof fn bounds_pass_too(sieve: Sieve, shared: Int, other_count: Int, most: Int, fewest: Int) {
+  require sieve.admits(shared, other_count), most >= shared, fewest <= other_count
+  claim sieve.admits(most, fewest)
+}
