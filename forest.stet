@@ -51,7 +51,7 @@ TooLarge is Shown {
 
 // A node is the parent in at most `siblings + 1` fragments on average, each of which is stored for
 // at most `ancestors` topmost nodes.
-fn max_nodes(shape: FragmentShape) -> Int {
+pub fn max_nodes(shape: FragmentShape) -> Int {
   claim 0 <= result <= 0xffff_ffff
 
   Int(i128(0xffff_ffff / shape.ancestors) / (i128(shape.siblings) + 1))
@@ -204,7 +204,15 @@ pub fn Forest.follow(self, tree: Int, path: [Int]) -> Node? {
 pub fn Forest.node_count(self, node: Node) -> Int { @node_counts[node] }
 
 // The first node after a subtree.
-pub fn Forest.end(self, node: Node) -> Node { node + @node_counts[node] }
+pub fn Forest.end(self, node: Node) -> Node {
+  claim 0 <= node < @node_counts.size and result == @past(node)
+
+  node + @node_counts[node]
+}
+
+pub spec fn Forest.past(self, node: Int) -> Int {
+  node + if 0 <= node < @node_counts.size { @node_counts[node] } else { 1 }
+}
 
 pub fn Forest.inner_fragments(self, start: Node, end: Node) -> [FragmentId] {
   claim result == @inner_ids(start, end)
@@ -296,7 +304,7 @@ pub spec fn Forest.top(self, subtree: Subtree) -> Int {
 // Whether there are some subtrees, and each contains the next.
 pub spec fn Forest.are_nested(self, nodes: [u32]) -> Bool {
   nodes.size >= 1 and (every node in nodes { node < @size() }) and every j in 0..nodes.size {
-    every i in 0..j { nodes[i] < nodes[j] and @end(nodes[j]) <= @end(nodes[i]) }
+    every i in 0..j { nodes[i] < nodes[j] and @past(nodes[j]) <= @past(nodes[i]) }
   }
 }
 

@@ -5,10 +5,14 @@ pub module
 part rules, proofs/lookalike
 
 import ./families { groups }
-import ./forest { Forest, trees_are_kept, subtrees_are_the_trees, whole_tree_is_stored }
+import ./forest {
+  Forest, max_nodes, subtree_is_inside, trees_are_kept, subtrees_are_the_trees,
+  whole_tree_is_stored,
+}
 import ./fragment { Dictionary, meanings_are_distinct, spells }
 import ./grams {
-  Gram, common_is_symmetric, common_only_counts, distance_between, grams, rooted_and_inner_are_all,
+  Gram, are_identical, identical_subtrees_have_the_same_grams, the_same_grams_are_at_zero,
+  common_is_symmetric, common_only_counts, distance_between, grams, rooted_and_inner_are_all,
   stored_grams,
 }
 import ./postings { Postings }
@@ -74,6 +78,7 @@ pub type Index<Label: Key + Copy + Owned> {
 
 pub fn Index.new(trees: [Tree<Label>], shape: FragmentShape = FragmentShape {}) -> Index<Label>
     fails TooLarge {
+  claim fails == (trees.sum(each_tree => each_tree.size()) > max_nodes(shape))
   claim if succeeds {
     identical(result.trees, trees) and result.dictionary.shape == shape
   }
@@ -81,6 +86,7 @@ pub fn Index.new(trees: [Tree<Label>], shape: FragmentShape = FragmentShape {}) 
   var dictionary = Dictionary<Label>.new(shape), all = Forest.new()
   for at, each_tree in trees {
     invariant all.holds_just(trees[..at], dictionary) and dictionary.shape == shape
+    invariant all.size() == trees[..at].sum(done => done.size()) <= max_nodes(shape)
 
     spec (before, earlier) = (all, dictionary)
     _ = all.add(each_tree, edit dictionary)
@@ -131,12 +137,34 @@ pub fn Index.within(self, query: Query<Label>, max_distance: Distance) -> List<M
 
   claim if query is :subtree(source) { succeeds and are_apart_from(result, source) }
 
-  claim if succeeds { @are_true(result, query, max_distance) }
+  claim fails == @is_too_large(query)
+  claim if succeeds {
+    @are_true(result, query, max_distance) and @miss_nothing(result, query, max_distance)
+  }
+
+  claim if succeeds { @are_unrelated(result) and are_nearest_first(result) }
+
+  // An exact copy is never lost, however narrow the search, and is never said to differ.
+  claim if succeeds {
+    every part: Subtree {
+      if @is_identical(query, part) and @may_pair(query, part) {
+        any found in result {
+          @is_in(part, found.subtree) and (found.subtree != part or found.distance == 0.0)
+        }
+      }
+    }
+  }
 
   target = @target(query)
-  proof matches_are_right(self, target.probe, query, max_distance)
   var searcher = @searcher()
-  outermost(searcher.hits(target.probe, max_distance)).map(hit => @explain(hit, target))
+  hits = outermost(searcher.hits(target.probe, max_distance))
+  proof {
+    matches_are_right(self, target.probe, query, max_distance)
+    ancestry_is_right(self)
+    copies_are_at_zero(self, query)
+  }
+
+  hits.map(hit => @explain(hit, target))
 }
 
 // Narrow searches are much cheaper, so they're tried first. The last of these admits every subtree
@@ -191,7 +219,7 @@ type Target<Label: Owned> { probe: Probe, unknown: List<Unshared<Label>> }
 
 fn Index.target(self, query: Query<Label>) -> Target<Label> {
   claim if succeeds { @is_probe_for(result.probe, query) }
-  claim if query is :subtree(_) { succeeds }
+  claim fails == @is_too_large(query)
 
   match query {
     :tree(outside) => @outside_target(outside)
@@ -211,6 +239,7 @@ fn Index.own_target(self, query: Subtree) -> Target<Label> {
 // The query gets a dictionary of its own, so that a search doesn't change the index.
 fn Index.outside_target(self, query: Tree<Label>) -> Target<Label> {
   claim if succeeds { @is_probe_for(result.probe, :tree(query)) }
+  claim fails == @is_too_large(:tree(query))
 
   var own = Dictionary<Label>.new(@dictionary.shape), alone = Forest.new()
   root = alone.add(query, edit own)

@@ -52,11 +52,13 @@ spec fn Index.distance(self, query: Query<Label>, part: Subtree) -> F64 {
   distance_between(@query_grams(query), @grams(part))
 }
 
-// Whether a subtree is near enough to a query, and isn't the query, its ancestor or its descendant.
+// A subtree isn't paired with itself, its ancestor or its descendant.
+spec fn Index.may_pair(self, query: Query<Label>, part: Subtree) -> Bool {
+  @has(part) and if query is :subtree(source) { not @are_related(part, source) }
+}
+
 spec fn Index.is_near(self, query: Query<Label>, part: Subtree, max_distance: F64) -> Bool {
-  @has(part)
-    and @distance(query, part) <= max_distance
-    and if query is :subtree(source) { not @are_related(part, source) }
+  @may_pair(query, part) and @distance(query, part) <= max_distance
 }
 
 // Whether each match is near enough, and states its true distance.
@@ -69,5 +71,75 @@ spec fn Index.are_true(
   every found in matches {
     @is_near(query, found.subtree, max_distance)
       and identical(found.distance, @distance(query, found.subtree))
+  }
+}
+
+// Whether each subtree that's near enough is a match, or is inside one.
+spec fn Index.miss_nothing(
+  self,
+  matches: [Match<Label>],
+  query: Query<Label>,
+  max_distance: F64,
+) -> Bool {
+  every part: Subtree {
+    if @is_near(query, part, max_distance) {
+      any found in matches { @is_in(part, found.subtree) }
+    }
+  }
+}
+
+// Whether no match is another, or is inside another.
+spec fn Index.are_unrelated(self, matches: [Match<Label>]) -> Bool {
+  every i, a in matches {
+    every j, b in matches { i == j or not @is_in(a.subtree, b.subtree) }
+  }
+}
+
+spec fn are_nearest_first<Label: Owned>(matches: [Match<Label>]) -> Bool {
+  every j in 0..matches.size {
+    every i in 0..j { matches[i].distance <= matches[j].distance }
+  }
+}
+
+spec fn Index.is_too_large(self, query: Query<Label>) -> Bool {
+  query is :tree(outside) and outside.size() > max_nodes(@dictionary.shape)
+}
+
+// Whatever stands around two identical subtrees, they're at distance zero.
+pub proof fn identical_subtrees_are_at_zero<Label: Key + Copy + Owned>(
+  index: Index<Label>,
+  query: Query<Label>,
+  part: Subtree,
+) {
+  require index.has(part), index.is_identical(query, part)
+  claim index.distance(query, part) == 0.0
+
+  theirs = index.trees[part.tree]
+  shape = index.dictionary.shape
+  if query is :tree(outside) {
+    identical_subtrees_have_the_same_grams(outside, 0, theirs, part.position, shape)
+  }
+
+  if query is :subtree(own) {
+    identical_subtrees_have_the_same_grams(
+      index.trees[own.tree],
+      own.position,
+      theirs,
+      part.position,
+      shape,
+    )
+  }
+
+  ids_are_right(index, part)
+  subtree_is_inside(index.forest, index.forest.top(part))
+  the_same_grams_are_at_zero(index.grams(part))
+  unfold index.distance(query, part)
+}
+
+spec fn Index.is_identical(self, query: Query<Label>, part: Subtree) -> Bool {
+  @has(part) and match query {
+    :tree(outside) => are_identical(outside, 0, @trees[part.tree], part.position)
+    :subtree(own) =>
+      @has(own) and are_identical(@trees[own.tree], own.position, @trees[part.tree], part.position)
   }
 }

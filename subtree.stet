@@ -43,9 +43,15 @@ pub spec fn all_apart(hits: [Hit]) -> Bool {
   }
 }
 
+pub spec fn is_nearest_first(hits: [Hit]) -> Bool {
+  every j in 0..hits.size {
+    every i in 0..j { hits[i].distance <= hits[j].distance }
+  }
+}
+
 // Leaves out each hit that's inside another, and puts the rest nearest first.
 pub fn outermost(take hits: List<Hit>) -> List<Hit> {
-  claim all_apart(result)
+  claim all_apart(result) and is_nearest_first(result)
   claim every hit in result {
     any given in old hits { identical(given, hit) }
   }
@@ -114,5 +120,7 @@ pub fn nearest_apart(take hits: List<Hit>, count: Size) -> List<Hit> {
 
 // Ties go to the larger subtree, and then to the earlier one.
 fn nearest_first(take hits: List<Hit>) -> List<Hit> {
+  claim is_nearest_first(result) and is_permutation(result, old hits)
+
   hits.sorted_by(hit => (hit.distance, -hit.subtree.size, hit.subtree.tree, hit.subtree.position))
 }

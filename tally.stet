@@ -120,7 +120,7 @@ pub fn Tally.measure(edit self, forest: Forest, members: [u32], edit shared: Lis
     invariant if at == members.size {
       start == members[at - 1] and end == start
     } else {
-      start == members[at] and end == forest.end(start)
+      start == members[at] and end == forest.past(start)
     }
 
     invariant shared.size == members.size

@@ -392,15 +392,15 @@ proof fn all_have_fragments<Label: Key + Copy + Owned>(
 
 pub proof fn subtree_is_inside(forest: Forest, node: Int) {
   require 0 <= node < forest.size()
-  claim node < forest.end(node) <= forest.size() and 1 <= forest.ids(node).size <= 1 << 33
+  claim node < forest.past(node) <= forest.size() and 1 <= forest.ids(node).size <= 1 << 33
 
   unfold sizes_nest(forest.node_counts)
   unfold have_fragments(forest.rooted, forest.inner, forest.node_counts)
 }
 
 pub proof fn subtrees_nest(forest: Forest, outer: Int, inner: Int) {
-  require 0 <= outer < forest.size(), outer <= inner < forest.end(outer)
-  claim inner < forest.size() and inner < forest.end(inner) <= forest.end(outer)
+  require 0 <= outer < forest.size(), outer <= inner < forest.past(outer)
+  claim inner < forest.size() and inner < forest.past(inner) <= forest.past(outer)
 
   unfold sizes_nest(forest.node_counts)
 }
@@ -516,8 +516,8 @@ pub proof fn all_ids_have_each(forest: Forest, nested: [u32], at: Int) {
   (top, node) = (Int(nested[0]), Int(nested[at]))
   subtree_is_inside(forest, top)
   subtree_is_inside(forest, node)
-  inner_ids_join(forest, top, node, forest.end(node))
-  inner_ids_join(forest, top, forest.end(node), forest.end(top))
+  inner_ids_join(forest, top, node, forest.past(node))
+  inner_ids_join(forest, top, forest.past(node), forest.past(top))
   all_rooted_ids_have_each(forest, nested, at)
 }
 

@@ -164,7 +164,15 @@ pub proof fn common_only_counts<T: Exact>(a: [T], reordered: [T], b: [T]) {
   }
 }
 
-pub proof fn a_prefix_is_all_common<T: Exact>(a: [T], size: Int) {
+pub proof fn the_same_grams_are_at_zero<T: Exact>(all: [T]) {
+  require 1 <= all.size <= 1 << 33
+  claim distance_between(all, all) == 0.0
+
+  a_prefix_is_all_common(all, all.size)
+  unfold unshared_part(all.size, 2 * all.size)
+}
+
+proof fn a_prefix_is_all_common<T: Exact>(a: [T], size: Int) {
   require 0 <= size <= a.size
   decreases size
   claim common(a, a[..size]) == size

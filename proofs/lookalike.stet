@@ -218,3 +218,23 @@ spec fn is_translated<T: Exact>(from: [T], own_id: u32, known: Profile, to: [T])
     if id < to.size and identical(to[id], from[own_id]) { known.count(id) > 0 }
   }
 }
+
+proof fn ancestry_is_right<Label: Key + Copy + Owned>(index: Index<Label>) {
+  claim every a: Subtree {
+    every b: Subtree {
+      if index.has(a) and index.has(b) {
+        a.contains(b) == index.is_in(b, a) and is_apart(a, b) == not index.are_related(a, b)
+      }
+    }
+  } by {
+    if index.has(a) and index.has(b) { positions_show_ancestry(index, a, b) }
+  }
+}
+
+proof fn copies_are_at_zero<Label: Key + Copy + Owned>(index: Index<Label>, query: Query<Label>) {
+  claim every part: Subtree {
+    if index.is_identical(query, part) { index.distance(query, part) == 0.0 }
+  } by {
+    identical_subtrees_are_at_zero(index, query, part)
+  }
+}

@@ -20,12 +20,12 @@ spec fn next_from(forest: Forest, parent: Int, child: Int) -> Int? {
   require 0 <= parent < forest.size(), parent < child
   decreases forest.size() - child
   claim if result is some(next) {
-    child <= next < min(forest.end(parent), forest.size()) and shares_scale(forest, parent, next)
+    child <= next < min(forest.past(parent), forest.size()) and shares_scale(forest, parent, next)
   }
 
-  if child >= min(forest.end(parent), forest.size()) { return none }
+  if child >= min(forest.past(parent), forest.size()) { return none }
   if shares_scale(forest, parent, child) { return child }
-  next_from(forest, parent, max(forest.end(child), child + 1))
+  next_from(forest, parent, max(forest.past(child), child + 1))
 }
 
 pub spec fn run_from(forest: Forest, top: Int) -> List<u32> {
@@ -58,7 +58,7 @@ pub proof fn run_from_is_a_run(forest: Forest, top: Int) {
     subtrees_nest(forest, top, next)
     scales_rise(forest.ids(next).size, forest.ids(top).size)
     prove run == [u32(top)] + rest
-    prove every node in rest { top < node and forest.end(node) <= forest.end(top) }
+    prove every node in rest { top < node and forest.past(node) <= forest.past(top) }
     prove forest.are_nested(run)
   }
 }

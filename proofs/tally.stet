@@ -88,17 +88,17 @@ proof fn grows_outward(forest: Forest, members: [u32], at: Int, start: Int, end:
   require if at + 1 == members.size {
     start == members[at] and end == start
   } else {
-    start == members[at + 1] and end == forest.end(start)
+    start == members[at + 1] and end == forest.past(start)
   }
 
   spec node = Int(members[at])
-  claim forest.inner_ids(node, forest.end(node))
+  claim forest.inner_ids(node, forest.past(node))
     == forest.inner_ids(node, start)
       + forest.inner_ids(start, end)
-      + forest.inner_ids(end, forest.end(node))
+      + forest.inner_ids(end, forest.past(node))
 
   subtree_is_inside(forest, node)
   subtree_is_inside(forest, start)
   inner_ids_join(forest, node, start, end)
-  inner_ids_join(forest, node, end, forest.end(node))
+  inner_ids_join(forest, node, end, forest.past(node))
 }
