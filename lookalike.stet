@@ -11,15 +11,17 @@ import ./forest {
 }
 import ./fragment { Dictionary, meanings_are_distinct, spells }
 import ./grams {
-  Gram, are_identical, identical_subtrees_have_the_same_grams, the_same_grams_are_at_zero,
-  common_is_symmetric, common_only_counts, distance_between, grams, rooted_and_inner_are_all,
-  stored_grams,
+  Gram, common, only_strangers_are_at_one, are_identical, identical_subtrees_have_the_same_grams,
+  the_same_grams_are_at_zero, common_is_symmetric, common_only_counts, distance_between, grams,
+  rooted_and_inner_are_all, stored_grams,
 }
 import ./postings { Postings }
 import ./profile { Profile, ids_count_as_grams, shared_is_common }
 import ./runs { Runs }
 import ./search { Probe, Searcher }
-import ./subtree { Hit, is_apart, nearest_apart, outermost }
+import ./subtree {
+  Hit, all_apart, is_apart, is_nearest_first, is_outdone, nearest_apart, outermost,
+}
 import ./tree { nodes_under }
 
 pub type Tree<Label: Owned> = tree.Tree<Label>
@@ -177,14 +179,49 @@ pub fn Index.nearest(self, query: Query<Label>, count: Size) -> List<Match<Label
   claim if succeeds { are_apart(result) and result.size <= count }
   claim if query is :subtree(source) { succeeds and are_apart_from(result, source) }
 
-  target = @target(query)
-  var searcher = @searcher(), nearest = List<Hit>()
-  for max_distance in widening_distances {
-    if nearest.size == count { break }
-    nearest = nearest_apart(searcher.hits(target.probe, max_distance), count)
+  claim fails == @is_too_large(query)
+  claim if succeeds {
+    @are_true(result, query, 1.0) and @are_the_nearest(result, query, count)
   }
 
-  nearest.map(hit => @explain(hit, target))
+  claim if succeeds { @are_unrelated(result) and are_nearest_first(result) }
+  claim if succeeds {
+    every found in result { @shares_a_fragment(query, found.subtree) }
+  }
+
+  target = @target(query)
+  hits = @nearest_hits(target.probe, count, proof_only(query))
+  proof ancestry_is_right(self)
+  proof sharing_is_being_below_one(self, target.probe, query)
+  hits.map(hit => @explain(hit, target))
+}
+
+fn Index.nearest_hits(
+  self,
+  probe: Probe,
+  count: Size,
+  query: ProofOnly<Query<Label>>,
+) -> List<Hit> {
+  proved require @is_probe_for(probe, query)
+  claim @are_nearest_within(result, query, count, 1.0 - F64.epsilon())
+
+  var searcher = @searcher(), nearest = List<Hit>()
+  for at, max_distance in widening_distances {
+    invariant identical(searcher.forest, @forest)
+    invariant if at == 0 {
+      nearest.is_empty()
+    } else {
+      @are_nearest_within(nearest, query, count, widening_distances[at - 1])
+    }
+
+    if nearest.size == count { break }
+
+    proof matches_are_right(self, probe, query, max_distance)
+    nearest = nearest_apart(searcher.hits(probe, max_distance), count)
+    prove @are_nearest_within(nearest, query, count, max_distance)
+  }
+
+  nearest
 }
 
 // A subtree and its near copies. The copies are what a search for the center finds, so their

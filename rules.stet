@@ -88,6 +88,30 @@ spec fn Index.miss_nothing(
   }
 }
 
+spec fn Index.shares_a_fragment(self, query: Query<Label>, part: Subtree) -> Bool {
+  opaque
+
+  common(@query_grams(query), @grams(part)) > 0
+}
+
+// Whether each subtree that shares a fragment is a match, or is inside or around one that's at
+// least as near, or else is no nearer than any of a full `count` of matches.
+spec fn Index.are_the_nearest(
+  self,
+  matches: [Match<Label>],
+  query: Query<Label>,
+  count: Int,
+) -> Bool {
+  every part: Subtree {
+    if @may_pair(query, part) and @shares_a_fragment(query, part) {
+      apart = @distance(query, part)
+      (any found in matches {
+        @are_related(found.subtree, part) and found.distance <= apart
+      }) or (matches.size == count and every found in matches { found.distance <= apart })
+    }
+  }
+}
+
 // Whether no match is another, or is inside another.
 spec fn Index.are_unrelated(self, matches: [Match<Label>]) -> Bool {
   every i, a in matches {

@@ -2,7 +2,7 @@
 //
 // It works in whole numbers, with the threshold loosened by up to two millionths. Then sharing more
 // or being smaller never rules a subtree out, whichever way a float would have rounded.
-import ./grams { unshared_part }
+import ./grams { all_unshared_is_one, unshared_part }
 import ./profile { Distance }
 
 pub type FragmentCount = Int where 1 <= it <= 1 << 33
@@ -76,11 +76,6 @@ proof fn rounding_is_allowed_for(shared: Int, total: Int, max_distance: Distance
   steps = (max_distance * F64(whole)).to_int_clamped(0, whole) + 2
   prove (total - 2 * shared) * whole <= steps * total
   if shared == 0 { all_unshared_is_one(total) }
-}
-
-proof fn all_unshared_is_one(total: Int) {
-  require 1 <= total <= 1 << 40
-  claim F64(total - 2 * 0) / F64(total) == 1.0
 }
 
 pub proof fn bounds_pass_too(sieve: Sieve, shared: Int, other_count: Int, most: Int, fewest: Int) {

@@ -94,28 +94,86 @@ pub fn nearest_apart(take hits: List<Hit>, count: Size) -> List<Hit> {
     any given in old hits { identical(given, hit) }
   }
 
-  var taken = List<Hit>(), by_place = SortedMap<(Int, Int), Subtree>.new()
-  for hit in nearest_first(hits) {
-    invariant all_apart(taken) and by_place.is_valid()
-    invariant every a in taken { by_place.get(a.subtree.place()) == a.subtree }
-    invariant every entry in by_place.entries() {
-      entry.key == entry.value.place() and any a in taken { a.subtree == entry.value }
+  claim is_nearest_first(result)
+  claim every given in old hits { is_outdone(given.subtree, given.distance, result, count) }
+
+  var taken = List<Hit>(), by_place = Places.new()
+  proof unfold has_places(by_place, taken)
+  in_order = nearest_first(hits)
+  for at, hit in in_order {
+    invariant taken.size <= count and is_nearest_first(taken)
+    invariant every a in taken {
+      any given in in_order[..at] { identical(given, a) }
     }
 
+    invariant every given in in_order[..at] { is_displaced(given.subtree, given.distance, taken) }
+    invariant all_apart(taken) and has_places(by_place, taken)
+
     if taken.size == count { break }
-
-    // Those that were taken don't overlap, so only the two on either side can overlap this one.
-    place = hit.subtree.place()
-    before = by_place.iter().at_most(place).descending().first()
-    after = by_place.iter().at_least(place).first()
-    if before is some(entry) and entry.value.contains(hit.subtree) { continue }
-    if after is some(entry) and hit.subtree.contains(entry.value) { continue }
-
-    _ = by_place.put(place, hit.subtree)
+    if overlaps_any(by_place, hit.subtree, proof_only(taken)) { continue }
+    add_place(edit by_place, hit, proof_only(taken))
     taken.push(hit)
   }
 
   taken
+}
+
+type Places = SortedMap<(Int, Int), Subtree>
+
+spec fn has_places(by_place: Places, hits: [Hit]) -> Bool {
+  opaque
+
+  by_place.is_valid()
+    and (every hit in hits { by_place.get(hit.subtree.place()) == hit.subtree })
+    and every entry in by_place.entries() {
+      entry.key == entry.value.place() and any hit in hits { hit.subtree == entry.value }
+    }
+}
+
+fn overlaps_any(by_place: Places, subtree: Subtree, taken: ProofOnly<List<Hit>>) -> Bool {
+  proved require all_apart(taken) and has_places(by_place, taken)
+  claim result == any hit in taken { not is_apart(hit.subtree, subtree) }
+
+  proof unfold has_places(by_place, taken)
+  prove every a in by_place.entries() {
+    every b in by_place.entries() { a.key == b.key or is_apart(a.value, b.value) }
+  }
+
+  prove every hit in taken {
+    any entry in by_place.entries() { entry.value == hit.subtree }
+  }
+
+  // Those that were taken don't overlap, so only the two on either side can overlap this one.
+  before = by_place.iter().at_most(subtree.place()).descending().first()
+  after = by_place.iter().at_least(subtree.place()).first()
+  if before is some(entry) and entry.value.contains(subtree) { return true }
+  if after is some(entry) and subtree.contains(entry.value) { return true }
+  prove every entry in by_place.entries() { not entry.value.contains(subtree) }
+  prove every entry in by_place.entries() { not subtree.contains(entry.value) }
+  false
+}
+
+fn add_place(edit by_place: Places, hit: Hit, taken: ProofOnly<List<Hit>>) {
+  proved require has_places(by_place, taken)
+    and every other in taken { is_apart(other.subtree, hit.subtree) }
+  claim has_places(by_place, taken + [hit])
+
+  proof unfold has_places(by_place, taken)
+  _ = by_place.put(hit.subtree.place(), hit.subtree)
+  proof unfold has_places(by_place, taken + [hit])
+}
+
+// Whether one of the hits overlaps a subtree, and is at least as near.
+pub spec fn is_displaced(subtree: Subtree, distance: F64, hits: [Hit]) -> Bool {
+  any hit in hits {
+    not is_apart(hit.subtree, subtree) and hit.distance <= distance
+  }
+}
+
+// Whether it's displaced, or there are enough hits that are all at least as near.
+pub spec fn is_outdone(subtree: Subtree, distance: F64, hits: [Hit], count: Int) -> Bool {
+  is_displaced(subtree, distance, hits)
+    or (hits.size == count and every hit in hits { hit.distance <= distance })
 }
 
 // Ties go to the larger subtree, and then to the earlier one.

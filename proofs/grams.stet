@@ -360,3 +360,20 @@ proof fn inner_gram_ignores_the_root<Label: Owned>(
   unfold grams_at(tree, root, parent, shape)
   unfold grams_at(tree, top, parent, shape)
 }
+
+pub proof fn only_strangers_are_at_one(shared: Int, total: Int) {
+  require 0 <= shared <= 1 << 40, 1 <= total <= 1 << 40
+  claim if shared == 0 {
+    unshared_part(shared, total) == 1.0
+  } else {
+    unshared_part(shared, total) <= 1.0 - F64.epsilon()
+  }
+
+  unfold unshared_part(shared, total)
+  if shared == 0 { all_unshared_is_one(total) }
+}
+
+pub proof fn all_unshared_is_one(total: Int) {
+  require 1 <= total <= 1 << 40
+  claim F64(total - 2 * 0) / F64(total) == 1.0
+}

@@ -238,3 +238,49 @@ proof fn copies_are_at_zero<Label: Key + Copy + Owned>(index: Index<Label>, quer
     identical_subtrees_are_at_zero(index, query, part)
   }
 }
+
+proof fn sharing_is_being_below_one<Label: Key + Copy + Owned>(
+  index: Index<Label>,
+  probe: Probe,
+  query: Query<Label>,
+) {
+  require index.is_probe_for(probe, query)
+  claim every part: Subtree {
+    if index.has(part) {
+      if index.shares_a_fragment(query, part) {
+        index.distance(query, part) <= 1.0 - F64.epsilon()
+      } else {
+        index.distance(query, part) == 1.0
+      }
+    }
+  } by {
+    (wanted, theirs) = (index.query_grams(query), index.grams(part))
+    ids_are_right(index, part)
+    subtree_is_inside(index.forest, index.forest.top(part))
+    only_strangers_are_at_one(common(wanted, theirs), wanted.size + theirs.size)
+    unfold index.distance(query, part)
+    unfold index.shares_a_fragment(query, part)
+  }
+}
+
+// Whether these are the nearest of the subtrees that a search within `max_distance` finds.
+spec fn Index.are_nearest_within(
+  self,
+  hits: [Hit],
+  query: Query<Label>,
+  count: Int,
+  max_distance: F64,
+) -> Bool {
+  all_apart(hits)
+    and is_nearest_first(hits)
+    and hits.size <= count
+    and (every hit in hits {
+      @is_near(query, hit.subtree, max_distance)
+        and identical(hit.distance, @distance(query, hit.subtree))
+    })
+    and every part: Subtree {
+      if @is_near(query, part, max_distance) {
+        is_outdone(part, @distance(query, part), hits, count)
+      }
+    }
+}
