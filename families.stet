@@ -1,7 +1,7 @@
 // Gathers a forest's near copies into families.
 import ./forest { Forest, Node }
 import ./profile { Distance }
-import ./runs { push_rest_of_run, run_from_is_a_run }
+import ./runs { push_rest_of_run, is_stretch, run_from_is_a_run }
 import ./search { Probe, Searcher }
 import ./subtree { Hit, Subtree, all_apart, is_apart, outermost }
 
@@ -65,12 +65,13 @@ fn without_copies(
 ) -> List<u32> {
   proved require 0 <= top < forest.size() and identical(searcher.forest, forest)
   claim identical(searcher.forest, forest)
+  claim every node in result { not forest.has_copy(node, max_distance, min_size) }
 
   var stretch = List<u32>()
   push_rest_of_run(forest, top, edit stretch)
   proof run_from_is_a_run(forest, top)
   while stretch.size >= shortest_stretch {
-    invariant identical(searcher.forest, forest) and forest.are_nested(stretch)
+    invariant identical(searcher.forest, forest) and is_stretch(forest, stretch)
 
     if not searcher.may_have_copy(stretch, max_distance, min_size) { return stretch }
     stretch.truncate(stretch.size / 2)

@@ -7,7 +7,9 @@
 part proofs/forest
 
 import ./cut { Stored, adds, cut, is_cut, numbered, spells_joined }
-import ./grams { grams, grams_from, inner_grams, rooted_and_inner_are_all, stored_grams }
+import ./grams {
+  distance_between, grams, grams_from, inner_grams, rooted_and_inner_are_all, stored_grams,
+}
 import ./fragment { Dictionary, FragmentId, FragmentShape, LabelId, blank, spells }
 import ./profile { Profile }
 import ./subtree { Subtree, is_apart }
@@ -305,6 +307,23 @@ pub spec fn Forest.top(self, subtree: Subtree) -> Int {
 pub spec fn Forest.are_nested(self, nodes: [u32]) -> Bool {
   nodes.size >= 1 and (every node in nodes { node < @size() }) and every j in 0..nodes.size {
     every i in 0..j { nodes[i] < nodes[j] and @past(nodes[j]) <= @past(nodes[i]) }
+  }
+}
+
+// Whether two subtrees have no node in common, and are within some distance of each other.
+pub spec fn Forest.are_copies(self, a: Node, b: Node, max_distance: F64) -> Bool {
+  opaque
+
+  0 <= a < @size()
+    and 0 <= b < @size()
+    and (@past(a) <= b or @past(b) <= a)
+    and distance_between(@ids(a), @ids(b)) <= max_distance
+}
+
+// Whether it has a near copy with at least `min_size` nodes.
+pub spec fn Forest.has_copy(self, node: Node, max_distance: F64, min_size: Int) -> Bool {
+  any other in 0..@size() {
+    @are_copies(node, other, max_distance) and @past(other) - other >= min_size
   }
 }
 

@@ -164,3 +164,10 @@ pub spec fn is_run(forest: Forest, members: [u32], largest: Int, smallest: Int) 
     scale_of(largest) <= forest.ids(node).size <= largest and smallest <= forest.ids(node).size
   }
 }
+
+// Whether each subtree contains the next, and has at least as many fragments.
+pub spec fn is_stretch(forest: Forest, nodes: [u32]) -> Bool {
+  forest.are_nested(nodes) and every j in 0..nodes.size {
+    every i in 0..j { forest.ids(nodes[j]).size <= forest.ids(nodes[i]).size }
+  }
+}

@@ -4,15 +4,20 @@
 // the sieve refuses the most that it could share, with the fewest fragments that it could have.
 part proofs/search
 
-import ./forest { Forest, all_ids_have_each, subtree_is_inside, tops_tell_apart }
-import ./grams { unshared_part }
+import ./forest {
+  Forest, all_ids_have_each, node_has_a_subtree, subtree_is_inside, tops_tell_apart,
+}
+import ./grams { common, distance_between, unshared_part }
 import ./fragment { FragmentId }
 import ./postings { Posting, Postings, count_in_run, cover_runs }
 import ./profile {
   Distance, Profile, distance, more_fragments_share_more, shared_is_at_most_all, shared_is_bounded,
+  shared_is_common_of_ids,
 }
-import ./runs { RunId, Runs, is_run, scale_floor, scale_of, scales_rise }
-import ./sieve { FragmentCount, Sieve, bounds_pass_too, matches_pass }
+import ./runs { RunId, Runs, is_run, is_stretch, scale_floor, scale_of, scales_rise }
+import ./sieve {
+  FragmentCount, Sieve, bounds_pass_too, closer_is_within_loosened, loosened, matches_pass,
+}
 import ./subtree { Hit, Subtree, is_apart }
 import ./tally { Tally }
 
@@ -106,8 +111,9 @@ pub fn Searcher.may_have_copy(
   max_distance: Distance,
   min_size: Size,
 ) -> Bool {
-  proved require @forest.are_nested(nested)
+  proved require is_stretch(@forest, nested)
   claim identical(@forest, old @forest)
+  claim result or every node in nested { not @forest.has_copy(node, max_distance, min_size) }
 
   smallest = nested[nested.size - 1]
   probe = Probe {
@@ -116,7 +122,8 @@ pub fn Searcher.may_have_copy(
     source: @forest.subtree(smallest),
   }
 
-  @near(probe, max_distance).any(near => near.subtree.size >= min_size)
+  proof joint_probe_finds_copies(probe, @forest, nested, max_distance, min_size)
+  @near(probe, loosened(max_distance)).any(near => near.subtree.size >= min_size)
 }
 
 // Unlike a Hit's, this distance can be negative, since `may_have_copy` understates a probe's count.

@@ -2,7 +2,7 @@
 //
 // It works in whole numbers, with the threshold loosened by up to two millionths. Then sharing more
 // or being smaller never rules a subtree out, whichever way a float would have rounded.
-import ./grams { all_unshared_is_one, unshared_part }
+import ./grams { all_unshared_is_one, only_strangers_are_at_one, unshared_part }
 import ./profile { Distance }
 
 pub type FragmentCount = Int where 1 <= it <= 1 << 33
@@ -81,4 +81,33 @@ proof fn rounding_is_allowed_for(shared: Int, total: Int, max_distance: Distance
 pub proof fn bounds_pass_too(sieve: Sieve, shared: Int, other_count: Int, most: Int, fewest: Int) {
   require sieve.admits(shared, other_count), most >= shared, fewest <= other_count
   claim sieve.admits(most, fewest)
+}
+
+// A threshold that's a few millionths wider, which is more than a distance's rounding can take up.
+pub fn loosened(max_distance: Distance) -> Distance { min(max_distance + 4.0 / F64(whole), 1.0) }
+
+pub proof fn closer_is_within_loosened(
+  shared: Int,
+  total: Int,
+  most: Int,
+  fewest: Int,
+  max_distance: Distance,
+) {
+  require 0 <= shared <= most <= fewest <= total <= 1 << 34, fewest >= 1
+  require unshared_part(shared, total) <= max_distance
+  claim unshared_part(most, fewest) <= loosened(max_distance)
+
+  likeness = least_likeness(max_distance)
+  unfold unshared_part(shared, total)
+  rounding_is_allowed_for(shared, total, max_distance)
+  prove fewest * likeness <= total * likeness
+  only_strangers_are_at_one(most, fewest)
+  unfold unshared_part(most, fewest)
+  ratio_is_bounded(fewest - 2 * most, fewest, whole - likeness)
+  prove F64(whole - likeness) <= max_distance * F64(whole) + 2.5
+}
+
+proof fn ratio_is_bounded(part: Int, total: Int, steps: Int) {
+  require -total <= part, 1 <= total <= 1 << 34, 0 <= steps <= whole, part * whole <= steps * total
+  claim F64(part) / F64(total) <= (F64(steps) + 0.5) / F64(whole)
 }

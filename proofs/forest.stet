@@ -532,3 +532,23 @@ proof fn all_rooted_ids_have_each(forest: Forest, nodes: [u32], at: Int) {
     all_rooted_ids_have_each(forest, nodes[..nodes.size - 1], at)
   }
 }
+
+pub proof fn node_has_a_subtree(forest: Forest, node: Int) {
+  require 0 <= node < forest.size()
+  claim any subtree: Subtree { forest.owns(subtree) and forest.top(subtree) == node }
+
+  unfold are_roots(forest.roots, forest.node_counts)
+  subtree_is_inside(forest, node)
+  tree = last_root(forest.roots, forest.roots.size, node)
+  subtree = Subtree.at(tree, node - forest.roots[tree], forest.node_counts[node])
+  prove forest.owns(subtree) and forest.top(subtree) == node
+}
+
+spec fn last_root(roots: [Int], end: Int, node: Int) -> Int {
+  require 1 <= end <= roots.size
+  claim 0 <= result < end
+    and (result == 0 or roots[result] <= node)
+    and (result == end - 1 or roots[result + 1] > node)
+
+  if end == 1 or roots[end - 1] <= node { end - 1 } else { last_root(roots, end - 1, node) }
+}

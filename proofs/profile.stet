@@ -114,3 +114,15 @@ pub proof fn shared_is_common<T: Exact>(
     ids_count_as_grams(meanings, ids[..last], grams[..last], ids[last])
   }
 }
+
+pub proof fn shared_is_common_of_ids(profile: Profile, own: [FragmentId], other: [FragmentId]) {
+  require every id: FragmentId { profile.count(id) >= own.count_of(id) }
+  decreases other.size
+  claim profile.shared(other) >= common(own, other)
+  claim if profile.counts_all(own) { profile.shared(other) == common(own, other) }
+
+  shared_by_steps(profile, other)
+  if other.size > 0 {
+    shared_is_common_of_ids(profile, own, other[..other.size - 1])
+  }
+}

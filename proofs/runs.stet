@@ -49,6 +49,7 @@ pub proof fn run_from_is_a_run(forest: Forest, top: Int) {
   decreases forest.size() - top
 
   claim is_run(forest, run, forest.ids(top).size, last_count(forest, run))
+  claim is_stretch(forest, run)
 
   subtree_is_inside(forest, top)
   scales_rise(forest.ids(top).size, forest.ids(top).size)

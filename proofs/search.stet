@@ -233,3 +233,98 @@ proof fn all_are_found(
     }
   }
 }
+
+spec fn Probe.is_joint(self, forest: Forest, nested: [u32]) -> Bool {
+  is_stretch(forest, nested)
+    and @profile.counts_all(forest.all_ids(nested))
+    and @fragment_count == forest.ids(nested[nested.size - 1]).size
+    and @source is some(source)
+    and forest.owns(source)
+    and forest.top(source) == nested[nested.size - 1]
+}
+
+proof fn joint_probe_finds_copies(
+  probe: Probe,
+  forest: Forest,
+  nested: [u32],
+  max_distance: Distance,
+  min_size: Int,
+) {
+  require probe.is_joint(forest, nested)
+  claim every at, node in nested {
+    if forest.has_copy(node, max_distance, min_size) {
+      any subtree: Subtree {
+        probe.matches(forest, subtree, loosened(max_distance)) and subtree.size >= min_size
+      }
+    }
+  } by {
+    prove every subtree: Subtree {
+      if forest.owns(subtree) and forest.are_copies(node, forest.top(subtree), max_distance) {
+        probe.matches(forest, subtree, loosened(max_distance))
+      }
+    } by {
+      joint_probe_finds_a_copy(probe, forest, nested, at, subtree, max_distance)
+    }
+
+    prove every other in 0..forest.size() {
+      any subtree: Subtree { forest.owns(subtree) and forest.top(subtree) == other }
+    } by {
+      node_has_a_subtree(forest, other)
+    }
+  }
+}
+
+proof fn joint_probe_finds_a_copy(
+  probe: Probe,
+  forest: Forest,
+  nested: [u32],
+  at: Int,
+  other: Subtree,
+  max_distance: Distance,
+) {
+  require probe.is_joint(forest, nested), 0 <= at < nested.size, forest.owns(other)
+  require forest.are_copies(nested[at], forest.top(other), max_distance)
+  claim probe.matches(forest, other, loosened(max_distance))
+
+  (own, theirs) = (forest.ids(nested[at]), forest.ids(forest.top(other)))
+  unfold forest.are_copies(nested[at], forest.top(other), max_distance)
+  subtree_is_inside(forest, nested[at])
+  subtree_is_inside(forest, forest.top(other))
+  if probe.source is some(source) { tops_tell_apart(forest, other, source) }
+  all_ids_have_each(forest, nested, at)
+  shared_is_common_of_ids(probe.profile, own, theirs)
+  shared_is_bounded(probe.profile, theirs)
+  closer_is_within_loosened(
+    common(own, theirs),
+    own.size + theirs.size,
+    probe.profile.shared(theirs),
+    probe.fragment_count + theirs.size,
+    max_distance,
+  )
+}
+
+// A search for one of the forest's own subtrees finds just its copies.
+pub proof fn own_probe_finds_copies(
+  probe: Probe,
+  forest: Forest,
+  source: Subtree,
+  max_distance: F64,
+) {
+  require forest.owns(source), probe.is_of(forest, source)
+
+  spec node = forest.top(source)
+  claim every other: Subtree {
+    if forest.owns(other) {
+      probe.matches(forest, other, max_distance)
+          == forest.are_copies(node, forest.top(other), max_distance)
+        and identical(
+          probe.distance_to(forest, forest.top(other)),
+          distance_between(forest.ids(node), forest.ids(forest.top(other))),
+        )
+    }
+  } by {
+    unfold forest.are_copies(node, forest.top(other), max_distance)
+    tops_tell_apart(forest, other, source)
+    shared_is_common_of_ids(probe.profile, forest.ids(node), forest.ids(forest.top(other)))
+  }
+}
