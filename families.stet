@@ -1,9 +1,14 @@
 // Gathers a forest's near copies into families.
-import ./forest { Forest, Node }
+part proofs/families
+
+import ./forest {
+  Forest, Node, node_has_a_subtree, subtree_is_inside, subtrees_nest, tops_tell_apart,
+}
+import ./grams { common_is_symmetric, distance_between }
 import ./profile { Distance }
 import ./runs { push_rest_of_run, is_stretch, run_from_is_a_run }
-import ./search { Probe, Searcher }
-import ./subtree { Hit, Subtree, all_apart, is_apart, outermost }
+import ./search { Probe, Searcher, own_probe_finds_copies }
+import ./subtree { Hit, Subtree, all_apart, is_apart, is_nearest_first, outermost }
 
 pub data Group { center: Subtree, copies: List<Hit> }
 
@@ -17,6 +22,8 @@ pub fn groups(
   max_distance: Distance,
   min_size: Size,
 ) -> List<Group> {
+  spec asked = Asked { forest, max_distance, min_size }
+
   proved require identical(searcher.forest, forest)
   claim every group in result {
     all_apart(group.copies) and not group.copies.is_empty() and every hit in group.copies {
@@ -24,31 +31,117 @@ pub fn groups(
     }
   }
 
-  var centers = List.filled_by(forest.size(), node => node)
-  centers.retain(node => forest.node_count(node) >= min_size)
-  centers.sort_by_int(node => -forest.node_count(node))
+  claim asked.are_right(result) and asked.are_separate(result)
+  claim every node in 0..forest.size() {
+    if asked.wants(node) { asked.is_covered(result, node) }
+  }
 
+  claim every j in 0..result.size {
+    every i in 0..j { result[i].center.size >= result[j].center.size }
+  }
+
+  centers = largest_first(forest, min_size)
   var found = List<Group>(), is_settled = List.filled(forest.size(), false)
-  for center in centers {
+  for at, center in centers {
+    invariant identical(searcher.forest, forest)
+      and asked.are_right(found)
+      and asked.are_separate(found)
+    invariant asked.are_settled(found, is_settled) and asked.are_highest(found)
+    invariant every node in centers[..at] { asked.is_done(found, node) }
+    invariant every group in found {
+      any node in centers[..at] { group.center.size == forest.past(node) - node }
+    }
+
+    invariant every j in 0..found.size {
+      every i in 0..j { found[i].center.size >= found[j].center.size }
+    }
+
     if is_settled[center] { continue }
     for node in without_copies(forest, edit searcher, center, max_distance, min_size) {
+      invariant asked.are_settled(found, is_settled)
+
       is_settled[node] = true
     }
 
     if is_settled[center] { continue }
-    subtree = forest.subtree(center)
-    hits = searcher.hits(Probe.of(forest, subtree), max_distance)
-    copies = outermost(hits.into_filtered(hit => hit.subtree.size >= min_size))
-    if copies.is_empty() { continue }
+    group = group_around(forest, edit searcher, center, max_distance, min_size) else continue
+    proof new_group_is_separate(asked, found, centers, at, group)
 
-    for member in [center] + copies.map(hit => forest.node(hit.subtree)) {
-      is_settled[member..forest.end(member)].fill(true)
-    }
+    spec was_settled = is_settled
+    settle(forest, group, edit is_settled)
+    proof group_is_settled(asked, found, group, was_settled, is_settled)
+    found.push(group)
+  }
 
-    found.push(Group { center: subtree, copies })
+  prove every group in found {
+    asked.are_copies_of(group.center, group.copies) and group.copies.size > 0
+  } by {
+    unfold asked.is_right(group)
   }
 
   found
+}
+
+fn largest_first(forest: Forest, min_size: Size) -> List<Node> {
+  claim are_largest_first(forest, result, min_size)
+
+  var nodes = List.filled_by(forest.size(), node => node)
+  nodes.retain(node => forest.node_count(node) >= min_size)
+  nodes.sort_by_int(node => -forest.node_count(node))
+  nodes
+}
+
+// Returns a subtree and its largest near copies, if it has any.
+fn group_around(
+  forest: Forest,
+  edit searcher: Searcher,
+  center: Node,
+  max_distance: Distance,
+  min_size: Size,
+) -> Group? {
+  spec asked = Asked { forest, max_distance, min_size }
+
+  proved require identical(searcher.forest, forest) and forest.past(center) - center >= min_size
+  claim identical(searcher.forest, forest)
+  claim match result {
+    some(group) => forest.top(group.center) == center and asked.is_right(group)
+    none => not forest.has_copy(center, max_distance, min_size)
+  }
+
+  subtree = forest.subtree(center)
+  probe = Probe.of(forest, subtree)
+  hits = searcher.hits(probe, max_distance)
+  copies = outermost(hits.into_filtered(hit => hit.subtree.size >= min_size))
+  proof hits_are_the_copies(asked, probe, subtree, copies)
+  if copies.is_empty() { none } else { Group { center: subtree, copies } }
+}
+
+// Marks the nodes of a group's members.
+fn settle(forest: Forest, group: Group, edit is_settled: [Bool]) {
+  claim every node, is_now in is_settled {
+    is_now == ((old is_settled)[node] or group.covers(forest, node))
+  }
+
+  mark(forest, group.center, edit is_settled)
+  for at, hit in group.copies {
+    invariant every node, is_now in is_settled {
+      is_now
+        == ((old is_settled)[node]
+          or has_node(forest, group.center, node)
+          or any done in group.copies[..at] { has_node(forest, done.subtree, node) })
+    }
+
+    mark(forest, hit.subtree, edit is_settled)
+  }
+}
+
+fn mark(forest: Forest, member: Subtree, edit is_settled: [Bool]) {
+  claim every node, is_now in is_settled {
+    is_now == ((old is_settled)[node] or has_node(forest, member, node))
+  }
+
+  top = forest.node(member)
+  is_settled[top..top + member.size].fill(true)
 }
 
 // A shorter stretch is cheaper to search one subtree at a time.
@@ -78,4 +171,66 @@ fn without_copies(
   }
 
   []
+}
+
+// What was asked of `groups`.
+pub spec data Asked { forest: Forest, max_distance: F64, min_size: Int }
+
+// Whether a subtree has to be in or inside a group.
+pub spec fn Asked.wants(self, node: Node) -> Bool {
+  @forest.past(node) - node >= @min_size and @forest.has_copy(node, @max_distance, @min_size)
+}
+
+pub spec fn has_node(forest: Forest, subtree: Subtree, node: Node) -> Bool {
+  forest.top(subtree) <= node < forest.top(subtree) + subtree.size
+}
+
+pub spec fn Group.covers(self, forest: Forest, node: Node) -> Bool {
+  has_node(forest, @center, node) or any hit in @copies { has_node(forest, hit.subtree, node) }
+}
+
+pub spec fn Asked.is_covered(self, found: [Group], node: Node) -> Bool {
+  any group in found { group.covers(@forest, node) }
+}
+
+// Whether a group's copies are just the largest near copies of its center, at their true distances.
+pub spec fn Asked.is_right(self, group: Group) -> Bool {
+  opaque
+
+  @forest.owns(group.center)
+    and group.center.size >= @min_size
+    and group.copies.size > 0
+    and @are_copies_of(group.center, group.copies)
+}
+
+pub spec fn Asked.are_copies_of(self, center: Subtree, copies: [Hit]) -> Bool {
+  node = @forest.top(center)
+  all_apart(copies)
+    and is_nearest_first(copies)
+    and (every hit in copies {
+      top = @forest.top(hit.subtree)
+      @forest.owns(hit.subtree)
+        and hit.subtree.size >= @min_size
+        and is_apart(hit.subtree, center)
+        and @forest.are_copies(node, top, @max_distance)
+        and hit.distance <= @max_distance
+        and identical(hit.distance, distance_between(@forest.ids(node), @forest.ids(top)))
+    })
+    and every other in 0..@forest.size() {
+      if @forest.are_copies(node, other, @max_distance)
+          and @forest.past(other) - other >= @min_size {
+        any hit in copies { has_node(@forest, hit.subtree, other) }
+      }
+    }
+}
+
+pub spec fn Asked.are_right(self, found: [Group]) -> Bool {
+  every group in found { @is_right(group) }
+}
+
+// Whether no center is in or inside another group.
+pub spec fn Asked.are_separate(self, found: [Group]) -> Bool {
+  every i, a in found {
+    every j, b in found { i == j or not b.covers(@forest, @forest.top(a.center)) }
+  }
 }

@@ -4,9 +4,9 @@ pub module
 
 part rules, proofs/lookalike
 
-import ./families { groups }
+import ./families { Asked, Group, groups, has_node }
 import ./forest {
-  Forest, max_nodes, subtree_is_inside, trees_are_kept, subtrees_are_the_trees,
+  Forest, tops_tell_apart, max_nodes, subtree_is_inside, trees_are_kept, subtrees_are_the_trees,
   whole_tree_is_stored,
 }
 import ./fragment { Dictionary, meanings_are_distinct, spells }
@@ -16,7 +16,7 @@ import ./grams {
   rooted_and_inner_are_all, stored_grams,
 }
 import ./postings { Postings }
-import ./profile { Profile, ids_count_as_grams, shared_is_common }
+import ./profile { Profile, common_ids_are_common_grams, ids_count_as_grams, shared_is_common }
 import ./runs { Runs }
 import ./search { Probe, Searcher }
 import ./subtree {
@@ -238,11 +238,24 @@ pub fn Index.families(self, max_distance: Distance, min_size: Size) -> List<Fami
       and every found in family.copies { found.distance <= max_distance }
   }
 
+  claim every family in result { @is_whole(family, max_distance, min_size) }
+  claim @overlook_no_copy(result, max_distance, min_size) and @are_separate(result)
+  claim every j in 0..result.size {
+    every i in 0..j { result[i].center.size >= result[j].center.size }
+  }
+
   var searcher = @searcher()
-  groups(@forest, edit searcher, max_distance, min_size).map(group => {
-    target = @own_target(group.center)
-    Family { center: group.center, copies: group.copies.map(hit => @explain(hit, target)) }
-  })
+  found = groups(@forest, edit searcher, max_distance, min_size)
+  all = found.map(group => @family(group))
+  proof families_are_right(self, Asked { forest: @forest, max_distance, min_size }, found, all)
+  all
+}
+
+fn Index.family(self, group: Group) -> Family<Label> {
+  claim is_made_from(result, group)
+
+  target = @own_target(group.center)
+  Family { center: group.center, copies: group.copies.map(hit => @explain(hit, target)) }
 }
 
 fn Index.searcher(self) -> Searcher {

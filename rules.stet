@@ -167,3 +167,54 @@ spec fn Index.is_identical(self, query: Query<Label>, part: Subtree) -> Bool {
       @has(own) and are_identical(@trees[own.tree], own.position, @trees[part.tree], part.position)
   }
 }
+
+// Whether a family's copies are just the largest of the near copies of its center.
+spec fn Index.is_whole(self, family: Family<Label>, max_distance: F64, min_size: Int) -> Bool {
+  opaque
+
+  query: Query<Label> = :subtree(family.center)
+  @has(family.center)
+    and family.center.size >= min_size
+    and family.copies.size > 0
+    and @are_true(family.copies, query, max_distance)
+    and @are_unrelated(family.copies)
+    and are_nearest_first(family.copies)
+    and (every found in family.copies { found.subtree.size >= min_size })
+    and every part: Subtree {
+      if @is_near(query, part, max_distance) and part.size >= min_size {
+        any found in family.copies { @is_in(part, found.subtree) }
+      }
+    }
+}
+
+// Whether a subtree is a member of a family, or is inside one.
+spec fn Index.is_in_family(self, part: Subtree, family: Family<Label>) -> Bool {
+  @is_in(part, family.center) or any found in family.copies { @is_in(part, found.subtree) }
+}
+
+// Whether a subtree has a near copy, and both have at least `min_size` nodes.
+spec fn Index.has_copy(self, part: Subtree, max_distance: F64, min_size: Int) -> Bool {
+  @has(part) and part.size >= min_size and any other: Subtree {
+    @is_near(:subtree(part), other, max_distance) and other.size >= min_size
+  }
+}
+
+spec fn Index.overlook_no_copy(
+  self,
+  all: [Family<Label>],
+  max_distance: F64,
+  min_size: Int,
+) -> Bool {
+  every part: Subtree {
+    if @has_copy(part, max_distance, min_size) {
+      any family in all { @is_in_family(part, family) }
+    }
+  }
+}
+
+// Whether no family's center is in or inside another family.
+spec fn Index.are_separate(self, all: [Family<Label>]) -> Bool {
+  every i, a in all {
+    every j, b in all { i == j or not @is_in_family(a.center, b) }
+  }
+}

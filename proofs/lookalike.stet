@@ -284,3 +284,156 @@ spec fn Index.are_nearest_within(
       }
     }
 }
+
+proof fn copies_are_right<Label: Key + Copy + Owned>(
+  index: Index<Label>,
+  a: Subtree,
+  b: Subtree,
+  max_distance: F64,
+) {
+  require index.has(a), index.has(b)
+
+  spec forest = index.forest
+  spec (a_ids, b_ids) = (forest.ids(forest.top(a)), forest.ids(forest.top(b)))
+  claim identical(distance_between(a_ids, b_ids), index.distance(:subtree(a), b))
+  claim forest.are_copies(forest.top(a), forest.top(b), max_distance)
+    == index.is_near(:subtree(a), b, max_distance)
+
+  (a_stored, b_stored) = (index.stored_grams(a), index.stored_grams(b))
+  ids_are_right(index, a)
+  ids_are_right(index, b)
+  meanings_are_distinct(index.dictionary)
+  common_ids_are_common_grams(index.dictionary.meanings(), a_ids, a_stored, b_ids, b_stored)
+  common_only_counts(a_stored, index.grams(a), b_stored)
+  common_is_symmetric(index.grams(a), b_stored)
+  common_only_counts(b_stored, index.grams(b), index.grams(a))
+  common_is_symmetric(index.grams(a), index.grams(b))
+  unfold index.distance(:subtree(a), b)
+  positions_show_ancestry(index, b, a)
+  tops_tell_apart(forest, b, a)
+  unfold forest.are_copies(forest.top(a), forest.top(b), max_distance)
+}
+
+// Whether a family has a group's subtrees and distances.
+spec fn is_made_from<Label: Owned>(family: Family<Label>, group: Group) -> Bool {
+  family.center == group.center
+    and family.copies.size == group.copies.size
+    and every at, hit in group.copies {
+      family.copies[at].subtree == hit.subtree
+        and identical(family.copies[at].distance, hit.distance)
+    }
+}
+
+proof fn nodes_show_ancestry<Label: Key + Copy + Owned>(index: Index<Label>) {
+  claim every a: Subtree {
+    every b: Subtree {
+      if index.has(a) and index.has(b) {
+        has_node(index.forest, a, index.forest.top(b)) == index.is_in(b, a)
+      }
+    }
+  } by {
+    subtrees_are_right(index)
+    if index.has(a) and index.has(b) {
+      positions_show_ancestry(index, a, b)
+      tops_tell_apart(index.forest, a, b)
+    }
+  }
+}
+
+proof fn family_is_right<Label: Key + Copy + Owned>(
+  index: Index<Label>,
+  asked: Asked,
+  group: Group,
+  family: Family<Label>,
+) {
+  require identical(asked.forest, index.forest), asked.is_right(group), is_made_from(family, group)
+  claim index.is_whole(family, asked.max_distance, asked.min_size)
+  claim every part: Subtree {
+    if index.has(part) {
+      index.is_in_family(part, family) == group.covers(index.forest, index.forest.top(part))
+    }
+  }
+
+  (forest, center) = (index.forest, group.center)
+  unfold asked.is_right(group)
+  subtrees_are_right(index)
+  nodes_show_ancestry(index)
+  prove every at, hit in group.copies {
+    index.has(hit.subtree) and family.copies[at].subtree == hit.subtree
+  }
+
+  prove every at, found in family.copies {
+    index.has(found.subtree) and group.copies[at].subtree == found.subtree
+  }
+
+  prove every at, found in family.copies {
+    index.is_near(:subtree(center), found.subtree, asked.max_distance)
+      and identical(found.distance, index.distance(:subtree(center), found.subtree))
+  } by {
+    copies_are_right(index, center, group.copies[at].subtree, asked.max_distance)
+  }
+
+  prove index.are_unrelated(family.copies) by { ancestry_is_right(index) }
+  prove every part: Subtree {
+    if index.is_near(:subtree(center), part, asked.max_distance) and part.size >= asked.min_size {
+      any hit in group.copies { has_node(forest, hit.subtree, forest.top(part)) }
+    }
+  } by {
+    copies_are_right(index, center, part, asked.max_distance)
+  }
+}
+
+proof fn subtrees_with_copies_are_wanted<Label: Key + Copy + Owned>(
+  index: Index<Label>,
+  asked: Asked,
+) {
+  require identical(asked.forest, index.forest)
+  claim every part: Subtree {
+    if index.has_copy(part, asked.max_distance, asked.min_size) {
+      index.forest.owns(part) and asked.wants(index.forest.top(part))
+    }
+  } by {
+    subtrees_are_right(index)
+    prove every other: Subtree {
+      if index.is_near(:subtree(part), other, asked.max_distance) and other.size >= asked.min_size {
+        asked.wants(index.forest.top(part))
+      }
+    } by {
+      copies_are_right(index, part, other, asked.max_distance)
+    }
+  }
+}
+
+proof fn families_are_right<Label: Key + Copy + Owned>(
+  index: Index<Label>,
+  asked: Asked,
+  found: [Group],
+  all: [Family<Label>],
+) {
+  require identical(asked.forest, index.forest), asked.are_right(found), asked.are_separate(found)
+  require every node in 0..index.forest.size() {
+    if asked.wants(node) { asked.is_covered(found, node) }
+  }
+
+  require all.size == found.size, every at, family in all { is_made_from(family, found[at]) }
+  claim every family in all { index.is_whole(family, asked.max_distance, asked.min_size) }
+  claim index.overlook_no_copy(all, asked.max_distance, asked.min_size) and index.are_separate(all)
+
+  prove every at, family in all {
+    index.is_whole(family, asked.max_distance, asked.min_size) and index.has(family.center)
+  } by {
+    family_is_right(index, asked, found[at], family)
+  }
+
+  prove every at, group in found {
+    every part: Subtree {
+      if index.has(part) {
+        index.is_in_family(part, all[at]) == group.covers(index.forest, index.forest.top(part))
+      }
+    }
+  } by {
+    family_is_right(index, asked, group, all[at])
+  }
+
+  subtrees_with_copies_are_wanted(index, asked)
+}

@@ -126,3 +126,22 @@ pub proof fn shared_is_common_of_ids(profile: Profile, own: [FragmentId], other:
     shared_is_common_of_ids(profile, own, other[..other.size - 1])
   }
 }
+
+pub proof fn common_ids_are_common_grams<T: Exact>(
+  meanings: [T],
+  a_ids: [FragmentId],
+  a: [T],
+  b_ids: [FragmentId],
+  b: [T],
+) {
+  require are_distinct(meanings), spells(meanings, a_ids, a), spells(meanings, b_ids, b)
+  decreases b.size
+  claim common(a_ids, b_ids) == common(a, b)
+
+  if b.size > 0 {
+    last = b.size - 1
+    common_ids_are_common_grams(meanings, a_ids, a, b_ids[..last], b[..last])
+    ids_count_as_grams(meanings, b_ids[..last], b[..last], b_ids[last])
+    ids_count_as_grams(meanings, a_ids, a, b_ids[last])
+  }
+}

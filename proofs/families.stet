@@ -1,0 +1,193 @@
+part of families
+
+spec fn are_largest_first(forest: Forest, nodes: [Int], min_size: Int) -> Bool {
+  (every node in nodes {
+    0 <= node < forest.size() and forest.past(node) - node >= min_size
+  })
+    and (every node in 0..forest.size() { forest.past(node) - node < min_size or nodes.has(node) })
+    and every j in 0..nodes.size {
+      every i in 0..j {
+        forest.past(nodes[i]) - nodes[i] >= forest.past(nodes[j]) - nodes[j]
+      }
+    }
+}
+
+spec fn Asked.is_done(self, found: [Group], node: Int) -> Bool {
+  @is_covered(found, node) or not @wants(node)
+}
+
+spec fn Asked.are_settled(self, found: [Group], is_settled: [Bool]) -> Bool {
+  is_settled.size == @forest.size() and every node, is_marked in is_settled {
+    if is_marked { @is_done(found, node) } else { not @is_covered(found, node) }
+  }
+}
+
+// Whether no center's ancestor has a near copy.
+spec fn Asked.are_highest(self, found: [Group]) -> Bool {
+  every group in found { @is_highest(@forest.top(group.center)) }
+}
+
+spec fn Asked.is_highest(self, node: Int) -> Bool {
+  opaque
+
+  every above in 0..node { @forest.past(above) <= node or not @wants(above) }
+}
+
+proof fn hits_are_the_copies(asked: Asked, probe: Probe, center: Subtree, copies: [Hit]) {
+  spec forest = asked.forest
+
+  require forest.owns(center),
+    probe.is_of(forest, center),
+    all_apart(copies),
+    is_nearest_first(copies)
+  require every hit in copies {
+    probe.has_match(forest, hit.subtree, hit.distance, asked.max_distance)
+      and hit.subtree.size >= asked.min_size
+  }
+
+  require every other: Subtree {
+    if probe.matches(forest, other, asked.max_distance) and other.size >= asked.min_size {
+      any hit in copies { hit.subtree.contains(other) }
+    }
+  }
+
+  claim asked.are_copies_of(center, copies)
+
+  own_probe_finds_copies(probe, forest, center, asked.max_distance)
+  prove every node in 0..forest.size() {
+    if forest.are_copies(forest.top(center), node, asked.max_distance)
+        and forest.past(node) - node >= asked.min_size {
+      any hit in copies { has_node(forest, hit.subtree, node) }
+    }
+  } by {
+    node_has_a_subtree(forest, node)
+    prove every other: Subtree {
+      if forest.owns(other) and forest.top(other) == node {
+        any hit in copies { has_node(forest, hit.subtree, node) }
+      }
+    } by {
+      prove probe.matches(forest, other, asked.max_distance)
+      prove every hit in copies {
+        if hit.subtree.contains(other) { has_node(forest, hit.subtree, node) }
+      }
+    }
+  }
+}
+
+proof fn copies_are_mutual(forest: Forest, a: Int, b: Int, max_distance: F64) {
+  require forest.are_copies(a, b, max_distance)
+  claim forest.are_copies(b, a, max_distance)
+
+  unfold forest.are_copies(a, b, max_distance)
+  unfold forest.are_copies(b, a, max_distance)
+  common_is_symmetric(forest.ids(a), forest.ids(b))
+}
+
+proof fn descendants_are_covered(asked: Asked, group: Group, above: Int, node: Int) {
+  spec forest = asked.forest
+
+  require asked.is_right(group), group.covers(forest, above), above <= node < forest.past(above)
+
+  claim group.covers(forest, node)
+
+  unfold asked.is_right(group)
+  if has_node(forest, group.center, above) {
+    subtrees_nest(forest, forest.top(group.center), above)
+  } else if group.copies.first_where(hit => has_node(forest, hit.subtree, above)) is some(hit) {
+    subtrees_nest(forest, forest.top(hit.subtree), above)
+  }
+}
+
+// A center's ancestors were all tried before it, and one with a copy would have settled it.
+proof fn center_is_highest(asked: Asked, found: [Group], centers: [Int], at: Int) {
+  spec forest = asked.forest
+
+  require are_largest_first(forest, centers, asked.min_size), 0 <= at < centers.size
+  require asked.are_right(found), not asked.is_covered(found, centers[at])
+  require every node in centers[..at] { asked.is_done(found, node) }
+
+  claim asked.is_highest(centers[at])
+
+  center = centers[at]
+  prove every above in 0..center {
+    if center < forest.past(above) { not asked.wants(above) }
+  } by {
+    subtrees_nest(forest, above, center)
+    if centers.find(above) is some(turn) { prove turn < at and centers[..at][turn] == above }
+    prove every group in found { not group.covers(forest, above) } by {
+      if group.covers(forest, above) { descendants_are_covered(asked, group, above, center) }
+    }
+  }
+
+  unfold asked.is_highest(center)
+}
+
+// A new member around an earlier center would be an ancestor of it with a copy. And if it were that
+// center itself, the earlier group would have had the new center.
+proof fn earlier_center_is_outside(asked: Asked, earlier: Group, group: Group) {
+  spec forest = asked.forest
+  spec (old_top, top) = (forest.top(earlier.center), forest.top(group.center))
+
+  require asked.is_right(earlier),
+    asked.is_right(group),
+    asked.is_highest(old_top),
+    not earlier.covers(forest, top)
+
+  claim not group.covers(forest, old_top)
+
+  unfold asked.is_right(earlier)
+  unfold asked.is_right(group)
+  unfold asked.is_highest(old_top)
+  prove forest.are_copies(top, forest.top(group.copies[0].subtree), asked.max_distance)
+  prove asked.wants(top)
+  prove every hit in group.copies { not has_node(forest, hit.subtree, old_top) } by {
+    copies_are_mutual(forest, top, forest.top(hit.subtree), asked.max_distance)
+    prove asked.wants(forest.top(hit.subtree))
+  }
+}
+
+proof fn new_group_is_separate(
+  asked: Asked,
+  found: [Group],
+  centers: [Int],
+  at: Int,
+  group: Group,
+) {
+  spec forest = asked.forest
+
+  require are_largest_first(forest, centers, asked.min_size), 0 <= at < centers.size
+  require asked.are_right(found), asked.are_separate(found), asked.are_highest(found)
+  require every node in centers[..at] { asked.is_done(found, node) }
+  require asked.is_right(group),
+    forest.top(group.center) == centers[at],
+    not asked.is_covered(found, centers[at])
+
+  claim asked.are_separate(found + [group]) and asked.are_highest(found + [group])
+  claim group.center.size == forest.past(centers[at]) - centers[at]
+
+  center_is_highest(asked, found, centers, at)
+  prove every earlier in found { not group.covers(forest, forest.top(earlier.center)) } by {
+    earlier_center_is_outside(asked, earlier, group)
+  }
+
+  prove forest.owns(group.center) by { unfold asked.is_right(group) }
+}
+
+proof fn group_is_settled(
+  asked: Asked,
+  found: [Group],
+  group: Group,
+  before: [Bool],
+  after: [Bool],
+) {
+  require asked.are_settled(found, before), after.size == before.size
+  require every node, is_now in after {
+    is_now == (before[node] or group.covers(asked.forest, node))
+  }
+
+  claim asked.are_settled(found + [group], after)
+  claim every node: Int {
+    asked.is_covered(found + [group], node)
+      == (asked.is_covered(found, node) or group.covers(asked.forest, node))
+  }
+}
