@@ -262,6 +262,8 @@ pub fn Forest.profile(self, node: Node) -> Profile {
 
 // The ids of a subtree's fragments.
 pub spec fn Forest.ids(self, node: Node) -> List<FragmentId> {
+  claim result.size <= 1 << 33
+
   ids_at(@rooted, @inner, @node_counts, node)
 }
 

@@ -16,7 +16,9 @@ import ./grams {
   rooted_and_inner_are_all, stored_grams,
 }
 import ./postings { Postings }
-import ./profile { Profile, common_ids_are_common_grams, ids_count_as_grams, shared_is_common }
+import ./profile {
+  Profile, shared_with_a_profile, common_ids_are_common_grams, ids_count_as_grams, shared_is_common,
+}
 import ./runs { Runs }
 import ./search { Probe, Searcher }
 import ./subtree {
@@ -48,14 +50,43 @@ pub fn compare<Label: Key + Copy + Owned>(
   second: Tree<Label>,
   shape: FragmentShape = FragmentShape {},
 ) -> Comparison<Label> fails TooLarge {
+  spec a_grams = grams(first, 0, shape)
+  spec b_grams = grams(second, 0, shape)
+
+  claim fails == (first.size() + second.size() > max_nodes(shape))
+  claim if succeeds {
+    identical(result.distance, distance_between(a_grams, b_grams))
+  }
+
+  claim if succeeds {
+    is_surplus(result.missing, a_grams, b_grams, shape)
+      and is_surplus(result.extra, b_grams, a_grams, shape)
+  }
+
+  claim if succeeds and are_identical(first, 0, second, 0) { result.distance == 0.0 }
+
   var dictionary = Dictionary<Label>.new(shape), both = Forest.new()
   a = both.add(first, edit dictionary)
+  spec (before, earlier) = (both, dictionary)
   b = both.add(second, edit dictionary)
-  missing = surplus(both.profile(a), both.profile(b), dictionary)
-  extra = surplus(both.profile(b), both.profile(a), dictionary)
-  shared = both.fragment_count(a) - missing.sum(unshared => unshared.count)
+  (a_counts, b_counts) = (both.profile(a), both.profile(b))
+  proof {
+    trees_are_kept(before, both, 0, first, earlier, dictionary)
+    whole_tree_is_right(both, dictionary, 0, first, a, a_counts)
+    whole_tree_is_right(both, dictionary, 1, second, b, b_counts)
+    whole_trees_share(both, dictionary, second, a_grams, a_counts, b_counts)
+    if are_identical(first, 0, second, 0) {
+      identical_subtrees_have_the_same_grams(first, 0, second, 0, shape)
+      the_same_grams_are_at_zero(a_grams)
+    }
+  }
+
+  missing = surplus(a_counts, b_counts, dictionary)
+  extra = surplus(b_counts, a_counts, dictionary)
+  proof known_surplus_is_right(missing, a_counts, b_counts, a_grams, b_grams, dictionary)
+  proof known_surplus_is_right(extra, b_counts, a_counts, b_grams, a_grams, dictionary)
   total = both.fragment_count(a) + both.fragment_count(b)
-  Comparison { distance: profile.distance(shared, total), missing, extra }
+  Comparison { distance: profile.distance(a_counts.shared_with(b_counts), total), missing, extra }
 }
 
 // A subtree that's like a query: it lacks the query's `missing` fragments, and adds the `extra`
@@ -144,7 +175,9 @@ pub fn Index.within(self, query: Query<Label>, max_distance: Distance) -> List<M
     @are_true(result, query, max_distance) and @miss_nothing(result, query, max_distance)
   }
 
-  claim if succeeds { @are_unrelated(result) and are_nearest_first(result) }
+  claim if succeeds {
+    @are_unrelated(result) and are_nearest_first(result) and @are_explained(result, query)
+  }
 
   // An exact copy is never lost, however narrow the search, and is never said to differ.
   claim if succeeds {
@@ -184,7 +217,10 @@ pub fn Index.nearest(self, query: Query<Label>, count: Size) -> List<Match<Label
     @are_true(result, query, 1.0) and @are_the_nearest(result, query, count)
   }
 
-  claim if succeeds { @are_unrelated(result) and are_nearest_first(result) }
+  claim if succeeds {
+    @are_unrelated(result) and are_nearest_first(result) and @are_explained(result, query)
+  }
+
   claim if succeeds {
     every found in result { @shares_a_fragment(query, found.subtree) }
   }
@@ -239,6 +275,7 @@ pub fn Index.families(self, max_distance: Distance, min_size: Size) -> List<Fami
   }
 
   claim every family in result { @is_whole(family, max_distance, min_size) }
+  claim every family in result { @are_explained(family.copies, :subtree(family.center)) }
   claim @overlook_no_copy(result, max_distance, min_size) and @are_separate(result)
   claim every j in 0..result.size {
     every i in 0..j { result[i].center.size >= result[j].center.size }
@@ -253,6 +290,9 @@ pub fn Index.families(self, max_distance: Distance, min_size: Size) -> List<Fami
 
 fn Index.family(self, group: Group) -> Family<Label> {
   claim is_made_from(result, group)
+  claim every found in result.copies {
+    if @has(found.subtree) { @is_explained(found, :subtree(group.center)) }
+  }
 
   target = @own_target(group.center)
   Family { center: group.center, copies: group.copies.map(hit => @explain(hit, target)) }
@@ -265,10 +305,14 @@ fn Index.searcher(self) -> Searcher {
 }
 
 // A query in the index's terms. No subtree of the index has any of its `unknown` fragments.
-type Target<Label: Owned> { probe: Probe, unknown: List<Unshared<Label>> }
+type Target<Label: Owned> {
+  probe: Probe,
+  unknown: List<Unshared<Label>>,
+  query: ProofOnly<Query<Label>>,
+}
 
 fn Index.target(self, query: Query<Label>) -> Target<Label> {
-  claim if succeeds { @is_probe_for(result.probe, query) }
+  claim if succeeds { @is_target_for(result, query) }
   claim fails == @is_too_large(query)
 
   match query {
@@ -278,24 +322,26 @@ fn Index.target(self, query: Query<Label>) -> Target<Label> {
 }
 
 fn Index.own_target(self, query: Subtree) -> Target<Label> {
-  claim @is_probe_for(result.probe, :subtree(query))
+  claim @is_target_for(result, :subtree(query))
 
   @check_is_own(query)
   probe = Probe.of(@forest, query)
   proof own_probe_is_right(self, probe, query)
-  Target { probe, unknown: [] }
+  proof subtree_has_ids(self, query, probe.profile)
+  Target { probe, unknown: [], query: proof_only(:subtree(query)) }
 }
 
 // The query gets a dictionary of its own, so that a search doesn't change the index.
 fn Index.outside_target(self, query: Tree<Label>) -> Target<Label> {
-  claim if succeeds { @is_probe_for(result.probe, :tree(query)) }
+  claim if succeeds { @is_target_for(result, :tree(query)) }
   claim fails == @is_too_large(:tree(query))
 
   var own = Dictionary<Label>.new(@dictionary.shape), alone = Forest.new()
   root = alone.add(query, edit own)
   counted = alone.profile(root)
-  proof lone_tree_is_right(alone, own, query, root, counted)
+  proof whole_tree_is_right(alone, own, 0, query, root, counted)
   proof meanings_are_distinct(@dictionary)
+  proof meanings_are_distinct(own)
   spec (all, from, to) = (grams(query, 0, own.shape), own.meanings(), @dictionary.meanings())
 
   var known = Profile.new(), unknown = List<Unshared<Label>>()
@@ -303,6 +349,18 @@ fn Index.outside_target(self, query: Tree<Label>) -> Target<Label> {
     invariant has_only_true_counts(known, to, all)
     invariant every done, _ in counted.counts {
       _rest.has(done) or is_translated(from, done, known, to)
+    }
+
+    invariant are_differences(unknown, all, [], @dictionary.shape)
+    invariant every item in unknown {
+      not has_id(to, item.gram()) and any id: u32 {
+        id < from.size and identical(from[id], item.gram()) and not _rest.has(id)
+      }
+    }
+
+    invariant every done, _ in counted.counts {
+      _rest.has(done)
+        or (done < from.size and (has_id(to, from[done]) or is_listed(unknown, from[done])))
     }
 
     found = own.fragment(own_id)
@@ -313,19 +371,29 @@ fn Index.outside_target(self, query: Tree<Label>) -> Target<Label> {
   }
 
   proof translation_is_whole(counted, from, known, to, all)
-  Target { probe: Probe { profile: known, fragment_count: alone.fragment_count(root) }, unknown }
+  proof unknown_are_all(unknown, counted, from, all, @dictionary)
+  probe = Probe { profile: known, fragment_count: alone.fragment_count(root) }
+  Target { probe, unknown, query: proof_only(:tree(query)) }
 }
 
 fn Index.explain(self, hit: Hit, target: Target<Label>) -> Match<Label> {
+  spec query = target.query
+
   claim result.subtree == hit.subtree and identical(result.distance, hit.distance)
+  claim if @has(hit.subtree) and @is_target_for(target, query) { @is_explained(result, query) }
 
   found = @forest.profile(@forest.node(hit.subtree))
-  Match {
-    subtree: hit.subtree,
-    distance: hit.distance,
-    missing: surplus(target.probe.profile, found, @dictionary) + target.unknown,
-    extra: surplus(found, target.probe.profile, @dictionary),
+  missing = surplus(target.probe.profile, found, @dictionary)
+  extra = surplus(found, target.probe.profile, @dictionary)
+  proof if @has(hit.subtree) and @is_target_for(target, query) {
+    (wanted, theirs) = (@query_grams(query), @grams(hit.subtree))
+    subtree_has_ids(self, hit.subtree, found)
+    known_surplus_is_right(missing, target.probe.profile, found, wanted, theirs, @dictionary)
+    known_surplus_is_right(extra, found, target.probe.profile, theirs, wanted, @dictionary)
+    parts_make_a_surplus(missing, target.unknown, wanted, theirs, @dictionary)
   }
+
+  Match { subtree: hit.subtree, distance: hit.distance, missing: missing + target.unknown, extra }
 }
 
 fn surplus<Label: Key + Copy + Owned>(
@@ -333,7 +401,12 @@ fn surplus<Label: Key + Copy + Owned>(
   fewer: Profile,
   dictionary: Dictionary<Label>,
 ) -> List<Unshared<Label>> {
-  more.surplus(fewer).map((id, count) => Unshared { fragment: dictionary.fragment(id), count })
+  claim is_surplus_of_ids(result, more, fewer, dictionary)
+
+  counts = more.surplus(fewer)
+  listed = counts.map((id, count) => Unshared { fragment: dictionary.fragment(id), count })
+  proof counts_are_spelled_out(listed, counts, more, fewer, dictionary)
+  listed
 }
 
 // No two matches have a node in common.

@@ -68,6 +68,15 @@ pub spec fn Profile.stands_for<T: Exact>(self, meanings: [T], grams: [T]) -> Boo
 
 pub fn Profile.total(self) -> Int { @counts.values().sum() }
 
+// How many fragments two profiles have in common, counting repeats.
+pub fn Profile.shared_with(self, other: Profile) -> Int {
+  claim result == @counts.entry_list().sum(entry => min(entry.value, other.count(entry.key)))
+
+  var shared = 0
+  for id, count in @counts { shared += min(count, other.count(id)) }
+  shared
+}
+
 // Returns the fragments that this has more of than `other`, each with how many more.
 pub fn Profile.surplus(self, other: Profile) -> Map<FragmentId, Int> {
   claim every id: FragmentId {

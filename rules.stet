@@ -74,6 +74,53 @@ spec fn Index.are_true(
   }
 }
 
+// Whether each match lists just the fragments whose counts differ from the query's.
+spec fn Index.are_explained(self, matches: [Match<Label>], query: Query<Label>) -> Bool {
+  every found in matches { @is_explained(found, query) }
+}
+
+spec fn Index.is_explained(self, found: Match<Label>, query: Query<Label>) -> Bool {
+  opaque
+
+  (wanted, theirs) = (@query_grams(query), @grams(found.subtree))
+  is_surplus(found.missing, wanted, theirs, @dictionary.shape)
+    and is_surplus(found.extra, theirs, wanted, @dictionary.shape)
+}
+
+// Whether a list has each fragment that there's `more` of, once, with how many more.
+spec fn is_surplus<Label: Owned>(
+  listed: [Unshared<Label>],
+  more: [Gram<Label>],
+  fewer: [Gram<Label>],
+  shape: FragmentShape,
+) -> Bool {
+  are_differences(listed, more, fewer, shape) and every gram in more {
+    more.count_of(gram) <= fewer.count_of(gram) or is_listed(listed, gram)
+  }
+}
+
+spec fn are_differences<Label: Owned>(
+  listed: [Unshared<Label>],
+  more: [Gram<Label>],
+  fewer: [Gram<Label>],
+  shape: FragmentShape,
+) -> Bool {
+  (every item in listed {
+    item.fragment.ancestors.size == shape.ancestors
+      and item.count > 0
+      and item.count == more.count_of(item.gram()) - fewer.count_of(item.gram())
+  })
+    and every j in 0..listed.size {
+      every i in 0..j { not identical(listed[i].gram(), listed[j].gram()) }
+    }
+}
+
+spec fn is_listed<Label: Owned>(listed: [Unshared<Label>], gram: Gram<Label>) -> Bool {
+  any item in listed { identical(item.gram(), gram) }
+}
+
+spec fn Unshared.gram(self) -> Gram<Label> { @fragment.ancestors + @fragment.siblings }
+
 // Whether each subtree that's near enough is a match, or is inside one.
 spec fn Index.miss_nothing(
   self,

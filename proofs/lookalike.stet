@@ -138,21 +138,24 @@ proof fn matches_are_right<Label: Key + Copy + Owned>(
   }
 }
 
-proof fn lone_tree_is_right<Label: Key + Copy + Owned>(
+proof fn whole_tree_is_right<Label: Key + Copy + Owned>(
   alone: Forest,
   own: Dictionary<Label>,
+  number: Int,
   lone: Tree<Label>,
   root: Int,
   profile: Profile,
 ) {
-  require alone.holds(0, lone, own), alone.root(0) == root, profile.counts_all(alone.ids(root))
+  require alone.holds(number, lone, own),
+    alone.root(number) == root,
+    profile.counts_all(alone.ids(root))
 
   spec all = grams(lone, 0, own.shape)
   claim profile.stands_for(own.meanings(), all) and has_ids(own.meanings(), all)
-  claim alone.ids(root).size == all.size
+  claim alone.ids(root).size == all.size <= 1 << 33
 
   stored = stored_grams(lone, 0, own.shape)
-  whole_tree_is_stored(alone, 0, lone, own)
+  whole_tree_is_stored(alone, number, lone, own)
   rooted_and_inner_are_all(lone, 0, own.shape)
   permutation_size(stored, all)
   profile_is_right(own, profile, alone.ids(root), stored, all)
@@ -161,9 +164,11 @@ proof fn lone_tree_is_right<Label: Key + Copy + Owned>(
 
 // Whether each of some fragments is what some id stands for.
 spec fn has_ids<T: Exact>(meanings: [T], all: [T]) -> Bool {
-  every gram in all {
-    any id: u32 { id < meanings.size and identical(meanings[id], gram) }
-  }
+  every gram in all { has_id(meanings, gram) }
+}
+
+spec fn has_id<T: Exact>(meanings: [T], gram: T) -> Bool {
+  any id: u32 { id < meanings.size and identical(meanings[id], gram) }
 }
 
 proof fn all_have_ids<T: Exact>(meanings: [T], ids: [u32], stored: [T], all: [T]) {
@@ -436,4 +441,209 @@ proof fn families_are_right<Label: Key + Copy + Owned>(
   }
 
   subtrees_with_copies_are_wanted(index, asked)
+}
+
+// Whether a list has the surplus of just those fragments that have ids, or else of just the others.
+spec fn is_part_of_surplus<Label: Key + Copy + Owned>(
+  listed: [Unshared<Label>],
+  more: [Gram<Label>],
+  fewer: [Gram<Label>],
+  dictionary: Dictionary<Label>,
+  with_ids: Bool,
+) -> Bool {
+  meanings = dictionary.meanings()
+  are_differences(listed, more, fewer, dictionary.shape)
+    and (every item in listed { has_id(meanings, item.gram()) == with_ids })
+    and every gram in more {
+      has_id(meanings, gram) != with_ids
+        or more.count_of(gram) <= fewer.count_of(gram)
+        or is_listed(listed, gram)
+    }
+}
+
+// Whether a list has an item for each entry of some counts, in their order.
+spec fn spell_out<Label: Key + Copy + Owned>(
+  listed: [Unshared<Label>],
+  counts: Map<u32, Int>,
+  dictionary: Dictionary<Label>,
+) -> Bool {
+  listed.size == counts.size and every at, entry in counts.entry_list() {
+    entry.key < dictionary.meanings().size
+      and identical(listed[at].gram(), dictionary.meanings()[entry.key])
+      and listed[at].count == entry.value
+      and listed[at].fragment.ancestors.size == dictionary.shape.ancestors
+  }
+}
+
+spec fn is_surplus_of_ids<Label: Key + Copy + Owned>(
+  listed: [Unshared<Label>],
+  more: Profile,
+  fewer: Profile,
+  dictionary: Dictionary<Label>,
+) -> Bool {
+  meanings = dictionary.meanings()
+  (every item in listed {
+    item.fragment.ancestors.size == dictionary.shape.ancestors and item.count > 0 and any id: u32 {
+      id < meanings.size
+        and identical(meanings[id], item.gram())
+        and item.count == more.count(id) - fewer.count(id)
+    }
+  })
+    and (every j in 0..listed.size {
+      every i in 0..j { not identical(listed[i].gram(), listed[j].gram()) }
+    })
+    and every id: u32 {
+      if id < meanings.size and more.count(id) > fewer.count(id) { is_listed(listed, meanings[id]) }
+    }
+}
+
+proof fn counts_are_spelled_out<Label: Key + Copy + Owned>(
+  listed: [Unshared<Label>],
+  counts: Map<u32, Int>,
+  more: Profile,
+  fewer: Profile,
+  dictionary: Dictionary<Label>,
+) {
+  require spell_out(listed, counts, dictionary)
+  require every id: u32 {
+    counts.get(id)
+      == if more.count(id) > fewer.count(id) {
+        some(more.count(id) - fewer.count(id))
+      } else {
+        none
+      }
+  }
+
+  claim is_surplus_of_ids(listed, more, fewer, dictionary)
+
+  (entries, meanings) = (counts.entry_list(), dictionary.meanings())
+  meanings_are_distinct(dictionary)
+  prove every at, item in listed {
+    counts.get(entries[at].key) == item.count and identical(item.gram(), meanings[entries[at].key])
+  }
+
+  prove every id: u32 {
+    if id < meanings.size and counts.has(id) { is_listed(listed, meanings[id]) }
+  } by {
+    if counts.position(id) is some(at) { prove identical(listed[at].gram(), meanings[id]) }
+  }
+}
+
+proof fn known_surplus_is_right<Label: Key + Copy + Owned>(
+  listed: [Unshared<Label>],
+  more: Profile,
+  fewer: Profile,
+  a: [Gram<Label>],
+  b: [Gram<Label>],
+  dictionary: Dictionary<Label>,
+) {
+  spec meanings = dictionary.meanings()
+
+  require more.stands_for(meanings, a),
+    fewer.stands_for(meanings, b),
+    is_surplus_of_ids(listed, more, fewer, dictionary)
+
+  claim is_part_of_surplus(listed, a, b, dictionary, true)
+}
+
+proof fn parts_make_a_surplus<Label: Key + Copy + Owned>(
+  known: [Unshared<Label>],
+  unknown: [Unshared<Label>],
+  a: [Gram<Label>],
+  b: [Gram<Label>],
+  dictionary: Dictionary<Label>,
+) {
+  require is_part_of_surplus(known, a, b, dictionary, true),
+    is_part_of_surplus(unknown, a, [], dictionary, false)
+  require has_ids(dictionary.meanings(), b)
+  claim is_surplus(known + unknown, a, b, dictionary.shape)
+
+  prove every item in unknown { b.count_of(item.gram()) == 0 } by {
+    count_of_identical(b, item.gram())
+  }
+
+  prove are_differences(known + unknown, a, b, dictionary.shape)
+  prove every gram in a {
+    if is_listed(known, gram) or is_listed(unknown, gram) { is_listed(known + unknown, gram) }
+  }
+}
+
+proof fn subtree_has_ids<Label: Key + Copy + Owned>(
+  index: Index<Label>,
+  part: Subtree,
+  profile: Profile,
+) {
+  spec ids = index.forest.ids(index.forest.top(part))
+  spec meanings = index.dictionary.meanings()
+
+  require index.has(part), profile.counts_all(ids)
+
+  claim profile.stands_for(meanings, index.grams(part)) and has_ids(meanings, index.grams(part))
+
+  ids_are_right(index, part)
+  profile_is_right(index.dictionary, profile, ids, index.stored_grams(part), index.grams(part))
+  all_have_ids(meanings, ids, index.stored_grams(part), index.grams(part))
+}
+
+spec fn Index.is_target_for(self, target: Target<Label>, query: Query<Label>) -> Bool {
+  identical(target.query, query)
+    and @is_probe_for(target.probe, query)
+    and is_part_of_surplus(target.unknown, @query_grams(query), [], @dictionary, false)
+}
+
+proof fn unknown_are_all<Label: Key + Copy + Owned>(
+  unknown: [Unshared<Label>],
+  counted: Profile,
+  from: [Gram<Label>],
+  all: [Gram<Label>],
+  dictionary: Dictionary<Label>,
+) {
+  spec to = dictionary.meanings()
+
+  require counted.stands_for(from, all),
+    has_ids(from, all),
+    are_differences(unknown, all, [], dictionary.shape)
+  require every item in unknown { not has_id(to, item.gram()) }
+  require every id, _ in counted.counts {
+    id < from.size and (has_id(to, from[id]) or is_listed(unknown, from[id]))
+  }
+
+  claim is_part_of_surplus(unknown, all, [], dictionary, false)
+
+  prove every id: u32 {
+    if id < from.size and all.count_of(from[id]) > 0 {
+      has_id(to, from[id]) or is_listed(unknown, from[id])
+    }
+  } by {
+    prove counted.count(id) > 0
+  }
+}
+
+proof fn whole_trees_share<Label: Key + Copy + Owned>(
+  both: Forest,
+  dictionary: Dictionary<Label>,
+  second: Tree<Label>,
+  wanted: [Gram<Label>],
+  mine: Profile,
+  theirs: Profile,
+) {
+  spec ids = both.ids(both.root(1))
+  spec all = grams(second, 0, dictionary.shape)
+
+  require both.holds(1, second, dictionary),
+    mine.stands_for(dictionary.meanings(), wanted),
+    theirs.counts_all(ids)
+
+  claim mine.counts.entry_list().sum(entry => min(entry.value, theirs.count(entry.key)))
+    == common(wanted, all)
+
+  stored = stored_grams(second, 0, dictionary.shape)
+  whole_tree_is_stored(both, 1, second, dictionary)
+  rooted_and_inner_are_all(second, 0, dictionary.shape)
+  meanings_are_distinct(dictionary)
+  shared_with_a_profile(mine, theirs, ids)
+  shared_is_common(mine, dictionary.meanings(), wanted, ids, stored)
+  common_is_symmetric(wanted, stored)
+  common_only_counts(stored, all, wanted)
+  common_is_symmetric(wanted, all)
 }

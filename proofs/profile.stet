@@ -145,3 +145,16 @@ pub proof fn common_ids_are_common_grams<T: Exact>(
     ids_count_as_grams(meanings, a_ids, a, b_ids[last])
   }
 }
+
+pub proof fn shared_with_a_profile(profile: Profile, other: Profile, ids: [FragmentId]) {
+  require other.counts_all(ids)
+  claim profile.shared(ids)
+    == profile.counts.entry_list().sum(entry => min(entry.value, other.count(entry.key)))
+
+  unfold profile.shared(ids)
+  sum_same(
+    profile.counts.entry_list(),
+    entry => min(entry.value, ids.count_of(entry.key)),
+    entry => min(entry.value, other.count(entry.key)),
+  )
+}
