@@ -54,7 +54,10 @@ TooLarge is Shown {
 // A node is the parent in at most `siblings + 1` fragments on average, each of which is stored for
 // at most `ancestors` topmost nodes.
 pub fn max_nodes(shape: FragmentShape) -> Int {
+  spec per_node = shape.ancestors * (shape.siblings + 1)
+
   claim 0 <= result <= 0xffff_ffff
+  claim result * per_node <= 0xffff_ffff < (result + 1) * per_node
 
   Int(i128(0xffff_ffff / shape.ancestors) / (i128(shape.siblings) + 1))
 }

@@ -1,22 +1,33 @@
 // A generic function's claims are proved for the types that it's called with. These calls have each
-// search proved for Int and Text labels. The package's users can't import this file.
-import ./lookalike { Distance, Index, Query }
+// one proved for Int and Text labels. The package's users can't import this file.
+import ./lookalike { Distance, FragmentShape, Index, Query, Subtree, Tree, compare }
 
-fn search_each_way<Label: Key + Copy + Owned>(
-  index: Index<Label>,
+pub data Node<Label: Owned> { label: Label, children: List<Node<Label>> }
+
+pub data Arguments<Label: Owned> {
+  root: Node<Label>,
+  trees: List<Tree<Label>>,
+  shape: FragmentShape,
   query: Query<Label>,
+  subtree: Subtree,
+  steps: List<Int>,
   max_distance: Distance,
   number: Size,
-) {
-  _ = index.within(query, max_distance)
-  _ = index.nearest(query, number)
-  _ = index.families(max_distance, number)
 }
 
-pub fn with_ints(index: Index<Int>, query: Query<Int>, max_distance: Distance, number: Size) {
-  search_each_way(index, query, max_distance, number)
+fn call_each<Label: Key + Copy + Owned>(given: Arguments<Label>) {
+  copied = Tree<Label>.new(given.root, node => node.label, node => node.children)
+  unfolded = Tree<Label>.unfold(given.root, node => node.label, (take node) => node.children)
+  _ = compare(copied, unfolded, given.shape)
+
+  index = Index.new(given.trees, given.shape)
+  _ = index.within(given.query, given.max_distance)
+  _ = index.nearest(given.query, given.number)
+  _ = index.families(given.max_distance, given.number)
+  _ = index.subtree(given.number, given.steps)
+  _ = index.path(given.subtree)
 }
 
-pub fn with_texts(index: Index<Text>, query: Query<Text>, max_distance: Distance, number: Size) {
-  search_each_way(index, query, max_distance, number)
-}
+pub fn with_ints(given: Arguments<Int>) { call_each(given) }
+
+pub fn with_texts(given: Arguments<Text>) { call_each(given) }
