@@ -39,11 +39,76 @@ test "a very deep tree doesn't overflow the stack" {
   expect Tree.unfold(0, id => id, (take id) => arena[id]).size() == 200_001
 }
 
+// Node n + 1 is the last child so far of the node that `picks[n]` chooses.
+fn arena_of(picks: [u8]) -> List<List<Int>> {
+  var arena = List.filled(picks.size + 1, List<Int>())
+  for node, pick in picks { arena[Int(pick) % (node + 1)].push(node + 1) }
+  arena
+}
+
+fn preorder(arena: [List<Int>], node: Int, depth: Int) -> List<(Int, Int)> {
+  [(node, depth)] + arena[node].flat_map(child => preorder(arena, child, depth + 1))
+}
+
+test "both readers visit each node once, in preorder, and keep its depth" (picks: List<u8>) {
+  arena = arena_of(picks)
+  expected = preorder(arena, 0, 0)
+  var labeled = List<Int>(), opened = List<Int>()
+  tree = if each(false, true) {
+    Tree.new(
+      0,
+      id => {
+        labeled.push(id)
+        id
+      },
+      id => {
+        opened.push(id)
+        arena[id]
+      },
+    )
+  } else {
+    Tree.unfold(
+      0,
+      id => {
+        labeled.push(id)
+        id
+      },
+      (take id) => {
+        opened.push(id)
+        arena[id]
+      },
+    )
+  }
+
+  expect tree.labels == expected.map(((node, _)) => node)
+  expect tree.depths.map(depth => Int(depth)) == expected.map(((_, depth)) => depth)
+  expect labeled == tree.labels and opened == tree.labels
+}
+
+test "a failure to list children is passed on" {
+  arena: List<List<Int>> = [[1], []]
+  expect Tree.new(
+    0,
+    id => id,
+    node => if node == 1 { fail Unreadable { node } } else { arena[node] },
+  ) fails Unreadable { node: 1 }
+  expect Tree.unfold(
+    0,
+    id => id,
+    (take node) => if node == 1 { fail Unreadable { node } } else { arena[node] },
+  ) fails Unreadable { node: 1 }
+}
+
 test "the caller's failure is passed on" {
   arena: List<List<Int>> = [[1], []]
   expect Tree.new(
     0,
     node => if node == 1 { fail Unreadable { node } } else { node },
     id => arena[id],
+  ) fails Unreadable { node: 1 }
+  expect Tree.unfold(
+    0,
+    node => if node == 1 { fail Unreadable { node } } else { node },
+    (take id) => arena[id],
   ) fails Unreadable { node: 1 }
 }
