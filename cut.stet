@@ -1,11 +1,8 @@
 // Cuts a tree into fragments, one topmost node at a time.
 part proofs/cut
 
-import ./fragment { Dictionary, FragmentId, FragmentShape, LabelId, blank, one_spelling, spells }
-import ./grams {
-  Gram, ancestors, children, grams_at, grams_from, label_above, label_or_blank, topmost, window,
-  windows,
-}
+import ./fragment { Dictionary, FragmentId, FragmentShape, LabelId, blank, spells }
+import ./grams { Gram, ancestors, children, grams_at, grams_from, label_or_blank, window, windows }
 import ./tree { Tree, last_above }
 
 // A tree, with each node's label id and the size of its subtree.
@@ -34,9 +31,6 @@ pub fn numbered<Label: Key + Copy + Owned>(
   var labels = List<LabelId>()
   for at, label in tree.labels {
     invariant dictionary.extends(old dictionary) and labels.size == at
-    invariant every node, id in labels {
-      id < dictionary.names().size and identical(dictionary.names()[id], some(tree.labels[node]))
-    }
 
     labels.push(dictionary.add_label(label))
   }
@@ -64,12 +58,8 @@ pub fn cut<Label: Key + Copy + Owned>(
 
   height = dictionary.shape.ancestors
   var parent = top
-  proof nothing_is_cut(tree, top, first)
   while parent < top + nodes.sizes[top] {
-    invariant top <= parent <= tree.end(top) and row.size == old row.size
-    invariant dictionary.keeps_labels_of(old dictionary)
     invariant parent == tree.end(top) or leads_to(nodes, top, parent, height, path)
-    invariant is_cut(tree, top, parent, first, Stored { dictionary, rooted, inner })
 
     spec before = Stored { dictionary, rooted, inner }
     step_to(nodes, top, parent, edit path, edit row, dictionary)
@@ -79,7 +69,6 @@ pub fn cut<Label: Key + Copy + Owned>(
 
     // The fragments that are deeper than this have another topmost node.
     next = parent + if is_inner { nodes.sizes[parent] } else { 1 }
-    proof path_leads_on(nodes, top, parent, next, height, path)
     proof more_is_cut(tree, top, parent, next, first, before, Stored { dictionary, rooted, inner })
     parent = next
   }
@@ -126,11 +115,9 @@ fn step_to<Label: Key + Copy + Owned>(
 
   path.truncate(nodes.tree.depths[parent] - nodes.tree.depths[top])
   path.push(nodes.labels[parent])
-  prove is_path(nodes, top, parent, path)
   blanks = dictionary.shape.ancestors - path.size
   row[..blanks].fill(blank)
   row[blanks..blanks + path.size].copy_from(path)
-  proof path_spells_ancestors(nodes, top, parent, path, row[..height], names)
 }
 
 // Uses the end of `row`, after the ancestors, as a window that slides over a node's children, with
@@ -162,7 +149,6 @@ fn slide_over_children<Label: Key + Copy + Owned>(
   proof first_window(slid, dictionary, row)
   if nodes.sizes[parent] == 1 {
     stored.push(dictionary.add_row(row))
-    proof leaf_is_stored(slid, dictionary, row, stored)
     return
   }
 
@@ -173,7 +159,6 @@ fn slide_over_children<Label: Key + Copy + Owned>(
     invariant parent < child <= tree.end(parent)
     invariant child == tree.end(parent) or tree.depths[child] == tree.depths[parent] + 1
     invariant identical(slid, Slid { ..initial, count: children(tree, parent, child).size })
-    invariant dictionary.keeps_labels_of(old dictionary) and slid.is_at(dictionary, row, stored)
 
     proof next_child(tree, parent, child)
     slide(edit row, nodes.labels[child], edit dictionary, edit stored, proof_only(slid))
@@ -183,13 +168,10 @@ fn slide_over_children<Label: Key + Copy + Owned>(
 
   for at in start + 1..row.size {
     invariant identical(slid, Slid { ..initial, count: initial.below().size + at - start - 1 })
-    invariant dictionary.keeps_labels_of(old dictionary) and slid.is_at(dictionary, row, stored)
 
     slide(edit row, blank, edit dictionary, edit stored, proof_only(slid))
     spec slid.count += 1
   }
-
-  proof unfold grams_at(tree, top, parent, shape)
 }
 
 // Shifts the next label into the window, and stores the fragment that this makes.
@@ -206,7 +188,6 @@ inline fn slide<Label: Key + Copy + Owned>(
   claim Slid { ..slid, count: slid.count + 1 }.is_at(dictionary, row, stored)
 
   shift_in(edit row[dictionary.shape.ancestors..], label)
-  proof next_window(slid, dictionary, old row, row)
   stored.push(dictionary.add_row(row))
   proof window_is_stored(slid, old dictionary, dictionary, row, old stored, stored)
 }
@@ -214,13 +195,7 @@ inline fn slide<Label: Key + Copy + Owned>(
 fn shift_in(edit window: [LabelId], label: LabelId) {
   claim window.size >= 1 and window == (old window)[1..] + [label]
 
-  for at in 1..window.size {
-    invariant every i, id in window {
-      id == (old window)[if i < at - 1 { i + 1 } else { i }]
-    }
-
-    window[at - 1] = window[at]
-  }
+  for at in 1..window.size { window[at - 1] = window[at] }
 
   window[window.size - 1] = label
 }

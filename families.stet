@@ -1,12 +1,10 @@
 // Gathers a forest's near copies into families.
 part proofs/families
 
-import ./forest {
-  Forest, Node, node_has_a_subtree, subtree_is_inside, subtrees_nest, tops_tell_apart,
-}
+import ./forest { Forest, Node, node_has_a_subtree }
 import ./grams { common_is_symmetric, distance_between }
 import ./profile { Distance }
-import ./runs { push_rest_of_run, is_stretch, run_from_is_a_run }
+import ./runs { push_rest_of_run, run_from_is_a_run }
 import ./search { Probe, Searcher, own_probe_finds_copies }
 import ./subtree { Hit, Subtree, all_apart, is_apart, is_nearest_first, outermost }
 
@@ -43,23 +41,14 @@ pub fn groups(
   centers = largest_first(forest, min_size)
   var found = List<Group>(), is_settled = List.filled(forest.size(), false)
   for at, center in centers {
-    invariant identical(searcher.forest, forest)
-      and asked.are_right(found)
-      and asked.are_separate(found)
     invariant asked.are_settled(found, is_settled) and asked.are_highest(found)
     invariant every node in centers[..at] { asked.is_done(found, node) }
     invariant every group in found {
       any node in centers[..at] { group.center.size == forest.past(node) - node }
     }
 
-    invariant every j in 0..found.size {
-      every i in 0..j { found[i].center.size >= found[j].center.size }
-    }
-
     if is_settled[center] { continue }
     for node in without_copies(forest, edit searcher, center, max_distance, min_size) {
-      invariant asked.are_settled(found, is_settled)
-
       is_settled[node] = true
     }
 
@@ -67,16 +56,8 @@ pub fn groups(
     group = group_around(forest, edit searcher, center, max_distance, min_size) else continue
     proof new_group_is_separate(asked, found, centers, at, group)
 
-    spec was_settled = is_settled
     settle(forest, group, edit is_settled)
-    proof group_is_settled(asked, found, group, was_settled, is_settled)
     found.push(group)
-  }
-
-  prove every group in found {
-    asked.are_copies_of(group.center, group.copies) and group.copies.size > 0
-  } by {
-    unfold asked.is_right(group)
   }
 
   found
@@ -123,16 +104,7 @@ fn settle(forest: Forest, group: Group, edit is_settled: [Bool]) {
   }
 
   mark(forest, group.center, edit is_settled)
-  for at, hit in group.copies {
-    invariant every node, is_now in is_settled {
-      is_now
-        == ((old is_settled)[node]
-          or has_node(forest, group.center, node)
-          or any done in group.copies[..at] { has_node(forest, done.subtree, node) })
-    }
-
-    mark(forest, hit.subtree, edit is_settled)
-  }
+  for hit in group.copies { mark(forest, hit.subtree, edit is_settled) }
 }
 
 fn mark(forest: Forest, member: Subtree, edit is_settled: [Bool]) {
@@ -164,8 +136,6 @@ fn without_copies(
   push_rest_of_run(forest, top, edit stretch)
   proof run_from_is_a_run(forest, top)
   while stretch.size >= shortest_stretch {
-    invariant identical(searcher.forest, forest) and is_stretch(forest, stretch)
-
     if not searcher.may_have_copy(stretch, max_distance, min_size) { return stretch }
     stretch.truncate(stretch.size / 2)
   }

@@ -6,13 +6,11 @@
 // to that node's own subtree. Nodes are in preorder, so a subtree's inner fragments are one slice.
 part proofs/forest
 
-import ./cut { Stored, adds, cut, is_cut, numbered, spells_joined }
-import ./grams {
-  distance_between, grams, grams_from, inner_grams, rooted_and_inner_are_all, stored_grams,
-}
+import ./cut { adds, cut, numbered }
 import ./fragment { Dictionary, FragmentId, FragmentShape, LabelId, blank, spells }
+import ./grams { distance_between, grams_from, inner_grams, rooted_and_inner_are_all, stored_grams }
 import ./profile { Profile }
-import ./subtree { Subtree, is_apart }
+import ./subtree { Subtree }
 import ./tree { Tree }
 
 // A node's position among the nodes of all the trees. It also stands for that node's subtree.
@@ -37,7 +35,7 @@ pub type Forest {
 type FragmentsByNode { ids: List<FragmentId> = [], starts: List<u32> = [0] }
 
 fn FragmentsByNode.between(self, start: Node, end: Node) -> [FragmentId] {
-  claim if @is_valid() { result == @span(start, end) } by { unfold @span(start, end) }
+  claim if @is_valid() { result == @span(start, end) }
 
   @ids[@starts[start]..@starts[end]]
 }
@@ -65,7 +63,6 @@ pub fn max_nodes(shape: FragmentShape) -> Int {
 pub fn Forest.new() -> Forest {
   claim result.size() == 0 and result.tree_count() == 0
 
-  proof an_empty_forest_is_valid(FragmentsByNode {})
   Forest {}
 }
 
@@ -93,7 +90,6 @@ pub fn Forest.add<Label: Key + Copy + Owned>(
   store_nodes(tree, edit dictionary, edit @rooted, edit @inner, edit @node_counts)
   @roots.push(root)
   proof {
-    sizes_stay_nested(old @roots, old @node_counts, @node_counts, tree)
     earlier_nodes_are_kept(old self, @rooted, @inner, @node_counts)
     tree_is_stored(@rooted, @inner, @node_counts, root, tree, dictionary)
     all_have_fragments(old self, @rooted, @inner, @node_counts, tree, dictionary)
@@ -119,14 +115,7 @@ fn store_nodes<Label: Key + Copy + Owned>(
   nodes = numbered(tree, edit dictionary)
   width = dictionary.shape.ancestors + dictionary.shape.siblings
   var row = List.filled(width, blank), path = List<LabelId>()
-  proof no_node_is_added(rooted, :rooted, tree, dictionary)
-  proof no_node_is_added(inner, :inner, tree, dictionary)
   for top in 0..tree.size() {
-    invariant dictionary.extends(old dictionary) and nodes.is_named_by(dictionary.names())
-    invariant row.size == width and adds_sizes(old node_counts, node_counts, tree, top)
-    invariant rooted.adds(old rooted, :rooted, tree, top, dictionary)
-    invariant inner.adds(old inner, :inner, tree, top, dictionary)
-
     spec (earlier, rooted_before, inner_before) = (dictionary, rooted, inner)
     cut(nodes, top, edit dictionary, edit rooted.ids, edit inner.ids, edit row, edit path)
     inner.end_node()
@@ -163,7 +152,6 @@ pub fn Forest.parent(self, node: Node) -> Node? {
 pub fn Forest.subtree(self, node: Node) -> Subtree {
   claim @owns(result) and @top(result) == node and result.size == @node_counts[node]
 
-  proof unfold are_roots(@roots, @node_counts)
   tree = @roots.partition_point(root => root <= node) - 1
   Subtree.at(tree, node - @roots[tree], @node_counts[node])
 }
@@ -177,7 +165,6 @@ pub fn Forest.node(self, subtree: Subtree) -> Node {
 pub fn Forest.has(self, subtree: Subtree) -> Bool {
   claim result == @owns(subtree)
 
-  proof unfold are_roots(@roots, @node_counts)
   root = @roots.get(subtree.tree) else return false
   subtree.position < @node_counts[root] and subtree.size == @node_counts[root + subtree.position]
 }
@@ -238,7 +225,8 @@ pub fn Forest.fragment_count(self, node: Node) -> Int {
   @rooted_fragments(node).size + @inner_fragments(node, @end(node)).size
 }
 
-// Counts the fragments of `all_ids`.
+// Takes subtrees that each contain the next. The result has every fragment at least as many times
+// as any of those subtrees does, and exactly as many if there's only one.
 pub fn Forest.joint_profile(self, nested: [u32]) -> Profile {
   proved require @are_nested(nested)
   claim result.counts_all(@all_ids(nested))
@@ -276,8 +264,7 @@ pub spec fn Forest.inner_ids(self, start: Node, end: Node) -> List<FragmentId> {
   @inner.span(start, end)
 }
 
-// Takes subtrees that each contain the next. The result has every fragment at least as many times
-// as any of those subtrees does.
+// The fragments of some nested subtrees, with the inner ones that they share listed just once.
 pub spec fn Forest.all_ids(self, nested: [u32]) -> List<FragmentId> {
   if nested.size == 0 or nested[0] >= @size() { return [] }
   @all_rooted_ids(nested) + @inner_ids(nested[0], nested[0] + @node_counts[nested[0]])
@@ -304,6 +291,7 @@ pub spec fn Forest.owns(self, subtree: Subtree) -> Bool {
     and subtree.size == @node_counts[top]
 }
 
+// A subtree's node.
 pub spec fn Forest.top(self, subtree: Subtree) -> Int {
   if subtree.tree < @roots.size { @roots[subtree.tree] + subtree.position } else { -1 }
 }

@@ -86,35 +86,6 @@ spec fn spelled<Label: Owned>(names: [Label?], row: [LabelId]) -> Gram<Label> {
   }
 }
 
-proof fn meanings_are_kept<Label: Key + Copy + Owned>(
-  earlier: Dictionary<Label>,
-  later: Dictionary<Label>,
-) {
-  require earlier.shape == later.shape
-  require earlier.labels.entry_list().is_prefix_of(later.labels.entry_list())
-  require earlier.rows.entry_list().is_prefix_of(later.rows.entry_list())
-  claim later.extends(earlier)
-  claim if later.labels.size == earlier.labels.size { identical(later.names(), earlier.names()) }
-
-  prove earlier.names().is_prefix_of(later.names())
-  prove every id in 0..earlier.rows.size {
-    identical(earlier.meanings()[id], later.meanings()[id])
-  } by {
-    one_spelling(
-      earlier.names(),
-      later.names(),
-      earlier.rows.entry_list()[id].key,
-      earlier.meanings()[id],
-      later.meanings()[id],
-    )
-  }
-}
-
-pub proof fn one_spelling<T: Exact>(earlier: [T], later: [T], ids: [u32], a: [T], b: [T]) {
-  require earlier.is_prefix_of(later), spells(earlier, ids, a), spells(later, ids, b)
-  claim identical(a, b)
-}
-
 // Whether some ids stand for these items, in order, where `meanings` has what each id stands for.
 pub spec fn spells<T: Exact>(meanings: [T], ids: [u32], items: [T]) -> Bool {
   ids.size == items.size
@@ -169,27 +140,6 @@ proof fn rows_are_unique<Label: Key + Copy + Owned>(
 ) {
   require spells(dictionary.names(), a, gram), spells(dictionary.names(), b, gram)
   claim a == b
-
-  prove every at in 0..a.size { a[at] == b[at] } by { names_are_unique(dictionary, a[at], b[at]) }
-}
-
-proof fn names_are_unique<Label: Key + Copy + Owned>(
-  dictionary: Dictionary<Label>,
-  a: Int,
-  b: Int,
-) {
-  require 0 <= a < dictionary.names().size, 0 <= b < dictionary.names().size
-  require identical(dictionary.names()[a], dictionary.names()[b])
-  claim a == b
-
-  labels = dictionary.labels.entry_list()
-  if a > 0 {
-    prove identical(dictionary.names()[a], some(labels[a - 1].key))
-  }
-
-  if b > 0 {
-    prove identical(dictionary.names()[b], some(labels[b - 1].key))
-  }
 }
 
 pub fn Dictionary.new(shape: FragmentShape) -> Dictionary<Label> {
@@ -202,9 +152,7 @@ pub fn Dictionary.add_label(edit self, label: Label) -> LabelId {
   claim @extends(old self)
   claim result < @names().size and identical(@names()[result], some(label))
 
-  id = @labels.position_or_insert(label, ()) + 1
-  proof meanings_are_kept(old self, self)
-  u32(id)
+  u32(@labels.position_or_insert(label, ()) + 1)
 }
 
 // A row has a fragment's ancestors and then its siblings.
@@ -214,9 +162,7 @@ pub fn Dictionary.add_row(edit self, row: [LabelId]) -> FragmentId {
   claim @keeps_labels_of(old self)
   claim result < @meanings().size and spells(@names(), row, @meanings()[result])
 
-  id = @rows.position_or_insert(row, ())
-  proof meanings_are_kept(old self, self)
-  u32(id)
+  u32(@rows.position_or_insert(row, ()))
 }
 
 // How many different fragments there are.
@@ -231,24 +177,15 @@ pub fn Dictionary.find(self, fragment: Fragment<Label>) -> FragmentId? {
   }
 
   var row = List<LabelId>()
-  for at, label in fragment.ancestors {
-    invariant spells(@names(), row, gram[..at])
-
-    prove identical(gram[at], label)
-    row.push(try @find_label(label))
-  }
-
+  for label in fragment.ancestors { row.push(try @find_label(label)) }
   for at, label in fragment.siblings {
     invariant spells(@names(), row, gram[..fragment.ancestors.size + at])
 
-    prove identical(gram[fragment.ancestors.size + at], label)
     row.push(try @find_label(label))
   }
 
   prove every id, entry in @rows.entry_list() {
     if identical(@meanings()[id], gram) { entry.key == row }
-  } by {
-    rows_are_unique(self, entry.key, row, gram)
   }
 
   u32(try @rows.position(row))
@@ -258,10 +195,6 @@ fn Dictionary.find_label(self, label: Label?) -> LabelId? {
   claim match result {
     some(id) => id < @names().size and identical(@names()[id], label)
     none => every name in @names() { not identical(name, label) }
-  }
-
-  prove every id in 1..@names().size {
-    identical(@names()[id], some(@labels.entry_list()[id - 1].key))
   }
 
   known = label else return blank

@@ -2,7 +2,7 @@
 part proofs/grams
 
 import ./fragment { FragmentShape }
-import ./tree { Tree, last_above }
+import ./tree { Tree }
 
 // A fragment's ancestors and then its siblings, with none for a blank.
 pub type Gram<Label: Owned> = List<Label?>

@@ -2,23 +2,19 @@
 
 pub module
 
+// rules.stet defines the words that this file's claims use.
 part rules, proofs/lookalike
 
 import ./families { Asked, Group, groups, has_node }
-import ./forest {
-  Forest, tops_tell_apart, max_nodes, subtree_is_inside, trees_are_kept, subtrees_are_the_trees,
-  whole_tree_is_stored,
-}
+import ./forest { Forest, max_nodes, subtrees_are_the_trees, trees_are_kept }
 import ./fragment { Dictionary, meanings_are_distinct, spells }
 import ./grams {
-  Gram, common, only_strangers_are_at_one, are_identical, identical_subtrees_have_the_same_grams,
-  the_same_grams_are_at_zero, common_is_symmetric, common_only_counts, distance_between, grams,
-  rooted_and_inner_are_all, stored_grams,
+  Gram, are_identical, common, common_is_symmetric, common_only_counts, distance_between, grams,
+  identical_subtrees_have_the_same_grams, only_strangers_are_at_one, rooted_and_inner_are_all,
+  stored_grams, the_same_grams_are_at_zero,
 }
 import ./postings { Postings }
-import ./profile {
-  Profile, shared_with_a_profile, common_ids_are_common_grams, ids_count_as_grams, shared_is_common,
-}
+import ./profile { Profile, common_ids_are_common_grams, ids_count_as_grams, shared_is_common }
 import ./runs { Runs }
 import ./search { Probe, Searcher }
 import ./subtree {
@@ -152,7 +148,6 @@ pub fn Index.path(self, subtree: Subtree) -> List<Int> {
 fn Index.check_is_own(self, subtree: Subtree) {
   claim @has(subtree) and @forest.owns(subtree)
 
-  proof subtrees_are_right(self)
   if not @forest.has(subtree) { panic("the subtree is from another index") }
 }
 
@@ -171,6 +166,8 @@ pub fn Index.within(self, query: Query<Label>, max_distance: Distance) -> List<M
   claim if query is :subtree(source) { succeeds and are_apart_from(result, source) }
 
   claim fails == @is_too_large(query)
+
+  // With the claim after it, this allows just one set of matches: the outermost that are near.
   claim if succeeds {
     @are_true(result, query, max_distance) and @miss_nothing(result, query, max_distance)
   }
@@ -243,7 +240,6 @@ fn Index.nearest_hits(
 
   var searcher = @searcher(), nearest = List<Hit>()
   for at, max_distance in widening_distances {
-    invariant identical(searcher.forest, @forest)
     invariant if at == 0 {
       nearest.is_empty()
     } else {
@@ -251,7 +247,6 @@ fn Index.nearest_hits(
     }
 
     if nearest.size == count { break }
-
     proof matches_are_right(self, probe, query, max_distance)
     nearest = nearest_apart(searcher.hits(probe, max_distance), count)
     prove @are_nearest_within(nearest, query, count, max_distance)
@@ -388,7 +383,6 @@ fn Index.explain(self, hit: Hit, target: Target<Label>) -> Match<Label> {
   proof if @has(hit.subtree) and @is_target_for(target, query) {
     (wanted, theirs) = (@query_grams(query), @grams(hit.subtree))
     subtree_has_ids(self, hit.subtree, found)
-    known_surplus_is_right(missing, target.probe.profile, found, wanted, theirs, @dictionary)
     known_surplus_is_right(extra, found, target.probe.profile, theirs, wanted, @dictionary)
     parts_make_a_surplus(missing, target.unknown, wanted, theirs, @dictionary)
   }

@@ -57,9 +57,6 @@ fn starts_of(forest: Forest, runs: Runs, edit counter: Counter) -> List<Int> {
   distinct_fragments = counter.counts.size
   var starts = List.filled(distinct_fragments + 1, 0)
   for run in 0..runs.size() {
-    invariant counter.counts.size == distinct_fragments
-      and starts.size == distinct_fragments + 1
-      and starts[0] == 0
     invariant every id in 0..distinct_fragments {
       starts[id + 1] == runs_with(forest, runs, id, run).size
     }
@@ -68,7 +65,6 @@ fn starts_of(forest: Forest, runs: Runs, edit counter: Counter) -> List<Int> {
 
     counter.recount(forest, runs.members(run))
     for at, id in counter.seen {
-      invariant starts.size == distinct_fragments + 1 and starts[0] == 0
       invariant every other in 0..distinct_fragments {
         starts[other + 1]
           == runs_with(forest, runs, other, run).size + Int(is_among(counter.seen[..at], other))
@@ -85,11 +81,6 @@ fn starts_of(forest: Forest, runs: Runs, edit counter: Counter) -> List<Int> {
       starts[at] == sizes[at] + if at <= id { starts[at - 1] } else { 0 }
     }
 
-    invariant every j in 0..id + 1 {
-      every i in 0..j { starts[i] <= starts[j] }
-    }
-
-    prove sizes[id + 1] == runs_with(forest, runs, id, runs.size()).size
     starts[id + 1] += starts[id]
   }
 
@@ -131,14 +122,7 @@ fn Counter.recount(edit self, forest: Forest, members: [u32]) {
 fn Counter.clear(edit self) {
   claim @counts.size == old @counts.size and every count in @counts { count == 0 }
 
-  for at, id in @seen {
-    invariant @counts.size == old @counts.size
-    invariant every other, count in @counts {
-      count == 0 or any later in at..@seen.size { @seen[later] == other }
-    }
-
-    @counts[id] = 0
-  }
+  for id in @seen { @counts[id] = 0 }
 
   @seen.clear()
 }
@@ -147,12 +131,7 @@ fn Counter.add(edit self, fragments: [FragmentId]) {
   claim @counts.size == old @counts.size
   claim every id: FragmentId { @count(id) == (old self).count(id) + fragments.count_of(id) }
 
-  for at, id in fragments {
-    invariant @counts.size == old @counts.size and are_seen(@seen, @counts)
-    invariant every other: FragmentId {
-      @count(other) == (old self).count(other) + fragments[..at].count_of(other)
-    }
-
+  for id in fragments {
     if @counts[id] == 0 { @seen.push(id) }
     @counts[id] += 1
   }
@@ -170,7 +149,6 @@ pub fn Postings.between(self, id: FragmentId, start: RunId, end: RunId) -> [Post
 
   all = @postings[@starts[id]..@starts[Int(id) + 1]]
   rest = all[all.partition_point(posting => posting.run < start)..]
-  prove all == @of(id) by { unfold @of(id) }
   rest[..rest.partition_point(posting => posting.run < end)]
 }
 

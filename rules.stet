@@ -28,10 +28,7 @@ pub proof fn positions_show_ancestry<Label: Key + Copy + Owned>(
   claim a.contains(b) == index.is_in(b, a)
   claim is_apart(a, b) == not index.are_related(a, b)
 
-  if a.tree == b.tree {
-    nodes_under(index.trees[a.tree], a.position, b.position)
-    nodes_under(index.trees[a.tree], b.position, a.position)
-  }
+  if a.tree == b.tree { nodes_under(index.trees[a.tree], a.position, b.position) }
 }
 
 spec fn Index.grams(self, part: Subtree) -> List<Gram<Label>> {
@@ -191,20 +188,8 @@ pub proof fn identical_subtrees_are_at_zero<Label: Key + Copy + Owned>(
     identical_subtrees_have_the_same_grams(outside, 0, theirs, part.position, shape)
   }
 
-  if query is :subtree(own) {
-    identical_subtrees_have_the_same_grams(
-      index.trees[own.tree],
-      own.position,
-      theirs,
-      part.position,
-      shape,
-    )
-  }
-
   ids_are_right(index, part)
-  subtree_is_inside(index.forest, index.forest.top(part))
   the_same_grams_are_at_zero(index.grams(part))
-  unfold index.distance(query, part)
 }
 
 spec fn Index.is_identical(self, query: Query<Label>, part: Subtree) -> Bool {

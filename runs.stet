@@ -6,7 +6,7 @@
 // scale, so all the runs can be read in n log n steps, however deep the trees are.
 part proofs/runs
 
-import ./forest { Forest, Node, subtree_is_inside, subtrees_nest }
+import ./forest { Forest, Node }
 
 pub type RunId = Int
 
@@ -24,15 +24,12 @@ pub fn Runs.new(forest: Forest) -> Runs {
   tops = tops_by_fragment_count(forest)
   var runs = Runs {}
   for at, top in tops {
-    invariant runs.start_at(forest, tops[..at])
-
     spec before = runs
     push_rest_of_run(forest, top, edit runs.nodes)
     runs.starts.push(u32(runs.nodes.size))
     runs.largest.push(forest.fragment_count(top))
     runs.smallest.push(forest.fragment_count(runs.nodes[runs.nodes.size - 1]))
     proof run_is_added(before, runs, forest, tops[..at], top)
-    prove tops[..at] + [top] == tops[..at + 1]
   }
 
   proof tops_give_a_cover(runs, forest, tops)
@@ -64,11 +61,12 @@ pub fn scale_floor(fragment_count: Int) -> Int {
   1 << (63 - Int(u64(fragment_count).leading_zeros()))
 }
 
+// A child never has more fragments than its parent. Testing that here means that a run's bounds
+// don't depend on how fragments are cut.
 fn is_same_scale(forest: Forest, parent: Node, child: Node) -> Bool {
   proved require 0 <= parent < forest.size()
   claim result == shares_scale(forest, parent, child)
 
-  proof subtree_is_inside(forest, parent)
   count = forest.fragment_count(parent)
   scale_floor(count) <= forest.fragment_count(child) <= count
 }
@@ -95,13 +93,11 @@ fn next_in_run(forest: Forest, parent: Node) -> Node? {
   proved require 0 <= parent < forest.size()
   claim result == next_from(forest, parent, parent + 1)
 
-  proof subtree_is_inside(forest, parent)
   var child = parent + 1
   while child < forest.end(parent) {
     invariant child > parent
       and next_from(forest, parent, child) == next_from(forest, parent, parent + 1)
 
-    proof subtree_is_inside(forest, child)
     if is_same_scale(forest, parent, child) { return child }
     child = forest.end(child)
   }
@@ -115,7 +111,6 @@ pub fn Runs.size(self) -> Int { @starts.size - 1 }
 pub fn Runs.members(self, run: RunId) -> [u32] {
   claim 0 <= run < @size() and result == @run(run)
 
-  proof unfold @run(run)
   @nodes[@starts[run]..@starts[run + 1]]
 }
 

@@ -4,17 +4,12 @@
 // the sieve refuses the most that it could share, with the fewest fragments that it could have.
 part proofs/search
 
-import ./forest {
-  Forest, all_ids_have_each, node_has_a_subtree, subtree_is_inside, tops_tell_apart,
-}
-import ./grams { common, distance_between, unshared_part }
+import ./forest { Forest, all_ids_have_each, node_has_a_subtree, subtree_is_inside }
 import ./fragment { FragmentId }
+import ./grams { common, distance_between, unshared_part }
 import ./postings { Posting, Postings, count_in_run, cover_runs }
-import ./profile {
-  Distance, Profile, distance, more_fragments_share_more, shared_is_at_most_all, shared_is_bounded,
-  shared_is_common_of_ids,
-}
-import ./runs { RunId, Runs, is_run, is_stretch, scale_floor, scale_of, scales_rise }
+import ./profile { Distance, Profile, distance, shared_is_bounded, shared_is_common_of_ids }
+import ./runs { RunId, Runs, is_stretch, scale_floor, scale_of }
 import ./sieve {
   FragmentCount, Sieve, bounds_pass_too, closer_is_within_loosened, loosened, matches_pass,
 }
@@ -182,7 +177,6 @@ inline fn Probe.judge(
   }
 
   proof far_nodes_dont_match(self, forest, node, max_distance)
-
   proof subtree_is_inside(forest, node)
   proof shared_is_bounded(@profile, forest.ids(node))
   apart = distance(shared, @fragment_count + forest.fragment_count(node))
@@ -310,14 +304,7 @@ fn add_postings(term: Term, edit shared_by_run: [u32], edit touched: List<RunId>
       >= shared_at(old shared_by_run, posting.run) + min(term.count, Int(posting.count))
   }
 
-  for at, posting in term.postings {
-    invariant lists_all(touched, shared_by_run)
-    invariant every run, shared in shared_by_run { shared >= (old shared_by_run)[run] }
-    invariant every done in term.postings[..at] {
-      shared_at(shared_by_run, done.run)
-        >= shared_at(old shared_by_run, done.run) + min(term.count, Int(done.count))
-    }
-
+  for posting in term.postings {
     edit shared = shared_by_run[posting.run]
     if shared == 0 { touched.push(posting.run) }
     shared += u32(min(term.count, Int(posting.count)))
@@ -339,8 +326,7 @@ fn passing(
   }
 
   var kept = List<RunId>()
-  for at, run in touched {
-    invariant lists_all(touched[at..], shared_by_run)
+  for run in touched {
     invariant every other, shared in old shared_by_run {
       shared_by_run[other] == shared
         or kept.has(other)

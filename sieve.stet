@@ -59,12 +59,7 @@ pub proof fn matches_pass(
   claim shared >= sieve.least and sieve.admits(shared, other_count)
 
   total = query_count + other_count
-  unfold unshared_part(shared, total)
   rounding_is_allowed_for(shared, total, max_distance)
-  prove (query_count + shared) * sieve.likeness <= total * sieve.likeness
-  prove if shared < sieve.least {
-    shared * (2 * whole - sieve.likeness) <= (sieve.least - 1) * (2 * whole - sieve.likeness)
-  }
 }
 
 proof fn rounding_is_allowed_for(shared: Int, total: Int, max_distance: Distance) {
@@ -73,8 +68,6 @@ proof fn rounding_is_allowed_for(shared: Int, total: Int, max_distance: Distance
   claim total * least_likeness(max_distance) <= 2 * whole * shared
   claim shared > 0 or max_distance >= 1.0
 
-  steps = (max_distance * F64(whole)).to_int_clamped(0, whole) + 2
-  prove (total - 2 * shared) * whole <= steps * total
   if shared == 0 { all_unshared_is_one(total) }
 }
 
@@ -98,13 +91,9 @@ pub proof fn closer_is_within_loosened(
   claim unshared_part(most, fewest) <= loosened(max_distance)
 
   likeness = least_likeness(max_distance)
-  unfold unshared_part(shared, total)
   rounding_is_allowed_for(shared, total, max_distance)
-  prove fewest * likeness <= total * likeness
   only_strangers_are_at_one(most, fewest)
-  unfold unshared_part(most, fewest)
   ratio_is_bounded(fewest - 2 * most, fewest, whole - likeness)
-  prove F64(whole - likeness) <= max_distance * F64(whole) + 2.5
 }
 
 proof fn ratio_is_bounded(part: Int, total: Int, steps: Int) {

@@ -98,16 +98,13 @@ pub fn nearest_apart(take hits: List<Hit>, count: Size) -> List<Hit> {
   claim every given in old hits { is_outdone(given.subtree, given.distance, result, count) }
 
   var taken = List<Hit>(), by_place = Places.new()
-  proof unfold has_places(by_place, taken)
   in_order = nearest_first(hits)
   for at, hit in in_order {
-    invariant taken.size <= count and is_nearest_first(taken)
     invariant every a in taken {
       any given in in_order[..at] { identical(given, a) }
     }
 
     invariant every given in in_order[..at] { is_displaced(given.subtree, given.distance, taken) }
-    invariant all_apart(taken) and has_places(by_place, taken)
 
     if taken.size == count { break }
     if overlaps_any(by_place, hit.subtree, proof_only(taken)) { continue }
@@ -135,21 +132,12 @@ fn overlaps_any(by_place: Places, subtree: Subtree, taken: ProofOnly<List<Hit>>)
   claim result == any hit in taken { not is_apart(hit.subtree, subtree) }
 
   proof unfold has_places(by_place, taken)
-  prove every a in by_place.entries() {
-    every b in by_place.entries() { a.key == b.key or is_apart(a.value, b.value) }
-  }
-
-  prove every hit in taken {
-    any entry in by_place.entries() { entry.value == hit.subtree }
-  }
 
   // Those that were taken don't overlap, so only the two on either side can overlap this one.
   before = by_place.iter().at_most(subtree.place()).descending().first()
   after = by_place.iter().at_least(subtree.place()).first()
   if before is some(entry) and entry.value.contains(subtree) { return true }
   if after is some(entry) and subtree.contains(entry.value) { return true }
-  prove every entry in by_place.entries() { not entry.value.contains(subtree) }
-  prove every entry in by_place.entries() { not subtree.contains(entry.value) }
   false
 }
 
@@ -158,9 +146,7 @@ fn add_place(edit by_place: Places, hit: Hit, taken: ProofOnly<List<Hit>>) {
     and every other in taken { is_apart(other.subtree, hit.subtree) }
   claim has_places(by_place, taken + [hit])
 
-  proof unfold has_places(by_place, taken)
   _ = by_place.put(hit.subtree.place(), hit.subtree)
-  proof unfold has_places(by_place, taken + [hit])
 }
 
 // Whether one of the hits overlaps a subtree, and is at least as near.

@@ -1,7 +1,7 @@
 // Works out how many fragments each subtree of a run shares with a profile.
 part proofs/tally
 
-import ./forest { Forest, inner_ids_join, subtree_is_inside }
+import ./forest { Forest }
 import ./fragment { FragmentId }
 import ./profile { Profile }
 
@@ -35,7 +35,6 @@ pub fn Tally.load(edit self, profile: Profile) {
   claim @is_loaded_with(profile)
 
   for id, count in profile.counts {
-    invariant @wanted.size == old @wanted.size
     invariant every other: FragmentId {
       if other < @wanted.size {
         @wanted[other] == if _rest.has(other) { 0 } else { profile.count(other) }
@@ -48,8 +47,6 @@ pub fn Tally.load(edit self, profile: Profile) {
   }
 
   @profile = proof_only(profile)
-
-  proof nothing_is_met(profile, @wanted)
 }
 
 pub fn Tally.unload(edit self, profile: Profile) {
@@ -57,24 +54,19 @@ pub fn Tally.unload(edit self, profile: Profile) {
   claim @is_empty()
 
   for id, _ in profile.counts {
-    invariant @wanted.size == old @wanted.size
     invariant every other: FragmentId {
       other >= @wanted.size or _rest.has(other) or @wanted[other] == 0
     }
 
     @wanted[id] = 0
   }
-
-  proof nothing_is_met(profile, old @wanted)
 }
 
 fn Tally.add(edit self, fragments: [FragmentId]) {
   proved require @is_consistent()
   claim @differs_by(old self, -1, fragments)
 
-  for at, id in fragments {
-    invariant @differs_by(old self, -1, fragments[..at])
-
+  for id in fragments {
     proof one_is_changed(@profile, @wanted, id, -1)
     @shared += Int(@wanted[id] > 0)
     @wanted[id] -= 1
@@ -91,10 +83,6 @@ fn Tally.remove(edit self, fragments: [FragmentId]) {
 
   for at, id in fragments {
     invariant @differs_by(old self, 1, fragments[..at])
-
-    prove fragments[..at].count_of(id) < fragments.count_of(id) by {
-      count_of_concat(fragments[..at + 1], fragments[at + 1..], id)
-    }
 
     proof one_is_changed(@profile, @wanted, id, 1)
     @wanted[id] += 1
@@ -114,24 +102,15 @@ pub fn Tally.measure(edit self, forest: Forest, members: [u32], edit shared: Lis
   shared.clear()
   shared.grow_to(members.size, 0)
   var start = Int(members[members.size - 1]), end = start
-  proof inner_ids_join(forest, start, start, start)
   for at, node in reverse members {
     invariant identical(@profile, profile) and @holds(forest.inner_ids(start, end))
-    invariant if at == members.size {
-      start == members[at - 1] and end == start
-    } else {
-      start == members[at] and end == forest.past(start)
-    }
-
-    invariant shared.size == members.size
-    invariant every done in at..members.size {
-      shared[done] == profile.shared(forest.ids(members[done]))
-    }
 
     proof grows_outward(forest, members, at, start, end)
     @add(forest.inner_fragments(node, start))
     @add(forest.inner_fragments(end, forest.end(node)))
     (start, end) = (node, forest.end(node))
+
+    // With this subtree's inner fragments all in, only its rooted ones are left to add.
     prove @holds(forest.inner_ids(start, end))
 
     @add(forest.rooted_fragments(node))

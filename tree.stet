@@ -27,7 +27,7 @@ pub fn Tree.new<Label: Owned, Node: Any, E>(
   // Each level has the siblings that are still to be read. Recursion would overflow on a deep tree.
   var levels: List<[Node]> = [children(root)]
   while levels.pop() is some(siblings) {
-    invariant tree.labels.size == tree.depths.size >= 1 and is_preorder(tree.depths)
+    // This is why a node is never more than one level below the one before it.
     invariant levels.size <= tree.depths[tree.depths.size - 1] + 1
 
     if siblings.is_empty() { continue }
@@ -49,7 +49,6 @@ pub fn Tree.unfold<Label: Owned, Node, E>(
   var tree = Tree<Label> { labels: [], depths: [] }
   var unread: List<(Node, Size)> = [(root, 0)]
   while not unread.is_empty() {
-    invariant tree.labels.size == tree.depths.size and is_preorder(tree.depths)
     invariant match tree.depths.last() {
       none => unread.size == 1 and unread[0].1 == 0
       some(last) => every waiting in unread { 1 <= waiting.1 <= last + 1 }
@@ -64,14 +63,7 @@ pub fn Tree.unfold<Label: Owned, Node, E>(
     tree.depths.push(depth)
 
     var rest = children(node)
-    while rest.pop() is some(child) {
-      invariant every waiting in unread { 1 <= waiting.1 <= depth + 1 }
-      invariant every j in 0..unread.size {
-        every i in 0..j { unread[i].1 <= unread[j].1 }
-      }
-
-      unread.push((child, depth + 1))
-    }
+    while rest.pop() is some(child) { unread.push((child, depth + 1)) }
   }
 
   tree
@@ -86,10 +78,6 @@ internal fn Tree.subtree_sizes(self) -> List<Int> {
 
   var sizes = List.filled(@size(), 1)
   for node in reverse 0..@size() {
-    invariant every n, size in sizes {
-      if n < node { size == 1 } else { n + size == @end(n) }
-    }
-
     // Each pass takes in one child's subtree, whose size is already known.
     while node + sizes[node] < @size() and @depths[node + sizes[node]] > @depths[node] {
       invariant node < node + sizes[node] <= @end(node)

@@ -61,16 +61,6 @@ proof fn hits_are_the_copies(asked: Asked, probe: Probe, center: Subtree, copies
     }
   } by {
     node_has_a_subtree(forest, node)
-    prove every other: Subtree {
-      if forest.owns(other) and forest.top(other) == node {
-        any hit in copies { has_node(forest, hit.subtree, node) }
-      }
-    } by {
-      prove probe.matches(forest, other, asked.max_distance)
-      prove every hit in copies {
-        if hit.subtree.contains(other) { has_node(forest, hit.subtree, node) }
-      }
-    }
   }
 }
 
@@ -78,8 +68,6 @@ proof fn copies_are_mutual(forest: Forest, a: Int, b: Int, max_distance: F64) {
   require forest.are_copies(a, b, max_distance)
   claim forest.are_copies(b, a, max_distance)
 
-  unfold forest.are_copies(a, b, max_distance)
-  unfold forest.are_copies(b, a, max_distance)
   common_is_symmetric(forest.ids(a), forest.ids(b))
 }
 
@@ -89,13 +77,6 @@ proof fn descendants_are_covered(asked: Asked, group: Group, above: Int, node: I
   require asked.is_right(group), group.covers(forest, above), above <= node < forest.past(above)
 
   claim group.covers(forest, node)
-
-  unfold asked.is_right(group)
-  if has_node(forest, group.center, above) {
-    subtrees_nest(forest, forest.top(group.center), above)
-  } else if group.copies.first_where(hit => has_node(forest, hit.subtree, above)) is some(hit) {
-    subtrees_nest(forest, forest.top(hit.subtree), above)
-  }
 }
 
 // A center's ancestors were all tried before it, and one with a copy would have settled it.
@@ -112,14 +93,10 @@ proof fn center_is_highest(asked: Asked, found: [Group], centers: [Int], at: Int
   prove every above in 0..center {
     if center < forest.past(above) { not asked.wants(above) }
   } by {
-    subtrees_nest(forest, above, center)
-    if centers.find(above) is some(turn) { prove turn < at and centers[..at][turn] == above }
     prove every group in found { not group.covers(forest, above) } by {
       if group.covers(forest, above) { descendants_are_covered(asked, group, above, center) }
     }
   }
-
-  unfold asked.is_highest(center)
 }
 
 // A new member around an earlier center would be an ancestor of it with a copy. And if it were that
@@ -135,14 +112,9 @@ proof fn earlier_center_is_outside(asked: Asked, earlier: Group, group: Group) {
 
   claim not group.covers(forest, old_top)
 
-  unfold asked.is_right(earlier)
-  unfold asked.is_right(group)
-  unfold asked.is_highest(old_top)
   prove forest.are_copies(top, forest.top(group.copies[0].subtree), asked.max_distance)
-  prove asked.wants(top)
   prove every hit in group.copies { not has_node(forest, hit.subtree, old_top) } by {
     copies_are_mutual(forest, top, forest.top(hit.subtree), asked.max_distance)
-    prove asked.wants(forest.top(hit.subtree))
   }
 }
 
@@ -168,26 +140,5 @@ proof fn new_group_is_separate(
   center_is_highest(asked, found, centers, at)
   prove every earlier in found { not group.covers(forest, forest.top(earlier.center)) } by {
     earlier_center_is_outside(asked, earlier, group)
-  }
-
-  prove forest.owns(group.center) by { unfold asked.is_right(group) }
-}
-
-proof fn group_is_settled(
-  asked: Asked,
-  found: [Group],
-  group: Group,
-  before: [Bool],
-  after: [Bool],
-) {
-  require asked.are_settled(found, before), after.size == before.size
-  require every node, is_now in after {
-    is_now == (before[node] or group.covers(asked.forest, node))
-  }
-
-  claim asked.are_settled(found + [group], after)
-  claim every node: Int {
-    asked.is_covered(found + [group], node)
-      == (asked.is_covered(found, node) or group.covers(asked.forest, node))
   }
 }

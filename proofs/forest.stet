@@ -68,10 +68,6 @@ spec fn have_fragments(rooted: FragmentsByNode, inner: FragmentsByNode, sizes: [
   every node in 0..sizes.size { ids_at(rooted, inner, sizes, node).size >= 1 }
 }
 
-proof fn an_empty_forest_is_valid(stored: FragmentsByNode) {
-  claim sizes_nest([]) and are_roots([], []) and have_fragments(stored, stored, [])
-}
-
 spec type Kind = rooted | inner
 
 spec fn own_grams<Label: Owned>(
@@ -131,16 +127,6 @@ spec fn adds_sizes<Label: Owned>(
     }
 }
 
-proof fn no_node_is_added<Label: Key + Copy + Owned>(
-  stored: FragmentsByNode,
-  kind: Kind,
-  tree: Tree<Label>,
-  dictionary: Dictionary<Label>,
-) {
-  require stored.is_valid()
-  claim stored.adds(stored, kind, tree, 0, dictionary)
-}
-
 proof fn node_is_added<Label: Key + Copy + Owned>(
   first: FragmentsByNode,
   before: FragmentsByNode,
@@ -162,74 +148,7 @@ proof fn node_is_added<Label: Key + Copy + Owned>(
 
   claim after.adds(first, kind, tree, top + 1, dictionary)
 
-  root = first.starts.size - 1
   unfold adds(meanings, before.ids, after.ids, own_grams(kind, tree, top, dictionary.shape))
-  prove after.extends(before)
-  prove after.span(root + top, root + top + 1) == after.ids[before.ids.size..] by {
-    unfold after.span(root + top, root + top + 1)
-  }
-
-  prove every node in 0..top {
-    spells(
-      meanings,
-      after.span(root + node, root + node + 1),
-      own_grams(kind, tree, node, dictionary.shape),
-    )
-  } by {
-    span_is_kept(before, after, root + node, root + node + 1)
-    spelling_is_kept(
-      earlier.meanings(),
-      meanings,
-      before.span(root + node, root + node + 1),
-      own_grams(kind, tree, node, dictionary.shape),
-    )
-  }
-}
-
-proof fn spelling_is_kept<T: Exact>(earlier: [T], meanings: [T], ids: [u32], items: [T]) {
-  require earlier.is_prefix_of(meanings), spells(earlier, ids, items)
-  claim spells(meanings, ids, items)
-}
-
-proof fn span_is_kept(earlier: FragmentsByNode, later: FragmentsByNode, start: Int, end: Int) {
-  require later.extends(earlier), 0 <= start <= end < earlier.starts.size
-  claim later.span(start, end) == earlier.span(start, end)
-
-  unfold later.span(start, end)
-  unfold earlier.span(start, end)
-}
-
-proof fn spans_join(stored: FragmentsByNode, start: Int, middle: Int, end: Int) {
-  require stored.is_valid(), 0 <= start <= middle <= end < stored.starts.size
-  claim stored.span(start, end) == stored.span(start, middle) + stored.span(middle, end)
-  claim stored.span(start, start).size == 0
-
-  unfold stored.span(start, end)
-  unfold stored.span(start, middle)
-  unfold stored.span(middle, end)
-  unfold stored.span(start, start)
-}
-
-proof fn sizes_stay_nested<Label: Owned>(
-  roots: [Node],
-  earlier: [u32],
-  sizes: [u32],
-  tree: Tree<Label>,
-) {
-  require sizes_nest(earlier),
-    are_roots(roots, earlier),
-    adds_sizes(earlier, sizes, tree, tree.size())
-  claim sizes_nest(sizes), are_roots(roots + [earlier.size], sizes)
-
-  unfold sizes_nest(earlier)
-  unfold sizes_nest(sizes)
-  unfold are_roots(roots, earlier)
-  unfold are_roots(roots + [earlier.size], sizes)
-  prove tree.end(0) == tree.size()
-  prove earlier.size + sizes[earlier.size] == sizes.size
-  prove every a in 0..tree.size() {
-    every b in a..tree.end(a) { tree.end(b) <= tree.end(a) }
-  }
 }
 
 spec fn keeps_nodes(
@@ -252,14 +171,6 @@ proof fn earlier_nodes_are_kept(
     inner.extends(earlier.inner),
     earlier.node_counts.is_prefix_of(sizes)
   claim keeps_nodes(earlier, rooted, inner, sizes)
-
-  prove every node in 0..earlier.size() {
-    ids_at(rooted, inner, sizes, node) == earlier.ids(node)
-  } by {
-    subtree_is_inside(earlier, node)
-    span_is_kept(earlier.rooted, rooted, node, node + 1)
-    span_is_kept(earlier.inner, inner, node, node + sizes[node])
-  }
 }
 
 spec fn is_stored<Label: Key + Copy + Owned>(
@@ -317,17 +228,7 @@ proof fn tree_is_stored<Label: Key + Copy + Owned>(
     spells(meanings, ids_at(rooted, inner, sizes, root + top), stored_grams(tree, top, shape))
   } by {
     inner_span_is_stored(inner, root, tree, top, tree.end(top), dictionary)
-    spells_joined(
-      meanings,
-      meanings,
-      rooted.span(root + top, root + top + 1),
-      own_grams(:rooted, tree, top, shape),
-      inner.span(root + top, root + tree.end(top)),
-      inner_grams(tree, top, tree.end(top), shape),
-    )
   }
-
-  unfold is_stored(rooted, inner, sizes, root, tree, dictionary)
 }
 
 proof fn inner_span_is_stored<Label: Key + Copy + Owned>(
@@ -345,18 +246,9 @@ proof fn inner_span_is_stored<Label: Key + Copy + Owned>(
 
   claim spells(meanings, inner.span(root + start, root + end), inner_grams(tree, start, end, shape))
 
-  spans_join(inner, root + start, root + max(start, end - 1), root + end)
   if end > start {
     top = end - 1
     inner_span_is_stored(inner, root, tree, start, top, dictionary)
-    spells_joined(
-      meanings,
-      meanings,
-      inner.span(root + start, root + top),
-      inner_grams(tree, start, top, shape),
-      inner.span(root + top, root + top + 1),
-      own_grams(:inner, tree, top, shape),
-    )
   }
 }
 
@@ -372,37 +264,15 @@ proof fn all_have_fragments<Label: Key + Copy + Owned>(
   require is_stored(rooted, inner, sizes, earlier.size(), tree, dictionary)
   claim have_fragments(rooted, inner, sizes)
 
-  unfold is_stored(rooted, inner, sizes, earlier.size(), tree, dictionary)
   prove every node in 0..sizes.size { ids_at(rooted, inner, sizes, node).size >= 1 } by {
     top = node - earlier.size()
-    if top < 0 {
-      subtree_is_inside(earlier, node)
-    } else {
-      rooted_and_inner_are_all(tree, top, dictionary.shape)
-      permutation_size(
-        stored_grams(tree, top, dictionary.shape),
-        grams(tree, top, dictionary.shape),
-      )
-      prove top + sizes[earlier.size() + top] == tree.end(top)
-    }
+    if top < 0 {} else { rooted_and_inner_are_all(tree, top, dictionary.shape) }
   }
-
-  unfold have_fragments(rooted, inner, sizes)
 }
 
 pub proof fn subtree_is_inside(forest: Forest, node: Int) {
   require 0 <= node < forest.size()
   claim node < forest.past(node) <= forest.size() and 1 <= forest.ids(node).size <= 1 << 33
-
-  unfold sizes_nest(forest.node_counts)
-  unfold have_fragments(forest.rooted, forest.inner, forest.node_counts)
-}
-
-pub proof fn subtrees_nest(forest: Forest, outer: Int, inner: Int) {
-  require 0 <= outer < forest.size(), outer <= inner < forest.past(outer)
-  claim inner < forest.size() and inner < forest.past(inner) <= forest.past(outer)
-
-  unfold sizes_nest(forest.node_counts)
 }
 
 pub proof fn trees_are_kept<Label: Key + Copy + Owned>(
@@ -415,27 +285,6 @@ pub proof fn trees_are_kept<Label: Key + Copy + Owned>(
 ) {
   require later.extends(earlier), dictionary.extends(was), earlier.holds(number, tree, was)
   claim later.holds(number, tree, dictionary)
-
-  root = earlier.roots[number]
-  unfold is_stored(earlier.rooted, earlier.inner, earlier.node_counts, root, tree, was)
-  prove every top in 0..tree.size() {
-    top + later.node_counts[root + top] == tree.end(top)
-      and spells(
-        dictionary.meanings(),
-        later.ids(root + top),
-        stored_grams(tree, top, dictionary.shape),
-      )
-  } by {
-    prove top + earlier.node_counts[root + top] == tree.end(top)
-    spelling_is_kept(
-      was.meanings(),
-      dictionary.meanings(),
-      earlier.ids(root + top),
-      stored_grams(tree, top, dictionary.shape),
-    )
-  }
-
-  unfold is_stored(later.rooted, later.inner, later.node_counts, root, tree, dictionary)
 }
 
 pub proof fn subtrees_are_the_trees<Label: Key + Copy + Owned>(
@@ -456,30 +305,6 @@ pub proof fn subtrees_are_the_trees<Label: Key + Copy + Owned>(
       stored_grams(tree, top, dictionary.shape),
     )
   }
-
-  root = forest.roots[subtree.tree]
-  unfold is_stored(forest.rooted, forest.inner, forest.node_counts, root, tree, dictionary)
-  prove tree.end(0) == tree.size()
-  prove 0 + forest.node_counts[root + 0] == tree.end(0)
-  if top < tree.size() { prove top + forest.node_counts[root + top] == tree.end(top) }
-}
-
-pub proof fn whole_tree_is_stored<Label: Key + Copy + Owned>(
-  forest: Forest,
-  number: Int,
-  tree: Tree<Label>,
-  dictionary: Dictionary<Label>,
-) {
-  require forest.holds(number, tree, dictionary)
-  claim spells(
-    dictionary.meanings(),
-    forest.ids(forest.root(number)),
-    stored_grams(tree, 0, dictionary.shape),
-  )
-
-  root = forest.roots[number]
-  unfold is_stored(forest.rooted, forest.inner, forest.node_counts, root, tree, dictionary)
-  prove 0 + forest.node_counts[root + 0] == tree.end(0)
 }
 
 pub proof fn inner_ids_join(forest: Forest, start: Int, middle: Int, end: Int) {
@@ -487,24 +312,6 @@ pub proof fn inner_ids_join(forest: Forest, start: Int, middle: Int, end: Int) {
   claim forest.inner_ids(start, end)
     == forest.inner_ids(start, middle) + forest.inner_ids(middle, end)
   claim forest.inner_ids(start, start).size == 0
-
-  spans_join(forest.inner, start, middle, end)
-}
-
-// Two subtrees are apart just if their nodes are.
-pub proof fn tops_tell_apart(forest: Forest, a: Subtree, b: Subtree) {
-  require forest.owns(a), forest.owns(b)
-
-  spec (a_top, b_top) = (forest.top(a), forest.top(b))
-  claim is_apart(a, b) == (a_top + a.size <= b_top or b_top + b.size <= a_top)
-  claim a.contains(b) == (a_top <= b_top < a_top + a.size)
-  claim (a == b) == (a_top == b_top)
-  claim if a.contains(b) { b_top + b.size <= a_top + a.size }
-
-  unfold are_roots(forest.roots, forest.node_counts)
-  subtrees_nest(forest, forest.roots[a.tree], a_top)
-  subtrees_nest(forest, forest.roots[b.tree], b_top)
-  if a.contains(b) { subtrees_nest(forest, a_top, b_top) }
 }
 
 pub proof fn all_ids_have_each(forest: Forest, nested: [u32], at: Int) {
@@ -514,8 +321,6 @@ pub proof fn all_ids_have_each(forest: Forest, nested: [u32], at: Int) {
   }
 
   (top, node) = (Int(nested[0]), Int(nested[at]))
-  subtree_is_inside(forest, top)
-  subtree_is_inside(forest, node)
   inner_ids_join(forest, top, node, forest.past(node))
   inner_ids_join(forest, top, forest.past(node), forest.past(top))
   all_rooted_ids_have_each(forest, nested, at)

@@ -11,8 +11,6 @@ pub proof fn identical_subtrees_have_the_same_grams<Label: Owned>(
   claim identical(grams(a, a_root, shape), grams(b, b_root, shape))
 
   twins_so_far(a, a_root, b, b_root, a.end(a_root) - a_root, shape)
-  unfold grams(a, a_root, shape)
-  unfold grams(b, b_root, shape)
 }
 
 proof fn twins_so_far<Label: Owned>(
@@ -50,47 +48,14 @@ proof fn twins_have_the_same_grams<Label: Owned>(
   require a_root <= node < a.end(a_root), twin == node - a_root + b_root
   claim identical(grams_at(a, a_root, node, shape), grams_at(b, b_root, twin, shape))
 
-  prove a.end(node) <= a.end(a_root) and b.end(twin) <= b.end(b_root)
   prove b.end(twin) - twin <= a.end(node) - node
-  prove b.end(twin) - twin >= a.end(node) - node by {
-    back = b.end(twin) - b_root + a_root
-    if back < a.end(node) { prove a.depths[back] > a.depths[node] }
-  }
+  prove b.end(twin) - twin >= a.end(node) - node
 
   twins_have_the_same_children(a, a_root, b, b_root, node, twin, a.end(node) - node)
   prove every depth in a.depths[a_root]..a.depths[node] + 1 {
     a_root <= a.ancestor(node, depth)
       and a.ancestor(node, depth) - a_root
         == b.ancestor(twin, depth - a.depths[a_root] + b.depths[b_root]) - b_root
-  } by {
-    twins_have_twin_ancestors(a, a_root, b, b_root, node, twin, depth + 1)
-  }
-
-  prove identical(
-    ancestors(a, a_root, node, shape.ancestors),
-    ancestors(b, b_root, twin, shape.ancestors),
-  )
-  unfold grams_at(a, a_root, node, shape)
-  unfold grams_at(b, b_root, twin, shape)
-}
-
-proof fn twins_have_twin_ancestors<Label: Owned>(
-  a: Tree<Label>,
-  a_root: Int,
-  b: Tree<Label>,
-  b_root: Int,
-  node: Int,
-  twin: Int,
-  depth: Int,
-) {
-  require 0 <= a_root < a.size(), 0 <= b_root < b.size(), are_identical(a, a_root, b, b_root)
-  require a_root <= node < a.end(a_root), twin == node - a_root + b_root, depth > a.depths[a_root]
-  decreases node
-  claim last_above(a.depths, depth, node + 1) - a_root
-    == last_above(b.depths, depth - a.depths[a_root] + b.depths[b_root], twin + 1) - b_root
-
-  if node > a_root {
-    twins_have_twin_ancestors(a, a_root, b, b_root, node - 1, twin - 1, depth)
   }
 }
 
@@ -122,7 +87,6 @@ pub proof fn common_compares_counts<T: Exact>(a: [T], b: [T], different: [T]) {
     (earlier, last) = (b[..b.size - 1], b[b.size - 1])
     common_compares_counts(a, earlier, different)
     one_more(a, earlier, last, different)
-    prove identical(earlier + [last], b)
   }
 }
 
@@ -141,9 +105,6 @@ pub proof fn common_is_symmetric<T: Exact>(a: [T], b: [T]) {
     (earlier, last) = (b[..b.size - 1], b[b.size - 1])
     common_is_symmetric(a, earlier)
     common_with_one_more(earlier, last, a)
-    prove identical(earlier + [last], b)
-  } else {
-    common_only_counts(b, b, a)
   }
 }
 
@@ -158,10 +119,7 @@ pub proof fn common_only_counts<T: Exact>(a: [T], reordered: [T], b: [T]) {
   claim common(a, b) == common(reordered, b)
   claim if a.is_empty() { common(a, b) == 0 }
 
-  if b.size > 0 {
-    common_only_counts(a, reordered, b[..b.size - 1])
-    permutation_count_of(a, reordered, b[b.size - 1])
-  }
+  if b.size > 0 { common_only_counts(a, reordered, b[..b.size - 1]) }
 }
 
 pub proof fn the_same_grams_are_at_zero<T: Exact>(all: [T]) {
@@ -177,11 +135,7 @@ proof fn a_prefix_is_all_common<T: Exact>(a: [T], size: Int) {
   decreases size
   claim common(a, a[..size]) == size
 
-  if size > 0 {
-    a_prefix_is_all_common(a, size - 1)
-    count_of_concat(a[..size], a[size..], a[size - 1])
-    prove identical(a[..size] + a[size..], a)
-  }
+  if size > 0 { a_prefix_is_all_common(a, size - 1) }
 }
 
 // The fragments of a subtree that have a parent before `end`, and whose highest ancestor is a node
@@ -259,8 +213,6 @@ pub proof fn rooted_and_inner_are_all<Label: Owned>(
 
   end = tree.end(root)
   picking_all(tree, root, shape, end)
-  unfold grams(tree, root, shape)
-  prove identical(grams(tree, root, shape), grams_from(tree, root, shape, end, -1, end))
   prove every gram in stored + grams(tree, root, shape) {
     stored.count_of(gram) == grams(tree, root, shape).count_of(gram)
   } by {
@@ -295,7 +247,6 @@ proof fn counts_so_far<Label: Owned>(
   if high > root {
     counts_so_far(tree, root, shape, high - 1, gram)
     counts_add_up(tree, root, shape, tree.end(root), high - 1, gram)
-    prove tree.end(high - 1) <= tree.end(root)
     inner_grams_ignore_the_root(tree, root, shape, tree.end(root), high - 1)
   }
 }
@@ -351,14 +302,6 @@ proof fn inner_gram_ignores_the_root<Label: Owned>(
     topmost(tree, parent, shape) == top
   claim parent < tree.end(top)
   claim identical(grams_at(tree, root, parent, shape), grams_at(tree, top, parent, shape))
-
-  prove identical(
-    ancestors(tree, root, parent, shape.ancestors),
-    ancestors(tree, top, parent, shape.ancestors),
-  )
-
-  unfold grams_at(tree, root, parent, shape)
-  unfold grams_at(tree, top, parent, shape)
 }
 
 pub proof fn only_strangers_are_at_one(shared: Int, total: Int) {
@@ -368,9 +311,6 @@ pub proof fn only_strangers_are_at_one(shared: Int, total: Int) {
   } else {
     unshared_part(shared, total) <= 1.0 - F64.epsilon()
   }
-
-  unfold unshared_part(shared, total)
-  if shared == 0 { all_unshared_is_one(total) }
 }
 
 pub proof fn all_unshared_is_one(total: Int) {

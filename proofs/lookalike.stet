@@ -1,11 +1,7 @@
 part of lookalike
 
 proof fn subtrees_are_right<Label: Key + Copy + Owned>(index: Index<Label>) {
-  claim every part: Subtree { index.has(part) == index.forest.owns(part) } by {
-    if part.tree < index.trees.size {
-      subtrees_are_the_trees(index.forest, index.trees[part.tree], index.dictionary, part)
-    }
-  }
+  claim every part: Subtree { index.has(part) == index.forest.owns(part) }
 }
 
 spec fn Index.stored_grams(self, part: Subtree) -> List<Gram<Label>> {
@@ -26,7 +22,6 @@ proof fn ids_are_right<Label: Key + Copy + Owned>(index: Index<Label>, part: Sub
 
   subtrees_are_the_trees(index.forest, index.trees[part.tree], index.dictionary, part)
   rooted_and_inner_are_all(index.trees[part.tree], part.position, index.dictionary.shape)
-  permutation_size(index.stored_grams(part), index.grams(part))
 }
 
 proof fn profile_is_right<Label: Key + Copy + Owned>(
@@ -47,7 +42,6 @@ proof fn profile_is_right<Label: Key + Copy + Owned>(
     profile.count(id) == if id < meanings.size { all.count_of(meanings[id]) } else { 0 }
   } by {
     ids_count_as_grams(meanings, ids, stored, id)
-    if id < meanings.size { permutation_count_of(stored, all, meanings[id]) }
   }
 }
 
@@ -98,8 +92,6 @@ proof fn distance_is_right<Label: Key + Copy + Owned>(
   )
   common_is_symmetric(wanted, stored)
   common_only_counts(stored, index.grams(part), wanted)
-  common_is_symmetric(wanted, index.grams(part))
-  unfold index.distance(query, part)
 }
 
 // Whether what a probe matches in the forest is what's near the query in the trees.
@@ -155,11 +147,8 @@ proof fn whole_tree_is_right<Label: Key + Copy + Owned>(
   claim alone.ids(root).size == all.size <= 1 << 33
 
   stored = stored_grams(lone, 0, own.shape)
-  whole_tree_is_stored(alone, number, lone, own)
   rooted_and_inner_are_all(lone, 0, own.shape)
-  permutation_size(stored, all)
   profile_is_right(own, profile, alone.ids(root), stored, all)
-  all_have_ids(own.meanings(), alone.ids(root), stored, all)
 }
 
 // Whether each of some fragments is what some id stands for.
@@ -169,22 +158,6 @@ spec fn has_ids<T: Exact>(meanings: [T], all: [T]) -> Bool {
 
 spec fn has_id<T: Exact>(meanings: [T], gram: T) -> Bool {
   any id: u32 { id < meanings.size and identical(meanings[id], gram) }
-}
-
-proof fn all_have_ids<T: Exact>(meanings: [T], ids: [u32], stored: [T], all: [T]) {
-  require spells(meanings, ids, stored), is_permutation(stored, all)
-  claim has_ids(meanings, all)
-
-  prove every gram in all {
-    any id: u32 { id < meanings.size and identical(meanings[id], gram) }
-  } by {
-    permutation_count_of(stored, all, gram)
-    count_of_identical(all, gram)
-    count_of_identical(stored, gram)
-    if stored.find_where(other => identical(other, gram)) is some(at) {
-      prove identical(meanings[ids[at]], gram)
-    }
-  }
 }
 
 proof fn translation_is_whole<T: Exact>(
@@ -197,19 +170,6 @@ proof fn translation_is_whole<T: Exact>(
   require profile.stands_for(from, all), has_ids(from, all), has_only_true_counts(known, to, all)
   require every own_id, _ in profile.counts { is_translated(from, own_id, known, to) }
   claim known.stands_for(to, all)
-
-  prove every id: u32 {
-    if id < to.size and all.count_of(to[id]) > 0 { known.count(id) > 0 }
-  } by {
-    count_of_identical(all, to[id])
-    prove any own_id: u32 { own_id < from.size and identical(from[own_id], to[id]) }
-    prove every own_id: u32 {
-      if own_id < from.size and identical(from[own_id], to[id]) { known.count(id) > 0 }
-    } by {
-      prove profile.count(own_id) > 0
-      prove is_translated(from, own_id, known, to)
-    }
-  }
 }
 
 spec fn has_only_true_counts<T: Exact>(known: Profile, meanings: [T], all: [T]) -> Bool {
@@ -261,10 +221,7 @@ proof fn sharing_is_being_below_one<Label: Key + Copy + Owned>(
   } by {
     (wanted, theirs) = (index.query_grams(query), index.grams(part))
     ids_are_right(index, part)
-    subtree_is_inside(index.forest, index.forest.top(part))
     only_strangers_are_at_one(common(wanted, theirs), wanted.size + theirs.size)
-    unfold index.distance(query, part)
-    unfold index.shares_a_fragment(query, part)
   }
 }
 
@@ -313,10 +270,7 @@ proof fn copies_are_right<Label: Key + Copy + Owned>(
   common_is_symmetric(index.grams(a), b_stored)
   common_only_counts(b_stored, index.grams(b), index.grams(a))
   common_is_symmetric(index.grams(a), index.grams(b))
-  unfold index.distance(:subtree(a), b)
   positions_show_ancestry(index, b, a)
-  tops_tell_apart(forest, b, a)
-  unfold forest.are_copies(forest.top(a), forest.top(b), max_distance)
 }
 
 // Whether a family has a group's subtrees and distances.
@@ -338,10 +292,7 @@ proof fn nodes_show_ancestry<Label: Key + Copy + Owned>(index: Index<Label>) {
     }
   } by {
     subtrees_are_right(index)
-    if index.has(a) and index.has(b) {
-      positions_show_ancestry(index, a, b)
-      tops_tell_apart(index.forest, a, b)
-    }
+    if index.has(a) and index.has(b) { positions_show_ancestry(index, a, b) }
   }
 }
 
@@ -378,7 +329,7 @@ proof fn family_is_right<Label: Key + Copy + Owned>(
     copies_are_right(index, center, group.copies[at].subtree, asked.max_distance)
   }
 
-  prove index.are_unrelated(family.copies) by { ancestry_is_right(index) }
+  prove index.are_unrelated(family.copies)
   prove every part: Subtree {
     if index.is_near(:subtree(center), part, asked.max_distance) and part.size >= asked.min_size {
       any hit in group.copies { has_node(forest, hit.subtree, forest.top(part)) }
@@ -516,17 +467,7 @@ proof fn counts_are_spelled_out<Label: Key + Copy + Owned>(
 
   claim is_surplus_of_ids(listed, more, fewer, dictionary)
 
-  (entries, meanings) = (counts.entry_list(), dictionary.meanings())
   meanings_are_distinct(dictionary)
-  prove every at, item in listed {
-    counts.get(entries[at].key) == item.count and identical(item.gram(), meanings[entries[at].key])
-  }
-
-  prove every id: u32 {
-    if id < meanings.size and counts.has(id) { is_listed(listed, meanings[id]) }
-  } by {
-    if counts.position(id) is some(at) { prove identical(listed[at].gram(), meanings[id]) }
-  }
 }
 
 proof fn known_surplus_is_right<Label: Key + Copy + Owned>(
@@ -557,15 +498,6 @@ proof fn parts_make_a_surplus<Label: Key + Copy + Owned>(
     is_part_of_surplus(unknown, a, [], dictionary, false)
   require has_ids(dictionary.meanings(), b)
   claim is_surplus(known + unknown, a, b, dictionary.shape)
-
-  prove every item in unknown { b.count_of(item.gram()) == 0 } by {
-    count_of_identical(b, item.gram())
-  }
-
-  prove are_differences(known + unknown, a, b, dictionary.shape)
-  prove every gram in a {
-    if is_listed(known, gram) or is_listed(unknown, gram) { is_listed(known + unknown, gram) }
-  }
 }
 
 proof fn subtree_has_ids<Label: Key + Copy + Owned>(
@@ -582,7 +514,6 @@ proof fn subtree_has_ids<Label: Key + Copy + Owned>(
 
   ids_are_right(index, part)
   profile_is_right(index.dictionary, profile, ids, index.stored_grams(part), index.grams(part))
-  all_have_ids(meanings, ids, index.stored_grams(part), index.grams(part))
 }
 
 spec fn Index.is_target_for(self, target: Target<Label>, query: Query<Label>) -> Bool {
@@ -609,14 +540,6 @@ proof fn unknown_are_all<Label: Key + Copy + Owned>(
   }
 
   claim is_part_of_surplus(unknown, all, [], dictionary, false)
-
-  prove every id: u32 {
-    if id < from.size and all.count_of(from[id]) > 0 {
-      has_id(to, from[id]) or is_listed(unknown, from[id])
-    }
-  } by {
-    prove counted.count(id) > 0
-  }
 }
 
 proof fn whole_trees_share<Label: Key + Copy + Owned>(
@@ -638,12 +561,9 @@ proof fn whole_trees_share<Label: Key + Copy + Owned>(
     == common(wanted, all)
 
   stored = stored_grams(second, 0, dictionary.shape)
-  whole_tree_is_stored(both, 1, second, dictionary)
   rooted_and_inner_are_all(second, 0, dictionary.shape)
   meanings_are_distinct(dictionary)
-  shared_with_a_profile(mine, theirs, ids)
   shared_is_common(mine, dictionary.meanings(), wanted, ids, stored)
   common_is_symmetric(wanted, stored)
   common_only_counts(stored, all, wanted)
-  common_is_symmetric(wanted, all)
 }

@@ -120,13 +120,8 @@ proof fn one_is_listed(
     is_listed(after, starts[other], next[other] + Int(other == id), forest, runs, other, end)
   } by {
     end = run + Int(is_among(seen[..at], other))
-    prove is_among(seen[..at + 1], other) == (other == id or is_among(seen[..at], other))
-    prove is_listed(before, starts[id], next[id], forest, runs, id, run)
-    prove is_listed(before, starts[other], next[other], forest, runs, other, end)
     runs_with_only_grow(forest, runs, id, run + 1, runs.size())
     runs_with_only_grow(forest, runs, other, end, runs.size())
-    prove starts[id] <= next[id] < starts[id + 1] and next[other] <= starts[other + 1]
-    prove other == id or next[id] < starts[other] or next[other] <= next[id]
   }
 }
 
@@ -147,10 +142,6 @@ proof fn run_is_listed(
 
   claim every id in 0..starts.size - 1 {
     is_listed(postings, starts[id], next[id], forest, runs, id, run + 1)
-  } by {
-    if not is_among(seen, id) {
-      prove runs_with(forest, runs, id, run + 1) == runs_with(forest, runs, id, run)
-    }
   }
 }
 
@@ -165,17 +156,6 @@ proof fn all_are_listed(all: Postings, next: [Int], forest: Forest, runs: Runs) 
   prove every id: FragmentId {
     in_order(all.of(id)) and cover_runs(all.of(id), forest, runs, id, 0, runs.size())
   } by {
-    unfold all.of(id)
-    if id < next.size - 1 {
-      found = runs_with(forest, runs, id, runs.size())
-      runs_with_are_all(forest, runs, id, runs.size())
-      prove is_listed(all.postings, all.starts[id], next[id], forest, runs, id, runs.size())
-      prove all.of(id).size == found.size
-      prove every at, run in found {
-        all.of(id)[at].run == run and all.of(id)[at].count == count_in_run(forest, runs, run, id)
-      }
-
-      prove in_order(all.of(id))
-    }
+    if id < next.size - 1 { runs_with_are_all(forest, runs, id, runs.size()) }
   }
 }

@@ -1,28 +1,5 @@
 part of profile
 
-proof fn one_more_is_shared(profile: Profile, earlier: [FragmentId], id: FragmentId) {
-  claim profile.shared(earlier + [id])
-    == profile.shared(earlier) + Int(earlier.count_of(id) < profile.count(id))
-
-  (entries, all) = (profile.counts.entry_list(), earlier + [id])
-  unfold profile.shared(earlier)
-  unfold profile.shared(all)
-  if profile.counts.position(id) is some(at) {
-    sum_differs_at(
-      entries,
-      at,
-      entry => min(entry.value, earlier.count_of(entry.key)),
-      entry => min(entry.value, all.count_of(entry.key)),
-    )
-  } else {
-    sum_same(
-      entries,
-      entry => min(entry.value, earlier.count_of(entry.key)),
-      entry => min(entry.value, all.count_of(entry.key)),
-    )
-  }
-}
-
 // Says what's shared of some fragments, given what's shared of all but the last.
 proof fn shared_by_steps(profile: Profile, fragments: [FragmentId]) {
   claim profile.shared(fragments)
@@ -34,17 +11,12 @@ proof fn shared_by_steps(profile: Profile, fragments: [FragmentId]) {
     }
 
   if fragments.size == 0 {
-    unfold profile.shared(fragments)
     sum_bounds(
       profile.counts.entry_list(),
       entry => min(entry.value, fragments.count_of(entry.key)),
       0,
       0,
     )
-  } else {
-    (earlier, last) = (fragments[..fragments.size - 1], fragments[fragments.size - 1])
-    one_more_is_shared(profile, earlier, last)
-    prove earlier + [last] == fragments
   }
 }
 
@@ -54,30 +26,6 @@ pub proof fn shared_is_bounded(profile: Profile, fragments: [FragmentId]) {
 
   shared_by_steps(profile, fragments)
   if fragments.size > 0 { shared_is_bounded(profile, fragments[..fragments.size - 1]) }
-}
-
-pub proof fn shared_is_at_most_all(profile: Profile, fragments: [FragmentId]) {
-  claim profile.shared(fragments) <= profile.counts.values().sum()
-
-  unfold profile.shared(fragments)
-  sum_le(
-    profile.counts.entry_list(),
-    entry => min(entry.value, fragments.count_of(entry.key)),
-    entry => entry.value,
-  )
-}
-
-pub proof fn more_fragments_share_more(profile: Profile, fewer: [FragmentId], more: [FragmentId]) {
-  require every id: FragmentId { fewer.count_of(id) <= more.count_of(id) }
-  claim profile.shared(fewer) <= profile.shared(more)
-
-  unfold profile.shared(fewer)
-  unfold profile.shared(more)
-  sum_le(
-    profile.counts.entry_list(),
-    entry => min(entry.value, fewer.count_of(entry.key)),
-    entry => min(entry.value, more.count_of(entry.key)),
-  )
 }
 
 pub proof fn ids_count_as_grams<T: Exact>(
@@ -111,7 +59,6 @@ pub proof fn shared_is_common<T: Exact>(
   if ids.size > 0 {
     last = ids.size - 1
     shared_is_common(profile, meanings, query, ids[..last], grams[..last])
-    ids_count_as_grams(meanings, ids[..last], grams[..last], ids[last])
   }
 }
 
@@ -142,19 +89,5 @@ pub proof fn common_ids_are_common_grams<T: Exact>(
     last = b.size - 1
     common_ids_are_common_grams(meanings, a_ids, a, b_ids[..last], b[..last])
     ids_count_as_grams(meanings, b_ids[..last], b[..last], b_ids[last])
-    ids_count_as_grams(meanings, a_ids, a, b_ids[last])
   }
-}
-
-pub proof fn shared_with_a_profile(profile: Profile, other: Profile, ids: [FragmentId]) {
-  require other.counts_all(ids)
-  claim profile.shared(ids)
-    == profile.counts.entry_list().sum(entry => min(entry.value, other.count(entry.key)))
-
-  unfold profile.shared(ids)
-  sum_same(
-    profile.counts.entry_list(),
-    entry => min(entry.value, ids.count_of(entry.key)),
-    entry => min(entry.value, other.count(entry.key)),
-  )
 }

@@ -5,12 +5,6 @@ pub spec fn scale_of(count: Int) -> Int {
   if 1 <= count <= 1 << 48 { 1 << (63 - Int(u64(count).leading_zeros())) } else { max(count, 1) }
 }
 
-pub proof fn scales_rise(a: Int, b: Int) {
-  require 1 <= a <= b
-  claim 1 <= scale_of(a) <= a and scale_of(a) <= scale_of(b)
-  claim if scale_of(b) <= a { scale_of(a) == scale_of(b) }
-}
-
 spec fn shares_scale(forest: Forest, parent: Int, child: Int) -> Bool {
   scale_of(forest.ids(parent).size) <= forest.ids(child).size <= forest.ids(parent).size
 }
@@ -51,17 +45,7 @@ pub proof fn run_from_is_a_run(forest: Forest, top: Int) {
   claim is_run(forest, run, forest.ids(top).size, last_count(forest, run))
   claim is_stretch(forest, run)
 
-  subtree_is_inside(forest, top)
-  scales_rise(forest.ids(top).size, forest.ids(top).size)
-  if next_from(forest, top, top + 1) is some(next) {
-    rest = run_from(forest, next)
-    run_from_is_a_run(forest, next)
-    subtrees_nest(forest, top, next)
-    scales_rise(forest.ids(next).size, forest.ids(top).size)
-    prove run == [u32(top)] + rest
-    prove every node in rest { top < node and forest.past(node) <= forest.past(top) }
-    prove forest.are_nested(run)
-  }
+  if next_from(forest, top, top + 1) is some(next) { run_from_is_a_run(forest, next) }
 }
 
 spec fn has_node_above(forest: Forest, node: Int) -> Bool {
@@ -97,13 +81,6 @@ proof fn run_is_added(before: Runs, after: Runs, forest: Forest, tops: [Int], to
   require after.largest == before.largest + [forest.ids(top).size]
   require after.smallest == before.smallest + [last_count(forest, after.nodes)]
   claim after.start_at(forest, tops + [top])
-
-  prove after.run(tops.size) == run_from(forest, top) by { unfold after.run(tops.size) }
-  prove every run in 0..tops.size { after.run(run) == before.run(run) } by {
-    prove before.run(run) == run_from(forest, tops[run])
-    unfold after.run(run)
-    unfold before.run(run)
-  }
 }
 
 proof fn tops_give_a_cover(runs: Runs, forest: Forest, tops: [Int]) {
@@ -126,15 +103,11 @@ proof fn node_is_in_a_run(runs: Runs, forest: Forest, tops: [Int], node: Int) {
   decreases node
   claim runs.has(node)
 
-  unfold runs.has(node)
-  if tops.find(node) is some(run) {
-    prove runs.run(run)[0] == node
-  } else {
+  if tops.find(node) is some(run) {} else {
     prove every above in 0..node {
       if next_from(forest, above, above + 1) == node { runs.has(node) }
     } by {
       node_is_in_a_run(runs, forest, tops, above)
-      unfold runs.has(above)
       prove every run in 0..tops.size {
         if any member in runs.run(run) { member == above } {
           any member in runs.run(run) { member == node }
@@ -155,11 +128,6 @@ proof fn next_is_in_the_run(forest: Forest, top: Int, above: Int, node: Int) {
   claim any member in run_from(forest, top) { member == node }
 
   if next_from(forest, top, top + 1) is some(next) {
-    prove run_from(forest, top)[1..] == run_from(forest, next)
-    if top != above {
-      next_is_in_the_run(forest, next, above, node)
-    } else {
-      prove run_from(forest, top)[1] == node
-    }
+    if top != above { next_is_in_the_run(forest, next, above, node) }
   }
 }

@@ -28,12 +28,6 @@ proof fn terms_are_the_profile(terms: [Term], profile: Profile, fragments: [Frag
     }
 
   claim most_shared(terms, fragments) == profile.shared(fragments)
-
-  unfold profile.shared(fragments)
-  prove every end in 0..terms.size + 1 {
-    terms[..end].sum(term => term.most(fragments))
-      == entries[..end].sum(entry => min(entry.value, fragments.count_of(entry.key)))
-  }
 }
 
 proof fn one_more_term(terms: [Term], at: Int, fragments: [FragmentId]) {
@@ -65,21 +59,10 @@ proof fn reached_runs_pass(
   if members.find_where(node => probe.distance_to(forest, node) <= max_distance) is some(at) {
     ids = forest.ids(members[at])
     shared = probe.profile.shared(ids)
-    prove is_run(forest, members, runs.largest[run], runs.fewest(run))
-    subtree_is_inside(forest, members[at])
     shared_is_bounded(probe.profile, ids)
-    shared_is_at_most_all(probe.profile, ids)
     all_ids_have_each(forest, members, at)
-    more_fragments_share_more(probe.profile, ids, run_ids(forest, runs, run))
     matches_pass(sieve, probe.fragment_count, max_distance, shared, ids.size)
     bounds_pass_too(sieve, shared, ids.size, bound, runs.fewest(run))
-    bounds_pass_too(
-      sieve,
-      shared,
-      ids.size,
-      probe.profile.counts.values().sum(),
-      scale_of(runs.largest[run]),
-    )
   }
 }
 
@@ -131,7 +114,6 @@ proof fn reached_runs_are_in_range(
   } by {
     reached_runs_pass(probe, forest, runs, run, sieve, max_distance)
     if run >= end {
-      scales_rise(max(runs.largest[end], 1), runs.largest[run])
       bounds_pass_too(sieve, all, scale_of(runs.largest[run]), all, scale_of(runs.largest[end]))
     }
   }
@@ -180,21 +162,12 @@ proof fn match_is_the_nodes(probe: Probe, forest: Forest, own: Subtree, max_dist
   claim if probe.matches_at(forest, forest.top(own), max_distance) {
     probe.matches(forest, own, max_distance)
   }
-
-  unfold probe.matches_at(forest, forest.top(own), max_distance)
-  prove every other: Subtree {
-    if forest.owns(other) and forest.top(other) == forest.top(own) { other == own }
-  } by {
-    tops_tell_apart(forest, own, other)
-  }
 }
 
 proof fn far_nodes_dont_match(probe: Probe, forest: Forest, node: Int, max_distance: F64) {
   claim if probe.matches_at(forest, node, max_distance) {
     probe.distance_to(forest, node) <= max_distance
   }
-
-  unfold probe.matches_at(forest, node, max_distance)
 }
 
 proof fn all_are_found(
@@ -217,19 +190,12 @@ proof fn all_are_found(
     }
   } by {
     node = forest.top(subtree)
-    unfold probe.matches_at(forest, node, max_distance)
     prove probe.matches_at(forest, node, max_distance) and runs.has(node)
     unfold runs.has(node)
     prove every run in 0..runs.size() {
       if any member in runs.run(run) { member == node } {
         probe.is_found(found, forest, node, max_distance)
       }
-    } by {
-      prove probe.reaches(forest, runs, run, max_distance)
-    }
-
-    if found.first_where(near => forest.top(near.subtree) == node) is some(near) {
-      tops_tell_apart(forest, subtree, near.subtree)
     }
   }
 }
@@ -288,9 +254,6 @@ proof fn joint_probe_finds_a_copy(
 
   (own, theirs) = (forest.ids(nested[at]), forest.ids(forest.top(other)))
   unfold forest.are_copies(nested[at], forest.top(other), max_distance)
-  subtree_is_inside(forest, nested[at])
-  subtree_is_inside(forest, forest.top(other))
-  if probe.source is some(source) { tops_tell_apart(forest, other, source) }
   all_ids_have_each(forest, nested, at)
   shared_is_common_of_ids(probe.profile, own, theirs)
   shared_is_bounded(probe.profile, theirs)
@@ -323,8 +286,6 @@ pub proof fn own_probe_finds_copies(
         )
     }
   } by {
-    unfold forest.are_copies(node, forest.top(other), max_distance)
-    tops_tell_apart(forest, other, source)
     shared_is_common_of_ids(probe.profile, forest.ids(node), forest.ids(forest.top(other)))
   }
 }

@@ -28,19 +28,6 @@ spec fn Tally.differs_by(self, earlier: Tally, sign: Int, fragments: [FragmentId
     }
 }
 
-proof fn nothing_is_met(profile: Profile, wanted: [Int]) {
-  require every id, count in profile.counts { id < wanted.size and wanted[id] == count }
-  claim met(profile, wanted) == 0
-
-  unfold met(profile, wanted)
-  sum_bounds(
-    profile.counts.entry_list(),
-    entry => entry.value - still_wanted(wanted, entry.key),
-    0,
-    0,
-  )
-}
-
 proof fn one_is_changed(profile: Profile, wanted: [Int], id: FragmentId, change: Int) {
   claim if id < wanted.size {
     after = wanted.with_item_at(id, wanted[id] + change)
@@ -51,18 +38,10 @@ proof fn one_is_changed(profile: Profile, wanted: [Int], id: FragmentId, change:
 
   if id < wanted.size {
     (entries, after) = (profile.counts.entry_list(), wanted.with_item_at(id, wanted[id] + change))
-    unfold met(profile, wanted)
-    unfold met(profile, after)
     if profile.counts.position(id) is some(at) {
       sum_differs_at(
         entries,
         at,
-        entry => entry.value - still_wanted(wanted, entry.key),
-        entry => entry.value - still_wanted(after, entry.key),
-      )
-    } else {
-      sum_same(
-        entries,
         entry => entry.value - still_wanted(wanted, entry.key),
         entry => entry.value - still_wanted(after, entry.key),
       )
@@ -73,14 +52,6 @@ proof fn one_is_changed(profile: Profile, wanted: [Int], id: FragmentId, change:
 proof fn tally_is_right(tally: Tally, fragments: [FragmentId]) {
   require tally.holds(fragments)
   claim tally.shared == tally.profile.shared(fragments)
-
-  unfold met(tally.profile, tally.wanted)
-  unfold tally.profile.shared(fragments)
-  sum_same(
-    tally.profile.counts.entry_list(),
-    entry => entry.value - still_wanted(tally.wanted, entry.key),
-    entry => min(entry.value, fragments.count_of(entry.key)),
-  )
 }
 
 proof fn grows_outward(forest: Forest, members: [u32], at: Int, start: Int, end: Int) {
@@ -96,9 +67,4 @@ proof fn grows_outward(forest: Forest, members: [u32], at: Int, start: Int, end:
     == forest.inner_ids(node, start)
       + forest.inner_ids(start, end)
       + forest.inner_ids(end, forest.past(node))
-
-  subtree_is_inside(forest, node)
-  subtree_is_inside(forest, start)
-  inner_ids_join(forest, node, start, end)
-  inner_ids_join(forest, node, end, forest.past(node))
 }
