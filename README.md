@@ -86,17 +86,38 @@ trees, on one core, a program that ran all of these peaked at about 500 MB:
 the forest does, and can be quadratic. Few distinct labels and a wide threshold make it slower.
 
 ## What's proved, and what's tested
-These are proved, for Int and Text labels, of every call that returns:
-- No two matches of a search, and no two members of a family, have a node in common. No match has a
-  node in common with a `:subtree` query. So nothing is paired with its own ancestor.
-- No match of `within` or `families` states a distance above the threshold, and `nearest` returns at
-  most `count`.
-- The step that leaves out nested matches drops only those that are inside one that it keeps.
+These are proved for Int and Text labels, for every forest, fragment shape and threshold, of every
+call that returns. They're stated about the `Tree`s that you pass in. grams.stet defines a subtree's
+fragments and the distance, and rules.stet the other words, with no reference to the index.
+- **Distances are true.** Every distance from `compare`, `within`, `nearest` and `families` is the
+  one that comparing all the fragment counts directly gives. `missing` and `extra` list just the
+  fragments whose counts differ, once each, with those amounts.
+- **Identical subtrees are at distance 0,** wherever they stand.
+- **`within` misses nothing.** Each match is within the threshold, and none is inside another. Every
+  subtree that's within it is a match or is inside one, apart from a `:subtree` query, its ancestors
+  and its descendants. The nearest come first.
+- **Nothing is paired with its own ancestor.** No match is a `:subtree` query or a family's center,
+  or an ancestor or a descendant of it, or of another match in its list. Each reported position and
+  size is that of a real node and its descendants.
+- **`nearest` passes over nothing nearer.** It returns at most `count` matches, nearest first, and
+  each shares a fragment with the query. Any other subtree that shares one, and could be paired with
+  the query, is inside or around a match that's at least as near, or else there are `count` matches
+  and all are at least as near.
+- **`families` overlooks no copy.** A family's copies are just the outermost subtrees within the
+  threshold of its center, among those of at least `min_size` nodes. Every subtree that has a near
+  copy, both of that size, is in a family or inside a member of one. No center is in or inside
+  another family. The largest centers come first.
+- **Only what's too large is refused.** A call fails with `TooLarge` just if its trees together have
+  more nodes than the shape allows. A call that's given a subtree which the index doesn't have never
+  returns.
 
-Those proofs take each subtree's position and size as given, and don't say that anything is found.
-The rest is only tested, mostly against a slow model that compares every subtree's counts directly,
-on generated forests and fragment shapes: that positions, sizes, distances and unshared fragments
-are right, that identical subtrees are at distance 0, that no match or family is missed, and that no
-family lies inside another. test/large.stet runs a million nodes, and trees 100,000 deep.
+These are only tested, mostly against a slow model on generated forests and fragment shapes:
+- That `Tree.new` and `Tree.unfold` copy your nodes' labels and structure, call your functions once
+  for each node and pass on their failures. The proofs start from the copy.
+- That `index.path` and `index.subtree` go to the right node.
+- How ties are broken, and how a fragment prints.
+- That calls do return, without a panic, and how long they take. test/large.stet runs a million
+  nodes, and trees 100,000 deep.
 
-Indexes and arithmetic are checked at run time, as is a threshold's being from 0 to 1.
+Indexes and arithmetic are checked at run time, as are a threshold's being from 0 to 1 and a
+subtree's being one of the index's. Nothing is proved here for other types of label.
