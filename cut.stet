@@ -39,7 +39,7 @@ pub fn numbered<Label: Key + Copy + Owned>(
 }
 
 // Adds the fragments whose topmost node is `top`. `row` and `path` are scratch space.
-pub fn cut<Label: Key + Copy + Owned>(
+internal fn cut<Label: Key + Copy + Owned>(
   nodes: Numbered<Label>,
   top: Int,
   edit dictionary: Dictionary<Label>,

@@ -14,7 +14,7 @@ pub data Group { center: Subtree, copies: List<Hit> }
 //
 // No center ends up inside a later group's member either. That member would be larger and have a
 // near copy, so it would already have been in or inside a group when the center's turn came.
-pub fn groups(
+internal fn groups(
   forest: Forest,
   edit searcher: Searcher,
   max_distance: Distance,

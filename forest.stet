@@ -227,7 +227,7 @@ pub fn Forest.fragment_count(self, node: Node) -> Int {
 
 // Takes subtrees that each contain the next. The result has every fragment at least as many times
 // as any of those subtrees does, and exactly as many if there's only one.
-pub fn Forest.joint_profile(self, nested: [u32]) -> Profile {
+internal fn Forest.joint_profile(self, nested: [u32]) -> Profile {
   proved require @are_nested(nested)
   claim result.counts_all(@all_ids(nested))
 

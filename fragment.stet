@@ -156,7 +156,7 @@ pub fn Dictionary.add_label(edit self, label: Label) -> LabelId {
 }
 
 // A row has a fragment's ancestors and then its siblings.
-pub fn Dictionary.add_row(edit self, row: [LabelId]) -> FragmentId {
+internal fn Dictionary.add_row(edit self, row: [LabelId]) -> FragmentId {
   proved require row.size == @shape.ancestors + @shape.siblings
   proved require every id in row { id < @names().size }
   claim @keeps_labels_of(old self)

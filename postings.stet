@@ -11,7 +11,7 @@ pub data Posting { run: u32, count: u32 }
 // Fragment f's postings are those from starts[f] up to starts[f + 1], in order of their runs.
 pub type Postings { postings: List<Posting>, starts: List<Int> }
 
-pub fn Postings.new(forest: Forest, runs: Runs, distinct_fragments: Size) -> Postings {
+internal fn Postings.new(forest: Forest, runs: Runs, distinct_fragments: Size) -> Postings {
   proved require runs.cover(forest)
   claim result.cover(forest, runs)
 

@@ -72,7 +72,7 @@ fn is_same_scale(forest: Forest, parent: Node, child: Node) -> Bool {
 }
 
 // Adds a node to `nodes`, and then those that are below it in its run.
-pub fn push_rest_of_run(forest: Forest, first: Node, edit nodes: List<u32>) {
+internal fn push_rest_of_run(forest: Forest, first: Node, edit nodes: List<u32>) {
   proved require 0 <= first < forest.size()
   claim nodes == old nodes + run_from(forest, first)
 

@@ -68,7 +68,7 @@ pub type Searcher {
   claim @runs.cover(@forest) and @postings.cover(@forest, @runs)
   claim @tally.is_empty() and every shared in @shared_by_run { shared == 0 }
 
-pub fn Searcher.new(forest: Forest, runs: Runs, postings: Postings) -> Searcher {
+internal fn Searcher.new(forest: Forest, runs: Runs, postings: Postings) -> Searcher {
   proved require runs.cover(forest) and postings.cover(forest, runs)
   claim identical(result.forest, forest)
 
@@ -100,7 +100,7 @@ pub fn Searcher.hits(edit self, probe: Probe, max_distance: Distance) -> List<Hi
 // Takes subtrees that each contain the next. If this is false, none of them has a near copy with
 // at least `min_size` nodes. It costs one search, for a probe that's at least as near to everything
 // as any of them is: it has all of their fragments, but the count and the place of the smallest.
-pub fn Searcher.may_have_copy(
+internal fn Searcher.may_have_copy(
   edit self,
   nested: [u32],
   max_distance: Distance,

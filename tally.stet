@@ -30,7 +30,7 @@ pub fn Tally.new(distinct_fragments: Size) -> Tally {
   Tally { wanted: List.filled(distinct_fragments, 0), profile: proof_only(Profile.new()) }
 }
 
-pub fn Tally.load(edit self, profile: Profile) {
+internal fn Tally.load(edit self, profile: Profile) {
   proved require @is_empty()
   claim @is_loaded_with(profile)
 
@@ -49,7 +49,7 @@ pub fn Tally.load(edit self, profile: Profile) {
   @profile = proof_only(profile)
 }
 
-pub fn Tally.unload(edit self, profile: Profile) {
+internal fn Tally.unload(edit self, profile: Profile) {
   proved require @is_loaded_with(profile)
   claim @is_empty()
 
@@ -92,7 +92,7 @@ fn Tally.remove(edit self, fragments: [FragmentId]) {
 
 // Lists how many fragments each of some nested subtrees shares with the profile. It works upward,
 // so that each adds only the inner fragments that the one below it lacks.
-pub fn Tally.measure(edit self, forest: Forest, members: [u32], edit shared: List<Int>) {
+internal fn Tally.measure(edit self, forest: Forest, members: [u32], edit shared: List<Int>) {
   spec profile = old @profile
 
   proved require @is_loaded_with(profile) and forest.are_nested(members)
