@@ -1,4 +1,5 @@
 // Fragments, which are pq-grams, and the numbers that stand for them.
+import json
 import ./grams { Gram }
 
 pub type Width = Int where it >= 1
@@ -16,7 +17,18 @@ Fragment<Label: Owned + Shown> is Shown {
 }
 
 fn joined<Label: Owned + Shown>(labels: [Label?], separator: Str) -> Text {
-  labels.map(label => if label is some(known) { "{known}" } else { "*" }).join(separator)
+  labels.map(label => if label is some(known) { as_word("{known}") } else { "*" }).join(separator)
+}
+
+const needs_quotes = ascii_set_where(c => c <= ' ' or c is '*' | '>' | '[' | ']' | '"')
+
+// Quotes a label that could be taken for a blank, for nothing or for several labels.
+fn as_word(take label: Text) -> Text {
+  if label.is_empty() or label.find_in(needs_quotes) is not none {
+    json.quote(label)
+  } else {
+    label
+  }
 }
 
 pub type LabelId = u32

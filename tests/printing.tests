@@ -24,3 +24,8 @@ test "different fragments never print alike" (drawn: Text) {
 
   expect printed.size == 2 * labels.size.pow(3)
 }
+
+test "only a label that could be misread is quoted" {
+  fragment = Fragment<Text> { ancestors: [none, "*"], siblings: ["é+1", "Part 1", "", "a\nb"] }
+  expect "{fragment}" == `* > "*" > [é+1 "Part 1" "" "a\nb"]`
+}
