@@ -1,0 +1,45 @@
+// Checks that the jobs which should take about as long as indexing a forest don't take far longer.
+import lookalike { Index, Tree }
+import tasks
+
+// Returns whether a job gives the right answer in time. The limit follows the machine's speed. A
+// linear job needs a small part of it, and at these sizes a quadratic one needs several times more.
+fn keeps_up(what: Str, trees: [Tree<Int>], job: fn(Index<Int>) -> Bool) -> Bool {
+  start = Clock.monotonic()
+  index = Index.new(trees)
+  indexed = Clock.monotonic()
+  limit = (indexed - start) * 50
+  is_right = tasks.isolated(limits: tasks.Limits { cpu: :total(limit) }, () => job(index)) catch e {
+    Console.print("FAILED: {what}, with a limit of {limit}: {e}")
+    return false
+  }
+
+  verdict = if is_right { "ok" } else { "FAILED with a wrong answer" }
+  Console.print("{verdict}: {what}, in {Clock.monotonic() - indexed} of {limit}")
+  is_right
+}
+
+const nodes = 100_000
+
+// Node 0 is the root, and each other node has an earlier one for its parent.
+fn tree_of(labels: [Int], parent_of: fn(Int) -> Int) -> Tree<Int> {
+  var children = List.filled(labels.size, List<Int>())
+  for node in 1..labels.size { children[parent_of(node)].push(node) }
+  Tree.new(0, node => labels[node], node => children[node])
+}
+
+fn rows_of_a_table() -> Bool {
+  rows = tree_of(List.filled(nodes, 0), _ => 0)
+  keeps_up("finding each row of a long table", [rows], index => {
+    for row in 0..nodes - 1 {
+      if index.subtree(0, [row])?.position != row + 1 { return false }
+    }
+
+    true
+  })
+}
+
+fn main() -> u8 {
+  passed = [rows_of_a_table()]
+  if passed.has(false) { 1 } else { 0 }
+}
