@@ -39,7 +39,39 @@ fn rows_of_a_table() -> Bool {
   })
 }
 
+type Outline = chain | nested_list | binary | tables | records | flat
+
+fn Outline.parent_of(self, node: Int) -> Int {
+  match self {
+    :chain => node - 1
+    :nested_list => (node - 1) / 2 * 2
+    :binary => (node - 1) / 2
+    :tables => if node <= 2 { 0 } else { 1 + node % 2 }
+    :records => if node % 20 == 1 { 0 } else { (node - 1) / 20 * 20 + 1 }
+    :flat => 0
+  }
+}
+
+// A path costs its length, so of the deep trees this only visits the tops.
+fn paths_lead_back(index: Index<Int>, path: [Int]) -> Bool {
+  subtree = index.subtree(0, path) else return false
+  if index.path(subtree) != path { return false }
+  var child = path.list() + [0]
+  while path.size < 12 and index.subtree(0, child) is not none {
+    if not paths_lead_back(index, child) { return false }
+    child[path.size] += 1
+  }
+
+  true
+}
+
+fn every_path(outline: Outline) -> Bool {
+  tree = tree_of(List.filled(nodes, 0), node => outline.parent_of(node))
+  keeps_up("paths ({outline.name})", [tree], index => paths_lead_back(index, []))
+}
+
 fn main() -> u8 {
-  passed = [rows_of_a_table()]
+  var passed: List<Bool> = [rows_of_a_table()]
+  for outline in Outline.all { passed.push(every_path(outline)) }
   if passed.has(false) { 1 } else { 0 }
 }
