@@ -18,8 +18,9 @@ pub type Node = Int
 
 pub type Forest {
   roots: List<Node> = [],
-  parents: List<u32> = [],  // A root is its own parent here.
-  ranks: List<u32> = [],    // Each node's position among its siblings.
+  parents: List<u32> = [],   // A root is its own parent here.
+  children: List<u32> = [],  // Node n's are from child_starts[n] up to child_starts[n + 1].
+  child_starts: List<u32> = [0],
   node_counts: List<u32> = [],
   inner: FragmentsByNode = FragmentsByNode {},
   rooted: FragmentsByNode = FragmentsByNode {},
@@ -95,7 +96,7 @@ pub fn Forest.add<Label: Key + Copy + Owned>(
     all_have_fragments(old self, @rooted, @inner, @node_counts, tree, dictionary)
   }
 
-  @link_to_parents(root)
+  @link_nodes(root)
   root
 }
 
@@ -126,19 +127,24 @@ fn store_nodes<Label: Key + Copy + Owned>(
   }
 }
 
-fn Forest.link_to_parents(edit self, root: Node) {
-  claim identical(self, Forest { ..old self, parents: @parents, ranks: @ranks })
+fn Forest.link_nodes(edit self, root: Node) {
+  claim identical(self, Forest {
+    ..old self,
+    parents: @parents,
+    children: @children,
+    child_starts: @child_starts,
+  })
 
   @parents.grow_to(@size(), u32(root))
-  @ranks.grow_to(@size(), 0)
   for parent in root..@size() {
-    var child = parent + 1, rank = u32(0)
+    var child = parent + 1
     while child < @end(parent) {
       @parents[child] = u32(parent)
-      @ranks[child] = rank
+      @children.push(u32(child))
       child = @end(child)
-      rank += 1
     }
+
+    @child_starts.push(u32(@children.size))
   }
 }
 
@@ -147,6 +153,10 @@ pub fn Forest.size(self) -> Int { @node_counts.size }
 
 pub fn Forest.parent(self, node: Node) -> Node? {
   if @parents[node] == node { none } else { Int(@parents[node]) }
+}
+
+fn Forest.children_of(self, node: Node) -> [u32] {
+  @children[@child_starts[node]..@child_starts[node + 1]]
 }
 
 pub fn Forest.subtree(self, node: Node) -> Subtree {
@@ -173,7 +183,7 @@ pub fn Forest.has(self, subtree: Subtree) -> Bool {
 pub fn Forest.path(self, node: Node) -> List<Int> {
   var path = List<Int>(), at = node
   while @parent(at) is some(parent) {
-    path.push(@ranks[at])
+    path.push(@children_of(parent).partition_point(child => child < at))
     at = parent
   }
 
@@ -183,13 +193,7 @@ pub fn Forest.path(self, node: Node) -> List<Int> {
 
 pub fn Forest.follow(self, tree: Int, path: [Int]) -> Node? {
   var node = try @roots.get(tree)
-  for rank in path {
-    var child = node + 1
-    while child < @end(node) and @ranks[child] != rank { child = @end(child) }
-    if child == @end(node) { return none }
-    node = child
-  }
-
+  for rank in path { node = try @children_of(node).get(rank) }
   node
 }
 

@@ -58,6 +58,7 @@ fn paths_lead_back(index: Index<Int>, path: [Int]) -> Bool {
   if index.path(subtree) != path { return false }
   var child = path.list() + [0]
   while path.size < 12 and index.subtree(0, child) is not none {
+    // allow(may-not-terminate): each call has a longer path, of at most 12 steps.
     if not paths_lead_back(index, child) { return false }
     child[path.size] += 1
   }
