@@ -1,5 +1,6 @@
 // Checks that the jobs which should take about as long as indexing a forest don't take far longer.
 import lookalike { Index, Tree }
+import random
 import tasks
 
 // Returns whether a job gives the right answer in time. The limit follows the machine's speed. A
@@ -71,8 +72,22 @@ fn every_path(outline: Outline) -> Bool {
   keeps_up("paths ({outline.name})", [tree], index => paths_lead_back(index, []))
 }
 
+// Two trees that differ only in the label of their last node.
+fn two_versions(outline: Outline, distinct_labels: Int) -> List<Tree<Int>> {
+  var rng = random.new(1)
+  var labels = List.filled_by(nodes, _ => rng.below(distinct_labels))
+  first = tree_of(labels, node => outline.parent_of(node))
+  labels[nodes - 1] = if labels[nodes - 1] == 0 { 1 } else { 0 }
+  [first, tree_of(labels, node => outline.parent_of(node))]
+}
+
+fn lists_that_end_differently() -> Bool {
+  lists = two_versions(:nested_list, 40)
+  keeps_up("two lists that end differently", lists, index => index.families(0.0, 10).is_empty())
+}
+
 fn main() -> u8 {
-  var passed: List<Bool> = [rows_of_a_table()]
+  var passed: List<Bool> = [rows_of_a_table(), lists_that_end_differently()]
   for outline in Outline.all { passed.push(every_path(outline)) }
   if passed.has(false) { 1 } else { 0 }
 }
