@@ -1,10 +1,10 @@
 // Checks that the jobs which should take about as long as indexing a forest don't take far longer.
-import lookalike { Index, Tree }
+import lookalike { Distance, Index, Tree }
 import random
 import tasks
 
-// Returns whether a job gives the right answer in time. The limit follows the machine's speed. A
-// linear job needs a small part of it, and at these sizes a quadratic one needs several times more.
+// Returns whether a job gives the right answer in time. The limit follows the machine's speed, and
+// each job should need less than a tenth of it.
 fn keeps_up(what: Str, trees: [Tree<Int>], job: fn(Index<Int>) -> Bool) -> Bool {
   start = Clock.monotonic()
   index = Index.new(trees)
@@ -86,8 +86,43 @@ fn lists_that_end_differently() -> Bool {
   keeps_up("two lists that end differently", lists, index => index.families(0.0, 10).is_empty())
 }
 
+fn families_of_versions(outline: Outline, distinct_labels: Int, threshold: Distance) -> Bool {
+  what = "families within {threshold} ({outline.name}, {distinct_labels} labels)"
+  keeps_up(what, two_versions(outline, distinct_labels), index => {
+    is_whole = index.families(threshold, 10).any(family => family.center.size == nodes)
+    is_whole == (threshold > 0.0)
+  })
+}
+
+// Each record is its number's digits, and is there twice. In a small base, no fragment is rare.
+fn duplicated_records(base: Int) -> Bool {
+  pairs = 20_000
+  records = List.filled_by(2 * pairs, at => {
+    var digits = List.filled(20, 0), rest = at % pairs
+    for edit digit in digits {
+      digit = rest % base
+      rest /= base
+    }
+
+    tree_of(digits.reversed(), _ => 0)
+  })
+
+  keeps_up("exact families of records in base {base}", records, index => {
+    index.families(0.0, 10).sum(family => 1 + family.copies.size) == records.size
+  })
+}
+
 fn main() -> u8 {
   var passed: List<Bool> = [rows_of_a_table(), lists_that_end_differently()]
-  for outline in Outline.all { passed.push(every_path(outline)) }
+  for outline in Outline.all {
+    passed.push(every_path(outline))
+    for distinct_labels in [1, 2, 40] {
+      for threshold in [0.0, 0.2] {
+        passed.push(families_of_versions(outline, distinct_labels, threshold))
+      }
+    }
+  }
+
+  for base in [2, 100_000] { passed.push(duplicated_records(base)) }
   if passed.has(false) { 1 } else { 0 }
 }
