@@ -1,7 +1,8 @@
 // Gathers a forest's near copies into families.
 part proofs/families
 
-import ./forest { Forest, Node, node_has_a_subtree }
+import ./fingerprints { Fingerprints }
+import ./forest { Forest, Node, node_has_a_subtree, subtree_is_inside }
 import ./grams { common_is_symmetric, distance_between }
 import ./profile { Distance }
 import ./runs { push_rest_of_run, run_from_is_a_run }
@@ -39,6 +40,7 @@ internal fn groups(
   }
 
   centers = largest_first(forest, min_size)
+  fingerprints = if max_distance == 0.0 { some(Fingerprints.new(forest)) } else { none }
   var found = List<Group>(), is_settled = List.filled(forest.size(), false)
   for at, center in centers {
     invariant asked.are_settled(found, is_settled) and asked.are_highest(found)
@@ -48,12 +50,18 @@ internal fn groups(
     }
 
     if is_settled[center] { continue }
-    for node in without_copies(forest, edit searcher, center, max_distance, min_size) {
-      is_settled[node] = true
+    around = if fingerprints is some(known) {
+      exact_group_around(forest, known, center, max_distance, min_size)
+    } else {
+      for node in without_copies(forest, edit searcher, center, max_distance, min_size) {
+        is_settled[node] = true
+      }
+
+      if is_settled[center] { continue }
+      group_around(forest, edit searcher, center, max_distance, min_size)
     }
 
-    if is_settled[center] { continue }
-    group = group_around(forest, edit searcher, center, max_distance, min_size) else continue
+    group = around else continue
     proof new_group_is_separate(asked, found, centers, at, group)
 
     settle(forest, group, edit is_settled)
@@ -84,17 +92,58 @@ fn group_around(
 
   proved require identical(searcher.forest, forest) and forest.past(center) - center >= min_size
   claim identical(searcher.forest, forest)
-  claim match result {
-    some(group) => forest.top(group.center) == center and asked.is_right(group)
-    none => not forest.has_copy(center, max_distance, min_size)
-  }
+  claim asked.is_group_around(center, result)
 
   subtree = forest.subtree(center)
   probe = Probe.of(forest, subtree)
   hits = searcher.hits(probe, max_distance)
+  group_of(subtree, hits, min_size, proof_only(asked), proof_only(probe))
+}
+
+// The same, at a distance of 0. Screening is no use there, since it can't rule out the subtrees of
+// two deep trees that differ only at the foot, and searching for each would take quadratic time.
+fn exact_group_around(
+  forest: Forest,
+  fingerprints: Fingerprints,
+  center: Node,
+  max_distance: Distance,
+  min_size: Size,
+) -> Group? {
+  spec asked = Asked { forest, max_distance, min_size }
+
+  proved require identical(fingerprints.forest, forest) and max_distance == 0.0
+  proved require forest.past(center) - center >= min_size
+  claim asked.is_group_around(center, result)
+
+  candidates = fingerprints.like(center)
+  proof exact_copies_are_others(forest, center, max_distance)
+  if candidates.size == 1 { return none }
+
+  subtree = forest.subtree(center)
+  probe = Probe.of(forest, subtree)
+  proof own_probe_finds_copies(probe, forest, subtree, max_distance)
+  hits = probe.hits_among(forest, candidates, max_distance)
+  group_of(subtree, hits, min_size, proof_only(asked), proof_only(probe))
+}
+
+// Keeps the largest of a center's hits.
+fn group_of(
+  center: Subtree,
+  take hits: List<Hit>,
+  min_size: Size,
+  asked: ProofOnly<Asked>,
+  probe: ProofOnly<Probe>,
+) -> Group? {
+  spec forest = asked.forest
+
+  proved require forest.owns(center) and probe.is_of(forest, center)
+  proved require center.size >= min_size and asked.min_size == min_size
+  proved require asked.are_all_hits(probe, hits)
+  claim asked.is_group_around(forest.top(center), result)
+
   copies = outermost(hits.into_filtered(hit => hit.subtree.size >= min_size))
-  proof hits_are_the_copies(asked, probe, subtree, copies)
-  if copies.is_empty() { none } else { Group { center: subtree, copies } }
+  proof hits_are_the_copies(asked, probe, center, copies)
+  if copies.is_empty() { none } else { Group { center, copies } }
 }
 
 // Marks the nodes of a group's members.

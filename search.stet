@@ -57,6 +57,40 @@ pub fn Probe.of(forest: Forest, source: Subtree) -> Probe {
   Probe { profile: forest.profile(node), fragment_count: forest.fragment_count(node), source }
 }
 
+// Returns those of some subtrees that are near enough. It measures each, and needs no postings.
+internal fn Probe.hits_among(
+  self,
+  forest: Forest,
+  nodes: [Int],
+  max_distance: Distance,
+) -> List<Hit> {
+  proved require every node in nodes { 0 <= node < forest.size() }
+  claim every hit in result { @has_match(forest, hit.subtree, hit.distance, max_distance) }
+  claim every subtree: Subtree {
+    if @matches(forest, subtree, max_distance) and nodes.has(forest.top(subtree)) {
+      any hit in result { hit.subtree == subtree }
+    }
+  }
+
+  var found = List<Near>()
+  for at, node in nodes {
+    invariant every done in nodes[..at] { @is_found(found, forest, done, max_distance) }
+    invariant are_matches(found, self, forest, max_distance)
+
+    shared = @shared_with(forest, node)
+    if @judge(forest, node, shared, max_distance) is some(near) { found.push(near) }
+  }
+
+  proof found_nodes_are_listed(self, forest, found, max_distance)
+  found.map(near => Hit { subtree: near.subtree, distance: near.distance })
+}
+
+fn Probe.shared_with(self, forest: Forest, node: Int) -> Int {
+  claim result == @profile.shared(forest.ids(node))
+
+  @profile.shared_with(forest.profile(node))
+}
+
 // Holds the scratch space for a series of searches. It's all zeros between them.
 pub type Searcher {
   pub readonly forest: read Forest,

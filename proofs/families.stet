@@ -33,6 +33,38 @@ spec fn Asked.is_highest(self, node: Int) -> Bool {
   every above in 0..node { @forest.past(above) <= node or not @wants(above) }
 }
 
+spec fn Asked.is_group_around(self, center: Int, around: Group?) -> Bool {
+  match around {
+    some(group) => @forest.top(group.center) == center and @is_right(group)
+    none => not @forest.has_copy(center, @max_distance, @min_size)
+  }
+}
+
+spec fn Asked.are_all_hits(self, probe: Probe, hits: [Hit]) -> Bool {
+  (every hit in hits {
+    probe.has_match(@forest, hit.subtree, hit.distance, @max_distance)
+  })
+    and every subtree: Subtree {
+      if probe.matches(@forest, subtree, @max_distance) {
+        any hit in hits { hit.subtree == subtree }
+      }
+    }
+}
+
+// The threshold may be -0.0, which equals 0.0 but isn't identical to it.
+proof fn exact_copies_are_others(forest: Forest, node: Int, max_distance: F64) {
+  require max_distance == 0.0
+  claim every other in 0..forest.size() {
+    if forest.are_copies(node, other, max_distance) {
+      other != node and forest.are_copies(node, other, 0.0)
+    }
+  } by {
+    unfold forest.are_copies(node, other, max_distance)
+    unfold forest.are_copies(node, other, 0.0)
+    subtree_is_inside(forest, other)
+  }
+}
+
 proof fn hits_are_the_copies(asked: Asked, probe: Probe, center: Subtree, copies: [Hit]) {
   spec forest = asked.forest
 

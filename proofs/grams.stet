@@ -130,6 +130,30 @@ pub proof fn the_same_grams_are_at_zero<T: Exact>(all: [T]) {
   unfold unshared_part(all.size, 2 * all.size)
 }
 
+pub proof fn only_the_same_grams_are_at_zero<T: Exact>(a: [T], b: [T]) {
+  require 1 <= a.size <= 1 << 33, b.size <= 1 << 33, distance_between(a, b) <= 0.0
+  claim is_permutation(a, b)
+
+  common_is_symmetric(a, b)
+  all_is_shared_at_zero(common(a, b), a.size + b.size)
+  all_common_has_no_more(a, b)
+  all_common_has_no_more(b, a)
+}
+
+proof fn all_is_shared_at_zero(shared: Int, total: Int) {
+  require unshared_part(shared, total) <= 0.0
+  claim 2 * shared >= total
+
+  unfold unshared_part(shared, total)
+}
+
+proof fn all_common_has_no_more<T: Exact>(a: [T], b: [T]) {
+  require common(a, b) == b.size
+  claim every item in b { b.count_of(item) <= a.count_of(item) }
+
+  if b.size > 0 { all_common_has_no_more(a, b[..b.size - 1]) }
+}
+
 proof fn a_prefix_is_all_common<T: Exact>(a: [T], size: Int) {
   require 0 <= size <= a.size
   decreases size

@@ -1,4 +1,4 @@
-import lookalike { Family }
+import lookalike { Family, Index }
 import ./model { Kin, Place }
 import ./samples { Node, SmallWidth, World, described, indexed, places }
 
@@ -67,6 +67,21 @@ test "families of tall trees agree with the model" (
   min_size: SmallWidth,
 ) {
   expect agrees_with_model(world, world.tall_trees(2), F64(tenths) / 20.0, min_size)
+}
+
+test "exact families agree with the model" (world: World, min_size: SmallWidth) {
+  expect agrees_with_model(world, world.trees(5) + world.tall_trees(2), 0.0, min_size)
+}
+
+test "different trees with the same fragments are an exact family" {
+  index = indexed(["r(a(x) a(y))", "r(a(y) a(x))"])
+  expect members(index.families(each(0.0, -0.0), 1)) == [[(0, 0), (1, 0)]]
+}
+
+// Of this many fragments, a few have the same hash.
+test "subtrees that only have the same fingerprint aren't a family" {
+  leaves = List.filled_by(100_000, number => Node { label: "{number}" }.tree())
+  expect Index.new(leaves).families(0.0, 1).is_empty()
 }
 
 // This asks what a user would, and doesn't depend on how centers are chosen.
