@@ -163,7 +163,9 @@ pub fn Index.within(self, query: Query<Label>, max_distance: Distance) -> List<M
     are_apart(result) and every found in result { found.distance <= max_distance }
   }
 
-  claim if query is :subtree(source) { succeeds and are_apart_from(result, source) }
+  claim if query is :subtree(source) {
+    @has(source) and succeeds and are_apart_from(result, source)
+  }
 
   claim fails == @is_too_large(query)
 
@@ -207,7 +209,9 @@ const widening_distances: List<Distance> = [0.1, 0.25, 0.5, 0.75, 1.0 - F64.epsi
 // fewer if too few share any fragment with the query.
 pub fn Index.nearest(self, query: Query<Label>, count: Size) -> List<Match<Label>> fails TooLarge {
   claim if succeeds { are_apart(result) and result.size <= count }
-  claim if query is :subtree(source) { succeeds and are_apart_from(result, source) }
+  claim if query is :subtree(source) {
+    @has(source) and succeeds and are_apart_from(result, source)
+  }
 
   claim fails == @is_too_large(query)
   claim if succeeds {

@@ -45,7 +45,7 @@ test "a search for a subtree agrees with the model" (world: World, pick: u8) {
   }
 }
 
-type Call = within | nearest | path
+type Call = within | nearest | nearest_none | path
 
 test "a subtree that the index doesn't have is refused" {
   index = indexed(["a(b c)", "d"])
@@ -64,6 +64,7 @@ test "a subtree that the index doesn't have is refused" {
   expect tasks.isolated(() => match call {
     :within => index.within(:subtree(foreign), 0.5).size
     :nearest => index.nearest(:subtree(foreign), 1).size
+    :nearest_none => index.nearest(:subtree(foreign), 0).size
     :path => index.path(foreign).size
   }) fails tasks.StopReport { .. }
 
