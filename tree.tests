@@ -39,6 +39,25 @@ test "a very deep tree doesn't overflow the stack" {
   expect Tree.unfold(0, id => id, (take id) => arena[id]).size() == 200_001
 }
 
+test "a very deep or wide tree is copied exactly" {
+  size = 70_000  // This is more than 16 bits can count.
+  is_deep = each(true, false)
+  var arena = List.filled(size, List<Int>())
+  for node in 1..size {
+    arena[if is_deep { node - 1 } else { 0 }].push(node)
+  }
+
+  tree = if each(false, true) {
+    Tree.new(0, id => id, id => arena[id])
+  } else {
+    Tree.unfold(0, id => id, (take id) => arena[id])
+  }
+
+  expect tree.labels == List.filled_by(size, node => node)
+  expect tree.depths.map(depth => Int(depth))
+    == List.filled_by(size, node => if is_deep { node } else { min(node, 1) })
+}
+
 // Node n + 1 is the last child so far of the node that `picks[n]` chooses.
 fn arena_of(picks: [u8]) -> List<List<Int>> {
   var arena = List.filled(picks.size + 1, List<Int>())
