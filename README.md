@@ -83,8 +83,16 @@ trees, on one core, a program that ran all of these peaked at about 500 MB:
 | The 10 `nearest` | 3 to 20 ms |
 | `families` within 0.2, of 20 nodes or more | 1 to 3.5 s |
 
-`families` searches once for each subtree that isn't yet in a family, so its time grows faster than
-the forest does, and can be quadratic. Few distinct labels and a wide threshold make it slower.
+At a threshold of 0, `families` finds its copies in about the time that indexing takes. At any other,
+it searches once for each subtree that isn't yet in a family, which can be quadratic:
+- Few distinct labels, a wide threshold and many near misses make it slower. 20,000 records of one
+  template, all just beyond 0.2 of each other, take 11 s.
+- So does a threshold that's barely above 0, on deep trees. Two lists that are nested 2,000 deep and
+  end differently take 8 s at 0.0001. For exact copies, pass 0.
+- The result can be quadratic too, since a subtree is listed under each center that it's near. 1,000
+  centers that share 1,000 copies take 1 GB.
+
+Each `within` or `nearest` takes some time in proportion to the index, however small its query.
 
 ## What's proved, and what's tested
 These are proved for Int and Text labels, for every forest, fragment shape and threshold, of every
@@ -109,8 +117,8 @@ fragments and the distance, and rules.stet the other words, with no reference to
   copy, both of that size, is in a family or inside a member of one. No center is in or inside
   another family. The largest centers come first.
 - **Only what's too large is refused.** A call fails with `TooLarge` just if its trees together have
-  more nodes than the shape allows. A call that's given a subtree which the index doesn't have never
-  returns.
+  more nodes than the shape allows. A call that's given a subtree whose tree, position and size
+  aren't those of one of the index's never returns.
 
 These are only tested, mostly against a slow model on generated forests and fragment shapes:
 - That `Tree.new` and `Tree.unfold` copy your nodes' labels and structure, call your functions once
@@ -118,7 +126,7 @@ These are only tested, mostly against a slow model on generated forests and frag
 - That `index.path` and `index.subtree` go to the right node.
 - How ties are broken, and how a fragment prints.
 - That calls do return, without a panic, and how long they take. test/large.stet runs a million
-  nodes, and trees 100,000 deep.
+  nodes, and trees 100,000 deep. test/growth.stet limits the time of paths and of some `families`.
 
 Indexes and arithmetic are checked at run time, as are a threshold's being from 0 to 1 and a
 subtree's being one of the index's. Nothing is proved here for other types of label.
