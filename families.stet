@@ -2,7 +2,7 @@
 part proofs/families
 
 import ./fingerprints { Fingerprints }
-import ./forest { Forest, Node, node_has_a_subtree, subtree_is_inside }
+import ./forest { Forest, Node, node_has_a_subtree }
 import ./grams { common_is_symmetric, distance_between }
 import ./profile { Distance }
 import ./runs { push_rest_of_run, run_from_is_a_run }

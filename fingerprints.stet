@@ -4,7 +4,7 @@
 // have the same fingerprint. Others rarely do, but may, so a match still has to be measured.
 part proofs/fingerprints
 
-import ./forest { Forest, Node, inner_ids_join, subtree_is_inside }
+import ./forest { Forest, Node }
 import ./fragment { FragmentId }
 import ./grams { only_the_same_grams_are_at_zero }
 
@@ -53,10 +53,7 @@ fn inner_sums(forest: Forest) -> List<Int> {
   claim result.size == forest.size() + 1 and are_inner_sums(result, forest)
 
   var sums: List<Int> = [0]
-  proof inner_ids_join(forest, 0, 0, 0)
   for node in 0..forest.size() {
-    invariant sums.size == node + 1 and are_inner_sums(sums, forest)
-
     proof inner_sums_join(forest, node, node + 1)
     sums.push(sums[node] + sum_of_hashes(forest.inner_fragments(node, node + 1)))
   }

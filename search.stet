@@ -81,7 +81,6 @@ internal fn Probe.hits_among(
     if @judge(forest, node, shared, max_distance) is some(near) { found.push(near) }
   }
 
-  proof found_nodes_are_listed(self, forest, found, max_distance)
   found.map(near => Hit { subtree: near.subtree, distance: near.distance })
 }
 

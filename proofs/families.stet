@@ -58,10 +58,6 @@ proof fn exact_copies_are_others(forest: Forest, node: Int, max_distance: F64) {
     if forest.are_copies(node, other, max_distance) {
       other != node and forest.are_copies(node, other, 0.0)
     }
-  } by {
-    unfold forest.are_copies(node, other, max_distance)
-    unfold forest.are_copies(node, other, 0.0)
-    subtree_is_inside(forest, other)
   }
 }
 

@@ -24,8 +24,6 @@ proof fn inner_sums_join(forest: Forest, start: Int, end: Int) {
   require 0 <= start <= end <= forest.size()
   claim fingerprint(forest.inner_ids(0, end))
     == fingerprint(forest.inner_ids(0, start)) + fingerprint(forest.inner_ids(start, end))
-
-  inner_ids_join(forest, 0, start, end)
 }
 
 proof fn fingerprint_has_two_parts(forest: Forest, node: Int) {
@@ -34,9 +32,6 @@ proof fn fingerprint_has_two_parts(forest: Forest, node: Int) {
     == fingerprint(forest.rooted_ids(node))
       + fingerprint(forest.inner_ids(0, forest.past(node)))
       - fingerprint(forest.inner_ids(0, node))
-
-  subtree_is_inside(forest, node)
-  inner_sums_join(forest, node, forest.past(node))
 }
 
 proof fn copies_have_one_fingerprint(forest: Forest, node: Int) {
@@ -45,8 +40,7 @@ proof fn copies_have_one_fingerprint(forest: Forest, node: Int) {
       fingerprint(forest.ids(node)) == fingerprint(forest.ids(other))
     }
   } by {
-    unfold forest.are_copies(node, other, 0.0)
-    subtree_is_inside(forest, node)
+    // They have the same fragments in some order, and order doesn't change a sum.
     only_the_same_grams_are_at_zero(forest.ids(node), forest.ids(other))
     permutation_sum(forest.ids(node), forest.ids(other), id => hash(id))
   }

@@ -143,8 +143,6 @@ pub proof fn only_the_same_grams_are_at_zero<T: Exact>(a: [T], b: [T]) {
 proof fn all_is_shared_at_zero(shared: Int, total: Int) {
   require unshared_part(shared, total) <= 0.0
   claim 2 * shared >= total
-
-  unfold unshared_part(shared, total)
 }
 
 proof fn all_common_has_no_more<T: Exact>(a: [T], b: [T]) {

@@ -170,18 +170,6 @@ proof fn far_nodes_dont_match(probe: Probe, forest: Forest, node: Int, max_dista
   }
 }
 
-proof fn found_nodes_are_listed(probe: Probe, forest: Forest, found: [Near], max_distance: F64) {
-  require are_matches(found, probe, forest, max_distance)
-  claim every subtree: Subtree {
-    if probe.matches(forest, subtree, max_distance)
-        and probe.is_found(found, forest, forest.top(subtree), max_distance) {
-      any near in found { near.subtree == subtree }
-    }
-  } by {
-    prove probe.matches_at(forest, forest.top(subtree), max_distance)
-  }
-}
-
 proof fn all_are_found(
   probe: Probe,
   forest: Forest,
