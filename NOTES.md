@@ -1,42 +1,49 @@
 # Notes
 
 ## Open questions
-- **May a family's copy lie inside a member of another family?** Today it may. Of `f(g c)`, `f(g c)`
-  and `g`, the two `f`s are one family, and the lone `g` is the center of a second, whose copies are
-  the `g`s inside the `f`s. They're listed even if it has other copies. This reads the spec's match
-  "wholly inside" another as a pair with both sides inside. If it means each subtree, those copies
-  have to go, and the lone `g` isn't reported, against rule 5.
-- **Should `nearest` prefer the nearer subtree or the larger one?** With no threshold, almost every
-  subtree matches a little, so keeping the largest would return whole trees and hide an exact copy.
-  It takes the nearest first, and the larger on a tie. It then passes over whatever is inside or
-  around one that it has taken.
-- **What is a family, given that nearness isn't transitive?** It's one subtree, its center, and the
-  largest subtrees within the threshold of that center. Two copies may be farther from each other,
-  and a subtree may be a copy in two families. Centers are tried largest first, and a subtree that's
-  in or inside a family already isn't tried. So a likeness between two such subtrees isn't reported.
-- **Should a subtree be a copy in only one family?** Today it's in each whose center it's near. So
-  1,000 plain records, and 1,000 larger variants that are near them but not near each other, give a
-  million matches. One family each would keep the result small, but leave most variants unreported.
-- **Should an index notice every subtree that came from another?** One with the same tree, position
-  and size is taken for its own. So after trees are reordered and indexed again, an old subtree can
-  silently name another. Noticing would need each Subtree to carry a mark of its index.
+- **Should a scope be refused by an index whose trees have the same sizes, but aren't the same?**
+  Today only the number of trees and their sizes are compared. Such an index takes the scope for its
+  own, and a subtree is eligible if the one at its tree and position was. So after two trees of one
+  size are swapped, or a label is changed, an old scope silently means something else.
 
 ## Rules that must always hold
+With no scope every subtree is eligible, and with no focus every tree is focused.
 1. Identical subtrees are at distance zero, wherever they stand in their trees.
-2. A threshold search finds just what comparing all the fragment counts directly would find.
-3. A subtree is never paired with itself, its ancestor or its descendant.
-4. No match of a search, or copy in a family, is inside another of the same list. No family's center
-   is in or inside another family.
-5. Every subtree that has a near copy, and is large enough, is in a family or inside a member of one.
-6. The fragments reported as unshared are exactly those whose counts differ, by those amounts.
+2. A threshold search finds just what comparing the query's fragment counts directly with every
+   eligible subtree's would find, less those inside a larger eligible match.
+3. Whatever the scope and focus, a subtree is never paired with itself, its ancestor or its
+   descendant.
+4. Whatever the scope and focus, no match of a search, or copy in a family, is inside another of the
+   same list, and no family's center is in or inside another family.
+5. Every eligible subtree of a focused tree that has an eligible near copy, both large enough, is in
+   a family or inside a member of one.
+6. The fragments reported as unshared are exactly those whose counts differ, by those amounts. A
+   scope changes neither them nor any distance.
+7. No search reports anything ineligible. An ineligible subtree hides nothing, uses up none of the
+   nearest search's count, and gives nothing a family.
+8. A scope that accepts everything, or a focus on every tree, changes no answer.
 
 ## Other rules
+- The nearest search prefers the nearer subtree to the larger. It then passes over whatever is inside
+  or around one that it has taken.
+- A family is a center and its near copies, which are the largest eligible subtrees within the
+  threshold of that center. Centers are tried largest first, and a subtree that's in or inside a
+  family already isn't tried.
+- A copy may lie inside another family's member. A match is a pair, and that one's center would
+  otherwise go unreported.
+- A subtree may be a copy in several families.
+- A subtree is known by its tree, position and size alone, so an index takes one from another index
+  for its own if those agree.
 - Matches at the same distance are listed larger first, and then by tree and position. Centers of the
-  same size are tried by tree and position.
+  same size are tried by tree and position, whatever the order of the focus.
 - The order of children matters, and labels match only if they're equal.
 - A distance is the nearest F64 to the exact ratio, and that's what is compared with a threshold. So
   3 unshared of 10 is within 0.3, and a match is within its own reported distance.
 - A `:tree` query has no place in the index, so it matches its own copy there, if it was indexed.
 - The caller's label and children functions are each called once for each node, in preorder, and a
   failure of either is passed on.
-- Passing an index a subtree that it doesn't have is a panic.
+- A scope's test runs only while the scope is made: once for each subtree, by tree and then in
+  preorder, and never inside one that's shut out. Its failure is passed on.
+- Passing an index a subtree that it doesn't have is a panic. So is passing it a scope that was made
+  for trees that differ in number or in any one's size, or a focus with a number that names no tree,
+  even if the search could find nothing.
