@@ -9,7 +9,7 @@ import ./tree { Tree, last_above }
 pub type Numbered<Label: Owned> {
   pub readonly tree: read Tree<Label>,
   pub readonly sizes: List<Int>,
-  labels: List<LabelId>,
+  pub readonly labels: List<LabelId>,
 }
   claim @labels.size == @tree.size() and @sizes.size == @tree.size()
   claim every node, size in @sizes { node + size == @tree.end(node) }

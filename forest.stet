@@ -17,7 +17,8 @@ import ./tree { Tree }
 pub type Node = Int
 
 pub type Forest {
-  roots: List<Node> = [],
+  pub readonly roots: List<Node> = [],
+  pub readonly labels: List<LabelId> = [],
   parents: List<u32> = [],   // A root is its own parent here.
   children: List<u32> = [],  // Node n's are from child_starts[n] up to child_starts[n + 1].
   child_starts: List<u32> = [0],
@@ -88,7 +89,7 @@ pub fn Forest.add<Label: Key + Copy + Owned>(
   limit = max_nodes(dictionary.shape)
   if root + tree.size() > limit { fail TooLarge { max_nodes: limit } }
 
-  store_nodes(tree, edit dictionary, edit @rooted, edit @inner, edit @node_counts)
+  store_nodes(tree, edit dictionary, edit @rooted, edit @inner, edit @node_counts, edit @labels)
   @roots.push(root)
   proof {
     earlier_nodes_are_kept(old self, @rooted, @inner, @node_counts)
@@ -106,6 +107,7 @@ fn store_nodes<Label: Key + Copy + Owned>(
   edit rooted: FragmentsByNode,
   edit inner: FragmentsByNode,
   edit node_counts: List<u32>,
+  edit labels: List<LabelId>,
 ) {
   proved require rooted.is_valid() and inner.is_valid()
   claim dictionary.extends(old dictionary)
@@ -114,6 +116,7 @@ fn store_nodes<Label: Key + Copy + Owned>(
   claim adds_sizes(old node_counts, node_counts, tree, tree.size())
 
   nodes = numbered(tree, edit dictionary)
+  labels.extend(nodes.labels)
   width = dictionary.shape.ancestors + dictionary.shape.siblings
   var row = List.filled(width, blank), path = List<LabelId>()
   for top in 0..tree.size() {

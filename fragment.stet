@@ -229,3 +229,6 @@ fn Dictionary.label(self, id: LabelId) -> Label? {
 
   if id == blank { none } else { some(@labels.key_at(id - 1)) }
 }
+
+// The label that an id stands for, which mustn't be blank.
+pub fn Dictionary.known_label(self, id: LabelId) -> read Label { @labels.key_at(id - 1) }

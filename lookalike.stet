@@ -16,6 +16,7 @@ import ./grams {
 import ./postings { Postings }
 import ./profile { Profile, common_ids_are_common_grams, ids_count_as_grams, shared_is_common }
 import ./runs { Runs }
+import ./scope as scopes
 import ./search { Probe, Searcher }
 import ./subtree {
   Hit, all_apart, is_apart, is_nearest_first, is_outdone, nearest_apart, outermost,
@@ -28,6 +29,8 @@ pub type FragmentShape = fragment.FragmentShape
 pub type Width = fragment.Width
 pub type Distance = profile.Distance
 pub type Subtree = subtree.Subtree
+pub type Scope = scopes.Scope
+pub type Verdict = scopes.Verdict
 pub type TooLarge = forest.TooLarge
 
 // A fragment that one side has `count` more of than the other.
@@ -149,6 +152,16 @@ fn Index.check_is_own(self, subtree: Subtree) {
   claim @has(subtree) and @forest.owns(subtree)
 
   if not @forest.has(subtree) { panic("the subtree is from another index") }
+}
+
+// Works out which subtrees are eligible, for any number of later searches. `verdict_on` is given a
+// subtree and its root's label. It's called once for each, by tree and then in preorder, but never
+// inside one that it has shut out. Its failure is passed on.
+pub fn Index.scope<Label: Key + Copy + Owned, E>(
+  self,
+  verdict_on: fn(Subtree, Label) -> Verdict fails E,
+) -> Scope fails E {
+  Scope.of(@forest, @dictionary, verdict_on)
 }
 
 // What to search for: any tree, or a subtree of the index. A subtree doesn't match itself, its

@@ -1,7 +1,7 @@
 // A slow, plain version of the package, written from the definition of pq-grams. It calls none of
 // the package's code.
 import lookalike { FragmentShape, Match }
-import ./samples { Node, as_counts }
+import ./samples { Judge, Node, as_counts }
 
 // A fragment is its ancestors followed by its siblings.
 pub type Counts = Map<List<Text?>, Int>
@@ -37,14 +37,14 @@ pub fn distance(a: Counts, b: Counts) -> F64 {
 }
 
 // A subtree, with its counts worked out as if it stood alone.
-pub data Place { tree: Int, path: List<Int>, position: Int, size: Int, counts: Counts }
+pub data Place { tree: Int, path: List<Int>, position: Int, size: Int, label: Text, counts: Counts }
 
 pub fn places(roots: [Node], shape: FragmentShape) -> List<Place> {
   var all = List<Place>()
   for tree, root in roots {
     for position, (path, node) in descendants(root, []) {
       size = descendants(node, []).size
-      all.push(Place { tree, path, position, size, counts: counts(node, shape) })
+      all.push(Place { tree, path, position, size, label: node.label, counts: counts(node, shape) })
     }
   }
 
@@ -65,6 +65,12 @@ pub fn Place.overlaps(self, other: Place) -> Bool { @is_in(other) or other.is_in
 
 pub fn apart_from(all: [Place], source: Place) -> List<Place> {
   all.filter(place => not place.overlaps(source))
+}
+
+// The subtrees that a scope's test is given.
+pub fn tested(all: [Place], judge: Judge) -> List<Place> {
+  shut_out = all.filter(place => judge.verdict(place.tree, place.position) is :shut_out)
+  all.filter(place => not shut_out.any(other => other.size > place.size and place.is_in(other)))
 }
 
 pub data Answer {

@@ -1,5 +1,5 @@
 // Trees for the tests, written out or generated.
-import lookalike { FragmentShape, Index, Match, Tree, Unshared }
+import lookalike { FragmentShape, Index, Match, Subtree, Tree, Unshared, Verdict }
 import random
 
 pub data Node { label: Text, children: List<Node> = [] }
@@ -8,18 +8,18 @@ pub fn Node.tree(self) -> Tree<Text> {
   Tree<Text>.new(self, node => node.label, node => node.children)
 }
 
-// Reads a tree such as "a(b c(d))", where each label is one letter.
+// Reads a tree such as "a(b fn(d))".
 pub fn parse(text: Str) -> Node {
   var open: List<Node> = [Node { label: "" }]
-  for letter in text.chars {
-    match letter {
-      ' ' => {}
-      '(' => open.push(open[open.size - 1].children.pop() else panic("no label before ("))
-      ')' => {
+  spaced = text.replace("(", " ( ").replace(")", " ) ")
+  for word in spaced.words() {
+    match word {
+      "(" => open.push(open[open.size - 1].children.pop() else panic("no label before ("))
+      ")" => {
         closed = open.remove(open.size - 1)
         open[open.size - 1].children.push(closed)
       }
-      else => open[open.size - 1].children.push(Node { label: "{letter}" })
+      else => open[open.size - 1].children.push(Node { label: word })
     }
   }
 
@@ -33,6 +33,24 @@ pub fn indexed(texts: [Str]) -> Index<Text> { Index.new(texts.map(text => tree(t
 // The tree and the position of each match.
 pub fn places(matches: [Match<Text>]) -> List<(Int, Int)> {
   matches.map(found => (Int(found.subtree.tree), Int(found.subtree.position)))
+}
+
+// The test for a scope of functions, with generated code left out.
+pub fn functions(_subtree: Subtree, label: Text) -> Verdict {
+  match label {
+    "gen" => :shut_out
+    "fn" => :accept
+    else => :pass_over
+  }
+}
+
+// A generated test for a scope, which accepts about so many quarters of the subtrees.
+pub data Judge { seed: u32, quarters: SmallWidth }
+
+pub fn Judge.verdict(self, tree: Int, position: Int) -> Verdict {
+  var rng = random.new(u64((Int(@seed) * 1000 + tree) * 1000 + position))
+  if rng.below(24) == 0 { return :shut_out }
+  if rng.below(4) < @quarters { :accept } else { :pass_over }
 }
 
 pub type SmallWidth = Int where 1 <= it <= 4
