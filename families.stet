@@ -96,7 +96,7 @@ fn group_around(
 
   subtree = forest.subtree(center)
   probe = Probe.of(forest, subtree)
-  hits = searcher.hits(probe, max_distance)
+  hits = searcher.hits(probe, max_distance, none)
   group_of(subtree, hits, min_size, proof_only(asked), proof_only(probe))
 }
 

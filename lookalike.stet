@@ -164,14 +164,22 @@ pub fn Index.scope<Label: Key + Copy + Owned, E>(
   Scope.of(@forest, @dictionary, verdict_on)
 }
 
+fn Index.check_fits(self, scope: read Scope?) {
+  if scope is some(given) and not given.fits(@forest) { panic("the scope is from another index") }
+}
+
 // What to search for: any tree, or a subtree of the index. A subtree doesn't match itself, its
 // ancestors or its descendants.
 pub type Query<Label: Owned> = tree(Tree<Label>) | subtree(Subtree)
 
 // Returns the subtrees that are at most `max_distance` from the query, nearest first. One that's
-// inside another is left out, even if it's nearer.
-pub fn Index.within(self, query: Query<Label>, max_distance: Distance) -> List<Match<Label>>
-    fails TooLarge {
+// inside another is left out, even if it's nearer. With a scope, only eligible subtrees count.
+pub fn Index.within(
+  self,
+  query: Query<Label>,
+  max_distance: Distance,
+  scope: read Scope? = none,
+) -> List<Match<Label>> fails TooLarge {
   claim if succeeds {
     are_apart(result) and every found in result { found.distance <= max_distance }
   }
@@ -202,9 +210,10 @@ pub fn Index.within(self, query: Query<Label>, max_distance: Distance) -> List<M
     }
   }
 
+  @check_fits(scope)
   target = @target(query)
   var searcher = @searcher()
-  hits = outermost(searcher.hits(target.probe, max_distance))
+  hits = outermost(searcher.hits(target.probe, max_distance, scope))
   proof {
     matches_are_right(self, target.probe, query, max_distance)
     ancestry_is_right(self)
@@ -219,8 +228,13 @@ pub fn Index.within(self, query: Query<Label>, max_distance: Distance) -> List<M
 const widening_distances: List<Distance> = [0.1, 0.25, 0.5, 0.75, 1.0 - F64.epsilon()]
 
 // Returns the `count` nearest subtrees that don't overlap each other, nearest first. There are
-// fewer if too few share any fragment with the query.
-pub fn Index.nearest(self, query: Query<Label>, count: Size) -> List<Match<Label>> fails TooLarge {
+// fewer if too few share any fragment with the query. With a scope, only eligible subtrees count.
+pub fn Index.nearest(
+  self,
+  query: Query<Label>,
+  count: Size,
+  scope: read Scope? = none,
+) -> List<Match<Label>> fails TooLarge {
   claim if succeeds { are_apart(result) and result.size <= count }
   claim if query is :subtree(source) {
     @has(source) and succeeds and are_apart_from(result, source)
@@ -239,8 +253,9 @@ pub fn Index.nearest(self, query: Query<Label>, count: Size) -> List<Match<Label
     every found in result { @shares_a_fragment(query, found.subtree) }
   }
 
+  @check_fits(scope)
   target = @target(query)
-  hits = @nearest_hits(target.probe, count, proof_only(query))
+  hits = @nearest_hits(target.probe, count, scope, proof_only(query))
   proof ancestry_is_right(self)
   proof sharing_is_being_below_one(self, target.probe, query)
   hits.map(hit => @explain(hit, target))
@@ -250,6 +265,7 @@ fn Index.nearest_hits(
   self,
   probe: Probe,
   count: Size,
+  scope: read Scope?,
   query: ProofOnly<Query<Label>>,
 ) -> List<Hit> {
   proved require @is_probe_for(probe, query)
@@ -265,7 +281,7 @@ fn Index.nearest_hits(
 
     if nearest.size == count { break }
     proof matches_are_right(self, probe, query, max_distance)
-    nearest = nearest_apart(searcher.hits(probe, max_distance), count)
+    nearest = nearest_apart(searcher.hits(probe, max_distance, scope), count)
     prove @are_nearest_within(nearest, query, count, max_distance)
   }
 

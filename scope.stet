@@ -30,3 +30,13 @@ internal fn Scope.of<Label: Key + Copy + Owned, E>(
 
   Scope { roots: forest.roots, is_eligible }
 }
+
+// Whether this was made for as many trees as a forest has, each of the same size.
+internal fn Scope.fits(self, forest: Forest) -> Bool {
+  @roots == forest.roots and @is_eligible.size == forest.size()
+}
+
+// With no scope, every subtree is eligible.
+internal fn is_in_scope(node: Node, scope: read Scope?) -> Bool {
+  if scope is some(given) { given.is_eligible[node] } else { true }
+}

@@ -10,6 +10,7 @@ import ./grams { common, distance_between, unshared_part }
 import ./postings { Posting, Postings, count_in_run, cover_runs }
 import ./profile { Distance, Profile, distance, shared_is_bounded, shared_is_common_of_ids }
 import ./runs { RunId, Runs, is_stretch, scale_floor, scale_of }
+import ./scope { Scope, is_in_scope }
 import ./sieve {
   FragmentCount, Sieve, bounds_pass_too, closer_is_within_loosened, loosened, matches_pass,
 }
@@ -109,8 +110,13 @@ internal fn Searcher.new(forest: Forest, runs: Runs, postings: Postings) -> Sear
   Searcher { forest, runs, postings, tally, shared_by_run: List.filled(runs.size(), u32(0)) }
 }
 
-// Returns the subtrees that are near enough, including any that are inside others.
-pub fn Searcher.hits(edit self, probe: Probe, max_distance: Distance) -> List<Hit> {
+// Returns the eligible subtrees that are near enough, including any that are inside others.
+pub fn Searcher.hits(
+  edit self,
+  probe: Probe,
+  max_distance: Distance,
+  scope: read Scope?,
+) -> List<Hit> {
   claim every hit in result { hit.distance <= max_distance }
   claim if probe.source is some(source) {
     every hit in result { is_apart(hit.subtree, source) }
@@ -127,7 +133,8 @@ pub fn Searcher.hits(edit self, probe: Probe, max_distance: Distance) -> List<Hi
     }
   }
 
-  @near(probe, max_distance).map(near => Hit { subtree: near.subtree, distance: near.distance })
+  @near(probe, max_distance, scope)
+    .map(near => Hit { subtree: near.subtree, distance: near.distance })
 }
 
 // Takes subtrees that each contain the next. If this is false, none of them has a near copy with
@@ -151,13 +158,18 @@ internal fn Searcher.may_have_copy(
   }
 
   proof joint_probe_finds_copies(probe, @forest, nested, max_distance, min_size)
-  @near(probe, loosened(max_distance)).any(near => near.subtree.size >= min_size)
+  @near(probe, loosened(max_distance), none).any(near => near.subtree.size >= min_size)
 }
 
 // Unlike a Hit's, this distance can be negative, since `may_have_copy` understates a probe's count.
 data Near { subtree: Subtree, distance: F64 }
 
-fn Searcher.near(edit self, probe: Probe, max_distance: Distance) -> List<Near> {
+fn Searcher.near(
+  edit self,
+  probe: Probe,
+  max_distance: Distance,
+  scope: read Scope?,
+) -> List<Near> {
   claim identical(@forest, old @forest)
   claim are_matches(result, probe, @forest, max_distance)
   claim every subtree: Subtree {
@@ -178,6 +190,7 @@ fn Searcher.near(edit self, probe: Probe, max_distance: Distance) -> List<Near> 
       and are_matches(found, probe, @forest, max_distance)
 
     members = @runs.members(run)
+    if not members.any(node => is_in_scope(node, scope)) { continue }
     @tally.measure(@forest, members, edit shared)
     spec before = found
     for at, node in members {
@@ -185,6 +198,7 @@ fn Searcher.near(edit self, probe: Probe, max_distance: Distance) -> List<Near> 
         and probe.are_found(found, @forest, members[..at], max_distance)
       invariant are_matches(found, probe, @forest, max_distance)
 
+      if not is_in_scope(node, scope) { continue }
       if probe.judge(@forest, node, shared[at], max_distance) is some(near) { found.push(near) }
     }
   }

@@ -73,6 +73,11 @@ pub fn tested(all: [Place], judge: Judge) -> List<Place> {
   all.filter(place => not shut_out.any(other => other.size > place.size and place.is_in(other)))
 }
 
+// A search in a scope is the same search among just these.
+pub fn eligible(all: [Place], judge: Judge) -> List<Place> {
+  tested(all, judge).filter(place => judge.verdict(place.tree, place.position) is :accept)
+}
+
 pub data Answer {
   tree: Int,
   position: Int,

@@ -1,5 +1,5 @@
 // Trees for the tests, written out or generated.
-import lookalike { FragmentShape, Index, Match, Subtree, Tree, Unshared, Verdict }
+import lookalike { FragmentShape, Index, Match, Scope, Subtree, Tree, Unshared, Verdict }
 import random
 
 pub data Node { label: Text, children: List<Node> = [] }
@@ -35,6 +35,8 @@ pub fn places(matches: [Match<Text>]) -> List<(Int, Int)> {
   matches.map(found => (Int(found.subtree.tree), Int(found.subtree.position)))
 }
 
+pub fn distances(matches: [Match<Text>]) -> List<F64> { matches.map(found => found.distance) }
+
 // The test for a scope of functions, with generated code left out.
 pub fn functions(_subtree: Subtree, label: Text) -> Verdict {
   match label {
@@ -51,6 +53,10 @@ pub fn Judge.verdict(self, tree: Int, position: Int) -> Verdict {
   var rng = random.new(u64((Int(@seed) * 1000 + tree) * 1000 + position))
   if rng.below(24) == 0 { return :shut_out }
   if rng.below(4) < @quarters { :accept } else { :pass_over }
+}
+
+pub fn Judge.scope(self, index: Index<Text>) -> Scope {
+  index.scope((subtree, _) => @verdict(subtree.tree, subtree.position))
 }
 
 pub type SmallWidth = Int where 1 <= it <= 4
