@@ -6,12 +6,14 @@ import ./forest { Forest, Node, node_has_a_subtree }
 import ./grams { common_is_symmetric, distance_between }
 import ./profile { Distance }
 import ./runs { push_rest_of_run, run_from_is_a_run }
+import ./scope { Scope, is_in_scope }
 import ./search { Probe, Searcher, own_probe_finds_copies }
 import ./subtree { Hit, Subtree, all_apart, is_apart, is_nearest_first, outermost }
 
 pub data Group { center: Subtree, copies: List<Hit> }
 
-// Tries each subtree as a center, largest first, unless it's in or inside an earlier group.
+// Tries each eligible subtree as a center, largest first, unless it's in or inside an earlier
+// group.
 //
 // No center ends up inside a later group's member either. That member would be larger and have a
 // near copy, so it would already have been in or inside a group when the center's turn came.
@@ -20,6 +22,7 @@ internal fn groups(
   edit searcher: Searcher,
   max_distance: Distance,
   min_size: Size,
+  scope: read Scope?,
 ) -> List<Group> {
   spec asked = Asked { forest, max_distance, min_size }
 
@@ -39,7 +42,7 @@ internal fn groups(
     every i in 0..j { result[i].center.size >= result[j].center.size }
   }
 
-  centers = largest_first(forest, min_size)
+  centers = largest_first(forest, min_size, scope)
   fingerprints = if max_distance == 0.0 { some(Fingerprints.new(forest)) } else { none }
   var found = List<Group>(), is_settled = List.filled(forest.size(), false)
   for at, center in centers {
@@ -51,14 +54,14 @@ internal fn groups(
 
     if is_settled[center] { continue }
     around = if fingerprints is some(known) {
-      exact_group_around(forest, known, center, max_distance, min_size)
+      exact_group_around(forest, known, center, max_distance, min_size, scope)
     } else {
-      for node in without_copies(forest, edit searcher, center, max_distance, min_size) {
+      for node in without_copies(forest, edit searcher, center, max_distance, min_size, scope) {
         is_settled[node] = true
       }
 
       if is_settled[center] { continue }
-      group_around(forest, edit searcher, center, max_distance, min_size)
+      group_around(forest, edit searcher, center, max_distance, min_size, scope)
     }
 
     group = around else continue
@@ -71,11 +74,11 @@ internal fn groups(
   found
 }
 
-fn largest_first(forest: Forest, min_size: Size) -> List<Node> {
+fn largest_first(forest: Forest, min_size: Size, scope: read Scope?) -> List<Node> {
   claim are_largest_first(forest, result, min_size)
 
   var nodes = List.filled_by(forest.size(), node => node)
-  nodes.retain(node => forest.node_count(node) >= min_size)
+  nodes.retain(node => forest.node_count(node) >= min_size and is_in_scope(node, scope))
   nodes.sort_by_int(node => -forest.node_count(node))
   nodes
 }
@@ -87,6 +90,7 @@ fn group_around(
   center: Node,
   max_distance: Distance,
   min_size: Size,
+  scope: read Scope?,
 ) -> Group? {
   spec asked = Asked { forest, max_distance, min_size }
 
@@ -96,7 +100,7 @@ fn group_around(
 
   subtree = forest.subtree(center)
   probe = Probe.of(forest, subtree)
-  hits = searcher.hits(probe, max_distance, none)
+  hits = searcher.hits(probe, max_distance, scope)
   group_of(subtree, hits, min_size, proof_only(asked), proof_only(probe))
 }
 
@@ -108,6 +112,7 @@ fn exact_group_around(
   center: Node,
   max_distance: Distance,
   min_size: Size,
+  scope: read Scope?,
 ) -> Group? {
   spec asked = Asked { forest, max_distance, min_size }
 
@@ -115,9 +120,9 @@ fn exact_group_around(
   proved require forest.past(center) - center >= min_size
   claim asked.is_group_around(center, result)
 
-  candidates = fingerprints.like(center)
+  candidates = fingerprints.like(center).filter(node => node != center and is_in_scope(node, scope))
   proof exact_copies_are_others(forest, center, max_distance)
-  if candidates.size == 1 { return none }
+  if candidates.is_empty() { return none }
 
   subtree = forest.subtree(center)
   probe = Probe.of(forest, subtree)
@@ -176,6 +181,7 @@ fn without_copies(
   top: Node,
   max_distance: Distance,
   min_size: Size,
+  scope: read Scope?,
 ) -> List<u32> {
   proved require 0 <= top < forest.size() and identical(searcher.forest, forest)
   claim identical(searcher.forest, forest)
@@ -185,7 +191,7 @@ fn without_copies(
   push_rest_of_run(forest, top, edit stretch)
   proof run_from_is_a_run(forest, top)
   while stretch.size >= shortest_stretch {
-    if not searcher.may_have_copy(stretch, max_distance, min_size) { return stretch }
+    if not searcher.may_have_copy(stretch, max_distance, min_size, scope) { return stretch }
     stretch.truncate(stretch.size / 2)
   }
 

@@ -294,8 +294,13 @@ pub data Family<Label: Owned> { center: Subtree, copies: List<Match<Label>> }
 
 // Returns the families of near copies, largest center first, among the subtrees that have at least
 // `min_size` nodes. No center is in or inside another family, and every subtree that has a near
-// copy is in or inside some family.
-pub fn Index.families(self, max_distance: Distance, min_size: Size) -> List<Family<Label>> {
+// copy is in or inside some family. With a scope, only eligible subtrees count.
+pub fn Index.families(
+  self,
+  max_distance: Distance,
+  min_size: Size,
+  scope: read Scope? = none,
+) -> List<Family<Label>> {
   claim every family in result {
     are_apart(family.copies)
       and are_apart_from(family.copies, family.center)
@@ -309,8 +314,9 @@ pub fn Index.families(self, max_distance: Distance, min_size: Size) -> List<Fami
     every i in 0..j { result[i].center.size >= result[j].center.size }
   }
 
+  @check_fits(scope)
   var searcher = @searcher()
-  found = groups(@forest, edit searcher, max_distance, min_size)
+  found = groups(@forest, edit searcher, max_distance, min_size, scope)
   all = found.map(group => @family(group))
   proof families_are_right(self, Asked { forest: @forest, max_distance, min_size }, found, all)
   all

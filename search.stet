@@ -137,14 +137,16 @@ pub fn Searcher.hits(
     .map(near => Hit { subtree: near.subtree, distance: near.distance })
 }
 
-// Takes subtrees that each contain the next. If this is false, none of them has a near copy with
-// at least `min_size` nodes. It costs one search, for a probe that's at least as near to everything
-// as any of them is: it has all of their fragments, but the count and the place of the smallest.
+// Takes subtrees that each contain the next. If this is false, none of them has an eligible near
+// copy with at least `min_size` nodes. It costs one search, for a probe that's at least as near to
+// everything as any of them is: it has all of their fragments, but the count and the place of the
+// smallest.
 internal fn Searcher.may_have_copy(
   edit self,
   nested: [u32],
   max_distance: Distance,
   min_size: Size,
+  scope: read Scope?,
 ) -> Bool {
   proved require is_stretch(@forest, nested)
   claim identical(@forest, old @forest)
@@ -158,7 +160,7 @@ internal fn Searcher.may_have_copy(
   }
 
   proof joint_probe_finds_copies(probe, @forest, nested, max_distance, min_size)
-  @near(probe, loosened(max_distance), none).any(near => near.subtree.size >= min_size)
+  @near(probe, loosened(max_distance), scope).any(near => near.subtree.size >= min_size)
 }
 
 // Unlike a Hit's, this distance can be negative, since `may_have_copy` understates a probe's count.

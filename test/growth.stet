@@ -94,6 +94,31 @@ fn families_of_versions(outline: Outline, distinct_labels: Int, threshold: Dista
   })
 }
 
+fn scope_of_everything(outline: Outline) -> Bool {
+  keeps_up("making a scope ({outline.name})", two_versions(outline, 40), index => {
+    var tested = 0
+    _ = index.scope((_, _) => {
+      tested += 1
+      :accept
+    })
+
+    tested == 2 * nodes
+  })
+}
+
+// Nearly every eligible subtree has a copy that isn't, which settles nothing.
+fn families_of_one_version(outline: Outline, distinct_labels: Int, threshold: Distance) -> Bool {
+  what = "families within {threshold} in a scope ({outline.name}, {distinct_labels} labels)"
+  var trees = two_versions(outline, distinct_labels)
+  trees.push(trees[0])
+  keeps_up(what, trees, index => {
+    scope = index.scope((subtree, _) => if subtree.tree == 0 { :accept } else { :pass_over })
+    index.families(threshold, 10, scope).all(family => {
+      family.center.tree == 0 and family.copies.all(found => found.subtree.tree == 0)
+    })
+  })
+}
+
 // Each record is its number's digits, and is there twice. In a small base, no fragment is rare.
 fn duplicated_records(base: Int) -> Bool {
   pairs = 20_000
@@ -116,9 +141,11 @@ fn main() -> u8 {
   var passed: List<Bool> = [rows_of_a_table(), lists_that_end_differently()]
   for outline in Outline.all {
     passed.push(every_path(outline))
+    passed.push(scope_of_everything(outline))
     for distinct_labels in [1, 2, 40] {
       for threshold in [0.0, 0.2] {
         passed.push(families_of_versions(outline, distinct_labels, threshold))
+        passed.push(families_of_one_version(outline, distinct_labels, threshold))
       }
     }
   }

@@ -94,8 +94,28 @@ fn deep_trees() {
   })
 }
 
+fn list_whose_copy_is_shut_out() {
+  list = Tree<Text>.unfold(
+    0,
+    node => if node % 2 == 0 { "cons" } else { "item" },
+    (take node) => if node % 2 == 0 and node < 200_000 { [node + 1, node + 2] } else { [] },
+  )
+
+  index = Index.new([list, list])
+  timed("a list of depth 100,000 whose copy is shut out", () => {
+    start = Clock.monotonic()
+    scope = index.scope((subtree, _) => if subtree.tree == 0 { :accept } else { :shut_out })
+    for threshold in [0.0, 0.2] {
+      check(index.families(threshold, 20, scope).is_empty(), "a shut-out list is no copy")
+    }
+
+    check(Clock.monotonic() - start < 10s, "the scope and both answers take under 10 seconds")
+  })
+}
+
 fn main() {
   bushy_forest()
   wide_tree()
   deep_trees()
+  list_whose_copy_is_shut_out()
 }

@@ -1,6 +1,6 @@
 import lookalike { Family, Index }
 import ./model { Kin, Place }
-import ./samples { Node, SmallWidth, World, described, indexed, places }
+import ./samples { Judge, Node, SmallWidth, World, described, functions, indexed, places }
 
 // Each family's members, with its center first.
 fn members(families: [Family<Text>]) -> List<List<(Int, Int)>> {
@@ -47,13 +47,16 @@ test "an empty index has no families" { expect indexed([]).families(1.0, 0).is_e
 
 type Tenths = Int where 0 <= it <= 10
 
-fn agrees_with_model(world: World, roots: [Node], threshold: F64, min_size: Size) -> Bool {
-  found = world.index(roots).families(threshold, min_size).map(family => Kin {
+fn as_kin(families: [Family<Text>]) -> List<Kin> {
+  families.map(family => Kin {
     tree: family.center.tree,
     position: family.center.position,
     copies: model.answers(family.copies),
   })
+}
 
+fn agrees_with_model(world: World, roots: [Node], threshold: F64, min_size: Size) -> Bool {
+  found = as_kin(world.index(roots).families(threshold, min_size))
   found == model.families(model.places(roots, world.shape()), threshold, min_size)
 }
 
@@ -107,5 +110,36 @@ test "no copy is overlooked, and no family repeats another" (world: World, tenth
     for other_at, other in families {
       expect other_at == at or not other.any(member => family[0].is_in(member))
     }
+  }
+}
+
+test "ineligible copies don't split a family of eligible ones" {
+  index = indexed(["one(fn(a b) x)", "one(fn(a b) x)", "two(y fn(a b))", "two(y fn(a b))"])
+  scope = index.scope(functions)
+  threshold = each(0.0, 0.2)
+  expect members(index.families(threshold, 3)) == [[(0, 0), (1, 0)], [(2, 0), (3, 0)]]
+  expect members(index.families(threshold, 3, scope)) == [[(0, 1), (1, 1), (2, 2), (3, 2)]]
+  expect index.families(threshold, 4, scope).is_empty()
+}
+
+test "an ineligible copy gives nothing a family" {
+  index = indexed(["fn(a b)", "gen(fn(a b))"])
+  expect index.families(each(0.0, 0.2, 1.0), 1, index.scope(functions)).is_empty()
+}
+
+test "families in a scope agree with the model" (
+  world: World,
+  judge: Judge,
+  tenths: Tenths,
+  min_size: SmallWidth,
+  are_tall: Bool,
+) {
+  roots = if are_tall { world.tall_trees(2) } else { world.trees(5) }
+  index = world.index(roots)
+  scope = judge.scope(index)
+  eligible = model.eligible(model.places(roots, world.shape()), judge)
+  for threshold in [0.0, F64(tenths) / 10.0] {
+    expect as_kin(index.families(threshold, min_size, scope))
+      == model.families(eligible, threshold, min_size)
   }
 }

@@ -128,7 +128,7 @@ test "searches for a subtree in a scope agree with the model" (
   }
 }
 
-type Call = within | nearest | nearest_none
+type Call = within | nearest | nearest_none | families
 
 test "a scope for trees of other sizes is refused" {
   scope = indexed(["f(a)", "g"]).scope(functions)
@@ -147,6 +147,7 @@ test "a scope for trees of other sizes is refused" {
     :within => index.within(:tree(tree("g")), 0.5, scope).size
     :nearest => index.nearest(:tree(tree("g")), 1, scope).size
     :nearest_none => index.nearest(:tree(tree("g")), 0, scope).size
+    :families => index.families(0.2, 1, scope).size
   }) fails tasks.StopReport { .. }
 
   expect (try runtime.last_stop()).message.contains("the scope is from another index")
