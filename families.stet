@@ -6,23 +6,25 @@ import ./forest { Forest, Node, node_has_a_subtree }
 import ./grams { common_is_symmetric, distance_between }
 import ./profile { Distance }
 import ./runs { push_rest_of_run, run_from_is_a_run }
-import ./scope { Scope, is_in_scope }
+import ./scope { Scope, focused_nodes, is_in_scope }
 import ./search { Probe, Searcher, own_probe_finds_copies }
 import ./subtree { Hit, Subtree, all_apart, is_apart, is_nearest_first, outermost }
 
 pub data Group { center: Subtree, copies: List<Hit> }
 
-// Tries each eligible subtree as a center, largest first, unless it's in or inside an earlier
-// group.
+// Tries each eligible subtree of a focused tree as a center, largest first, unless it's in or
+// inside an earlier group.
 //
-// No center ends up inside a later group's member either. That member would be larger and have a
-// near copy, so it would already have been in or inside a group when the center's turn came.
+// No center ends up inside a later group's member either. That member would be larger, eligible, in
+// the same focused tree and have a near copy, so it would already have been in or inside a group
+// when the center's turn came.
 internal fn groups(
   forest: Forest,
   edit searcher: Searcher,
   max_distance: Distance,
   min_size: Size,
   scope: read Scope?,
+  focus: [Int]?,
 ) -> List<Group> {
   spec asked = Asked { forest, max_distance, min_size }
 
@@ -42,7 +44,7 @@ internal fn groups(
     every i in 0..j { result[i].center.size >= result[j].center.size }
   }
 
-  centers = largest_first(forest, min_size, scope)
+  centers = largest_first(forest, min_size, scope, focus)
   fingerprints = if max_distance == 0.0 { some(Fingerprints.new(forest)) } else { none }
   var found = List<Group>(), is_settled = List.filled(forest.size(), false)
   for at, center in centers {
@@ -74,11 +76,15 @@ internal fn groups(
   found
 }
 
-fn largest_first(forest: Forest, min_size: Size, scope: read Scope?) -> List<Node> {
+fn largest_first(forest: Forest, min_size: Size, scope: read Scope?, focus: [Int]?) -> List<Node> {
   claim are_largest_first(forest, result, min_size)
 
+  is_focused = focused_nodes(forest, focus)
   var nodes = List.filled_by(forest.size(), node => node)
-  nodes.retain(node => forest.node_count(node) >= min_size and is_in_scope(node, scope))
+  nodes.retain(node => {
+    forest.node_count(node) >= min_size and is_focused[node] and is_in_scope(node, scope)
+  })
+
   nodes.sort_by_int(node => -forest.node_count(node))
   nodes
 }

@@ -295,11 +295,15 @@ pub data Family<Label: Owned> { center: Subtree, copies: List<Match<Label>> }
 // Returns the families of near copies, largest center first, among the subtrees that have at least
 // `min_size` nodes. No center is in or inside another family, and every subtree that has a near
 // copy is in or inside some family. With a scope, only eligible subtrees count.
+//
+// A focus lists trees by number. Only their subtrees are tried as centers, so only they are sure to
+// be covered. Copies still come from every tree, and may be larger than their center.
 pub fn Index.families(
   self,
   max_distance: Distance,
   min_size: Size,
   scope: read Scope? = none,
+  focus: [Int]? = none,
 ) -> List<Family<Label>> {
   claim every family in result {
     are_apart(family.copies)
@@ -315,11 +319,21 @@ pub fn Index.families(
   }
 
   @check_fits(scope)
+  @check_has_trees(focus)
   var searcher = @searcher()
-  found = groups(@forest, edit searcher, max_distance, min_size, scope)
+  found = groups(@forest, edit searcher, max_distance, min_size, scope, focus)
   all = found.map(group => @family(group))
   proof families_are_right(self, Asked { forest: @forest, max_distance, min_size }, found, all)
   all
+}
+
+fn Index.check_has_trees(self, focus: [Int]?) {
+  numbers = focus else return
+  for number in numbers {
+    if not 0 <= number < @forest.roots.size {
+      panic("the focus names a tree that isn't in the index")
+    }
+  }
 }
 
 fn Index.family(self, group: Group) -> Family<Label> {

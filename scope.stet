@@ -40,3 +40,17 @@ internal fn Scope.fits(self, forest: Forest) -> Bool {
 internal fn is_in_scope(node: Node, scope: read Scope?) -> Bool {
   if scope is some(given) { given.is_eligible[node] } else { true }
 }
+
+// Returns whether each node is in a focused tree. With no focus, all are.
+internal fn focused_nodes(forest: Forest, focus: [Int]?) -> List<Bool> {
+  trees = focus else return List.filled(forest.size(), true)
+  var is_focused = List.filled(forest.size(), false)
+  for tree in trees {
+    root = forest.roots[tree]
+
+    // A large tree may be listed many times.
+    if not is_focused[root] { is_focused[root..forest.end(root)].fill(true) }
+  }
+
+  is_focused
+}

@@ -119,6 +119,13 @@ fn families_of_one_version(outline: Outline, distinct_labels: Int, threshold: Di
   })
 }
 
+fn repeats_in_a_focus() -> Bool {
+  keeps_up("a focus that repeats one tree", two_versions(:flat, 1), index => {
+    families = index.families(0.2, 10, focus: List.filled(5_000_000, 1))
+    families.size == 1 and families[0].center.tree == 1
+  })
+}
+
 // Each record is its number's digits, and is there twice. In a small base, no fragment is rare.
 fn duplicated_records(base: Int) -> Bool {
   pairs = 20_000
@@ -138,7 +145,7 @@ fn duplicated_records(base: Int) -> Bool {
 }
 
 fn main() -> u8 {
-  var passed: List<Bool> = [rows_of_a_table(), lists_that_end_differently()]
+  var passed: List<Bool> = [rows_of_a_table(), lists_that_end_differently(), repeats_in_a_focus()]
   for outline in Outline.all {
     passed.push(every_path(outline))
     passed.push(scope_of_everything(outline))

@@ -53,6 +53,23 @@ fn bushy_forest() {
   })
 }
 
+// Tree 399 is a near copy of tree 0, and the rest are unrelated.
+fn focus_on_one_tree() {
+  index = Index.new(
+    List.filled_by(400, n => random_tree(n % 399, 2500, if n == 399 { 99 } else { none }))
+  )
+  timed("families of 400 trees, and of one of them", () => {
+    start = Clock.monotonic()
+    check(index.families(0.2, 10).size == 1, "only one tree has a copy")
+    halfway = Clock.monotonic()
+    check(index.families(0.2, 10, focus: [7]).is_empty(), "tree 7 has no copies")
+    check((Clock.monotonic() - halfway) * 5 < halfway - start, "a focus saves most of the time")
+
+    families = index.families(0.2, 10, focus: [399])
+    check(families.size == 1 and families[0].center.tree == 399, "the focused tree is the center")
+  })
+}
+
 fn wide_tree() {
   leaves = List.filled_by(1_000_000, n => n + 1)
   tree = Tree.new(0, node => min(node, 1), node => if node == 0 { leaves[..] } else { leaves[..0] })
@@ -115,6 +132,7 @@ fn list_whose_copy_is_shut_out() {
 
 fn main() {
   bushy_forest()
+  focus_on_one_tree()
   wide_tree()
   deep_trees()
   list_whose_copy_is_shut_out()

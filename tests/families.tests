@@ -1,6 +1,11 @@
 import lookalike { Family, Index }
+import runtime
+import sim
+import tasks
 import ./model { Kin, Place }
-import ./samples { Judge, Node, SmallWidth, World, described, functions, indexed, places }
+import ./samples {
+  Judge, Node, SmallWidth, World, described, distances, functions, indexed, places,
+}
 
 // Each family's members, with its center first.
 fn members(families: [Family<Text>]) -> List<List<(Int, Int)>> {
@@ -141,5 +146,63 @@ test "families in a scope agree with the model" (
   for threshold in [0.0, F64(tenths) / 10.0] {
     expect as_kin(index.families(threshold, min_size, scope))
       == model.families(eligible, threshold, min_size)
+  }
+}
+
+const focus_trees: List<Str> = ["fn(a b c d)", "fn(a b c)", "fn(a b c)", "g(x y)", "g(x y)"]
+
+test "a focused center has copies from every tree, even larger ones" {
+  families = indexed(focus_trees).families(0.4, 3, focus: [2])
+  expect members(families) == [[(2, 0), (1, 0), (0, 0)]]
+  expect distances(families[0].copies) == [0.0, 1.0 / 3.0]
+}
+
+test "a focus's order and repeats don't matter" {
+  families = indexed(focus_trees).families(0.4, 3, focus: [2, 1, 2])
+  expect members(families) == [[(1, 0), (2, 0), (0, 0)]]
+}
+
+test "a center has to be both focused and eligible" {
+  index = indexed(focus_trees)
+  expect members(index.families(0.4, 3, focus: [2, 4]))
+    == [[(2, 0), (1, 0), (0, 0)], [(4, 0), (3, 0)]]
+  expect members(index.families(0.4, 3, index.scope(functions), focus: [2, 4]))
+    == [[(2, 0), (1, 0), (0, 0)]]
+}
+
+test "an empty focus gives no families" {
+  expect indexed(focus_trees).families(each(0.0, 0.4), 3, focus: []).is_empty()
+}
+
+test "a focus with a number that names no tree is refused" {
+  index = indexed(focus_trees)
+  var focus = List.filled(each(0, 1), 2)
+  focus.push(each(5, -1, Int.max_value(), Int.min_value()))
+  min_size: Size = each(3, 1000)
+  sim.allow_panics(1)
+  expect tasks.isolated(
+    () => index.families(0.4, min_size, focus: focus).size
+  ) fails tasks.StopReport { .. }
+  expect (try runtime.last_stop()).message.contains(
+    "the focus names a tree that isn't in the index"
+  )
+}
+
+test "families with a focus agree with the model" (
+  world: World,
+  judge: Judge,
+  picks: List<u8>,
+  tenths: Tenths,
+  min_size: SmallWidth,
+) {
+  roots = world.trees(5)
+  index = world.index(roots)
+  focus = picks.first_items(4).map(pick => Int(pick) % roots.size)
+  all = model.places(roots, world.shape())
+  for threshold in [0.0, F64(tenths) / 10.0] {
+    expect as_kin(index.families(threshold, min_size, focus: focus))
+      == model.families(all, threshold, min_size, focus)
+    expect as_kin(index.families(threshold, min_size, judge.scope(index), focus))
+      == model.families(model.eligible(all, judge), threshold, min_size, focus)
   }
 }

@@ -107,10 +107,11 @@ pub fn nearest(all: [Place], query: Counts, count: Int) -> List<Answer> {
 
 pub data Kin { tree: Int, position: Int, copies: List<Answer> }
 
-pub fn families(all: [Place], max_distance: F64, min_size: Int) -> List<Kin> {
+pub fn families(all: [Place], max_distance: F64, min_size: Int, focus: [Int]? = none) -> List<Kin> {
   large = all.filter(place => place.size >= min_size)
   var found = List<Kin>(), members = List<Place>()
   for center in large.sorted_by(place => -place.size) {
+    if focus is some(trees) and not trees.has(center.tree) { continue }
     if members.any(member => center.is_in(member)) { continue }
     copies = within(apart_from(large, center), center.counts, max_distance)
     if copies.is_empty() { continue }

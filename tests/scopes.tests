@@ -128,7 +128,23 @@ test "searches for a subtree in a scope agree with the model" (
   }
 }
 
-type Call = within | nearest | nearest_none | families
+test "a scope of everything, or a focus on every tree, changes no answer" (world: World) {
+  roots = world.trees(5)
+  index = world.index(roots[1..])
+  query = roots[0].tree()
+  everything = index.scope((_, _) => :accept)
+  expect index.nearest(:tree(query), 5, everything) == index.nearest(:tree(query), 5)
+  for threshold in [0.0, 0.3, 1.0] {
+    expect index.within(:tree(query), threshold, everything)
+      == index.within(:tree(query), threshold)
+    families = index.families(threshold, 2)
+    expect index.families(threshold, 2, everything) == families
+    expect index.families(threshold, 2, focus: [3, 1, 0, 2, 1]) == families
+    expect index.families(threshold, 2, everything, focus: [0, 1, 2, 3]) == families
+  }
+}
+
+type Call = within | nearest | nearest_none | families | families_of_none
 
 test "a scope for trees of other sizes is refused" {
   scope = indexed(["f(a)", "g"]).scope(functions)
@@ -148,6 +164,7 @@ test "a scope for trees of other sizes is refused" {
     :nearest => index.nearest(:tree(tree("g")), 1, scope).size
     :nearest_none => index.nearest(:tree(tree("g")), 0, scope).size
     :families => index.families(0.2, 1, scope).size
+    :families_of_none => index.families(0.0, 1, scope, focus: []).size
   }) fails tasks.StopReport { .. }
 
   expect (try runtime.last_stop()).message.contains("the scope is from another index")
