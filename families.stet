@@ -2,11 +2,11 @@
 part proofs/families
 
 import ./fingerprints { Fingerprints }
-import ./forest { Forest, Node, node_has_a_subtree }
+import ./forest { Forest, Node, node_has_a_subtree, trees_are_apart }
 import ./grams { common_is_symmetric, distance_between }
 import ./profile { Distance }
 import ./runs { push_rest_of_run, run_from_is_a_run }
-import ./scope { Scope, focused_nodes, is_in_scope }
+import ./scope { Scope, allows, focused_nodes, has_copy, is_in_focus, is_in_scope }
 import ./search { Probe, Searcher, own_probe_finds_copies }
 import ./subtree { Hit, Subtree, all_apart, is_apart, is_nearest_first, outermost }
 
@@ -26,7 +26,7 @@ internal fn groups(
   scope: read Scope?,
   focus: [Int]?,
 ) -> List<Group> {
-  spec asked = Asked { forest, max_distance, min_size }
+  spec asked = Asked { forest, max_distance, min_size, scope }
 
   proved require identical(searcher.forest, forest)
   claim every group in result {
@@ -36,8 +36,9 @@ internal fn groups(
   }
 
   claim asked.are_right(result) and asked.are_separate(result)
+  claim every group in result { is_in_focus(forest, forest.top(group.center), focus) }
   claim every node in 0..forest.size() {
-    if asked.wants(node) { asked.is_covered(result, node) }
+    if asked.wants(node, focus) { asked.is_covered(result, node) }
   }
 
   claim every j in 0..result.size {
@@ -48,8 +49,8 @@ internal fn groups(
   fingerprints = if max_distance == 0.0 { some(Fingerprints.new(forest)) } else { none }
   var found = List<Group>(), is_settled = List.filled(forest.size(), false)
   for at, center in centers {
-    invariant asked.are_settled(found, is_settled) and asked.are_highest(found)
-    invariant every node in centers[..at] { asked.is_done(found, node) }
+    invariant asked.are_settled(found, is_settled, focus) and asked.are_highest(found, focus)
+    invariant every node in centers[..at] { asked.is_done(found, node, focus) }
     invariant every group in found {
       any node in centers[..at] { group.center.size == forest.past(node) - node }
     }
@@ -67,7 +68,7 @@ internal fn groups(
     }
 
     group = around else continue
-    proof new_group_is_separate(asked, found, centers, at, group)
+    proof new_group_is_separate(asked, found, centers, at, group, focus)
 
     settle(forest, group, edit is_settled)
     found.push(group)
@@ -77,7 +78,7 @@ internal fn groups(
 }
 
 fn largest_first(forest: Forest, min_size: Size, scope: read Scope?, focus: [Int]?) -> List<Node> {
-  claim are_largest_first(forest, result, min_size)
+  claim are_largest_first(forest, result, min_size, scope, focus)
 
   is_focused = focused_nodes(forest, focus)
   var nodes = List.filled_by(forest.size(), node => node)
@@ -98,9 +99,10 @@ fn group_around(
   min_size: Size,
   scope: read Scope?,
 ) -> Group? {
-  spec asked = Asked { forest, max_distance, min_size }
+  spec asked = Asked { forest, max_distance, min_size, scope }
 
   proved require identical(searcher.forest, forest) and forest.past(center) - center >= min_size
+  proved require allows(scope, center)
   claim identical(searcher.forest, forest)
   claim asked.is_group_around(center, result)
 
@@ -120,14 +122,22 @@ fn exact_group_around(
   min_size: Size,
   scope: read Scope?,
 ) -> Group? {
-  spec asked = Asked { forest, max_distance, min_size }
+  spec asked = Asked { forest, max_distance, min_size, scope }
 
   proved require identical(fingerprints.forest, forest) and max_distance == 0.0
   proved require forest.past(center) - center >= min_size
+  proved require allows(scope, center)
   claim asked.is_group_around(center, result)
 
   candidates = fingerprints.like(center).filter(node => node != center and is_in_scope(node, scope))
   proof exact_copies_are_others(forest, center, max_distance)
+  prove every node in candidates { allows(scope, node) }
+  prove every node in 0..forest.size() {
+    if forest.are_copies(center, node, max_distance) and allows(scope, node) {
+      candidates.has(node)
+    }
+  }
+
   if candidates.is_empty() { return none }
 
   subtree = forest.subtree(center)
@@ -149,7 +159,7 @@ fn group_of(
 
   proved require forest.owns(center) and probe.is_of(forest, center)
   proved require center.size >= min_size and asked.min_size == min_size
-  proved require asked.are_all_hits(probe, hits)
+  proved require allows(asked.scope, forest.top(center)) and asked.are_all_hits(probe, hits)
   claim asked.is_group_around(forest.top(center), result)
 
   copies = outermost(hits.into_filtered(hit => hit.subtree.size >= min_size))
@@ -191,7 +201,7 @@ fn without_copies(
 ) -> List<u32> {
   proved require 0 <= top < forest.size() and identical(searcher.forest, forest)
   claim identical(searcher.forest, forest)
-  claim every node in result { not forest.has_copy(node, max_distance, min_size) }
+  claim every node in result { not has_copy(forest, node, max_distance, min_size, scope) }
 
   var stretch = List<u32>()
   push_rest_of_run(forest, top, edit stretch)
@@ -204,12 +214,13 @@ fn without_copies(
   []
 }
 
-// What was asked of `groups`.
-pub spec data Asked { forest: Forest, max_distance: F64, min_size: Int }
+// What was asked of `groups`, apart from the focus, which only chooses centers.
+pub spec data Asked { forest: Forest, max_distance: F64, min_size: Int, scope: Scope? }
 
 // Whether a subtree has to be in or inside a group.
-pub spec fn Asked.wants(self, node: Node) -> Bool {
-  @forest.past(node) - node >= @min_size and @forest.has_copy(node, @max_distance, @min_size)
+pub spec fn Asked.wants(self, node: Node, focus: [Int]?) -> Bool {
+  may_be_center(@forest, node, @min_size, @scope, focus)
+    and has_copy(@forest, node, @max_distance, @min_size, @scope)
 }
 
 pub spec fn has_node(forest: Forest, subtree: Subtree, node: Node) -> Bool {
@@ -230,6 +241,7 @@ pub spec fn Asked.is_right(self, group: Group) -> Bool {
 
   @forest.owns(group.center)
     and group.center.size >= @min_size
+    and allows(@scope, @forest.top(group.center))
     and group.copies.size > 0
     and @are_copies_of(group.center, group.copies)
 }
@@ -242,6 +254,7 @@ pub spec fn Asked.are_copies_of(self, center: Subtree, copies: [Hit]) -> Bool {
       top = @forest.top(hit.subtree)
       @forest.owns(hit.subtree)
         and hit.subtree.size >= @min_size
+        and allows(@scope, top)
         and is_apart(hit.subtree, center)
         and @forest.are_copies(node, top, @max_distance)
         and hit.distance <= @max_distance
@@ -249,7 +262,8 @@ pub spec fn Asked.are_copies_of(self, center: Subtree, copies: [Hit]) -> Bool {
     })
     and every other in 0..@forest.size() {
       if @forest.are_copies(node, other, @max_distance)
-          and @forest.past(other) - other >= @min_size {
+          and @forest.past(other) - other >= @min_size
+          and allows(@scope, other) {
         any hit in copies { has_node(@forest, hit.subtree, other) }
       }
     }

@@ -288,6 +288,10 @@ pub spec fn Forest.root(self, number: Int) -> Int {
   if 0 <= number < @roots.size { @roots[number] } else { -1 }
 }
 
+pub spec fn Forest.is_in_tree(self, node: Node, tree: Int) -> Bool {
+  0 <= tree < @roots.size and @roots[tree] <= node < @past(@roots[tree])
+}
+
 // Whether a subtree is one of this forest's.
 pub spec fn Forest.owns(self, subtree: Subtree) -> Bool {
   top = @top(subtree)
@@ -318,13 +322,6 @@ pub spec fn Forest.are_copies(self, a: Node, b: Node, max_distance: F64) -> Bool
     and 0 <= b < @size()
     and (@past(a) <= b or @past(b) <= a)
     and distance_between(@ids(a), @ids(b)) <= max_distance
-}
-
-// Whether it has a near copy with at least `min_size` nodes.
-pub spec fn Forest.has_copy(self, node: Node, max_distance: F64, min_size: Int) -> Bool {
-  any other in 0..@size() {
-    @are_copies(node, other, max_distance) and @past(other) - other >= min_size
-  }
 }
 
 // Whether one of the trees is this one: each of its subtrees has the right size and fragments.

@@ -6,7 +6,7 @@ pub module
 part rules, proofs/lookalike
 
 import ./families { Asked, Group, groups, has_node }
-import ./forest { Forest, max_nodes, subtrees_are_the_trees, trees_are_kept }
+import ./forest { Forest, max_nodes, subtrees_are_the_trees, trees_are_apart, trees_are_kept }
 import ./fragment { Dictionary, meanings_are_distinct, spells }
 import ./grams {
   Gram, are_identical, common, common_is_symmetric, common_only_counts, distance_between, grams,
@@ -16,7 +16,7 @@ import ./grams {
 import ./postings { Postings }
 import ./profile { Profile, common_ids_are_common_grams, ids_count_as_grams, shared_is_common }
 import ./runs { Runs }
-import ./scope as scopes
+import ./scope as scopes { allows, is_in_focus }
 import ./search { Probe, Searcher }
 import ./subtree {
   Hit, all_apart, is_apart, is_nearest_first, is_outdone, nearest_apart, outermost,
@@ -165,6 +165,10 @@ pub fn Index.scope<Label: Key + Copy + Owned, E>(
 }
 
 fn Index.check_fits(self, scope: read Scope?) {
+  claim @suits(scope) and @lines_up_with(scope)
+
+  proof tree_sizes_are_right(self)
+  proof trees_are_apart(@forest)
   if scope is some(given) and not given.fits(@forest) { panic("the scope is from another index") }
 }
 
@@ -189,10 +193,11 @@ pub fn Index.within(
   }
 
   claim fails == @is_too_large(query)
+  claim @suits(scope) and if succeeds { are_eligible(result, scope) }
 
   // With the claim after it, this allows just one set of matches: the outermost that are near.
   claim if succeeds {
-    @are_true(result, query, max_distance) and @miss_nothing(result, query, max_distance)
+    @are_true(result, query, max_distance) and @miss_nothing(result, query, max_distance, scope)
   }
 
   claim if succeeds {
@@ -202,7 +207,7 @@ pub fn Index.within(
   // An exact copy is never lost, however narrow the search, and is never said to differ.
   claim if succeeds {
     every part: Subtree {
-      if @is_identical(query, part) and @may_pair(query, part) {
+      if @is_identical(query, part) and @may_pair(query, part) and is_eligible(part, scope) {
         any found in result {
           @is_in(part, found.subtree) and (found.subtree != part or found.distance == 0.0)
         }
@@ -241,8 +246,9 @@ pub fn Index.nearest(
   }
 
   claim fails == @is_too_large(query)
+  claim @suits(scope) and if succeeds { are_eligible(result, scope) }
   claim if succeeds {
-    @are_true(result, query, 1.0) and @are_the_nearest(result, query, count)
+    @are_true(result, query, 1.0) and @are_the_nearest(result, query, count, scope)
   }
 
   claim if succeeds {
@@ -268,21 +274,21 @@ fn Index.nearest_hits(
   scope: read Scope?,
   query: ProofOnly<Query<Label>>,
 ) -> List<Hit> {
-  proved require @is_probe_for(probe, query)
-  claim @are_nearest_within(result, query, count, 1.0 - F64.epsilon())
+  proved require @is_probe_for(probe, query) and @lines_up_with(scope)
+  claim @are_nearest_within(result, query, count, 1.0 - F64.epsilon(), scope)
 
   var searcher = @searcher(), nearest = List<Hit>()
   for at, max_distance in widening_distances {
     invariant if at == 0 {
       nearest.is_empty()
     } else {
-      @are_nearest_within(nearest, query, count, widening_distances[at - 1])
+      @are_nearest_within(nearest, query, count, widening_distances[at - 1], scope)
     }
 
     if nearest.size == count { break }
     proof matches_are_right(self, probe, query, max_distance)
     nearest = nearest_apart(searcher.hits(probe, max_distance, scope), count)
-    prove @are_nearest_within(nearest, query, count, max_distance)
+    prove @are_nearest_within(nearest, query, count, max_distance, scope)
   }
 
   nearest
@@ -311,9 +317,11 @@ pub fn Index.families(
       and every found in family.copies { found.distance <= max_distance }
   }
 
-  claim every family in result { @is_whole(family, max_distance, min_size) }
+  claim @suits(scope) and @has_trees(focus)
+  claim every family in result { is_focused(family.center, focus) }
+  claim every family in result { @is_whole(family, max_distance, min_size, scope) }
   claim every family in result { @are_explained(family.copies, :subtree(family.center)) }
-  claim @overlook_no_copy(result, max_distance, min_size) and @are_separate(result)
+  claim @overlook_no_copy(result, max_distance, min_size, scope, focus) and @are_separate(result)
   claim every j in 0..result.size {
     every i in 0..j { result[i].center.size >= result[j].center.size }
   }
@@ -323,11 +331,14 @@ pub fn Index.families(
   var searcher = @searcher()
   found = groups(@forest, edit searcher, max_distance, min_size, scope, focus)
   all = found.map(group => @family(group))
-  proof families_are_right(self, Asked { forest: @forest, max_distance, min_size }, found, all)
+  spec asked = Asked { forest: @forest, max_distance, min_size, scope }
+  proof families_are_right(self, asked, focus, found, all)
   all
 }
 
 fn Index.check_has_trees(self, focus: [Int]?) {
+  claim @has_trees(focus)
+
   numbers = focus else return
   for number in numbers {
     if not 0 <= number < @forest.roots.size {

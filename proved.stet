@@ -1,6 +1,6 @@
 // A generic function's claims are proved for the types that it's called with. These calls have each
 // one proved for Int and Text labels. The package's users can't import this file.
-import ./lookalike { Distance, FragmentShape, Index, Query, Subtree, Tree, compare }
+import ./lookalike { Distance, FragmentShape, Index, Query, Scope, Subtree, Tree, Verdict, compare }
 
 pub data Node<Label: Owned> { label: Label, children: List<Node<Label>> }
 
@@ -13,6 +13,9 @@ pub data Arguments<Label: Owned> {
   steps: List<Int>,
   max_distance: Distance,
   number: Size,
+  verdict_on: fn(Subtree, Label) -> Verdict,
+  scope: Scope?,
+  focus: List<Int>?,
 }
 
 fn call_each<Label: Key + Copy + Owned>(given: Arguments<Label>) {
@@ -21,9 +24,10 @@ fn call_each<Label: Key + Copy + Owned>(given: Arguments<Label>) {
   _ = compare(copied, unfolded, given.shape)
 
   index = Index.new(given.trees, given.shape)
-  _ = index.within(given.query, given.max_distance)
-  _ = index.nearest(given.query, given.number)
-  _ = index.families(given.max_distance, given.number)
+  _ = index.scope(given.verdict_on)
+  _ = index.within(given.query, given.max_distance, given.scope)
+  _ = index.nearest(given.query, given.number, given.scope)
+  _ = index.families(given.max_distance, given.number, given.scope, given.focus)
   _ = index.subtree(given.number, given.steps)
   _ = index.path(given.subtree)
 }

@@ -58,6 +58,30 @@ spec fn Index.is_near(self, query: Query<Label>, part: Subtree, max_distance: F6
   @may_pair(query, part) and @distance(query, part) <= max_distance
 }
 
+spec fn is_eligible(part: Subtree, scope: read Scope?) -> Bool {
+  if scope is some(given) { given.has(part) } else { true }
+}
+
+spec fn are_eligible<Label: Owned>(matches: [Match<Label>], scope: read Scope?) -> Bool {
+  every found in matches { is_eligible(found.subtree, scope) }
+}
+
+spec fn is_focused(part: Subtree, focus: [Int]?) -> Bool {
+  if focus is some(numbers) { numbers.has(part.tree) } else { true }
+}
+
+// Whether a scope, if there is one, is for as many trees as these, each of the same size.
+spec fn Index.suits(self, scope: read Scope?) -> Bool {
+  given = scope else return true
+  given.tree_count() == @trees.size
+    and every number, own in @trees { given.tree_size(number) == own.size() }
+}
+
+spec fn Index.has_trees(self, focus: [Int]?) -> Bool {
+  numbers = focus else return true
+  every number in numbers { 0 <= number < @trees.size }
+}
+
 // Whether each match is near enough, and states its true distance.
 spec fn Index.are_true(
   self,
@@ -118,15 +142,16 @@ spec fn is_listed<Label: Owned>(listed: [Unshared<Label>], gram: Gram<Label>) ->
 
 spec fn Unshared.gram(self) -> Gram<Label> { @fragment.ancestors + @fragment.siblings }
 
-// Whether each subtree that's near enough is a match, or is inside one.
+// Whether each eligible subtree that's near enough is a match, or is inside one.
 spec fn Index.miss_nothing(
   self,
   matches: [Match<Label>],
   query: Query<Label>,
   max_distance: F64,
+  scope: read Scope?,
 ) -> Bool {
   every part: Subtree {
-    if @is_near(query, part, max_distance) {
+    if @is_near(query, part, max_distance) and is_eligible(part, scope) {
       any found in matches { @is_in(part, found.subtree) }
     }
   }
@@ -138,16 +163,17 @@ spec fn Index.shares_a_fragment(self, query: Query<Label>, part: Subtree) -> Boo
   common(@query_grams(query), @grams(part)) > 0
 }
 
-// Whether each subtree that shares a fragment is a match, or is inside or around one that's at
-// least as near, or else is no nearer than any of a full `count` of matches.
+// Whether each eligible subtree that shares a fragment is a match, or is inside or around one
+// that's at least as near, or else is no nearer than any of a full `count` of matches.
 spec fn Index.are_the_nearest(
   self,
   matches: [Match<Label>],
   query: Query<Label>,
   count: Int,
+  scope: read Scope?,
 ) -> Bool {
   every part: Subtree {
-    if @may_pair(query, part) and @shares_a_fragment(query, part) {
+    if @may_pair(query, part) and @shares_a_fragment(query, part) and is_eligible(part, scope) {
       apart = @distance(query, part)
       (any found in matches {
         @are_related(found.subtree, part) and found.distance <= apart
@@ -200,20 +226,30 @@ spec fn Index.is_identical(self, query: Query<Label>, part: Subtree) -> Bool {
   }
 }
 
-// Whether a family's copies are just the largest of the near copies of its center.
-spec fn Index.is_whole(self, family: Family<Label>, max_distance: F64, min_size: Int) -> Bool {
+// Whether a family's copies are just the largest of the eligible near copies of its center.
+spec fn Index.is_whole(
+  self,
+  family: Family<Label>,
+  max_distance: F64,
+  min_size: Int,
+  scope: read Scope?,
+) -> Bool {
   opaque
 
   query: Query<Label> = :subtree(family.center)
   @has(family.center)
     and family.center.size >= min_size
+    and is_eligible(family.center, scope)
     and family.copies.size > 0
+    and are_eligible(family.copies, scope)
     and @are_true(family.copies, query, max_distance)
     and @are_unrelated(family.copies)
     and are_nearest_first(family.copies)
     and (every found in family.copies { found.subtree.size >= min_size })
     and every part: Subtree {
-      if @is_near(query, part, max_distance) and part.size >= min_size {
+      if @is_near(query, part, max_distance)
+          and part.size >= min_size
+          and is_eligible(part, scope) {
         any found in family.copies { @is_in(part, found.subtree) }
       }
     }
@@ -224,10 +260,18 @@ spec fn Index.is_in_family(self, part: Subtree, family: Family<Label>) -> Bool {
   @is_in(part, family.center) or any found in family.copies { @is_in(part, found.subtree) }
 }
 
-// Whether a subtree has a near copy, and both have at least `min_size` nodes.
-spec fn Index.has_copy(self, part: Subtree, max_distance: F64, min_size: Int) -> Bool {
-  @has(part) and part.size >= min_size and any other: Subtree {
-    @is_near(:subtree(part), other, max_distance) and other.size >= min_size
+// Whether a subtree has a near copy, and both are eligible and have at least `min_size` nodes.
+spec fn Index.has_copy(
+  self,
+  part: Subtree,
+  max_distance: F64,
+  min_size: Int,
+  scope: read Scope?,
+) -> Bool {
+  @has(part) and part.size >= min_size and is_eligible(part, scope) and any other: Subtree {
+    @is_near(:subtree(part), other, max_distance)
+      and other.size >= min_size
+      and is_eligible(other, scope)
   }
 }
 
@@ -236,9 +280,11 @@ spec fn Index.overlook_no_copy(
   all: [Family<Label>],
   max_distance: F64,
   min_size: Int,
+  scope: read Scope?,
+  focus: [Int]?,
 ) -> Bool {
   every part: Subtree {
-    if @has_copy(part, max_distance, min_size) {
+    if @has_copy(part, max_distance, min_size, scope) and is_focused(part, focus) {
       any family in all { @is_in_family(part, family) }
     }
   }

@@ -1,5 +1,5 @@
 // Says which of a forest's subtrees a search is about.
-import ./forest { Forest, Node }
+import ./forest { Forest, Node, trees_are_apart }
 import ./fragment { Dictionary }
 import ./subtree { Subtree }
 
@@ -38,14 +38,24 @@ internal fn Scope.fits(self, forest: Forest) -> Bool {
 
 // With no scope, every subtree is eligible.
 internal fn is_in_scope(node: Node, scope: read Scope?) -> Bool {
+  claim result == allows(scope, node)
+
   if scope is some(given) { given.is_eligible[node] } else { true }
 }
 
 // Returns whether each node is in a focused tree. With no focus, all are.
 internal fn focused_nodes(forest: Forest, focus: [Int]?) -> List<Bool> {
+  claim result.size == forest.size()
+  claim every node, is_marked in result { is_marked == is_in_focus(forest, node, focus) }
+
   trees = focus else return List.filled(forest.size(), true)
   var is_focused = List.filled(forest.size(), false)
-  for tree in trees {
+  for at, tree in trees {
+    invariant is_focused.size == forest.size() and every node, is_marked in is_focused {
+      is_marked == any done in trees[..at] { forest.is_in_tree(node, done) }
+    }
+
+    proof trees_are_apart(forest)
     root = forest.roots[tree]
 
     // A large tree may be listed many times.
@@ -53,4 +63,45 @@ internal fn focused_nodes(forest: Forest, focus: [Int]?) -> List<Bool> {
   }
 
   is_focused
+}
+
+spec fn Scope.has_node(self, node: Int) -> Bool {
+  0 <= node < @is_eligible.size and @is_eligible[node]
+}
+
+// Whether the subtree at this tree and position is eligible.
+internal spec fn Scope.has(self, subtree: Subtree) -> Bool {
+  subtree.tree < @roots.size and @has_node(@roots[subtree.tree] + subtree.position)
+}
+
+internal spec fn Scope.tree_count(self) -> Int { @roots.size }
+
+internal spec fn Scope.tree_size(self, tree: Int) -> Int {
+  require 0 <= tree < @roots.size
+
+  (@roots.get(tree + 1) else @is_eligible.size) - @roots[tree]
+}
+
+internal spec fn allows(scope: read Scope?, node: Int) -> Bool {
+  if scope is some(given) { given.has_node(node) } else { true }
+}
+
+internal spec fn is_in_focus(forest: Forest, node: Int, focus: [Int]?) -> Bool {
+  trees = focus else return true
+  any tree in trees { forest.is_in_tree(node, tree) }
+}
+
+// Whether a subtree has an eligible near copy with at least `min_size` nodes.
+internal spec fn has_copy(
+  forest: Forest,
+  node: Node,
+  max_distance: F64,
+  min_size: Int,
+  scope: read Scope?,
+) -> Bool {
+  any other in 0..forest.size() {
+    forest.are_copies(node, other, max_distance)
+      and forest.past(other) - other >= min_size
+      and allows(scope, other)
+  }
 }

@@ -10,7 +10,7 @@ import ./grams { common, distance_between, unshared_part }
 import ./postings { Posting, Postings, count_in_run, cover_runs }
 import ./profile { Distance, Profile, distance, shared_is_bounded, shared_is_common_of_ids }
 import ./runs { RunId, Runs, is_stretch, scale_floor, scale_of }
-import ./scope { Scope, is_in_scope }
+import ./scope { Scope, allows, has_copy, is_in_scope }
 import ./sieve {
   FragmentCount, Sieve, bounds_pass_too, closer_is_within_loosened, loosened, matches_pass,
 }
@@ -67,6 +67,7 @@ internal fn Probe.hits_among(
 ) -> List<Hit> {
   proved require every node in nodes { 0 <= node < forest.size() }
   claim every hit in result { @has_match(forest, hit.subtree, hit.distance, max_distance) }
+  claim every hit in result { nodes.has(forest.top(hit.subtree)) }
   claim every subtree: Subtree {
     if @matches(forest, subtree, max_distance) and nodes.has(forest.top(subtree)) {
       any hit in result { hit.subtree == subtree }
@@ -77,6 +78,7 @@ internal fn Probe.hits_among(
   for at, node in nodes {
     invariant every done in nodes[..at] { @is_found(found, forest, done, max_distance) }
     invariant are_matches(found, self, forest, max_distance)
+    invariant every near in found { nodes.has(forest.top(near.subtree)) }
 
     shared = @shared_with(forest, node)
     if @judge(forest, node, shared, max_distance) is some(near) { found.push(near) }
@@ -125,10 +127,11 @@ pub fn Searcher.hits(
   claim identical(@forest, old @forest)
   claim every hit in result {
     probe.has_match(@forest, hit.subtree, hit.distance, max_distance)
+      and allows(scope, @forest.top(hit.subtree))
   }
 
   claim every subtree: Subtree {
-    if probe.matches(@forest, subtree, max_distance) {
+    if probe.matches(@forest, subtree, max_distance) and allows(scope, @forest.top(subtree)) {
       any hit in result { hit.subtree == subtree }
     }
   }
@@ -150,7 +153,8 @@ internal fn Searcher.may_have_copy(
 ) -> Bool {
   proved require is_stretch(@forest, nested)
   claim identical(@forest, old @forest)
-  claim result or every node in nested { not @forest.has_copy(node, max_distance, min_size) }
+  claim result
+    or every node in nested { not has_copy(@forest, node, max_distance, min_size, scope) }
 
   smallest = nested[nested.size - 1]
   probe = Probe {
@@ -159,7 +163,7 @@ internal fn Searcher.may_have_copy(
     source: @forest.subtree(smallest),
   }
 
-  proof joint_probe_finds_copies(probe, @forest, nested, max_distance, min_size)
+  proof joint_probe_finds_copies(probe, @forest, nested, max_distance, min_size, scope)
   @near(probe, loosened(max_distance), scope).any(near => near.subtree.size >= min_size)
 }
 
@@ -173,9 +177,9 @@ fn Searcher.near(
   scope: read Scope?,
 ) -> List<Near> {
   claim identical(@forest, old @forest)
-  claim are_matches(result, probe, @forest, max_distance)
+  claim are_matches(result, probe, @forest, max_distance) and are_allowed(result, @forest, scope)
   claim every subtree: Subtree {
-    if probe.matches(@forest, subtree, max_distance) {
+    if probe.matches(@forest, subtree, max_distance) and allows(scope, @forest.top(subtree)) {
       any near in result { near.subtree == subtree }
     }
   }
@@ -185,11 +189,12 @@ fn Searcher.near(
   @tally.load(probe.profile)
   for done, run in candidates {
     invariant every other in candidates[..done] {
-      probe.are_found(found, @forest, @runs.run(other), max_distance)
+      probe.are_found(found, @forest, @runs.run(other), max_distance, scope)
     }
 
     invariant @tally.is_loaded_with(probe.profile)
       and are_matches(found, probe, @forest, max_distance)
+      and are_allowed(found, @forest, scope)
 
     members = @runs.members(run)
     if not members.any(node => is_in_scope(node, scope)) { continue }
@@ -197,8 +202,9 @@ fn Searcher.near(
     spec before = found
     for at, node in members {
       invariant before.is_prefix_of(found)
-        and probe.are_found(found, @forest, members[..at], max_distance)
+        and probe.are_found(found, @forest, members[..at], max_distance, scope)
       invariant are_matches(found, probe, @forest, max_distance)
+      invariant are_allowed(found, @forest, scope)
 
       if not is_in_scope(node, scope) { continue }
       if probe.judge(@forest, node, shared[at], max_distance) is some(near) { found.push(near) }
@@ -206,7 +212,7 @@ fn Searcher.near(
   }
 
   @tally.unload(probe.profile)
-  proof all_are_found(probe, @forest, @runs, candidates, found, max_distance)
+  proof all_are_found(probe, @forest, @runs, candidates, found, max_distance, scope)
   found
 }
 
@@ -240,6 +246,10 @@ spec fn are_matches(found: [Near], probe: Probe, forest: Forest, max_distance: F
   every near in found {
     probe.has_match(forest, near.subtree, near.distance, max_distance)
   }
+}
+
+spec fn are_allowed(found: [Near], forest: Forest, scope: read Scope?) -> Bool {
+  every near in found { allows(scope, forest.top(near.subtree)) }
 }
 
 // One of the probe's fragments: how many it has, and which runs of a suitable size have some.

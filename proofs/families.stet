@@ -1,10 +1,28 @@
 part of families
 
-spec fn are_largest_first(forest: Forest, nodes: [Int], min_size: Int) -> Bool {
+spec fn may_be_center(
+  forest: Forest,
+  node: Int,
+  min_size: Int,
+  scope: read Scope?,
+  focus: [Int]?,
+) -> Bool {
+  forest.past(node) - node >= min_size and allows(scope, node) and is_in_focus(forest, node, focus)
+}
+
+spec fn are_largest_first(
+  forest: Forest,
+  nodes: [Int],
+  min_size: Int,
+  scope: read Scope?,
+  focus: [Int]?,
+) -> Bool {
   (every node in nodes {
-    0 <= node < forest.size() and forest.past(node) - node >= min_size
+    0 <= node < forest.size() and may_be_center(forest, node, min_size, scope, focus)
   })
-    and (every node in 0..forest.size() { forest.past(node) - node < min_size or nodes.has(node) })
+    and (every node in 0..forest.size() {
+      not may_be_center(forest, node, min_size, scope, focus) or nodes.has(node)
+    })
     and every j in 0..nodes.size {
       every i in 0..j {
         forest.past(nodes[i]) - nodes[i] >= forest.past(nodes[j]) - nodes[j]
@@ -12,40 +30,44 @@ spec fn are_largest_first(forest: Forest, nodes: [Int], min_size: Int) -> Bool {
     }
 }
 
-spec fn Asked.is_done(self, found: [Group], node: Int) -> Bool {
-  @is_covered(found, node) or not @wants(node)
+spec fn Asked.is_done(self, found: [Group], node: Int, focus: [Int]?) -> Bool {
+  @is_covered(found, node) or not @wants(node, focus)
 }
 
-spec fn Asked.are_settled(self, found: [Group], is_settled: [Bool]) -> Bool {
+spec fn Asked.are_settled(self, found: [Group], is_settled: [Bool], focus: [Int]?) -> Bool {
   is_settled.size == @forest.size() and every node, is_marked in is_settled {
-    if is_marked { @is_done(found, node) } else { not @is_covered(found, node) }
+    if is_marked { @is_done(found, node, focus) } else { not @is_covered(found, node) }
   }
 }
 
-// Whether no center's ancestor has a near copy.
-spec fn Asked.are_highest(self, found: [Group]) -> Bool {
-  every group in found { @is_highest(@forest.top(group.center)) }
+// Whether each center is focused, and has no eligible ancestor with a near copy.
+spec fn Asked.are_highest(self, found: [Group], focus: [Int]?) -> Bool {
+  every group in found {
+    top = @forest.top(group.center)
+    is_in_focus(@forest, top, focus) and @is_highest(top, focus)
+  }
 }
 
-spec fn Asked.is_highest(self, node: Int) -> Bool {
+spec fn Asked.is_highest(self, node: Int, focus: [Int]?) -> Bool {
   opaque
 
-  every above in 0..node { @forest.past(above) <= node or not @wants(above) }
+  every above in 0..node { @forest.past(above) <= node or not @wants(above, focus) }
 }
 
 spec fn Asked.is_group_around(self, center: Int, around: Group?) -> Bool {
   match around {
     some(group) => @forest.top(group.center) == center and @is_right(group)
-    none => not @forest.has_copy(center, @max_distance, @min_size)
+    none => not has_copy(@forest, center, @max_distance, @min_size, @scope)
   }
 }
 
 spec fn Asked.are_all_hits(self, probe: Probe, hits: [Hit]) -> Bool {
   (every hit in hits {
     probe.has_match(@forest, hit.subtree, hit.distance, @max_distance)
+      and allows(@scope, @forest.top(hit.subtree))
   })
     and every subtree: Subtree {
-      if probe.matches(@forest, subtree, @max_distance) {
+      if probe.matches(@forest, subtree, @max_distance) and allows(@scope, @forest.top(subtree)) {
         any hit in hits { hit.subtree == subtree }
       }
     }
@@ -71,10 +93,13 @@ proof fn hits_are_the_copies(asked: Asked, probe: Probe, center: Subtree, copies
   require every hit in copies {
     probe.has_match(forest, hit.subtree, hit.distance, asked.max_distance)
       and hit.subtree.size >= asked.min_size
+      and allows(asked.scope, forest.top(hit.subtree))
   }
 
   require every other: Subtree {
-    if probe.matches(forest, other, asked.max_distance) and other.size >= asked.min_size {
+    if probe.matches(forest, other, asked.max_distance)
+        and other.size >= asked.min_size
+        and allows(asked.scope, forest.top(other)) {
       any hit in copies { hit.subtree.contains(other) }
     }
   }
@@ -84,7 +109,8 @@ proof fn hits_are_the_copies(asked: Asked, probe: Probe, center: Subtree, copies
   own_probe_finds_copies(probe, forest, center, asked.max_distance)
   prove every node in 0..forest.size() {
     if forest.are_copies(forest.top(center), node, asked.max_distance)
-        and forest.past(node) - node >= asked.min_size {
+        and forest.past(node) - node >= asked.min_size
+        and allows(asked.scope, node) {
       any hit in copies { has_node(forest, hit.subtree, node) }
     }
   } by {
@@ -107,19 +133,21 @@ proof fn descendants_are_covered(asked: Asked, group: Group, above: Int, node: I
   claim group.covers(forest, node)
 }
 
-// A center's ancestors were all tried before it, and one with a copy would have settled it.
-proof fn center_is_highest(asked: Asked, found: [Group], centers: [Int], at: Int) {
+// A center's eligible ancestors were all tried before it, and one with a copy would have settled
+// it.
+proof fn center_is_highest(asked: Asked, found: [Group], centers: [Int], at: Int, focus: [Int]?) {
   spec forest = asked.forest
 
-  require are_largest_first(forest, centers, asked.min_size), 0 <= at < centers.size
+  require are_largest_first(forest, centers, asked.min_size, asked.scope, focus),
+    0 <= at < centers.size
   require asked.are_right(found), not asked.is_covered(found, centers[at])
-  require every node in centers[..at] { asked.is_done(found, node) }
+  require every node in centers[..at] { asked.is_done(found, node, focus) }
 
-  claim asked.is_highest(centers[at])
+  claim asked.is_highest(centers[at], focus)
 
   center = centers[at]
   prove every above in 0..center {
-    if center < forest.past(above) { not asked.wants(above) }
+    if center < forest.past(above) { not asked.wants(above, focus) }
   } by {
     prove every group in found { not group.covers(forest, above) } by {
       if group.covers(forest, above) { descendants_are_covered(asked, group, above, center) }
@@ -129,19 +157,22 @@ proof fn center_is_highest(asked: Asked, found: [Group], centers: [Int], at: Int
 
 // A new member around an earlier center would be an ancestor of it with a copy. And if it were that
 // center itself, the earlier group would have had the new center.
-proof fn earlier_center_is_outside(asked: Asked, earlier: Group, group: Group) {
+proof fn earlier_center_is_outside(asked: Asked, earlier: Group, group: Group, focus: [Int]?) {
   spec forest = asked.forest
   spec (old_top, top) = (forest.top(earlier.center), forest.top(group.center))
 
   require asked.is_right(earlier),
     asked.is_right(group),
-    asked.is_highest(old_top),
+    is_in_focus(forest, old_top, focus),
+    is_in_focus(forest, top, focus),
+    asked.is_highest(old_top, focus),
     not earlier.covers(forest, top)
 
   claim not group.covers(forest, old_top)
 
   prove forest.are_copies(top, forest.top(group.copies[0].subtree), asked.max_distance)
   prove every hit in group.copies { not has_node(forest, hit.subtree, old_top) } by {
+    trees_are_apart(forest)
     copies_are_mutual(forest, top, forest.top(hit.subtree), asked.max_distance)
   }
 }
@@ -152,21 +183,23 @@ proof fn new_group_is_separate(
   centers: [Int],
   at: Int,
   group: Group,
+  focus: [Int]?,
 ) {
   spec forest = asked.forest
 
-  require are_largest_first(forest, centers, asked.min_size), 0 <= at < centers.size
-  require asked.are_right(found), asked.are_separate(found), asked.are_highest(found)
-  require every node in centers[..at] { asked.is_done(found, node) }
+  require are_largest_first(forest, centers, asked.min_size, asked.scope, focus),
+    0 <= at < centers.size
+  require asked.are_right(found), asked.are_separate(found), asked.are_highest(found, focus)
+  require every node in centers[..at] { asked.is_done(found, node, focus) }
   require asked.is_right(group),
     forest.top(group.center) == centers[at],
     not asked.is_covered(found, centers[at])
 
-  claim asked.are_separate(found + [group]) and asked.are_highest(found + [group])
+  claim asked.are_separate(found + [group]) and asked.are_highest(found + [group], focus)
   claim group.center.size == forest.past(centers[at]) - centers[at]
 
-  center_is_highest(asked, found, centers, at)
+  center_is_highest(asked, found, centers, at, focus)
   prove every earlier in found { not group.covers(forest, forest.top(earlier.center)) } by {
-    earlier_center_is_outside(asked, earlier, group)
+    earlier_center_is_outside(asked, earlier, group, focus)
   }
 }

@@ -357,3 +357,14 @@ spec fn last_root(roots: [Int], end: Int, node: Int) -> Int {
 
   if end == 1 or roots[end - 1] <= node { end - 1 } else { last_root(roots, end - 1, node) }
 }
+
+pub proof fn trees_are_apart(forest: Forest) {
+  claim every j in 0..forest.roots.size {
+    every i in 0..j { forest.past(forest.roots[i]) <= forest.roots[j] }
+  }
+
+  claim every at, root in forest.roots {
+    0 <= root < forest.past(root)
+      and forest.past(root) == (forest.roots.get(at + 1) else forest.size())
+  }
+}

@@ -225,6 +225,27 @@ proof fn sharing_is_being_below_one<Label: Key + Copy + Owned>(
   }
 }
 
+proof fn tree_sizes_are_right<Label: Key + Copy + Owned>(index: Index<Label>) {
+  claim every number, root in index.forest.roots {
+    index.forest.past(root) - root == index.trees[number].size()
+  }
+}
+
+// Whether a scope says the same of each subtree as of its node in the forest.
+spec fn Index.lines_up_with(self, scope: read Scope?) -> Bool {
+  every part: Subtree { is_eligible(part, scope) == allows(scope, @forest.top(part)) }
+}
+
+proof fn focus_is_right<Label: Key + Copy + Owned>(index: Index<Label>, focus: [Int]?) {
+  claim every part: Subtree {
+    if index.forest.owns(part) {
+      is_focused(part, focus) == is_in_focus(index.forest, index.forest.top(part), focus)
+    }
+  }
+
+  trees_are_apart(index.forest)
+}
+
 // Whether these are the nearest of the subtrees that a search within `max_distance` finds.
 spec fn Index.are_nearest_within(
   self,
@@ -232,16 +253,18 @@ spec fn Index.are_nearest_within(
   query: Query<Label>,
   count: Int,
   max_distance: F64,
+  scope: read Scope?,
 ) -> Bool {
   all_apart(hits)
     and is_nearest_first(hits)
     and hits.size <= count
     and (every hit in hits {
       @is_near(query, hit.subtree, max_distance)
+        and is_eligible(hit.subtree, scope)
         and identical(hit.distance, @distance(query, hit.subtree))
     })
     and every part: Subtree {
-      if @is_near(query, part, max_distance) {
+      if @is_near(query, part, max_distance) and is_eligible(part, scope) {
         is_outdone(part, @distance(query, part), hits, count)
       }
     }
@@ -302,8 +325,9 @@ proof fn family_is_right<Label: Key + Copy + Owned>(
   group: Group,
   family: Family<Label>,
 ) {
+  require index.lines_up_with(asked.scope)
   require identical(asked.forest, index.forest), asked.is_right(group), is_made_from(family, group)
-  claim index.is_whole(family, asked.max_distance, asked.min_size)
+  claim index.is_whole(family, asked.max_distance, asked.min_size, asked.scope)
   claim every part: Subtree {
     if index.has(part) {
       index.is_in_family(part, family) == group.covers(index.forest, index.forest.top(part))
@@ -331,7 +355,9 @@ proof fn family_is_right<Label: Key + Copy + Owned>(
 
   prove index.are_unrelated(family.copies)
   prove every part: Subtree {
-    if index.is_near(:subtree(center), part, asked.max_distance) and part.size >= asked.min_size {
+    if index.is_near(:subtree(center), part, asked.max_distance)
+        and part.size >= asked.min_size
+        and is_eligible(part, asked.scope) {
       any hit in group.copies { has_node(forest, hit.subtree, forest.top(part)) }
     }
   } by {
@@ -342,17 +368,23 @@ proof fn family_is_right<Label: Key + Copy + Owned>(
 proof fn subtrees_with_copies_are_wanted<Label: Key + Copy + Owned>(
   index: Index<Label>,
   asked: Asked,
+  focus: [Int]?,
 ) {
+  require index.lines_up_with(asked.scope)
   require identical(asked.forest, index.forest)
   claim every part: Subtree {
-    if index.has_copy(part, asked.max_distance, asked.min_size) {
-      index.forest.owns(part) and asked.wants(index.forest.top(part))
+    if index.has_copy(part, asked.max_distance, asked.min_size, asked.scope)
+        and is_focused(part, focus) {
+      index.forest.owns(part) and asked.wants(index.forest.top(part), focus)
     }
   } by {
     subtrees_are_right(index)
+    focus_is_right(index, focus)
     prove every other: Subtree {
-      if index.is_near(:subtree(part), other, asked.max_distance) and other.size >= asked.min_size {
-        asked.wants(index.forest.top(part))
+      if index.is_near(:subtree(part), other, asked.max_distance)
+          and other.size >= asked.min_size
+          and is_eligible(other, asked.scope) {
+        asked.wants(index.forest.top(part), focus)
       }
     } by {
       copies_are_right(index, part, other, asked.max_distance)
@@ -363,20 +395,32 @@ proof fn subtrees_with_copies_are_wanted<Label: Key + Copy + Owned>(
 proof fn families_are_right<Label: Key + Copy + Owned>(
   index: Index<Label>,
   asked: Asked,
+  focus: [Int]?,
   found: [Group],
   all: [Family<Label>],
 ) {
+  require index.lines_up_with(asked.scope)
   require identical(asked.forest, index.forest), asked.are_right(found), asked.are_separate(found)
+  require every group in found {
+    is_in_focus(index.forest, index.forest.top(group.center), focus)
+  }
+
   require every node in 0..index.forest.size() {
-    if asked.wants(node) { asked.is_covered(found, node) }
+    if asked.wants(node, focus) { asked.is_covered(found, node) }
   }
 
   require all.size == found.size, every at, family in all { is_made_from(family, found[at]) }
-  claim every family in all { index.is_whole(family, asked.max_distance, asked.min_size) }
-  claim index.overlook_no_copy(all, asked.max_distance, asked.min_size) and index.are_separate(all)
+  claim every family in all {
+    index.is_whole(family, asked.max_distance, asked.min_size, asked.scope)
+  }
+
+  claim every family in all { is_focused(family.center, focus) }
+  claim index.overlook_no_copy(all, asked.max_distance, asked.min_size, asked.scope, focus)
+    and index.are_separate(all)
 
   prove every at, family in all {
-    index.is_whole(family, asked.max_distance, asked.min_size) and index.has(family.center)
+    index.is_whole(family, asked.max_distance, asked.min_size, asked.scope)
+      and index.has(family.center)
   } by {
     family_is_right(index, asked, found[at], family)
   }
@@ -391,7 +435,9 @@ proof fn families_are_right<Label: Key + Copy + Owned>(
     family_is_right(index, asked, group, all[at])
   }
 
-  subtrees_with_copies_are_wanted(index, asked)
+  subtrees_are_right(index)
+  focus_is_right(index, focus)
+  subtrees_with_copies_are_wanted(index, asked, focus)
 }
 
 // Whether a list has the surplus of just those fragments that have ids, or else of just the others.

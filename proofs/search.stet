@@ -133,15 +133,18 @@ spec fn could_match(runs: Runs, run: Int, shared: Int, assumed: Int, sieve: Siev
   shared > 0 and most >= sieve.least and sieve.admits(most, runs.fewest(run))
 }
 
-// Whether each of these nodes was found, if it's a match.
+// Whether each of these nodes was found, if it's an eligible match.
 spec fn Probe.are_found(
   self,
   found: [Near],
   forest: Forest,
   nodes: [u32],
   max_distance: F64,
+  scope: read Scope?,
 ) -> Bool {
-  every node in nodes { @is_found(found, forest, node, max_distance) }
+  every node in nodes {
+    not allows(scope, node) or @is_found(found, forest, node, max_distance)
+  }
 }
 
 spec fn Probe.is_found(self, found: [Near], forest: Forest, node: Int, max_distance: F64) -> Bool {
@@ -177,15 +180,19 @@ proof fn all_are_found(
   candidates: [Int],
   found: [Near],
   max_distance: F64,
+  scope: read Scope?,
 ) {
   require runs.cover(forest), are_matches(found, probe, forest, max_distance)
   require every run in 0..runs.size() {
     if probe.reaches(forest, runs, run, max_distance) { candidates.has(run) }
   }
 
-  require every run in candidates { probe.are_found(found, forest, runs.run(run), max_distance) }
+  require every run in candidates {
+    probe.are_found(found, forest, runs.run(run), max_distance, scope)
+  }
+
   claim every subtree: Subtree {
-    if probe.matches(forest, subtree, max_distance) {
+    if probe.matches(forest, subtree, max_distance) and allows(scope, forest.top(subtree)) {
       any near in found { near.subtree == subtree }
     }
   } by {
@@ -215,12 +222,15 @@ proof fn joint_probe_finds_copies(
   nested: [u32],
   max_distance: Distance,
   min_size: Int,
+  scope: read Scope?,
 ) {
   require probe.is_joint(forest, nested)
   claim every at, node in nested {
-    if forest.has_copy(node, max_distance, min_size) {
+    if has_copy(forest, node, max_distance, min_size, scope) {
       any subtree: Subtree {
-        probe.matches(forest, subtree, loosened(max_distance)) and subtree.size >= min_size
+        probe.matches(forest, subtree, loosened(max_distance))
+          and subtree.size >= min_size
+          and allows(scope, forest.top(subtree))
       }
     }
   } by {
