@@ -32,6 +32,7 @@ pub type Forest {
     and sizes_nest(@node_counts)
     and are_roots(@roots, @node_counts)
   claim have_fragments(@rooted, @inner, @node_counts)
+  claim @labels.size == @node_counts.size
 
 // The fragments of node n are those from starts[n] up to starts[n + 1].
 type FragmentsByNode { ids: List<FragmentId> = [], starts: List<u32> = [0] }
@@ -114,6 +115,8 @@ fn store_nodes<Label: Key + Copy + Owned>(
   claim rooted.adds(old rooted, :rooted, tree, tree.size(), dictionary)
   claim inner.adds(old inner, :inner, tree, tree.size(), dictionary)
   claim adds_sizes(old node_counts, node_counts, tree, tree.size())
+  claim (old labels).is_prefix_of(labels) and labels.size == old labels.size + tree.size()
+  claim has_labels(labels, old labels.size, tree, dictionary)
 
   nodes = numbered(tree, edit dictionary)
   labels.extend(nodes.labels)
@@ -333,6 +336,7 @@ pub spec fn Forest.holds<Label: Key + Copy + Owned>(
 ) -> Bool {
   0 <= number < @roots.size
     and is_stored(@rooted, @inner, @node_counts, @roots[number], tree, dictionary)
+    and has_labels(@labels, @roots[number], tree, dictionary)
 }
 
 pub spec fn Forest.holds_just<Label: Key + Copy + Owned>(
@@ -345,5 +349,7 @@ pub spec fn Forest.holds_just<Label: Key + Copy + Owned>(
 
 // Whether this has all of an earlier forest's trees, unchanged.
 pub spec fn Forest.extends(self, earlier: Forest) -> Bool {
-  earlier.roots.is_prefix_of(@roots) and keeps_nodes(earlier, @rooted, @inner, @node_counts)
+  earlier.roots.is_prefix_of(@roots)
+    and earlier.labels.is_prefix_of(@labels)
+    and keeps_nodes(earlier, @rooted, @inner, @node_counts)
 }

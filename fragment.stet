@@ -231,4 +231,8 @@ fn Dictionary.label(self, id: LabelId) -> Label? {
 }
 
 // The label that an id stands for, which mustn't be blank.
-pub fn Dictionary.known_label(self, id: LabelId) -> read Label { @labels.key_at(id - 1) }
+pub fn Dictionary.known_label(self, id: LabelId) -> read Label {
+  claim id < @names().size and identical(@names()[id], some(result))
+
+  @labels.key_at(id - 1)
+}

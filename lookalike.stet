@@ -16,7 +16,7 @@ import ./grams {
 import ./postings { Postings }
 import ./profile { Profile, common_ids_are_common_grams, ids_count_as_grams, shared_is_common }
 import ./runs { Runs }
-import ./scope as scopes { allows, is_in_focus }
+import ./scope as scopes { allows, has_verdict, is_in_focus }
 import ./search { Probe, Searcher }
 import ./subtree {
   Hit, all_apart, is_apart, is_nearest_first, is_outdone, nearest_apart, outermost,
@@ -161,7 +161,18 @@ pub fn Index.scope<Label: Key + Copy + Owned, E>(
   self,
   verdict_on: fn(Subtree, Label) -> Verdict fails E,
 ) -> Scope fails E {
-  Scope.of(@forest, @dictionary, verdict_on)
+  claim if succeeds { @suits(result) }
+  claim if succeeds {
+    every part: Subtree {
+      if @has(part) { result.has(part) == @is_accepted(part, verdict_on) }
+    }
+  }
+
+  proof tree_sizes_are_right(self)
+  proof trees_are_apart(@forest)
+  proof subtrees_are_right(self)
+  proof ancestry_is_right(self)
+  Scope.of(@forest, @dictionary, verdict_on, @trees)
 }
 
 fn Index.check_fits(self, scope: read Scope?) {

@@ -58,6 +58,17 @@ spec fn Index.is_near(self, query: Query<Label>, part: Subtree, max_distance: F6
   @may_pair(query, part) and @distance(query, part) <= max_distance
 }
 
+// Whether a scope's test accepts a subtree, and shuts out nothing that it's in.
+spec fn Index.is_accepted<Label: Key + Copy + Owned, E>(
+  self,
+  part: Subtree,
+  verdict_on: fn(Subtree, Label) -> Verdict fails E,
+) -> Bool {
+  has_verdict(@trees, part, :accept, verdict_on) and every outer: Subtree {
+    if @has(outer) and @is_in(part, outer) { not has_verdict(@trees, outer, :shut_out, verdict_on) }
+  }
+}
+
 spec fn is_eligible(part: Subtree, scope: read Scope?) -> Bool {
   if scope is some(given) { given.has(part) } else { true }
 }

@@ -1,7 +1,10 @@
 // Says which of a forest's subtrees a search is about.
+part proofs/scope
+
 import ./forest { Forest, Node, trees_are_apart }
 import ./fragment { Dictionary }
 import ./subtree { Subtree }
+import ./tree { Tree }
 
 // Only a subtree that's accepted is eligible. Those inside one that's passed over may still be, and
 // those inside one that's shut out aren't.
@@ -14,12 +17,32 @@ internal fn Scope.of<Label: Key + Copy + Owned, E>(
   forest: Forest,
   dictionary: Dictionary<Label>,
   verdict_on: fn(Subtree, Label) -> Verdict fails E,
+  trees: ProofOnly<List<Tree<Label>>>,
 ) -> Scope fails E {
+  proved require forest.holds_just(trees, dictionary)
+  claim if succeeds { result.fits(forest) }
+  claim if succeeds {
+    every part: Subtree {
+      if forest.owns(part) {
+        result.has(part) == is_chosen(forest, trees, part, verdict_on)
+      }
+    }
+  }
+
+  proof trees_are_apart(forest)
   var is_eligible = List<Bool>()
   for tree, root in forest.roots {
+    invariant is_eligible.size == (forest.roots.get(tree) else forest.size())
+    invariant follows(is_eligible, forest, trees, verdict_on)
+
     while is_eligible.size < forest.end(root) {
+      invariant root <= is_eligible.size <= forest.past(root)
+      invariant follows(is_eligible, forest, trees, verdict_on)
+
       node = is_eligible.size
       subtree = Subtree.at(tree, node - root, forest.node_count(node))
+      prove forest.owns(subtree) and forest.top(subtree) == node
+      proof node_has_one_subtree(forest, subtree)
       match verdict_on(subtree, dictionary.known_label(forest.labels[node])) {
         :accept => is_eligible.push(true)
         :pass_over => is_eligible.push(false)
@@ -63,6 +86,19 @@ internal fn focused_nodes(forest: Forest, focus: [Int]?) -> List<Bool> {
   }
 
   is_focused
+}
+
+// Whether a test gives this verdict on a subtree and its root's label.
+internal spec fn has_verdict<Label: Owned, E>(
+  trees: [Tree<Label>],
+  part: Subtree,
+  verdict: Verdict,
+  verdict_on: fn(Subtree, Label) -> Verdict fails E,
+) -> Bool {
+  part.tree < trees.size
+    and part.position < trees[part.tree].size()
+    and verdict_on(part, trees[part.tree].labels[part.position]) returns given
+    and given == verdict
 }
 
 spec fn Scope.has_node(self, node: Int) -> Bool {

@@ -193,6 +193,18 @@ spec fn is_stored<Label: Key + Copy + Owned>(
   }
 }
 
+spec fn has_labels<Label: Key + Copy + Owned>(
+  labels: [LabelId],
+  root: Int,
+  tree: Tree<Label>,
+  dictionary: Dictionary<Label>,
+) -> Bool {
+  names = dictionary.names()
+  0 <= root and root + tree.size() <= labels.size and every top, label in tree.labels {
+    labels[root + top] < names.size and identical(names[labels[root + top]], some(label))
+  }
+}
+
 spec fn FragmentsByNode.has_tree<Label: Key + Copy + Owned>(
   self,
   root: Int,

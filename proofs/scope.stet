@@ -1,0 +1,41 @@
+part of scope
+
+// Whether the subtrees so far are marked as the test says, and none that's shut out is unfinished.
+spec fn follows<Label: Owned, E>(
+  is_eligible: [Bool],
+  forest: Forest,
+  trees: [Tree<Label>],
+  verdict_on: fn(Subtree, Label) -> Verdict fails E,
+) -> Bool {
+  every part: Subtree {
+    top = forest.top(part)
+    if forest.owns(part) and top < is_eligible.size {
+      is_eligible[top] == is_chosen(forest, trees, part, verdict_on)
+        and if has_verdict(trees, part, :shut_out, verdict_on) {
+          top + part.size <= is_eligible.size
+        }
+    }
+  }
+}
+
+spec fn is_chosen<Label: Owned, E>(
+  forest: Forest,
+  trees: [Tree<Label>],
+  part: Subtree,
+  verdict_on: fn(Subtree, Label) -> Verdict fails E,
+) -> Bool {
+  has_verdict(trees, part, :accept, verdict_on) and every outer: Subtree {
+    if forest.owns(outer) and outer.contains(part) {
+      not has_verdict(trees, outer, :shut_out, verdict_on)
+    }
+  }
+}
+
+proof fn node_has_one_subtree(forest: Forest, subtree: Subtree) {
+  require forest.owns(subtree)
+  claim every part: Subtree {
+    if forest.owns(part) and forest.top(part) == forest.top(subtree) { part == subtree }
+  }
+
+  trees_are_apart(forest)
+}
