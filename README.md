@@ -58,6 +58,7 @@ first threshold. Different trees can have the same fragments, so 0 doesn't prove
 | `index.within(query, max_distance)` | Returns the matches at that distance or less, nearest first. One that's inside another is left out. |
 | `index.nearest(query, count)` | Returns the nearest matches that don't overlap, and none that shares no fragment. |
 | `index.families(max_distance, min_size)` | Returns each family's `center` and its `copies`, largest center first, among the subtrees of at least `min_size` nodes. |
+| `index.scope((subtree, label) => …)` | Returns a `Scope`, which any of those three searches takes as `scope:`. `families` also takes a `focus:`. See [Scopes and focus](#scopes-and-focus). |
 | `index.path(subtree)` | Returns which child to take at each step from the tree's root. |
 | `index.subtree(tree, path)` | Returns the subtree at such a path, if there is one. |
 | `compare(first, second)` | Returns two whole trees' distance and unshared fragments, with no index. |
@@ -71,6 +72,74 @@ A family's copies are near its center, and may be farther from each other. Every
 near copy, both of at least `min_size` nodes, is in a family or inside a member of one. No center is
 inside another family, though a copy may be.
 
+## Scopes and focus
+Filtering a search's answers can't give you just the copied functions, since a larger match has
+already hidden the smaller. So say beforehand which subtrees are eligible, with a scope, and which
+trees you want families for, with a focus. This is demo/functions.stet:
+
+```stet
+import local/lookalike { Index, Tree }
+
+data Node { label: Text, children: List<Node> = [] }
+
+fn function(statements: [Str]) -> Node {
+  Node { label: "fn", children: statements.map(label => Node { label }) }
+}
+
+fn file(label: Str, take functions: List<Node>) -> Tree<Text> {
+  Tree.new(Node { label, children: functions }, node => node.label, node => node.children)
+}
+
+fn main() {
+  index = Index.new([
+    file("module", [function(["x"]), function(["a", "b", "c", "d"])]),
+    file("generated", [function(["a", "b", "c"])]),
+    file("module", [function(["a", "b", "c"])]),
+  ])
+
+  functions = index.scope((_, label) => match label {
+    "generated" => :shut_out
+    "fn" => :accept
+    else => :pass_over
+  })
+
+  for family in index.families(max_distance: 0.4, min_size: 3, scope: functions, focus: [2]) {
+    Console.print("tree {family.center.tree} at {index.path(family.center)} is like")
+    for found in family.copies {
+      path = index.path(found.subtree)
+      Console.print("  tree {found.subtree.tree} at {path}: {found.distance.to_fixed(2)}")
+    }
+  }
+}
+```
+```text
+tree 2 at [0] is like
+  tree 0 at [1]: 0.33
+```
+
+A scope's test is given a subtree and its root's label, and returns a `Verdict`:
+
+| Verdict | The subtree | Those inside it |
+|-|-|-|
+| `:accept` | is eligible | are tested in turn |
+| `:pass_over` | isn't | are tested in turn |
+| `:shut_out` | isn't | aren't tested, and aren't eligible |
+
+The test runs only while the scope is made, by tree and then in preorder, and its failure is passed
+on. Make a scope once, and pass it to any number of searches. An index can have several.
+
+In a scope, only eligible subtrees are matches, centers or copies. The others hide nothing, and don't
+count among the nearest. A query needn't be eligible. Distances and unshared fragments don't change,
+so a part that's shut out still counts in the subtrees around it.
+
+A focus lists trees by number, in any order and with any repeats. Only their subtrees are tried as
+centers, so an empty focus gives no families. Copies come from every tree, and may be larger than
+their center.
+
+A search panics if its focus has a number that names no tree, or its scope was made for trees that
+differ in number or in any one's size. No other difference is noticed, so make new scopes when you
+make a new index.
+
 ## Size and speed
 Trees can be of any depth or width, but mustn't have cycles. An index holds up to 536 million nodes
 with the default shape, and fails with `TooLarge` beyond that. On a million nodes of Python syntax
@@ -82,6 +151,21 @@ trees, on one core, a program that ran all of these peaked at about 500 MB:
 | `within` 0.3 | 2 ms |
 | The 10 `nearest` | 3 to 20 ms |
 | `families` within 0.2, of 20 nodes or more | 1 to 3.5 s |
+
+Scopes and focus were timed on another million nodes of Python, in 738 files. The scope accepts just
+the functions, and the families are again within 0.2, of 20 nodes or more:
+
+| Job | Time |
+|-|-|
+| Making the scope | 3 ms |
+| All `families`, with no scope | 1.7 s |
+| All `families` in the scope | 0.6 s |
+| `families` focused on one file | 6 ms for the median file, and 39 ms for the slowest |
+| The same, in the scope | 5 ms, and 22 ms |
+
+Making a scope takes one pass over the index, at any depth or width, and a byte for each node. Of two
+identical lists nested 100,000 deep, shutting one out and then getting the families at 0 and at 0.2
+takes 0.1 s.
 
 At a threshold of 0, `families` finds its copies in about the time that indexing takes. At any other,
 it searches once for each subtree that isn't yet in a family, which can be quadratic:
@@ -95,38 +179,49 @@ it searches once for each subtree that isn't yet in a family, which can be quadr
 Each `within` or `nearest` takes some time in proportion to the index, however small its query.
 
 ## What's proved, and what's tested
-These are proved for Int and Text labels, for every forest, fragment shape and threshold, of every
-call that returns. They're stated about the `Tree`s that you pass in. grams.stet defines a subtree's
-fragments and the distance, and rules.stet the other words, with no reference to the index.
+These are proved for Int and Text labels, for every forest, fragment shape, threshold, scope and
+focus, of every call that returns. They're stated about the `Tree`s that you pass in. grams.stet
+defines a subtree's fragments and the distance, and rules.stet the other words, with no reference to
+the index. With no scope every subtree is eligible, and with no focus every tree is focused.
 - **Distances are true.** Every distance from `compare`, `within`, `nearest` and `families` is the
   one that comparing all the fragment counts directly gives. `missing` and `extra` list just the
   fragments whose counts differ, once each, with those amounts.
 - **Identical subtrees are at distance 0,** wherever they stand.
+- **A scope is what its test says.** A subtree is eligible just if the test accepts it and shuts out
+  none of its ancestors, given each one's own label. This is for a test that has no side effects
+  and can't fail.
+- **Nothing ineligible is reported,** as a match, a center or a copy. Each center is in a focused
+  tree.
 - **`within` misses nothing.** Each match is within the threshold, and none is inside another. Every
-  subtree that's within it is a match or is inside one, apart from a `:subtree` query, its ancestors
-  and its descendants. The nearest come first.
+  eligible subtree that's within it is a match or is inside one, apart from a `:subtree` query, its
+  ancestors and its descendants. The nearest come first.
 - **Nothing is paired with its own ancestor.** No match is a `:subtree` query or a family's center,
   or an ancestor or a descendant of it, or of another match in its list. Each reported position and
   size is that of a real node and its descendants.
 - **`nearest` passes over nothing nearer.** It returns at most `count` matches, nearest first, and
-  each shares a fragment with the query. Any other subtree that shares one, and could be paired with
-  the query, is inside or around a match that's at least as near, or else there are `count` matches
-  and all are at least as near.
+  each shares a fragment with the query. Any other eligible subtree that shares one, and could be
+  paired with the query, is inside or around a match that's at least as near, or else there are
+  `count` matches and all are at least as near.
 - **`families` overlooks no copy.** A family's copies are just the outermost subtrees within the
-  threshold of its center, among those of at least `min_size` nodes. Every subtree that has a near
-  copy, both of that size, is in a family or inside a member of one. No center is in or inside
-  another family. The largest centers come first.
+  threshold of its center, among the eligible ones of at least `min_size` nodes. Every subtree of a
+  focused tree that has a near copy, both eligible and of that size, is in a family or inside a
+  member of one. No center is in or inside another family. The largest centers come first.
 - **Only what's too large is refused.** A call fails with `TooLarge` just if its trees together have
   more nodes than the shape allows. A call that's given a subtree whose tree, position and size
-  aren't those of one of the index's never returns.
+  aren't those of one of the index's never returns. Nor does one that's given a scope for trees of
+  another number or size, or a focus with a number that names no tree.
 
 These are only tested, mostly against a slow model on generated forests and fragment shapes:
 - That `Tree.new` and `Tree.unfold` copy your nodes' labels and structure, call your functions once
   for each node and pass on their failures. The proofs start from the copy.
 - That `index.path` and `index.subtree` go to the right node.
+- That a scope's test is called once for each subtree, in order, and never inside one that's shut
+  out, and that its failure is passed on.
 - How ties are broken, and how a fragment prints.
+- That a scope of everything, or a focus on every tree, gives the very same answers as none.
 - That calls do return, without a panic, and how long they take. test/large.stet runs a million
-  nodes, and trees 100,000 deep. test/growth.stet limits the time of paths and of some `families`.
+  nodes, and trees 100,000 deep. test/growth.stet limits the time of paths, of making a scope and of
+  some `families`.
 
-Indexes and arithmetic are checked at run time, as are a threshold's being from 0 to 1 and a
-subtree's being one of the index's. Nothing is proved here for other types of label.
+Indexes and arithmetic are checked at run time, as are a threshold's being from 0 to 1, and that a
+subtree, a scope or a focus belongs to the index. Nothing is proved here for other types of label.
