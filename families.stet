@@ -130,7 +130,6 @@ fn exact_group_around(
   claim asked.is_group_around(center, result)
 
   candidates = fingerprints.like(center).filter(node => node != center and is_in_scope(node, scope))
-  proof exact_copies_are_others(forest, center, max_distance)
   prove every node in candidates { allows(scope, node) }
   prove every node in 0..forest.size() {
     if forest.are_copies(center, node, max_distance) and allows(scope, node) {

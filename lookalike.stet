@@ -6,7 +6,7 @@ pub module
 part rules, proofs/lookalike
 
 import ./families { Asked, Group, groups, has_node }
-import ./forest { Forest, max_nodes, subtrees_are_the_trees, trees_are_apart, trees_are_kept }
+import ./forest { Forest, max_nodes, subtrees_are_the_trees, trees_are_kept }
 import ./fragment { Dictionary, meanings_are_distinct, spells }
 import ./grams {
   Gram, are_identical, common, common_is_symmetric, common_only_counts, distance_between, grams,
@@ -169,8 +169,6 @@ pub fn Index.scope<Label: Key + Copy + Owned, E>(
   }
 
   proof tree_sizes_are_right(self)
-  proof trees_are_apart(@forest)
-  proof subtrees_are_right(self)
   proof ancestry_is_right(self)
   Scope.of(@forest, @dictionary, verdict_on, @trees)
 }
@@ -179,7 +177,6 @@ fn Index.check_fits(self, scope: read Scope?) {
   claim @suits(scope) and @lines_up_with(scope)
 
   proof tree_sizes_are_right(self)
-  proof trees_are_apart(@forest)
   if scope is some(given) and not given.fits(@forest) { panic("the scope is from another index") }
 }
 

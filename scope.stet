@@ -33,7 +33,6 @@ internal fn Scope.of<Label: Key + Copy + Owned, E>(
   var is_eligible = List<Bool>()
   for tree, root in forest.roots {
     invariant is_eligible.size == (forest.roots.get(tree) else forest.size())
-    invariant follows(is_eligible, forest, trees, verdict_on)
 
     while is_eligible.size < forest.end(root) {
       invariant root <= is_eligible.size <= forest.past(root)
@@ -78,7 +77,6 @@ internal fn focused_nodes(forest: Forest, focus: [Int]?) -> List<Bool> {
       is_marked == any done in trees[..at] { forest.is_in_tree(node, done) }
     }
 
-    proof trees_are_apart(forest)
     root = forest.roots[tree]
 
     // A large tree may be listed many times.

@@ -73,16 +73,6 @@ spec fn Asked.are_all_hits(self, probe: Probe, hits: [Hit]) -> Bool {
     }
 }
 
-// The threshold may be -0.0, which equals 0.0 but isn't identical to it.
-proof fn exact_copies_are_others(forest: Forest, node: Int, max_distance: F64) {
-  require max_distance == 0.0
-  claim every other in 0..forest.size() {
-    if forest.are_copies(node, other, max_distance) {
-      other != node and forest.are_copies(node, other, 0.0)
-    }
-  }
-}
-
 proof fn hits_are_the_copies(asked: Asked, probe: Probe, center: Subtree, copies: [Hit]) {
   spec forest = asked.forest
 

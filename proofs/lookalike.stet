@@ -236,16 +236,6 @@ spec fn Index.lines_up_with(self, scope: read Scope?) -> Bool {
   every part: Subtree { is_eligible(part, scope) == allows(scope, @forest.top(part)) }
 }
 
-proof fn focus_is_right<Label: Key + Copy + Owned>(index: Index<Label>, focus: [Int]?) {
-  claim every part: Subtree {
-    if index.forest.owns(part) {
-      is_focused(part, focus) == is_in_focus(index.forest, index.forest.top(part), focus)
-    }
-  }
-
-  trees_are_apart(index.forest)
-}
-
 // Whether these are the nearest of the subtrees that a search within `max_distance` finds.
 spec fn Index.are_nearest_within(
   self,
@@ -379,7 +369,6 @@ proof fn subtrees_with_copies_are_wanted<Label: Key + Copy + Owned>(
     }
   } by {
     subtrees_are_right(index)
-    focus_is_right(index, focus)
     prove every other: Subtree {
       if index.is_near(:subtree(part), other, asked.max_distance)
           and other.size >= asked.min_size
@@ -436,7 +425,6 @@ proof fn families_are_right<Label: Key + Copy + Owned>(
   }
 
   subtrees_are_right(index)
-  focus_is_right(index, focus)
   subtrees_with_copies_are_wanted(index, asked, focus)
 }
 

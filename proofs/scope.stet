@@ -36,6 +36,4 @@ proof fn node_has_one_subtree(forest: Forest, subtree: Subtree) {
   claim every part: Subtree {
     if forest.owns(part) and forest.top(part) == forest.top(subtree) { part == subtree }
   }
-
-  trees_are_apart(forest)
 }
