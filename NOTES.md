@@ -1,10 +1,7 @@
 # Notes
 
 ## Open questions
-- **Should a scope be refused by an index whose trees have the same sizes, but aren't the same?**
-  Today only the number of trees and their sizes are compared. Such an index takes the scope for its
-  own, and a subtree is eligible if the one at its tree and position was. So after two trees of one
-  size are swapped, or a label is changed, an old scope silently means something else.
+None.
 
 ## Rules that must always hold
 With no scope every subtree is eligible, and with no focus every tree is focused.
@@ -16,12 +13,13 @@ With no scope every subtree is eligible, and with no focus every tree is focused
 4. Whatever the scope and focus, no match of a search, or copy in a family, is inside another of the
    same list, and no family's center is in or inside another family.
 5. Every eligible subtree of a focused tree that has an eligible near copy, both large enough, is in
-   a family or inside a member of one.
+   a family or inside a member of one. Across trees, that's only if such a copy is in another tree.
 6. The fragments reported as unshared are exactly those whose counts differ, by those amounts. A
    scope changes neither them nor any distance.
 7. No search reports anything ineligible. An ineligible subtree hides nothing, uses up none of the
    nearest search's count, and gives nothing a family.
 8. A scope that accepts everything, or a focus on every tree, changes no answer.
+9. Across trees, every family has members in at least two trees.
 
 ## Other rules
 - The nearest search prefers the nearer subtree to the larger. It then passes over whatever is inside
@@ -29,11 +27,16 @@ With no scope every subtree is eligible, and with no focus every tree is focused
 - A family is a center and its near copies, which are the largest eligible subtrees within the
   threshold of that center. Centers are tried largest first, and a subtree that's in or inside a
   family already isn't tried.
+- Across trees, a subtree becomes a center only if it has an eligible, large enough near copy in
+  another tree, focused or not. One that has none hides nothing, and may still be a copy. A family
+  lists the copies in its center's own tree too.
 - A copy may lie inside another family's member. A match is a pair, and that one's center would
   otherwise go unreported.
 - A subtree may be a copy in several families.
 - A subtree is known by its tree, position and size alone, so an index takes one from another index
   for its own if those agree.
+- An index knows a scope by the number and sizes of its trees alone. It takes another index's scope
+  for its own if those agree, and a subtree is then eligible if the one at its tree and position was.
 - Matches at the same distance are listed larger first, and then by tree and position. Centers of the
   same size are tried by tree and position, whatever the order of the focus.
 - The order of children matters, and labels match only if they're equal.
