@@ -12,6 +12,8 @@ import ./subtree { Hit, Subtree, all_apart, is_apart, is_nearest_first, outermos
 
 pub data Group { center: Subtree, copies: List<Hit> }
 
+fn Group.reaches_across(self) -> Bool { @copies.any(hit => hit.subtree.tree != @center.tree) }
+
 // Tries each eligible subtree of a focused tree as a center, largest first, unless it's in or
 // inside an earlier group.
 //
@@ -25,6 +27,7 @@ internal fn groups(
   min_size: Size,
   scope: read Scope?,
   focus: [Int]?,
+  across_trees: Bool,
 ) -> List<Group> {
   spec asked = Asked { forest, max_distance, min_size, scope }
 
@@ -68,6 +71,7 @@ internal fn groups(
     }
 
     group = around else continue
+    if across_trees and not group.reaches_across() { continue }
     proof new_group_is_separate(asked, found, centers, at, group, focus)
 
     settle(forest, group, edit is_settled)

@@ -312,12 +312,16 @@ pub data Family<Label: Owned> { center: Subtree, copies: List<Match<Label>> }
 //
 // A focus lists trees by number. Only their subtrees are tried as centers, so only they are sure to
 // be covered. Copies still come from every tree, and may be larger than their center.
+//
+// With `across_trees`, a subtree is a center, or is sure to be covered, only if it has a near copy
+// in another tree. A family still lists the copies in its center's own tree.
 pub fn Index.families(
   self,
   max_distance: Distance,
   min_size: Size,
   scope: read Scope? = none,
   focus: [Int]? = none,
+  across_trees: Bool = false,
 ) -> List<Family<Label>> {
   claim every family in result {
     are_apart(family.copies)
@@ -337,7 +341,7 @@ pub fn Index.families(
   @check_fits(scope)
   @check_has_trees(focus)
   var searcher = @searcher()
-  found = groups(@forest, edit searcher, max_distance, min_size, scope, focus)
+  found = groups(@forest, edit searcher, max_distance, min_size, scope, focus, across_trees)
   all = found.map(group => @family(group))
   spec asked = Asked { forest: @forest, max_distance, min_size, scope }
   proof families_are_right(self, asked, focus, found, all)

@@ -16,6 +16,7 @@ pub data Arguments<Label: Owned> {
   verdict_on: fn(Subtree, Label) -> Verdict,
   scope: Scope?,
   focus: List<Int>?,
+  across_trees: Bool,
 }
 
 fn call_each<Label: Key + Copy + Owned>(given: Arguments<Label>) {
@@ -27,7 +28,7 @@ fn call_each<Label: Key + Copy + Owned>(given: Arguments<Label>) {
   _ = index.scope(given.verdict_on)
   _ = index.within(given.query, given.max_distance, given.scope)
   _ = index.nearest(given.query, given.number, given.scope)
-  _ = index.families(given.max_distance, given.number, given.scope, given.focus)
+  _ = index.families(given.max_distance, given.number, given.scope, given.focus, given.across_trees)
   _ = index.subtree(given.number, given.steps)
   _ = index.path(given.subtree)
 }

@@ -8,7 +8,7 @@ import ./samples {
 }
 
 // Each family's members, with its center first.
-fn members(families: [Family<Text>]) -> List<List<(Int, Int)>> {
+pub fn members(families: [Family<Text>]) -> List<List<(Int, Int)>> {
   families.map(
     family => [(Int(family.center.tree), Int(family.center.position))] + places(family.copies)
   )
@@ -50,9 +50,9 @@ test "a copy that's just large enough is found beside the foot of a long stem" {
 
 test "an empty index has no families" { expect indexed([]).families(1.0, 0).is_empty() }
 
-type Tenths = Int where 0 <= it <= 10
+pub type Tenths = Int where 0 <= it <= 10
 
-fn as_kin(families: [Family<Text>]) -> List<Kin> {
+pub fn as_kin(families: [Family<Text>]) -> List<Kin> {
   families.map(family => Kin {
     tree: family.center.tree,
     position: family.center.position,

@@ -107,7 +107,13 @@ pub fn nearest(all: [Place], query: Counts, count: Int) -> List<Answer> {
 
 pub data Kin { tree: Int, position: Int, copies: List<Answer> }
 
-pub fn families(all: [Place], max_distance: F64, min_size: Int, focus: [Int]? = none) -> List<Kin> {
+pub fn families(
+  all: [Place],
+  max_distance: F64,
+  min_size: Int,
+  focus: [Int]? = none,
+  across_trees: Bool = false,
+) -> List<Kin> {
   large = all.filter(place => place.size >= min_size)
   var found = List<Kin>(), members = List<Place>()
   for center in large.sorted_by(place => -place.size) {
@@ -115,6 +121,7 @@ pub fn families(all: [Place], max_distance: F64, min_size: Int, focus: [Int]? = 
     if members.any(member => center.is_in(member)) { continue }
     copies = within(apart_from(large, center), center.counts, max_distance)
     if copies.is_empty() { continue }
+    if across_trees and copies.all(near => near.tree == center.tree) { continue }
     members.push(center)
     for found_copy in copies {
       members.push(place_at(all, found_copy.tree, found_copy.position))

@@ -1,0 +1,104 @@
+import runtime
+import sim
+import tasks
+import ./families { Tenths, as_kin, members }
+import ./model
+import ./samples { Judge, Node, SmallWidth, World, distances, functions, indexed }
+
+test "a family within one tree is left out" {
+  index = indexed(["m(g(x y) g(x y) fn(a b))", "n(fn(a b) z)"])
+  threshold = each(0.0, 0.2)
+  expect members(index.families(threshold, 3, across_trees: true)) == [[(0, 7), (1, 1)]]
+  expect members(index.families(threshold, 3)) == [[(0, 1), (0, 4)], [(0, 7), (1, 1)]]
+}
+
+test "copies within one tree don't hide a part that another tree shares" {
+  index = indexed(["m(cls(fn(a b) x) cls(fn(a b) x))", "fn(a b)"])
+  threshold = each(0.0, 0.2)
+  families = index.families(threshold, 3, across_trees: true)
+  expect members(families) == [[(0, 2), (0, 7), (1, 0)]]
+  expect distances(families[0].copies) == [0.0, 0.0]
+  expect members(index.families(threshold, 3)) == [[(0, 1), (0, 6)], [(1, 0), (0, 2), (0, 7)]]
+}
+
+test "the copy in another tree has to be near enough and large enough" {
+  index = indexed(["m(fn(a b c d) fn(a b c d))", "fn(a b c)"])
+  families = index.families(0.4, 3, across_trees: true)
+  expect members(families) == [[(0, 1), (0, 6), (1, 0)]]
+  expect distances(families[0].copies) == [0.0, 1.0 / 3.0]
+  expect index.families(0.3, 3, across_trees: true).is_empty()
+  expect index.families(0.4, 5, across_trees: true).is_empty()
+}
+
+test "the copy in another tree has to be eligible" {
+  index = indexed(["m(fn(a b) fn(a b))", "gen(fn(a b))"])
+  threshold = each(0.0, 0.2)
+  expect members(index.families(threshold, 3, across_trees: true)) == [[(0, 1), (0, 4), (1, 1)]]
+  expect index.families(threshold, 3, index.scope(functions), across_trees: true).is_empty()
+}
+
+const focus_trees: List<Str> = ["m(g(x y) g(x y) fn(a b))", "n(fn(a b) fn(a b))"]
+
+test "the copy in another tree needn't be focused" {
+  index = indexed(focus_trees)
+  expect members(index.families(0.0, 3, focus: [0], across_trees: true))
+    == [[(0, 7), (1, 1), (1, 4)]]
+  expect members(index.families(0.0, 3, focus: [1], across_trees: true))
+    == [[(1, 1), (0, 7), (1, 4)]]
+  expect index.families(0.0, 3, focus: [], across_trees: true).is_empty()
+}
+
+test "a focus that names no tree is refused across trees too" {
+  index = indexed(focus_trees)
+  sim.allow_panics(1)
+  expect tasks.isolated(
+    () => index.families(0.0, 3, focus: [2], across_trees: true).size
+  ) fails tasks.StopReport { .. }
+  expect (try runtime.last_stop()).message.contains(
+    "the focus names a tree that isn't in the index"
+  )
+}
+
+test "fewer than two trees have no families across trees" {
+  index = each(indexed(["m(fn(a b) fn(a b))"]), indexed([]))
+  expect index.families(each(0.0, 0.2, 1.0), each(1, 3), across_trees: true).is_empty()
+}
+
+// Each tree has several parts, so that many copies are within one tree.
+fn modules(world: World, are_tall: Bool) -> List<Node> {
+  parts = if are_tall { world.tall_trees(3) } else { world.trees(7, 16) }
+  parts.chunks(if are_tall { 2 } else { 3 }).map(children => Node { label: "m", children })
+}
+
+test "families across trees agree with the model" (
+  world: World,
+  tenths: Tenths,
+  min_size: SmallWidth,
+  are_tall: Bool,
+) {
+  roots = modules(world, are_tall)
+  index = world.index(roots)
+  all = model.places(roots, world.shape())
+  for threshold in [0.0, F64(tenths) / 10.0] {
+    expect as_kin(index.families(threshold, min_size, across_trees: true))
+      == model.families(all, threshold, min_size, across_trees: true)
+  }
+}
+
+test "families across trees, with a scope and a focus, agree with the model" (
+  world: World,
+  judge: Judge,
+  picks: List<u8>,
+  tenths: Tenths,
+  min_size: SmallWidth,
+) {
+  roots = modules(world, are_tall: false)
+  index = world.index(roots)
+  focus = picks.first_items(4).map(pick => Int(pick) % roots.size)
+  eligible = model.eligible(model.places(roots, world.shape()), judge)
+  for threshold in [0.0, F64(tenths) / 10.0] {
+    expect as_kin(
+      index.families(threshold, min_size, judge.scope(index), focus, across_trees: true)
+    ) == model.families(eligible, threshold, min_size, focus, across_trees: true)
+  }
+}
