@@ -1,6 +1,7 @@
 // Gathers a forest's near copies into families.
 part proofs/families
 
+import ./centers { Centers }
 import ./fingerprints { Fingerprints }
 import ./forest { Forest, Node, node_has_a_subtree, trees_are_apart }
 import ./grams { common_is_symmetric, distance_between }
@@ -12,14 +13,13 @@ import ./subtree { Hit, Subtree, all_apart, is_apart, is_nearest_first, outermos
 
 pub data Group { center: Subtree, copies: List<Hit> }
 
-fn Group.reaches_across(self) -> Bool { @copies.any(hit => hit.subtree.tree != @center.tree) }
-
 // Tries each eligible subtree of a focused tree as a center, largest first, unless it's in or
 // inside an earlier group.
 //
 // No center ends up inside a later group's member either. That member would be larger, eligible, in
 // the same focused tree and have a near copy, so it would already have been in or inside a group
-// when the center's turn came.
+// when the center's turn came. Across trees, that doesn't follow for a copy in its center's own
+// tree, which may have no copy in another. So `group_of` leaves out one that's around a center.
 internal fn groups(
   forest: Forest,
   edit searcher: Searcher,
@@ -51,6 +51,7 @@ internal fn groups(
   centers = largest_first(forest, min_size, scope, focus)
   fingerprints = if max_distance == 0.0 { some(Fingerprints.new(forest)) } else { none }
   var found = List<Group>(), is_settled = List.filled(forest.size(), false)
+  var earlier = Centers.new()
   for at, center in centers {
     invariant asked.are_settled(found, is_settled, focus) and asked.are_highest(found, focus)
     invariant every node in centers[..at] { asked.is_done(found, node, focus) }
@@ -60,21 +61,32 @@ internal fn groups(
 
     if is_settled[center] { continue }
     around = if fingerprints is some(known) {
-      exact_group_around(forest, known, center, max_distance, min_size, scope)
+      exact_group_around(
+        forest, known, center, max_distance, min_size, scope, across_trees, earlier,
+      )
     } else {
       for node in without_copies(forest, edit searcher, center, max_distance, min_size, scope) {
         is_settled[node] = true
       }
 
       if is_settled[center] { continue }
-      group_around(forest, edit searcher, center, max_distance, min_size, scope)
+      group_around(
+        forest,
+        edit searcher,
+        center,
+        max_distance,
+        min_size,
+        scope,
+        across_trees,
+        earlier,
+      )
     }
 
     group = around else continue
-    if across_trees and not group.reaches_across() { continue }
     proof new_group_is_separate(asked, found, centers, at, group, focus)
 
     settle(forest, group, edit is_settled)
+    earlier.add(group.center)
     found.push(group)
   }
 
@@ -102,6 +114,8 @@ fn group_around(
   max_distance: Distance,
   min_size: Size,
   scope: read Scope?,
+  across_trees: Bool,
+  earlier: Centers,
 ) -> Group? {
   spec asked = Asked { forest, max_distance, min_size, scope }
 
@@ -113,7 +127,7 @@ fn group_around(
   subtree = forest.subtree(center)
   probe = Probe.of(forest, subtree)
   hits = searcher.hits(probe, max_distance, scope)
-  group_of(subtree, hits, min_size, proof_only(asked), proof_only(probe))
+  group_of(subtree, hits, min_size, across_trees, earlier, proof_only(asked), proof_only(probe))
 }
 
 // The same, at a distance of 0. Screening is no use there, since it can't rule out the subtrees of
@@ -125,6 +139,8 @@ fn exact_group_around(
   max_distance: Distance,
   min_size: Size,
   scope: read Scope?,
+  across_trees: Bool,
+  earlier: Centers,
 ) -> Group? {
   spec asked = Asked { forest, max_distance, min_size, scope }
 
@@ -147,14 +163,17 @@ fn exact_group_around(
   probe = Probe.of(forest, subtree)
   proof own_probe_finds_copies(probe, forest, subtree, max_distance)
   hits = probe.hits_among(forest, candidates, max_distance)
-  group_of(subtree, hits, min_size, proof_only(asked), proof_only(probe))
+  group_of(subtree, hits, min_size, across_trees, earlier, proof_only(asked), proof_only(probe))
 }
 
-// Keeps the largest of a center's hits.
+// Keeps the largest of a center's hits. Across trees, one has to be in another tree, and none may
+// be around an `earlier` center.
 fn group_of(
   center: Subtree,
   take hits: List<Hit>,
   min_size: Size,
+  across_trees: Bool,
+  earlier: Centers,
   asked: ProofOnly<Asked>,
   probe: ProofOnly<Probe>,
 ) -> Group? {
@@ -165,7 +184,13 @@ fn group_of(
   proved require allows(asked.scope, forest.top(center)) and asked.are_all_hits(probe, hits)
   claim asked.is_group_around(forest.top(center), result)
 
-  copies = outermost(hits.into_filtered(hit => hit.subtree.size >= min_size))
+  hits.retain(hit => hit.subtree.size >= min_size)
+  if across_trees {
+    if hits.all(hit => hit.subtree.tree == center.tree) { return none }
+    hits.retain(hit => hit.subtree.tree != center.tree or not earlier.has_any_in(hit.subtree))
+  }
+
+  copies = outermost(hits)
   proof hits_are_the_copies(asked, probe, center, copies)
   if copies.is_empty() { none } else { Group { center, copies } }
 }

@@ -33,7 +33,7 @@ pub spec fn is_apart(a: Subtree, b: Subtree) -> Bool {
 }
 
 // Orders subtrees by their trees, and then in preorder.
-fn Subtree.place(self) -> (Int, Int) { (@tree, @position) }
+internal fn Subtree.place(self) -> (Int, Int) { (@tree, @position) }
 
 pub data Hit { subtree: Subtree, distance: Distance }
 

@@ -2,7 +2,7 @@ import runtime
 import sim
 import tasks
 import ./families { Tenths, as_kin, members }
-import ./model
+import ./model { Place }
 import ./samples { Judge, Node, SmallWidth, World, distances, functions, indexed }
 
 test "a family within one tree is left out" {
@@ -64,6 +64,30 @@ test "fewer than two trees have no families across trees" {
   expect index.families(each(0.0, 0.2, 1.0), each(1, 3), across_trees: true).is_empty()
 }
 
+// 0:1 is near 0:9, but has no copy in another tree, so 0:5 inside it has become a center.
+test "a copy in the center's own tree is left out if it's around an earlier center" {
+  index = indexed(["m(fn(a b c g(x y z)) fn(a b c))", "fn(a b)", "g(x y z)"])
+  expect members(index.families(0.52, 3, across_trees: true))
+    == [[(0, 5), (2, 0)], [(0, 9), (1, 0)]]
+}
+
+test "a larger subtree that got no family is otherwise still a copy" {
+  index = indexed(["m(fn(a b c g(x y z)) fn(a b c))", "fn(a b)"])
+  expect members(index.families(0.52, 3, across_trees: true)) == [[(0, 9), (1, 0), (0, 1)]]
+}
+
+test "a copy that ends just before an earlier center isn't left out" {
+  index = indexed(["m(fn(a b c d) g(x y z) fn(a b c))", "fn(a b)", "g(x y z)"])
+  expect members(index.families(0.45, 3, across_trees: true))
+    == [[(0, 6), (2, 0)], [(0, 10), (0, 1), (1, 0)]]
+}
+
+test "a copy that's left out doesn't hide the copies inside it" {
+  index = indexed(["m(fn(a b c g(x y z) fn(a b)) fn(a b c))", "fn(a b)", "g(x y z)"])
+  expect members(index.families(0.65, 3, across_trees: true))
+    == [[(0, 5), (2, 0)], [(0, 12), (0, 9), (1, 0)]]
+}
+
 // Each tree has several parts, so that many copies are within one tree.
 fn modules(world: World, are_tall: Bool) -> List<Node> {
   parts = if are_tall { world.tall_trees(3) } else { world.trees(7, 16) }
@@ -100,5 +124,36 @@ test "families across trees, with a scope and a focus, agree with the model" (
     expect as_kin(
       index.families(threshold, min_size, judge.scope(index), focus, across_trees: true)
     ) == model.families(eligible, threshold, min_size, focus, across_trees: true)
+  }
+}
+
+// This asks what a user would, and doesn't depend on how centers are chosen.
+test "no copy in another tree is overlooked, and no family repeats another" (
+  world: World,
+  tenths: Tenths,
+) {
+  roots = modules(world, are_tall: false)
+  threshold = F64(tenths) / 10.0
+  all = model.places(roots, world.shape())
+  found = world.index(roots).families(threshold, 1, across_trees: true)
+  families: List<List<Place>> = members(found)
+    .map(family => family.map(((tree, position)) => model.place_at(all, tree, position)))
+
+  for place in all {
+    is_shared = all.any(other => {
+      other.tree != place.tree and model.distance(place.counts, other.counts) <= threshold
+    })
+
+    if is_shared {
+      expect families.any(family => family.any(member => place.is_in(member)))
+    }
+  }
+
+  for at, family in families {
+    expect family.any(member => member.tree != family[0].tree)
+    for member in family { expect family.count(other => other.overlaps(member)) == 1 }
+    for other_at, other in families {
+      expect other_at == at or not other.any(member => family[0].is_in(member))
+    }
   }
 }

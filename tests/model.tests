@@ -119,9 +119,16 @@ pub fn families(
   for center in large.sorted_by(place => -place.size) {
     if focus is some(trees) and not trees.has(center.tree) { continue }
     if members.any(member => center.is_in(member)) { continue }
-    copies = within(apart_from(large, center), center.counts, max_distance)
+    var others = apart_from(large, center)
+    if across_trees {
+      elsewhere = large.filter(place => place.tree != center.tree)
+      if within(elsewhere, center.counts, max_distance).is_empty() { continue }
+      centers = found.map(kin => place_at(all, kin.tree, kin.position))
+      others.retain(place => not centers.any(earlier => earlier.is_in(place)))
+    }
+
+    copies = within(others, center.counts, max_distance)
     if copies.is_empty() { continue }
-    if across_trees and copies.all(near => near.tree == center.tree) { continue }
     members.push(center)
     for found_copy in copies {
       members.push(place_at(all, found_copy.tree, found_copy.position))
