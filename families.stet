@@ -61,14 +61,18 @@ internal fn groups(
 
     if is_settled[center] { continue }
     around = if fingerprints is some(known) {
+      if across_trees {
+        for node in confined_to_one_tree(forest, known, center, scope) { is_settled[node] = true }
+        if is_settled[center] { continue }
+      }
+
       exact_group_around(
         forest, known, center, max_distance, min_size, scope, across_trees, earlier,
       )
     } else {
-      for node in without_copies(forest, edit searcher, center, max_distance, min_size, scope) {
-        is_settled[node] = true
-      }
-
+      lone =
+        without_copies(forest, edit searcher, center, max_distance, min_size, scope, across_trees)
+      for node in lone { is_settled[node] = true }
       if is_settled[center] { continue }
       group_around(
         forest,
@@ -214,11 +218,25 @@ fn mark(forest: Forest, member: Subtree, edit is_settled: [Bool]) {
   is_settled[top..top + member.size].fill(true)
 }
 
+// Returns the subtrees that have a center's fingerprint, unless one in another tree is eligible.
+// Without this, a tree's own copies would all be measured against each other, in quadratic time.
+fn confined_to_one_tree(
+  forest: Forest,
+  fingerprints: Fingerprints,
+  center: Node,
+  scope: read Scope?,
+) -> [Node] {
+  (alike, tree) = (fingerprints.like(center), forest.tree_of(center))
+  is_shared = alike.any(node => is_in_scope(node, scope) and forest.tree_of(node) != tree)
+  if is_shared { [] } else { alike }
+}
+
 // A shorter stretch is cheaper to search one subtree at a time.
 const shortest_stretch = 8
 
 // Returns a stretch of subtrees, from `top` down its run, that have no near copies. It may be
 // empty. Without this, a search for each subtree of a deep tree would take quadratic time in all.
+// Across trees, only a copy in another tree counts.
 fn without_copies(
   forest: Forest,
   edit searcher: Searcher,
@@ -226,6 +244,7 @@ fn without_copies(
   max_distance: Distance,
   min_size: Size,
   scope: read Scope?,
+  across_trees: Bool,
 ) -> List<u32> {
   proved require 0 <= top < forest.size() and identical(searcher.forest, forest)
   claim identical(searcher.forest, forest)
@@ -235,7 +254,10 @@ fn without_copies(
   push_rest_of_run(forest, top, edit stretch)
   proof run_from_is_a_run(forest, top)
   while stretch.size >= shortest_stretch {
-    if not searcher.may_have_copy(stretch, max_distance, min_size, scope) { return stretch }
+    if not searcher.may_have_copy(stretch, max_distance, min_size, scope, across_trees) {
+      return stretch
+    }
+
     stretch.truncate(stretch.size / 2)
   }
 

@@ -165,10 +165,12 @@ fn Forest.children_of(self, node: Node) -> [u32] {
   @children[@child_starts[node]..@child_starts[node + 1]]
 }
 
+pub fn Forest.tree_of(self, node: Node) -> Int { @roots.partition_point(root => root <= node) - 1 }
+
 pub fn Forest.subtree(self, node: Node) -> Subtree {
   claim @owns(result) and @top(result) == node and result.size == @node_counts[node]
 
-  tree = @roots.partition_point(root => root <= node) - 1
+  tree = @tree_of(node)
   Subtree.at(tree, node - @roots[tree], @node_counts[node])
 }
 

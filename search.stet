@@ -143,13 +143,14 @@ pub fn Searcher.hits(
 // Takes subtrees that each contain the next. If this is false, none of them has an eligible near
 // copy with at least `min_size` nodes. It costs one search, for a probe that's at least as near to
 // everything as any of them is: it has all of their fragments, but the count and the place of the
-// smallest.
+// smallest. Across trees, only a copy in another tree counts, so it has the place of their root.
 internal fn Searcher.may_have_copy(
   edit self,
   nested: [u32],
   max_distance: Distance,
   min_size: Size,
   scope: read Scope?,
+  across_trees: Bool,
 ) -> Bool {
   proved require is_stretch(@forest, nested)
   claim identical(@forest, old @forest)
@@ -157,10 +158,11 @@ internal fn Searcher.may_have_copy(
     or every node in nested { not has_copy(@forest, node, max_distance, min_size, scope) }
 
   smallest = nested[nested.size - 1]
+  source = if across_trees { @forest.roots[@forest.tree_of(smallest)] } else { Int(smallest) }
   probe = Probe {
     profile: @forest.joint_profile(nested),
     fragment_count: @forest.fragment_count(smallest),
-    source: @forest.subtree(smallest),
+    source: @forest.subtree(source),
   }
 
   proof joint_probe_finds_copies(probe, @forest, nested, max_distance, min_size, scope)

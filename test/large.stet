@@ -111,13 +111,16 @@ fn deep_trees() {
   })
 }
 
-fn list_whose_copy_is_shut_out() {
-  list = Tree<Text>.unfold(
-    0,
-    node => if node % 2 == 0 { "cons" } else { "item" },
-    (take node) => if node % 2 == 0 and node < 200_000 { [node + 1, node + 2] } else { [] },
-  )
+fn cell_label(node: Int) -> Text {
+  if node % 2 == 0 { "cons" } else { "item" }
+}
 
+fn cell_children(node: Int) -> List<Int> {
+  if node % 2 == 0 and node < 200_000 { [node + 1, node + 2] } else { [] }
+}
+
+fn list_whose_copy_is_shut_out() {
+  list = Tree<Text>.unfold(0, cell_label, (take node) => cell_children(node))
   index = Index.new([list, list])
   timed("a list of depth 100,000 whose copy is shut out", () => {
     start = Clock.monotonic()
@@ -130,10 +133,37 @@ fn list_whose_copy_is_shut_out() {
   })
 }
 
+// The tree is `m(L L)`, where node -1 is `m` and each L is the list that starts at node 0.
+fn lists_that_only_one_tree_has() {
+  twice = Tree<Text>.unfold(
+    -1,
+    node => if node < 0 { "m" } else { cell_label(node) },
+    (take node) => if node < 0 { [0, 0] } else { cell_children(node) },
+  )
+
+  function = Tree<Text>.unfold(
+    0,
+    node => ["fn", "a", "b"][node],
+    (take node) => if node == 0 { [1, 2] } else { [] },
+  )
+
+  index = Index.new([twice, function])
+  timed("families across trees, where one tree has a list of depth 100,000 twice", () => {
+    start = Clock.monotonic()
+    for threshold in [0.0, 0.2] {
+      families = index.families(threshold, 20, across_trees: true)
+      check(families.is_empty(), "copies in one tree are no family")
+    }
+
+    check(Clock.monotonic() - start < 10s, "both answers take under 10 seconds")
+  })
+}
+
 fn main() {
   bushy_forest()
   focus_on_one_tree()
   wide_tree()
   deep_trees()
   list_whose_copy_is_shut_out()
+  lists_that_only_one_tree_has()
 }
