@@ -9,6 +9,7 @@ import ./profile { Distance }
 import ./runs { push_rest_of_run, run_from_is_a_run }
 import ./scope { Scope, allows, focused_nodes, has_copy, is_in_focus, is_in_scope }
 import ./search { Probe, Searcher, own_probe_finds_copies }
+import ./strips { Strips }
 import ./subtree { Hit, Subtree, all_apart, is_apart, is_nearest_first, outermost }
 
 pub data Group { center: Subtree, copies: List<Hit> }
@@ -50,6 +51,12 @@ internal fn groups(
 
   centers = largest_first(forest, min_size, scope, focus)
   fingerprints = if max_distance == 0.0 { some(Fingerprints.new(forest)) } else { none }
+  across = if across_trees and max_distance > 0.0 {
+    some(searcher.strips(min_size, scope))
+  } else {
+    none
+  }
+
   var found = List<Group>(), is_settled = List.filled(forest.size(), false)
   var earlier = Centers.new()
   for at, center in centers {
@@ -70,8 +77,7 @@ internal fn groups(
         forest, known, center, max_distance, min_size, scope, across_trees, earlier,
       )
     } else {
-      lone =
-        without_copies(forest, edit searcher, center, max_distance, min_size, scope, across_trees)
+      lone = without_copies(forest, edit searcher, center, max_distance, min_size, scope, across)
       for node in lone { is_settled[node] = true }
       if is_settled[center] { continue }
       group_around(
@@ -236,7 +242,7 @@ const shortest_stretch = 8
 
 // Returns a stretch of subtrees, from `top` down its run, that have no near copies. It may be
 // empty. Without this, a search for each subtree of a deep tree would take quadratic time in all.
-// Across trees, only a copy in another tree counts.
+// With strips to search `across`, only a copy in another tree counts.
 fn without_copies(
   forest: Forest,
   edit searcher: Searcher,
@@ -244,7 +250,7 @@ fn without_copies(
   max_distance: Distance,
   min_size: Size,
   scope: read Scope?,
-  across_trees: Bool,
+  across: read Strips?,
 ) -> List<u32> {
   proved require 0 <= top < forest.size() and identical(searcher.forest, forest)
   claim identical(searcher.forest, forest)
@@ -254,11 +260,15 @@ fn without_copies(
   push_rest_of_run(forest, top, edit stretch)
   proof run_from_is_a_run(forest, top)
   while stretch.size >= shortest_stretch {
-    if not searcher.may_have_copy(stretch, max_distance, min_size, scope, across_trees) {
-      return stretch
-    }
+    if not searcher.may_have_copy(stretch, max_distance, min_size, scope, across) { return stretch }
 
     stretch.truncate(stretch.size / 2)
+  }
+
+  // A full search would also find all of the subtree's copies in its own tree, for nothing.
+  if across is not none {
+    stretch.truncate(1)
+    if not searcher.may_have_copy(stretch, max_distance, min_size, scope, across) { return stretch }
   }
 
   []

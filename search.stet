@@ -14,6 +14,7 @@ import ./scope { Scope, allows, has_copy, is_in_scope }
 import ./sieve {
   FragmentCount, Sieve, bounds_pass_too, closer_is_within_loosened, loosened, matches_pass,
 }
+import ./strips { Skip, Strips }
 import ./subtree { Hit, Subtree, is_apart }
 import ./tally { Tally }
 
@@ -112,6 +113,10 @@ internal fn Searcher.new(forest: Forest, runs: Runs, postings: Postings) -> Sear
   Searcher { forest, runs, postings, tally, shared_by_run: List.filled(runs.size(), u32(0)) }
 }
 
+pub fn Searcher.strips(self, min_size: Size, scope: read Scope?) -> Strips {
+  Strips.new(@forest, @runs, min_size, scope)
+}
+
 // Returns the eligible subtrees that are near enough, including any that are inside others.
 pub fn Searcher.hits(
   edit self,
@@ -136,21 +141,21 @@ pub fn Searcher.hits(
     }
   }
 
-  @near(probe, max_distance, scope)
+  @near(probe, max_distance, scope, skip: none)
     .map(near => Hit { subtree: near.subtree, distance: near.distance })
 }
 
 // Takes subtrees that each contain the next. If this is false, none of them has an eligible near
 // copy with at least `min_size` nodes. It costs one search, for a probe that's at least as near to
 // everything as any of them is: it has all of their fragments, but the count and the place of the
-// smallest. Across trees, only a copy in another tree counts, so it has the place of their root.
+// smallest. With strips to search `across`, only a copy in another tree counts.
 internal fn Searcher.may_have_copy(
   edit self,
   nested: [u32],
   max_distance: Distance,
   min_size: Size,
   scope: read Scope?,
-  across_trees: Bool,
+  across: read Strips?,
 ) -> Bool {
   proved require is_stretch(@forest, nested)
   claim identical(@forest, old @forest)
@@ -158,7 +163,9 @@ internal fn Searcher.may_have_copy(
     or every node in nested { not has_copy(@forest, node, max_distance, min_size, scope) }
 
   smallest = nested[nested.size - 1]
-  source = if across_trees { @forest.roots[@forest.tree_of(smallest)] } else { Int(smallest) }
+  tree = @forest.tree_of(smallest)
+  skip = if across is some(strips) { some(Skip { strips, tree }) } else { none }
+  source = if across is none { Int(smallest) } else { @forest.roots[tree] }
   probe = Probe {
     profile: @forest.joint_profile(nested),
     fragment_count: @forest.fragment_count(smallest),
@@ -166,7 +173,7 @@ internal fn Searcher.may_have_copy(
   }
 
   proof joint_probe_finds_copies(probe, @forest, nested, max_distance, min_size, scope)
-  @near(probe, loosened(max_distance), scope).any(near => near.subtree.size >= min_size)
+  @near(probe, loosened(max_distance), scope, skip).any(near => near.subtree.size >= min_size)
 }
 
 // Unlike a Hit's, this distance can be negative, since `may_have_copy` understates a probe's count.
@@ -177,6 +184,7 @@ fn Searcher.near(
   probe: Probe,
   max_distance: Distance,
   scope: read Scope?,
+  skip: Skip?,
 ) -> List<Near> {
   claim identical(@forest, old @forest)
   claim are_matches(result, probe, @forest, max_distance) and are_allowed(result, @forest, scope)
@@ -186,7 +194,7 @@ fn Searcher.near(
     }
   }
 
-  candidates = @candidates(probe, max_distance)
+  candidates = @candidates(probe, max_distance, skip)
   var found = List<Near>(), shared = List<Int>()
   @tally.load(probe.profile)
   for done, run in candidates {
@@ -257,13 +265,19 @@ spec fn are_allowed(found: [Near], forest: Forest, scope: read Scope?) -> Bool {
 // One of the probe's fragments: how many it has, and which runs of a suitable size have some.
 data Term { id: FragmentId, count: Int, postings: [Posting] } where count >= 1
 
-// Returns the runs that may have a match.
-fn Searcher.candidates(edit self, probe: Probe, max_distance: Distance) -> List<RunId> {
+// Returns the runs that may have a match. It needn't return those to `skip`.
+fn Searcher.candidates(
+  edit self,
+  probe: Probe,
+  max_distance: Distance,
+  skip: Skip?,
+) -> List<RunId> {
   claim identical(self, Searcher { ..old self, shared_by_run: @shared_by_run })
   claim every run in 0..@runs.size() {
     if probe.reaches(@forest, @runs, run, max_distance) { result.has(run) }
   }
 
+  if skip is some(own) and own.is_everything() { return [] }
   sieve = Sieve.new(probe.fragment_count, max_distance)
   if sieve.least == 0 { return List.filled_by(@runs.size(), run => run) }
 
@@ -292,6 +306,9 @@ fn Searcher.candidates(edit self, probe: Probe, max_distance: Distance) -> List<
 
     if assumed + term.count <= sieve.least * 2 / 3 {
       assumed += term.count
+    } else if skip is some(own) {
+      others = own.others(term.postings)
+      add_postings(Term { ..term, postings: others }, edit @shared_by_run, edit touched)
     } else {
       add_postings(term, edit @shared_by_run, edit touched)
     }

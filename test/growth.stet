@@ -119,6 +119,32 @@ fn families_of_one_version(outline: Outline, distinct_labels: Int, threshold: Di
   })
 }
 
+// With few labels, each tree is full of its own copies, which settle nothing.
+fn families_across_strangers(outline: Outline, distinct_labels: Int, threshold: Distance) -> Bool {
+  what = "families within {threshold} across trees ({outline.name}, {distinct_labels} labels)"
+  var rng = random.new(1)
+  trees = List.filled_by(2, tree => {
+    labels = List.filled_by(nodes, _ => tree * distinct_labels + rng.below(distinct_labels))
+    tree_of(labels, node => outline.parent_of(node))
+  })
+
+  keeps_up(what, trees, index => index.families(threshold, 1, across_trees: true).is_empty())
+}
+
+// Each record has a field of its own, so they're near copies, and not exact ones.
+fn records_whose_other_tree_is_shut_out(threshold: Distance) -> Bool {
+  labels = List.filled_by(8 * nodes, node => if node % 20 == 0 { -node } else { node % 20 })
+  records = tree_of(labels, node => Outline.records.parent_of(node))
+  keeps_up(
+    "families within {threshold} across a tree that's shut out",
+    [records, records],
+    index => {
+      scope = index.scope((subtree, _) => if subtree.tree == 0 { :accept } else { :shut_out })
+      index.families(threshold, 1, scope, across_trees: true).is_empty()
+    },
+  )
+}
+
 fn repeats_in_a_focus() -> Bool {
   keeps_up("a focus that repeats one tree", two_versions(:flat, 1), index => {
     families = index.families(0.2, 10, focus: List.filled(5_000_000, 1))
@@ -153,10 +179,12 @@ fn main() -> u8 {
       for threshold in [0.0, 0.2] {
         passed.push(families_of_versions(outline, distinct_labels, threshold))
         passed.push(families_of_one_version(outline, distinct_labels, threshold))
+        passed.push(families_across_strangers(outline, distinct_labels, threshold))
       }
     }
   }
 
+  for threshold in [0.0, 0.2, 1.0] { passed.push(records_whose_other_tree_is_shut_out(threshold)) }
   for base in [2, 100_000] { passed.push(duplicated_records(base)) }
   if passed.has(false) { 1 } else { 0 }
 }
