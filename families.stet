@@ -3,7 +3,7 @@ part proofs/families
 
 import ./centers { Centers }
 import ./fingerprints { Fingerprints }
-import ./forest { Forest, Node, node_has_a_subtree, trees_are_apart }
+import ./forest { Forest, Node, homes_are_the_trees, node_has_a_subtree, trees_are_apart }
 import ./grams { common_is_symmetric, distance_between }
 import ./profile { Distance }
 import ./runs { push_rest_of_run, run_from_is_a_run }
@@ -12,7 +12,8 @@ import ./search { Probe, Searcher, own_probe_finds_copies }
 import ./strips { Strips }
 import ./subtree { Hit, Subtree, all_apart, is_apart, is_nearest_first, outermost }
 
-pub data Group { center: Subtree, copies: List<Hit> }
+// `earlier` has the centers of the groups before this one.
+pub data Group { center: Subtree, copies: List<Hit>, earlier: ProofOnly<List<Subtree>> }
 
 // Tries each eligible subtree of a focused tree as a center, largest first, unless it's in or
 // inside an earlier group.
@@ -20,7 +21,7 @@ pub data Group { center: Subtree, copies: List<Hit> }
 // No center ends up inside a later group's member either. That member would be larger, eligible, in
 // the same focused tree and have a near copy, so it would already have been in or inside a group
 // when the center's turn came. Across trees, that doesn't follow for a copy in its center's own
-// tree, which may have no copy in another. So `group_of` leaves out one that's around a center.
+// tree, which may have no copy in another. So `hits_across` leaves out one that's around a center.
 internal fn groups(
   forest: Forest,
   edit searcher: Searcher,
@@ -30,7 +31,7 @@ internal fn groups(
   focus: [Int]?,
   across_trees: Bool,
 ) -> List<Group> {
-  spec asked = Asked { forest, max_distance, min_size, scope }
+  spec asked = Asked { forest, max_distance, min_size, scope, across_trees }
 
   proved require identical(searcher.forest, forest)
   claim every group in result {
@@ -39,7 +40,7 @@ internal fn groups(
     }
   }
 
-  claim asked.are_right(result) and asked.are_separate(result)
+  claim asked.are_right(result) and asked.are_separate(result) and are_in_turn(result)
   claim every group in result { is_in_focus(forest, forest.top(group.center), focus) }
   claim every node in 0..forest.size() {
     if asked.wants(node, focus) { asked.is_covered(result, node) }
@@ -61,6 +62,8 @@ internal fn groups(
   var earlier = Centers.new()
   for at, center in centers {
     invariant asked.are_settled(found, is_settled, focus) and asked.are_highest(found, focus)
+    invariant searcher.searches_as(old searcher)
+    invariant are_in_turn(found) and are_first_centers(earlier.all, found, found.size)
     invariant every node in centers[..at] { asked.is_done(found, node, focus) }
     invariant every group in found {
       any node in centers[..at] { group.center.size == forest.past(node) - node }
@@ -127,12 +130,12 @@ fn group_around(
   across_trees: Bool,
   earlier: Centers,
 ) -> Group? {
-  spec asked = Asked { forest, max_distance, min_size, scope }
+  spec asked = Asked { forest, max_distance, min_size, scope, across_trees }
 
   proved require identical(searcher.forest, forest) and forest.past(center) - center >= min_size
   proved require allows(scope, center)
-  claim identical(searcher.forest, forest)
-  claim asked.is_group_around(center, result)
+  claim searcher.searches_as(old searcher)
+  claim asked.is_group_around(center, earlier.all, result)
 
   subtree = forest.subtree(center)
   probe = Probe.of(forest, subtree)
@@ -152,14 +155,19 @@ fn exact_group_around(
   across_trees: Bool,
   earlier: Centers,
 ) -> Group? {
-  spec asked = Asked { forest, max_distance, min_size, scope }
+  spec asked = Asked { forest, max_distance, min_size, scope, across_trees }
 
   proved require identical(fingerprints.forest, forest) and max_distance == 0.0
   proved require forest.past(center) - center >= min_size
   proved require allows(scope, center)
-  claim asked.is_group_around(center, result)
+  claim asked.is_group_around(center, earlier.all, result)
 
-  candidates = fingerprints.like(center).filter(node => node != center and is_in_scope(node, scope))
+  alike = fingerprints.like(center)
+  prove every node in 0..forest.size() {
+    if forest.are_copies(center, node, 0.0) { alike.has(node) }
+  }
+
+  candidates = alike.filter(node => node != center and is_in_scope(node, scope))
   prove every node in candidates { allows(scope, node) }
   prove every node in 0..forest.size() {
     if forest.are_copies(center, node, max_distance) and allows(scope, node) {
@@ -176,8 +184,7 @@ fn exact_group_around(
   group_of(subtree, hits, min_size, across_trees, earlier, proof_only(asked), proof_only(probe))
 }
 
-// Keeps the largest of a center's hits. Across trees, one has to be in another tree, and none may
-// be around an `earlier` center.
+// Keeps the largest of a center's hits.
 fn group_of(
   center: Subtree,
   take hits: List<Hit>,
@@ -191,18 +198,36 @@ fn group_of(
 
   proved require forest.owns(center) and probe.is_of(forest, center)
   proved require center.size >= min_size and asked.min_size == min_size
+  proved require asked.across_trees == across_trees
   proved require allows(asked.scope, forest.top(center)) and asked.are_all_hits(probe, hits)
-  claim asked.is_group_around(forest.top(center), result)
+  claim asked.is_group_around(forest.top(center), earlier.all, result)
 
-  hits.retain(hit => hit.subtree.size >= min_size)
-  if across_trees {
-    if hits.all(hit => hit.subtree.tree == center.tree) { return none }
-    hits.retain(hit => hit.subtree.tree != center.tree or not earlier.has_any_in(hit.subtree))
+  large = hits.into_filtered(hit => hit.subtree.size >= min_size)
+  proof hits_show_a_copy(asked, probe, center, large)
+  copies = outermost(if across_trees { try hits_across(center, large, earlier) } else { large })
+  proof hits_are_the_copies(asked, probe, center, copies, earlier.all)
+  if copies.is_empty() { none } else { Group { center, copies, earlier: proof_only(earlier.all) } }
+}
+
+// Returns the hits that a center can list across trees, or none unless one is in another tree.
+// Those in its own tree mustn't be around an `earlier` center.
+fn hits_across(center: Subtree, take hits: List<Hit>, earlier: Centers) -> List<Hit>? {
+  claim (result is none) == every hit in old hits { hit.subtree.tree == center.tree }
+  claim if result is some(kept) {
+    (any hit in kept { hit.subtree.tree != center.tree }) and every hit in kept {
+      not is_left_out(hit.subtree, center, earlier.all)
+        and any given in old hits { identical(given, hit) }
+    }
   }
 
-  copies = outermost(hits)
-  proof hits_are_the_copies(asked, probe, center, copies)
-  if copies.is_empty() { none } else { Group { center, copies } }
+  claim if result is some(kept) {
+    every given in old hits {
+      is_left_out(given.subtree, center, earlier.all) or any hit in kept { identical(given, hit) }
+    }
+  }
+
+  if hits.all(hit => hit.subtree.tree == center.tree) { return none }
+  hits.into_filtered(hit => hit.subtree.tree != center.tree or not earlier.has_any_in(hit.subtree))
 }
 
 // Marks the nodes of a group's members.
@@ -232,6 +257,16 @@ fn confined_to_one_tree(
   center: Node,
   scope: read Scope?,
 ) -> [Node] {
+  proved require identical(fingerprints.forest, forest)
+  claim every node in result {
+    every other in 0..forest.size() {
+      if forest.are_copies(node, other, 0.0) and allows(scope, node) and allows(scope, other) {
+        forest.home(other) == forest.home(node)
+      }
+    }
+  }
+
+  proof homes_are_the_trees(forest)
   (alike, tree) = (fingerprints.like(center), forest.tree_of(center))
   is_shared = alike.any(node => is_in_scope(node, scope) and forest.tree_of(node) != tree)
   if is_shared { [] } else { alike }
@@ -253,8 +288,14 @@ fn without_copies(
   across: read Strips?,
 ) -> List<u32> {
   proved require 0 <= top < forest.size() and identical(searcher.forest, forest)
-  claim identical(searcher.forest, forest)
-  claim every node in result { not has_copy(forest, node, max_distance, min_size, scope) }
+  proved require if across is some(strips) {
+    strips.are_for(forest, searcher.runs, min_size, scope)
+  }
+
+  claim searcher.searches_as(old searcher)
+  claim every node in result {
+    not has_copy(forest, node, max_distance, min_size, scope, across is not none)
+  }
 
   var stretch = List<u32>()
   push_rest_of_run(forest, top, edit stretch)
@@ -275,12 +316,18 @@ fn without_copies(
 }
 
 // What was asked of `groups`, apart from the focus, which only chooses centers.
-pub spec data Asked { forest: Forest, max_distance: F64, min_size: Int, scope: Scope? }
+pub spec data Asked {
+  forest: Forest,
+  max_distance: F64,
+  min_size: Int,
+  scope: Scope?,
+  across_trees: Bool,
+}
 
 // Whether a subtree has to be in or inside a group.
 pub spec fn Asked.wants(self, node: Node, focus: [Int]?) -> Bool {
   may_be_center(@forest, node, @min_size, @scope, focus)
-    and has_copy(@forest, node, @max_distance, @min_size, @scope)
+    and has_copy(@forest, node, @max_distance, @min_size, @scope, @across_trees)
 }
 
 pub spec fn has_node(forest: Forest, subtree: Subtree, node: Node) -> Bool {
@@ -303,10 +350,19 @@ pub spec fn Asked.is_right(self, group: Group) -> Bool {
     and group.center.size >= @min_size
     and allows(@scope, @forest.top(group.center))
     and group.copies.size > 0
-    and @are_copies_of(group.center, group.copies)
+    and @are_copies_of(group.center, group.copies, group.earlier)
+    and if @across_trees {
+      (any hit in group.copies { hit.subtree.tree != group.center.tree })
+        and every hit in group.copies { not is_left_out(hit.subtree, group.center, group.earlier) }
+    }
 }
 
-pub spec fn Asked.are_copies_of(self, center: Subtree, copies: [Hit]) -> Bool {
+// Whether a center's group can't have a subtree, in a search across trees.
+pub spec fn is_left_out(subtree: Subtree, center: Subtree, earlier: [Subtree]) -> Bool {
+  subtree.tree == center.tree and any other in earlier { subtree.contains(other) }
+}
+
+pub spec fn Asked.are_copies_of(self, center: Subtree, copies: [Hit], earlier: [Subtree]) -> Bool {
   node = @forest.top(center)
   all_apart(copies)
     and is_nearest_first(copies)
@@ -320,11 +376,13 @@ pub spec fn Asked.are_copies_of(self, center: Subtree, copies: [Hit]) -> Bool {
         and hit.distance <= @max_distance
         and identical(hit.distance, distance_between(@forest.ids(node), @forest.ids(top)))
     })
-    and every other in 0..@forest.size() {
-      if @forest.are_copies(node, other, @max_distance)
-          and @forest.past(other) - other >= @min_size
-          and allows(@scope, other) {
-        any hit in copies { has_node(@forest, hit.subtree, other) }
+    and every other: Subtree {
+      if @forest.owns(other)
+          and @forest.are_copies(node, @forest.top(other), @max_distance)
+          and other.size >= @min_size
+          and allows(@scope, @forest.top(other))
+          and not (@across_trees and is_left_out(other, center, earlier)) {
+        any hit in copies { has_node(@forest, hit.subtree, @forest.top(other)) }
       }
     }
 }
@@ -338,4 +396,13 @@ pub spec fn Asked.are_separate(self, found: [Group]) -> Bool {
   every i, a in found {
     every j, b in found { i == j or not b.covers(@forest, @forest.top(a.center)) }
   }
+}
+
+// Whether each group was made knowing just the centers before it.
+pub spec fn are_in_turn(found: [Group]) -> Bool {
+  every at, group in found { are_first_centers(group.earlier, found, at) }
+}
+
+pub spec fn are_first_centers(centers: [Subtree], found: [Group], count: Int) -> Bool {
+  centers.size == count <= found.size and every at, center in centers { center == found[at].center }
 }

@@ -23,11 +23,14 @@ pub fn Fingerprints.new(forest: Forest) -> Fingerprints {
 // Returns the subtrees that have a subtree's fingerprint, including itself.
 pub fn Fingerprints.like(self, node: Node) -> [Node] {
   claim result.has(node) and every other in result { 0 <= other < @forest.size() }
-  claim every other in 0..@forest.size() {
-    if @forest.are_copies(node, other, 0.0) { result.has(other) }
+  claim every member in result {
+    every other in 0..@forest.size() {
+      if @forest.are_copies(member, other, 0.0) { result.has(other) }
+    }
+  } by {
+    copies_have_one_fingerprint(@forest, member)
   }
 
-  proof copies_have_one_fingerprint(@forest, node)
   wanted = @by_node[node]
   rest = @in_order[@in_order.partition_point(other => @by_node[other] < wanted)..]
   rest[..rest.partition_point(other => @by_node[other] <= wanted)]

@@ -165,7 +165,11 @@ fn Forest.children_of(self, node: Node) -> [u32] {
   @children[@child_starts[node]..@child_starts[node + 1]]
 }
 
-pub fn Forest.tree_of(self, node: Node) -> Int { @roots.partition_point(root => root <= node) - 1 }
+pub fn Forest.tree_of(self, node: Node) -> Int {
+  claim if 0 <= node < @size() { @is_in_tree(node, result) }
+
+  @roots.partition_point(root => root <= node) - 1
+}
 
 pub fn Forest.subtree(self, node: Node) -> Subtree {
   claim @owns(result) and @top(result) == node and result.size == @node_counts[node]
@@ -295,6 +299,13 @@ pub spec fn Forest.root(self, number: Int) -> Int {
 
 pub spec fn Forest.is_in_tree(self, node: Node, tree: Int) -> Bool {
   0 <= tree < @roots.size and @roots[tree] <= node < @past(@roots[tree])
+}
+
+// The number of the tree that a node is in.
+pub spec fn Forest.home(self, node: Node) -> Int {
+  opaque
+
+  if @roots.is_empty() { -1 } else { last_root(@roots, @roots.size, node) }
 }
 
 // Whether a subtree is one of this forest's.

@@ -5,8 +5,8 @@ pub module
 // rules.stet defines the words that this file's claims use.
 part rules, proofs/lookalike
 
-import ./families { Asked, Group, groups, has_node }
-import ./forest { Forest, max_nodes, subtrees_are_the_trees, trees_are_kept }
+import ./families { Asked, Group, are_in_turn, groups, has_node, is_left_out }
+import ./forest { Forest, homes_are_the_trees, max_nodes, subtrees_are_the_trees, trees_are_kept }
 import ./fragment { Dictionary, meanings_are_distinct, spells }
 import ./grams {
   Gram, are_identical, common, common_is_symmetric, common_only_counts, distance_between, grams,
@@ -331,9 +331,17 @@ pub fn Index.families(
 
   claim @suits(scope) and @has_trees(focus)
   claim every family in result { is_focused(family.center, focus) }
-  claim every family in result { @is_whole(family, max_distance, min_size, scope) }
+  claim if across_trees {
+    every family in result { reaches_across(family) }
+  }
+
+  claim every at, family in result {
+    @is_whole(family, result[..at], max_distance, min_size, scope, across_trees)
+  }
+
   claim every family in result { @are_explained(family.copies, :subtree(family.center)) }
-  claim @overlook_no_copy(result, max_distance, min_size, scope, focus) and @are_separate(result)
+  claim @overlook_no_copy(result, max_distance, min_size, scope, focus, across_trees)
+  claim @are_separate(result)
   claim every j in 0..result.size {
     every i in 0..j { result[i].center.size >= result[j].center.size }
   }
@@ -343,7 +351,7 @@ pub fn Index.families(
   var searcher = @searcher()
   found = groups(@forest, edit searcher, max_distance, min_size, scope, focus, across_trees)
   all = found.map(group => @family(group))
-  spec asked = Asked { forest: @forest, max_distance, min_size, scope }
+  spec asked = Asked { forest: @forest, max_distance, min_size, scope, across_trees }
   proof families_are_right(self, asked, focus, found, all)
   all
 }

@@ -142,7 +142,7 @@ pub fn Postings.distinct_fragments(self) -> Int { @starts.size - 1 }
 // A fragment's postings for the runs from `start` up to `end`.
 pub fn Postings.between(self, id: FragmentId, start: RunId, end: RunId) -> [Posting] {
   claim if in_order(@of(id)) {
-    every posting in @of(id) {
+    in_order(result) and every posting in @of(id) {
       if start <= posting.run < end { result.has(posting) }
     }
   }

@@ -237,13 +237,16 @@ spec fn Index.is_identical(self, query: Query<Label>, part: Subtree) -> Bool {
   }
 }
 
-// Whether a family's copies are just the largest of the eligible near copies of its center.
+// Whether a family's copies are just the largest of the eligible near copies of its center. Across
+// trees, one in the center's own tree doesn't count if it's around an `earlier` family's center.
 spec fn Index.is_whole(
   self,
   family: Family<Label>,
+  earlier: [Family<Label>],
   max_distance: F64,
   min_size: Int,
   scope: read Scope?,
+  across_trees: Bool,
 ) -> Bool {
   opaque
 
@@ -261,9 +264,17 @@ spec fn Index.is_whole(
       if @is_near(query, part, max_distance)
           and part.size >= min_size
           and is_eligible(part, scope) {
-        any found in family.copies { @is_in(part, found.subtree) }
+        (any found in family.copies { @is_in(part, found.subtree) })
+          or (across_trees
+            and part.tree == family.center.tree
+            and any other in earlier { @is_in(other.center, part) })
       }
     }
+}
+
+// Whether a family has members in at least two trees.
+spec fn reaches_across<Label: Owned>(family: Family<Label>) -> Bool {
+  any found in family.copies { found.subtree.tree != family.center.tree }
 }
 
 // Whether a subtree is a member of a family, or is inside one.
@@ -272,17 +283,20 @@ spec fn Index.is_in_family(self, part: Subtree, family: Family<Label>) -> Bool {
 }
 
 // Whether a subtree has a near copy, and both are eligible and have at least `min_size` nodes.
+// Across trees, the copy has to be in another tree.
 spec fn Index.has_copy(
   self,
   part: Subtree,
   max_distance: F64,
   min_size: Int,
   scope: read Scope?,
+  across_trees: Bool,
 ) -> Bool {
   @has(part) and part.size >= min_size and is_eligible(part, scope) and any other: Subtree {
     @is_near(:subtree(part), other, max_distance)
       and other.size >= min_size
       and is_eligible(other, scope)
+      and if across_trees { other.tree != part.tree }
   }
 }
 
@@ -293,9 +307,10 @@ spec fn Index.overlook_no_copy(
   min_size: Int,
   scope: read Scope?,
   focus: [Int]?,
+  across_trees: Bool,
 ) -> Bool {
   every part: Subtree {
-    if @has_copy(part, max_distance, min_size, scope) and is_focused(part, focus) {
+    if @has_copy(part, max_distance, min_size, scope, across_trees) and is_focused(part, focus) {
       any family in all { @is_in_family(part, family) }
     }
   }

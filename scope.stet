@@ -125,17 +125,20 @@ internal spec fn is_in_focus(forest: Forest, node: Int, focus: [Int]?) -> Bool {
   any tree in trees { forest.is_in_tree(node, tree) }
 }
 
-// Whether a subtree has an eligible near copy with at least `min_size` nodes.
+// Whether a subtree has an eligible near copy with at least `min_size` nodes. Across trees, it has
+// to be in another tree.
 internal spec fn has_copy(
   forest: Forest,
   node: Node,
   max_distance: F64,
   min_size: Int,
   scope: read Scope?,
+  across_trees: Bool,
 ) -> Bool {
   any other in 0..forest.size() {
     forest.are_copies(node, other, max_distance)
       and forest.past(other) - other >= min_size
       and allows(scope, other)
+      and if across_trees { forest.home(other) != forest.home(node) }
   }
 }

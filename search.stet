@@ -4,17 +4,20 @@
 // the sieve refuses the most that it could share, with the fewest fragments that it could have.
 part proofs/search
 
-import ./forest { Forest, all_ids_have_each, node_has_a_subtree, subtree_is_inside }
+import ./forest {
+  Forest, all_ids_have_each, descendants_share_a_home, homes_are_the_trees, node_has_a_subtree,
+  subtree_is_inside,
+}
 import ./fragment { FragmentId }
 import ./grams { common, distance_between, unshared_part }
-import ./postings { Posting, Postings, count_in_run, cover_runs }
+import ./postings { Posting, Postings, count_in_run, cover_runs, in_order }
 import ./profile { Distance, Profile, distance, shared_is_bounded, shared_is_common_of_ids }
 import ./runs { RunId, Runs, is_stretch, scale_floor, scale_of }
 import ./scope { Scope, allows, has_copy, is_in_scope }
 import ./sieve {
   FragmentCount, Sieve, bounds_pass_too, closer_is_within_loosened, loosened, matches_pass,
 }
-import ./strips { Skip, Strips }
+import ./strips { Skip, Strips, skips }
 import ./subtree { Hit, Subtree, is_apart }
 import ./tally { Tally }
 
@@ -97,13 +100,17 @@ fn Probe.shared_with(self, forest: Forest, node: Int) -> Int {
 // Holds the scratch space for a series of searches. It's all zeros between them.
 pub type Searcher {
   pub readonly forest: read Forest,
-  runs: read Runs,
+  pub readonly runs: read Runs,
   postings: read Postings,
   tally: Tally,
   shared_by_run: List<u32>,
 }
   claim @runs.cover(@forest) and @postings.cover(@forest, @runs)
   claim @tally.is_empty() and every shared in @shared_by_run { shared == 0 }
+
+pub spec fn Searcher.searches_as(self, other: Searcher) -> Bool {
+  identical(@forest, other.forest) and identical(@runs, other.runs)
+}
 
 internal fn Searcher.new(forest: Forest, runs: Runs, postings: Postings) -> Searcher {
   proved require runs.cover(forest) and postings.cover(forest, runs)
@@ -114,6 +121,8 @@ internal fn Searcher.new(forest: Forest, runs: Runs, postings: Postings) -> Sear
 }
 
 pub fn Searcher.strips(self, min_size: Size, scope: read Scope?) -> Strips {
+  claim result.are_for(@forest, @runs, min_size, scope)
+
   Strips.new(@forest, @runs, min_size, scope)
 }
 
@@ -129,7 +138,7 @@ pub fn Searcher.hits(
     every hit in result { is_apart(hit.subtree, source) }
   }
 
-  claim identical(@forest, old @forest)
+  claim @searches_as(old self)
   claim every hit in result {
     probe.has_match(@forest, hit.subtree, hit.distance, max_distance)
       and allows(scope, @forest.top(hit.subtree))
@@ -158,9 +167,11 @@ internal fn Searcher.may_have_copy(
   across: read Strips?,
 ) -> Bool {
   proved require is_stretch(@forest, nested)
-  claim identical(@forest, old @forest)
-  claim result
-    or every node in nested { not has_copy(@forest, node, max_distance, min_size, scope) }
+  proved require if across is some(strips) { strips.are_for(@forest, @runs, min_size, scope) }
+  claim @searches_as(old self)
+  claim result or every node in nested {
+    not has_copy(@forest, node, max_distance, min_size, scope, across is not none)
+  }
 
   smallest = nested[nested.size - 1]
   tree = @forest.tree_of(smallest)
@@ -172,7 +183,22 @@ internal fn Searcher.may_have_copy(
     source: @forest.subtree(source),
   }
 
-  proof joint_probe_finds_copies(probe, @forest, nested, max_distance, min_size, scope)
+  proof {
+    homes_are_the_trees(@forest)
+    joint_probe_finds_copies(
+      probe,
+      @forest,
+      nested,
+      max_distance,
+      min_size,
+      scope,
+      across is not none,
+    )
+    if skip is some(own) {
+      other_trees_arent_skipped(own, @forest, @runs, min_size, scope)
+    }
+  }
+
   @near(probe, loosened(max_distance), scope, skip).any(near => near.subtree.size >= min_size)
 }
 
@@ -186,11 +212,12 @@ fn Searcher.near(
   scope: read Scope?,
   skip: Skip?,
 ) -> List<Near> {
-  claim identical(@forest, old @forest)
+  claim @searches_as(old self)
   claim are_matches(result, probe, @forest, max_distance) and are_allowed(result, @forest, scope)
   claim every subtree: Subtree {
     if probe.matches(@forest, subtree, max_distance) and allows(scope, @forest.top(subtree)) {
-      any near in result { near.subtree == subtree }
+      skips_node(skip, @runs, @forest.top(subtree))
+        or any near in result { near.subtree == subtree }
     }
   }
 
@@ -222,7 +249,7 @@ fn Searcher.near(
   }
 
   @tally.unload(probe.profile)
-  proof all_are_found(probe, @forest, @runs, candidates, found, max_distance, scope)
+  proof all_are_found(probe, @forest, @runs, candidates, found, max_distance, scope, skip)
   found
 }
 
@@ -274,7 +301,7 @@ fn Searcher.candidates(
 ) -> List<RunId> {
   claim identical(self, Searcher { ..old self, shared_by_run: @shared_by_run })
   claim every run in 0..@runs.size() {
-    if probe.reaches(@forest, @runs, run, max_distance) { result.has(run) }
+    if probe.reaches(@forest, @runs, run, max_distance) { skips(skip, run) or result.has(run) }
   }
 
   if skip is some(own) and own.is_everything() { return [] }
@@ -291,8 +318,9 @@ fn Searcher.candidates(
   for at, term in terms {
     invariant 0 <= assumed < sieve.least and lists_all(touched, @shared_by_run)
     invariant every run in start..end {
-      assumed + shared_at(@shared_by_run, run)
-        >= most_shared(terms[..at], run_ids(@forest, @runs, run))
+      skips(skip, run)
+        or assumed + shared_at(@shared_by_run, run)
+          >= most_shared(terms[..at], run_ids(@forest, @runs, run))
     }
 
     prove every run in start..end {
@@ -338,6 +366,7 @@ fn terms_of(
   end: RunId,
 ) -> List<Term> {
   proved require postings.cover(forest, runs) and 0 <= start and end <= runs.size()
+  claim every term in result { in_order(term.postings) }
   claim every term in result { cover_runs(term.postings, forest, runs, term.id, start, end) }
   claim every run in start..end {
     most_shared(result, run_ids(forest, runs, run)) == profile.shared(run_ids(forest, runs, run))
@@ -349,6 +378,7 @@ fn terms_of(
       entry = profile.counts.entry_list()[done]
       term.id == entry.key
         and term.count == entry.value
+        and in_order(term.postings)
         and cover_runs(term.postings, forest, runs, term.id, start, end)
     }
 

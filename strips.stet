@@ -3,18 +3,32 @@
 //
 // A *strip* is a series of consecutive runs whose eligible, large enough subtrees are all in one
 // tree. Runs with one fragment count are in order of their trees, so such copies are in few strips.
-import ./forest { Forest }
-import ./postings { Posting }
+import ./forest { Forest, descendants_share_a_home, homes_are_the_trees }
+import ./postings { Posting, in_order }
 import ./runs { Runs }
-import ./scope { Scope, is_in_scope }
+import ./scope { Scope, allows, is_in_scope }
 
 // The strips are numbered in order. `by_run` has each run's strip, and `trees` each strip's tree.
 pub type Strips { by_run: List<Int>, trees: List<Int> }
+  claim every j in 0..@by_run.size {
+    every i in 0..j { @by_run[i] <= @by_run[j] }
+  }
 
 internal fn Strips.new(forest: Forest, runs: Runs, min_size: Size, scope: read Scope?) -> Strips {
+  proved require runs.cover(forest)
+  claim result.are_for(forest, runs, min_size, scope)
+
+  proof homes_are_the_trees(forest)
   var by_run = List<Int>(), trees = List<Int>()
   for run in 0..runs.size() {
+    invariant by_run.size == run and are_strips(by_run, trees, forest, runs, min_size, scope)
+    invariant every strip in by_run { strip <= max(trees.size - 1, 0) }
+
     members = runs.members(run)
+    prove every node in members { forest.home(node) == forest.home(members[0]) } by {
+      descendants_share_a_home(forest, members[0], node)
+    }
+
     if members.any(node => forest.node_count(node) >= min_size and is_in_scope(node, scope)) {
       tree = forest.tree_of(members[0])
       if trees.last() != tree { trees.push(tree) }
@@ -30,12 +44,24 @@ internal fn Strips.new(forest: Forest, runs: Runs, min_size: Size, scope: read S
 // One tree's strips, which a search is to jump over.
 pub data Skip { strips: read Strips, tree: Int }
 
-pub fn Skip.is_everything(self) -> Bool { @strips.trees == [@tree] }
+pub fn Skip.is_everything(self) -> Bool {
+  claim if result {
+    every run: Int { @has(run) }
+  }
+
+  @strips.trees == [@tree]
+}
 
 // Returns the postings that aren't jumped over.
-pub fn Skip.others(self, postings: [Posting]) -> List<Posting> {
+internal fn Skip.others(self, postings: [Posting]) -> List<Posting> {
+  proved require in_order(postings)
+  claim every posting in postings { @has(posting.run) or result.has(posting) }
+
   var kept = List<Posting>(), at = 0
   while at < postings.size {
+    invariant 0 <= at <= postings.size
+    invariant every posting in postings[..at] { @has(posting.run) or kept.has(posting) }
+
     strip = @strips.by_run[postings[at].run]
     if @strips.trees[strip] == @tree {
       at += postings[at..].partition_point(posting => @strips.by_run[posting.run] <= strip)
@@ -46,4 +72,40 @@ pub fn Skip.others(self, postings: [Posting]) -> List<Posting> {
   }
 
   kept
+}
+
+// Whether a run is in no other tree's strip.
+pub spec fn Skip.has(self, run: Int) -> Bool {
+  strip = @strips.by_run.get(run) else return true
+  (@strips.trees.get(strip) else @tree) == @tree
+}
+
+pub spec fn skips(skip: Skip?, run: Int) -> Bool { skip is some(own) and own.has(run) }
+
+pub spec fn Strips.are_for(
+  self,
+  forest: Forest,
+  runs: Runs,
+  min_size: Int,
+  scope: read Scope?,
+) -> Bool {
+  @by_run.size == runs.size() and are_strips(@by_run, @trees, forest, runs, min_size, scope)
+}
+
+// Whether each eligible, large enough subtree of these runs is in the tree of its run's strip.
+spec fn are_strips(
+  by_run: [Int],
+  trees: [Int],
+  forest: Forest,
+  runs: Runs,
+  min_size: Int,
+  scope: read Scope?,
+) -> Bool {
+  every run, strip in by_run {
+    every node in runs.run(run) {
+      if forest.past(node) - node >= min_size and allows(scope, node) {
+        trees.get(strip) == forest.home(node)
+      }
+    }
+  }
 }

@@ -54,10 +54,11 @@ spec fn Asked.is_highest(self, node: Int, focus: [Int]?) -> Bool {
   every above in 0..node { @forest.past(above) <= node or not @wants(above, focus) }
 }
 
-spec fn Asked.is_group_around(self, center: Int, around: Group?) -> Bool {
+spec fn Asked.is_group_around(self, center: Int, earlier: [Subtree], around: Group?) -> Bool {
   match around {
-    some(group) => @forest.top(group.center) == center and @is_right(group)
-    none => not has_copy(@forest, center, @max_distance, @min_size, @scope)
+    some(group) =>
+      @forest.top(group.center) == center and group.earlier == earlier and @is_right(group)
+    none => not has_copy(@forest, center, @max_distance, @min_size, @scope, @across_trees)
   }
 }
 
@@ -73,7 +74,45 @@ spec fn Asked.are_all_hits(self, probe: Probe, hits: [Hit]) -> Bool {
     }
 }
 
-proof fn hits_are_the_copies(asked: Asked, probe: Probe, center: Subtree, copies: [Hit]) {
+proof fn hits_show_a_copy(asked: Asked, probe: Probe, center: Subtree, hits: [Hit]) {
+  spec forest = asked.forest
+
+  require forest.owns(center), probe.is_of(forest, center)
+  require every other: Subtree {
+    if probe.matches(forest, other, asked.max_distance)
+        and other.size >= asked.min_size
+        and allows(asked.scope, forest.top(other)) {
+      any hit in hits { hit.subtree == other }
+    }
+  }
+
+  claim if has_copy(
+    forest,
+    forest.top(center),
+    asked.max_distance,
+    asked.min_size,
+    asked.scope,
+    asked.across_trees,
+  ) {
+    any hit in hits { not asked.across_trees or hit.subtree.tree != center.tree }
+  }
+
+  own_probe_finds_copies(probe, forest, center, asked.max_distance)
+  homes_are_the_trees(forest)
+  prove every node in 0..forest.size() {
+    any subtree: Subtree { forest.owns(subtree) and forest.top(subtree) == node }
+  } by {
+    node_has_a_subtree(forest, node)
+  }
+}
+
+proof fn hits_are_the_copies(
+  asked: Asked,
+  probe: Probe,
+  center: Subtree,
+  copies: [Hit],
+  earlier: [Subtree],
+) {
   spec forest = asked.forest
 
   require forest.owns(center),
@@ -89,23 +128,15 @@ proof fn hits_are_the_copies(asked: Asked, probe: Probe, center: Subtree, copies
   require every other: Subtree {
     if probe.matches(forest, other, asked.max_distance)
         and other.size >= asked.min_size
-        and allows(asked.scope, forest.top(other)) {
+        and allows(asked.scope, forest.top(other))
+        and not (asked.across_trees and is_left_out(other, center, earlier)) {
       any hit in copies { hit.subtree.contains(other) }
     }
   }
 
-  claim asked.are_copies_of(center, copies)
+  claim asked.are_copies_of(center, copies, earlier)
 
   own_probe_finds_copies(probe, forest, center, asked.max_distance)
-  prove every node in 0..forest.size() {
-    if forest.are_copies(forest.top(center), node, asked.max_distance)
-        and forest.past(node) - node >= asked.min_size
-        and allows(asked.scope, node) {
-      any hit in copies { has_node(forest, hit.subtree, node) }
-    }
-  } by {
-    node_has_a_subtree(forest, node)
-  }
 }
 
 proof fn copies_are_mutual(forest: Forest, a: Int, b: Int, max_distance: F64) {
@@ -146,7 +177,8 @@ proof fn center_is_highest(asked: Asked, found: [Group], centers: [Int], at: Int
 }
 
 // A new member around an earlier center would be an ancestor of it with a copy. And if it were that
-// center itself, the earlier group would have had the new center.
+// center itself, the earlier group would have had the new center. Across trees, a member in the new
+// center's own tree may have no copy that counts, but it would have been left out.
 proof fn earlier_center_is_outside(asked: Asked, earlier: Group, group: Group, focus: [Int]?) {
   spec forest = asked.forest
   spec (old_top, top) = (forest.top(earlier.center), forest.top(group.center))
@@ -156,10 +188,12 @@ proof fn earlier_center_is_outside(asked: Asked, earlier: Group, group: Group, f
     is_in_focus(forest, old_top, focus),
     is_in_focus(forest, top, focus),
     asked.is_highest(old_top, focus),
-    not earlier.covers(forest, top)
+    not earlier.covers(forest, top),
+    group.earlier.has(earlier.center)
 
   claim not group.covers(forest, old_top)
 
+  homes_are_the_trees(forest)
   prove forest.are_copies(top, forest.top(group.copies[0].subtree), asked.max_distance)
   prove every hit in group.copies { not has_node(forest, hit.subtree, old_top) } by {
     trees_are_apart(forest)
@@ -183,6 +217,7 @@ proof fn new_group_is_separate(
   require every node in centers[..at] { asked.is_done(found, node, focus) }
   require asked.is_right(group),
     forest.top(group.center) == centers[at],
+    are_first_centers(group.earlier, found, found.size),
     not asked.is_covered(found, centers[at])
 
   claim asked.are_separate(found + [group]) and asked.are_highest(found + [group], focus)

@@ -380,3 +380,23 @@ pub proof fn trees_are_apart(forest: Forest) {
       and forest.past(root) == (forest.roots.get(at + 1) else forest.size())
   }
 }
+
+pub proof fn homes_are_the_trees(forest: Forest) {
+  claim every tree in 0..forest.roots.size {
+    every node in 0..forest.size() { forest.is_in_tree(node, tree) == (forest.home(node) == tree) }
+  }
+
+  claim every subtree: Subtree {
+    if forest.owns(subtree) { forest.home(forest.top(subtree)) == subtree.tree }
+  }
+
+  trees_are_apart(forest)
+}
+
+pub proof fn descendants_share_a_home(forest: Forest, above: Int, node: Int) {
+  require 0 <= above < forest.size(), above <= node < forest.past(above)
+  claim forest.home(node) == forest.home(above)
+
+  homes_are_the_trees(forest)
+  node_has_a_subtree(forest, above)
+}

@@ -314,10 +314,19 @@ proof fn family_is_right<Label: Key + Copy + Owned>(
   asked: Asked,
   group: Group,
   family: Family<Label>,
+  earlier: [Family<Label>],
 ) {
   require index.lines_up_with(asked.scope)
   require identical(asked.forest, index.forest), asked.is_right(group), is_made_from(family, group)
-  claim index.is_whole(family, asked.max_distance, asked.min_size, asked.scope)
+  require earlier.size == group.earlier.size,
+    every at, other in earlier {
+      other.center == group.earlier[at] and index.has(other.center)
+    }
+
+  claim index.is_whole(
+    family, earlier, asked.max_distance, asked.min_size, asked.scope, asked.across_trees,
+  )
+  claim if asked.across_trees { reaches_across(family) }
   claim every part: Subtree {
     if index.has(part) {
       index.is_in_family(part, family) == group.covers(index.forest, index.forest.top(part))
@@ -328,6 +337,7 @@ proof fn family_is_right<Label: Key + Copy + Owned>(
   unfold asked.is_right(group)
   subtrees_are_right(index)
   nodes_show_ancestry(index)
+  ancestry_is_right(index)
   prove every at, hit in group.copies {
     index.has(hit.subtree) and family.copies[at].subtree == hit.subtree
   }
@@ -347,7 +357,8 @@ proof fn family_is_right<Label: Key + Copy + Owned>(
   prove every part: Subtree {
     if index.is_near(:subtree(center), part, asked.max_distance)
         and part.size >= asked.min_size
-        and is_eligible(part, asked.scope) {
+        and is_eligible(part, asked.scope)
+        and not (asked.across_trees and is_left_out(part, center, group.earlier)) {
       any hit in group.copies { has_node(forest, hit.subtree, forest.top(part)) }
     }
   } by {
@@ -363,16 +374,18 @@ proof fn subtrees_with_copies_are_wanted<Label: Key + Copy + Owned>(
   require index.lines_up_with(asked.scope)
   require identical(asked.forest, index.forest)
   claim every part: Subtree {
-    if index.has_copy(part, asked.max_distance, asked.min_size, asked.scope)
+    if index.has_copy(part, asked.max_distance, asked.min_size, asked.scope, asked.across_trees)
         and is_focused(part, focus) {
       index.forest.owns(part) and asked.wants(index.forest.top(part), focus)
     }
   } by {
     subtrees_are_right(index)
+    homes_are_the_trees(index.forest)
     prove every other: Subtree {
       if index.is_near(:subtree(part), other, asked.max_distance)
           and other.size >= asked.min_size
-          and is_eligible(other, asked.scope) {
+          and is_eligible(other, asked.scope)
+          and not (asked.across_trees and other.tree == part.tree) {
         asked.wants(index.forest.top(part), focus)
       }
     } by {
@@ -398,20 +411,37 @@ proof fn families_are_right<Label: Key + Copy + Owned>(
     if asked.wants(node, focus) { asked.is_covered(found, node) }
   }
 
+  require are_in_turn(found)
   require all.size == found.size, every at, family in all { is_made_from(family, found[at]) }
-  claim every family in all {
-    index.is_whole(family, asked.max_distance, asked.min_size, asked.scope)
+  claim every at, family in all {
+    index.is_whole(
+      family,
+      all[..at],
+      asked.max_distance,
+      asked.min_size,
+      asked.scope,
+      asked.across_trees,
+    ) and if asked.across_trees { reaches_across(family) }
   }
 
   claim every family in all { is_focused(family.center, focus) }
-  claim index.overlook_no_copy(all, asked.max_distance, asked.min_size, asked.scope, focus)
-    and index.are_separate(all)
+  claim index.overlook_no_copy(
+    all, asked.max_distance, asked.min_size, asked.scope, focus, asked.across_trees,
+  ) and index.are_separate(all)
 
+  subtrees_are_right(index)
+  prove every at, family in all { index.has(family.center) } by { unfold asked.is_right(found[at]) }
   prove every at, family in all {
-    index.is_whole(family, asked.max_distance, asked.min_size, asked.scope)
-      and index.has(family.center)
+    index.is_whole(
+      family,
+      all[..at],
+      asked.max_distance,
+      asked.min_size,
+      asked.scope,
+      asked.across_trees,
+    ) and if asked.across_trees { reaches_across(family) }
   } by {
-    family_is_right(index, asked, found[at], family)
+    family_is_right(index, asked, found[at], family, all[..at])
   }
 
   prove every at, group in found {
@@ -421,10 +451,9 @@ proof fn families_are_right<Label: Key + Copy + Owned>(
       }
     }
   } by {
-    family_is_right(index, asked, group, all[at])
+    family_is_right(index, asked, group, all[at], all[..at])
   }
 
-  subtrees_are_right(index)
   subtrees_with_copies_are_wanted(index, asked, focus)
 }
 

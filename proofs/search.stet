@@ -173,6 +173,30 @@ proof fn far_nodes_dont_match(probe: Probe, forest: Forest, node: Int, max_dista
   }
 }
 
+spec fn skips_node(skip: Skip?, runs: Runs, node: Int) -> Bool {
+  any run in 0..runs.size() {
+    skips(skip, run) and any member in runs.run(run) { member == node }
+  }
+}
+
+proof fn other_trees_arent_skipped(
+  skip: Skip,
+  forest: Forest,
+  runs: Runs,
+  min_size: Int,
+  scope: read Scope?,
+) {
+  require skip.strips.are_for(forest, runs, min_size, scope)
+  claim every subtree: Subtree {
+    top = forest.top(subtree)
+    if forest.owns(subtree) and subtree.size >= min_size and allows(scope, top) {
+      subtree.tree == skip.tree or not skips_node(skip, runs, top)
+    }
+  }
+
+  homes_are_the_trees(forest)
+}
+
 proof fn all_are_found(
   probe: Probe,
   forest: Forest,
@@ -181,10 +205,11 @@ proof fn all_are_found(
   found: [Near],
   max_distance: F64,
   scope: read Scope?,
+  skip: Skip?,
 ) {
   require runs.cover(forest), are_matches(found, probe, forest, max_distance)
   require every run in 0..runs.size() {
-    if probe.reaches(forest, runs, run, max_distance) { candidates.has(run) }
+    if probe.reaches(forest, runs, run, max_distance) { skips(skip, run) or candidates.has(run) }
   }
 
   require every run in candidates {
@@ -193,7 +218,7 @@ proof fn all_are_found(
 
   claim every subtree: Subtree {
     if probe.matches(forest, subtree, max_distance) and allows(scope, forest.top(subtree)) {
-      any near in found { near.subtree == subtree }
+      skips_node(skip, runs, forest.top(subtree)) or any near in found { near.subtree == subtree }
     }
   } by {
     node = forest.top(subtree)
@@ -201,19 +226,23 @@ proof fn all_are_found(
     unfold runs.has(node)
     prove every run in 0..runs.size() {
       if any member in runs.run(run) { member == node } {
-        probe.is_found(found, forest, node, max_distance)
+        skips(skip, run) or probe.is_found(found, forest, node, max_distance)
       }
     }
   }
 }
 
-spec fn Probe.is_joint(self, forest: Forest, nested: [u32]) -> Bool {
+spec fn Probe.is_joint(self, forest: Forest, nested: [u32], across_trees: Bool) -> Bool {
   is_stretch(forest, nested)
     and @profile.counts_all(forest.all_ids(nested))
     and @fragment_count == forest.ids(nested[nested.size - 1]).size
     and @source is some(source)
     and forest.owns(source)
-    and forest.top(source) == nested[nested.size - 1]
+    and if across_trees {
+      source.tree == forest.home(nested[nested.size - 1]) and source.position == 0
+    } else {
+      forest.top(source) == nested[nested.size - 1]
+    }
 }
 
 proof fn joint_probe_finds_copies(
@@ -223,23 +252,31 @@ proof fn joint_probe_finds_copies(
   max_distance: Distance,
   min_size: Int,
   scope: read Scope?,
+  across_trees: Bool,
 ) {
-  require probe.is_joint(forest, nested)
+  require probe.is_joint(forest, nested, across_trees)
+
+  spec tree = forest.home(nested[nested.size - 1])
   claim every at, node in nested {
-    if has_copy(forest, node, max_distance, min_size, scope) {
+    if has_copy(forest, node, max_distance, min_size, scope, across_trees) {
       any subtree: Subtree {
         probe.matches(forest, subtree, loosened(max_distance))
           and subtree.size >= min_size
           and allows(scope, forest.top(subtree))
+          and if across_trees { subtree.tree != tree }
       }
     }
   } by {
+    homes_are_the_trees(forest)
+    descendants_share_a_home(forest, node, nested[nested.size - 1])
     prove every subtree: Subtree {
-      if forest.owns(subtree) and forest.are_copies(node, forest.top(subtree), max_distance) {
+      if forest.owns(subtree)
+          and forest.are_copies(node, forest.top(subtree), max_distance)
+          and not (across_trees and subtree.tree == tree) {
         probe.matches(forest, subtree, loosened(max_distance))
       }
     } by {
-      joint_probe_finds_a_copy(probe, forest, nested, at, subtree, max_distance)
+      joint_probe_finds_a_copy(probe, forest, nested, at, subtree, max_distance, across_trees)
     }
 
     prove every other in 0..forest.size() {
@@ -257,8 +294,10 @@ proof fn joint_probe_finds_a_copy(
   at: Int,
   other: Subtree,
   max_distance: Distance,
+  across_trees: Bool,
 ) {
-  require probe.is_joint(forest, nested), 0 <= at < nested.size, forest.owns(other)
+  require probe.is_joint(forest, nested, across_trees), 0 <= at < nested.size, forest.owns(other)
+  require if across_trees { other.tree != forest.home(nested[nested.size - 1]) }
   require forest.are_copies(nested[at], forest.top(other), max_distance)
   claim probe.matches(forest, other, loosened(max_distance))
 
