@@ -57,7 +57,7 @@ first threshold. Different trees can have the same fragments, so 0 doesn't prove
 | `Index.new(trees)` | Indexes every subtree. An index doesn't change, so to add trees, make another. |
 | `index.within(query, max_distance)` | Returns the matches at that distance or less, nearest first. One that's inside another is left out. |
 | `index.nearest(query, count)` | Returns the nearest matches that don't overlap, and none that shares no fragment. |
-| `index.families(max_distance, min_size)` | Returns each family's `center` and its `copies`, largest center first, among the subtrees of at least `min_size` nodes. |
+| `index.families(max_distance, min_size)` | Returns each family's `center` and its `copies`, largest center first, among the subtrees of at least `min_size` nodes. With `across_trees: true`, it finds only those that reach [across trees](#families-across-trees). |
 | `index.scope((subtree, label) => …)` | Returns a `Scope`, which any of those three searches takes as `scope:`. `families` also takes a `focus:`. See [Scopes and focus](#scopes-and-focus). |
 | `index.path(subtree)` | Returns which child to take at each step from the tree's root. |
 | `index.subtree(tree, path)` | Returns the subtree at such a path, if there is one. |
@@ -140,6 +140,27 @@ A search panics if its focus has a number that names no tree, or its scope was m
 differ in number or in any one's size. No other difference is noticed, so make new scopes when you
 make a new index.
 
+## Families across trees
+To find just the code that's copied between files, pass `across_trees: true` to `families`, with any
+scope and focus. Dropping the other families afterwards isn't the same, since one may have hidden a
+smaller part that another tree shares. Say that tree 0 is `m(cls(fn(a b) x) cls(fn(a b) x))` and
+tree 1 is `fn(a b)`, where a node's children are in parentheses:
+
+| Call | Its families |
+|-|-|
+| `index.families(0.2, 3)` | The two `cls`, and the three `fn` |
+| `index.families(0.2, 3, across_trees: true)` | The three `fn` |
+| `index.families(0.2, 3, focus: [0])` | The two `cls`, which hide their `fn` |
+| `index.families(0.2, 3, focus: [0], across_trees: true)` | The three `fn` |
+
+- Centers are tried in the usual order, but a subtree becomes one only if it has a near copy in
+  another tree. That copy has to be eligible and have `min_size` nodes. Its tree needn't be focused.
+- A subtree with no such copy gets no family and hides nothing. Those inside it are still tried, and
+  it may still be another center's copy.
+- A family lists the copies in its center's own tree too. No center is ever inside another family,
+  though, so a copy that's around an earlier family's center is left out. Any copies inside it are
+  listed instead.
+
 ## Size and speed
 Trees can be of any depth or width, but mustn't have cycles. An index holds up to 536 million nodes
 with the default shape, and fails with `TooLarge` beyond that. On a million nodes of Python syntax
@@ -167,12 +188,27 @@ Making a scope takes one pass over the index, at any depth or width, and a byte 
 identical lists nested 100,000 deep, shutting one out and then getting the families at 0 and at 0.2
 takes 0.1 s.
 
+Families across trees were timed on a third million nodes of Python, in 641 files, with names in the
+labels. They have 20 nodes or more:
+
+| Threshold | All families | Across trees |
+|-|-|-|
+| 0 | 810 in 0.07 s | 246 in 0.06 s |
+| 0.2 | 1,475 in 1.1 s | 384 in 1.2 s |
+| 0.3 | 1,905 in 1.1 s | 503 in 1.3 s |
+
+If one tree has two identical lists nested 100,000 deep, finding that no other tree shares them takes
+0.1 s, at 0 and at 0.2 together.
+
 At a threshold of 0, `families` finds its copies in about the time that indexing takes. At any other,
 it searches once for each subtree that isn't yet in a family, which can be quadratic:
 - Few distinct labels, a wide threshold and many near misses make it slower. 20,000 records of one
   template, all just beyond 0.2 of each other, take 11 s.
-- So does a threshold that's barely above 0, on deep trees. Two lists that are nested 2,000 deep and
-  end differently take 8 s at 0.0001. For exact copies, pass 0.
+- Across trees, a tree's own copies don't spare each other that search, so each meets the same near
+  misses. 20,000 copies of a record, and as many of a near miss in another tree, take 7 s at 0.2,
+  against 0.05 s without the option. If the other tree's records are unlike them, it's 0.2 s.
+- It's also slow with a threshold that's barely above 0, on deep trees. Two lists that are nested
+  2,000 deep and end differently take 8 s at 0.0001. For exact copies, pass 0.
 - The result can be quadratic too, since a subtree is listed under each center that it's near. 1,000
   centers that share 1,000 copies take 1 GB.
 
@@ -180,9 +216,10 @@ Each `within` or `nearest` takes some time in proportion to the index, however s
 
 ## What's proved, and what's tested
 These are proved for Int and Text labels, for every forest, fragment shape, threshold, scope and
-focus, of every call that returns. They're stated about the `Tree`s that you pass in. grams.stet
-defines a subtree's fragments and the distance, and rules.stet the other words, with no reference to
-the index. With no scope every subtree is eligible, and with no focus every tree is focused.
+focus, across trees or not, of every call that returns. They're stated about the `Tree`s that you
+pass in. grams.stet defines a subtree's fragments and the distance, and rules.stet the other words,
+with no reference to the index. With no scope every subtree is eligible, and with no focus every tree
+is focused.
 - **Distances are true.** Every distance from `compare`, `within`, `nearest` and `families` is the
   one that comparing all the fragment counts directly gives. `missing` and `extra` list just the
   fragments whose counts differ, once each, with those amounts.
@@ -206,6 +243,10 @@ the index. With no scope every subtree is eligible, and with no focus every tree
   threshold of its center, among the eligible ones of at least `min_size` nodes. Every subtree of a
   focused tree that has a near copy, both eligible and of that size, is in a family or inside a
   member of one. No center is in or inside another family. The largest centers come first.
+- **Across trees, every family has members in at least two trees.** The point above still holds, with
+  two exceptions. A subtree has to be in a family, or inside a member, only if such a copy is in
+  another tree. And a subtree of a center's own tree doesn't count as its copy if it's around an
+  earlier family's center.
 - **Only what's too large is refused.** A call fails with `TooLarge` just if its trees together have
   more nodes than the shape allows. A call that's given a subtree whose tree, position and size
   aren't those of one of the index's never returns. Nor does one that's given a scope for trees of
