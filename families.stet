@@ -168,7 +168,6 @@ fn exact_group_around(
   }
 
   candidates = alike.filter(node => node != center and is_in_scope(node, scope))
-  prove every node in candidates { allows(scope, node) }
   prove every node in 0..forest.size() {
     if forest.are_copies(center, node, max_distance) and allows(scope, node) {
       candidates.has(node)

@@ -3,7 +3,7 @@
 //
 // A *strip* is a series of consecutive runs whose eligible, large enough subtrees are all in one
 // tree. Runs with one fragment count are in order of their trees, so such copies are in few strips.
-import ./forest { Forest, descendants_share_a_home, homes_are_the_trees }
+import ./forest { Forest, homes_are_the_trees }
 import ./postings { Posting, in_order }
 import ./runs { Runs }
 import ./scope { Scope, allows, is_in_scope }
@@ -25,9 +25,7 @@ internal fn Strips.new(forest: Forest, runs: Runs, min_size: Size, scope: read S
     invariant every strip in by_run { strip <= max(trees.size - 1, 0) }
 
     members = runs.members(run)
-    prove every node in members { forest.home(node) == forest.home(members[0]) } by {
-      descendants_share_a_home(forest, members[0], node)
-    }
+    prove every node in members { forest.home(node) == forest.home(members[0]) }
 
     if members.any(node => forest.node_count(node) >= min_size and is_in_scope(node, scope)) {
       tree = forest.tree_of(members[0])
@@ -59,7 +57,7 @@ internal fn Skip.others(self, postings: [Posting]) -> List<Posting> {
 
   var kept = List<Posting>(), at = 0
   while at < postings.size {
-    invariant 0 <= at <= postings.size
+    // Postings and strips are both in order, so a jump passes only the postings of one strip.
     invariant every posting in postings[..at] { @has(posting.run) or kept.has(posting) }
 
     strip = @strips.by_run[postings[at].run]

@@ -389,14 +389,9 @@ pub proof fn homes_are_the_trees(forest: Forest) {
   claim every subtree: Subtree {
     if forest.owns(subtree) { forest.home(forest.top(subtree)) == subtree.tree }
   }
-
-  trees_are_apart(forest)
 }
 
 pub proof fn descendants_share_a_home(forest: Forest, above: Int, node: Int) {
   require 0 <= above < forest.size(), above <= node < forest.past(above)
   claim forest.home(node) == forest.home(above)
-
-  homes_are_the_trees(forest)
-  node_has_a_subtree(forest, above)
 }

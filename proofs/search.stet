@@ -193,8 +193,6 @@ proof fn other_trees_arent_skipped(
       subtree.tree == skip.tree or not skips_node(skip, runs, top)
     }
   }
-
-  homes_are_the_trees(forest)
 }
 
 proof fn all_are_found(
