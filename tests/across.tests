@@ -21,6 +21,13 @@ test "copies within one tree don't hide a part that another tree shares" {
   expect members(index.families(threshold, 3)) == [[(0, 1), (0, 6)], [(1, 0), (0, 2), (0, 7)]]
 }
 
+test "in a focus, the part that another tree shares is found only across trees" {
+  index = indexed(["m(cls(fn(a b) x) cls(fn(a b) x))", "fn(a b)"])
+  expect members(index.families(0.2, 3, focus: [0])) == [[(0, 1), (0, 6)]]
+  expect members(index.families(0.2, 3, focus: [0], across_trees: true))
+    == [[(0, 2), (0, 7), (1, 0)]]
+}
+
 test "the copy in another tree has to be near enough and large enough" {
   index = indexed(["m(fn(a b c d) fn(a b c d))", "fn(a b c)"])
   families = index.families(0.4, 3, across_trees: true)
