@@ -215,11 +215,10 @@ it searches once for each subtree that isn't yet in a family, which can be quadr
 Each `within` or `nearest` takes some time in proportion to the index, however small its query.
 
 ## What's proved, and what's tested
-These are proved for Int and Text labels, for every forest, fragment shape, threshold, scope and
-focus, across trees or not, of every call that returns. They're stated about the `Tree`s that you
-pass in. grams.stet defines a subtree's fragments and the distance, and rules.stet the other words,
-with no reference to the index. With no scope every subtree is eligible, and with no focus every tree
-is focused.
+These rules are proved for Int and Text labels, with any trees, fragment shape, threshold, scope and
+focus. They hold of every call that returns. They're stated about the `Tree`s that you pass in, in
+words that grams.stet and rules.stet define. With no scope every subtree is eligible, and with no
+focus every tree is focused. Two subtrees overlap if they're the same, or one is inside the other.
 - **Distances are true.** Every distance from `compare`, `within`, `nearest` and `families` is the
   one that comparing all the fragment counts directly gives. `missing` and `extra` list just the
   fragments whose counts differ, once each, with those amounts.
@@ -232,25 +231,27 @@ is focused.
 - **`within` misses nothing.** Each match is within the threshold, and none is inside another. Every
   eligible subtree that's within it is a match or is inside one, apart from a `:subtree` query, its
   ancestors and its descendants. The nearest come first.
-- **Nothing is paired with its own ancestor.** No match is a `:subtree` query or a family's center,
-  or an ancestor or a descendant of it, or of another match in its list. Each reported position and
-  size is that of a real node and its descendants.
+- **Nothing is paired with its own ancestor.** A match never overlaps a `:subtree` query, its family's
+  center or another match in its list. Each reported position and size is that of a real subtree.
 - **`nearest` passes over nothing nearer.** It returns at most `count` matches, nearest first, and
-  each shares a fragment with the query. Any other eligible subtree that shares one, and could be
-  paired with the query, is inside or around a match that's at least as near, or else there are
-  `count` matches and all are at least as near.
-- **`families` overlooks no copy.** A family's copies are just the outermost subtrees within the
-  threshold of its center, among the eligible ones of at least `min_size` nodes. Every subtree of a
-  focused tree that has a near copy, both eligible and of that size, is in a family or inside a
-  member of one. No center is in or inside another family. The largest centers come first.
-- **Across trees, every family has members in at least two trees.** The point above still holds, with
-  two exceptions. A subtree has to be in a family, or inside a member, only if such a copy is in
-  another tree. And a subtree of a center's own tree doesn't count as its copy if it's around an
-  earlier family's center.
-- **Only what's too large is refused.** A call fails with `TooLarge` just if its trees together have
-  more nodes than the shape allows. A call that's given a subtree whose tree, position and size
-  aren't those of one of the index's never returns. Nor does one that's given a scope for trees of
-  another number or size, or a focus with a number that names no tree.
+  each shares a fragment with the query. An eligible subtree that shares one is left out only if it
+  overlaps a `:subtree` query, it overlaps a match that's at least as near, or there are already
+  `count` matches that are all at least as near.
+- **Whatever has a near copy is in a family, or inside a member of one,** if its tree is focused. It
+  may not be listed with that copy: two identical subtrees inside different families may never be
+  paired. In families, only eligible subtrees of at least `min_size` nodes count.
+- **A family lists its center's largest copies.** They're just the outermost subtrees that are within
+  the threshold of the center and don't overlap it, and there's at least one. No center is in or
+  inside another family. The families with the largest centers come first.
+- **Across trees, every family has members in at least two trees.** The two rules above then have an
+  exception each. A subtree whose near copies are all in its own tree needn't be in a family. And a
+  subtree of the center's own tree doesn't count as a copy if it contains an earlier family's center.
+- **Only what's too large fails with `TooLarge`.** That happens just if the trees that you pass to one
+  call together have more nodes than the shape allows.
+- **A subtree, scope or focus that doesn't fit the index gets no answer.** A subtree has to have the
+  tree, position and size of one of the index's. A scope has to be for as many trees, of the same
+  sizes. A focus has to name trees that are there. Nothing else is compared, so a subtree or a scope
+  from another index can pass.
 
 These are only tested, mostly against a slow model on generated forests and fragment shapes:
 - That `Tree.new` and `Tree.unfold` copy your nodes' labels and structure, call your functions once
@@ -258,11 +259,12 @@ These are only tested, mostly against a slow model on generated forests and frag
 - That `index.path` and `index.subtree` go to the right node.
 - That a scope's test is called once for each subtree, in order, and never inside one that's shut
   out, and that its failure is passed on.
+- That centers are tried largest first, which decides which of two near copies is the center.
 - How ties are broken, and how a fragment prints.
 - That a scope of everything, or a focus on every tree, gives the very same answers as none.
 - That calls do return, without a panic, and how long they take. test/large.stet runs a million
   nodes, and trees 100,000 deep. test/growth.stet limits the time of paths, of making a scope and of
   some `families`.
 
-Indexes and arithmetic are checked at run time, as are a threshold's being from 0 to 1, and that a
-subtree, a scope or a focus belongs to the index. Nothing is proved here for other types of label.
+List bounds, overflow and a threshold's being from 0 to 1 are checked at run time. A failed check is a
+panic, as is a subtree, scope or focus that doesn't fit. Nothing is proved for other types of label.
