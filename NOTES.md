@@ -1,12 +1,5 @@
 # Notes
 
-## Open questions
-- **Across trees, should a family list a copy in its own tree that's around an earlier center?** The
-  ticket lists every such copy, but rule 4 says that no center is inside another family. The rule is
-  kept, so that copy is left out. Index `m(fn(a b c g(x y z)) fn(a b c))`, `fn(a b)` and `g(x y z)`,
-  and search at 0.52 with a minimum size of 3. The larger `fn` gets no family, so the `g` inside it
-  becomes a center. Then the family of `fn(a b c)` doesn't list the larger `fn`, though it's near.
-
 ## Rules that must always hold
 With no scope every subtree is eligible, and with no focus every tree is focused.
 1. Identical subtrees are at distance zero, wherever they stand in their trees.
@@ -24,6 +17,8 @@ With no scope every subtree is eligible, and with no focus every tree is focused
    nearest search's count, and gives nothing a family.
 8. A scope that accepts everything, or a focus on every tree, changes no answer.
 9. Across trees, every family has members in at least two trees.
+10. Across trees, a copy that's around an earlier family's center is left out, so that no center is
+    ever inside another family.
 
 ## Other rules
 - The nearest search prefers the nearer subtree to the larger. It then passes over whatever is inside
@@ -33,8 +28,8 @@ With no scope every subtree is eligible, and with no focus every tree is focused
   family already isn't tried.
 - Across trees, a subtree becomes a center only if it has an eligible, large enough near copy in
   another tree, focused or not. One that has none hides nothing, and may still be a copy. A family
-  lists the copies in its center's own tree too, except one that's around an earlier family's center.
-  That one hides nothing either, so copies inside it are still listed.
+  lists the copies in its center's own tree too. One that rule 10 leaves out hides nothing either, so
+  copies inside it are still listed.
 - A copy may lie inside another family's member. A match is a pair, and that one's center would
   otherwise go unreported.
 - A subtree may be a copy in several families.
