@@ -29,3 +29,27 @@ test "only a label that could be misread is quoted" {
   fragment = Fragment<Text> { ancestors: [none, "*"], siblings: ["é+1", "Part 1", "", "a\nb"] }
   expect "{fragment}" == `* > "*" > [é+1 "Part 1" "" "a\nb"]`
 }
+
+test "a no-break space doesn't look like the gap between two labels" {
+  comparison = compare(tree("p(a\u{a0}b c)"), tree("p(a b\u{a0}c)"))
+  expect described(comparison.missing).has(`1 of * > p > [* "a\u00a0b" c]`)
+  expect described(comparison.extra).has(`1 of * > p > [* a "b\u00a0c"]`)
+}
+
+// How a label prints in a fragment.
+fn word(label: Str) -> Text {
+  fragment = "{Fragment<Text> { ancestors: [none], siblings: [label] }}"
+  fragment["* > [".size..fragment.size - 1]
+}
+
+test "a label that's just a hidden character prints as its escape" {
+  expect word("\u{3000}") == `"\u3000"`
+  expect word("\u{200b}") == `"\u200b"`
+  expect word("\u{7f}") == `"\u007f"`
+  expect word("\u{e0001}") == `"\udb40\udc01"`
+}
+
+test "visible characters aren't escaped, and JSON's short escapes are used" {
+  expect ["é+1", "日本", "Part 1", "é 1", "a\nb", "*", ""].map(label => word(label))
+    == ["é+1", "日本", `"Part 1"`, `"é 1"`, `"a\nb"`, `"*"`, `""`]
+}
