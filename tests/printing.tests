@@ -1,4 +1,6 @@
+import json
 import lookalike { Fragment, compare }
+import unicode
 import ./samples { described, tree }
 
 test "a copy isn't said to both lack and add a fragment, when a label is *" {
@@ -52,4 +54,51 @@ test "a label that's just a hidden character prints as its escape" {
 test "visible characters aren't escaped, and JSON's short escapes are used" {
   expect ["é+1", "日本", "Part 1", "é 1", "a\nb", "*", ""].map(label => word(label))
     == ["é+1", "日本", `"Part 1"`, `"é 1"`, `"a\nb"`, `"*"`, `""`]
+}
+
+// This reads Unicode's lists, and not the tests of a character that the package uses.
+fn hidden_codes() -> Set<Int> {
+  var codes = Set<Int>()
+  for name in ["White_Space", "Cc", "Default_Ignorable_Code_Point"] {
+    ranges = unicode.property_ranges(name) else panic("no such property")
+    for range in ranges.chunks(2) {
+      for code in range[0]..=range[1] {
+        if code != 0x20 { codes.add(code) }
+      }
+    }
+  }
+
+  codes
+}
+
+fn expect_readable(label: Str, hidden: Set<Int>) {
+  printed = word(label)
+  expect not printed.chars.any(c => hidden.has(Int(c)))
+  if label.chars.any(c => hidden.has(Int(c))) {
+    expect json.try_decode<Text>(printed) == label
+  } else if label.is_empty() or label.chars.any(c => c is ' ' | '*' | '>' | '[' | ']' | '"') {
+    expect printed == json.quote(label)
+  } else {
+    expect printed == label
+  }
+}
+
+test "every character prints visibly, and reads back" {
+  set_time_limit(120s)
+  hidden = hidden_codes()
+  for code in 0..=0x10_ffff {
+    if Char.of(u32(code)) is some(c) { expect_readable("{c}", hidden) }
+  }
+}
+
+test "any label prints visibly, and reads back" (pieces: List<(Text, u16?)>) {
+  hidden = hidden_codes()
+  codes = hidden.keys()
+  var label = ""
+  for (text, pick) in pieces {
+    label.add(text)
+    if pick is some(at) { label.push_char(Char(u32(codes[at % codes.size]))) }
+  }
+
+  expect_readable(label, hidden)
 }
