@@ -19,6 +19,8 @@ With no scope every subtree is eligible, and with no focus every tree is focused
 9. Across trees, every family has members in at least two trees.
 10. Across trees, a copy that's around an earlier family's center is left out, so that no center is
     ever inside another family.
+11. A printed fragment has no hidden character, as README.md defines one, and a quoted label reads
+    back, as JSON, to the label's own text.
 
 ## Other rules
 - The nearest search prefers the nearer subtree to the larger. It then passes over whatever is inside

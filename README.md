@@ -43,7 +43,10 @@ demo/main.stet is a longer program, which follows each match back to the caller'
 A fragment is a pq-gram: 3 adjacent siblings and their 2 nearest ancestors. Blanks, printed as `*`,
 stand for whatever is beyond the subtree, so a subtree's surroundings never count. To change the
 numbers, pass `FragmentShape { ancestors: 3, siblings: 2 }` to `Index.new` or `compare`. A label
-that could be misread, such as `*`, an empty one or one with a space, prints as a JSON string.
+that could be misread, such as `*`, an empty one or one with a space, prints as a JSON string. So
+does one with a hidden character, which is any that Unicode counts as white space, a control
+character or default-ignorable, apart from the plain space. Each of those is written as an escape,
+as in `"a\nb"`, `"a\u00a0b"` or `"\udb40\udc01"`.
 
 The distance of two subtrees is the part of their fragments that they don't share, counting repeats:
 `unshared / (fragments of one + fragments of the other)`. It's from 0 to 1, and 0.2 to 0.3 is a good

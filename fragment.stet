@@ -1,5 +1,6 @@
 // Fragments, which are pq-grams, and the numbers that stand for them.
 import json
+import unicode
 import ./grams { Gram }
 
 pub type Width = Int where it >= 1
@@ -20,15 +21,28 @@ fn joined<Label: Owned + Shown>(labels: [Label?], separator: Str) -> Text {
   labels.map(label => if label is some(known) { as_word("{known}") } else { "*" }).join(separator)
 }
 
-const needs_quotes = ascii_set_where(c => c <= ' ' or c is '*' | '>' | '[' | ']' | '"')
-
 // Quotes a label that could be taken for a blank, for nothing or for several labels.
 fn as_word(take label: Text) -> Text {
-  if label.is_empty() or label.find_in(needs_quotes) is not none {
-    json.quote(label)
-  } else {
-    label
+  if not label.is_empty() and not label.chars.any(needs_quotes) { return label }
+
+  // `json.quote` escapes only the hidden characters that JSON forbids.
+  var word = ""
+  for c in json.quote(label).chars {
+    if is_hidden(c) {
+      for unit in "{c}".to_utf16() { word.add("\\u{Int(unit).hex(4)}") }
+    } else {
+      word.push_char(c)
+    }
   }
+
+  word
+}
+
+fn needs_quotes(c: Char) -> Bool { c is ' ' | '*' | '>' | '[' | ']' | '"' or is_hidden(c) }
+
+// Whether a reader couldn't see a character, or couldn't tell it from a plain space.
+fn is_hidden(c: Char) -> Bool {
+  c != ' ' and (c.is_space() or unicode.category(c) is :control or unicode.is_default_ignorable(c))
 }
 
 pub type LabelId = u32
