@@ -1,0 +1,33 @@
+// Times exact families on the versions of a growing list, each of which has all the earlier ones.
+import lookalike { Family }
+import ./searches { check, indexed, list, members }
+
+// Tree k has k + 1 items, so its copy in a later tree j is j - k cells down.
+fn check_versions(families: [Family<Text>], versions: Int, copies: Int) {
+  check(families.size == versions - 10, "each version that's large enough, but the last, has one")
+  check(families.sum(family => family.copies.size) == copies, "the copies add up")
+  for at, family in families {
+    tree = versions - 2 - at
+    tails = List.filled_by(versions - tree, later => (tree + later, 2 * later))
+    check(members(family) == tails, "a version is a tail of each later one")
+    for found in family.copies {
+      check(found.distance == 0.0, "a tail is an exact copy")
+      check(found.missing.is_empty() and found.extra.is_empty(), "nothing is unshared")
+    }
+  }
+}
+
+fn lists_of_one_item() {
+  versions = indexed(List.filled_by(2000, tree => list(tree + 1, _ => "item")))
+  check_versions(versions.families(0.0, 10s), 2000, 1_981_045)
+}
+
+fn lists_of_different_items() {
+  versions = indexed(List.filled_by(1000, tree => list(tree + 1, at => "v{tree - at}")))
+  check_versions(versions.families(0.0, 10s), 1000, 490_545)
+}
+
+fn main() {
+  lists_of_one_item()
+  lists_of_different_items()
+}
