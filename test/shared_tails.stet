@@ -1,5 +1,6 @@
 // Times exact families on the versions of a growing list, each of which has all the earlier ones.
 import lookalike { Family }
+import random
 import ./searches { check, indexed, list, members }
 
 // Tree k has k + 1 items, so its copy in a later tree j is j - k cells down.
@@ -27,7 +28,22 @@ fn lists_of_different_items() {
   check_versions(versions.families(0.0, 10s), 1000, 490_545)
 }
 
+// Draws the items, how many each version adds, and the order of the trees.
+fn drawn(seed: Int) {
+  var rng = random.new(u64(seed))
+  (step, labels) = (1 + rng.below(4), 1 + rng.below(50))
+  var lengths = List.filled_by((1_000_000 / step).isqrt(), version => 10 + version * step)
+  rng.shuffle(edit lengths)
+  versions = indexed(lengths.map(length => list(length, at => "item(v{(length - at) % labels})")))
+  for across_trees in [false, true] {
+    families = versions.families(0.0, versions.took * 10, across_trees: across_trees)
+    copies = families.map(family => family.copies.size)
+    check(copies == List.filled_by(lengths.size - 1, at => at + 1), "each longer list has a copy")
+  }
+}
+
 fn main() {
+  for seed in 0..3 { drawn(seed) }
   lists_of_one_item()
   lists_of_different_items()
 }
