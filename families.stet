@@ -11,6 +11,7 @@ import ./scope { Scope, allows, focused_nodes, has_copy, is_in_focus, is_in_scop
 import ./search { Probe, Searcher, own_probe_finds_copies }
 import ./strips { Strips }
 import ./subtree { Hit, Subtree, all_apart, is_apart, is_nearest_first, outermost }
+import ./twins { Twins }
 
 // `earlier` has the centers of the groups before this one.
 pub data Group { center: Subtree, copies: List<Hit>, earlier: ProofOnly<List<Subtree>> }
@@ -59,10 +60,10 @@ internal fn groups(
   }
 
   var found = List<Group>(), is_settled = List.filled(forest.size(), false)
-  var earlier = Centers.new()
+  var earlier = Centers.new(), twins = Twins.new(forest)
   for at, center in centers {
     invariant asked.are_settled(found, is_settled, focus) and asked.are_highest(found, focus)
-    invariant searcher.searches_as(old searcher)
+    invariant searcher.searches_as(old searcher) and identical(twins.forest, forest)
     invariant are_in_turn(found) and are_first_centers(earlier.all, found, found.size)
     invariant every node in centers[..at] { asked.is_done(found, node, focus) }
     invariant every group in found {
@@ -77,7 +78,15 @@ internal fn groups(
       }
 
       exact_group_around(
-        forest, known, center, max_distance, min_size, scope, across_trees, earlier,
+        forest,
+        known,
+        edit twins,
+        center,
+        max_distance,
+        min_size,
+        scope,
+        across_trees,
+        earlier,
       )
     } else {
       lone = without_copies(forest, edit searcher, center, max_distance, min_size, scope, across)
@@ -148,6 +157,7 @@ fn group_around(
 fn exact_group_around(
   forest: Forest,
   fingerprints: Fingerprints,
+  edit twins: Twins,
   center: Node,
   max_distance: Distance,
   min_size: Size,
@@ -159,7 +169,8 @@ fn exact_group_around(
 
   proved require identical(fingerprints.forest, forest) and max_distance == 0.0
   proved require forest.past(center) - center >= min_size
-  proved require allows(scope, center)
+  proved require allows(scope, center) and identical(twins.forest, forest)
+  claim identical(twins.forest, forest)
   claim asked.is_group_around(center, earlier.all, result)
 
   alike = fingerprints.like(center)
@@ -179,7 +190,7 @@ fn exact_group_around(
   subtree = forest.subtree(center)
   probe = Probe.of(forest, subtree)
   proof own_probe_finds_copies(probe, forest, subtree, max_distance)
-  hits = probe.hits_among(forest, candidates, max_distance)
+  hits = probe.hits_among(forest, edit twins, candidates, max_distance)
   group_of(subtree, hits, min_size, across_trees, earlier, proof_only(asked), proof_only(probe))
 }
 

@@ -70,10 +70,12 @@ fn sum_of_hashes(fragments: [FragmentId]) -> Int {
   fragments.sum(id => hash(id))
 }
 
-// The steps are SplitMix64's. It keeps 30 bits, so the sum of a subtree's 2^33 fits in an Int.
-fn hash(id: FragmentId) -> Int {
-  var bits = (u64(id) + 1) *% 0x9e37_79b9_7f4a_7c15
+// It keeps 30 bits, so the sum of a subtree's 2^33 fits in an Int.
+fn hash(id: FragmentId) -> Int { Int(mixed(u64(id)) >> 34) }
+
+// The steps are SplitMix64's.
+pub fn mixed(number: u64) -> u64 {
+  var bits = (number +% 1) *% 0x9e37_79b9_7f4a_7c15
   bits = (bits ^ (bits >> 30)) *% 0xbf58_476d_1ce4_e5b9
-  bits = (bits ^ (bits >> 27)) *% 0x94d0_49bb_1331_11eb
-  Int(bits >> 34)
+  (bits ^ (bits >> 27)) *% 0x94d0_49bb_1331_11eb
 }

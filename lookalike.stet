@@ -10,8 +10,9 @@ import ./forest { Forest, homes_are_the_trees, max_nodes, subtrees_are_the_trees
 import ./fragment { Dictionary, meanings_are_distinct, spells }
 import ./grams {
   Gram, are_identical, common, common_is_symmetric, common_only_counts, distance_between, grams,
-  identical_subtrees_have_the_same_grams, only_strangers_are_at_one, rooted_and_inner_are_all,
-  stored_grams, the_same_grams_are_at_zero,
+  identical_subtrees_have_the_same_grams, only_strangers_are_at_one,
+  only_the_same_grams_are_at_zero, rooted_and_inner_are_all, stored_grams,
+  the_same_grams_are_at_zero,
 }
 import ./postings { Postings }
 import ./profile { Profile, common_ids_are_common_grams, ids_count_as_grams, shared_is_common }
@@ -353,6 +354,7 @@ pub fn Index.families(
   all = found.map(group => @family(group))
   spec asked = Asked { forest: @forest, max_distance, min_size, scope, across_trees }
   proof families_are_right(self, asked, focus, found, all)
+  proof copies_are_measured(self, asked, found)
   all
 }
 
@@ -369,8 +371,10 @@ fn Index.check_has_trees(self, focus: [Int]?) {
 
 fn Index.family(self, group: Group) -> Family<Label> {
   claim is_made_from(result, group)
-  claim every found in result.copies {
-    if @has(found.subtree) { @is_explained(found, :subtree(group.center)) }
+  claim every at, found in result.copies {
+    if @is_measured(group.copies[at], :subtree(group.center)) {
+      @is_explained(found, :subtree(group.center))
+    }
   }
 
   target = @own_target(group.center)
@@ -459,7 +463,19 @@ fn Index.explain(self, hit: Hit, target: Target<Label>) -> Match<Label> {
   spec query = target.query
 
   claim result.subtree == hit.subtree and identical(result.distance, hit.distance)
-  claim if @has(hit.subtree) and @is_target_for(target, query) { @is_explained(result, query) }
+  claim if @is_measured(hit, query) and @is_target_for(target, query) {
+    @is_explained(result, query)
+  }
+
+  // Counting an exact copy's fragments would take time for its whole size, to report none of them.
+  if hit.distance == 0.0 {
+    same = Match<Label> { subtree: hit.subtree, distance: hit.distance, missing: [], extra: [] }
+    proof if @is_measured(hit, query) and @is_target_for(target, query) {
+      nothing_is_unshared_at_zero(self, target.probe, query, same)
+    }
+
+    return same
+  }
 
   found = @forest.profile(@forest.node(hit.subtree))
   missing = surplus(target.probe.profile, found, @dictionary)

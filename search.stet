@@ -20,6 +20,7 @@ import ./sieve {
 import ./strips { Skip, Strips, skips }
 import ./subtree { Hit, Subtree, is_apart }
 import ./tally { Tally }
+import ./twins { Twins }
 
 // What a search looks for. The fragment count includes those that the forest doesn't have, which
 // the profile leaves out. If the query is in the forest, nothing that overlaps its `source`
@@ -62,14 +63,18 @@ pub fn Probe.of(forest: Forest, source: Subtree) -> Probe {
   Probe { profile: forest.profile(node), fragment_count: forest.fragment_count(node), source }
 }
 
-// Returns those of some subtrees that are near enough. It measures each, and needs no postings.
+// Returns those of some subtrees that are near enough. It needs no postings, and measures just one
+// of any that are identical.
 internal fn Probe.hits_among(
   self,
   forest: Forest,
+  edit twins: Twins,
   nodes: [Int],
   max_distance: Distance,
 ) -> List<Hit> {
   proved require every node in nodes { 0 <= node < forest.size() }
+  proved require identical(twins.forest, forest)
+  claim identical(twins.forest, forest)
   claim every hit in result { @has_match(forest, hit.subtree, hit.distance, max_distance) }
   claim every hit in result { nodes.has(forest.top(hit.subtree)) }
   claim every subtree: Subtree {
@@ -78,13 +83,16 @@ internal fn Probe.hits_among(
     }
   }
 
-  var found = List<Near>()
+  var found = List<Near>(), shared_by_twin = Map<Int, Int>()
   for at, node in nodes {
+    invariant identical(twins.forest, forest)
+    invariant every twin, shared in shared_by_twin { shared == @profile.shared(forest.ids(twin)) }
     invariant every done in nodes[..at] { @is_found(found, forest, done, max_distance) }
     invariant are_matches(found, self, forest, max_distance)
     invariant every near in found { nodes.has(forest.top(near.subtree)) }
 
-    shared = @shared_with(forest, node)
+    twin = twins.first(node)
+    shared = shared_by_twin.get_or_insert_by(twin, () => @shared_with(forest, twin))
     if @judge(forest, node, shared, max_distance) is some(near) { found.push(near) }
   }
 

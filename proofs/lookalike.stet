@@ -630,3 +630,40 @@ proof fn whole_trees_share<Label: Key + Copy + Owned>(
   common_is_symmetric(wanted, stored)
   common_only_counts(stored, all, wanted)
 }
+
+// Whether a hit states its true distance from a query.
+spec fn Index.is_measured(self, hit: Hit, query: Query<Label>) -> Bool {
+  @has(hit.subtree) and identical(hit.distance, @distance(query, hit.subtree))
+}
+
+proof fn copies_are_measured<Label: Key + Copy + Owned>(
+  index: Index<Label>,
+  asked: Asked,
+  found: [Group],
+) {
+  require identical(asked.forest, index.forest), asked.are_right(found)
+  claim every group in found {
+    every hit in group.copies { index.is_measured(hit, :subtree(group.center)) }
+  } by {
+    unfold asked.is_right(group)
+    subtrees_are_right(index)
+    copies_are_right(index, group.center, hit.subtree, asked.max_distance)
+  }
+}
+
+proof fn nothing_is_unshared_at_zero<Label: Key + Copy + Owned>(
+  index: Index<Label>,
+  probe: Probe,
+  query: Query<Label>,
+  found: Match<Label>,
+) {
+  require index.is_probe_for(probe, query), index.has(found.subtree)
+  require index.distance(query, found.subtree) == 0.0
+  require found.missing.is_empty(), found.extra.is_empty()
+  claim index.is_explained(found, query)
+
+  ids_are_right(index, found.subtree)
+  unfold index.distance(query, found.subtree)
+  only_the_same_grams_are_at_zero(index.query_grams(query), index.grams(found.subtree))
+  unfold index.is_explained(found, query)
+}
