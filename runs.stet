@@ -6,38 +6,42 @@
 // scale, so all the runs can be read in n log n steps, however deep the trees are.
 part proofs/runs
 
-import ./forest { Forest, Node }
+import ./forest { Forest, Node, subtree_is_inside }
+import ./sieve { FragmentCount }
 
 pub type RunId = Int
 
-// The runs are in order of their largest subtrees' fragment counts.
-pub type Runs {
-  nodes: List<u32> = [],
-  starts: List<u32> = [0],
-  pub readonly largest: List<Int> = [],
-  smallest: List<Int> = [],
-}
+// A run's subtrees are the `nodes` from `start` up to `end`. The last has `smallest` fragments.
+data Span { start: u32, end: u32, smallest: FragmentCount }
+
+// The runs are in order of their smallest subtrees' fragment counts, and then of their trees.
+pub type Runs { nodes: List<u32>, spans: List<Span> }
 
 pub fn Runs.new(forest: Forest) -> Runs {
   claim result.cover(forest)
 
-  tops = tops_by_fragment_count(forest)
-  var runs = Runs {}
+  tops = tops_of(forest)
+  var nodes = List<u32>(), spans = List<Span>()
   for at, top in tops {
-    spec before = runs
-    push_rest_of_run(forest, top, edit runs.nodes)
-    runs.starts.push(u32(runs.nodes.size))
-    runs.largest.push(forest.fragment_count(top))
-    runs.smallest.push(forest.fragment_count(runs.nodes[runs.nodes.size - 1]))
-    proof run_is_added(before, runs, forest, tops[..at], top)
+    invariant are_spans(spans, nodes, forest, tops[..at])
+
+    spec (spans_before, nodes_before) = (spans, nodes)
+    start = u32(nodes.size)
+    push_rest_of_run(forest, top, edit nodes)
+    smallest = forest.fragment_count(nodes[nodes.size - 1])
+    spans.push(Span { start, end: u32(nodes.size), smallest })
+    proof span_is_added(spans_before, nodes_before, spans[at], forest, tops, at)
   }
 
-  proof tops_give_a_cover(runs, forest, tops)
+  spec unsorted = spans
+  spans.sort_by_int(span => span.smallest)
+  runs = Runs { nodes, spans }
+  proof tops_give_a_cover(runs, unsorted, forest, tops)
   runs
 }
 
 // Returns the nodes that aren't the next in any run.
-fn tops_by_fragment_count(forest: Forest) -> List<Node> {
+fn tops_of(forest: Forest) -> List<Node> {
   claim are_tops(forest, result)
 
   var is_top = List.filled(forest.size(), true), tops = List<Node>()
@@ -50,7 +54,6 @@ fn tops_by_fragment_count(forest: Forest) -> List<Node> {
     if next_in_run(forest, node) is some(next) { is_top[next] = false }
   }
 
-  tops.sort_by_int(top => forest.fragment_count(top))
   tops
 }
 
@@ -105,43 +108,45 @@ fn next_in_run(forest: Forest, parent: Node) -> Node? {
   none
 }
 
-pub fn Runs.size(self) -> Int { @starts.size - 1 }
+pub fn Runs.size(self) -> Int { @spans.size }
 
 // A run's subtrees, from the largest down.
 pub fn Runs.members(self, run: RunId) -> [u32] {
   claim 0 <= run < @size() and result == @run(run)
 
-  @nodes[@starts[run]..@starts[run + 1]]
+  @nodes[@spans[run].start..@spans[run].end]
 }
+
+// Orders runs by their trees, and then in preorder.
+pub fn Runs.place(self, run: RunId) -> Int { @spans[run].start }
 
 // The fragment count of a run's smallest subtree.
 pub fn Runs.smallest(self, run: RunId) -> Int {
-  claim result == @fewest(run)
+  claim 0 <= run < @size() and result == @fewest(run)
 
-  @smallest[run]
+  @spans[run].smallest
 }
 
 pub spec fn Runs.fewest(self, run: RunId) -> Int {
-  if 0 <= run < @smallest.size { @smallest[run] } else { 0 }
+  if 0 <= run < @spans.size { @spans[run].smallest } else { 0 }
 }
 
-// Counts the runs whose largest fragment count passes a test, which has to pass all lower counts.
-pub fn Runs.count_while(self, passes: fn(Int) -> Bool) -> Int { @largest.partition_point(passes) }
+// Counts the runs whose smallest fragment count passes a test, which has to pass all lower counts.
+pub fn Runs.count_while(self, passes: fn(Int) -> Bool) -> Int {
+  @spans.partition_point(span => passes(span.smallest))
+}
 
 pub spec fn Runs.run(self, run: RunId) -> List<u32> {
   opaque
 
-  is_inside = 0 <= run < @starts.size - 1 and @starts[run] <= @starts[run + 1] <= @nodes.size
-  if is_inside { @nodes[@starts[run]..@starts[run + 1]] } else { [] }
+  if 0 <= run < @spans.size { @spans[run].of(@nodes) } else { [] }
 }
 
 // Whether every node is in a run, and the runs are as this module describes them.
 pub spec fn Runs.cover(self, forest: Forest) -> Bool {
-  @largest.size == @size()
-    and @smallest.size == @size()
-    and (every run in 0..@size() { is_run(forest, @run(run), @largest[run], @smallest[run]) })
+  (every run in 0..@size() { is_run(forest, @run(run), @fewest(run)) })
     and (every b in 0..@size() {
-      every a in 0..b { @largest[a] <= @largest[b] }
+      every a in 0..b { @fewest(a) <= @fewest(b) }
     })
     and every node in 0..forest.size() { @has(node) }
 }
@@ -154,10 +159,10 @@ pub spec fn Runs.has(self, node: Node) -> Bool {
   }
 }
 
-pub spec fn is_run(forest: Forest, members: [u32], largest: Int, smallest: Int) -> Bool {
-  1 <= largest <= 1 << 33 and forest.are_nested(members) and every node in members {
-    scale_of(largest) <= forest.ids(node).size <= largest and smallest <= forest.ids(node).size
-  }
+pub spec fn is_run(forest: Forest, members: [u32], smallest: Int) -> Bool {
+  1 <= smallest <= 1 << 33
+    and forest.are_nested(members)
+    and every node in members { smallest <= forest.ids(node).size < 2 * scale_of(smallest) }
 }
 
 // Whether each subtree contains the next, and has at least as many fragments.

@@ -12,7 +12,7 @@ import ./fragment { FragmentId }
 import ./grams { common, distance_between, unshared_part }
 import ./postings { Posting, Postings, count_in_run, cover_runs, in_order }
 import ./profile { Distance, Profile, distance, shared_is_bounded, shared_is_common_of_ids }
-import ./runs { RunId, Runs, is_stretch, scale_floor, scale_of }
+import ./runs { RunId, Runs, is_stretch, scale_floor, scale_of, scales_are_in_order }
 import ./scope { Scope, allows, has_copy, is_in_scope }
 import ./sieve {
   FragmentCount, Sieve, bounds_pass_too, closer_is_within_loosened, loosened, matches_pass,
@@ -319,51 +319,75 @@ fn Searcher.candidates(
   (start, end) = suitable_runs(@runs, sieve, probe.profile.total())
   proof reached_runs_are_in_range(probe, @forest, @runs, sieve, start, end, max_distance)
 
-  // The commonest fragments have the most postings and say the least, so every run is assumed to
-  // have them. They're too few to make a match, so a match still turns up under another fragment.
+  // A run turns up under the rarest fragment that it shares, and can then share at most the
+  // `unread` ones. So the commoner a fragment is, the smaller the runs that it has to turn up.
   terms = terms_of(probe.profile, @forest, @runs, @postings, start, end)
-  var assumed = 0, touched = List<RunId>()
+  var unread = terms.sum(term => term.count), assumed = 0, touched = List<RunId>()
   for at, term in terms {
-    invariant 0 <= assumed < sieve.least and lists_all(touched, @shared_by_run)
+    invariant assumed >= 0 and lists_all(touched, @shared_by_run)
+    invariant unread == terms[at..].sum(later => later.count)
     invariant every run in start..end {
-      skips(skip, run)
-        or assumed + shared_at(@shared_by_run, run)
-          >= most_shared(terms[..at], run_ids(@forest, @runs, run))
+      if probe.reaches(@forest, @runs, run, max_distance) and not skips(skip, run) {
+        most_shared(terms[..at], run_ids(@forest, @runs, run))
+          <= most_counted(shared_at(@shared_by_run, run), assumed)
+      }
     }
 
+    small = count_small_enough(term.postings, unread, sieve, @runs)
     prove every run in start..end {
-      ids = run_ids(@forest, @runs, run)
-      most_shared(terms[..at + 1], ids)
-        == most_shared(terms[..at], ids)
-          + min(term.count, count_in_run(@forest, @runs, run, term.id))
+      if probe.reaches(@forest, @runs, run, max_distance) {
+        is_next_term(terms, at, small, run, run_ids(@forest, @runs, run))
+      }
     } by {
-      one_more_term(terms, at, run_ids(@forest, @runs, run))
+      one_more_term(terms, at, small, @forest, @runs, run, sieve)
     }
 
-    if assumed + term.count <= sieve.least * 2 / 3 {
-      assumed += term.count
-    } else if skip is some(own) {
-      others = own.others(term.postings)
-      add_postings(Term { ..term, postings: others }, edit @shared_by_run, edit touched)
+    (first, rest) = (term.postings[..small], term.postings[small..])
+    if skip is some(own) {
+      add_postings(own.others(first), term.count, edit @shared_by_run, edit touched)
     } else {
-      add_postings(term, edit @shared_by_run, edit touched)
+      add_postings(first, term.count, edit @shared_by_run, edit touched)
     }
+
+    if is_worth_reading(rest.size, touched.size, unread, sieve) {
+      top_up(rest, term.count, edit @shared_by_run)
+    } else {
+      assumed += term.count
+    }
+
+    unread -= term.count
   }
 
   passing(touched, assumed, sieve, @runs, edit @shared_by_run)
 }
 
+// Counts the postings whose runs could match by sharing just so many fragments. They come first.
+fn count_small_enough(postings: [Posting], shared: Int, sieve: Sieve, runs: Runs) -> Int {
+  claim ends_the_small(postings, result, shared, sieve, runs)
+
+  if shared < sieve.least { return 0 }
+  postings.partition_point(posting => sieve.passes(shared, runs.smallest(posting.run)))
+}
+
+// Postings that turn up no run can only rule out the `candidates` that others have. It may be
+// cheaper to assume that those have the fragment, and measure them. Either way gives the same
+// matches, and the numbers were tuned on syntax trees.
+fn is_worth_reading(postings: Int, candidates: Int, unread: Int, sieve: Sieve) -> Bool {
+  postings <= 8 * candidates and unread > sieve.least * 2 / 3
+}
+
 // A run can be too small to share enough, or too large even if it has `all` of the probe.
 fn suitable_runs(runs: Runs, sieve: Sieve, all: Int) -> (RunId, RunId) {
-  proved require every largest in runs.largest { 1 <= largest <= 1 << 33 }
+  require 0 <= all <= 1 << 33  // A forest stores no more fragments than this.
   claim are_suitable(runs, sieve, all, result.0, result.1)
 
-  start = runs.count_while(largest => largest < sieve.least)
-  end = runs.count_while(largest => sieve.passes(all, scale_floor(largest)))
+  start = runs.count_while(smallest => 2 * scale_floor(smallest) <= sieve.least)
+  end = runs.count_while(smallest => sieve.passes(all, smallest))
+  prove end == runs.size() or not sieve.admits(all, runs.fewest(end))
   (start, end)
 }
 
-// Returns a term for each of a profile's fragments, commonest first, with its postings for the
+// Returns a term for each of a profile's fragments, rarest first, with its postings for the
 // runs from `start` up to `end`.
 fn terms_of(
   profile: Profile,
@@ -399,7 +423,7 @@ fn terms_of(
   }
 
   spec unsorted = terms
-  terms.sort_by_int(term => -term.postings.size / term.count)
+  terms.sort_by_int(term => term.postings.size)
   prove every run in start..end {
     most_shared(terms, run_ids(forest, runs, run)) == profile.shared(run_ids(forest, runs, run))
   } by {
@@ -411,19 +435,41 @@ fn terms_of(
 }
 
 // Adds what each run could share of one fragment, and lists the runs that had nothing before.
-fn add_postings(term: Term, edit shared_by_run: [u32], edit touched: List<RunId>) {
+fn add_postings(
+  postings: [Posting],
+  count: Int,
+  edit shared_by_run: [u32],
+  edit touched: List<RunId>,
+) {
   proved require lists_all(touched, shared_by_run)
   claim lists_all(touched, shared_by_run)
   claim every run, shared in shared_by_run { shared >= (old shared_by_run)[run] }
-  claim every posting in term.postings {
+  claim every posting in postings {
     shared_at(shared_by_run, posting.run)
-      >= shared_at(old shared_by_run, posting.run) + min(term.count, Int(posting.count))
+      >= shared_at(old shared_by_run, posting.run) + min(count, Int(posting.count))
   }
 
-  for posting in term.postings {
+  for posting in postings {
     edit shared = shared_by_run[posting.run]
     if shared == 0 { touched.push(posting.run) }
-    shared += u32(min(term.count, Int(posting.count)))
+    shared += u32(min(count, Int(posting.count)))
+  }
+}
+
+// The same, but only for the runs that already have something.
+fn top_up(postings: [Posting], count: Int, edit shared_by_run: [u32]) {
+  claim every run, shared in shared_by_run {
+    shared >= (old shared_by_run)[run] and (shared == 0) == ((old shared_by_run)[run] == 0)
+  }
+
+  claim every posting in postings {
+    before = shared_at(old shared_by_run, posting.run)
+    before == 0 or shared_at(shared_by_run, posting.run) >= before + min(count, Int(posting.count))
+  }
+
+  for posting in postings {
+    edit shared = shared_by_run[posting.run]
+    shared += u32(min(count, Int(posting.count)) * Int(shared > 0))
   }
 }
 
@@ -453,5 +499,7 @@ fn passing(
     if most >= sieve.least and sieve.passes(most, runs.smallest(run)) { kept.push(run) }
   }
 
+  // Measuring them in the forest's order reads its fragments from one end to the other.
+  kept.sort_by_int(run => runs.place(run))
   kept
 }

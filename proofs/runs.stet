@@ -42,10 +42,22 @@ pub proof fn run_from_is_a_run(forest: Forest, top: Int) {
 
   decreases forest.size() - top
 
-  claim is_run(forest, run, forest.ids(top).size, last_count(forest, run))
+  claim is_run(forest, run, last_count(forest, run))
   claim is_stretch(forest, run)
 
-  if next_from(forest, top, top + 1) is some(next) { run_from_is_a_run(forest, next) }
+  subtree_is_inside(forest, top)
+  if next_from(forest, top, top + 1) is some(next) {
+    run_from_is_a_run(forest, next)
+    scales_are_in_order(forest.ids(top).size, last_count(forest, run))
+  } else {
+    scales_are_in_order(forest.ids(top).size, forest.ids(top).size)
+  }
+}
+
+pub proof fn scales_are_in_order(a: Int, b: Int) {
+  require 1 <= a <= 1 << 33, 1 <= b <= 1 << 33
+  claim scale_of(a) <= a < 2 * scale_of(a)
+  claim scale_of(a) <= scale_of(b) or (2 * scale_of(b) <= scale_of(a) and b < a)
 }
 
 spec fn has_node_above(forest: Forest, node: Int) -> Bool {
@@ -54,67 +66,91 @@ spec fn has_node_above(forest: Forest, node: Int) -> Bool {
 
 spec fn are_tops(forest: Forest, tops: [Int]) -> Bool {
   (every top in tops { 0 <= top < forest.size() })
-    and (every node in 0..forest.size() { tops.has(node) or has_node_above(forest, node) })
-    and every j in 0..tops.size {
-      every i in 0..j { forest.ids(tops[i]).size <= forest.ids(tops[j]).size }
-    }
+    and every node in 0..forest.size() { tops.has(node) or has_node_above(forest, node) }
 }
 
-spec fn Runs.start_at(self, forest: Forest, tops: [Int]) -> Bool {
-  @starts.size == tops.size + 1
-    and @largest.size == tops.size
-    and @smallest.size == tops.size
-    and @starts[tops.size] == @nodes.size
-    and every run, top in tops {
-      0 <= top < forest.size()
-        and @run(run) == run_from(forest, top)
-        and @largest[run] == forest.ids(top).size
-        and @smallest[run] == last_count(forest, run_from(forest, top))
-    }
+spec fn Span.of(self, nodes: [u32]) -> List<u32> {
+  if @start <= @end <= nodes.size { nodes[@start..@end] } else { [] }
 }
 
-proof fn run_is_added(before: Runs, after: Runs, forest: Forest, tops: [Int], top: Int) {
-  require before.start_at(forest, tops), 0 <= top < forest.size()
-  require after.nodes == before.nodes + run_from(forest, top)
-  require after.starts.size == tops.size + 2, before.starts.is_prefix_of(after.starts)
-  require after.starts[tops.size + 1] == after.nodes.size
-  require after.largest == before.largest + [forest.ids(top).size]
-  require after.smallest == before.smallest + [last_count(forest, after.nodes)]
-  claim after.start_at(forest, tops + [top])
+// Whether each span has the run from its top.
+spec fn are_spans(spans: [Span], nodes: [u32], forest: Forest, tops: [Int]) -> Bool {
+  spans.size == tops.size and every at, top in tops {
+    0 <= top < forest.size()
+      and spans[at].of(nodes) == run_from(forest, top)
+      and spans[at].smallest == last_count(forest, run_from(forest, top))
+  }
 }
 
-proof fn tops_give_a_cover(runs: Runs, forest: Forest, tops: [Int]) {
-  require runs.start_at(forest, tops), are_tops(forest, tops)
+proof fn span_is_added(
+  spans: [Span],
+  nodes: [u32],
+  span: Span,
+  forest: Forest,
+  tops: [Int],
+  at: Int,
+) {
+  require 0 <= at < tops.size, 0 <= tops[at] < forest.size()
+
+  spec after = nodes + run_from(forest, tops[at])
+
+  require are_spans(spans, nodes, forest, tops[..at])
+  require span.start == nodes.size,
+    span.end == after.size,
+    span.smallest == last_count(forest, after)
+
+  claim are_spans(spans + [span], after, forest, tops[..at + 1])
+}
+
+proof fn tops_give_a_cover(runs: Runs, unsorted: [Span], forest: Forest, tops: [Int]) {
+  require are_spans(unsorted, runs.nodes, forest, tops), are_tops(forest, tops)
+  require is_permutation(runs.spans, unsorted)
+  require every b in 0..runs.size() {
+    every a in 0..b { runs.fewest(a) <= runs.fewest(b) }
+  }
+
   claim runs.cover(forest)
 
-  prove every run in 0..tops.size {
-    is_run(forest, runs.run(run), runs.largest[run], runs.smallest[run])
+  prove every at, span in unsorted { is_run(forest, span.of(runs.nodes), span.smallest) } by {
+    run_from_is_a_run(forest, tops[at])
+  }
+
+  prove every run in 0..runs.size() { is_run(forest, runs.run(run), runs.fewest(run)) } by {
+    prove unsorted.has(runs.spans[run])
+  }
+
+  prove every at, top in tops {
+    any run in 0..runs.size() { runs.run(run) == run_from(forest, top) }
   } by {
-    run_from_is_a_run(forest, tops[run])
+    prove runs.spans.has(unsorted[at])
+    if runs.spans.find(unsorted[at]) is some(run) { unfold runs.run(run) }
   }
 
   prove every node in 0..forest.size() { runs.has(node) } by {
-    node_is_in_a_run(runs, forest, tops, node)
+    node_is_in_a_run(forest, tops, node)
   }
 }
 
-proof fn node_is_in_a_run(runs: Runs, forest: Forest, tops: [Int], node: Int) {
-  require runs.start_at(forest, tops), are_tops(forest, tops), 0 <= node < forest.size()
-  decreases node
-  claim runs.has(node)
+spec fn is_below(forest: Forest, top: Int, node: Int) -> Bool {
+  0 <= top < forest.size() and any member in run_from(forest, top) { member == node }
+}
 
-  if tops.find(node) is some(run) {} else {
-    prove every above in 0..node {
-      if next_from(forest, above, above + 1) == node { runs.has(node) }
+proof fn node_is_in_a_run(forest: Forest, tops: [Int], node: Int) {
+  require are_tops(forest, tops), 0 <= node < forest.size()
+  decreases node
+  claim any top in tops { is_below(forest, top, node) }
+
+  prove is_below(forest, node, node)
+  prove every above in 0..node {
+    if next_from(forest, above, above + 1) == node {
+      any top in tops { is_below(forest, top, node) }
+    }
+  } by {
+    node_is_in_a_run(forest, tops, above)
+    prove every top in tops {
+      if is_below(forest, top, above) { is_below(forest, top, node) }
     } by {
-      node_is_in_a_run(runs, forest, tops, above)
-      prove every run in 0..tops.size {
-        if any member in runs.run(run) { member == above } {
-          any member in runs.run(run) { member == node }
-        }
-      } by {
-        next_is_in_the_run(forest, tops[run], above, node)
-      }
+      next_is_in_the_run(forest, top, above, node)
     }
   }
 }

@@ -30,10 +30,66 @@ proof fn terms_are_the_profile(terms: [Term], profile: Profile, fragments: [Frag
   claim most_shared(terms, fragments) == profile.shared(fragments)
 }
 
-proof fn one_more_term(terms: [Term], at: Int, fragments: [FragmentId]) {
+// Whether the posting at `small`, if there is one, is for a run that needs to share more.
+spec fn ends_the_small(
+  postings: [Posting],
+  small: Int,
+  shared: Int,
+  sieve: Sieve,
+  runs: Runs,
+) -> Bool {
+  0 <= small <= postings.size
+    and (small == postings.size
+      or shared < sieve.least
+      or not sieve.admits(shared, runs.fewest(postings[small].run)))
+}
+
+// Whether a run has a posting for what it shares of a term, which is among the `small` ones if it
+// shares no earlier term.
+spec fn is_next_term(terms: [Term], at: Int, small: Int, run: Int, ids: [FragmentId]) -> Bool {
   require 0 <= at < terms.size
-  claim most_shared(terms[..at + 1], fragments)
-    == most_shared(terms[..at], fragments) + terms[at].most(fragments)
+
+  (before, after) = (most_shared(terms[..at], ids), most_shared(terms[..at + 1], ids))
+  0 <= before
+    and after <= before + terms[at].count
+    and (after == before or any slot, posting in terms[at].postings {
+      posting.run == run
+        and after == before + min(terms[at].count, Int(posting.count))
+        and (before > 0 or slot < small)
+    })
+}
+
+proof fn one_more_term(
+  terms: [Term],
+  at: Int,
+  small: Int,
+  forest: Forest,
+  runs: Runs,
+  run: Int,
+  sieve: Sieve,
+) {
+  require 0 <= at < terms.size, runs.cover(forest), 0 <= run < runs.size()
+
+  spec (term, ids) = (terms[at], run_ids(forest, runs, run))
+  spec (all, unread) = (most_shared(terms, ids), terms[at..].sum(later => later.count))
+
+  require all >= sieve.least, sieve.admits(all, runs.fewest(run))
+  require in_order(term.postings), cover_runs(term.postings, forest, runs, term.id, run, run + 1)
+  require ends_the_small(term.postings, small, unread, sieve, runs)
+
+  claim is_next_term(terms, at, small, run, ids)
+
+  prove most_shared(terms[..at + 1], ids) == most_shared(terms[..at], ids) + term.most(ids)
+  later_terms_add_their_counts(terms, at, ids)
+  if all <= unread and small < term.postings.size and term.postings[small].run <= run {
+    bounds_pass_too(sieve, all, runs.fewest(run), unread, runs.fewest(term.postings[small].run))
+  }
+}
+
+proof fn later_terms_add_their_counts(terms: [Term], at: Int, ids: [FragmentId]) {
+  require 0 <= at <= terms.size
+  claim most_shared(terms, ids)
+    <= most_shared(terms[..at], ids) + terms[at..].sum(later => later.count)
 }
 
 // What a run with a match has to be like, which is all that the postings are asked.
@@ -52,8 +108,8 @@ proof fn reached_runs_pass(
 
   spec bound = probe.bound(forest, runs, run)
   claim bound >= sieve.least and sieve.admits(bound, runs.fewest(run))
-  claim runs.largest[run] >= max(sieve.least, 1)
-  claim sieve.admits(probe.profile.counts.values().sum(), scale_of(runs.largest[run]))
+  claim 2 * scale_of(runs.fewest(run)) > sieve.least
+  claim sieve.admits(probe.profile.counts.values().sum(), runs.fewest(run))
 
   members = runs.run(run)
   if members.find_where(node => probe.distance_to(forest, node) <= max_distance) is some(at) {
@@ -84,10 +140,10 @@ spec fn Probe.is_in_range(
 }
 
 spec fn are_suitable(runs: Runs, sieve: Sieve, all: Int, start: Int, end: Int) -> Bool {
-  0 <= start <= runs.largest.size
-    and 0 <= end <= runs.largest.size
-    and (start == 0 or runs.largest[start - 1] < sieve.least)
-    and (end == runs.largest.size or not sieve.admits(all, scale_of(runs.largest[end])))
+  0 <= start <= runs.size()
+    and 0 <= end <= runs.size()
+    and (start == 0 or 2 * scale_of(runs.fewest(start - 1)) <= sieve.least)
+    and (end == runs.size() or not sieve.admits(all, runs.fewest(end)))
 }
 
 proof fn reached_runs_are_in_range(
@@ -113,8 +169,12 @@ proof fn reached_runs_are_in_range(
     }
   } by {
     reached_runs_pass(probe, forest, runs, run, sieve, max_distance)
+    if run < start {
+      scales_are_in_order(runs.fewest(run), runs.fewest(start - 1))
+    }
+
     if run >= end {
-      bounds_pass_too(sieve, all, scale_of(runs.largest[run]), all, scale_of(runs.largest[end]))
+      bounds_pass_too(sieve, all, runs.fewest(run), all, runs.fewest(end))
     }
   }
 }
@@ -126,6 +186,11 @@ spec fn lists_all(touched: [Int], shared_by_run: [u32]) -> Bool {
 
 spec fn shared_at(shared_by_run: [u32], run: Int) -> Int {
   if 0 <= run < shared_by_run.size { shared_by_run[run] } else { 0 }
+}
+
+// A run that hasn't turned up isn't assumed to have anything.
+spec fn most_counted(shared: Int, assumed: Int) -> Int {
+  if shared == 0 { 0 } else { shared + assumed }
 }
 
 spec fn could_match(runs: Runs, run: Int, shared: Int, assumed: Int, sieve: Sieve) -> Bool {
