@@ -1,5 +1,6 @@
 // Times families on many nested lists that share little but the links between their cells.
-import ./searches { check, indexed, is_one_family, list }
+import random
+import ./searches { check, distance, indexed, is_one_family, list }
 
 fn lists_of_leaves() {
   var lists = List.filled_by(10_000, tree => list(100, at => "t{tree}v{at}"))
@@ -16,4 +17,31 @@ fn lists_of_leaves() {
   }
 }
 
-fn main() { lists_of_leaves() }
+// An item is a leaf under `depth` nodes that every item has, so deeper ones make lists nearer.
+fn list_of(length: Size, depth: Size, number: Int) -> Text {
+  list(length, at => "{"item(".repeat(depth)}t{number}v{at}{")".repeat(depth)}")
+}
+
+// Draws the lists' lengths and their order. A tenth of them are there twice. The thresholds are
+// parts of the distance of the shortest, which are the nearest.
+fn drawn(seed: Int) {
+  var rng = random.new(u64(seed))
+  (depth, usual) = (seed % 3, 30 + rng.below(200))
+  count = 1_200_000 / (usual * (2 + depth))
+  var lists = List.filled_by(count, number => list_of(10 + rng.below(2 * usual), depth, number))
+  lists.append(copy lists[..count / 10])
+  rng.shuffle(edit lists)
+  forest = indexed(lists)
+  shortest = 19.ceil_div(2 + depth)
+  apart = distance(list_of(shortest, depth, 0), list_of(shortest, depth, 1))
+  for part in [0.3, 0.5] {
+    families = forest.families(part * apart, forest.took * 20, across_trees: seed % 2 == 1)
+    copies = families.map(family => family.copies.size)
+    check(copies == List.filled(count / 10, 1), "just the repeats pair")
+  }
+}
+
+fn main() {
+  for seed in 0..3 { drawn(seed) }
+  lists_of_leaves()
+}
