@@ -310,10 +310,17 @@ fn without_copies(
   var stretch = List<u32>()
   push_rest_of_run(forest, top, edit stretch)
   proof run_from_is_a_run(forest, top)
-  while stretch.size >= shortest_stretch {
-    if not searcher.may_have_copy(stretch, max_distance, min_size, scope, across) { return stretch }
+  if stretch.size >= shortest_stretch {
+    stretch.truncate(searcher.count_to_screen(stretch, max_distance))
+    loop {
+      if not searcher.may_have_copy(stretch, max_distance, min_size, scope, across) {
+        return stretch
+      }
 
-    stretch.truncate(stretch.size / 2)
+      if stretch.size / 2 < shortest_stretch { break }
+
+      stretch.truncate(stretch.size / 2)
+    }
   }
 
   // A full search would also find all of the subtree's copies in its own tree, for nothing.

@@ -241,20 +241,24 @@ pub fn Forest.fragment_count(self, node: Node) -> Int {
   @rooted_fragments(node).size + @inner_fragments(node, @end(node)).size
 }
 
-// Takes subtrees that each contain the next. The result has every fragment at least as many times
-// as any of those subtrees does, and exactly as many if there's only one.
+// Takes subtrees that each contain the next. The result has every fragment as many times as any
+// one of them does. Adding up their rooted ones would make a list seem to share far more.
 internal fn Forest.joint_profile(self, nested: [u32]) -> Profile {
   proved require @are_nested(nested)
-  claim result.counts_all(@all_ids(nested))
+  claim every node in nested { result.has_all(@ids(node)) }
 
   var profile = Profile.new()
   for at, node in nested {
-    invariant profile.counts_all(@all_rooted_ids(nested[..at]))
+    invariant every done in nested[..at] { profile.has_all(@rooted_ids(done)) }
 
-    profile.add(@rooted_fragments(node))
+    profile.include(@rooted_fragments(node))
   }
 
   profile.add(@inner_fragments(nested[0], @end(nested[0])))
+  prove every at, node in nested { profile.has_all(@ids(node)) } by {
+    first_has_all_inner_ids(self, nested, at)
+  }
+
   profile
 }
 

@@ -36,6 +36,24 @@ pub fn Profile.add(edit self, fragments: [FragmentId]) {
   for id in fragments { @counts.get_or_insert(id, 0) += 1 }
 }
 
+// Adds just those of some fragments that this doesn't have yet, counting repeats.
+pub fn Profile.include(edit self, fragments: [FragmentId]) {
+  claim every id: FragmentId {
+    @count(id) == max((old self).count(id), fragments.count_of(id))
+  }
+
+  var wanted = Profile.new()
+  wanted.add(fragments)
+  for id, count in wanted.counts {
+    invariant every other: FragmentId {
+      @count(other)
+        == max((old self).count(other), if _rest.has(other) { 0 } else { wanted.count(other) })
+    }
+
+    if count > @count(id) { @set(id, count) }
+  }
+}
+
 pub fn Profile.set(edit self, id: FragmentId, count: Int) {
   require count >= 1
   claim every other: FragmentId {
@@ -50,6 +68,11 @@ pub fn Profile.count(self, id: FragmentId) -> Int { @counts.get(id) else 0 }
 // Whether these are the counts of just those fragments.
 pub spec fn Profile.counts_all(self, fragments: [FragmentId]) -> Bool {
   every id: FragmentId { @count(id) == fragments.count_of(id) }
+}
+
+// Whether this has all of those fragments, and perhaps more.
+pub spec fn Profile.has_all(self, fragments: [FragmentId]) -> Bool {
+  every id: FragmentId { @count(id) >= fragments.count_of(id) }
 }
 
 // How many of some fragments this has too, counting repeats.

@@ -210,6 +210,39 @@ internal fn Searcher.may_have_copy(
   @near(probe, loosened(max_distance), scope, skip).any(near => near.subtree.size >= min_size)
 }
 
+// Chooses how many of some nested subtrees to give `may_have_copy`. The more there are, the smaller
+// the last one is, and the commoner the fragments that can turn up a run. With too many cells of a
+// list, the links between them turn up every other list. So this picks the number that turns up
+// the fewest runs for each subtree.
+internal fn Searcher.count_to_screen(self, nested: [u32], max_distance: Distance) -> Int {
+  proved require is_stretch(@forest, nested)
+  claim 1 <= result <= nested.size
+
+  profile = @forest.joint_profile(nested)
+  widest = Sieve.new(@forest.fragment_count(nested[nested.size - 1]), loosened(max_distance))
+  (start, end) = suitable_runs(@runs, widest, profile.total())
+  var terms = terms_of(profile, @forest, @runs, @postings, start, end)
+
+  // Going up from the smallest, more and more of the commonest terms are too few for a match.
+  var spared = 0, best = nested.size, least_cost = F64.infinity()
+  for at, node in reverse nested {
+    least = Sieve.new(@forest.fragment_count(node), loosened(max_distance)).least
+    while terms.last() is some(term) and spared + term.count < least {
+      spared += term.count
+      _ = terms.pop()
+    }
+
+    turned_up = terms.last()?.postings.size else 0
+    cost = F64(turned_up + runs_per_search) / F64(at + 1)
+    if cost < least_cost { (best, least_cost) = (at + 1, cost) }
+  }
+
+  best
+}
+
+// A search that turns up nothing costs about as much as measuring this many runs.
+const runs_per_search = 16
+
 // Unlike a Hit's, this distance can be negative, since `may_have_copy` understates a probe's count.
 data Near { subtree: Subtree, distance: F64 }
 

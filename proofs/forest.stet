@@ -332,10 +332,21 @@ pub proof fn all_ids_have_each(forest: Forest, nested: [u32], at: Int) {
     forest.ids(nested[at]).count_of(id) <= forest.all_ids(nested).count_of(id)
   }
 
-  (top, node) = (Int(nested[0]), Int(nested[at]))
+  first_has_all_inner_ids(forest, nested, at)
+  all_rooted_ids_have_each(forest, nested, at)
+}
+
+proof fn first_has_all_inner_ids(forest: Forest, nested: [u32], at: Int) {
+  require forest.are_nested(nested), 0 <= at < nested.size
+
+  spec (top, node) = (Int(nested[0]), Int(nested[at]))
+  claim every id: FragmentId {
+    forest.inner_ids(node, forest.past(node)).count_of(id)
+      <= forest.inner_ids(top, forest.past(top)).count_of(id)
+  }
+
   inner_ids_join(forest, top, node, forest.past(node))
   inner_ids_join(forest, top, forest.past(node), forest.past(top))
-  all_rooted_ids_have_each(forest, nested, at)
 }
 
 proof fn all_rooted_ids_have_each(forest: Forest, nodes: [u32], at: Int) {

@@ -297,7 +297,7 @@ proof fn all_are_found(
 
 spec fn Probe.is_joint(self, forest: Forest, nested: [u32], across_trees: Bool) -> Bool {
   is_stretch(forest, nested)
-    and @profile.counts_all(forest.all_ids(nested))
+    and (every node in nested { @profile.has_all(forest.ids(node)) })
     and @fragment_count == forest.ids(nested[nested.size - 1]).size
     and @source is some(source)
     and forest.owns(source)
@@ -366,7 +366,6 @@ proof fn joint_probe_finds_a_copy(
 
   (own, theirs) = (forest.ids(nested[at]), forest.ids(forest.top(other)))
   unfold forest.are_copies(nested[at], forest.top(other), max_distance)
-  all_ids_have_each(forest, nested, at)
   shared_is_common_of_ids(probe.profile, own, theirs)
   shared_is_bounded(probe.profile, theirs)
   closer_is_within_loosened(
