@@ -5,9 +5,10 @@ import ./centers { Centers }
 import ./fingerprints { Fingerprints }
 import ./forest { Forest, Node, homes_are_the_trees, node_has_a_subtree, trees_are_apart }
 import ./grams { common_is_symmetric, distance_between }
+import ./postings { Postings }
 import ./profile { Distance }
-import ./runs { push_rest_of_run, run_from_is_a_run }
-import ./scope { Scope, allows, focused_nodes, has_copy, is_in_focus, is_in_scope }
+import ./runs { Runs, push_rest_of_run, run_from_is_a_run }
+import ./scope { Scope, allows, can_count, focused_nodes, has_copy, is_in_focus, is_in_scope }
 import ./search { Probe, Searcher, own_probe_finds_copies }
 import ./strips { Strips }
 import ./subtree { Hit, Subtree, all_apart, is_apart, is_nearest_first, outermost }
@@ -34,7 +35,7 @@ internal fn groups(
 ) -> List<Group> {
   spec asked = Asked { forest, max_distance, min_size, scope, across_trees }
 
-  proved require identical(searcher.forest, forest)
+  proved require asked.is_served_by(searcher)
   claim every group in result {
     all_apart(group.copies) and not group.copies.is_empty() and every hit in group.copies {
       is_apart(hit.subtree, group.center) and hit.distance <= max_distance
@@ -52,6 +53,68 @@ internal fn groups(
   }
 
   centers = largest_first(forest, min_size, scope, focus)
+  var progress = Progress { is_settled: List.filled(forest.size(), false), earlier: Centers.new() }
+
+  max_work = work_before_narrowing * forest.size()
+  progress.try_centers(
+    forest,
+    edit searcher,
+    centers,
+    max_work,
+    max_distance,
+    min_size,
+    scope,
+    across_trees,
+    proof_only(focus),
+  )
+
+  // Each of many centers may be meeting the same many copies that can't count. So carry on with an
+  // index of just the subtrees that can.
+  if progress.tried < centers.size {
+    runs = Runs.new(forest, min_size, scope)
+    postings = Postings.new(forest, runs, searcher.postings.distinct_fragments())
+    var narrow = Searcher.new(forest, runs, postings)
+    progress.try_centers(
+      forest,
+      edit narrow,
+      centers,
+      none,
+      max_distance,
+      min_size,
+      scope,
+      across_trees,
+      proof_only(focus),
+    )
+  }
+
+  progress.found
+}
+
+// A second index would slow a quick search down, so it waits for this much work for each node.
+const work_before_narrowing = 50
+
+// What has come of the first `tried` centers.
+data Progress { tried: Int = 0, found: List<Group> = [], is_settled: List<Bool>, earlier: Centers }
+
+// Goes on through the centers, until they run out or the searcher has done more than `max_work`.
+fn Progress.try_centers(
+  edit self,
+  forest: Forest,
+  edit searcher: Searcher,
+  centers: [Node],
+  max_work: Int?,
+  max_distance: Distance,
+  min_size: Size,
+  scope: read Scope?,
+  across_trees: Bool,
+  focus: ProofOnly<List<Int>?>,
+) {
+  spec asked = Asked { forest, max_distance, min_size, scope, across_trees }
+
+  proved require asked.is_served_by(searcher) and @is_right(asked, centers, focus)
+  proved require are_largest_first(forest, centers, min_size, scope, focus)
+  claim @is_right(asked, centers, focus) and if max_work is none { @tried == centers.size }
+
   fingerprints = if max_distance == 0.0 { some(Fingerprints.new(forest)) } else { none }
   across = if across_trees and max_distance > 0.0 {
     some(searcher.strips(min_size, scope))
@@ -59,22 +122,19 @@ internal fn groups(
     none
   }
 
-  var found = List<Group>(), is_settled = List.filled(forest.size(), false)
-  var earlier = Centers.new(), twins = Twins.new(forest)
-  for at, center in centers {
-    invariant asked.are_settled(found, is_settled, focus) and asked.are_highest(found, focus)
+  var twins = Twins.new(forest)
+  while @tried < centers.size {
+    invariant @is_right(asked, centers, focus)
     invariant searcher.searches_as(old searcher) and identical(twins.forest, forest)
-    invariant are_in_turn(found) and are_first_centers(earlier.all, found, found.size)
-    invariant every node in centers[..at] { asked.is_done(found, node, focus) }
-    invariant every group in found {
-      any node in centers[..at] { group.center.size == forest.past(node) - node }
-    }
 
-    if is_settled[center] { continue }
+    if max_work is some(limit) and searcher.work > limit { return }
+    center = centers[@tried]
+    @tried += 1
+    if @is_settled[center] { continue }
     around = if fingerprints is some(known) {
       if across_trees {
-        for node in confined_to_one_tree(forest, known, center, scope) { is_settled[node] = true }
-        if is_settled[center] { continue }
+        settle_each(confined_to_one_tree(forest, known, center, scope), edit @is_settled)
+        if @is_settled[center] { continue }
       }
 
       exact_group_around(
@@ -86,12 +146,12 @@ internal fn groups(
         min_size,
         scope,
         across_trees,
-        earlier,
+        @earlier,
       )
     } else {
       lone = without_copies(forest, edit searcher, center, max_distance, min_size, scope, across)
-      for node in lone { is_settled[node] = true }
-      if is_settled[center] { continue }
+      settle_each(lone.map(node => Int(node)), edit @is_settled)
+      if @is_settled[center] { continue }
       group_around(
         forest,
         edit searcher,
@@ -100,19 +160,17 @@ internal fn groups(
         min_size,
         scope,
         across_trees,
-        earlier,
+        @earlier,
       )
     }
 
     group = around else continue
-    proof new_group_is_separate(asked, found, centers, at, group, focus)
+    proof new_group_is_separate(asked, @found, centers, @tried - 1, group, focus)
 
-    settle(forest, group, edit is_settled)
-    earlier.add(group.center)
-    found.push(group)
+    settle(forest, group, edit @is_settled)
+    @earlier.add(group.center)
+    @found.push(group)
   }
-
-  found
 }
 
 fn largest_first(forest: Forest, min_size: Size, scope: read Scope?, focus: [Int]?) -> List<Node> {
@@ -120,10 +178,7 @@ fn largest_first(forest: Forest, min_size: Size, scope: read Scope?, focus: [Int
 
   is_focused = focused_nodes(forest, focus)
   var nodes = List.filled_by(forest.size(), node => node)
-  nodes.retain(node => {
-    forest.node_count(node) >= min_size and is_focused[node] and is_in_scope(node, scope)
-  })
-
+  nodes.retain(node => is_focused[node] and can_count(forest, node, min_size, scope))
   nodes.sort_by_int(node => -forest.node_count(node))
   nodes
 }
@@ -141,7 +196,7 @@ fn group_around(
 ) -> Group? {
   spec asked = Asked { forest, max_distance, min_size, scope, across_trees }
 
-  proved require identical(searcher.forest, forest) and forest.past(center) - center >= min_size
+  proved require asked.is_served_by(searcher) and forest.past(center) - center >= min_size
   proved require allows(scope, center)
   claim searcher.searches_as(old searcher)
   claim asked.is_group_around(center, earlier.all, result)
@@ -250,6 +305,12 @@ fn settle(forest: Forest, group: Group, edit is_settled: [Bool]) {
   for hit in group.copies { mark(forest, hit.subtree, edit is_settled) }
 }
 
+fn settle_each(nodes: [Node], edit is_settled: [Bool]) {
+  claim every node, is_now in is_settled { is_now == ((old is_settled)[node] or nodes.has(node)) }
+
+  for node in nodes { is_settled[node] = true }
+}
+
 fn mark(forest: Forest, member: Subtree, edit is_settled: [Bool]) {
   claim every node, is_now in is_settled {
     is_now == ((old is_settled)[node] or has_node(forest, member, node))
@@ -298,6 +359,7 @@ fn without_copies(
   across: read Strips?,
 ) -> List<u32> {
   proved require 0 <= top < forest.size() and identical(searcher.forest, forest)
+  proved require searcher.runs.cover(forest, min_size, scope)
   proved require if across is some(strips) {
     strips.are_for(forest, searcher.runs, min_size, scope)
   }

@@ -107,7 +107,7 @@ pub type Index<Label: Key + Copy + Owned> {
   trees: ProofOnly<List<Tree<Label>>>,
 }
   claim @forest.holds_just(@trees, @dictionary)
-  claim @runs.cover(@forest) and @postings.cover(@forest, @runs)
+  claim @runs.are_in(@forest) and @runs.cover(@forest, 0, none) and @postings.cover(@forest, @runs)
 
 pub fn Index.new(trees: [Tree<Label>], shape: FragmentShape = FragmentShape {}) -> Index<Label>
     fails TooLarge {
@@ -382,7 +382,7 @@ fn Index.family(self, group: Group) -> Family<Label> {
 }
 
 fn Index.searcher(self) -> Searcher {
-  claim identical(result.forest, @forest)
+  claim identical(result.forest, @forest) and result.runs.cover(@forest, 0, none)
 
   Searcher.new(@forest, @runs, @postings)
 }

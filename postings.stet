@@ -12,7 +12,7 @@ pub data Posting { run: u32, count: u32 }
 pub type Postings { postings: List<Posting>, starts: List<Int> }
 
 internal fn Postings.new(forest: Forest, runs: Runs, distinct_fragments: Size) -> Postings {
-  proved require runs.cover(forest)
+  proved require runs.are_in(forest)
   claim result.cover(forest, runs)
 
   var counter = Counter.new(distinct_fragments)
@@ -50,7 +50,7 @@ internal fn Postings.new(forest: Forest, runs: Runs, distinct_fragments: Size) -
 
 // Works out where each fragment's postings will start, from how many runs have it.
 fn starts_of(forest: Forest, runs: Runs, edit counter: Counter) -> List<Int> {
-  proved require runs.cover(forest)
+  proved require runs.are_in(forest)
   claim counter.counts.size == old counter.counts.size and result.size == counter.counts.size + 1
   claim are_starts(result, forest, runs)
 

@@ -7,6 +7,7 @@
 part proofs/runs
 
 import ./forest { Forest, Node, subtree_is_inside }
+import ./scope { Scope, can_count, counts }
 import ./sieve { FragmentCount }
 
 pub type RunId = Int
@@ -17,27 +18,53 @@ data Span { start: u32, end: u32, smallest: FragmentCount }
 // The runs are in order of their smallest subtrees' fragment counts, and then of their trees.
 pub type Runs { nodes: List<u32>, spans: List<Span> }
 
-pub fn Runs.new(forest: Forest) -> Runs {
-  claim result.cover(forest)
+// Leaves out the subtrees that are ineligible or have fewer than `min_size` nodes.
+pub fn Runs.new(forest: Forest, min_size: Size = 0, scope: read Scope? = none) -> Runs {
+  claim result.are_in(forest) and result.cover(forest, min_size, scope)
 
   tops = tops_of(forest)
-  var nodes = List<u32>(), spans = List<Span>()
+  var nodes = List<u32>(), spans = List<Span>(), members = List<u32>()
   for at, top in tops {
-    invariant are_spans(spans, nodes, forest, tops[..at])
+    invariant are_spans(spans, nodes, forest)
+    invariant every done in tops[..at] { have_run(spans, nodes, forest, done, min_size, scope) }
 
-    spec (spans_before, nodes_before) = (spans, nodes)
-    start = u32(nodes.size)
-    push_rest_of_run(forest, top, edit nodes)
-    smallest = forest.fragment_count(nodes[nodes.size - 1])
-    spans.push(Span { start, end: u32(nodes.size), smallest })
-    proof span_is_added(spans_before, nodes_before, spans[at], forest, tops, at)
+    members.clear()
+    push_rest_of_run(forest, top, edit members)
+    proof run_from_is_a_run(forest, top)
+    keep_those_that_count(forest, edit members, min_size, scope)
+    last = members.last() else continue
+    (start, end) = (u32(nodes.size), u32(nodes.size + members.size))
+    span = Span { start, end, smallest: forest.fragment_count(last) }
+    proof span_is_added(spans, nodes, span, members, forest)
+    spans.push(span)
+    nodes.extend(members)
   }
 
   spec unsorted = spans
   spans.sort_by_int(span => span.smallest)
   runs = Runs { nodes, spans }
-  proof tops_give_a_cover(runs, unsorted, forest, tops)
+  proof tops_give_a_cover(runs, unsorted, forest, tops, min_size, scope)
   runs
+}
+
+fn keep_those_that_count(
+  forest: Forest,
+  edit members: List<u32>,
+  min_size: Size,
+  scope: read Scope?,
+) {
+  proved require is_stretch(forest, members)
+    and is_run(forest, members, last_count(forest, members))
+  claim members.is_empty() or is_run(forest, members, last_count(forest, members))
+  claim every node in old members {
+    not counts(forest, node, min_size, scope) or members.has(node)
+  }
+
+  members.retain(node => can_count(forest, node, min_size, scope))
+  proof if not members.is_empty() {
+    subtree_is_inside(forest, members[members.size - 1])
+    scales_are_in_order(last_count(forest, old members), last_count(forest, members))
+  }
 }
 
 // Returns the nodes that aren't the next in any run.
@@ -142,13 +169,16 @@ pub spec fn Runs.run(self, run: RunId) -> List<u32> {
   if 0 <= run < @spans.size { @spans[run].of(@nodes) } else { [] }
 }
 
-// Whether every node is in a run, and the runs are as this module describes them.
-pub spec fn Runs.cover(self, forest: Forest) -> Bool {
-  (every run in 0..@size() { is_run(forest, @run(run), @fewest(run)) })
-    and (every b in 0..@size() {
-      every a in 0..b { @fewest(a) <= @fewest(b) }
-    })
-    and every node in 0..forest.size() { @has(node) }
+// Whether the runs are as this module describes them.
+pub spec fn Runs.are_in(self, forest: Forest) -> Bool {
+  (every run in 0..@size() { is_run(forest, @run(run), @fewest(run)) }) and every b in 0..@size() {
+    every a in 0..b { @fewest(a) <= @fewest(b) }
+  }
+}
+
+// Whether every subtree that's eligible and large enough is in a run.
+pub spec fn Runs.cover(self, forest: Forest, min_size: Int, scope: read Scope?) -> Bool {
+  every node in 0..forest.size() { not counts(forest, node, min_size, scope) or @has(node) }
 }
 
 pub spec fn Runs.has(self, node: Node) -> Bool {

@@ -65,6 +65,13 @@ internal fn is_in_scope(node: Node, scope: read Scope?) -> Bool {
   if scope is some(given) { given.is_eligible[node] } else { true }
 }
 
+// Whether a subtree is eligible and large enough to be a family's center or copy.
+internal fn can_count(forest: Forest, node: Node, min_size: Size, scope: read Scope?) -> Bool {
+  claim result == counts(forest, node, min_size, scope)
+
+  forest.node_count(node) >= min_size and is_in_scope(node, scope)
+}
+
 // Returns whether each node is in a focused tree. With no focus, all are.
 internal fn focused_nodes(forest: Forest, focus: [Int]?) -> List<Bool> {
   claim result.size == forest.size()
@@ -118,6 +125,10 @@ internal spec fn Scope.tree_size(self, tree: Int) -> Int {
 
 internal spec fn allows(scope: read Scope?, node: Int) -> Bool {
   if scope is some(given) { given.has_node(node) } else { true }
+}
+
+internal spec fn counts(forest: Forest, node: Int, min_size: Int, scope: read Scope?) -> Bool {
+  forest.past(node) - node >= min_size and allows(scope, node)
 }
 
 internal spec fn is_in_focus(forest: Forest, node: Int, focus: [Int]?) -> Bool {

@@ -105,15 +105,17 @@ fn Probe.shared_with(self, forest: Forest, node: Int) -> Int {
   @profile.shared_with(forest.profile(node))
 }
 
-// Holds the scratch space for a series of searches. It's all zeros between them.
+// Holds the scratch space for a series of searches. It's all zeros between them. `work` counts
+// the postings that they've had to read, and roughly the fragments that they've measured.
 pub type Searcher {
   pub readonly forest: read Forest,
   pub readonly runs: read Runs,
-  postings: read Postings,
+  pub readonly postings: read Postings,
   tally: Tally,
   shared_by_run: List<u32>,
+  pub readonly work: Int = 0,
 }
-  claim @runs.cover(@forest) and @postings.cover(@forest, @runs)
+  claim @runs.are_in(@forest) and @postings.cover(@forest, @runs)
   claim @tally.is_empty() and every shared in @shared_by_run { shared == 0 }
 
 pub spec fn Searcher.searches_as(self, other: Searcher) -> Bool {
@@ -121,8 +123,8 @@ pub spec fn Searcher.searches_as(self, other: Searcher) -> Bool {
 }
 
 internal fn Searcher.new(forest: Forest, runs: Runs, postings: Postings) -> Searcher {
-  proved require runs.cover(forest) and postings.cover(forest, runs)
-  claim identical(result.forest, forest)
+  proved require runs.are_in(forest) and postings.cover(forest, runs)
+  claim identical(result.forest, forest) and identical(result.runs, runs)
 
   tally = Tally.new(postings.distinct_fragments())
   Searcher { forest, runs, postings, tally, shared_by_run: List.filled(runs.size(), u32(0)) }
@@ -154,7 +156,7 @@ pub fn Searcher.hits(
 
   claim every subtree: Subtree {
     if probe.matches(@forest, subtree, max_distance) and allows(scope, @forest.top(subtree)) {
-      any hit in result { hit.subtree == subtree }
+      not @runs.has(@forest.top(subtree)) or any hit in result { hit.subtree == subtree }
     }
   }
 
@@ -174,7 +176,7 @@ internal fn Searcher.may_have_copy(
   scope: read Scope?,
   across: read Strips?,
 ) -> Bool {
-  proved require is_stretch(@forest, nested)
+  proved require is_stretch(@forest, nested) and @runs.cover(@forest, min_size, scope)
   proved require if across is some(strips) { strips.are_for(@forest, @runs, min_size, scope) }
   claim @searches_as(old self)
   claim result or every node in nested {
@@ -257,7 +259,8 @@ fn Searcher.near(
   claim are_matches(result, probe, @forest, max_distance) and are_allowed(result, @forest, scope)
   claim every subtree: Subtree {
     if probe.matches(@forest, subtree, max_distance) and allows(scope, @forest.top(subtree)) {
-      skips_node(skip, @runs, @forest.top(subtree))
+      not @runs.has(@forest.top(subtree))
+        or skips_node(skip, @runs, @forest.top(subtree))
         or any near in result { near.subtree == subtree }
     }
   }
@@ -274,6 +277,7 @@ fn Searcher.near(
       and are_matches(found, probe, @forest, max_distance)
       and are_allowed(found, @forest, scope)
 
+    @work += @runs.smallest(run)
     members = @runs.members(run)
     if not members.any(node => is_in_scope(node, scope)) { continue }
     @tally.measure(@forest, members, edit shared)
@@ -340,7 +344,7 @@ fn Searcher.candidates(
   max_distance: Distance,
   skip: Skip?,
 ) -> List<RunId> {
-  claim identical(self, Searcher { ..old self, shared_by_run: @shared_by_run })
+  claim identical(self, Searcher { ..old self, shared_by_run: @shared_by_run, work: @work })
   claim every run in 0..@runs.size() {
     if probe.reaches(@forest, @runs, run, max_distance) { skips(skip, run) or result.has(run) }
   }
@@ -377,8 +381,11 @@ fn Searcher.candidates(
 
     (first, rest) = (term.postings[..small], term.postings[small..])
     if skip is some(own) {
-      add_postings(own.others(first), term.count, edit @shared_by_run, edit touched)
+      others = own.others(first)
+      @work += others.size
+      add_postings(others, term.count, edit @shared_by_run, edit touched)
     } else {
+      @work += first.size
       add_postings(first, term.count, edit @shared_by_run, edit touched)
     }
 

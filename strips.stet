@@ -6,7 +6,7 @@
 import ./forest { Forest, homes_are_the_trees }
 import ./postings { Posting, in_order }
 import ./runs { Runs }
-import ./scope { Scope, allows, is_in_scope }
+import ./scope { Scope, can_count, counts }
 
 // The strips are numbered in order. `by_run` has each run's strip, and `trees` each strip's tree.
 pub type Strips { by_run: List<Int>, trees: List<Int> }
@@ -15,7 +15,7 @@ pub type Strips { by_run: List<Int>, trees: List<Int> }
   }
 
 internal fn Strips.new(forest: Forest, runs: Runs, min_size: Size, scope: read Scope?) -> Strips {
-  proved require runs.cover(forest)
+  proved require runs.are_in(forest)
   claim result.are_for(forest, runs, min_size, scope)
 
   proof homes_are_the_trees(forest)
@@ -27,7 +27,7 @@ internal fn Strips.new(forest: Forest, runs: Runs, min_size: Size, scope: read S
     members = runs.members(run)
     prove every node in members { forest.home(node) == forest.home(members[0]) }
 
-    if members.any(node => forest.node_count(node) >= min_size and is_in_scope(node, scope)) {
+    if members.any(node => can_count(forest, node, min_size, scope)) {
       tree = forest.tree_of(members[0])
       if trees.last() != tree { trees.push(tree) }
     }
@@ -101,9 +101,7 @@ spec fn are_strips(
 ) -> Bool {
   every run, strip in by_run {
     every node in runs.run(run) {
-      if forest.past(node) - node >= min_size and allows(scope, node) {
-        trees.get(strip) == forest.home(node)
-      }
+      if counts(forest, node, min_size, scope) { trees.get(strip) == forest.home(node) }
     }
   }
 }

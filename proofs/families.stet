@@ -30,6 +30,27 @@ spec fn are_largest_first(
     }
 }
 
+spec fn Asked.is_served_by(self, searcher: Searcher) -> Bool {
+  identical(searcher.forest, @forest) and searcher.runs.cover(@forest, @min_size, @scope)
+}
+
+spec fn Progress.is_right(self, asked: Asked, centers: [Int], focus: [Int]?) -> Bool {
+  0 <= @tried <= centers.size
+    and asked.are_right(@found)
+    and asked.are_separate(@found)
+    and asked.are_settled(@found, @is_settled, focus)
+    and asked.are_highest(@found, focus)
+    and are_in_turn(@found)
+    and are_first_centers(@earlier.all, @found, @found.size)
+    and (every node in centers[..@tried] { asked.is_done(@found, node, focus) })
+    and (every group in @found {
+      any node in centers[..@tried] { group.center.size == asked.forest.past(node) - node }
+    })
+    and every j in 0..@found.size {
+      every i in 0..j { @found[i].center.size >= @found[j].center.size }
+    }
+}
+
 spec fn Asked.is_done(self, found: [Group], node: Int, focus: [Int]?) -> Bool {
   @is_covered(found, node) or not @wants(node, focus)
 }
@@ -68,7 +89,9 @@ spec fn Asked.are_all_hits(self, probe: Probe, hits: [Hit]) -> Bool {
       and allows(@scope, @forest.top(hit.subtree))
   })
     and every subtree: Subtree {
-      if probe.matches(@forest, subtree, @max_distance) and allows(@scope, @forest.top(subtree)) {
+      if probe.matches(@forest, subtree, @max_distance)
+          and subtree.size >= @min_size
+          and allows(@scope, @forest.top(subtree)) {
         any hit in hits { hit.subtree == subtree }
       }
     }

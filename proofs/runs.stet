@@ -73,61 +73,75 @@ spec fn Span.of(self, nodes: [u32]) -> List<u32> {
   if @start <= @end <= nodes.size { nodes[@start..@end] } else { [] }
 }
 
-// Whether each span has the run from its top.
-spec fn are_spans(spans: [Span], nodes: [u32], forest: Forest, tops: [Int]) -> Bool {
-  spans.size == tops.size and every at, top in tops {
-    0 <= top < forest.size()
-      and spans[at].of(nodes) == run_from(forest, top)
-      and spans[at].smallest == last_count(forest, run_from(forest, top))
+spec fn are_spans(spans: [Span], nodes: [u32], forest: Forest) -> Bool {
+  every span in spans { is_run(forest, span.of(nodes), span.smallest) }
+}
+
+spec fn have_node(spans: [Span], nodes: [u32], node: Int) -> Bool {
+  opaque
+
+  any span in spans {
+    any member in span.of(nodes) { member == node }
   }
 }
 
-proof fn span_is_added(
+// Whether some spans have each subtree that counts, of the run that starts at `top`.
+spec fn have_run(
   spans: [Span],
   nodes: [u32],
-  span: Span,
   forest: Forest,
-  tops: [Int],
-  at: Int,
-) {
-  require 0 <= at < tops.size, 0 <= tops[at] < forest.size()
-
-  spec after = nodes + run_from(forest, tops[at])
-
-  require are_spans(spans, nodes, forest, tops[..at])
-  require span.start == nodes.size,
-    span.end == after.size,
-    span.smallest == last_count(forest, after)
-
-  claim are_spans(spans + [span], after, forest, tops[..at + 1])
+  top: Int,
+  min_size: Int,
+  scope: read Scope?,
+) -> Bool {
+  0 <= top < forest.size() and every node in run_from(forest, top) {
+    not counts(forest, node, min_size, scope) or have_node(spans, nodes, node)
+  }
 }
 
-proof fn tops_give_a_cover(runs: Runs, unsorted: [Span], forest: Forest, tops: [Int]) {
-  require are_spans(unsorted, runs.nodes, forest, tops), are_tops(forest, tops)
+proof fn span_is_added(spans: [Span], nodes: [u32], span: Span, members: [u32], forest: Forest) {
+  require are_spans(spans, nodes, forest), is_run(forest, members, span.smallest)
+  require span.start == nodes.size, span.end == nodes.size + members.size
+  claim are_spans(spans + [span], nodes + members, forest)
+  claim every node: u32 {
+    if members.has(node) or have_node(spans, nodes, node) {
+      have_node(spans + [span], nodes + members, node)
+    }
+  }
+
+  prove span.of(nodes + members) == members and (spans + [span])[spans.size] == span
+  prove every earlier in spans { earlier.of(nodes + members) == earlier.of(nodes) }
+}
+
+proof fn tops_give_a_cover(
+  runs: Runs,
+  unsorted: [Span],
+  forest: Forest,
+  tops: [Int],
+  min_size: Int,
+  scope: read Scope?,
+) {
+  require are_spans(unsorted, runs.nodes, forest), are_tops(forest, tops)
+  require every top in tops { have_run(unsorted, runs.nodes, forest, top, min_size, scope) }
   require is_permutation(runs.spans, unsorted)
-  require every b in 0..runs.size() {
-    every a in 0..b { runs.fewest(a) <= runs.fewest(b) }
-  }
-
-  claim runs.cover(forest)
-
-  prove every at, span in unsorted { is_run(forest, span.of(runs.nodes), span.smallest) } by {
-    run_from_is_a_run(forest, tops[at])
-  }
-
-  prove every run in 0..runs.size() { is_run(forest, runs.run(run), runs.fewest(run)) } by {
+  claim every run in 0..runs.size() { is_run(forest, runs.run(run), runs.fewest(run)) } by {
     prove unsorted.has(runs.spans[run])
   }
 
-  prove every at, top in tops {
-    any run in 0..runs.size() { runs.run(run) == run_from(forest, top) }
+  claim runs.cover(forest, min_size, scope)
+
+  prove every span in unsorted {
+    any run in 0..runs.size() { runs.run(run) == span.of(runs.nodes) }
   } by {
-    prove runs.spans.has(unsorted[at])
-    if runs.spans.find(unsorted[at]) is some(run) { unfold runs.run(run) }
+    prove runs.spans.has(span)
+    if runs.spans.find(span) is some(run) { unfold runs.run(run) }
   }
 
-  prove every node in 0..forest.size() { runs.has(node) } by {
+  prove every node in 0..forest.size() {
+    if counts(forest, node, min_size, scope) { runs.has(node) }
+  } by {
     node_is_in_a_run(forest, tops, node)
+    prove have_node(unsorted, runs.nodes, node)
   }
 }
 

@@ -68,7 +68,7 @@ proof fn one_more_term(
   run: Int,
   sieve: Sieve,
 ) {
-  require 0 <= at < terms.size, runs.cover(forest), 0 <= run < runs.size()
+  require 0 <= at < terms.size, runs.are_in(forest), 0 <= run < runs.size()
 
   spec (term, ids) = (terms[at], run_ids(forest, runs, run))
   spec (all, unread) = (most_shared(terms, ids), terms[at..].sum(later => later.count))
@@ -101,7 +101,7 @@ proof fn reached_runs_pass(
   sieve: Sieve,
   max_distance: Distance,
 ) {
-  require runs.cover(forest),
+  require runs.are_in(forest),
     0 <= run < runs.size(),
     sieve.is_for(probe.fragment_count, max_distance)
   require probe.reaches(forest, runs, run, max_distance)
@@ -157,7 +157,7 @@ proof fn reached_runs_are_in_range(
 ) {
   spec all = probe.profile.counts.values().sum()
 
-  require runs.cover(forest), sieve.is_for(probe.fragment_count, max_distance)
+  require runs.are_in(forest), sieve.is_for(probe.fragment_count, max_distance)
   require are_suitable(runs, sieve, all, start, end)
 
   claim probe.is_in_range(forest, runs, sieve, start, end, max_distance)
@@ -270,7 +270,7 @@ proof fn all_are_found(
   scope: read Scope?,
   skip: Skip?,
 ) {
-  require runs.cover(forest), are_matches(found, probe, forest, max_distance)
+  require runs.are_in(forest), are_matches(found, probe, forest, max_distance)
   require every run in 0..runs.size() {
     if probe.reaches(forest, runs, run, max_distance) { skips(skip, run) or candidates.has(run) }
   }
@@ -280,7 +280,9 @@ proof fn all_are_found(
   }
 
   claim every subtree: Subtree {
-    if probe.matches(forest, subtree, max_distance) and allows(scope, forest.top(subtree)) {
+    if probe.matches(forest, subtree, max_distance)
+        and allows(scope, forest.top(subtree))
+        and runs.has(forest.top(subtree)) {
       skips_node(skip, runs, forest.top(subtree)) or any near in found { near.subtree == subtree }
     }
   } by {

@@ -164,3 +164,29 @@ test "no copy in another tree is overlooked, and no family repeats another" (
     }
   }
 }
+
+// Nearly every center meets many copies that are shut out, which makes the search narrow its index.
+test "families agree with the model when most copies can't count" (
+  world: World,
+  judge: Judge,
+  tenths: Tenths,
+  min_size: SmallWidth,
+  are_tall: Bool,
+  across_trees: Bool,
+) {
+  roots = modules(world, are_tall)
+  generated = Node { label: "gen", children: List.filled(30, roots).flat_map(all => all) }
+  index = world.index(roots + [generated])
+  scope = index.scope((subtree, _) => {
+    if subtree.tree == roots.size {
+      :shut_out
+    } else {
+      judge.verdict(subtree.tree, subtree.position)
+    }
+  })
+
+  threshold = F64(tenths) / 20.0
+  eligible = model.eligible(model.places(roots, world.shape()), judge)
+  expect as_kin(index.families(threshold, min_size, scope, across_trees: across_trees))
+    == model.families(eligible, threshold, min_size, across_trees: across_trees)
+}
