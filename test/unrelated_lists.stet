@@ -34,7 +34,7 @@ fn drawn(seed: Int) {
   forest = indexed(lists)
   shortest = 19.ceil_div(2 + depth)
   apart = distance(list_of(shortest, depth, 0), list_of(shortest, depth, 1))
-  for part in [0.3, 0.5] {
+  for part in [0.3, 0.5, 0.85] {
     families = forest.families(part * apart, forest.took * 20, across_trees: seed % 2 == 1)
     copies = families.map(family => family.copies.size)
     check(copies == List.filled(count / 10, 1), "just the repeats pair")
