@@ -74,6 +74,7 @@ internal fn groups(
     runs = Runs.new(forest, min_size, scope)
     postings = Postings.new(forest, runs, searcher.postings.distinct_fragments())
     var narrow = Searcher.new(forest, runs, postings)
+    narrow.find_cores(max_distance)
     progress.try_centers(
       forest,
       edit narrow,
@@ -373,7 +374,7 @@ fn without_copies(
   push_rest_of_run(forest, top, edit stretch)
   proof run_from_is_a_run(forest, top)
   if stretch.size >= shortest_stretch {
-    stretch.truncate(searcher.count_to_screen(stretch, max_distance))
+    stretch.truncate(searcher.count_to_screen(stretch, max_distance, across))
     loop {
       if not searcher.may_have_copy(stretch, max_distance, min_size, scope, across) {
         return stretch

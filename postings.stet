@@ -139,6 +139,12 @@ fn Counter.add(edit self, fragments: [FragmentId]) {
 
 pub fn Postings.distinct_fragments(self) -> Int { @starts.size - 1 }
 
+pub fn Postings.all(self, id: FragmentId) -> [Posting] {
+  claim result == @of(id)
+
+  @postings[@starts[id]..@starts[Int(id) + 1]]
+}
+
 // A fragment's postings for the runs from `start` up to `end`.
 pub fn Postings.between(self, id: FragmentId, start: RunId, end: RunId) -> [Posting] {
   claim if in_order(@of(id)) {
@@ -147,7 +153,7 @@ pub fn Postings.between(self, id: FragmentId, start: RunId, end: RunId) -> [Post
     }
   }
 
-  all = @postings[@starts[id]..@starts[Int(id) + 1]]
+  all = @all(id)
   rest = all[all.partition_point(posting => posting.run < start)..]
   rest[..rest.partition_point(posting => posting.run < end)]
 }

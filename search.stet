@@ -4,6 +4,7 @@
 // the sieve refuses the most that it could share, with the fewest fragments that it could have.
 part proofs/search
 
+import ./cores { Cores, commoner, is_outside_core, leaves_little }
 import ./forest {
   Forest, all_ids_have_each, descendants_share_a_home, homes_are_the_trees, node_has_a_subtree,
   subtree_is_inside,
@@ -11,13 +12,16 @@ import ./forest {
 import ./fragment { FragmentId }
 import ./grams { common, distance_between, unshared_part }
 import ./postings { Posting, Postings, count_in_run, cover_runs, in_order }
-import ./profile { Distance, Profile, distance, shared_is_bounded, shared_is_common_of_ids }
+import ./profile {
+  Distance, Profile, distance, shared_by_steps, shared_is_bounded, shared_is_common_of_ids,
+}
 import ./runs { RunId, Runs, is_stretch, scale_floor, scale_of, scales_are_in_order }
 import ./scope { Scope, allows, has_copy, is_in_scope }
 import ./sieve {
-  FragmentCount, Sieve, bounds_pass_too, closer_is_within_loosened, loosened, matches_pass,
+  FragmentCount, Sieve, bounds_pass_too, closer_is_within_loosened, loosened,
+  match_makes_up_the_rest, matches_pass,
 }
-import ./strips { Skip, Strips, skips }
+import ./strips { Skip, Strips, skip_of, skips }
 import ./subtree { Hit, Subtree, is_apart }
 import ./tally { Tally }
 import ./twins { Twins }
@@ -111,11 +115,13 @@ pub type Searcher {
   pub readonly forest: read Forest,
   pub readonly runs: read Runs,
   pub readonly postings: read Postings,
+  cores: Cores? = none,
   tally: Tally,
   shared_by_run: List<u32>,
   pub readonly work: Int = 0,
 }
   claim @runs.are_in(@forest) and @postings.cover(@forest, @runs)
+  claim if @cores is some(known) { known.are_for(@forest, @runs, @postings) }
   claim @tally.is_empty() and every shared in @shared_by_run { shared == 0 }
 
 pub spec fn Searcher.searches_as(self, other: Searcher) -> Bool {
@@ -128,6 +134,13 @@ internal fn Searcher.new(forest: Forest, runs: Runs, postings: Postings) -> Sear
 
   tally = Tally.new(postings.distinct_fragments())
   Searcher { forest, runs, postings, tally, shared_by_run: List.filled(runs.size(), u32(0)) }
+}
+
+// Reads every run several times, to speed up later searches at this threshold.
+pub fn Searcher.find_cores(edit self, max_distance: Distance) {
+  claim @searches_as(old self)
+
+  @cores = Cores.new(@forest, @runs, @postings, loosened(max_distance))
 }
 
 pub fn Searcher.strips(self, min_size: Size, scope: read Scope?) -> Strips {
@@ -185,7 +198,7 @@ internal fn Searcher.may_have_copy(
 
   smallest = nested[nested.size - 1]
   tree = @forest.tree_of(smallest)
-  skip = if across is some(strips) { some(Skip { strips, tree }) } else { none }
+  skip = skip_of(across, tree)
   source = if across is none { Int(smallest) } else { @forest.roots[tree] }
   probe = Probe {
     profile: @forest.joint_profile(nested),
@@ -216,30 +229,60 @@ internal fn Searcher.may_have_copy(
 // the last one is, and the commoner the fragments that can turn up a run. With too many cells of a
 // list, the links between them turn up every other list. So this picks the number that turns up
 // the fewest runs for each subtree.
-internal fn Searcher.count_to_screen(self, nested: [u32], max_distance: Distance) -> Int {
+internal fn Searcher.count_to_screen(
+  self,
+  nested: [u32],
+  max_distance: Distance,
+  across: read Strips?,
+) -> Int {
   proved require is_stretch(@forest, nested)
   claim 1 <= result <= nested.size
 
-  profile = @forest.joint_profile(nested)
-  widest = Sieve.new(@forest.fragment_count(nested[nested.size - 1]), loosened(max_distance))
-  (start, end) = suitable_runs(@runs, widest, profile.total())
-  var terms = terms_of(profile, @forest, @runs, @postings, start, end)
+  last = Sieve.new(@forest.fragment_count(nested[nested.size - 1]), loosened(max_distance))
+  (start, end) = suitable_runs(@runs, last, @forest.fragment_count(nested[0]))
+  if end - start <= runs_per_search { return nested.size }
 
-  // Going up from the smallest, more and more of the commonest terms are too few for a match.
-  var spared = 0, best = nested.size, least_cost = F64.infinity()
-  for at, node in reverse nested {
-    least = Sieve.new(@forest.fragment_count(node), loosened(max_distance)).least
-    while terms.last() is some(term) and spared + term.count < least {
-      spared += term.count
-      _ = terms.pop()
-    }
-
-    turned_up = terms.last()?.postings.size else 0
-    cost = F64(turned_up + runs_per_search) / F64(at + 1)
-    if cost < least_cost { (best, least_cost) = (at + 1, cost) }
+  sketch = sketch_of(@forest.joint_profile(nested), @postings)
+  terms = terms_of(sketch, @forest, @runs, @postings, start, end)
+  skip = skip_of(across, @forest.tree_of(nested[0]))
+  var count = nested.size, best = count, least_cost = F64.infinity()
+  while count >= 1 and F64(runs_per_search) / F64(count) < least_cost {
+    sieve = Sieve.new(@forest.fragment_count(nested[count - 1]), loosened(max_distance))
+    cost = F64(runs_per_search + @estimate_turned_up(terms, sieve, skip)) / F64(count)
+    if cost < least_cost { (best, least_cost) = (count, cost) }
+    count = count * 3 / 4
   }
 
   best
+}
+
+// Fragments that are equally common tend to be in the same runs, so in an estimate, one can stand
+// for them all.
+fn sketch_of(profile: Profile, postings: Postings) -> Profile {
+  var sketch = Profile.new(), by_commonness = Map<Int, FragmentId>()
+  for id, count in profile.counts {
+    first = by_commonness.get_or_insert(postings.all(id).size, id)
+    sketch.set(first, sketch.count(first) + count)
+  }
+
+  sketch
+}
+
+// The most runs that any one term would turn up, or 0 if that's just a few.
+fn Searcher.estimate_turned_up(self, terms: [Term], sieve: Sieve, skip: Skip?) -> Int {
+  var unread = 0, most = 0
+  for term in reverse terms {
+    if term.commonness <= max(most, runs_per_search) { break }
+    unread += term.count
+    small = count_to_turn_up(term, unread, sieve, @runs, @cores)
+    if skip is some(own) and own.leaves_at_most(runs_per_search, term.postings[..small]) {
+      continue
+    }
+
+    most = max(most, small)
+  }
+
+  most
 }
 
 // A search that turns up nothing costs about as much as measuring this many runs.
@@ -334,8 +377,9 @@ spec fn are_allowed(found: [Near], forest: Forest, scope: read Scope?) -> Bool {
   every near in found { allows(scope, forest.top(near.subtree)) }
 }
 
-// One of the probe's fragments: how many it has, and which runs of a suitable size have some.
-data Term { id: FragmentId, count: Int, postings: [Posting] } where count >= 1
+// One of the probe's fragments: how many it has, how many runs have some, and which of those are of
+// a suitable size.
+data Term { id: FragmentId, count: Int, commonness: Int, postings: [Posting] } where count >= 1
 
 // Returns the runs that may have a match. It needn't return those to `skip`.
 fn Searcher.candidates(
@@ -370,13 +414,19 @@ fn Searcher.candidates(
       }
     }
 
-    small = count_small_enough(term.postings, unread, sieve, @runs)
+    small = count_to_turn_up(term, unread, sieve, @runs, @cores)
     prove every run in start..end {
       if probe.reaches(@forest, @runs, run, max_distance) {
         is_next_term(terms, at, small, run, run_ids(@forest, @runs, run))
       }
     } by {
-      one_more_term(terms, at, small, @forest, @runs, run, sieve)
+      if @cores is some(known) {
+        rarest_shared_is_in_core(
+          probe, terms, at, @forest, @runs, @postings, known, run, sieve, max_distance,
+        )
+      }
+
+      one_more_term(terms, at, small, @forest, @runs, @cores, run, sieve)
     }
 
     (first, rest) = (term.postings[..small], term.postings[small..])
@@ -401,12 +451,19 @@ fn Searcher.candidates(
   passing(touched, assumed, sieve, @runs, edit @shared_by_run)
 }
 
-// Counts the postings whose runs could match by sharing just so many fragments. They come first.
-fn count_small_enough(postings: [Posting], shared: Int, sieve: Sieve, runs: Runs) -> Int {
-  claim ends_the_small(postings, result, shared, sieve, runs)
+// Counts the postings whose runs could match by sharing just the `unread` fragments, of which this
+// term has the rarest. They come first.
+fn count_to_turn_up(term: Term, unread: Int, sieve: Sieve, runs: Runs, cores: Cores?) -> Int {
+  claim ends_the_small(term, result, unread, sieve, runs, cores)
 
-  if shared < sieve.least { return 0 }
-  postings.partition_point(posting => sieve.passes(shared, runs.smallest(posting.run)))
+  if unread < sieve.least { return 0 }
+  small = term.postings.partition_point(posting => sieve.passes(unread, runs.smallest(posting.run)))
+  if cores is some(known) and sieve.asks_more_of_match(unread, known.likeness) {
+    end = known.end(term.id)
+    return min(small, term.postings.partition_point(posting => posting.run < end))
+  }
+
+  small
 }
 
 // Postings that turn up no run can only rule out the `candidates` that others have. It may be
@@ -438,6 +495,7 @@ fn terms_of(
   end: RunId,
 ) -> List<Term> {
   proved require postings.cover(forest, runs) and 0 <= start and end <= runs.size()
+  claim are_rarest_first(result, profile, postings)
   claim every term in result { in_order(term.postings) }
   claim every term in result { cover_runs(term.postings, forest, runs, term.id, start, end) }
   claim every run in start..end {
@@ -450,6 +508,7 @@ fn terms_of(
       entry = profile.counts.entry_list()[done]
       term.id == entry.key
         and term.count == entry.value
+        and term.commonness == postings.of(term.id).size
         and in_order(term.postings)
         and cover_runs(term.postings, forest, runs, term.id, start, end)
     }
@@ -458,12 +517,13 @@ fn terms_of(
     terms.push(Term {
       id,
       count: profile.counts.value_at(at),
+      commonness: postings.all(id).size,
       postings: postings.between(id, start, end),
     })
   }
 
   spec unsorted = terms
-  terms.sort_by_int(term => term.postings.size)
+  terms.sort_by_int(term => term.commonness)
   prove every run in start..end {
     most_shared(terms, run_ids(forest, runs, run)) == profile.shared(run_ids(forest, runs, run))
   } by {

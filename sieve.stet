@@ -9,7 +9,7 @@ pub type FragmentCount = Int where 1 <= it <= 1 << 33
 
 const whole = 1 << 20
 
-type Portion = Int where 0 <= it <= whole
+pub type Portion = Int where 0 <= it <= whole
 
 // At least `likeness / whole` of two subtrees' fragments have to be shared. `least` is the fewest
 // that a match can share, which is when it has no others.
@@ -23,7 +23,7 @@ pub fn Sieve.new(query_count: FragmentCount, max_distance: Distance) -> Sieve {
   Sieve { query_count, likeness, least: max(least, Int(max_distance < 1.0)) }
 }
 
-fn least_likeness(max_distance: Distance) -> Portion {
+pub fn least_likeness(max_distance: Distance) -> Portion {
   max(whole - (max_distance * F64(whole)).to_int_clamped(0, whole) - 2, 0)
 }
 
@@ -31,6 +31,44 @@ pub fn Sieve.passes(self, shared: Int, other_count: Int) -> Bool {
   claim result == @admits(shared, other_count)
 
   (@query_count + other_count) * @likeness <= 2 * whole * shared
+}
+
+// Whether a subtree could match one of its own size, by sharing so many of its `count` fragments.
+pub fn is_enough(shared: Int, count: Int, likeness: Portion) -> Bool {
+  claim result == suffices(shared, count, likeness)
+
+  count * likeness <= whole * shared
+}
+
+pub spec fn suffices(shared: Int, count: Int, likeness: Int) -> Bool {
+  opaque
+
+  count * likeness <= whole * shared
+}
+
+// Whether a match that shares at most so many has to share `likeness` of its own fragments. It does
+// if that's less than the query's part.
+pub fn Sieve.asks_more_of_match(self, most: Int, likeness: Portion) -> Bool {
+  claim result == @asks_more(most, likeness)
+
+  likeness <= @likeness and not is_enough(most, @query_count, @likeness)
+}
+
+pub spec fn Sieve.asks_more(self, most: Int, likeness: Int) -> Bool {
+  likeness <= @likeness and not suffices(most, @query_count, @likeness)
+}
+
+pub proof fn match_makes_up_the_rest(
+  sieve: Sieve,
+  shared: Int,
+  count: Int,
+  most: Int,
+  bound: Int,
+  likeness: Int,
+) {
+  require sieve.admits(shared, count), sieve.asks_more(most, likeness)
+  require count >= 0, shared <= most, shared <= bound
+  claim suffices(bound, count, likeness)
 }
 
 pub spec fn Sieve.admits(self, shared: Int, other_count: Int) -> Bool {

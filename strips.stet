@@ -42,6 +42,8 @@ internal fn Strips.new(forest: Forest, runs: Runs, min_size: Size, scope: read S
 // One tree's strips, which a search is to jump over.
 pub data Skip { strips: read Strips, tree: Int }
 
+pub fn skip_of(across: read Strips?, tree: Int) -> Skip? { Skip { strips: try across, tree } }
+
 pub fn Skip.is_everything(self) -> Bool {
   claim if result {
     every run: Int { @has(run) }
@@ -55,21 +57,49 @@ internal fn Skip.others(self, postings: [Posting]) -> List<Posting> {
   proved require in_order(postings)
   claim every posting in postings { @has(posting.run) or result.has(posting) }
 
-  var kept = List<Posting>(), at = 0
+  var kept = List<Posting>(), at = @next(postings, 0)
   while at < postings.size {
-    // Postings and strips are both in order, so a jump passes only the postings of one strip.
     invariant every posting in postings[..at] { @has(posting.run) or kept.has(posting) }
 
-    strip = @strips.by_run[postings[at].run]
-    if @strips.trees[strip] == @tree {
-      at += postings[at..].partition_point(posting => @strips.by_run[posting.run] <= strip)
-    } else {
-      kept.push(postings[at])
-      at += 1
-    }
+    kept.push(postings[at])
+    at = @next(postings, at + 1)
   }
 
   kept
+}
+
+// Whether `others` would return no more than `count` postings. This stops at one more than that.
+pub fn Skip.leaves_at_most(self, count: Int, postings: [Posting]) -> Bool {
+  var at = @next(postings, 0)
+  for _ in 0..count {
+    if at < postings.size { at = @next(postings, at + 1) }
+  }
+
+  at == postings.size
+}
+
+// Finds the first posting from `start` on that isn't jumped over, or else their end.
+inline fn Skip.next(self, postings: [Posting], start: Int) -> Int {
+  require 0 <= start <= postings.size
+  claim start <= result <= postings.size
+  claim if in_order(postings) {
+    every posting in postings[start..result] { @has(posting.run) }
+  }
+
+  var at = start
+  while at < postings.size {
+    // Postings and strips are both in order, so a jump passes only the postings of one strip.
+    invariant start <= at <= postings.size
+    invariant if in_order(postings) {
+      every posting in postings[start..at] { @has(posting.run) }
+    }
+
+    strip = @strips.by_run[postings[at].run]
+    if @strips.trees[strip] != @tree { break }
+    at += postings[at..].partition_point(posting => @strips.by_run[posting.run] <= strip)
+  }
+
+  at
 }
 
 // Whether a run is in no other tree's strip.

@@ -1,7 +1,7 @@
 part of profile
 
 // Says what's shared of some fragments, given what's shared of all but the last.
-proof fn shared_by_steps(profile: Profile, fragments: [FragmentId]) {
+pub proof fn shared_by_steps(profile: Profile, fragments: [FragmentId]) {
   claim profile.shared(fragments)
     == if fragments.size == 0 {
       0

@@ -32,16 +32,132 @@ proof fn terms_are_the_profile(terms: [Term], profile: Profile, fragments: [Frag
 
 // Whether the posting at `small`, if there is one, is for a run that needs to share more.
 spec fn ends_the_small(
-  postings: [Posting],
+  term: Term,
   small: Int,
-  shared: Int,
+  unread: Int,
   sieve: Sieve,
   runs: Runs,
+  cores: Cores?,
 ) -> Bool {
-  0 <= small <= postings.size
-    and (small == postings.size
-      or shared < sieve.least
-      or not sieve.admits(shared, runs.fewest(postings[small].run)))
+  0 <= small <= term.postings.size
+    and (small == term.postings.size
+      or unread < sieve.least
+      or not sieve.admits(unread, runs.fewest(term.postings[small].run))
+      or (cores is some(known)
+        and is_past_cores(known, term.id, term.postings[small].run, unread, sieve)))
+}
+
+spec fn is_past_cores(cores: Cores, id: FragmentId, run: Int, unread: Int, sieve: Sieve) -> Bool {
+  sieve.asks_more(unread, cores.likeness) and run >= cores.end_of(id)
+}
+
+// Whether there's a term for each of a profile's fragments, in order of how many runs have it.
+spec fn are_rarest_first(terms: [Term], profile: Profile, postings: Postings) -> Bool {
+  (every id: FragmentId {
+    profile.count(id) == 0 or any term in terms { term.id == id }
+  })
+    and (every term in terms { term.commonness == postings.of(term.id).size })
+    and every j in 0..terms.size {
+      every i in 0..j { terms[i].commonness <= terms[j].commonness }
+    }
+}
+
+// Whether a term is the first that some fragments have.
+spec fn is_first_shared(terms: [Term], at: Int, ids: [FragmentId]) -> Bool {
+  0 <= at < terms.size and most_shared(terms[..at], ids) == 0 and terms[at].most(ids) > 0
+}
+
+proof fn rarest_shared_is_in_core(
+  probe: Probe,
+  terms: [Term],
+  at: Int,
+  forest: Forest,
+  runs: Runs,
+  postings: Postings,
+  cores: Cores,
+  run: Int,
+  sieve: Sieve,
+  max_distance: Distance,
+) {
+  require 0 <= at < terms.size, runs.are_in(forest), 0 <= run < runs.size()
+
+  spec (ids, unread) = (run_ids(forest, runs, run), terms[at..].sum(later => later.count))
+
+  require cores.are_for(forest, runs, postings), are_rarest_first(terms, probe.profile, postings)
+  require sieve.is_for(probe.fragment_count, max_distance),
+    probe.reaches(forest, runs, run, max_distance)
+  require most_shared(terms, ids) == probe.profile.shared(ids)
+
+  claim not (is_first_shared(terms, at, ids)
+    and is_past_cores(cores, terms[at].id, run, unread, sieve))
+
+  members = runs.run(run)
+  if is_first_shared(terms, at, ids)
+      and is_past_cores(cores, terms[at].id, run, unread, sieve)
+      and members.find_where(node => probe.distance_to(forest, node) <= max_distance)
+        is some(near) {
+    own = forest.ids(members[near])
+    shared = probe.profile.shared(own)
+    shared_is_bounded(probe.profile, own)
+    all_ids_have_each(forest, members, near)
+    matches_pass(sieve, probe.fragment_count, max_distance, shared, own.size)
+    later_terms_add_their_counts(terms, at, ids)
+    prove shared <= probe.profile.shared(ids)
+    rarer_terms_are_unshared(terms, at, probe.profile, postings, ids)
+    prove every id in own {
+      probe.profile.count(id) == 0 or postings.of(id).size >= terms[at].commonness
+    } by {
+      prove own.count_of(id) > 0
+    }
+
+    prove is_outside_core(terms[at].id, run, cores.likeness, forest, runs, postings)
+    prove every limit: Int {
+      if limit <= terms[at].commonness {
+        not leaves_little(members, limit, cores.likeness, forest, postings)
+      }
+    } by {
+      only_common_ones_are_shared(probe.profile, own, limit, postings)
+      match_makes_up_the_rest(
+        sieve,
+        shared,
+        own.size,
+        unread,
+        commoner(own, limit, postings),
+        cores.likeness,
+      )
+    }
+  }
+}
+
+proof fn rarer_terms_are_unshared(
+  terms: [Term],
+  at: Int,
+  profile: Profile,
+  postings: Postings,
+  ids: [FragmentId],
+) {
+  require are_rarest_first(terms, profile, postings), is_first_shared(terms, at, ids)
+  claim every id: FragmentId {
+    profile.count(id) == 0 or ids.count_of(id) == 0 or postings.of(id).size >= terms[at].commonness
+  }
+
+  prove every term in terms[..at] { term.most(ids) == 0 }
+}
+
+proof fn only_common_ones_are_shared(
+  profile: Profile,
+  ids: [FragmentId],
+  limit: Int,
+  postings: Postings,
+) {
+  require every id in ids { profile.count(id) == 0 or postings.of(id).size >= limit }
+  decreases ids.size
+  claim profile.shared(ids) <= commoner(ids, limit, postings)
+
+  shared_by_steps(profile, ids)
+  if ids.size > 0 {
+    only_common_ones_are_shared(profile, ids[..ids.size - 1], limit, postings)
+  }
 }
 
 // Whether a run has a posting for what it shares of a term, which is among the `small` ones if it
@@ -65,6 +181,7 @@ proof fn one_more_term(
   small: Int,
   forest: Forest,
   runs: Runs,
+  cores: Cores?,
   run: Int,
   sieve: Sieve,
 ) {
@@ -75,7 +192,10 @@ proof fn one_more_term(
 
   require all >= sieve.least, sieve.admits(all, runs.fewest(run))
   require in_order(term.postings), cover_runs(term.postings, forest, runs, term.id, run, run + 1)
-  require ends_the_small(term.postings, small, unread, sieve, runs)
+  require ends_the_small(term, small, unread, sieve, runs, cores)
+  require if cores is some(known) and is_first_shared(terms, at, ids) {
+    not is_past_cores(known, term.id, run, unread, sieve)
+  }
 
   claim is_next_term(terms, at, small, run, ids)
 

@@ -54,7 +54,7 @@ proof fn tally_is_right(tally: Tally, fragments: [FragmentId]) {
   claim tally.shared == tally.profile.shared(fragments)
 }
 
-proof fn grows_outward(forest: Forest, members: [u32], at: Int, start: Int, end: Int) {
+pub proof fn grows_outward(forest: Forest, members: [u32], at: Int, start: Int, end: Int) {
   require forest.are_nested(members), 0 <= at < members.size
   require if at + 1 == members.size {
     start == members[at] and end == start
