@@ -178,8 +178,19 @@ fn largest_first(forest: Forest, min_size: Size, scope: read Scope?, focus: [Int
   claim are_largest_first(forest, result, min_size, scope, focus)
 
   is_focused = focused_nodes(forest, focus)
-  var nodes = List.filled_by(forest.size(), node => node)
-  nodes.retain(node => is_focused[node] and can_count(forest, node, min_size, scope))
+  var nodes = List<Node>()
+  for node, is_wanted in is_focused {
+    invariant every kept in nodes {
+      0 <= kept < forest.size() and may_be_center(forest, kept, min_size, scope, focus)
+    }
+
+    invariant every done in 0..node {
+      not may_be_center(forest, done, min_size, scope, focus) or nodes.has(done)
+    }
+
+    if is_wanted and can_count(forest, node, min_size, scope) { nodes.push(node) }
+  }
+
   nodes.sort_by_int(node => -forest.node_count(node))
   nodes
 }

@@ -190,9 +190,9 @@ pub spec fn Runs.has(self, node: Node) -> Bool {
 }
 
 pub spec fn is_run(forest: Forest, members: [u32], smallest: Int) -> Bool {
-  1 <= smallest <= 1 << 33
-    and forest.are_nested(members)
-    and every node in members { smallest <= forest.ids(node).size < 2 * scale_of(smallest) }
+  1 <= smallest <= 1 << 33 and forest.are_nested(members) and every node in members {
+    smallest <= forest.ids(node).size <= forest.ids(members[0]).size < 2 * scale_of(smallest)
+  }
 }
 
 // Whether each subtree contains the next, and has at least as many fragments.

@@ -243,12 +243,12 @@ internal fn Searcher.count_to_screen(
   if end - start <= runs_per_search { return nested.size }
 
   sketch = sketch_of(@forest.joint_profile(nested), @postings)
-  terms = terms_of(sketch, @forest, @runs, @postings, start, end)
+  terms = terms_of(sketch, @forest, @runs, @postings)
   skip = skip_of(across, @forest.tree_of(nested[0]))
   var count = nested.size, best = count, least_cost = F64.infinity()
   while count >= 1 and F64(runs_per_search) / F64(count) < least_cost {
     sieve = Sieve.new(@forest.fragment_count(nested[count - 1]), loosened(max_distance))
-    cost = F64(runs_per_search + @estimate_turned_up(terms, sieve, skip)) / F64(count)
+    cost = F64(runs_per_search + @estimate_turned_up(terms, start, end, sieve, skip)) / F64(count)
     if cost < least_cost { (best, least_cost) = (count, cost) }
     count = count * 3 / 4
   }
@@ -269,15 +269,21 @@ fn sketch_of(profile: Profile, postings: Postings) -> Profile {
 }
 
 // The most runs that any one term would turn up, or 0 if that's just a few.
-fn Searcher.estimate_turned_up(self, terms: [Term], sieve: Sieve, skip: Skip?) -> Int {
+fn Searcher.estimate_turned_up(
+  self,
+  terms: [Term],
+  start: RunId,
+  end: RunId,
+  sieve: Sieve,
+  skip: Skip?,
+) -> Int {
   var unread = 0, most = 0
   for term in reverse terms {
     if term.commonness <= max(most, runs_per_search) { break }
     unread += term.count
-    small = count_to_turn_up(term, unread, sieve, @runs, @cores)
-    if skip is some(own) and own.leaves_at_most(runs_per_search, term.postings[..small]) {
-      continue
-    }
+    suitable = @postings.between(term.id, start, end)
+    small = count_to_turn_up(term.id, suitable, unread, sieve, @runs, @cores)
+    if skip is some(own) and own.leaves_at_most(runs_per_search, suitable[..small]) { continue }
 
     most = max(most, small)
   }
@@ -377,9 +383,8 @@ spec fn are_allowed(found: [Near], forest: Forest, scope: read Scope?) -> Bool {
   every near in found { allows(scope, forest.top(near.subtree)) }
 }
 
-// One of the probe's fragments: how many it has, how many runs have some, and which of those are of
-// a suitable size.
-data Term { id: FragmentId, count: Int, commonness: Int, postings: [Posting] } where count >= 1
+// One of the probe's fragments: how many it has, and how many runs have some.
+data Term { id: FragmentId, count: Int, commonness: Int } where count >= 1
 
 // Returns the runs that may have a match. It needn't return those to `skip`.
 fn Searcher.candidates(
@@ -402,8 +407,9 @@ fn Searcher.candidates(
 
   // A run turns up under the rarest fragment that it shares, and can then share at most the
   // `unread` ones. So the commoner a fragment is, the smaller the runs that it has to turn up.
-  terms = terms_of(probe.profile, @forest, @runs, @postings, start, end)
+  terms = terms_of(probe.profile, @forest, @runs, @postings)
   var unread = terms.sum(term => term.count), assumed = 0, touched = List<RunId>()
+  var was_read = true
   for at, term in terms {
     invariant assumed >= 0 and lists_all(touched, @shared_by_run)
     invariant unread == terms[at..].sum(later => later.count)
@@ -414,22 +420,26 @@ fn Searcher.candidates(
       }
     }
 
-    small = count_to_turn_up(term, unread, sieve, @runs, @cores)
-    prove every run in start..end {
-      if probe.reaches(@forest, @runs, run, max_distance) {
-        is_next_term(terms, at, small, run, run_ids(@forest, @runs, run))
-      }
-    } by {
-      if @cores is some(known) {
-        rarest_shared_is_in_core(
-          probe, terms, at, @forest, @runs, @postings, known, run, sieve, max_distance,
-        )
+    // The terms that are left can turn up nothing, and are commoner than one that wasn't read.
+    if unread < sieve.least and not was_read {
+      prove every run in start..end {
+        ids = run_ids(@forest, @runs, run)
+        most_shared(terms, ids) <= most_shared(terms[..at], ids) + unread
+      } by {
+        later_terms_add_their_counts(terms, at, run_ids(@forest, @runs, run))
       }
 
-      one_more_term(terms, at, small, @forest, @runs, @cores, run, sieve)
+      break
     }
 
-    (first, rest) = (term.postings[..small], term.postings[small..])
+    suitable = @postings.between(term.id, start, end)
+    small = count_to_turn_up(term.id, suitable, unread, sieve, @runs, @cores)
+    proof matches_turn_up(
+      probe, terms, at, suitable, small, @forest, @runs, @postings, @cores, start, end, sieve,
+      max_distance,
+    )
+
+    (first, rest) = (suitable[..small], suitable[small..])
     if skip is some(own) {
       others = own.others(first)
       @work += others.size
@@ -439,28 +449,34 @@ fn Searcher.candidates(
       add_postings(first, term.count, edit @shared_by_run, edit touched)
     }
 
-    if is_worth_reading(rest.size, touched.size, unread, sieve) {
-      top_up(rest, term.count, edit @shared_by_run)
-    } else {
-      assumed += term.count
-    }
+    was_read = is_worth_reading(rest.size, touched.size, unread, sieve)
+    if was_read { top_up(rest, term.count, edit @shared_by_run) } else { assumed += term.count }
 
     unread -= term.count
   }
 
-  passing(touched, assumed, sieve, @runs, edit @shared_by_run)
+  // `start` is where a scale begins, so some of the runs after it are still too small.
+  passing(touched, assumed + unread, sieve, @runs, edit @shared_by_run)
+    .into_filtered(run => @forest.fragment_count(@runs.members(run)[0]) >= sieve.least)
 }
 
-// Counts the postings whose runs could match by sharing just the `unread` fragments, of which this
-// term has the rarest. They come first.
-fn count_to_turn_up(term: Term, unread: Int, sieve: Sieve, runs: Runs, cores: Cores?) -> Int {
-  claim ends_the_small(term, result, unread, sieve, runs, cores)
+// Counts the postings whose runs could match by sharing just the `unread` fragments, of which `id`
+// is the rarest. They come first.
+fn count_to_turn_up(
+  id: FragmentId,
+  postings: [Posting],
+  unread: Int,
+  sieve: Sieve,
+  runs: Runs,
+  cores: Cores?,
+) -> Int {
+  claim ends_the_small(id, postings, result, unread, sieve, runs, cores)
 
   if unread < sieve.least { return 0 }
-  small = term.postings.partition_point(posting => sieve.passes(unread, runs.smallest(posting.run)))
+  small = postings.partition_point(posting => sieve.passes(unread, runs.smallest(posting.run)))
   if cores is some(known) and sieve.asks_more_of_match(unread, known.likeness) {
-    end = known.end(term.id)
-    return min(small, term.postings.partition_point(posting => posting.run < end))
+    end = known.end(id)
+    return min(small, postings.partition_point(posting => posting.run < end))
   }
 
   small
@@ -470,7 +486,7 @@ fn count_to_turn_up(term: Term, unread: Int, sieve: Sieve, runs: Runs, cores: Co
 // cheaper to assume that those have the fragment, and measure them. Either way gives the same
 // matches, and the numbers were tuned on syntax trees.
 fn is_worth_reading(postings: Int, candidates: Int, unread: Int, sieve: Sieve) -> Bool {
-  postings <= 8 * candidates and unread > sieve.least * 2 / 3
+  postings <= 16 * candidates and unread > sieve.least * 3 / 4
 }
 
 // A run can be too small to share enough, or too large even if it has `all` of the probe.
@@ -484,21 +500,10 @@ fn suitable_runs(runs: Runs, sieve: Sieve, all: Int) -> (RunId, RunId) {
   (start, end)
 }
 
-// Returns a term for each of a profile's fragments, rarest first, with its postings for the
-// runs from `start` up to `end`.
-fn terms_of(
-  profile: Profile,
-  forest: Forest,
-  runs: Runs,
-  postings: Postings,
-  start: RunId,
-  end: RunId,
-) -> List<Term> {
-  proved require postings.cover(forest, runs) and 0 <= start and end <= runs.size()
+// Returns a term for each of a profile's fragments, rarest first.
+fn terms_of(profile: Profile, forest: Forest, runs: Runs, postings: Postings) -> List<Term> {
   claim are_rarest_first(result, profile, postings)
-  claim every term in result { in_order(term.postings) }
-  claim every term in result { cover_runs(term.postings, forest, runs, term.id, start, end) }
-  claim every run in start..end {
+  claim every run in 0..runs.size() {
     most_shared(result, run_ids(forest, runs, run)) == profile.shared(run_ids(forest, runs, run))
   }
 
@@ -509,22 +514,15 @@ fn terms_of(
       term.id == entry.key
         and term.count == entry.value
         and term.commonness == postings.of(term.id).size
-        and in_order(term.postings)
-        and cover_runs(term.postings, forest, runs, term.id, start, end)
     }
 
     id = profile.counts.key_at(at)
-    terms.push(Term {
-      id,
-      count: profile.counts.value_at(at),
-      commonness: postings.all(id).size,
-      postings: postings.between(id, start, end),
-    })
+    terms.push(Term { id, count: profile.counts.value_at(at), commonness: postings.all(id).size })
   }
 
   spec unsorted = terms
   terms.sort_by_int(term => term.commonness)
-  prove every run in start..end {
+  prove every run in 0..runs.size() {
     most_shared(terms, run_ids(forest, runs, run)) == profile.shared(run_ids(forest, runs, run))
   } by {
     terms_are_the_profile(unsorted, profile, run_ids(forest, runs, run))

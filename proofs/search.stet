@@ -32,19 +32,19 @@ proof fn terms_are_the_profile(terms: [Term], profile: Profile, fragments: [Frag
 
 // Whether the posting at `small`, if there is one, is for a run that needs to share more.
 spec fn ends_the_small(
-  term: Term,
+  id: FragmentId,
+  postings: [Posting],
   small: Int,
   unread: Int,
   sieve: Sieve,
   runs: Runs,
   cores: Cores?,
 ) -> Bool {
-  0 <= small <= term.postings.size
-    and (small == term.postings.size
+  0 <= small <= postings.size
+    and (small == postings.size
       or unread < sieve.least
-      or not sieve.admits(unread, runs.fewest(term.postings[small].run))
-      or (cores is some(known)
-        and is_past_cores(known, term.id, term.postings[small].run, unread, sieve)))
+      or not sieve.admits(unread, runs.fewest(postings[small].run))
+      or (cores is some(known) and is_past_cores(known, id, postings[small].run, unread, sieve)))
 }
 
 spec fn is_past_cores(cores: Cores, id: FragmentId, run: Int, unread: Int, sieve: Sieve) -> Bool {
@@ -162,22 +162,75 @@ proof fn only_common_ones_are_shared(
 
 // Whether a run has a posting for what it shares of a term, which is among the `small` ones if it
 // shares no earlier term.
-spec fn is_next_term(terms: [Term], at: Int, small: Int, run: Int, ids: [FragmentId]) -> Bool {
+spec fn is_next_term(
+  terms: [Term],
+  at: Int,
+  postings: [Posting],
+  small: Int,
+  run: Int,
+  ids: [FragmentId],
+) -> Bool {
   require 0 <= at < terms.size
 
   (before, after) = (most_shared(terms[..at], ids), most_shared(terms[..at + 1], ids))
   0 <= before
     and after <= before + terms[at].count
-    and (after == before or any slot, posting in terms[at].postings {
+    and (after == before or any slot, posting in postings {
       posting.run == run
         and after == before + min(terms[at].count, Int(posting.count))
         and (before > 0 or slot < small)
     })
 }
 
+proof fn matches_turn_up(
+  probe: Probe,
+  terms: [Term],
+  at: Int,
+  suitable: [Posting],
+  small: Int,
+  forest: Forest,
+  runs: Runs,
+  postings: Postings,
+  cores: Cores?,
+  start: Int,
+  end: Int,
+  sieve: Sieve,
+  max_distance: Distance,
+) {
+  require 0 <= at < terms.size, runs.are_in(forest), 0 <= start, end <= runs.size()
+
+  spec (id, unread) = (terms[at].id, terms[at..].sum(later => later.count))
+
+  require if cores is some(known) { known.are_for(forest, runs, postings) }
+  require are_rarest_first(terms, probe.profile, postings)
+  require every run in 0..runs.size() {
+    most_shared(terms, run_ids(forest, runs, run)) == probe.bound(forest, runs, run)
+  }
+
+  require sieve.is_for(probe.fragment_count, max_distance)
+  require in_order(suitable), cover_runs(suitable, forest, runs, id, start, end)
+  require ends_the_small(id, suitable, small, unread, sieve, runs, cores)
+
+  claim every run in start..end {
+    if probe.reaches(forest, runs, run, max_distance) {
+      is_next_term(terms, at, suitable, small, run, run_ids(forest, runs, run))
+    }
+  } by {
+    reached_runs_pass(probe, forest, runs, run, sieve, max_distance)
+    if cores is some(known) {
+      rarest_shared_is_in_core(
+        probe, terms, at, forest, runs, postings, known, run, sieve, max_distance,
+      )
+    }
+
+    one_more_term(terms, at, suitable, small, forest, runs, cores, run, sieve)
+  }
+}
+
 proof fn one_more_term(
   terms: [Term],
   at: Int,
+  postings: [Posting],
   small: Int,
   forest: Forest,
   runs: Runs,
@@ -191,18 +244,18 @@ proof fn one_more_term(
   spec (all, unread) = (most_shared(terms, ids), terms[at..].sum(later => later.count))
 
   require all >= sieve.least, sieve.admits(all, runs.fewest(run))
-  require in_order(term.postings), cover_runs(term.postings, forest, runs, term.id, run, run + 1)
-  require ends_the_small(term, small, unread, sieve, runs, cores)
+  require in_order(postings), cover_runs(postings, forest, runs, term.id, run, run + 1)
+  require ends_the_small(term.id, postings, small, unread, sieve, runs, cores)
   require if cores is some(known) and is_first_shared(terms, at, ids) {
     not is_past_cores(known, term.id, run, unread, sieve)
   }
 
-  claim is_next_term(terms, at, small, run, ids)
+  claim is_next_term(terms, at, postings, small, run, ids)
 
   prove most_shared(terms[..at + 1], ids) == most_shared(terms[..at], ids) + term.most(ids)
   later_terms_add_their_counts(terms, at, ids)
-  if all <= unread and small < term.postings.size and term.postings[small].run <= run {
-    bounds_pass_too(sieve, all, runs.fewest(run), unread, runs.fewest(term.postings[small].run))
+  if all <= unread and small < postings.size and postings[small].run <= run {
+    bounds_pass_too(sieve, all, runs.fewest(run), unread, runs.fewest(postings[small].run))
   }
 }
 
@@ -228,7 +281,7 @@ proof fn reached_runs_pass(
 
   spec bound = probe.bound(forest, runs, run)
   claim bound >= sieve.least and sieve.admits(bound, runs.fewest(run))
-  claim 2 * scale_of(runs.fewest(run)) > sieve.least
+  claim sieve.least <= forest.ids(runs.run(run)[0]).size < 2 * scale_of(runs.fewest(run))
   claim sieve.admits(probe.profile.counts.values().sum(), runs.fewest(run))
 
   members = runs.run(run)
@@ -254,7 +307,11 @@ spec fn Probe.is_in_range(
   every run in 0..runs.size() {
     if @reaches(forest, runs, run, max_distance) {
       bound = @bound(forest, runs, run)
-      start <= run < end and bound >= sieve.least and sieve.admits(bound, runs.fewest(run))
+      start <= run < end
+        and runs.run(run).size > 0
+        and forest.ids(runs.run(run)[0]).size >= sieve.least
+        and bound >= sieve.least
+        and sieve.admits(bound, runs.fewest(run))
     }
   }
 }
@@ -285,7 +342,11 @@ proof fn reached_runs_are_in_range(
   prove every run in 0..runs.size() {
     if probe.reaches(forest, runs, run, max_distance) {
       bound = probe.bound(forest, runs, run)
-      start <= run < end and bound >= sieve.least and sieve.admits(bound, runs.fewest(run))
+      start <= run < end
+        and runs.run(run).size > 0
+        and forest.ids(runs.run(run)[0]).size >= sieve.least
+        and bound >= sieve.least
+        and sieve.admits(bound, runs.fewest(run))
     }
   } by {
     reached_runs_pass(probe, forest, runs, run, sieve, max_distance)
