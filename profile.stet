@@ -42,6 +42,22 @@ pub fn Profile.include(edit self, fragments: [FragmentId]) {
     @count(id) == max((old self).count(id), fragments.count_of(id))
   }
 
+  // A list's cell has just a few, and making a Map for each cell would be slow.
+  if fragments.size <= 16 {
+    for at, id in fragments {
+      invariant every other: FragmentId {
+        @count(other) == max(
+          (old self).count(other),
+          if fragments[..at].has(other) { fragments.count_of(other) } else { 0 },
+        )
+      }
+
+      @raise(id, fragments.count(other => other == id))
+    }
+
+    return
+  }
+
   var wanted = Profile.new()
   wanted.add(fragments)
   for id, count in wanted.counts {
@@ -50,8 +66,15 @@ pub fn Profile.include(edit self, fragments: [FragmentId]) {
         == max((old self).count(other), if _rest.has(other) { 0 } else { wanted.count(other) })
     }
 
-    if count > @count(id) { @set(id, count) }
+    @raise(id, count)
   }
+}
+
+fn Profile.raise(edit self, id: FragmentId, least: Int) {
+  require least >= 1
+
+  edit count = @counts.get_or_insert(id, least)
+  count = max(count, least)
 }
 
 pub fn Profile.set(edit self, id: FragmentId, count: Int) {
