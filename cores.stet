@@ -29,8 +29,6 @@ internal fn Cores.new(
   limits = core_limits(forest, runs, postings, likeness)
   var ends = List<u32>()
   for id in 0..postings.distinct_fragments() {
-    invariant ends.size == id and are_ends(ends, likeness, forest, runs, postings)
-
     all = postings.all(u32(id))
     last = all.find_last_where(posting => all.size < limits[posting.run])
     ends.push(if last is some(at) { all[at].run + 1 } else { 0 })

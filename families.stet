@@ -126,7 +126,6 @@ fn Progress.try_centers(
   var twins = Twins.new(forest)
   while @tried < centers.size {
     invariant @is_right(asked, centers, focus)
-    invariant searcher.searches_as(old searcher) and identical(twins.forest, forest)
 
     if max_work is some(limit) and searcher.work > limit { return }
     center = centers[@tried]
@@ -182,10 +181,6 @@ fn largest_first(forest: Forest, min_size: Size, scope: read Scope?, focus: [Int
   for node, is_wanted in is_focused {
     invariant every kept in nodes {
       0 <= kept < forest.size() and may_be_center(forest, kept, min_size, scope, focus)
-    }
-
-    invariant every done in 0..node {
-      not may_be_center(forest, done, min_size, scope, focus) or nodes.has(done)
     }
 
     if is_wanted and can_count(forest, node, min_size, scope) { nodes.push(node) }

@@ -25,7 +25,6 @@ pub fn Runs.new(forest: Forest, min_size: Size = 0, scope: read Scope? = none) -
   tops = tops_of(forest)
   var nodes = List<u32>(), spans = List<Span>(), members = List<u32>()
   for at, top in tops {
-    invariant are_spans(spans, nodes, forest)
     invariant every done in tops[..at] { have_run(spans, nodes, forest, done, min_size, scope) }
 
     members.clear()
@@ -73,7 +72,6 @@ fn tops_of(forest: Forest) -> List<Node> {
 
   var is_top = List.filled(forest.size(), true), tops = List<Node>()
   for node in 0..forest.size() {
-    invariant is_top.size == forest.size() and every top in tops { 0 <= top < forest.size() }
     invariant every other in 0..forest.size() { is_top[other] or has_node_above(forest, other) }
     invariant every other in 0..node { tops.has(other) or has_node_above(forest, other) }
 

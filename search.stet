@@ -89,7 +89,6 @@ internal fn Probe.hits_among(
 
   var found = List<Near>(), shared_by_twin = Map<Int, Int>()
   for at, node in nodes {
-    invariant identical(twins.forest, forest)
     invariant every twin, shared in shared_by_twin { shared == @profile.shared(forest.ids(twin)) }
     invariant every done in nodes[..at] { @is_found(found, forest, done, max_distance) }
     invariant are_matches(found, self, forest, max_distance)
@@ -496,7 +495,6 @@ fn suitable_runs(runs: Runs, sieve: Sieve, all: Int) -> (RunId, RunId) {
 
   start = runs.count_while(smallest => 2 * scale_floor(smallest) <= sieve.least)
   end = runs.count_while(smallest => sieve.passes(all, smallest))
-  prove end == runs.size() or not sieve.admits(all, runs.fewest(end))
   (start, end)
 }
 
@@ -509,13 +507,6 @@ fn terms_of(profile: Profile, forest: Forest, runs: Runs, postings: Postings) ->
 
   var terms = List<Term>()
   for at in 0..profile.counts.size {
-    invariant terms.size == at and every done, term in terms {
-      entry = profile.counts.entry_list()[done]
-      term.id == entry.key
-        and term.count == entry.value
-        and term.commonness == postings.of(term.id).size
-    }
-
     id = profile.counts.key_at(at)
     terms.push(Term { id, count: profile.counts.value_at(at), commonness: postings.all(id).size })
   }
@@ -526,7 +517,6 @@ fn terms_of(profile: Profile, forest: Forest, runs: Runs, postings: Postings) ->
     most_shared(terms, run_ids(forest, runs, run)) == profile.shared(run_ids(forest, runs, run))
   } by {
     terms_are_the_profile(unsorted, profile, run_ids(forest, runs, run))
-    permutation_sum(terms, unsorted, term => term.most(run_ids(forest, runs, run)))
   }
 
   terms

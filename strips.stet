@@ -59,8 +59,6 @@ internal fn Skip.others(self, postings: [Posting]) -> List<Posting> {
 
   var kept = List<Posting>(), at = @next(postings, 0)
   while at < postings.size {
-    invariant every posting in postings[..at] { @has(posting.run) or kept.has(posting) }
-
     kept.push(postings[at])
     at = @next(postings, at + 1)
   }

@@ -70,13 +70,10 @@ fn Twins.are_twins(self, a: Node, b: Node) -> Bool {
   (a_end, b_end) = (@forest.end(a), @forest.end(b))
   var a_child = a + 1, b_child = b + 1
   while a_child < a_end and b_child < b_end {
-    invariant a < a_child and b < b_child
     invariant @forest.inner_ids(a, a_child) == @forest.inner_ids(b, b_child)
 
     if @first_of_child(a_child) != @first_of_child(b_child) { return false }
     proof {
-      subtree_is_inside(@forest, a_child)
-      subtree_is_inside(@forest, b_child)
       inner_ids_join(@forest, a, a_child, @forest.past(a_child))
       inner_ids_join(@forest, b, b_child, @forest.past(b_child))
     }

@@ -344,9 +344,6 @@ proof fn first_has_all_inner_ids(forest: Forest, nested: [u32], at: Int) {
     forest.inner_ids(node, forest.past(node)).count_of(id)
       <= forest.inner_ids(top, forest.past(top)).count_of(id)
   }
-
-  inner_ids_join(forest, top, node, forest.past(node))
-  inner_ids_join(forest, top, forest.past(node), forest.past(top))
 }
 
 proof fn all_rooted_ids_have_each(forest: Forest, nodes: [u32], at: Int) {

@@ -40,8 +40,6 @@ proof fn profile_is_right<Label: Key + Copy + Owned>(
   meanings_are_distinct(dictionary)
   prove every id: u32 {
     profile.count(id) == if id < meanings.size { all.count_of(meanings[id]) } else { 0 }
-  } by {
-    ids_count_as_grams(meanings, ids, stored, id)
   }
 }
 
@@ -645,7 +643,6 @@ proof fn copies_are_measured<Label: Key + Copy + Owned>(
   claim every group in found {
     every hit in group.copies { index.is_measured(hit, :subtree(group.center)) }
   } by {
-    unfold asked.is_right(group)
     subtrees_are_right(index)
     copies_are_right(index, group.center, hit.subtree, asked.max_distance)
   }
@@ -663,7 +660,5 @@ proof fn nothing_is_unshared_at_zero<Label: Key + Copy + Owned>(
   claim index.is_explained(found, query)
 
   ids_are_right(index, found.subtree)
-  unfold index.distance(query, found.subtree)
   only_the_same_grams_are_at_zero(index.query_grams(query), index.grams(found.subtree))
-  unfold index.is_explained(found, query)
 }

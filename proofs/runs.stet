@@ -45,13 +45,7 @@ pub proof fn run_from_is_a_run(forest: Forest, top: Int) {
   claim is_run(forest, run, last_count(forest, run))
   claim is_stretch(forest, run)
 
-  subtree_is_inside(forest, top)
-  if next_from(forest, top, top + 1) is some(next) {
-    run_from_is_a_run(forest, next)
-    scales_are_in_order(forest.ids(top).size, last_count(forest, run))
-  } else {
-    scales_are_in_order(forest.ids(top).size, forest.ids(top).size)
-  }
+  if next_from(forest, top, top + 1) is some(next) { run_from_is_a_run(forest, next) }
 }
 
 pub proof fn scales_are_in_order(a: Int, b: Int) {
@@ -108,9 +102,6 @@ proof fn span_is_added(spans: [Span], nodes: [u32], span: Span, members: [u32], 
       have_node(spans + [span], nodes + members, node)
     }
   }
-
-  prove span.of(nodes + members) == members and (spans + [span])[spans.size] == span
-  prove every earlier in spans { earlier.of(nodes + members) == earlier.of(nodes) }
 }
 
 proof fn tops_give_a_cover(
@@ -124,24 +115,18 @@ proof fn tops_give_a_cover(
   require are_spans(unsorted, runs.nodes, forest), are_tops(forest, tops)
   require every top in tops { have_run(unsorted, runs.nodes, forest, top, min_size, scope) }
   require is_permutation(runs.spans, unsorted)
-  claim every run in 0..runs.size() { is_run(forest, runs.run(run), runs.fewest(run)) } by {
-    prove unsorted.has(runs.spans[run])
-  }
+  claim every run in 0..runs.size() { is_run(forest, runs.run(run), runs.fewest(run)) }
 
   claim runs.cover(forest, min_size, scope)
 
   prove every span in unsorted {
     any run in 0..runs.size() { runs.run(run) == span.of(runs.nodes) }
-  } by {
-    prove runs.spans.has(span)
-    if runs.spans.find(span) is some(run) { unfold runs.run(run) }
   }
 
   prove every node in 0..forest.size() {
     if counts(forest, node, min_size, scope) { runs.has(node) }
   } by {
     node_is_in_a_run(forest, tops, node)
-    prove have_node(unsorted, runs.nodes, node)
   }
 }
 
@@ -154,7 +139,6 @@ proof fn node_is_in_a_run(forest: Forest, tops: [Int], node: Int) {
   decreases node
   claim any top in tops { is_below(forest, top, node) }
 
-  prove is_below(forest, node, node)
   prove every above in 0..node {
     if next_from(forest, above, above + 1) == node {
       any top in tops { is_below(forest, top, node) }

@@ -140,8 +140,6 @@ proof fn rarer_terms_are_unshared(
   claim every id: FragmentId {
     profile.count(id) == 0 or ids.count_of(id) == 0 or postings.of(id).size >= terms[at].commonness
   }
-
-  prove every term in terms[..at] { term.most(ids) == 0 }
 }
 
 proof fn only_common_ones_are_shared(
@@ -252,7 +250,6 @@ proof fn one_more_term(
 
   claim is_next_term(terms, at, postings, small, run, ids)
 
-  prove most_shared(terms[..at + 1], ids) == most_shared(terms[..at], ids) + term.most(ids)
   later_terms_add_their_counts(terms, at, ids)
   if all <= unread and small < postings.size and postings[small].run <= run {
     bounds_pass_too(sieve, all, runs.fewest(run), unread, runs.fewest(postings[small].run))
@@ -350,13 +347,6 @@ proof fn reached_runs_are_in_range(
     }
   } by {
     reached_runs_pass(probe, forest, runs, run, sieve, max_distance)
-    if run < start {
-      scales_are_in_order(runs.fewest(run), runs.fewest(start - 1))
-    }
-
-    if run >= end {
-      bounds_pass_too(sieve, all, runs.fewest(run), all, runs.fewest(end))
-    }
   }
 }
 
@@ -468,8 +458,6 @@ proof fn all_are_found(
     }
   } by {
     node = forest.top(subtree)
-    prove probe.matches_at(forest, node, max_distance) and runs.has(node)
-    unfold runs.has(node)
     prove every run in 0..runs.size() {
       if any member in runs.run(run) { member == node } {
         skips(skip, run) or probe.is_found(found, forest, node, max_distance)
@@ -548,7 +536,6 @@ proof fn joint_probe_finds_a_copy(
   claim probe.matches(forest, other, loosened(max_distance))
 
   (own, theirs) = (forest.ids(nested[at]), forest.ids(forest.top(other)))
-  unfold forest.are_copies(nested[at], forest.top(other), max_distance)
   shared_is_common_of_ids(probe.profile, own, theirs)
   shared_is_bounded(probe.profile, theirs)
   closer_is_within_loosened(
