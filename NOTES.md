@@ -1,5 +1,10 @@
 # Notes
 
+## Open questions
+- **Does rule 12 cover records that are far apart, but have no rare value?** It's taken to mean
+  records with values of their own, as in a log. If every field has one of a few values, the search
+  has no rare fragment to go by, and is quadratic. README.md has times.
+
 ## Rules that must always hold
 With no scope every subtree is eligible, and with no focus every tree is focused.
 1. Identical subtrees are at distance zero, wherever they stand in their trees.
@@ -21,6 +26,9 @@ With no scope every subtree is eligible, and with no focus every tree is focused
     ever inside another family.
 11. A printed fragment has no hidden character, as README.md defines one, and a quoted label reads
     back, as JSON, to the label's own text.
+12. A family search's time grows about in step with the size of the forest and of the answer,
+    whatever the order of the trees, on unrelated nested lists, copies that can't count, records
+    that are far apart, and exact copies that share their tails. Near misses are excepted.
 
 ## Other rules
 - The nearest search prefers the nearer subtree to the larger. It then passes over whatever is inside

@@ -55,7 +55,7 @@ first threshold. Different trees can have the same fragments, so 0 doesn't prove
 ## Calls
 | Call | What it does |
 |-|-|
-| `Tree.new(root, label, children)` | Copies a tree's labels and structure. `children` returns a slice, from the node or from an arena. A label is anything that can be a Map's key. |
+| `Tree.new(root, label, children)` | Copies a tree's labels and structure. `children` returns a slice, from the node or from an arena. A label is anything that can be a Map's key and borrows nothing, so a `Text` but not a `Str`. |
 | `Tree.unfold(root, label, (take node) => …)` | The same, where the children are returned in a new list, as a variant's operands would be. |
 | `Index.new(trees)` | Indexes every subtree. An index doesn't change, so to add trees, make another. |
 | `index.within(query, max_distance)` | Returns the matches at that distance or less, nearest first. One that's inside another is left out. |
@@ -166,52 +166,57 @@ tree 1 is `fn(a b)`, where a node's children are in parentheses:
 
 ## Size and speed
 Trees can be of any depth or width, but mustn't have cycles. An index holds up to 536 million nodes
-with the default shape, and fails with `TooLarge` beyond that. On a million nodes of Python syntax
-trees, on one core, a program that ran all of these peaked at about 500 MB:
+with the default shape, and fails with `TooLarge` beyond that.
 
-| Job | Time |
-|-|-|
-| Indexing | 1 to 1.5 s |
-| `within` 0.3 | 2 ms |
-| The 10 `nearest` | 3 to 20 ms |
-| `families` within 0.2, of 20 nodes or more | 1 to 3.5 s |
+These times are for one core, and a million nodes of Python syntax trees in 738 files, which take
+about 550 MB. The labels are the kinds of node, with or without their names. Families have 20 nodes
+or more, and the scope accepts just the functions:
 
-Scopes and focus were timed on another million nodes of Python, in 738 files. The scope accepts just
-the functions, and the families are again within 0.2, of 20 nodes or more:
-
-| Job | Time |
-|-|-|
-| Making the scope | 3 ms |
-| All `families`, with no scope | 1.7 s |
-| All `families` in the scope | 0.6 s |
-| `families` focused on one file | 6 ms for the median file, and 39 ms for the slowest |
-| The same, in the scope | 5 ms, and 22 ms |
-
-Making a scope takes one pass over the index, at any depth or width, and a byte for each node. Of two
-identical lists nested 100,000 deep, shutting one out and then getting the families at 0 and at 0.2
-takes 0.1 s.
-
-Families across trees were timed on a third million nodes of Python, in 641 files, with names in the
-labels. They have 20 nodes or more:
-
-| Threshold | All families | Across trees |
+| Job | With names | Without |
 |-|-|-|
-| 0 | 810 in 0.07 s | 246 in 0.06 s |
-| 0.2 | 1,475 in 1.1 s | 384 in 1.2 s |
-| 0.3 | 1,905 in 1.1 s | 503 in 1.3 s |
+| Indexing | 1.3 s | 0.8 s |
+| `within` 0.3, for the median query | 0.6 ms | 0.6 ms |
+| The 10 `nearest`, for the median query | 45 ms | 4 ms |
+| `families` at 0, across trees or not | 0.1 s | 0.1 s |
+| `families` within 0.2 | 0.8 s | 4 s |
+| The same, across trees | 0.8 s | 5 s |
+| The same, in the scope and not across trees | 0.2 s | 1.2 s |
+| `families` within 0.2, focused on the median file | 2 ms | 4 ms |
+| The same, on the slowest file | 16 ms | 85 ms |
+| `families` within 0.3 | 0.9 s | 5 s |
+| Making the scope | 6 ms | 3 ms |
 
-If one tree has two identical lists nested 100,000 deep, finding that no other tree shares them takes
-0.1 s, at 0 and at 0.2 together.
+Making a scope takes one pass over the index, at any depth or width, and a byte for each node.
 
-At a threshold of 0, `families` finds its copies in about the time that indexing takes. At any other,
-it searches once for each subtree that isn't yet in a family, which can be quadratic:
-- Few distinct labels, a wide threshold and many near misses make it slower. 20,000 records of one
-  template, all just beyond 0.2 of each other, take 11 s.
-- Across trees, a tree's own copies don't spare each other that search, so each meets the same near
-  misses. 20,000 copies of a record, and as many of a near miss in another tree, take 7 s at 0.2,
-  against 0.05 s without the option. If the other tree's records are unlike them, it's 0.2 s.
+At a threshold of 0, `families` takes time in step with the size of the forest and the number of
+copies that it lists, however large they are. At other thresholds, it keeps in step on unrelated
+lists, on records that have only their constant fields in common, and on copies that are ineligible
+or too small. That's so in any order of the trees. These times leave out indexing:
+
+| Forest | Threshold | Time |
+|-|-|-|
+| 2,000 versions of a growing list, with 2 million copies | 0 | 1 s |
+| 10,000 nested lists of 100 items, 0.8 apart | 0.2 or 0.3 | 1.2 s |
+| The same | 0.5 to 0.7 | 3 to 4 s |
+| 200,000 records with three constant fields of ten, 0.54 apart | 0.2 | 1.5 s |
+| 100,000 of those | 0.3 | 0.7 s |
+| 100,000 table rows of seven cells, 0.48 apart | 0.3 | 0.8 s |
+| Across trees, 50,000 records whose 50,000 copies are shut out | 0.2 | 0.4 to 0.8 s |
+| Across trees, 20,000 records whose 20,000 copies are too small | 0.2 | 0.1 to 0.5 s |
+| Two identical lists 100,000 deep, with one shut out | 0, then 0.2 | 0.04 s |
+| Across trees, two such lists in one tree | 0, then 0.2 | 0.06 s |
+
+A family search that's proving slow indexes the eligible, large enough subtrees again, by themselves.
+That takes more memory until it returns, though less than the index does.
+
+Above 0, `families` searches once for each subtree that isn't yet in a family, and that can still be
+quadratic:
+- Near misses, which are only just beyond the threshold, may each have to be measured. Two lists of
+  2,000 items that are just over 0.2 apart take 6 s at 0.2, against 0.03 s at 0.15.
+- A search relies on rare fragments, so it's slow if there are none. 20,000 records of 20 fields,
+  where each field has one of the same 8 values, take 7 s at 0.2, and 40,000 take 24 s.
 - It's also slow with a threshold that's barely above 0, on deep trees. Two lists that are nested
-  2,000 deep and end differently take 8 s at 0.0001. For exact copies, pass 0.
+  2,000 deep and end differently take 6 s at 0.0001. For exact copies, pass 0.
 - The result can be quadratic too, since a subtree is listed under each center that it's near. 1,000
   centers that share 1,000 copies take 1 GB.
 
@@ -263,11 +268,13 @@ These are only tested, mostly against a slow model on generated forests and frag
 - That a scope's test is called once for each subtree, in order, and never inside one that's shut
   out, and that its failure is passed on.
 - That centers are tried largest first, which decides which of two near copies is the center.
-- How ties are broken, and how a fragment prints.
+- How ties are broken, and how a fragment prints. Every character is tried, to see that none that's
+  hidden is printed, and that a quoted label reads back as JSON.
 - That a scope of everything, or a focus on every tree, gives the very same answers as none.
 - That calls do return, without a panic, and how long they take. test/large.stet runs a million
   nodes, and trees 100,000 deep. test/growth.stet limits the time of paths, of making a scope and of
-  some `families`.
+  some `families`. The other scripts there limit it on lists, tables and copies that can't count,
+  with both fixed and generated forests.
 
 List bounds, overflow and a threshold's being from 0 to 1 are checked at run time. A failed check is a
 panic, as is a subtree, scope or focus that doesn't fit. Nothing is proved for other types of label.

@@ -54,7 +54,6 @@ internal fn groups(
 
   centers = largest_first(forest, min_size, scope, focus)
   var progress = Progress { is_settled: List.filled(forest.size(), false), earlier: Centers.new() }
-
   max_work = work_before_narrowing * forest.size()
   progress.try_centers(
     forest,

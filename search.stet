@@ -148,7 +148,7 @@ pub fn Searcher.strips(self, min_size: Size, scope: read Scope?) -> Strips {
   Strips.new(@forest, @runs, min_size, scope)
 }
 
-// Returns the eligible subtrees that are near enough, including any that are inside others.
+// Returns the runs' eligible subtrees that are near enough, including any that are inside others.
 pub fn Searcher.hits(
   edit self,
   probe: Probe,

@@ -2,7 +2,7 @@
 // copies of one subtree would read the postings of all the others, in quadratic time.
 //
 // A *strip* is a series of consecutive runs whose eligible, large enough subtrees are all in one
-// tree. Runs with one fragment count are in order of their trees, so such copies are in few strips.
+// tree. Runs of one size are in order of their trees, so such copies are in few strips.
 import ./forest { Forest, homes_are_the_trees }
 import ./postings { Posting, in_order }
 import ./runs { Runs }
