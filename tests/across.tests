@@ -1,9 +1,9 @@
 import runtime
 import sim
 import tasks
-import ./families { Tenths, as_kin, members }
+import ./answers { as_kin, distances, members }
 import ./model { Place }
-import ./samples { Judge, Node, SmallWidth, World, distances, functions, indexed }
+import ./samples { Judge, Node, SmallWidth, Tenths, World, functions, indexed }
 
 test "a family within one tree is left out" {
   index = indexed(["m(g(x y) g(x y) fn(a b))", "n(fn(a b) z)"])

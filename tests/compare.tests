@@ -1,6 +1,7 @@
 import lookalike { FragmentShape, Index, TooLarge, compare }
+import ./answers { as_counts, described }
 import ./model
-import ./samples { World, as_counts, described, tree }
+import ./samples { World, tree }
 
 // This is the worked example of Augsten, Böhlen and Gamper (2005), who give 0.31.
 test "two trees of 13 fragments that share 9" {

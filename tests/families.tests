@@ -2,17 +2,9 @@ import lookalike { Family, Index }
 import runtime
 import sim
 import tasks
+import ./answers { as_kin, described, distances, members }
 import ./model { Kin, Place }
-import ./samples {
-  Judge, Node, SmallWidth, World, described, distances, functions, indexed, places,
-}
-
-// Each family's members, with its center first.
-pub fn members(families: [Family<Text>]) -> List<List<(Int, Int)>> {
-  families.map(
-    family => [(Int(family.center.tree), Int(family.center.position))] + places(family.copies)
-  )
-}
+import ./samples { Judge, Node, SmallWidth, Tenths, World, functions, indexed }
 
 test "copies make one family, and their parts make no more" {
   index = indexed(["f(g(a b) g(a b))", "r(x f(g(a b) g(a b)))", "f(g(a b) g(a b))"])
@@ -49,16 +41,6 @@ test "a copy that's just large enough is found beside the foot of a long stem" {
 }
 
 test "an empty index has no families" { expect indexed([]).families(1.0, 0).is_empty() }
-
-pub type Tenths = Int where 0 <= it <= 10
-
-pub fn as_kin(families: [Family<Text>]) -> List<Kin> {
-  families.map(family => Kin {
-    tree: family.center.tree,
-    position: family.center.position,
-    copies: model.answers(family.copies),
-  })
-}
 
 fn agrees_with_model(world: World, roots: [Node], threshold: F64, min_size: Size) -> Bool {
   found = as_kin(world.index(roots).families(threshold, min_size))

@@ -1,7 +1,7 @@
 // A slow, plain version of the package, written from the definition of pq-grams. It calls none of
 // the package's code.
-import lookalike { FragmentShape, Match }
-import ./samples { Judge, Node, as_counts }
+import lookalike { FragmentShape }
+import ./samples { Judge, Node }
 
 // A fragment is its ancestors followed by its siblings.
 pub type Counts = Map<List<Text?>, Int>
@@ -161,16 +161,4 @@ fn answer(place: Place, query: Counts) -> Answer {
     missing: minus(query, place.counts),
     extra: minus(place.counts, query),
   }
-}
-
-// Puts the package's matches in the model's form.
-pub fn answers(matches: [Match<Text>]) -> List<Answer> {
-  matches.map(found => Answer {
-    tree: found.subtree.tree,
-    position: found.subtree.position,
-    size: found.subtree.size,
-    distance: found.distance,
-    missing: as_counts(found.missing),
-    extra: as_counts(found.extra),
-  })
 }

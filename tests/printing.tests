@@ -1,7 +1,8 @@
 import json
 import lookalike { Fragment, compare }
 import unicode
-import ./samples { described, tree }
+import ./answers { described }
+import ./samples { tree }
 
 test "a copy isn't said to both lack and add a fragment, when a label is *" {
   comparison = compare(tree("f(* a)"), tree("f(a)"))

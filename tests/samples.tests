@@ -1,5 +1,5 @@
-// Trees for the tests, written out or generated.
-import lookalike { FragmentShape, Index, Match, Scope, Subtree, Tree, Unshared, Verdict }
+// Trees and scopes for the tests, written out or generated.
+import lookalike { FragmentShape, Index, Scope, Subtree, Tree, Verdict }
 import random
 
 pub data Node { label: Text, children: List<Node> = [] }
@@ -30,13 +30,6 @@ pub fn tree(text: Str) -> Tree<Text> { parse(text).tree() }
 
 pub fn indexed(texts: [Str]) -> Index<Text> { Index.new(texts.map(text => tree(text))) }
 
-// The tree and the position of each match.
-pub fn places(matches: [Match<Text>]) -> List<(Int, Int)> {
-  matches.map(found => (Int(found.subtree.tree), Int(found.subtree.position)))
-}
-
-pub fn distances(matches: [Match<Text>]) -> List<F64> { matches.map(found => found.distance) }
-
 // The test for a scope of functions, with generated code left out.
 pub fn functions(_subtree: Subtree, label: Text) -> Verdict {
   match label {
@@ -60,6 +53,7 @@ pub fn Judge.scope(self, index: Index<Text>) -> Scope {
 }
 
 pub type SmallWidth = Int where 1 <= it <= 4
+pub type Tenths = Int where 0 <= it <= 10
 
 // What a generated test varies. Few labels make accidental likenesses, and many make none.
 pub data World { seed: u32, ancestors: SmallWidth, siblings: SmallWidth, labels: SmallWidth }
@@ -134,15 +128,4 @@ fn Grower.change(edit self, edit node: Node) {
     1 => node.children.remove(at)
     else => @change(edit node.children[at])
   }
-}
-
-// Puts the package's answer in the model's form. A fragment mustn't be listed twice.
-pub fn as_counts(unshared: [Unshared<Text>]) -> Map<List<Text?>, Int> {
-  counts = Map.of(unshared, item => (item.fragment.ancestors + item.fragment.siblings, item.count))
-  if counts.size != unshared.size { panic("a fragment is listed twice") }
-  counts
-}
-
-pub fn described(unshared: [Unshared<Text>]) -> List<Text> {
-  unshared.map(item => "{item.count} of {item.fragment}")
 }

@@ -2,8 +2,9 @@ import lookalike { Verdict }
 import runtime
 import sim
 import tasks
+import ./answers { as_answers, described, distances, locations }
 import ./model
-import ./samples { Judge, World, described, distances, functions, indexed, places, tree }
+import ./samples { Judge, World, functions, indexed, tree }
 
 test "a scope's test is given each subtree in order, except inside one that's shut out" {
   var tested = List<Text>()
@@ -47,26 +48,26 @@ test "an ineligible match doesn't hide an eligible one" {
   index = indexed(["box(fn(do(a b c d)))"])
   query = tree("fn(do(a b c d))")
   anywhere = index.within(:tree(query), 0.4)
-  expect places(anywhere) == [(0, 0)] and distances(anywhere) == [9.0 / 29.0]
+  expect locations(anywhere) == [(0, 0)] and distances(anywhere) == [9.0 / 29.0]
 
   scoped = index.within(:tree(query), 0.4, index.scope(functions))
-  expect places(scoped) == [(0, 1)] and distances(scoped) == [0.0]
+  expect locations(scoped) == [(0, 1)] and distances(scoped) == [0.0]
 }
 
 test "an ineligible subtree isn't counted among the nearest" {
   index = indexed(["do(a b c d)", "fn(do(a b c d))", "fn(do(a b c e))", "fn(x)"])
   query = tree("do(a b c d)")
   anywhere = index.nearest(:tree(query), 2)
-  expect places(anywhere) == [(0, 0), (1, 1)] and distances(anywhere) == [0.0, 0.0]
+  expect locations(anywhere) == [(0, 0), (1, 1)] and distances(anywhere) == [0.0, 0.0]
 
   scoped = index.nearest(:tree(query), each(2, 9), index.scope(functions))
-  expect places(scoped) == [(1, 0), (2, 0)] and distances(scoped) == [15.0 / 23.0, 17.0 / 23.0]
+  expect locations(scoped) == [(1, 0), (2, 0)] and distances(scoped) == [15.0 / 23.0, 17.0 / 23.0]
 }
 
 test "a part that's shut out still counts in the subtree around it" {
   index = indexed(["gen(fn(a b))", "fn(a b)", "fn(a b gen(c))"])
   matches = index.within(:tree(tree("fn(a b)")), 0.6, index.scope(functions))
-  expect places(matches) == [(1, 0), (2, 0)] and distances(matches) == [0.0, 9.0 / 17.0]
+  expect locations(matches) == [(1, 0), (2, 0)] and distances(matches) == [0.0, 9.0 / 17.0]
   expect matches[1].extra.size == 7
   expect described(matches[1].extra).has("1 of gen > c > [* * *]")
 }
@@ -74,7 +75,7 @@ test "a part that's shut out still counts in the subtree around it" {
 test "a query needn't be eligible" {
   index = indexed(["fn(do(fn(a b)))", "fn(a b)"])
   matches = index.within(:subtree(try index.subtree(0, [0])), 1.0, index.scope(functions))
-  expect places(matches) == [(1, 0)] and distances(matches) == [11.0 / 15.0]
+  expect locations(matches) == [(1, 0)] and distances(matches) == [11.0 / 15.0]
 }
 
 test "an index can have several scopes in use" {
@@ -82,10 +83,10 @@ test "an index can have several scopes in use" {
   query = tree("fn(a b)")
   written = index.scope(functions)
   second = index.scope((subtree, _) => if subtree.tree == 1 { :accept } else { :shut_out })
-  expect places(index.within(:tree(query), 0.0, written)) == [(0, 0)]
-  expect places(index.within(:tree(query), 0.0, second)) == [(1, 1)]
-  expect places(index.nearest(:tree(query), 2, written)) == [(0, 0)]
-  expect places(index.nearest(:tree(query), 2)) == [(0, 0), (1, 1)]
+  expect locations(index.within(:tree(query), 0.0, written)) == [(0, 0)]
+  expect locations(index.within(:tree(query), 0.0, second)) == [(1, 1)]
+  expect locations(index.nearest(:tree(query), 2, written)) == [(0, 0)]
+  expect locations(index.nearest(:tree(query), 2)) == [(0, 0), (1, 1)]
 }
 
 test "searches for a tree in a scope agree with the model" (world: World, judge: Judge) {
@@ -95,12 +96,12 @@ test "searches for a tree in a scope agree with the model" (world: World, judge:
   eligible = model.eligible(model.places(roots[1..], world.shape()), judge)
   query = model.counts(roots[0], world.shape())
   for threshold in [0.0, 0.3, 0.7, 1.0] {
-    expect model.answers(index.within(:tree(roots[0].tree()), threshold, scope))
+    expect as_answers(index.within(:tree(roots[0].tree()), threshold, scope))
       == model.within(eligible, query, threshold)
   }
 
   for count in [1, 3, 1000] {
-    expect model.answers(index.nearest(:tree(roots[0].tree()), count, scope))
+    expect as_answers(index.nearest(:tree(roots[0].tree()), count, scope))
       == model.nearest(eligible, query, count)
   }
 }
@@ -118,12 +119,12 @@ test "searches for a subtree in a scope agree with the model" (
   subtree = try index.subtree(source.tree, source.path)
   others = model.apart_from(model.eligible(all, judge), source)
   for threshold in [0.0, 0.3, 0.7, 1.0] {
-    expect model.answers(index.within(:subtree(subtree), threshold, scope))
+    expect as_answers(index.within(:subtree(subtree), threshold, scope))
       == model.within(others, source.counts, threshold)
   }
 
   for count in [1, 3, 1000] {
-    expect model.answers(index.nearest(:subtree(subtree), count, scope))
+    expect as_answers(index.nearest(:subtree(subtree), count, scope))
       == model.nearest(others, source.counts, count)
   }
 }
@@ -172,5 +173,5 @@ test "a scope for trees of other sizes is refused" {
 
 test "an index with trees of the same sizes takes a scope by position" {
   scope = indexed(["f(fn fn)", "g"]).scope(functions)
-  expect places(indexed(["a(b(c))", "d"]).within(:tree(tree("z")), 1.0, scope)) == [(0, 1)]
+  expect locations(indexed(["a(b(c))", "d"]).within(:tree(tree("z")), 1.0, scope)) == [(0, 1)]
 }

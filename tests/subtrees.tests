@@ -1,8 +1,9 @@
 import runtime
 import sim
 import tasks
+import ./answers { as_answers, locations }
 import ./model
-import ./samples { World, indexed, places }
+import ./samples { World, indexed }
 
 test "a subtree doesn't match itself, its ancestors or its descendants" {
   index = indexed(["a(a(a(a(a(a)))))"])
@@ -11,7 +12,7 @@ test "a subtree doesn't match itself, its ancestors or its descendants" {
 
 test "an ancestor that's near doesn't hide a match inside it" {
   index = indexed(["r(f(a) f(a))"])
-  expect places(index.within(:subtree(try index.subtree(0, [0])), 1.0)) == [(0, 3)]
+  expect locations(index.within(:subtree(try index.subtree(0, [0])), 1.0)) == [(0, 3)]
 }
 
 test "a path that leads nowhere has no subtree" {
@@ -40,7 +41,7 @@ test "a search for a subtree agrees with the model" (world: World, pick: u8) {
   subtree = try index.subtree(source.tree, source.path)
   others = model.apart_from(all, source)
   for threshold in [0.0, 0.2, 0.4, 0.7, 1.0] {
-    expect model.answers(index.within(:subtree(subtree), threshold))
+    expect as_answers(index.within(:subtree(subtree), threshold))
       == model.within(others, source.counts, threshold)
   }
 }

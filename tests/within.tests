@@ -1,26 +1,27 @@
 import lookalike { FragmentShape }
+import ./answers { as_answers, described, locations }
 import ./model
-import ./samples { World, described, indexed, parse, places, tree }
+import ./samples { World, indexed, parse, tree }
 
 test "a copy is at distance 0 whatever is around it" {
   index = indexed(["f(a b)", "x(y f(a b) z)", "g(g(g(f(a b))))", "f(b a)"])
   matches = index.within(:tree(tree("f(a b)")), 0.0)
-  expect places(matches) == [(0, 0), (1, 2), (2, 3)]
+  expect locations(matches) == [(0, 0), (1, 2), (2, 3)]
   expect matches.all(found => found.missing.is_empty() and found.extra.is_empty())
 }
 
 test "a distance that equals the threshold is within it" {
   index = indexed(["a(a(e b) b x)"])
   query = tree("a(a(e b) b c)")
-  expect places(index.within(:tree(query), 8.0 / 26.0)) == [(0, 0)]
+  expect locations(index.within(:tree(query), 8.0 / 26.0)) == [(0, 0)]
   expect index.within(:tree(query), 8.0 / 26.0 - 1e-15).is_empty()
 }
 
 test "a match inside a larger match is left out, even if it's nearer" {
   index = indexed(["r(f(a b c d e g h))"])
   query = tree("f(a b c d e g h)")
-  expect places(index.within(:tree(query), 0.5)) == [(0, 1)]
-  expect places(index.within(:tree(query), 0.7)) == [(0, 0)]
+  expect locations(index.within(:tree(query), 0.5)) == [(0, 1)]
+  expect locations(index.within(:tree(query), 0.7)) == [(0, 0)]
 }
 
 test "fragments that the index has never seen count as missing" {
@@ -31,7 +32,7 @@ test "fragments that the index has never seen count as missing" {
 }
 
 test "a threshold of 1 finds every whole tree" {
-  expect places(indexed(["a", "b(c d)"]).within(:tree(tree("z")), 1.0)) == [(1, 0), (0, 0)]
+  expect locations(indexed(["a", "b(c d)"]).within(:tree(tree("z")), 1.0)) == [(1, 0), (0, 0)]
 }
 
 test "an empty index finds nothing" {
@@ -48,7 +49,7 @@ test "a search agrees with comparing every subtree's counts" (world: World) {
   var thresholds = all.map(place => model.distance(query, place.counts)).sorted()
   thresholds.dedup()
   for threshold in thresholds.first_items(6).list() + [0.0, 0.5, 0.9, 1.0] {
-    expect model.answers(index.within(:tree(roots[0].tree()), threshold))
+    expect as_answers(index.within(:tree(roots[0].tree()), threshold))
       == model.within(all, query, threshold)
   }
 }
@@ -61,7 +62,7 @@ test "a search among larger trees agrees with the model" {
   for root in roots {
     query = model.counts(root, world.shape())
     for threshold in [0.1, 0.6] {
-      expect model.answers(index.within(:tree(root.tree()), threshold))
+      expect as_answers(index.within(:tree(root.tree()), threshold))
         == model.within(all, query, threshold)
     }
   }
@@ -73,10 +74,10 @@ test "a fragment that's repeated very many times is counted in full" {
   list = "u({"i ".repeat(items)})"
   longer = "u({"i ".repeat(items + 1)})"
   index = indexed(["p({list})", longer])
-  expect places(index.within(:tree(tree(list)), 0.0)) == [(0, 1)]
+  expect locations(index.within(:tree(tree(list)), 0.0)) == [(0, 1)]
 
   matches = index.within(:subtree(try index.subtree(0, [0])), 0.1)
-  expect places(matches) == [(1, 0)]
+  expect locations(matches) == [(1, 0)]
   expect matches[0].distance == 2.0 / F64(4 * items + 6)
   expect described(matches[0].extra) == ["1 of * > u > [i i i]", "1 of u > i > [* * *]"]
 }
@@ -88,7 +89,7 @@ test "a search among tables agrees with the model" {
   all = model.places(roots, FragmentShape {})
   query = each(0..3)
   for threshold in [0.0, 0.05, 0.35] {
-    expect model.answers(indexed(tables).within(:tree(roots[query].tree()), threshold))
+    expect as_answers(indexed(tables).within(:tree(roots[query].tree()), threshold))
       == model.within(all, model.counts(roots[query], FragmentShape {}), threshold)
   }
 }
