@@ -1,8 +1,6 @@
-import runtime
-import sim
-import tasks
 import ./answers { as_kin, distances, members }
 import ./model { Place }
+import ./panics { expect_panic }
 import ./samples { Judge, Node, SmallWidth, Tenths, World, functions, indexed }
 
 test "a family within one tree is left out" {
@@ -57,13 +55,9 @@ test "the copy in another tree needn't be focused" {
 
 test "a focus that names no tree is refused across trees too" {
   index = indexed(focus_trees)
-  sim.allow_panics(1)
-  expect tasks.isolated(
-    () => index.families(0.0, 3, focus: [2], across_trees: true).size
-  ) fails tasks.StopReport { .. }
-  expect (try runtime.last_stop()).message.contains(
-    "the focus names a tree that isn't in the index"
-  )
+  expect_panic("the focus names a tree that isn't in the index", () => {
+    _ = index.families(0.0, 3, focus: [2], across_trees: true)
+  })
 }
 
 test "fewer than two trees have no families across trees" {

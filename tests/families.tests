@@ -1,9 +1,7 @@
 import lookalike { Family, Index }
-import runtime
-import sim
-import tasks
 import ./answers { as_kin, described, distances, members }
 import ./model { Kin, Place }
+import ./panics { expect_panic }
 import ./samples { Judge, Node, SmallWidth, Tenths, World, functions, indexed }
 
 test "copies make one family, and their parts make no more" {
@@ -161,13 +159,9 @@ test "a focus with a number that names no tree is refused" {
   var focus = List.filled(each(0, 1), 2)
   focus.push(each(5, -1, Int.max_value(), Int.min_value()))
   min_size: Size = each(3, 1000)
-  sim.allow_panics(1)
-  expect tasks.isolated(
-    () => index.families(0.4, min_size, focus: focus).size
-  ) fails tasks.StopReport { .. }
-  expect (try runtime.last_stop()).message.contains(
-    "the focus names a tree that isn't in the index"
-  )
+  expect_panic("the focus names a tree that isn't in the index", () => {
+    _ = index.families(0.4, min_size, focus: focus)
+  })
 }
 
 test "families with a focus agree with the model" (

@@ -1,9 +1,7 @@
 import lookalike { Verdict }
-import runtime
-import sim
-import tasks
 import ./answers { as_answers, described, distances, locations }
 import ./model
+import ./panics { expect_panic }
 import ./samples { Judge, World, functions, indexed, tree }
 
 test "a scope's test is given each subtree in order, except inside one that's shut out" {
@@ -159,16 +157,13 @@ test "a scope for trees of other sizes is refused" {
   )
 
   call = each(Call.all)
-  sim.allow_panics(1)
-  expect tasks.isolated(() => match call {
-    :within => index.within(:tree(tree("g")), 0.5, scope).size
-    :nearest => index.nearest(:tree(tree("g")), 1, scope).size
-    :nearest_none => index.nearest(:tree(tree("g")), 0, scope).size
-    :families => index.families(0.2, 1, scope).size
-    :families_of_none => index.families(0.0, 1, scope, focus: []).size
-  }) fails tasks.StopReport { .. }
-
-  expect (try runtime.last_stop()).message.contains("the scope is from another index")
+  expect_panic("the scope is from another index", () => match call {
+    :within => _ = index.within(:tree(tree("g")), 0.5, scope)
+    :nearest => _ = index.nearest(:tree(tree("g")), 1, scope)
+    :nearest_none => _ = index.nearest(:tree(tree("g")), 0, scope)
+    :families => _ = index.families(0.2, 1, scope)
+    :families_of_none => _ = index.families(0.0, 1, scope, focus: [])
+  })
 }
 
 test "an index with trees of the same sizes takes a scope by position" {

@@ -1,8 +1,6 @@
-import runtime
-import sim
-import tasks
 import ./answers { as_answers, locations }
 import ./model
+import ./panics { expect_panic }
 import ./samples { World, indexed }
 
 test "a subtree doesn't match itself, its ancestors or its descendants" {
@@ -61,13 +59,10 @@ test "a subtree that the index doesn't have is refused" {
   )
 
   call = each(Call.all)
-  sim.allow_panics(1)
-  expect tasks.isolated(() => match call {
-    :within => index.within(:subtree(foreign), 0.5).size
-    :nearest => index.nearest(:subtree(foreign), 1).size
-    :nearest_none => index.nearest(:subtree(foreign), 0).size
-    :path => index.path(foreign).size
-  }) fails tasks.StopReport { .. }
-
-  expect (try runtime.last_stop()).message.contains("the subtree is from another index")
+  expect_panic("the subtree is from another index", () => match call {
+    :within => _ = index.within(:subtree(foreign), 0.5)
+    :nearest => _ = index.nearest(:subtree(foreign), 1)
+    :nearest_none => _ = index.nearest(:subtree(foreign), 0)
+    :path => _ = index.path(foreign)
+  })
 }
