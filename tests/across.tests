@@ -89,19 +89,13 @@ test "a copy that's left out doesn't hide the copies inside it" {
     == [[(0, 5), (2, 0)], [(0, 12), (0, 9), (1, 0)]]
 }
 
-// Each tree has several parts, so that many copies are within one tree.
-fn modules(world: World, are_tall: Bool) -> List<Node> {
-  parts = if are_tall { world.tall_trees(3) } else { world.trees(7, 16) }
-  parts.chunks(if are_tall { 2 } else { 3 }).map(children => Node { label: "m", children })
-}
-
 test "families across trees agree with the model" (
   world: World,
   tenths: Tenths,
   min_size: SmallWidth,
   are_tall: Bool,
 ) {
-  roots = modules(world, are_tall)
+  roots = world.modules(are_tall)
   index = world.index(roots)
   all = model.places(roots, world.shape())
   for threshold in [0.0, F64(tenths) / 10.0] {
@@ -117,7 +111,7 @@ test "families across trees, with a scope and a focus, agree with the model" (
   tenths: Tenths,
   min_size: SmallWidth,
 ) {
-  roots = modules(world, are_tall: false)
+  roots = world.modules(are_tall: false)
   index = world.index(roots)
   focus = picks.first_items(4).map(pick => Int(pick) % roots.size)
   eligible = model.eligible(model.places(roots, world.shape()), judge)
@@ -125,37 +119,6 @@ test "families across trees, with a scope and a focus, agree with the model" (
     expect as_kin(
       index.families(threshold, min_size, judge.scope(index), focus, across_trees: true)
     ) == model.families(eligible, threshold, min_size, focus, across_trees: true)
-  }
-}
-
-// This asks what a user would, and doesn't depend on how centers are chosen.
-test "no copy in another tree is overlooked, and no family repeats another" (
-  world: World,
-  tenths: Tenths,
-) {
-  roots = modules(world, are_tall: false)
-  threshold = F64(tenths) / 10.0
-  all = model.places(roots, world.shape())
-  found = world.index(roots).families(threshold, 1, across_trees: true)
-  families: List<List<Place>> = members(found)
-    .map(family => family.map(((tree, position)) => model.place_at(all, tree, position)))
-
-  for place in all {
-    is_shared = all.any(other => {
-      other.tree != place.tree and model.distance(place.counts, other.counts) <= threshold
-    })
-
-    if is_shared {
-      expect families.any(family => family.any(member => place.is_in(member)))
-    }
-  }
-
-  for at, family in families {
-    expect family.any(member => member.tree != family[0].tree)
-    for member in family { expect family.count(other => other.overlaps(member)) == 1 }
-    for other_at, other in families {
-      expect other_at == at or not other.any(member => family[0].is_in(member))
-    }
   }
 }
 
@@ -168,7 +131,7 @@ test "families agree with the model when most copies can't count" (
   are_tall: Bool,
   across_trees: Bool,
 ) {
-  roots = modules(world, are_tall)
+  roots = world.modules(are_tall)
   generated = Node { label: "gen", children: List.filled(30, roots).flat_map(all => all) }
   index = world.index(roots + [generated])
   scope = index.scope((subtree, _) => {

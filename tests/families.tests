@@ -74,26 +74,31 @@ test "subtrees that only have the same fingerprint aren't a family" {
 
 // This asks what a user would, and doesn't depend on how centers are chosen.
 test "no copy is overlooked, and no family repeats another" (world: World, tenths: Tenths) {
-  roots = world.trees(4)
   threshold = F64(tenths) / 10.0
-  all = model.places(roots, world.shape())
-  families: List<List<Place>> = members(world.index(roots).families(threshold, 1))
-    .map(family => family.map(((tree, position)) => model.place_at(all, tree, position)))
+  for across_trees in [false, true] {
+    roots = if across_trees { world.modules(are_tall: false) } else { world.trees(4) }
+    all = model.places(roots, world.shape())
+    found = world.index(roots).families(threshold, 1, across_trees: across_trees)
+    families: List<List<Place>> = members(found)
+      .map(family => family.map(((tree, position)) => model.place_at(all, tree, position)))
 
-  for place in all {
-    has_copy = all.any(other => {
-      not other.overlaps(place) and model.distance(place.counts, other.counts) <= threshold
-    })
+    for place in all {
+      has_copy = all.any(other => {
+        may_pair = if across_trees { other.tree != place.tree } else { not other.overlaps(place) }
+        may_pair and model.distance(place.counts, other.counts) <= threshold
+      })
 
-    if has_copy {
-      expect families.any(family => family.any(member => place.is_in(member)))
+      if has_copy {
+        expect families.any(family => family.any(member => place.is_in(member)))
+      }
     }
-  }
 
-  for at, family in families {
-    for member in family { expect family.count(other => other.overlaps(member)) == 1 }
-    for other_at, other in families {
-      expect other_at == at or not other.any(member => family[0].is_in(member))
+    for at, family in families {
+      if across_trees { expect family.any(member => member.tree != family[0].tree) }
+      for member in family { expect family.count(other => other.overlaps(member)) == 1 }
+      for other_at, other in families {
+        expect other_at == at or not other.any(member => family[0].is_in(member))
+      }
     }
   }
 }

@@ -84,6 +84,12 @@ pub fn World.tall_trees(self, count: Int) -> List<Node> {
   })
 }
 
+// Each tree has several parts, so that many copies are within one tree.
+pub fn World.modules(self, are_tall: Bool) -> List<Node> {
+  parts = if are_tall { @tall_trees(3) } else { @trees(7, 16) }
+  parts.chunks(if are_tall { 2 } else { 3 }).map(children => Node { label: "m", children })
+}
+
 type Grower { rng: random.Rng, labels: Int, grown: List<(Int, Node)> }
 
 fn Grower.grow(edit self, size: Int) -> Node {
