@@ -147,3 +147,17 @@ test "families agree with the model when most copies can't count" (
   expect as_kin(index.families(threshold, min_size, scope, across_trees: across_trees))
     == model.families(eligible, threshold, min_size, across_trees: across_trees)
 }
+
+// The search narrows its index among the larger records, before it reaches the one with a copy.
+test "the one family is found among many copies that are shut out" {
+  common = "rec({List.filled_by(20, at => "f{at}").join(" ")}) ".repeat(5000)
+  rare = "rec({List.filled_by(19, at => "g{at}").join(" ")})"
+  index = indexed([rare, "gen({common})", "m({common} {rare})"])
+  scope = index.scope((_, label) => if label == "gen" { :shut_out } else { :accept })
+
+  focused = index.families(0.2, 20, scope, focus: [2], across_trees: true)
+  expect members(focused) == [[(2, 105_001), (0, 0)]] and distances(focused[0].copies) == [0.0]
+
+  all = index.families(0.2, 20, scope, across_trees: true)
+  expect members(all) == [[(0, 0), (2, 105_001)]] and distances(all[0].copies) == [0.0]
+}

@@ -28,6 +28,22 @@ test "repeats of a fragment are counted" {
   expect described(comparison.extra) == ["2 of * > a > [b b b]", "2 of a > b > [* * *]"]
 }
 
+test "fragments of one sibling don't show the order of children" {
+  (first, second) = (tree("f(a b)"), tree("f(b a)"))
+  comparison = compare(first, second, FragmentShape { ancestors: 1, siblings: 1 })
+  expect comparison.distance == 0.0
+  expect comparison.missing.is_empty() and comparison.extra.is_empty()
+  expect compare(first, second).distance == 2.0 / 3.0
+}
+
+test "a fragment has as many ancestors and siblings as its shape says" {
+  shape = FragmentShape { ancestors: 3, siblings: 2 }
+  comparison = compare(tree("f(g(a))"), tree("f(g(b))"), shape)
+  expect comparison.distance == 0.6
+  expect described(comparison.missing)
+    == ["1 of * > f > g > [* a]", "1 of * > f > g > [a *]", "1 of f > g > a > [* *]"]
+}
+
 test "trees with nothing in common are at distance 1" {
   expect compare(tree("a(b)"), tree("c")).distance == 1.0
 }

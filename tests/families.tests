@@ -14,6 +14,23 @@ test "a part that also stands alone has a family" {
   expect members(index.families(0.0, 1)) == [[(0, 0), (1, 0)], [(2, 0), (0, 1), (1, 1)]]
 }
 
+test "two families can share a copy" {
+  families = indexed(["f(x a b c)", "f(a b c y)", "f(a b c)"]).families(0.4, 3)
+  expect members(families) == [[(0, 0), (2, 0)], [(1, 0), (2, 0)]]
+  for family in families { expect distances(family.copies) == [1.0 / 3.0] }
+}
+
+test "a wider threshold can hide an identical pair" {
+  leaves = "a b c d e f g h i j k l"
+  index = indexed(["m({leaves} fn(x y))", "m({leaves})", "n({leaves} fn(x y))", "n({leaves})"])
+  across_trees = each(false, true)
+  expect members(index.families(0.0, 3, across_trees: across_trees)) == [[(0, 13), (2, 13)]]
+
+  wider = index.families(0.2, 3, across_trees: across_trees)
+  expect members(wider) == [[(0, 0), (1, 0)], [(2, 0), (3, 0)]]
+  for family in wider { expect distances(family.copies) == [11.0 / 59.0] }
+}
+
 test "a copy says how it differs from the center" {
   families = indexed(["f(g(a b c) h(d e))", "f(g(a b c) h(d e x))"]).families(0.3, 2)
   expect members(families) == [[(1, 0), (0, 0)]]

@@ -10,6 +10,15 @@ test "the nearest come first, and only as many as were asked for" {
   expect index.nearest(:tree(query), 0).is_empty()
 }
 
+test "ties go to the larger subtree, and then to the earlier one" {
+  index = indexed(["f(a b c)", "f(b c d)", "f(a b c d e g)"])
+  query = tree("f(a b c d)")
+  matches = index.within(:tree(query), 0.5)
+  expect locations(matches) == [(2, 0), (0, 0), (1, 0)]
+  expect matches.all(found => found.distance == 1.0 / 3.0)
+  expect locations(index.nearest(:tree(query), 2)) == [(2, 0), (0, 0)]
+}
+
 test "an exact copy isn't displaced by its parent, or reported along with it" {
   index = indexed(["r(f(a b c d e g h))"])
   expect locations(index.nearest(:tree(tree("f(a b c d e g h)")), 5)) == [(0, 1)]

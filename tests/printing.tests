@@ -57,6 +57,15 @@ test "visible characters aren't escaped, and JSON's short escapes are used" {
     == ["é+1", "日本", `"Part 1"`, `"é 1"`, `"a\nb"`, `"*"`, `""`]
 }
 
+test "a backslash is escaped only in a label that's quoted anyway" {
+  expect word(`a\b`) == `a\b`
+  expect word(`a\"`) == `"a\\\""`
+}
+
+test "the joiner inside an emoji is escaped" {
+  expect word("\u{1f469}\u{200d}\u{1f4bb}") == `"👩\u200d💻"`
+}
+
 // This reads Unicode's lists, and not the tests of a character that the package uses.
 fn hidden_codes() -> Set<Int> {
   var codes = Set<Int>()

@@ -66,3 +66,11 @@ test "a subtree that the index doesn't have is refused" {
     :path => _ = index.path(foreign)
   })
 }
+
+test "an index takes another's subtree for its own, if their tree, position and size agree" {
+  foreign = try indexed(["r(g(x) y)"]).subtree(0, [0])
+  index = indexed(["m(f(a) f(a))"])
+  expect foreign.position == 1 and foreign == index.subtree(0, [0])
+  expect index.path(foreign) == [0]
+  expect locations(index.within(:subtree(foreign), 0.0)) == [(0, 3)]
+}

@@ -1,5 +1,5 @@
 import lookalike { FragmentShape }
-import ./answers { as_answers, described, locations }
+import ./answers { as_answers, described, distances, locations }
 import ./model
 import ./samples { World, indexed, parse, tree }
 
@@ -15,6 +15,15 @@ test "a distance that equals the threshold is within it" {
   query = tree("a(a(e b) b c)")
   expect locations(index.within(:tree(query), 8.0 / 26.0)) == [(0, 0)]
   expect index.within(:tree(query), 8.0 / 26.0 - 1e-15).is_empty()
+}
+
+test "6 unshared fragments of 20 are within 0.3" {
+  index = indexed(["f(a a a b)"])
+  query = tree("f(a a b b)")
+  matches = index.within(:tree(query), 0.3)
+  expect locations(matches) == [(0, 0)] and distances(matches) == [6.0 / 20.0]
+  expect (matches[0].missing + matches[0].extra).sum(item => item.count) == 6
+  expect index.within(:tree(query), 0.29).is_empty()
 }
 
 test "a match inside a larger match is left out, even if it's nearer" {
