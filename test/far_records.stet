@@ -1,24 +1,35 @@
 // Times families on tables whose records have some constant parts, but are far apart.
+import lookalike { Distance }
 import random
-import ./searches { check, distance, indexed, is_one_family, node }
+import ./support/checks { check, is_one_family }
+import ./support/timing { indexed, timed }
+import ./support/trees { distance, node, parse, parse_all }
 
 // Any two are 0.54 apart.
 fn record(number: Int) -> Text {
   node("obj", 10, key => if key < 3 { "k{key}(same)" } else { "k{key}(v{number})" })
 }
 
-fn log_of_records(count: Size, threshold: F64) {
+fn log_of_records(count: Size, threshold: Distance) {
   log = node("arr", count, record)
-  check(indexed([log]).families(threshold, 10s).is_empty(), "no two records are near")
+  (alone, _) = indexed([parse(log)])
+  timed("a log of records, within {threshold}", 10s, () => {
+    check(alone.families(threshold, 20).is_empty(), "no two records are near")
+  })
 
-  changed = record(0).replace("k9(v0)", "k9(x)")
-  families = indexed([log, changed]).families(threshold, 10s)
-  check(is_one_family(families, [(0, 1), (1, 0)], 1.0 / 13.0), "a changed record is found")
+  (both, _) = indexed(parse_all([log, record(0).replace("k9(v0)", "k9(x)")]))
+  timed("the log and a changed record", 10s, () => {
+    families = both.families(threshold, 20)
+    check(is_one_family(families, [(0, 1), (1, 0)], 1.0 / 13.0), "a changed record is found")
+  })
 }
 
 fn table_of_rows() {
   rows = node("table", 100_000, row => node("tr", 7, cell => "td(span(r{row}c{cell}))"))
-  check(indexed([rows]).families(0.3, 10s).is_empty(), "no two rows are near")
+  (index, _) = indexed([parse(rows)])
+  timed("a table of rows", 10s, () => {
+    check(index.families(0.3, 20).is_empty(), "no two rows are near")
+  })
 }
 
 // Draws how many fields are constant and how many aren't, and the order of the trees. Records come
@@ -36,9 +47,12 @@ fn drawn(seed: Int) {
   threshold = 0.85 * distance(records[0], records[3])
   records.append(copy records[..6000])
   rng.shuffle(edit records)
-  forest = indexed(records)
-  families = forest.families(threshold, forest.took * 4, across_trees: seed % 2 == 1)
-  check(families.map(family => family.copies.size) == List.filled(6000, 1), "just the repeats pair")
+  (index, indexing) = indexed(parse_all(records))
+  timed("drawn records, within {threshold}", indexing * 4, () => {
+    families = index.families(threshold, 20, across_trees: seed % 2 == 1)
+    copies = families.map(family => family.copies.size)
+    check(copies == List.filled(6000, 1), "just the repeats pair")
+  })
 }
 
 fn main() {

@@ -1,18 +1,8 @@
 // Runs the built package on a forest of a million nodes, and prints how long each part takes.
 import lookalike { Index, Tree }
 import random
-
-data Wrong { what: Text }
-
-fn check(holds: Bool, what: Str) {
-  if not holds { fail Wrong { what } }
-}
-
-fn timed(what: Str, work: fn() fails Wrong | lookalike.TooLarge) {
-  start = Clock.monotonic()
-  work()
-  Console.print("{what}: {Clock.monotonic() - start}")
-}
+import ./support/checks { check }
+import ./support/timing { indexed, time_of, timed }
 
 // Trees with one seed differ only in the label of node `changed`. Low labels are the commonest.
 fn random_tree(seed: Int, size: Int, changed: Int? = none) -> Tree<Int> {
@@ -26,24 +16,23 @@ fn random_tree(seed: Int, size: Int, changed: Int? = none) -> Tree<Int> {
 // Tree 5000 + n is a near copy of tree n.
 fn bushy_forest() {
   trees = List.filled_by(10_000, n => random_tree(n % 5000, 100, if n >= 5000 { 99 } else { none }))
-  var index = Index<Int>.new([])
-  timed("index 1,000,000 nodes", () => index = Index.new(trees))
+  (index, _) = indexed(trees)
 
-  timed("100 searches within 0.2", () => {
+  timed("100 searches within 0.2", limit: none, () => {
     for n in 0..100 {
       found = index.within(:tree(trees[n]), 0.2).map(near => Int(near.subtree.tree))
       check(found == [n, 5000 + n], "a tree is within 0.2 of itself and its copy")
     }
   })
 
-  timed("10 searches for the 10 nearest", () => {
+  timed("10 searches for the 10 nearest", limit: none, () => {
     for n in 0..10 {
       found = index.nearest(:tree(trees[n]), 10).map(near => Int(near.subtree.tree))
       check(found.size == 10 and found[..2] == [n, 5000 + n], "a tree and its copy are nearest")
     }
   })
 
-  timed("families", () => {
+  timed("families", limit: none, () => {
     families = index.families(0.2, 10)
     check(families.size == 5000, "each tree and its copy are one family")
     for n, family in families {
@@ -58,22 +47,24 @@ fn focus_on_one_tree() {
   index = Index.new(
     List.filled_by(400, n => random_tree(n % 399, 2500, if n == 399 { 99 } else { none }))
   )
-  timed("families of 400 trees, and of one of them", () => {
-    start = Clock.monotonic()
+  unfocused = time_of("families of 400 trees", limit: none, () => {
     check(index.families(0.2, 10).size == 1, "only one tree has a copy")
-    halfway = Clock.monotonic()
-    check(index.families(0.2, 10, focus: [7]).is_empty(), "tree 7 has no copies")
-    check((Clock.monotonic() - halfway) * 5 < halfway - start, "a focus saves most of the time")
-
-    families = index.families(0.2, 10, focus: [399])
-    check(families.size == 1 and families[0].center.tree == 399, "the focused tree is the center")
   })
+
+  focused = time_of("families of one of them", limit: none, () => {
+    check(index.families(0.2, 10, focus: [7]).is_empty(), "tree 7 has no copies")
+  })
+
+  check(focused * 5 < unfocused, "a focus saves most of the time")
+
+  families = index.families(0.2, 10, focus: [399])
+  check(families.size == 1 and families[0].center.tree == 399, "the focused tree is the center")
 }
 
 fn wide_tree() {
   leaves = List.filled_by(1_000_000, n => n + 1)
   tree = Tree.new(0, node => min(node, 1), node => if node == 0 { leaves[..] } else { leaves[..0] })
-  timed("a node with 1,000,000 equal children", () => {
+  timed("a node with 1,000,000 equal children", limit: none, () => {
     index = Index.new([tree])
     families = index.families(0.2, 1)
     check(families.size == 1 and families[0].copies.size == 999_999, "the leaves are one family")
@@ -98,12 +89,12 @@ fn nested_list(seed: Int, labels: Int, changed: Int? = none) -> Tree<Int> {
 }
 
 fn deep_trees() {
-  timed("one tree of depth 100,000", () => {
+  timed("one tree of depth 100,000", limit: none, () => {
     families = Index.new([nested_list(1, 1)]).families(0.2, 2)
     check(families.is_empty(), "a list isn't a copy of its own tail")
   })
 
-  timed("three trees of depth 100,000", () => {
+  timed("three trees of depth 100,000", limit: none, () => {
     index = Index.new([nested_list(1, 40), nested_list(2, 40), nested_list(1, 40, 99_999)])
     families = index.families(0.2, 10)
     check(families.size == 1 and families[0].copies.size == 1, "only the whole copy is reported")
@@ -122,14 +113,11 @@ fn cell_children(node: Int) -> List<Int> {
 fn list_whose_copy_is_shut_out() {
   list = Tree<Text>.unfold(0, cell_label, (take node) => cell_children(node))
   index = Index.new([list, list])
-  timed("a list of depth 100,000 whose copy is shut out", () => {
-    start = Clock.monotonic()
+  timed("a list of depth 100,000 whose copy is shut out", 10s, () => {
     scope = index.scope((subtree, _) => if subtree.tree == 0 { :accept } else { :shut_out })
     for threshold in [0.0, 0.2] {
       check(index.families(threshold, 20, scope).is_empty(), "a shut-out list is no copy")
     }
-
-    check(Clock.monotonic() - start < 10s, "the scope and both answers take under 10 seconds")
   })
 }
 
@@ -148,14 +136,11 @@ fn lists_that_only_one_tree_has() {
   )
 
   index = Index.new([twice, function])
-  timed("families across trees, where one tree has a list of depth 100,000 twice", () => {
-    start = Clock.monotonic()
+  timed("families across trees, where one tree has a list of depth 100,000 twice", 10s, () => {
     for threshold in [0.0, 0.2] {
       families = index.families(threshold, 20, across_trees: true)
       check(families.is_empty(), "copies in one tree are no family")
     }
-
-    check(Clock.monotonic() - start < 10s, "both answers take under 10 seconds")
   })
 }
 

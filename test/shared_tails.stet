@@ -1,7 +1,9 @@
 // Times exact families on the versions of a growing list, each of which has all the earlier ones.
 import lookalike { Family }
 import random
-import ./searches { check, indexed, list, members }
+import ./support/checks { check, members }
+import ./support/timing { indexed, timed }
+import ./support/trees { list, parse_all }
 
 // Tree k has k + 1 items, so its copy in a later tree j is j - k cells down.
 fn check_versions(families: [Family<Text>], versions: Int, copies: Int) {
@@ -19,13 +21,14 @@ fn check_versions(families: [Family<Text>], versions: Int, copies: Int) {
 }
 
 fn lists_of_one_item() {
-  versions = indexed(List.filled_by(2000, tree => list(tree + 1, _ => "item")))
-  check_versions(versions.families(0.0, 10s), 2000, 1_981_045)
+  (index, _) = indexed(parse_all(List.filled_by(2000, tree => list(tree + 1, _ => "item"))))
+  timed("lists of one item", 10s, () => check_versions(index.families(0.0, 20), 2000, 1_981_045))
 }
 
 fn lists_of_different_items() {
-  versions = indexed(List.filled_by(1000, tree => list(tree + 1, at => "v{tree - at}")))
-  check_versions(versions.families(0.0, 10s), 1000, 490_545)
+  versions = List.filled_by(1000, tree => list(tree + 1, at => "v{tree - at}"))
+  (index, _) = indexed(parse_all(versions))
+  timed("lists of many items", 10s, () => check_versions(index.families(0.0, 20), 1000, 490_545))
 }
 
 // Draws the items, how many each version adds, and the order of the trees.
@@ -34,11 +37,14 @@ fn drawn(seed: Int) {
   (step, labels) = (1 + rng.below(4), 1 + rng.below(50))
   var lengths = List.filled_by((1_000_000 / step).isqrt(), version => 10 + version * step)
   rng.shuffle(edit lengths)
-  versions = indexed(lengths.map(length => list(length, at => "item(v{(length - at) % labels})")))
+  versions = lengths.map(length => list(length, at => "item(v{(length - at) % labels})"))
+  (index, indexing) = indexed(parse_all(versions))
+  expected = List.filled_by(lengths.size - 1, at => at + 1)
   for across_trees in [false, true] {
-    families = versions.families(0.0, versions.took * 10, across_trees: across_trees)
-    copies = families.map(family => family.copies.size)
-    check(copies == List.filled_by(lengths.size - 1, at => at + 1), "each longer list has a copy")
+    timed("drawn versions (across trees: {across_trees})", indexing * 10, () => {
+      families = index.families(0.0, 20, across_trees: across_trees)
+      check(families.map(family => family.copies.size) == expected, "each longer list has a copy")
+    })
   }
 }
 

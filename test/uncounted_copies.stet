@@ -1,7 +1,8 @@
 // Times families across trees, where another tree's copies are ineligible or too small.
-import lookalike { Family }
 import random
-import ./searches { check, indexed, is_one_family, node }
+import ./support/checks { check, is_one_family }
+import ./support/timing { indexed, timed }
+import ./support/trees { node, parse, parse_all }
 
 const orders = [[0, 1, 2], [0, 2, 1], [1, 0, 2], [1, 2, 0], [2, 0, 1], [2, 1, 0]]
 
@@ -11,28 +12,36 @@ fn records(label: Str, count: Size, fields: Size) -> Text {
   node(label, count, _ => record("f", fields))
 }
 
-fn families_outside_gen(trees: [Text]) -> List<Family<Text>> {
-  forest = indexed(trees)
-  scope = forest.index.scope((_, label) => if label == "gen" { :shut_out } else { :accept })
-  forest.families(0.2, 10s, scope, across_trees: true)
+// Expects a family of exact copies at these locations, or none if there are no locations.
+fn search_outside_gen(trees: [Text], locations: [(Int, Int)]) {
+  (index, _) = indexed(parse_all(trees))
+  scope = index.scope((_, label) => if label == "gen" { :shut_out } else { :accept })
+  timed("copies that are shut out", 10s, () => {
+    families = index.families(0.2, 20, scope, across_trees: true)
+    if locations.is_empty() {
+      check(families.is_empty(), "gen has no copies")
+    } else {
+      check(is_one_family(families, locations, 0.0), "one eligible copy makes a family")
+    }
+  })
 }
 
 fn copies_that_are_shut_out() {
   trees: List<Text> = [record("g", 19), records("gen", 50_000, 20), records("m", 50_000, 20)]
-  for order in orders {
-    check(families_outside_gen(order.map(at => trees[at])).is_empty(), "gen has no copies")
-  }
+  for order in orders { search_outside_gen(order.map(at => trees[at]), []) }
 
-  families = families_outside_gen(trees + [record("f", 20)])
-  places = List.filled_by(50_000, at => (2, 1 + 21 * at)) + [(3, 0)]
-  check(is_one_family(families, places, 0.0), "one eligible copy makes a family")
+  locations = List.filled_by(50_000, at => (2, 1 + 21 * at)) + [(3, 0)]
+  search_outside_gen(trees + [record("f", 20)], locations)
 }
 
 fn copies_that_are_too_small() {
   trees = [record("g", 19), records("m", 20_000, 19), records("n", 20_000, 18)]
   for order in orders {
-    families = indexed(order.map(at => trees[at])).families(0.2, 10s, across_trees: true)
-    check(families.is_empty(), "records of 19 nodes are no copies")
+    (index, _) = indexed(order.map(at => parse(trees[at])))
+    timed("copies that are too small", 10s, () => {
+      families = index.families(0.2, 20, across_trees: true)
+      check(families.is_empty(), "records of 19 nodes are no copies")
+    })
   }
 }
 
@@ -55,16 +64,16 @@ fn drawn(seed: Int) {
 
   own = rng.below(others + 1)
   trees.insert(own, node("m", 40_000, at => numbered(at, 19)))
-  forest = indexed(trees)
+  (index, indexing) = indexed(parse_all(trees))
 
   // A record's first field comes just after it.
   var copies = Set<(Int, Int)>()
-  _ = forest.index.scope((subtree, label) => {
+  _ = index.scope((subtree, label) => {
     if label == "f0" and subtree.tree != own { copies.add((subtree.tree, subtree.position - 1)) }
     :accept
   })
 
-  scope = forest.index.scope((subtree, _) => {
+  scope = index.scope((subtree, _) => {
     if not are_too_small and copies.has((subtree.tree, subtree.position)) {
       :pass_over
     } else {
@@ -72,8 +81,10 @@ fn drawn(seed: Int) {
     }
   })
 
-  families = forest.families(0.2, forest.took * 15, scope, across_trees: true)
-  check(families.is_empty(), "no copy in another tree counts")
+  timed("drawn copies that can't count", indexing * 15, () => {
+    families = index.families(0.2, 20, scope, across_trees: true)
+    check(families.is_empty(), "no copy in another tree counts")
+  })
 }
 
 fn main() {

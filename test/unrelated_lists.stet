@@ -1,19 +1,25 @@
 // Times families on many nested lists that share little but the links between their cells.
 import random
-import ./searches { check, distance, indexed, is_one_family, list }
+import ./support/checks { check, is_one_family }
+import ./support/timing { indexed, timed }
+import ./support/trees { distance, list, parse_all }
 
 fn lists_of_leaves() {
   var lists = List.filled_by(10_000, tree => list(100, at => "t{tree}v{at}"))
-  var forest = indexed(lists)
+  (unrelated, _) = indexed(parse_all(lists))
   for threshold in [0.2, 0.3] {
-    check(forest.families(threshold, 10s).is_empty(), "no two lists are near")
+    timed("lists of leaves, within {threshold}", 10s, () => {
+      check(unrelated.families(threshold, 20).is_empty(), "no two lists are near")
+    })
   }
 
   lists.push(list(100, at => if at == 0 { "x" } else { "t0v{at}" }))
-  forest = indexed(lists)
+  (all, _) = indexed(parse_all(lists))
   for threshold in [0.2, 0.3] {
-    families = forest.families(threshold, 10s)
-    check(is_one_family(families, [(0, 0), (10_000, 0)], 4.0 / 501.0), "a changed list is found")
+    timed("those and a changed list, within {threshold}", 10s, () => {
+      families = all.families(threshold, 20)
+      check(is_one_family(families, [(0, 0), (10_000, 0)], 4.0 / 501.0), "a changed list is found")
+    })
   }
 }
 
@@ -31,13 +37,15 @@ fn drawn(seed: Int) {
   var lists = List.filled_by(count, number => list_of(10 + rng.below(2 * usual), depth, number))
   lists.append(copy lists[..count / 10])
   rng.shuffle(edit lists)
-  forest = indexed(lists)
+  (index, indexing) = indexed(parse_all(lists))
   shortest = 19.ceil_div(2 + depth)
   apart = distance(list_of(shortest, depth, 0), list_of(shortest, depth, 1))
   for part in [0.3, 0.5, 0.85] {
-    families = forest.families(part * apart, forest.took * 20, across_trees: seed % 2 == 1)
-    copies = families.map(family => family.copies.size)
-    check(copies == List.filled(count / 10, 1), "just the repeats pair")
+    timed("drawn lists, within {part * apart}", indexing * 20, () => {
+      families = index.families(part * apart, 20, across_trees: seed % 2 == 1)
+      copies = families.map(family => family.copies.size)
+      check(copies == List.filled(count / 10, 1), "just the repeats pair")
+    })
   }
 }
 
