@@ -1,9 +1,9 @@
 // Times families on tables whose records have some constant parts, but are far apart.
-import lookalike { Distance }
+import lookalike { Distance, compare }
 import random
 import ./support/checks { check, is_one_family }
 import ./support/timing { indexed, timed }
-import ./support/trees { distance, node, parse, parse_all }
+import ./support/trees { node, parse, parse_all }
 
 // Any two are 0.54 apart.
 fn record(number: Int) -> Text {
@@ -44,7 +44,7 @@ fn drawn(seed: Int) {
     })
   })
 
-  threshold = 0.85 * distance(records[0], records[3])
+  threshold = 0.85 * compare(parse(records[0]), parse(records[3])).distance
   records.append(copy records[..6000])
   rng.shuffle(edit records)
   (index, indexing) = indexed(parse_all(records))

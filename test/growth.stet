@@ -3,36 +3,17 @@ import lookalike { Distance, Index, Tree }
 import random
 import ./support/checks { check }
 import ./support/timing { ample, indexed, timed }
+import ./support/trees { Outline }
 
 const nodes = 100_000
 
-// Node 0 is the root, and each other node has an earlier one for its parent.
-fn tree_of(labels: [Int], parent_of: fn(Int) -> Int) -> Tree<Int> {
-  var children = List.filled(labels.size, List<Int>())
-  for node in 1..labels.size { children[parent_of(node)].push(node) }
-  Tree.new(0, node => labels[node], node => children[node])
-}
-
 fn rows_of_a_table() {
-  (index, indexing) = indexed([tree_of(List.filled(nodes, 0), _ => 0)])
+  (index, indexing) = indexed([Outline.flat.tree(List.filled(nodes, 0))])
   timed("finding each row of a long table", indexing * ample, () => {
     for row in 0..nodes - 1 {
       check(index.subtree(0, [row])?.position == row + 1, "a path leads to its row")
     }
   })
-}
-
-type Outline = chain | nested_list | binary | tables | records | flat
-
-fn Outline.parent_of(self, node: Int) -> Int {
-  match self {
-    :chain => node - 1
-    :nested_list => (node - 1) / 2 * 2
-    :binary => (node - 1) / 2
-    :tables => if node <= 2 { 0 } else { 1 + node % 2 }
-    :records => if node % 20 == 1 { 0 } else { (node - 1) / 20 * 20 + 1 }
-    :flat => 0
-  }
 }
 
 // A path costs its length, so of the deep trees this only visits the tops.
@@ -50,7 +31,7 @@ fn paths_lead_back(index: Index<Int>, path: [Int]) -> Bool {
 }
 
 fn every_path(outline: Outline) {
-  (index, indexing) = indexed([tree_of(List.filled(nodes, 0), node => outline.parent_of(node))])
+  (index, indexing) = indexed([outline.tree(List.filled(nodes, 0))])
   timed("paths ({outline.name})", indexing * ample, () => {
     check(paths_lead_back(index, []), "a path and a subtree lead to each other")
   })
@@ -60,9 +41,9 @@ fn every_path(outline: Outline) {
 fn two_versions(outline: Outline, distinct_labels: Int) -> List<Tree<Int>> {
   var rng = random.new(1)
   var labels = List.filled_by(nodes, _ => rng.below(distinct_labels))
-  first = tree_of(labels, node => outline.parent_of(node))
+  first = outline.tree(labels)
   labels[nodes - 1] = if labels[nodes - 1] == 0 { 1 } else { 0 }
-  [first, tree_of(labels, node => outline.parent_of(node))]
+  [first, outline.tree(labels)]
 }
 
 fn lists_that_end_differently() {
@@ -115,7 +96,7 @@ fn families_across_strangers(outline: Outline, distinct_labels: Int, threshold: 
   var rng = random.new(1)
   trees = List.filled_by(2, tree => {
     labels = List.filled_by(nodes, _ => tree * distinct_labels + rng.below(distinct_labels))
-    tree_of(labels, node => outline.parent_of(node))
+    outline.tree(labels)
   })
 
   (index, indexing) = indexed(trees)
@@ -127,7 +108,7 @@ fn families_across_strangers(outline: Outline, distinct_labels: Int, threshold: 
 // Each record has a field of its own, so they're near copies, and not exact ones.
 fn records_whose_other_tree_is_shut_out(threshold: Distance) {
   labels = List.filled_by(8 * nodes, node => if node % 20 == 0 { -node } else { node % 20 })
-  log = tree_of(labels, node => Outline.records.parent_of(node))
+  log = Outline.records.tree(labels)
   (index, indexing) = indexed([log, log])
   timed("families within {threshold} across a tree that's shut out", indexing * ample, () => {
     scope = index.scope((subtree, _) => if subtree.tree == 0 { :accept } else { :shut_out })
@@ -154,7 +135,7 @@ fn duplicated_records(base: Int) {
       rest /= base
     }
 
-    tree_of(digits.reversed(), _ => 0)
+    Outline.flat.tree(digits.reversed())
   })
 
   (index, indexing) = indexed(records)

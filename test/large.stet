@@ -3,6 +3,7 @@ import lookalike { Index, Tree }
 import random
 import ./support/checks { check }
 import ./support/timing { indexed, time_of, timed }
+import ./support/trees { Outline, cons_labels, cons_list, parent_in_list, parse, tree_of }
 
 // Trees with one seed differ only in the label of node `changed`. Low labels are the commonest.
 fn random_tree(seed: Int, size: Int, changed: Int? = none) -> Tree<Int> {
@@ -77,41 +78,30 @@ fn wide_tree() {
   })
 }
 
-// A list as a parser might nest it: each cell has an item, and then the rest of the list.
-fn nested_list(seed: Int, labels: Int, changed: Int? = none) -> Tree<Int> {
+// A list of 100,000 items. Those with one seed differ only in the label of node `changed`.
+fn random_list(seed: Int, distinct_labels: Int, changed: Int? = none) -> Tree<Int> {
   var rng = random.new(u64(seed))
-  drawn = List.filled_by(200_001, _ => rng.below(labels))
-  Tree.unfold(
-    0,
-    node => if node == changed { -1 } else { drawn[node] },
-    (take node) => if node % 2 == 0 and node < 200_000 { [node + 1, node + 2] } else { [] },
-  )
+  var labels = List.filled_by(200_001, _ => rng.below(distinct_labels))
+  if changed is some(node) { labels[node] = -1 }
+  Outline.nested_list.tree(labels)
 }
 
 fn deep_trees() {
   timed("one tree of depth 100,000", limit: none, () => {
-    families = Index.new([nested_list(1, 1)]).families(0.2, 2)
+    families = Index.new([random_list(1, 1)]).families(0.2, 2)
     check(families.is_empty(), "a list isn't a copy of its own tail")
   })
 
   timed("three trees of depth 100,000", limit: none, () => {
-    index = Index.new([nested_list(1, 40), nested_list(2, 40), nested_list(1, 40, 99_999)])
+    index = Index.new([random_list(1, 40), random_list(2, 40), random_list(1, 40, 99_999)])
     families = index.families(0.2, 10)
     check(families.size == 1 and families[0].copies.size == 1, "only the whole copy is reported")
     check(families[0].copies[0].subtree == index.subtree(2, []), "the copy is the third tree")
   })
 }
 
-fn cell_label(node: Int) -> Text {
-  if node % 2 == 0 { "cons" } else { "item" }
-}
-
-fn cell_children(node: Int) -> List<Int> {
-  if node % 2 == 0 and node < 200_000 { [node + 1, node + 2] } else { [] }
-}
-
 fn list_whose_copy_is_shut_out() {
-  list = Tree<Text>.unfold(0, cell_label, (take node) => cell_children(node))
+  list = cons_list(100_000, depth: 0, _ => "item")
   index = Index.new([list, list])
   timed("a list of depth 100,000 whose copy is shut out", 10s, () => {
     scope = index.scope((subtree, _) => if subtree.tree == 0 { :accept } else { :shut_out })
@@ -121,21 +111,16 @@ fn list_whose_copy_is_shut_out() {
   })
 }
 
-// The tree is `m(L L)`, where node -1 is `m` and each L is the list that starts at node 0.
+// The tree is `m(L L)`, where L is the list.
 fn lists_that_only_one_tree_has() {
-  twice = Tree<Text>.unfold(
-    -1,
-    node => if node < 0 { "m" } else { cell_label(node) },
-    (take node) => if node < 0 { [0, 0] } else { cell_children(node) },
-  )
+  list = cons_labels(100_000, depth: 0, _ => "item")
+  root: List<Text> = ["m"]
+  twice = tree_of(root + list + list, node => {
+    start = if node <= list.size { 1 } else { 1 + list.size }
+    if node == start { 0 } else { start + parent_in_list(node - start) }
+  })
 
-  function = Tree<Text>.unfold(
-    0,
-    node => ["fn", "a", "b"][node],
-    (take node) => if node == 0 { [1, 2] } else { [] },
-  )
-
-  index = Index.new([twice, function])
+  index = Index.new([twice, parse("fn(a b)")])
   timed("families across trees, where one tree has a list of depth 100,000 twice", 10s, () => {
     for threshold in [0.0, 0.2] {
       families = index.families(threshold, 20, across_trees: true)

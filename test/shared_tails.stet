@@ -3,7 +3,7 @@ import lookalike { Family }
 import random
 import ./support/checks { check, members }
 import ./support/timing { indexed, timed }
-import ./support/trees { list, parse_all }
+import ./support/trees { cons_list }
 
 // Tree k has k + 1 items, so its copy in a later tree j is j - k cells down.
 fn check_versions(families: [Family<Text>], versions: Int, copies: Int) {
@@ -21,13 +21,13 @@ fn check_versions(families: [Family<Text>], versions: Int, copies: Int) {
 }
 
 fn lists_of_one_item() {
-  (index, _) = indexed(parse_all(List.filled_by(2000, tree => list(tree + 1, _ => "item"))))
+  (index, _) = indexed(List.filled_by(2000, tree => cons_list(tree + 1, depth: 0, _ => "item")))
   timed("lists of one item", 10s, () => check_versions(index.families(0.0, 20), 2000, 1_981_045))
 }
 
 fn lists_of_different_items() {
-  versions = List.filled_by(1000, tree => list(tree + 1, at => "v{tree - at}"))
-  (index, _) = indexed(parse_all(versions))
+  versions = List.filled_by(1000, tree => cons_list(tree + 1, depth: 0, at => "v{tree - at}"))
+  (index, _) = indexed(versions)
   timed("lists of many items", 10s, () => check_versions(index.families(0.0, 20), 1000, 490_545))
 }
 
@@ -37,8 +37,8 @@ fn drawn(seed: Int) {
   (step, labels) = (1 + rng.below(4), 1 + rng.below(50))
   var lengths = List.filled_by((1_000_000 / step).isqrt(), version => 10 + version * step)
   rng.shuffle(edit lengths)
-  versions = lengths.map(length => list(length, at => "item(v{(length - at) % labels})"))
-  (index, indexing) = indexed(parse_all(versions))
+  versions = lengths.map(length => cons_list(length, depth: 1, at => "v{(length - at) % labels}"))
+  (index, indexing) = indexed(versions)
   expected = List.filled_by(lengths.size - 1, at => at + 1)
   for across_trees in [false, true] {
     timed("drawn versions (across trees: {across_trees})", indexing * 10, () => {

@@ -1,20 +1,21 @@
 // Times families on many nested lists that share little but the links between their cells.
+import lookalike { Tree, compare }
 import random
 import ./support/checks { check, is_one_family }
 import ./support/timing { indexed, timed }
-import ./support/trees { distance, list, parse_all }
+import ./support/trees { cons_list }
 
 fn lists_of_leaves() {
-  var lists = List.filled_by(10_000, tree => list(100, at => "t{tree}v{at}"))
-  (unrelated, _) = indexed(parse_all(lists))
+  var lists = List.filled_by(10_000, tree => cons_list(100, depth: 0, at => "t{tree}v{at}"))
+  (unrelated, _) = indexed(lists)
   for threshold in [0.2, 0.3] {
     timed("lists of leaves, within {threshold}", 10s, () => {
       check(unrelated.families(threshold, 20).is_empty(), "no two lists are near")
     })
   }
 
-  lists.push(list(100, at => if at == 0 { "x" } else { "t0v{at}" }))
-  (all, _) = indexed(parse_all(lists))
+  lists.push(cons_list(100, depth: 0, at => if at == 0 { "x" } else { "t0v{at}" }))
+  (all, _) = indexed(lists)
   for threshold in [0.2, 0.3] {
     timed("those and a changed list, within {threshold}", 10s, () => {
       families = all.families(threshold, 20)
@@ -24,8 +25,8 @@ fn lists_of_leaves() {
 }
 
 // An item is a leaf under `depth` nodes that every item has, so deeper ones make lists nearer.
-fn list_of(length: Size, depth: Size, number: Int) -> Text {
-  list(length, at => "{"item(".repeat(depth)}t{number}v{at}{")".repeat(depth)}")
+fn list_of(length: Size, depth: Size, number: Int) -> Tree<Text> {
+  cons_list(length, depth, at => "t{number}v{at}")
 }
 
 // Draws the lists' lengths and their order. A tenth of them are there twice. The thresholds are
@@ -37,9 +38,9 @@ fn drawn(seed: Int) {
   var lists = List.filled_by(count, number => list_of(10 + rng.below(2 * usual), depth, number))
   lists.append(copy lists[..count / 10])
   rng.shuffle(edit lists)
-  (index, indexing) = indexed(parse_all(lists))
+  (index, indexing) = indexed(lists)
   shortest = 19.ceil_div(2 + depth)
-  apart = distance(list_of(shortest, depth, 0), list_of(shortest, depth, 1))
+  apart = compare(list_of(shortest, depth, 0), list_of(shortest, depth, 1)).distance
   for part in [0.3, 0.5, 0.85] {
     timed("drawn lists, within {part * apart}", indexing * 20, () => {
       families = index.families(part * apart, 20, across_trees: seed % 2 == 1)
