@@ -1,8 +1,9 @@
 // Times families across trees, where another tree's copies are ineligible or too small.
+import lookalike { Distance }
 import random
 import ./support/checks { check, is_one_family }
-import ./support/timing { indexed, timed }
-import ./support/trees { node, parse, parse_all }
+import ./support/timing { ample, indexed, timed }
+import ./support/trees { Outline, node, parse, parse_all }
 
 const orders = [[0, 1, 2], [0, 2, 1], [1, 0, 2], [1, 2, 0], [2, 0, 1], [2, 1, 0]]
 
@@ -32,6 +33,18 @@ fn copies_that_are_shut_out() {
 
   locations = List.filled_by(50_000, at => (2, 1 + 21 * at)) + [(3, 0)]
   search_outside_gen(trees + [record("f", 20)], locations)
+}
+
+// Each record has a field of its own, so they're near copies, and not exact ones.
+fn records_whose_other_tree_is_shut_out(threshold: Distance) {
+  labels = List.filled_by(800_000, at => if at % 20 == 0 { -at } else { at % 20 })
+  log = Outline.records.tree(labels)
+  (index, indexing) = indexed([log, log])
+  timed("families within {threshold} across a tree that's shut out", indexing * ample, () => {
+    scope = index.scope((subtree, _) => if subtree.tree == 0 { :accept } else { :shut_out })
+    families = index.families(threshold, 1, scope, across_trees: true)
+    check(families.is_empty(), "a shut-out tree has no copies")
+  })
 }
 
 fn copies_that_are_too_small() {
@@ -90,5 +103,6 @@ fn drawn(seed: Int) {
 fn main() {
   for seed in 0..4 { drawn(seed) }
   copies_that_are_shut_out()
+  for threshold in [0.0, 0.2, 1.0] { records_whose_other_tree_is_shut_out(threshold) }
   copies_that_are_too_small()
 }

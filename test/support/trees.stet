@@ -1,5 +1,6 @@
 // Builds the scripts' trees.
 import lookalike { Tree }
+import random
 
 // Node 0 is the root, and each other node has an earlier one for its parent.
 pub fn tree_of<Label: Copy + Owned>(labels: [Label], parent_of: fn(Int) -> Int) -> Tree<Label> {
@@ -20,6 +21,15 @@ pub fn Outline.tree<Label: Copy + Owned>(self, labels: [Label]) -> Tree<Label> {
     :records => if at % 20 == 1 { 0 } else { (at - 1) / 20 * 20 + 1 }
     :flat => 0
   })
+}
+
+// Two trees that differ only in the label of their last node.
+pub fn two_versions(outline: Outline, nodes: Size, distinct_labels: Int) -> List<Tree<Int>> {
+  var rng = random.new(1)
+  var labels = List.filled_by(nodes, _ => rng.below(distinct_labels))
+  first = outline.tree(labels)
+  labels[nodes - 1] = if labels[nodes - 1] == 0 { 1 } else { 0 }
+  [first, outline.tree(labels)]
 }
 
 // Nests a list as a parser might: each cell has an item, and then the rest of the list. An item is

@@ -1,9 +1,9 @@
-// Times families on tables whose records have some constant parts, but are far apart.
+// Times families on many records, which are far apart or else repeated exactly.
 import lookalike { Distance, compare }
 import random
 import ./support/checks { check, is_one_family }
-import ./support/timing { indexed, timed }
-import ./support/trees { node, parse, parse_all }
+import ./support/timing { ample, indexed, timed }
+import ./support/trees { Outline, node, parse, parse_all }
 
 // Any two are 0.54 apart.
 fn record(number: Int) -> Text {
@@ -29,6 +29,26 @@ fn table_of_rows() {
   (index, _) = indexed([parse(rows)])
   timed("a table of rows", 10s, () => {
     check(index.families(0.3, 20).is_empty(), "no two rows are near")
+  })
+}
+
+// Each record is its number's digits, and is there twice. In a small base, no fragment is rare.
+fn duplicated_records(base: Int) {
+  pairs = 20_000
+  records = List.filled_by(2 * pairs, at => {
+    var digits = List.filled(20, 0), rest = at % pairs
+    for edit digit in digits {
+      digit = rest % base
+      rest /= base
+    }
+
+    Outline.flat.tree(digits.reversed())
+  })
+
+  (index, indexing) = indexed(records)
+  timed("exact families of records in base {base}", indexing * ample, () => {
+    listed = index.families(0.0, 10).sum(family => 1 + family.copies.size)
+    check(listed == records.size, "every record is in a family")
   })
 }
 
@@ -60,4 +80,5 @@ fn main() {
   log_of_records(200_000, 0.2)
   log_of_records(100_000, 0.3)
   table_of_rows()
+  for base in [2, 100_000] { duplicated_records(base) }
 }
