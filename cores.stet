@@ -10,7 +10,7 @@ import ./fragment { FragmentId }
 import ./postings { Postings, count_in_run }
 import ./profile { Distance }
 import ./runs { RunId, Runs }
-import ./sieve { Portion, is_enough, least_likeness, suffices }
+import ./sieve { Portion, is_enough, least_likeness, spec_is_enough }
 import ./tally { grows_outward }
 
 // No run from ends[f] on has fragment f in its core.
@@ -39,7 +39,7 @@ internal fn Cores.new(
 
 // The first run after all those that have a fragment in their cores.
 pub fn Cores.end(self, id: FragmentId) -> RunId {
-  claim result == @end_of(id)
+  claim result == @spec_end(id)
 
   @ends[id]
 }
@@ -59,7 +59,8 @@ fn core_limits(forest: Forest, runs: Runs, postings: Postings, likeness: Portion
 
     var low = 0, high = choices.size, limit = no_limit
     while low < high {
-      invariant limit == no_limit or leaves_little(runs.run(run), limit, likeness, forest, postings)
+      invariant limit == no_limit
+        or leaves_little(runs.spec_members(run), limit, likeness, forest, postings)
 
       middle = (low + high) / 2
       if is_high_enough(choices[middle], runs.members(run), likeness, forest, postings) {
@@ -91,11 +92,11 @@ fn is_high_enough(
   var start = Int(members[members.size - 1]), end = start, inner = 0
   for at, node in reverse members {
     invariant leaves_little(members[at..], limit, likeness, forest, postings)
-    invariant inner == commoner(forest.inner_ids(start, end), limit, postings)
+    invariant inner == spec_count_common(forest.inner_ids(start, end), limit, postings)
     invariant if at == members.size {
       start == members[at - 1] and end == start
     } else {
-      start == members[at] and end == forest.past(start)
+      start == members[at] and end == forest.spec_end(start)
     }
 
     proof grows_outward(forest, members, at, start, end)
@@ -110,7 +111,7 @@ fn is_high_enough(
 }
 
 fn count_common(fragments: [FragmentId], limit: Int, postings: Postings) -> Int {
-  claim result == commoner(fragments, limit, postings)
+  claim result == spec_count_common(fragments, limit, postings)
 
   fragments.count(id => postings.all(id).size >= limit)
 }

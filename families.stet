@@ -8,7 +8,10 @@ import ./grams { common_is_symmetric, distance_between }
 import ./postings { Postings }
 import ./profile { Distance }
 import ./runs { Runs, push_rest_of_run, run_from_is_a_run }
-import ./scope { Scope, allows, can_count, focused_nodes, has_copy, is_in_focus, is_in_scope }
+import ./scope {
+  Scope, focused_nodes, has_copy, is_in_focus, is_in_scope, qualifies, spec_is_in_scope,
+  spec_qualifies,
+}
 import ./search { Probe, Searcher, own_probe_finds_copies }
 import ./strips { Strips }
 import ./subtree { Hit, Subtree, all_apart, is_apart, is_nearest_first, outermost }
@@ -43,7 +46,7 @@ internal fn groups(
   }
 
   claim asked.are_right(result) and asked.are_separate(result) and are_in_turn(result)
-  claim every group in result { is_in_focus(forest, forest.top(group.center), focus) }
+  claim every group in result { is_in_focus(forest, forest.spec_node(group.center), focus) }
   claim every node in 0..forest.size() {
     if asked.wants(node, focus) { asked.is_covered(result, node) }
   }
@@ -182,7 +185,7 @@ fn largest_first(forest: Forest, min_size: Size, scope: read Scope?, focus: [Int
       0 <= kept < forest.size() and may_be_center(forest, kept, min_size, scope, focus)
     }
 
-    if is_wanted and can_count(forest, node, min_size, scope) { nodes.push(node) }
+    if is_wanted and qualifies(forest, node, min_size, scope) { nodes.push(node) }
   }
 
   nodes.sort_by_int(node => -forest.node_count(node))
@@ -202,8 +205,8 @@ fn group_around(
 ) -> Group? {
   spec asked = Asked { forest, max_distance, min_size, scope, across_trees }
 
-  proved require asked.is_served_by(searcher) and forest.past(center) - center >= min_size
-  proved require allows(scope, center)
+  proved require asked.is_served_by(searcher) and forest.spec_end(center) - center >= min_size
+  proved require spec_is_in_scope(scope, center)
   claim searcher.searches_as(old searcher)
   claim asked.is_group_around(center, earlier.all, result)
 
@@ -229,8 +232,8 @@ fn exact_group_around(
   spec asked = Asked { forest, max_distance, min_size, scope, across_trees }
 
   proved require identical(fingerprints.forest, forest) and max_distance == 0.0
-  proved require forest.past(center) - center >= min_size
-  proved require allows(scope, center) and identical(twins.forest, forest)
+  proved require forest.spec_end(center) - center >= min_size
+  proved require spec_is_in_scope(scope, center) and identical(twins.forest, forest)
   claim identical(twins.forest, forest)
   claim asked.is_group_around(center, earlier.all, result)
 
@@ -239,9 +242,9 @@ fn exact_group_around(
     if forest.are_copies(center, node, 0.0) { alike.has(node) }
   }
 
-  candidates = alike.filter(node => node != center and is_in_scope(node, scope))
+  candidates = alike.filter(node => node != center and is_in_scope(scope, node))
   prove every node in 0..forest.size() {
-    if forest.are_copies(center, node, max_distance) and allows(scope, node) {
+    if forest.are_copies(center, node, max_distance) and spec_is_in_scope(scope, node) {
       candidates.has(node)
     }
   }
@@ -267,11 +270,12 @@ fn group_of(
 ) -> Group? {
   spec forest = asked.forest
 
-  proved require forest.owns(center) and probe.is_of(forest, center)
+  proved require forest.spec_has(center) and probe.is_of(forest, center)
   proved require center.size >= min_size and asked.min_size == min_size
   proved require asked.across_trees == across_trees
-  proved require allows(asked.scope, forest.top(center)) and asked.are_all_hits(probe, hits)
-  claim asked.is_group_around(forest.top(center), earlier.all, result)
+  proved require spec_is_in_scope(asked.scope, forest.spec_node(center))
+    and asked.are_all_hits(probe, hits)
+  claim asked.is_group_around(forest.spec_node(center), earlier.all, result)
 
   large = hits.into_filtered(hit => hit.subtree.size >= min_size)
   proof hits_show_a_copy(asked, probe, center, large)
@@ -337,7 +341,9 @@ fn confined_to_one_tree(
   proved require identical(fingerprints.forest, forest)
   claim every node in result {
     every other in 0..forest.size() {
-      if forest.are_copies(node, other, 0.0) and allows(scope, node) and allows(scope, other) {
+      if forest.are_copies(node, other, 0.0)
+          and spec_is_in_scope(scope, node)
+          and spec_is_in_scope(scope, other) {
         forest.home(other) == forest.home(node)
       }
     }
@@ -345,7 +351,7 @@ fn confined_to_one_tree(
 
   proof homes_are_the_trees(forest)
   (alike, tree) = (fingerprints.like(center), forest.tree_of(center))
-  is_shared = alike.any(node => is_in_scope(node, scope) and forest.tree_of(node) != tree)
+  is_shared = alike.any(node => is_in_scope(scope, node) and forest.tree_of(node) != tree)
   if is_shared { [] } else { alike }
 }
 
@@ -416,7 +422,7 @@ pub spec fn Asked.wants(self, node: Node, focus: [Int]?) -> Bool {
 }
 
 pub spec fn has_node(forest: Forest, subtree: Subtree, node: Node) -> Bool {
-  forest.top(subtree) <= node < forest.top(subtree) + subtree.size
+  forest.spec_node(subtree) <= node < forest.spec_node(subtree) + subtree.size
 }
 
 pub spec fn Group.covers(self, forest: Forest, node: Node) -> Bool {
@@ -431,9 +437,9 @@ pub spec fn Asked.is_covered(self, found: [Group], node: Node) -> Bool {
 pub spec fn Asked.is_right(self, group: Group) -> Bool {
   opaque
 
-  @forest.owns(group.center)
+  @forest.spec_has(group.center)
     and group.center.size >= @min_size
-    and allows(@scope, @forest.top(group.center))
+    and spec_is_in_scope(@scope, @forest.spec_node(group.center))
     and group.copies.size > 0
     and @are_copies_of(group.center, group.copies, group.earlier)
     and if @across_trees {
@@ -448,26 +454,26 @@ pub spec fn is_left_out(subtree: Subtree, center: Subtree, earlier: [Subtree]) -
 }
 
 pub spec fn Asked.are_copies_of(self, center: Subtree, copies: [Hit], earlier: [Subtree]) -> Bool {
-  node = @forest.top(center)
+  node = @forest.spec_node(center)
   all_apart(copies)
     and is_nearest_first(copies)
     and (every hit in copies {
-      top = @forest.top(hit.subtree)
-      @forest.owns(hit.subtree)
+      top = @forest.spec_node(hit.subtree)
+      @forest.spec_has(hit.subtree)
         and hit.subtree.size >= @min_size
-        and allows(@scope, top)
+        and spec_is_in_scope(@scope, top)
         and is_apart(hit.subtree, center)
         and @forest.are_copies(node, top, @max_distance)
         and hit.distance <= @max_distance
         and identical(hit.distance, distance_between(@forest.ids(node), @forest.ids(top)))
     })
     and every other: Subtree {
-      if @forest.owns(other)
-          and @forest.are_copies(node, @forest.top(other), @max_distance)
+      if @forest.spec_has(other)
+          and @forest.are_copies(node, @forest.spec_node(other), @max_distance)
           and other.size >= @min_size
-          and allows(@scope, @forest.top(other))
+          and spec_is_in_scope(@scope, @forest.spec_node(other))
           and not (@across_trees and is_left_out(other, center, earlier)) {
-        any hit in copies { has_node(@forest, hit.subtree, @forest.top(other)) }
+        any hit in copies { has_node(@forest, hit.subtree, @forest.spec_node(other)) }
       }
     }
 }
@@ -479,7 +485,7 @@ pub spec fn Asked.are_right(self, found: [Group]) -> Bool {
 // Whether no center is in or inside another group.
 pub spec fn Asked.are_separate(self, found: [Group]) -> Bool {
   every i, a in found {
-    every j, b in found { i == j or not b.covers(@forest, @forest.top(a.center)) }
+    every j, b in found { i == j or not b.covers(@forest, @forest.spec_node(a.center)) }
   }
 }
 

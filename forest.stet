@@ -172,20 +172,20 @@ pub fn Forest.tree_of(self, node: Node) -> Int {
 }
 
 pub fn Forest.subtree(self, node: Node) -> Subtree {
-  claim @owns(result) and @top(result) == node and result.size == @node_counts[node]
+  claim @spec_has(result) and @spec_node(result) == node and result.size == @node_counts[node]
 
   tree = @tree_of(node)
   Subtree.at(tree, node - @roots[tree], @node_counts[node])
 }
 
 pub fn Forest.node(self, subtree: Subtree) -> Node {
-  claim result == @top(subtree)
+  claim result == @spec_node(subtree)
 
   @roots[subtree.tree] + subtree.position
 }
 
 pub fn Forest.has(self, subtree: Subtree) -> Bool {
-  claim result == @owns(subtree)
+  claim result == @spec_has(subtree)
 
   root = @roots.get(subtree.tree) else return false
   subtree.position < @node_counts[root] and subtree.size == @node_counts[root + subtree.position]
@@ -213,12 +213,12 @@ pub fn Forest.node_count(self, node: Node) -> Int { @node_counts[node] }
 
 // The first node after a subtree.
 pub fn Forest.end(self, node: Node) -> Node {
-  claim 0 <= node < @node_counts.size and result == @past(node)
+  claim 0 <= node < @node_counts.size and result == @spec_end(node)
 
   node + @node_counts[node]
 }
 
-pub spec fn Forest.past(self, node: Int) -> Int {
+pub spec fn Forest.spec_end(self, node: Int) -> Int {
   node + if 0 <= node < @node_counts.size { @node_counts[node] } else { 1 }
 }
 
@@ -302,7 +302,7 @@ pub spec fn Forest.root(self, number: Int) -> Int {
 }
 
 pub spec fn Forest.is_in_tree(self, node: Node, tree: Int) -> Bool {
-  0 <= tree < @roots.size and @roots[tree] <= node < @past(@roots[tree])
+  0 <= tree < @roots.size and @roots[tree] <= node < @spec_end(@roots[tree])
 }
 
 // The number of the tree that a node is in.
@@ -313,8 +313,8 @@ pub spec fn Forest.home(self, node: Node) -> Int {
 }
 
 // Whether a subtree is one of this forest's.
-pub spec fn Forest.owns(self, subtree: Subtree) -> Bool {
-  top = @top(subtree)
+pub spec fn Forest.spec_has(self, subtree: Subtree) -> Bool {
+  top = @spec_node(subtree)
   subtree.tree < @roots.size
     and 0 <= @roots[subtree.tree]
     and top < @size()
@@ -323,14 +323,16 @@ pub spec fn Forest.owns(self, subtree: Subtree) -> Bool {
 }
 
 // A subtree's node.
-pub spec fn Forest.top(self, subtree: Subtree) -> Int {
+pub spec fn Forest.spec_node(self, subtree: Subtree) -> Int {
   if subtree.tree < @roots.size { @roots[subtree.tree] + subtree.position } else { -1 }
 }
 
 // Whether there are some subtrees, and each contains the next.
 pub spec fn Forest.are_nested(self, nodes: [u32]) -> Bool {
   nodes.size >= 1 and (every node in nodes { node < @size() }) and every j in 0..nodes.size {
-    every i in 0..j { nodes[i] < nodes[j] and @past(nodes[j]) <= @past(nodes[i]) }
+    every i in 0..j {
+      nodes[i] < nodes[j] and @spec_end(nodes[j]) <= @spec_end(nodes[i])
+    }
   }
 }
 
@@ -340,7 +342,7 @@ pub spec fn Forest.are_copies(self, a: Node, b: Node, max_distance: F64) -> Bool
 
   0 <= a < @size()
     and 0 <= b < @size()
-    and (@past(a) <= b or @past(b) <= a)
+    and (@spec_end(a) <= b or @spec_end(b) <= a)
     and distance_between(@ids(a), @ids(b)) <= max_distance
 }
 

@@ -17,7 +17,7 @@ import ./grams {
 import ./postings { Postings }
 import ./profile { Profile, common_ids_are_common_grams, ids_count_as_grams, shared_is_common }
 import ./runs { Runs }
-import ./scope as scopes { allows, has_verdict, is_in_focus }
+import ./scope as scopes { has_verdict, is_in_focus, spec_is_in_scope }
 import ./search { Probe, Searcher }
 import ./subtree {
   Hit, all_apart, is_apart, is_nearest_first, is_outdone, nearest_apart, outermost,
@@ -150,7 +150,7 @@ pub fn Index.path(self, subtree: Subtree) -> List<Int> {
 }
 
 fn Index.check_is_own(self, subtree: Subtree) {
-  claim @has(subtree) and @forest.owns(subtree)
+  claim @has(subtree) and @forest.spec_has(subtree)
 
   if not @forest.has(subtree) { panic("the subtree is from another index") }
 }

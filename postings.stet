@@ -140,15 +140,15 @@ fn Counter.add(edit self, fragments: [FragmentId]) {
 pub fn Postings.distinct_fragments(self) -> Int { @starts.size - 1 }
 
 pub fn Postings.all(self, id: FragmentId) -> [Posting] {
-  claim result == @of(id)
+  claim result == @spec_all(id)
 
   @postings[@starts[id]..@starts[Int(id) + 1]]
 }
 
 // A fragment's postings for the runs from `start` up to `end`.
 pub fn Postings.between(self, id: FragmentId, start: RunId, end: RunId) -> [Posting] {
-  claim if in_order(@of(id)) {
-    in_order(result) and every posting in @of(id) {
+  claim if in_order(@spec_all(id)) {
+    in_order(result) and every posting in @spec_all(id) {
       if start <= posting.run < end { result.has(posting) }
     }
   }
@@ -158,7 +158,7 @@ pub fn Postings.between(self, id: FragmentId, start: RunId, end: RunId) -> [Post
   rest[..rest.partition_point(posting => posting.run < end)]
 }
 
-pub spec fn Postings.of(self, id: Int) -> List<Posting> {
+pub spec fn Postings.spec_all(self, id: Int) -> List<Posting> {
   opaque
 
   is_inside = 0 <= id < @starts.size - 1 and 0 <= @starts[id] <= @starts[id + 1] <= @postings.size
@@ -168,7 +168,7 @@ pub spec fn Postings.of(self, id: Int) -> List<Posting> {
 // Whether each fragment has a posting for each run that has it, with its full count.
 pub spec fn Postings.cover(self, forest: Forest, runs: Runs) -> Bool {
   every id: FragmentId {
-    in_order(@of(id)) and cover_runs(@of(id), forest, runs, id, 0, runs.size())
+    in_order(@spec_all(id)) and cover_runs(@spec_all(id), forest, runs, id, 0, runs.size())
   }
 }
 
@@ -195,5 +195,5 @@ pub spec fn cover_runs(
 pub spec fn count_in_run(forest: Forest, runs: Runs, run: Int, id: Int) -> Int {
   claim result >= 0
 
-  if 0 <= id <= 0xffff_ffff { forest.all_ids(runs.run(run)).count_of(u32(id)) } else { 0 }
+  if 0 <= id <= 0xffff_ffff { forest.all_ids(runs.spec_members(run)).count_of(u32(id)) } else { 0 }
 }

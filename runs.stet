@@ -7,7 +7,7 @@
 part proofs/runs
 
 import ./forest { Forest, Node, subtree_is_inside }
-import ./scope { Scope, can_count, counts }
+import ./scope { Scope, qualifies, spec_qualifies }
 import ./sieve { FragmentCount }
 
 pub type RunId = Int
@@ -30,7 +30,7 @@ pub fn Runs.new(forest: Forest, min_size: Size = 0, scope: read Scope? = none) -
     members.clear()
     push_rest_of_run(forest, top, edit members)
     proof run_from_is_a_run(forest, top)
-    keep_those_that_count(forest, edit members, min_size, scope)
+    keep_qualifying(forest, edit members, min_size, scope)
     last = members.last() else continue
     (start, end) = (u32(nodes.size), u32(nodes.size + members.size))
     span = Span { start, end, smallest: forest.fragment_count(last) }
@@ -46,20 +46,15 @@ pub fn Runs.new(forest: Forest, min_size: Size = 0, scope: read Scope? = none) -
   runs
 }
 
-fn keep_those_that_count(
-  forest: Forest,
-  edit members: List<u32>,
-  min_size: Size,
-  scope: read Scope?,
-) {
+fn keep_qualifying(forest: Forest, edit members: List<u32>, min_size: Size, scope: read Scope?) {
   proved require is_stretch(forest, members)
     and is_run(forest, members, last_count(forest, members))
   claim members.is_empty() or is_run(forest, members, last_count(forest, members))
   claim every node in old members {
-    not counts(forest, node, min_size, scope) or members.has(node)
+    not spec_qualifies(forest, node, min_size, scope) or members.has(node)
   }
 
-  members.retain(node => can_count(forest, node, min_size, scope))
+  members.retain(node => qualifies(forest, node, min_size, scope))
   proof if not members.is_empty() {
     subtree_is_inside(forest, members[members.size - 1])
     scales_are_in_order(last_count(forest, old members), last_count(forest, members))
@@ -84,7 +79,7 @@ fn tops_of(forest: Forest) -> List<Node> {
 
 // The least fragment count that's of the same scale as this one.
 pub fn scale_floor(fragment_count: Int) -> Int {
-  claim if 1 <= fragment_count <= 1 << 48 { result == scale_of(fragment_count) }
+  claim if 1 <= fragment_count <= 1 << 48 { result == spec_scale_floor(fragment_count) }
 
   1 << (63 - Int(u64(fragment_count).leading_zeros()))
 }
@@ -93,7 +88,7 @@ pub fn scale_floor(fragment_count: Int) -> Int {
 // don't depend on how fragments are cut.
 fn is_same_scale(forest: Forest, parent: Node, child: Node) -> Bool {
   proved require 0 <= parent < forest.size()
-  claim result == shares_scale(forest, parent, child)
+  claim result == spec_is_same_scale(forest, parent, child)
 
   count = forest.fragment_count(parent)
   scale_floor(count) <= forest.fragment_count(child) <= count
@@ -137,7 +132,7 @@ pub fn Runs.size(self) -> Int { @spans.size }
 
 // A run's subtrees, from the largest down.
 pub fn Runs.members(self, run: RunId) -> [u32] {
-  claim 0 <= run < @size() and result == @run(run)
+  claim 0 <= run < @size() and result == @spec_members(run)
 
   @nodes[@spans[run].start..@spans[run].end]
 }
@@ -147,12 +142,12 @@ pub fn Runs.place(self, run: RunId) -> Int { @spans[run].start }
 
 // The fragment count of a run's smallest subtree.
 pub fn Runs.smallest(self, run: RunId) -> Int {
-  claim 0 <= run < @size() and result == @fewest(run)
+  claim 0 <= run < @size() and result == @spec_smallest(run)
 
   @spans[run].smallest
 }
 
-pub spec fn Runs.fewest(self, run: RunId) -> Int {
+pub spec fn Runs.spec_smallest(self, run: RunId) -> Int {
   if 0 <= run < @spans.size { @spans[run].smallest } else { 0 }
 }
 
@@ -161,7 +156,7 @@ pub fn Runs.count_while(self, passes: fn(Int) -> Bool) -> Int {
   @spans.partition_point(span => passes(span.smallest))
 }
 
-pub spec fn Runs.run(self, run: RunId) -> List<u32> {
+pub spec fn Runs.spec_members(self, run: RunId) -> List<u32> {
   opaque
 
   if 0 <= run < @spans.size { @spans[run].of(@nodes) } else { [] }
@@ -169,27 +164,33 @@ pub spec fn Runs.run(self, run: RunId) -> List<u32> {
 
 // Whether the runs are as this module describes them.
 pub spec fn Runs.are_in(self, forest: Forest) -> Bool {
-  (every run in 0..@size() { is_run(forest, @run(run), @fewest(run)) }) and every b in 0..@size() {
-    every a in 0..b { @fewest(a) <= @fewest(b) }
-  }
+  (every run in 0..@size() { is_run(forest, @spec_members(run), @spec_smallest(run)) })
+    and every b in 0..@size() {
+      every a in 0..b { @spec_smallest(a) <= @spec_smallest(b) }
+    }
 }
 
 // Whether every subtree that's eligible and large enough is in a run.
 pub spec fn Runs.cover(self, forest: Forest, min_size: Int, scope: read Scope?) -> Bool {
-  every node in 0..forest.size() { not counts(forest, node, min_size, scope) or @has(node) }
+  every node in 0..forest.size() {
+    not spec_qualifies(forest, node, min_size, scope) or @has(node)
+  }
 }
 
 pub spec fn Runs.has(self, node: Node) -> Bool {
   opaque
 
   any run in 0..@size() {
-    any member in @run(run) { member == node }
+    any member in @spec_members(run) { member == node }
   }
 }
 
 pub spec fn is_run(forest: Forest, members: [u32], smallest: Int) -> Bool {
   1 <= smallest <= 1 << 33 and forest.are_nested(members) and every node in members {
-    smallest <= forest.ids(node).size <= forest.ids(members[0]).size < 2 * scale_of(smallest)
+    smallest
+      <= forest.ids(node).size
+      <= forest.ids(members[0]).size
+      < 2 * spec_scale_floor(smallest)
   }
 }
 

@@ -23,7 +23,7 @@ internal fn Scope.of<Label: Key + Copy + Owned, E>(
   claim if succeeds { result.fits(forest) }
   claim if succeeds {
     every part: Subtree {
-      if forest.owns(part) {
+      if forest.spec_has(part) {
         result.has(part) == is_chosen(forest, trees, part, verdict_on)
       }
     }
@@ -35,12 +35,12 @@ internal fn Scope.of<Label: Key + Copy + Owned, E>(
     invariant is_eligible.size == (forest.roots.get(tree) else forest.size())
 
     while is_eligible.size < forest.end(root) {
-      invariant root <= is_eligible.size <= forest.past(root)
+      invariant root <= is_eligible.size <= forest.spec_end(root)
       invariant follows(is_eligible, forest, trees, verdict_on)
 
       node = is_eligible.size
       subtree = Subtree.at(tree, node - root, forest.node_count(node))
-      prove forest.owns(subtree) and forest.top(subtree) == node
+      prove forest.spec_has(subtree) and forest.spec_node(subtree) == node
       proof node_has_one_subtree(forest, subtree)
       match verdict_on(subtree, dictionary.known_label(forest.labels[node])) {
         :accept => is_eligible.push(true)
@@ -59,17 +59,30 @@ internal fn Scope.fits(self, forest: Forest) -> Bool {
 }
 
 // With no scope, every subtree is eligible.
-internal fn is_in_scope(node: Node, scope: read Scope?) -> Bool {
-  claim result == allows(scope, node)
+internal fn is_in_scope(scope: read Scope?, node: Node) -> Bool {
+  claim result == spec_is_in_scope(scope, node)
 
   if scope is some(given) { given.is_eligible[node] } else { true }
 }
 
-// Whether a subtree is eligible and large enough to be a family's center or copy.
-internal fn can_count(forest: Forest, node: Node, min_size: Size, scope: read Scope?) -> Bool {
-  claim result == counts(forest, node, min_size, scope)
+internal spec fn spec_is_in_scope(scope: read Scope?, node: Int) -> Bool {
+  if scope is some(given) { given.has_node(node) } else { true }
+}
 
-  forest.node_count(node) >= min_size and is_in_scope(node, scope)
+// A subtree *qualifies* to be a family's center or copy if it's eligible and large enough.
+internal fn qualifies(forest: Forest, node: Node, min_size: Size, scope: read Scope?) -> Bool {
+  claim result == spec_qualifies(forest, node, min_size, scope)
+
+  forest.node_count(node) >= min_size and is_in_scope(scope, node)
+}
+
+internal spec fn spec_qualifies(
+  forest: Forest,
+  node: Int,
+  min_size: Int,
+  scope: read Scope?,
+) -> Bool {
+  forest.spec_end(node) - node >= min_size and spec_is_in_scope(scope, node)
 }
 
 // Returns whether each node is in a focused tree. With no focus, all are.
@@ -123,21 +136,12 @@ internal spec fn Scope.tree_size(self, tree: Int) -> Int {
   (@roots.get(tree + 1) else @is_eligible.size) - @roots[tree]
 }
 
-internal spec fn allows(scope: read Scope?, node: Int) -> Bool {
-  if scope is some(given) { given.has_node(node) } else { true }
-}
-
-internal spec fn counts(forest: Forest, node: Int, min_size: Int, scope: read Scope?) -> Bool {
-  forest.past(node) - node >= min_size and allows(scope, node)
-}
-
 internal spec fn is_in_focus(forest: Forest, node: Int, focus: [Int]?) -> Bool {
   trees = focus else return true
   any tree in trees { forest.is_in_tree(node, tree) }
 }
 
-// Whether a subtree has an eligible near copy with at least `min_size` nodes. Across trees, it has
-// to be in another tree.
+// Whether a subtree has a near copy that qualifies. Across trees, it has to be in another tree.
 internal spec fn has_copy(
   forest: Forest,
   node: Node,
@@ -148,8 +152,7 @@ internal spec fn has_copy(
 ) -> Bool {
   any other in 0..forest.size() {
     forest.are_copies(node, other, max_distance)
-      and forest.past(other) - other >= min_size
-      and allows(scope, other)
+      and spec_qualifies(forest, other, min_size, scope)
       and if across_trees { forest.home(other) != forest.home(node) }
   }
 }

@@ -4,7 +4,7 @@
 // the sieve refuses the most that it could share, with the fewest fragments that it could have.
 part proofs/search
 
-import ./cores { Cores, commoner, is_outside_core, leaves_little }
+import ./cores { Cores, is_outside_core, leaves_little, spec_count_common }
 import ./forest {
   Forest, all_ids_have_each, descendants_share_a_home, homes_are_the_trees, node_has_a_subtree,
   subtree_is_inside,
@@ -15,8 +15,8 @@ import ./postings { Posting, Postings, count_in_run, cover_runs, in_order }
 import ./profile {
   Distance, Profile, distance, shared_by_steps, shared_is_bounded, shared_is_common_of_ids,
 }
-import ./runs { RunId, Runs, is_stretch, scale_floor, scale_of, scales_are_in_order }
-import ./scope { Scope, allows, has_copy, is_in_scope }
+import ./runs { RunId, Runs, is_stretch, scale_floor, scales_are_in_order, spec_scale_floor }
+import ./scope { Scope, has_copy, is_in_scope, spec_is_in_scope }
 import ./sieve {
   FragmentCount, Sieve, bounds_pass_too, closer_is_within_loosened, loosened,
   match_makes_up_the_rest, matches_pass,
@@ -38,8 +38,8 @@ pub spec fn Probe.distance_to(self, forest: Forest, node: Int) -> F64 {
 
 // Whether a search should find a subtree.
 pub spec fn Probe.matches(self, forest: Forest, subtree: Subtree, max_distance: F64) -> Bool {
-  forest.owns(subtree)
-    and @distance_to(forest, forest.top(subtree)) <= max_distance
+  forest.spec_has(subtree)
+    and @distance_to(forest, forest.spec_node(subtree)) <= max_distance
     and if @source is some(source) { is_apart(subtree, source) }
 }
 
@@ -52,11 +52,11 @@ pub spec fn Probe.has_match(
   max_distance: F64,
 ) -> Bool {
   @matches(forest, subtree, max_distance)
-    and identical(apart, @distance_to(forest, forest.top(subtree)))
+    and identical(apart, @distance_to(forest, forest.spec_node(subtree)))
 }
 
 pub spec fn Probe.is_of(self, forest: Forest, source: Subtree) -> Bool {
-  ids = forest.ids(forest.top(source))
+  ids = forest.ids(forest.spec_node(source))
   @profile.counts_all(ids) and @fragment_count == ids.size and @source == source
 }
 
@@ -80,9 +80,9 @@ internal fn Probe.hits_among(
   proved require identical(twins.forest, forest)
   claim identical(twins.forest, forest)
   claim every hit in result { @has_match(forest, hit.subtree, hit.distance, max_distance) }
-  claim every hit in result { nodes.has(forest.top(hit.subtree)) }
+  claim every hit in result { nodes.has(forest.spec_node(hit.subtree)) }
   claim every subtree: Subtree {
-    if @matches(forest, subtree, max_distance) and nodes.has(forest.top(subtree)) {
+    if @matches(forest, subtree, max_distance) and nodes.has(forest.spec_node(subtree)) {
       any hit in result { hit.subtree == subtree }
     }
   }
@@ -92,7 +92,7 @@ internal fn Probe.hits_among(
     invariant every twin, shared in shared_by_twin { shared == @profile.shared(forest.ids(twin)) }
     invariant every done in nodes[..at] { @is_found(found, forest, done, max_distance) }
     invariant are_matches(found, self, forest, max_distance)
-    invariant every near in found { nodes.has(forest.top(near.subtree)) }
+    invariant every near in found { nodes.has(forest.spec_node(near.subtree)) }
 
     twin = twins.first(node)
     shared = shared_by_twin.get_or_insert_by(twin, () => @shared_with(forest, twin))
@@ -163,12 +163,13 @@ pub fn Searcher.hits(
   claim @searches_as(old self)
   claim every hit in result {
     probe.has_match(@forest, hit.subtree, hit.distance, max_distance)
-      and allows(scope, @forest.top(hit.subtree))
+      and spec_is_in_scope(scope, @forest.spec_node(hit.subtree))
   }
 
   claim every subtree: Subtree {
-    if probe.matches(@forest, subtree, max_distance) and allows(scope, @forest.top(subtree)) {
-      not @runs.has(@forest.top(subtree)) or any hit in result { hit.subtree == subtree }
+    if probe.matches(@forest, subtree, max_distance)
+        and spec_is_in_scope(scope, @forest.spec_node(subtree)) {
+      not @runs.has(@forest.spec_node(subtree)) or any hit in result { hit.subtree == subtree }
     }
   }
 
@@ -306,9 +307,10 @@ fn Searcher.near(
   claim @searches_as(old self)
   claim are_matches(result, probe, @forest, max_distance) and are_allowed(result, @forest, scope)
   claim every subtree: Subtree {
-    if probe.matches(@forest, subtree, max_distance) and allows(scope, @forest.top(subtree)) {
-      not @runs.has(@forest.top(subtree))
-        or skips_node(skip, @runs, @forest.top(subtree))
+    if probe.matches(@forest, subtree, max_distance)
+        and spec_is_in_scope(scope, @forest.spec_node(subtree)) {
+      not @runs.has(@forest.spec_node(subtree))
+        or skips_node(skip, @runs, @forest.spec_node(subtree))
         or any near in result { near.subtree == subtree }
     }
   }
@@ -318,7 +320,7 @@ fn Searcher.near(
   @tally.load(probe.profile)
   for done, run in candidates {
     invariant every other in candidates[..done] {
-      probe.are_found(found, @forest, @runs.run(other), max_distance, scope)
+      probe.are_found(found, @forest, @runs.spec_members(other), max_distance, scope)
     }
 
     invariant @tally.is_loaded_with(probe.profile)
@@ -327,7 +329,7 @@ fn Searcher.near(
 
     @work += @runs.smallest(run)
     members = @runs.members(run)
-    if not members.any(node => is_in_scope(node, scope)) { continue }
+    if not members.any(node => is_in_scope(scope, node)) { continue }
     @tally.measure(@forest, members, edit shared)
     spec before = found
     for at, node in members {
@@ -336,7 +338,7 @@ fn Searcher.near(
       invariant are_matches(found, probe, @forest, max_distance)
       invariant are_allowed(found, @forest, scope)
 
-      if not is_in_scope(node, scope) { continue }
+      if not is_in_scope(scope, node) { continue }
       if probe.judge(@forest, node, shared[at], max_distance) is some(near) { found.push(near) }
     }
   }
@@ -356,7 +358,7 @@ inline fn Probe.judge(
 ) -> Near? {
   proved require 0 <= node < forest.size() and shared == @profile.shared(forest.ids(node))
   claim match result {
-    some(near) => forest.top(near.subtree) == node
+    some(near) => forest.spec_node(near.subtree) == node
       and @has_match(forest, near.subtree, near.distance, max_distance)
     none => not @matches_at(forest, node, max_distance)
   }
@@ -379,7 +381,7 @@ spec fn are_matches(found: [Near], probe: Probe, forest: Forest, max_distance: F
 }
 
 spec fn are_allowed(found: [Near], forest: Forest, scope: read Scope?) -> Bool {
-  every near in found { allows(scope, forest.top(near.subtree)) }
+  every near in found { spec_is_in_scope(scope, forest.spec_node(near.subtree)) }
 }
 
 // One of the probe's fragments: how many it has, and how many runs have some.

@@ -28,19 +28,19 @@ pub fn least_likeness(max_distance: Distance) -> Portion {
 }
 
 pub fn Sieve.passes(self, shared: Int, other_count: Int) -> Bool {
-  claim result == @admits(shared, other_count)
+  claim result == @spec_passes(shared, other_count)
 
   (@query_count + other_count) * @likeness <= 2 * whole * shared
 }
 
 // Whether a subtree could match one of its own size, by sharing so many of its `count` fragments.
 pub fn is_enough(shared: Int, count: Int, likeness: Portion) -> Bool {
-  claim result == suffices(shared, count, likeness)
+  claim result == spec_is_enough(shared, count, likeness)
 
   count * likeness <= whole * shared
 }
 
-pub spec fn suffices(shared: Int, count: Int, likeness: Int) -> Bool {
+pub spec fn spec_is_enough(shared: Int, count: Int, likeness: Int) -> Bool {
   opaque
 
   count * likeness <= whole * shared
@@ -49,13 +49,13 @@ pub spec fn suffices(shared: Int, count: Int, likeness: Int) -> Bool {
 // Whether a match that shares at most so many has to share `likeness` of its own fragments. It does
 // if that's less than the query's part.
 pub fn Sieve.asks_more_of_match(self, most: Int, likeness: Portion) -> Bool {
-  claim result == @asks_more(most, likeness)
+  claim result == @spec_asks_more_of_match(most, likeness)
 
   likeness <= @likeness and not is_enough(most, @query_count, @likeness)
 }
 
-pub spec fn Sieve.asks_more(self, most: Int, likeness: Int) -> Bool {
-  likeness <= @likeness and not suffices(most, @query_count, @likeness)
+pub spec fn Sieve.spec_asks_more_of_match(self, most: Int, likeness: Int) -> Bool {
+  likeness <= @likeness and not spec_is_enough(most, @query_count, @likeness)
 }
 
 pub proof fn match_makes_up_the_rest(
@@ -66,12 +66,12 @@ pub proof fn match_makes_up_the_rest(
   bound: Int,
   likeness: Int,
 ) {
-  require sieve.admits(shared, count), sieve.asks_more(most, likeness)
+  require sieve.spec_passes(shared, count), sieve.spec_asks_more_of_match(most, likeness)
   require count >= 0, shared <= most, shared <= bound
-  claim suffices(bound, count, likeness)
+  claim spec_is_enough(bound, count, likeness)
 }
 
-pub spec fn Sieve.admits(self, shared: Int, other_count: Int) -> Bool {
+pub spec fn Sieve.spec_passes(self, shared: Int, other_count: Int) -> Bool {
   opaque
 
   (@query_count + other_count) * @likeness <= 2 * whole * shared
@@ -94,7 +94,7 @@ pub proof fn matches_pass(
 ) {
   require sieve.is_for(query_count, max_distance), 0 <= shared <= other_count <= 1 << 33
   require unshared_part(shared, query_count + other_count) <= max_distance
-  claim shared >= sieve.least and sieve.admits(shared, other_count)
+  claim shared >= sieve.least and sieve.spec_passes(shared, other_count)
 
   total = query_count + other_count
   rounding_is_allowed_for(shared, total, max_distance)
@@ -110,8 +110,8 @@ proof fn rounding_is_allowed_for(shared: Int, total: Int, max_distance: Distance
 }
 
 pub proof fn bounds_pass_too(sieve: Sieve, shared: Int, other_count: Int, most: Int, fewest: Int) {
-  require sieve.admits(shared, other_count), most >= shared, fewest <= other_count
-  claim sieve.admits(most, fewest)
+  require sieve.spec_passes(shared, other_count), most >= shared, fewest <= other_count
+  claim sieve.spec_passes(most, fewest)
 }
 
 // A threshold that's a few millionths wider, which is more than a distance's rounding can take up.

@@ -6,7 +6,7 @@
 import ./forest { Forest, homes_are_the_trees }
 import ./postings { Posting, in_order }
 import ./runs { Runs }
-import ./scope { Scope, can_count, counts }
+import ./scope { Scope, qualifies, spec_qualifies }
 
 // The strips are numbered in order. `by_run` has each run's strip, and `trees` each strip's tree.
 pub type Strips { by_run: List<Int>, trees: List<Int> }
@@ -27,12 +27,12 @@ internal fn Strips.new(forest: Forest, runs: Runs, min_size: Size, scope: read S
     members = runs.members(run)
     prove every node in members { forest.home(node) == forest.home(members[0]) }
 
-    if members.any(node => can_count(forest, node, min_size, scope)) {
+    if members.any(node => qualifies(forest, node, min_size, scope)) {
       tree = forest.tree_of(members[0])
       if trees.last() != tree { trees.push(tree) }
     }
 
-    // The first strip also has the runs before any that counts.
+    // The first strip also has the runs before any that qualifies.
     by_run.push(max(trees.size - 1, 0))
   }
 
@@ -128,8 +128,8 @@ spec fn are_strips(
   scope: read Scope?,
 ) -> Bool {
   every run, strip in by_run {
-    every node in runs.run(run) {
-      if counts(forest, node, min_size, scope) { trees.get(strip) == forest.home(node) }
+    every node in runs.spec_members(run) {
+      if spec_qualifies(forest, node, min_size, scope) { trees.get(strip) == forest.home(node) }
     }
   }
 }

@@ -15,7 +15,7 @@ spec fn have_the_same_ids(forest: Forest, a: Node, b: Node) -> Bool {
   0 <= a < forest.size()
     and 0 <= b < forest.size()
     and forest.rooted_ids(a) == forest.rooted_ids(b)
-    and forest.inner_ids(a, forest.past(a)) == forest.inner_ids(b, forest.past(b))
+    and forest.inner_ids(a, forest.spec_end(a)) == forest.inner_ids(b, forest.spec_end(b))
 }
 
 pub fn Twins.new(forest: Forest) -> Twins {
@@ -74,8 +74,8 @@ fn Twins.are_twins(self, a: Node, b: Node) -> Bool {
 
     if @first_of_child(a_child) != @first_of_child(b_child) { return false }
     proof {
-      inner_ids_join(@forest, a, a_child, @forest.past(a_child))
-      inner_ids_join(@forest, b, b_child, @forest.past(b_child))
+      inner_ids_join(@forest, a, a_child, @forest.spec_end(a_child))
+      inner_ids_join(@forest, b, b_child, @forest.spec_end(b_child))
     }
 
     (a_child, b_child) = (@forest.end(a_child), @forest.end(b_child))

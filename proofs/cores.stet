@@ -1,8 +1,8 @@
 part of cores
 
 // How many of some fragments have at least `limit` postings.
-pub spec fn commoner(fragments: [FragmentId], limit: Int, postings: Postings) -> Int {
-  fragments.count(id => postings.of(id).size >= limit)
+pub spec fn spec_count_common(fragments: [FragmentId], limit: Int, postings: Postings) -> Int {
+  fragments.count(id => postings.spec_all(id).size >= limit)
 }
 
 // Whether too little of each of some subtrees is in fragments with at least `limit` postings.
@@ -14,7 +14,11 @@ pub spec fn leaves_little(
   postings: Postings,
 ) -> Bool {
   every node in members {
-    not suffices(commoner(forest.ids(node), limit, postings), forest.ids(node).size, likeness)
+    not spec_is_enough(
+      spec_count_common(forest.ids(node), limit, postings),
+      forest.ids(node).size,
+      likeness,
+    )
   }
 }
 
@@ -26,7 +30,7 @@ spec fn are_limits(
   postings: Postings,
 ) -> Bool {
   every run, limit in limits {
-    limit == no_limit or leaves_little(runs.run(run), limit, likeness, forest, postings)
+    limit == no_limit or leaves_little(runs.spec_members(run), limit, likeness, forest, postings)
   }
 }
 
@@ -40,8 +44,8 @@ pub spec fn is_outside_core(
   postings: Postings,
 ) -> Bool {
   count_in_run(forest, runs, run, id) == 0 or any limit: Int {
-    limit <= postings.of(id).size
-      and leaves_little(runs.run(run), limit, likeness, forest, postings)
+    limit <= postings.spec_all(id).size
+      and leaves_little(runs.spec_members(run), limit, likeness, forest, postings)
   }
 }
 
@@ -61,6 +65,6 @@ pub spec fn Cores.are_for(self, forest: Forest, runs: Runs, postings: Postings) 
   are_ends(@ends, @likeness, forest, runs, postings)
 }
 
-pub spec fn Cores.end_of(self, id: FragmentId) -> Int {
+pub spec fn Cores.spec_end(self, id: FragmentId) -> Int {
   if id < @ends.size { @ends[id] } else { no_limit }
 }

@@ -7,7 +7,7 @@ spec fn may_be_center(
   scope: read Scope?,
   focus: [Int]?,
 ) -> Bool {
-  forest.past(node) - node >= min_size and allows(scope, node) and is_in_focus(forest, node, focus)
+  spec_qualifies(forest, node, min_size, scope) and is_in_focus(forest, node, focus)
 }
 
 spec fn are_largest_first(
@@ -25,7 +25,7 @@ spec fn are_largest_first(
     })
     and every j in 0..nodes.size {
       every i in 0..j {
-        forest.past(nodes[i]) - nodes[i] >= forest.past(nodes[j]) - nodes[j]
+        forest.spec_end(nodes[i]) - nodes[i] >= forest.spec_end(nodes[j]) - nodes[j]
       }
     }
 }
@@ -44,7 +44,7 @@ spec fn Progress.is_right(self, asked: Asked, centers: [Int], focus: [Int]?) -> 
     and are_first_centers(@earlier.all, @found, @found.size)
     and (every node in centers[..@tried] { asked.is_done(@found, node, focus) })
     and (every group in @found {
-      any node in centers[..@tried] { group.center.size == asked.forest.past(node) - node }
+      any node in centers[..@tried] { group.center.size == asked.forest.spec_end(node) - node }
     })
     and every j in 0..@found.size {
       every i in 0..j { @found[i].center.size >= @found[j].center.size }
@@ -64,7 +64,7 @@ spec fn Asked.are_settled(self, found: [Group], is_settled: [Bool], focus: [Int]
 // Whether each center is focused, and has no eligible ancestor with a near copy.
 spec fn Asked.are_highest(self, found: [Group], focus: [Int]?) -> Bool {
   every group in found {
-    top = @forest.top(group.center)
+    top = @forest.spec_node(group.center)
     is_in_focus(@forest, top, focus) and @is_highest(top, focus)
   }
 }
@@ -72,13 +72,13 @@ spec fn Asked.are_highest(self, found: [Group], focus: [Int]?) -> Bool {
 spec fn Asked.is_highest(self, node: Int, focus: [Int]?) -> Bool {
   opaque
 
-  every above in 0..node { @forest.past(above) <= node or not @wants(above, focus) }
+  every above in 0..node { @forest.spec_end(above) <= node or not @wants(above, focus) }
 }
 
 spec fn Asked.is_group_around(self, center: Int, earlier: [Subtree], around: Group?) -> Bool {
   match around {
     some(group) =>
-      @forest.top(group.center) == center and group.earlier == earlier and @is_right(group)
+      @forest.spec_node(group.center) == center and group.earlier == earlier and @is_right(group)
     none => not has_copy(@forest, center, @max_distance, @min_size, @scope, @across_trees)
   }
 }
@@ -86,12 +86,12 @@ spec fn Asked.is_group_around(self, center: Int, earlier: [Subtree], around: Gro
 spec fn Asked.are_all_hits(self, probe: Probe, hits: [Hit]) -> Bool {
   (every hit in hits {
     probe.has_match(@forest, hit.subtree, hit.distance, @max_distance)
-      and allows(@scope, @forest.top(hit.subtree))
+      and spec_is_in_scope(@scope, @forest.spec_node(hit.subtree))
   })
     and every subtree: Subtree {
       if probe.matches(@forest, subtree, @max_distance)
           and subtree.size >= @min_size
-          and allows(@scope, @forest.top(subtree)) {
+          and spec_is_in_scope(@scope, @forest.spec_node(subtree)) {
         any hit in hits { hit.subtree == subtree }
       }
     }
@@ -100,18 +100,18 @@ spec fn Asked.are_all_hits(self, probe: Probe, hits: [Hit]) -> Bool {
 proof fn hits_show_a_copy(asked: Asked, probe: Probe, center: Subtree, hits: [Hit]) {
   spec forest = asked.forest
 
-  require forest.owns(center), probe.is_of(forest, center)
+  require forest.spec_has(center), probe.is_of(forest, center)
   require every other: Subtree {
     if probe.matches(forest, other, asked.max_distance)
         and other.size >= asked.min_size
-        and allows(asked.scope, forest.top(other)) {
+        and spec_is_in_scope(asked.scope, forest.spec_node(other)) {
       any hit in hits { hit.subtree == other }
     }
   }
 
   claim if has_copy(
     forest,
-    forest.top(center),
+    forest.spec_node(center),
     asked.max_distance,
     asked.min_size,
     asked.scope,
@@ -123,7 +123,9 @@ proof fn hits_show_a_copy(asked: Asked, probe: Probe, center: Subtree, hits: [Hi
   own_probe_finds_copies(probe, forest, center, asked.max_distance)
   homes_are_the_trees(forest)
   prove every node in 0..forest.size() {
-    any subtree: Subtree { forest.owns(subtree) and forest.top(subtree) == node }
+    any subtree: Subtree {
+      forest.spec_has(subtree) and forest.spec_node(subtree) == node
+    }
   } by {
     node_has_a_subtree(forest, node)
   }
@@ -138,20 +140,20 @@ proof fn hits_are_the_copies(
 ) {
   spec forest = asked.forest
 
-  require forest.owns(center),
+  require forest.spec_has(center),
     probe.is_of(forest, center),
     all_apart(copies),
     is_nearest_first(copies)
   require every hit in copies {
     probe.has_match(forest, hit.subtree, hit.distance, asked.max_distance)
       and hit.subtree.size >= asked.min_size
-      and allows(asked.scope, forest.top(hit.subtree))
+      and spec_is_in_scope(asked.scope, forest.spec_node(hit.subtree))
   }
 
   require every other: Subtree {
     if probe.matches(forest, other, asked.max_distance)
         and other.size >= asked.min_size
-        and allows(asked.scope, forest.top(other))
+        and spec_is_in_scope(asked.scope, forest.spec_node(other))
         and not (asked.across_trees and is_left_out(other, center, earlier)) {
       any hit in copies { hit.subtree.contains(other) }
     }
@@ -172,7 +174,7 @@ proof fn copies_are_mutual(forest: Forest, a: Int, b: Int, max_distance: F64) {
 proof fn descendants_are_covered(asked: Asked, group: Group, above: Int, node: Int) {
   spec forest = asked.forest
 
-  require asked.is_right(group), group.covers(forest, above), above <= node < forest.past(above)
+  require asked.is_right(group), group.covers(forest, above), above <= node < forest.spec_end(above)
 
   claim group.covers(forest, node)
 }
@@ -191,7 +193,7 @@ proof fn center_is_highest(asked: Asked, found: [Group], centers: [Int], at: Int
 
   center = centers[at]
   prove every above in 0..center {
-    if center < forest.past(above) { not asked.wants(above, focus) }
+    if center < forest.spec_end(above) { not asked.wants(above, focus) }
   } by {
     prove every group in found { not group.covers(forest, above) } by {
       if group.covers(forest, above) { descendants_are_covered(asked, group, above, center) }
@@ -204,7 +206,7 @@ proof fn center_is_highest(asked: Asked, found: [Group], centers: [Int], at: Int
 // center's own tree may have no copy that counts, but it would have been left out.
 proof fn earlier_center_is_outside(asked: Asked, earlier: Group, group: Group, focus: [Int]?) {
   spec forest = asked.forest
-  spec (old_top, top) = (forest.top(earlier.center), forest.top(group.center))
+  spec (old_top, top) = (forest.spec_node(earlier.center), forest.spec_node(group.center))
 
   require asked.is_right(earlier),
     asked.is_right(group),
@@ -217,10 +219,10 @@ proof fn earlier_center_is_outside(asked: Asked, earlier: Group, group: Group, f
   claim not group.covers(forest, old_top)
 
   homes_are_the_trees(forest)
-  prove forest.are_copies(top, forest.top(group.copies[0].subtree), asked.max_distance)
+  prove forest.are_copies(top, forest.spec_node(group.copies[0].subtree), asked.max_distance)
   prove every hit in group.copies { not has_node(forest, hit.subtree, old_top) } by {
     trees_are_apart(forest)
-    copies_are_mutual(forest, top, forest.top(hit.subtree), asked.max_distance)
+    copies_are_mutual(forest, top, forest.spec_node(hit.subtree), asked.max_distance)
   }
 }
 
@@ -239,15 +241,15 @@ proof fn new_group_is_separate(
   require asked.are_right(found), asked.are_separate(found), asked.are_highest(found, focus)
   require every node in centers[..at] { asked.is_done(found, node, focus) }
   require asked.is_right(group),
-    forest.top(group.center) == centers[at],
+    forest.spec_node(group.center) == centers[at],
     are_first_centers(group.earlier, found, found.size),
     not asked.is_covered(found, centers[at])
 
   claim asked.are_separate(found + [group]) and asked.are_highest(found + [group], focus)
-  claim group.center.size == forest.past(centers[at]) - centers[at]
+  claim group.center.size == forest.spec_end(centers[at]) - centers[at]
 
   center_is_highest(asked, found, centers, at, focus)
-  prove every earlier in found { not group.covers(forest, forest.top(earlier.center)) } by {
+  prove every earlier in found { not group.covers(forest, forest.spec_node(earlier.center)) } by {
     earlier_center_is_outside(asked, earlier, group, focus)
   }
 }

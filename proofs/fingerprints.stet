@@ -30,7 +30,7 @@ proof fn fingerprint_has_two_parts(forest: Forest, node: Int) {
   require 0 <= node < forest.size()
   claim fingerprint(forest.ids(node))
     == fingerprint(forest.rooted_ids(node))
-      + fingerprint(forest.inner_ids(0, forest.past(node)))
+      + fingerprint(forest.inner_ids(0, forest.spec_end(node)))
       - fingerprint(forest.inner_ids(0, node))
 }
 

@@ -284,7 +284,7 @@ proof fn all_have_fragments<Label: Key + Copy + Owned>(
 
 pub proof fn subtree_is_inside(forest: Forest, node: Int) {
   require 0 <= node < forest.size()
-  claim node < forest.past(node) <= forest.size() and 1 <= forest.ids(node).size <= 1 << 33
+  claim node < forest.spec_end(node) <= forest.size() and 1 <= forest.ids(node).size <= 1 << 33
 }
 
 pub proof fn trees_are_kept<Label: Key + Copy + Owned>(
@@ -309,11 +309,11 @@ pub proof fn subtrees_are_the_trees<Label: Key + Copy + Owned>(
 
   require forest.holds(subtree.tree, tree, dictionary)
 
-  claim forest.owns(subtree) == (top < tree.size() and top + subtree.size == tree.end(top))
-  claim if forest.owns(subtree) {
+  claim forest.spec_has(subtree) == (top < tree.size() and top + subtree.size == tree.end(top))
+  claim if forest.spec_has(subtree) {
     spells(
       dictionary.meanings(),
-      forest.ids(forest.top(subtree)),
+      forest.ids(forest.spec_node(subtree)),
       stored_grams(tree, top, dictionary.shape),
     )
   }
@@ -341,8 +341,8 @@ proof fn first_has_all_inner_ids(forest: Forest, nested: [u32], at: Int) {
 
   spec (top, node) = (Int(nested[0]), Int(nested[at]))
   claim every id: FragmentId {
-    forest.inner_ids(node, forest.past(node)).count_of(id)
-      <= forest.inner_ids(top, forest.past(top)).count_of(id)
+    forest.inner_ids(node, forest.spec_end(node)).count_of(id)
+      <= forest.inner_ids(top, forest.spec_end(top)).count_of(id)
   }
 }
 
@@ -360,13 +360,15 @@ proof fn all_rooted_ids_have_each(forest: Forest, nodes: [u32], at: Int) {
 
 pub proof fn node_has_a_subtree(forest: Forest, node: Int) {
   require 0 <= node < forest.size()
-  claim any subtree: Subtree { forest.owns(subtree) and forest.top(subtree) == node }
+  claim any subtree: Subtree {
+    forest.spec_has(subtree) and forest.spec_node(subtree) == node
+  }
 
   unfold are_roots(forest.roots, forest.node_counts)
   subtree_is_inside(forest, node)
   tree = last_root(forest.roots, forest.roots.size, node)
   subtree = Subtree.at(tree, node - forest.roots[tree], forest.node_counts[node])
-  prove forest.owns(subtree) and forest.top(subtree) == node
+  prove forest.spec_has(subtree) and forest.spec_node(subtree) == node
 }
 
 spec fn last_root(roots: [Int], end: Int, node: Int) -> Int {
@@ -380,12 +382,12 @@ spec fn last_root(roots: [Int], end: Int, node: Int) -> Int {
 
 pub proof fn trees_are_apart(forest: Forest) {
   claim every j in 0..forest.roots.size {
-    every i in 0..j { forest.past(forest.roots[i]) <= forest.roots[j] }
+    every i in 0..j { forest.spec_end(forest.roots[i]) <= forest.roots[j] }
   }
 
   claim every at, root in forest.roots {
-    0 <= root < forest.past(root)
-      and forest.past(root) == (forest.roots.get(at + 1) else forest.size())
+    0 <= root < forest.spec_end(root)
+      and forest.spec_end(root) == (forest.roots.get(at + 1) else forest.size())
   }
 }
 
@@ -395,11 +397,11 @@ pub proof fn homes_are_the_trees(forest: Forest) {
   }
 
   claim every subtree: Subtree {
-    if forest.owns(subtree) { forest.home(forest.top(subtree)) == subtree.tree }
+    if forest.spec_has(subtree) { forest.home(forest.spec_node(subtree)) == subtree.tree }
   }
 }
 
 pub proof fn descendants_share_a_home(forest: Forest, above: Int, node: Int) {
-  require 0 <= above < forest.size(), above <= node < forest.past(above)
+  require 0 <= above < forest.size(), above <= node < forest.spec_end(above)
   claim forest.home(node) == forest.home(above)
 }

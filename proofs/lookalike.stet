@@ -1,7 +1,7 @@
 part of lookalike
 
 proof fn subtrees_are_right<Label: Key + Copy + Owned>(index: Index<Label>) {
-  claim every part: Subtree { index.has(part) == index.forest.owns(part) }
+  claim every part: Subtree { index.has(part) == index.forest.spec_has(part) }
 }
 
 spec fn Index.stored_grams(self, part: Subtree) -> List<Gram<Label>> {
@@ -15,8 +15,8 @@ spec fn Index.stored_grams(self, part: Subtree) -> List<Gram<Label>> {
 proof fn ids_are_right<Label: Key + Copy + Owned>(index: Index<Label>, part: Subtree) {
   require index.has(part)
 
-  spec ids = index.forest.ids(index.forest.top(part))
-  claim index.forest.owns(part) and ids.size == index.grams(part).size
+  spec ids = index.forest.ids(index.forest.spec_node(part))
+  claim index.forest.spec_has(part) and ids.size == index.grams(part).size
   claim spells(index.dictionary.meanings(), ids, index.stored_grams(part))
   claim is_permutation(index.stored_grams(part), index.grams(part))
 
@@ -62,7 +62,7 @@ proof fn own_probe_is_right<Label: Key + Copy + Owned>(
   claim index.is_probe_for(probe, :subtree(own))
 
   ids_are_right(index, own)
-  ids = index.forest.ids(index.forest.top(own))
+  ids = index.forest.ids(index.forest.spec_node(own))
   profile_is_right(index.dictionary, probe.profile, ids, index.stored_grams(own), index.grams(own))
 }
 
@@ -74,7 +74,7 @@ proof fn distance_is_right<Label: Key + Copy + Owned>(
 ) {
   require index.is_probe_for(probe, query), index.has(part)
   claim identical(
-    probe.distance_to(index.forest, index.forest.top(part)),
+    probe.distance_to(index.forest, index.forest.spec_node(part)),
     index.distance(query, part),
   )
 
@@ -85,7 +85,7 @@ proof fn distance_is_right<Label: Key + Copy + Owned>(
     probe.profile,
     index.dictionary.meanings(),
     wanted,
-    index.forest.ids(index.forest.top(part)),
+    index.forest.ids(index.forest.spec_node(part)),
     stored,
   )
   common_is_symmetric(wanted, stored)
@@ -97,7 +97,7 @@ spec fn Index.agrees_with(self, probe: Probe, query: Query<Label>, max_distance:
   every part: Subtree {
     probe.matches(@forest, part, max_distance) == @is_near(query, part, max_distance)
       and if @has(part) {
-        identical(probe.distance_to(@forest, @forest.top(part)), @distance(query, part))
+        identical(probe.distance_to(@forest, @forest.spec_node(part)), @distance(query, part))
       }
   }
 }
@@ -116,7 +116,7 @@ proof fn matches_are_right<Label: Key + Copy + Owned>(
     probe.matches(index.forest, part, max_distance) == index.is_near(query, part, max_distance)
       and if index.has(part) {
         identical(
-          probe.distance_to(index.forest, index.forest.top(part)),
+          probe.distance_to(index.forest, index.forest.spec_node(part)),
           index.distance(query, part),
         )
       }
@@ -225,13 +225,15 @@ proof fn sharing_is_being_below_one<Label: Key + Copy + Owned>(
 
 proof fn tree_sizes_are_right<Label: Key + Copy + Owned>(index: Index<Label>) {
   claim every number, root in index.forest.roots {
-    index.forest.past(root) - root == index.trees[number].size()
+    index.forest.spec_end(root) - root == index.trees[number].size()
   }
 }
 
 // Whether a scope says the same of each subtree as of its node in the forest.
 spec fn Index.lines_up_with(self, scope: read Scope?) -> Bool {
-  every part: Subtree { is_eligible(part, scope) == allows(scope, @forest.top(part)) }
+  every part: Subtree {
+    is_eligible(part, scope) == spec_is_in_scope(scope, @forest.spec_node(part))
+  }
 }
 
 // Whether these are the nearest of the subtrees that a search within `max_distance` finds.
@@ -267,9 +269,9 @@ proof fn copies_are_right<Label: Key + Copy + Owned>(
   require index.has(a), index.has(b)
 
   spec forest = index.forest
-  spec (a_ids, b_ids) = (forest.ids(forest.top(a)), forest.ids(forest.top(b)))
+  spec (a_ids, b_ids) = (forest.ids(forest.spec_node(a)), forest.ids(forest.spec_node(b)))
   claim identical(distance_between(a_ids, b_ids), index.distance(:subtree(a), b))
-  claim forest.are_copies(forest.top(a), forest.top(b), max_distance)
+  claim forest.are_copies(forest.spec_node(a), forest.spec_node(b), max_distance)
     == index.is_near(:subtree(a), b, max_distance)
 
   (a_stored, b_stored) = (index.stored_grams(a), index.stored_grams(b))
@@ -298,7 +300,7 @@ proof fn nodes_show_ancestry<Label: Key + Copy + Owned>(index: Index<Label>) {
   claim every a: Subtree {
     every b: Subtree {
       if index.has(a) and index.has(b) {
-        has_node(index.forest, a, index.forest.top(b)) == index.is_in(b, a)
+        has_node(index.forest, a, index.forest.spec_node(b)) == index.is_in(b, a)
       }
     }
   } by {
@@ -327,7 +329,7 @@ proof fn family_is_right<Label: Key + Copy + Owned>(
   claim if asked.across_trees { reaches_across(family) }
   claim every part: Subtree {
     if index.has(part) {
-      index.is_in_family(part, family) == group.covers(index.forest, index.forest.top(part))
+      index.is_in_family(part, family) == group.covers(index.forest, index.forest.spec_node(part))
     }
   }
 
@@ -357,7 +359,7 @@ proof fn family_is_right<Label: Key + Copy + Owned>(
         and part.size >= asked.min_size
         and is_eligible(part, asked.scope)
         and not (asked.across_trees and is_left_out(part, center, group.earlier)) {
-      any hit in group.copies { has_node(forest, hit.subtree, forest.top(part)) }
+      any hit in group.copies { has_node(forest, hit.subtree, forest.spec_node(part)) }
     }
   } by {
     copies_are_right(index, center, part, asked.max_distance)
@@ -374,7 +376,7 @@ proof fn subtrees_with_copies_are_wanted<Label: Key + Copy + Owned>(
   claim every part: Subtree {
     if index.has_copy(part, asked.max_distance, asked.min_size, asked.scope, asked.across_trees)
         and is_focused(part, focus) {
-      index.forest.owns(part) and asked.wants(index.forest.top(part), focus)
+      index.forest.spec_has(part) and asked.wants(index.forest.spec_node(part), focus)
     }
   } by {
     subtrees_are_right(index)
@@ -384,7 +386,7 @@ proof fn subtrees_with_copies_are_wanted<Label: Key + Copy + Owned>(
           and other.size >= asked.min_size
           and is_eligible(other, asked.scope)
           and not (asked.across_trees and other.tree == part.tree) {
-        asked.wants(index.forest.top(part), focus)
+        asked.wants(index.forest.spec_node(part), focus)
       }
     } by {
       copies_are_right(index, part, other, asked.max_distance)
@@ -402,7 +404,7 @@ proof fn families_are_right<Label: Key + Copy + Owned>(
   require index.lines_up_with(asked.scope)
   require identical(asked.forest, index.forest), asked.are_right(found), asked.are_separate(found)
   require every group in found {
-    is_in_focus(index.forest, index.forest.top(group.center), focus)
+    is_in_focus(index.forest, index.forest.spec_node(group.center), focus)
   }
 
   require every node in 0..index.forest.size() {
@@ -445,7 +447,8 @@ proof fn families_are_right<Label: Key + Copy + Owned>(
   prove every at, group in found {
     every part: Subtree {
       if index.has(part) {
-        index.is_in_family(part, all[at]) == group.covers(index.forest, index.forest.top(part))
+        index.is_in_family(part, all[at])
+          == group.covers(index.forest, index.forest.spec_node(part))
       }
     }
   } by {
@@ -566,7 +569,7 @@ proof fn subtree_has_ids<Label: Key + Copy + Owned>(
   part: Subtree,
   profile: Profile,
 ) {
-  spec ids = index.forest.ids(index.forest.top(part))
+  spec ids = index.forest.ids(index.forest.spec_node(part))
   spec meanings = index.dictionary.meanings()
 
   require index.has(part), profile.counts_all(ids)

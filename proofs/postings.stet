@@ -154,7 +154,7 @@ proof fn all_are_listed(all: Postings, next: [Int], forest: Forest, runs: Runs) 
   claim all.cover(forest, runs)
 
   prove every id: FragmentId {
-    in_order(all.of(id)) and cover_runs(all.of(id), forest, runs, id, 0, runs.size())
+    in_order(all.spec_all(id)) and cover_runs(all.spec_all(id), forest, runs, id, 0, runs.size())
   } by {
     if id < next.size - 1 { runs_with_are_all(forest, runs, id, runs.size()) }
   }

@@ -1,12 +1,12 @@
 part of runs
 
 // The power of two at or below a count.
-pub spec fn scale_of(count: Int) -> Int {
+pub spec fn spec_scale_floor(count: Int) -> Int {
   if 1 <= count <= 1 << 48 { 1 << (63 - Int(u64(count).leading_zeros())) } else { max(count, 1) }
 }
 
-spec fn shares_scale(forest: Forest, parent: Int, child: Int) -> Bool {
-  scale_of(forest.ids(parent).size) <= forest.ids(child).size <= forest.ids(parent).size
+spec fn spec_is_same_scale(forest: Forest, parent: Int, child: Int) -> Bool {
+  spec_scale_floor(forest.ids(parent).size) <= forest.ids(child).size <= forest.ids(parent).size
 }
 
 // The first of a node's children, from `child` on, that's of its scale.
@@ -14,12 +14,13 @@ spec fn next_from(forest: Forest, parent: Int, child: Int) -> Int? {
   require 0 <= parent < forest.size(), parent < child
   decreases forest.size() - child
   claim if result is some(next) {
-    child <= next < min(forest.past(parent), forest.size()) and shares_scale(forest, parent, next)
+    child <= next < min(forest.spec_end(parent), forest.size())
+      and spec_is_same_scale(forest, parent, next)
   }
 
-  if child >= min(forest.past(parent), forest.size()) { return none }
-  if shares_scale(forest, parent, child) { return child }
-  next_from(forest, parent, max(forest.past(child), child + 1))
+  if child >= min(forest.spec_end(parent), forest.size()) { return none }
+  if spec_is_same_scale(forest, parent, child) { return child }
+  next_from(forest, parent, max(forest.spec_end(child), child + 1))
 }
 
 pub spec fn run_from(forest: Forest, top: Int) -> List<u32> {
@@ -50,8 +51,9 @@ pub proof fn run_from_is_a_run(forest: Forest, top: Int) {
 
 pub proof fn scales_are_in_order(a: Int, b: Int) {
   require 1 <= a <= 1 << 33, 1 <= b <= 1 << 33
-  claim scale_of(a) <= a < 2 * scale_of(a)
-  claim scale_of(a) <= scale_of(b) or (2 * scale_of(b) <= scale_of(a) and b < a)
+  claim spec_scale_floor(a) <= a < 2 * spec_scale_floor(a)
+  claim spec_scale_floor(a) <= spec_scale_floor(b)
+    or (2 * spec_scale_floor(b) <= spec_scale_floor(a) and b < a)
 }
 
 spec fn has_node_above(forest: Forest, node: Int) -> Bool {
@@ -79,7 +81,7 @@ spec fn have_node(spans: [Span], nodes: [u32], node: Int) -> Bool {
   }
 }
 
-// Whether some spans have each subtree that counts, of the run that starts at `top`.
+// Whether some spans have each subtree that qualifies, of the run that starts at `top`.
 spec fn have_run(
   spans: [Span],
   nodes: [u32],
@@ -89,7 +91,7 @@ spec fn have_run(
   scope: read Scope?,
 ) -> Bool {
   0 <= top < forest.size() and every node in run_from(forest, top) {
-    not counts(forest, node, min_size, scope) or have_node(spans, nodes, node)
+    not spec_qualifies(forest, node, min_size, scope) or have_node(spans, nodes, node)
   }
 }
 
@@ -115,16 +117,18 @@ proof fn tops_give_a_cover(
   require are_spans(unsorted, runs.nodes, forest), are_tops(forest, tops)
   require every top in tops { have_run(unsorted, runs.nodes, forest, top, min_size, scope) }
   require is_permutation(runs.spans, unsorted)
-  claim every run in 0..runs.size() { is_run(forest, runs.run(run), runs.fewest(run)) }
+  claim every run in 0..runs.size() {
+    is_run(forest, runs.spec_members(run), runs.spec_smallest(run))
+  }
 
   claim runs.cover(forest, min_size, scope)
 
   prove every span in unsorted {
-    any run in 0..runs.size() { runs.run(run) == span.of(runs.nodes) }
+    any run in 0..runs.size() { runs.spec_members(run) == span.of(runs.nodes) }
   }
 
   prove every node in 0..forest.size() {
-    if counts(forest, node, min_size, scope) { runs.has(node) }
+    if spec_qualifies(forest, node, min_size, scope) { runs.has(node) }
   } by {
     node_is_in_a_run(forest, tops, node)
   }

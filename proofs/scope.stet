@@ -8,8 +8,8 @@ spec fn follows<Label: Owned, E>(
   verdict_on: fn(Subtree, Label) -> Verdict fails E,
 ) -> Bool {
   every part: Subtree {
-    top = forest.top(part)
-    if forest.owns(part) and top < is_eligible.size {
+    top = forest.spec_node(part)
+    if forest.spec_has(part) and top < is_eligible.size {
       is_eligible[top] == is_chosen(forest, trees, part, verdict_on)
         and if has_verdict(trees, part, :shut_out, verdict_on) {
           top + part.size <= is_eligible.size
@@ -25,15 +25,17 @@ spec fn is_chosen<Label: Owned, E>(
   verdict_on: fn(Subtree, Label) -> Verdict fails E,
 ) -> Bool {
   has_verdict(trees, part, :accept, verdict_on) and every outer: Subtree {
-    if forest.owns(outer) and outer.contains(part) {
+    if forest.spec_has(outer) and outer.contains(part) {
       not has_verdict(trees, outer, :shut_out, verdict_on)
     }
   }
 }
 
 proof fn node_has_one_subtree(forest: Forest, subtree: Subtree) {
-  require forest.owns(subtree)
+  require forest.spec_has(subtree)
   claim every part: Subtree {
-    if forest.owns(part) and forest.top(part) == forest.top(subtree) { part == subtree }
+    if forest.spec_has(part) and forest.spec_node(part) == forest.spec_node(subtree) {
+      part == subtree
+    }
   }
 }

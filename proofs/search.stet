@@ -7,7 +7,7 @@ spec fn most_shared(terms: [Term], fragments: [FragmentId]) -> Int {
 }
 
 spec fn run_ids(forest: Forest, runs: Runs, run: Int) -> List<FragmentId> {
-  forest.all_ids(runs.run(run))
+  forest.all_ids(runs.spec_members(run))
 }
 
 // The most that any subtree of a run shares with a probe.
@@ -16,7 +16,7 @@ spec fn Probe.bound(self, forest: Forest, runs: Runs, run: Int) -> Int {
 }
 
 spec fn Probe.reaches(self, forest: Forest, runs: Runs, run: Int, max_distance: F64) -> Bool {
-  any node in runs.run(run) { @distance_to(forest, node) <= max_distance }
+  any node in runs.spec_members(run) { @distance_to(forest, node) <= max_distance }
 }
 
 proof fn terms_are_the_profile(terms: [Term], profile: Profile, fragments: [FragmentId]) {
@@ -43,12 +43,12 @@ spec fn ends_the_small(
   0 <= small <= postings.size
     and (small == postings.size
       or unread < sieve.least
-      or not sieve.admits(unread, runs.fewest(postings[small].run))
+      or not sieve.spec_passes(unread, runs.spec_smallest(postings[small].run))
       or (cores is some(known) and is_past_cores(known, id, postings[small].run, unread, sieve)))
 }
 
 spec fn is_past_cores(cores: Cores, id: FragmentId, run: Int, unread: Int, sieve: Sieve) -> Bool {
-  sieve.asks_more(unread, cores.likeness) and run >= cores.end_of(id)
+  sieve.spec_asks_more_of_match(unread, cores.likeness) and run >= cores.spec_end(id)
 }
 
 // Whether there's a term for each of a profile's fragments, in order of how many runs have it.
@@ -56,7 +56,7 @@ spec fn are_rarest_first(terms: [Term], profile: Profile, postings: Postings) ->
   (every id: FragmentId {
     profile.count(id) == 0 or any term in terms { term.id == id }
   })
-    and (every term in terms { term.commonness == postings.of(term.id).size })
+    and (every term in terms { term.commonness == postings.spec_all(term.id).size })
     and every j in 0..terms.size {
       every i in 0..j { terms[i].commonness <= terms[j].commonness }
     }
@@ -91,7 +91,7 @@ proof fn rarest_shared_is_in_core(
   claim not (is_first_shared(terms, at, ids)
     and is_past_cores(cores, terms[at].id, run, unread, sieve))
 
-  members = runs.run(run)
+  members = runs.spec_members(run)
   if is_first_shared(terms, at, ids)
       and is_past_cores(cores, terms[at].id, run, unread, sieve)
       and members.find_where(node => probe.distance_to(forest, node) <= max_distance)
@@ -105,7 +105,7 @@ proof fn rarest_shared_is_in_core(
     prove shared <= probe.profile.shared(ids)
     rarer_terms_are_unshared(terms, at, probe.profile, postings, ids)
     prove every id in own {
-      probe.profile.count(id) == 0 or postings.of(id).size >= terms[at].commonness
+      probe.profile.count(id) == 0 or postings.spec_all(id).size >= terms[at].commonness
     } by {
       prove own.count_of(id) > 0
     }
@@ -122,7 +122,7 @@ proof fn rarest_shared_is_in_core(
         shared,
         own.size,
         unread,
-        commoner(own, limit, postings),
+        spec_count_common(own, limit, postings),
         cores.likeness,
       )
     }
@@ -138,7 +138,9 @@ proof fn rarer_terms_are_unshared(
 ) {
   require are_rarest_first(terms, profile, postings), is_first_shared(terms, at, ids)
   claim every id: FragmentId {
-    profile.count(id) == 0 or ids.count_of(id) == 0 or postings.of(id).size >= terms[at].commonness
+    profile.count(id) == 0
+      or ids.count_of(id) == 0
+      or postings.spec_all(id).size >= terms[at].commonness
   }
 }
 
@@ -148,9 +150,12 @@ proof fn only_common_ones_are_shared(
   limit: Int,
   postings: Postings,
 ) {
-  require every id in ids { profile.count(id) == 0 or postings.of(id).size >= limit }
+  require every id in ids {
+    profile.count(id) == 0 or postings.spec_all(id).size >= limit
+  }
+
   decreases ids.size
-  claim profile.shared(ids) <= commoner(ids, limit, postings)
+  claim profile.shared(ids) <= spec_count_common(ids, limit, postings)
 
   shared_by_steps(profile, ids)
   if ids.size > 0 {
@@ -241,7 +246,7 @@ proof fn one_more_term(
   spec (term, ids) = (terms[at], run_ids(forest, runs, run))
   spec (all, unread) = (most_shared(terms, ids), terms[at..].sum(later => later.count))
 
-  require all >= sieve.least, sieve.admits(all, runs.fewest(run))
+  require all >= sieve.least, sieve.spec_passes(all, runs.spec_smallest(run))
   require in_order(postings), cover_runs(postings, forest, runs, term.id, run, run + 1)
   require ends_the_small(term.id, postings, small, unread, sieve, runs, cores)
   require if cores is some(known) and is_first_shared(terms, at, ids) {
@@ -252,7 +257,13 @@ proof fn one_more_term(
 
   later_terms_add_their_counts(terms, at, ids)
   if all <= unread and small < postings.size and postings[small].run <= run {
-    bounds_pass_too(sieve, all, runs.fewest(run), unread, runs.fewest(postings[small].run))
+    bounds_pass_too(
+      sieve,
+      all,
+      runs.spec_smallest(run),
+      unread,
+      runs.spec_smallest(postings[small].run),
+    )
   }
 }
 
@@ -277,18 +288,20 @@ proof fn reached_runs_pass(
   require probe.reaches(forest, runs, run, max_distance)
 
   spec bound = probe.bound(forest, runs, run)
-  claim bound >= sieve.least and sieve.admits(bound, runs.fewest(run))
-  claim sieve.least <= forest.ids(runs.run(run)[0]).size < 2 * scale_of(runs.fewest(run))
-  claim sieve.admits(probe.profile.counts.values().sum(), runs.fewest(run))
+  claim bound >= sieve.least and sieve.spec_passes(bound, runs.spec_smallest(run))
+  claim sieve.least
+    <= forest.ids(runs.spec_members(run)[0]).size
+    < 2 * spec_scale_floor(runs.spec_smallest(run))
+  claim sieve.spec_passes(probe.profile.counts.values().sum(), runs.spec_smallest(run))
 
-  members = runs.run(run)
+  members = runs.spec_members(run)
   if members.find_where(node => probe.distance_to(forest, node) <= max_distance) is some(at) {
     ids = forest.ids(members[at])
     shared = probe.profile.shared(ids)
     shared_is_bounded(probe.profile, ids)
     all_ids_have_each(forest, members, at)
     matches_pass(sieve, probe.fragment_count, max_distance, shared, ids.size)
-    bounds_pass_too(sieve, shared, ids.size, bound, runs.fewest(run))
+    bounds_pass_too(sieve, shared, ids.size, bound, runs.spec_smallest(run))
   }
 }
 
@@ -305,10 +318,10 @@ spec fn Probe.is_in_range(
     if @reaches(forest, runs, run, max_distance) {
       bound = @bound(forest, runs, run)
       start <= run < end
-        and runs.run(run).size > 0
-        and forest.ids(runs.run(run)[0]).size >= sieve.least
+        and runs.spec_members(run).size > 0
+        and forest.ids(runs.spec_members(run)[0]).size >= sieve.least
         and bound >= sieve.least
-        and sieve.admits(bound, runs.fewest(run))
+        and sieve.spec_passes(bound, runs.spec_smallest(run))
     }
   }
 }
@@ -316,8 +329,8 @@ spec fn Probe.is_in_range(
 spec fn are_suitable(runs: Runs, sieve: Sieve, all: Int, start: Int, end: Int) -> Bool {
   0 <= start <= runs.size()
     and 0 <= end <= runs.size()
-    and (start == 0 or 2 * scale_of(runs.fewest(start - 1)) <= sieve.least)
-    and (end == runs.size() or not sieve.admits(all, runs.fewest(end)))
+    and (start == 0 or 2 * spec_scale_floor(runs.spec_smallest(start - 1)) <= sieve.least)
+    and (end == runs.size() or not sieve.spec_passes(all, runs.spec_smallest(end)))
 }
 
 proof fn reached_runs_are_in_range(
@@ -340,10 +353,10 @@ proof fn reached_runs_are_in_range(
     if probe.reaches(forest, runs, run, max_distance) {
       bound = probe.bound(forest, runs, run)
       start <= run < end
-        and runs.run(run).size > 0
-        and forest.ids(runs.run(run)[0]).size >= sieve.least
+        and runs.spec_members(run).size > 0
+        and forest.ids(runs.spec_members(run)[0]).size >= sieve.least
         and bound >= sieve.least
-        and sieve.admits(bound, runs.fewest(run))
+        and sieve.spec_passes(bound, runs.spec_smallest(run))
     }
   } by {
     reached_runs_pass(probe, forest, runs, run, sieve, max_distance)
@@ -366,7 +379,7 @@ spec fn most_counted(shared: Int, assumed: Int) -> Int {
 
 spec fn could_match(runs: Runs, run: Int, shared: Int, assumed: Int, sieve: Sieve) -> Bool {
   most = assumed + shared
-  shared > 0 and most >= sieve.least and sieve.admits(most, runs.fewest(run))
+  shared > 0 and most >= sieve.least and sieve.spec_passes(most, runs.spec_smallest(run))
 }
 
 // Whether each of these nodes was found, if it's an eligible match.
@@ -379,12 +392,12 @@ spec fn Probe.are_found(
   scope: read Scope?,
 ) -> Bool {
   every node in nodes {
-    not allows(scope, node) or @is_found(found, forest, node, max_distance)
+    not spec_is_in_scope(scope, node) or @is_found(found, forest, node, max_distance)
   }
 }
 
 spec fn Probe.is_found(self, found: [Near], forest: Forest, node: Int, max_distance: F64) -> Bool {
-  (any near in found { forest.top(near.subtree) == node })
+  (any near in found { forest.spec_node(near.subtree) == node })
     or not @matches_at(forest, node, max_distance)
 }
 
@@ -392,13 +405,13 @@ spec fn Probe.matches_at(self, forest: Forest, node: Int, max_distance: F64) -> 
   opaque
 
   any subtree: Subtree {
-    forest.top(subtree) == node and @matches(forest, subtree, max_distance)
+    forest.spec_node(subtree) == node and @matches(forest, subtree, max_distance)
   }
 }
 
 proof fn match_is_the_nodes(probe: Probe, forest: Forest, own: Subtree, max_distance: F64) {
-  require forest.owns(own)
-  claim if probe.matches_at(forest, forest.top(own), max_distance) {
+  require forest.spec_has(own)
+  claim if probe.matches_at(forest, forest.spec_node(own), max_distance) {
     probe.matches(forest, own, max_distance)
   }
 }
@@ -411,7 +424,7 @@ proof fn far_nodes_dont_match(probe: Probe, forest: Forest, node: Int, max_dista
 
 spec fn skips_node(skip: Skip?, runs: Runs, node: Int) -> Bool {
   any run in 0..runs.size() {
-    skips(skip, run) and any member in runs.run(run) { member == node }
+    skips(skip, run) and any member in runs.spec_members(run) { member == node }
   }
 }
 
@@ -424,8 +437,8 @@ proof fn other_trees_arent_skipped(
 ) {
   require skip.strips.are_for(forest, runs, min_size, scope)
   claim every subtree: Subtree {
-    top = forest.top(subtree)
-    if forest.owns(subtree) and subtree.size >= min_size and allows(scope, top) {
+    top = forest.spec_node(subtree)
+    if forest.spec_has(subtree) and subtree.size >= min_size and spec_is_in_scope(scope, top) {
       subtree.tree == skip.tree or not skips_node(skip, runs, top)
     }
   }
@@ -447,19 +460,20 @@ proof fn all_are_found(
   }
 
   require every run in candidates {
-    probe.are_found(found, forest, runs.run(run), max_distance, scope)
+    probe.are_found(found, forest, runs.spec_members(run), max_distance, scope)
   }
 
   claim every subtree: Subtree {
     if probe.matches(forest, subtree, max_distance)
-        and allows(scope, forest.top(subtree))
-        and runs.has(forest.top(subtree)) {
-      skips_node(skip, runs, forest.top(subtree)) or any near in found { near.subtree == subtree }
+        and spec_is_in_scope(scope, forest.spec_node(subtree))
+        and runs.has(forest.spec_node(subtree)) {
+      skips_node(skip, runs, forest.spec_node(subtree))
+        or any near in found { near.subtree == subtree }
     }
   } by {
-    node = forest.top(subtree)
+    node = forest.spec_node(subtree)
     prove every run in 0..runs.size() {
-      if any member in runs.run(run) { member == node } {
+      if any member in runs.spec_members(run) { member == node } {
         skips(skip, run) or probe.is_found(found, forest, node, max_distance)
       }
     }
@@ -471,11 +485,11 @@ spec fn Probe.is_joint(self, forest: Forest, nested: [u32], across_trees: Bool) 
     and (every node in nested { @profile.has_all(forest.ids(node)) })
     and @fragment_count == forest.ids(nested[nested.size - 1]).size
     and @source is some(source)
-    and forest.owns(source)
+    and forest.spec_has(source)
     and if across_trees {
       source.tree == forest.home(nested[nested.size - 1]) and source.position == 0
     } else {
-      forest.top(source) == nested[nested.size - 1]
+      forest.spec_node(source) == nested[nested.size - 1]
     }
 }
 
@@ -496,7 +510,7 @@ proof fn joint_probe_finds_copies(
       any subtree: Subtree {
         probe.matches(forest, subtree, loosened(max_distance))
           and subtree.size >= min_size
-          and allows(scope, forest.top(subtree))
+          and spec_is_in_scope(scope, forest.spec_node(subtree))
           and if across_trees { subtree.tree != tree }
       }
     }
@@ -504,8 +518,8 @@ proof fn joint_probe_finds_copies(
     homes_are_the_trees(forest)
     descendants_share_a_home(forest, node, nested[nested.size - 1])
     prove every subtree: Subtree {
-      if forest.owns(subtree)
-          and forest.are_copies(node, forest.top(subtree), max_distance)
+      if forest.spec_has(subtree)
+          and forest.are_copies(node, forest.spec_node(subtree), max_distance)
           and not (across_trees and subtree.tree == tree) {
         probe.matches(forest, subtree, loosened(max_distance))
       }
@@ -514,7 +528,9 @@ proof fn joint_probe_finds_copies(
     }
 
     prove every other in 0..forest.size() {
-      any subtree: Subtree { forest.owns(subtree) and forest.top(subtree) == other }
+      any subtree: Subtree {
+        forest.spec_has(subtree) and forest.spec_node(subtree) == other
+      }
     } by {
       node_has_a_subtree(forest, other)
     }
@@ -530,12 +546,14 @@ proof fn joint_probe_finds_a_copy(
   max_distance: Distance,
   across_trees: Bool,
 ) {
-  require probe.is_joint(forest, nested, across_trees), 0 <= at < nested.size, forest.owns(other)
+  require probe.is_joint(forest, nested, across_trees),
+    0 <= at < nested.size,
+    forest.spec_has(other)
   require if across_trees { other.tree != forest.home(nested[nested.size - 1]) }
-  require forest.are_copies(nested[at], forest.top(other), max_distance)
+  require forest.are_copies(nested[at], forest.spec_node(other), max_distance)
   claim probe.matches(forest, other, loosened(max_distance))
 
-  (own, theirs) = (forest.ids(nested[at]), forest.ids(forest.top(other)))
+  (own, theirs) = (forest.ids(nested[at]), forest.ids(forest.spec_node(other)))
   shared_is_common_of_ids(probe.profile, own, theirs)
   shared_is_bounded(probe.profile, theirs)
   closer_is_within_loosened(
@@ -554,19 +572,19 @@ pub proof fn own_probe_finds_copies(
   source: Subtree,
   max_distance: F64,
 ) {
-  require forest.owns(source), probe.is_of(forest, source)
+  require forest.spec_has(source), probe.is_of(forest, source)
 
-  spec node = forest.top(source)
+  spec node = forest.spec_node(source)
   claim every other: Subtree {
-    if forest.owns(other) {
+    if forest.spec_has(other) {
       probe.matches(forest, other, max_distance)
-          == forest.are_copies(node, forest.top(other), max_distance)
+          == forest.are_copies(node, forest.spec_node(other), max_distance)
         and identical(
-          probe.distance_to(forest, forest.top(other)),
-          distance_between(forest.ids(node), forest.ids(forest.top(other))),
+          probe.distance_to(forest, forest.spec_node(other)),
+          distance_between(forest.ids(node), forest.ids(forest.spec_node(other))),
         )
     }
   } by {
-    shared_is_common_of_ids(probe.profile, forest.ids(node), forest.ids(forest.top(other)))
+    shared_is_common_of_ids(probe.profile, forest.ids(node), forest.ids(forest.spec_node(other)))
   }
 }

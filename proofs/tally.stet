@@ -59,12 +59,12 @@ pub proof fn grows_outward(forest: Forest, members: [u32], at: Int, start: Int, 
   require if at + 1 == members.size {
     start == members[at] and end == start
   } else {
-    start == members[at + 1] and end == forest.past(start)
+    start == members[at + 1] and end == forest.spec_end(start)
   }
 
   spec node = Int(members[at])
-  claim forest.inner_ids(node, forest.past(node))
+  claim forest.inner_ids(node, forest.spec_end(node))
     == forest.inner_ids(node, start)
       + forest.inner_ids(start, end)
-      + forest.inner_ids(end, forest.past(node))
+      + forest.inner_ids(end, forest.spec_end(node))
 }
