@@ -2,8 +2,9 @@
 
 pub module
 
-// rules.stet defines the words that this file's claims use.
-part rules, proofs/lookalike
+// This file has just the public calls. Their private steps are in arguments.stet and answers.stet,
+// and rules.stet defines the words that their claims use.
+part arguments, answers, rules, proofs/lookalike
 
 import ./families { Asked, Group, are_in_turn, groups, has_node, is_left_out }
 import ./forest { Forest, homes_are_the_trees, max_nodes, subtrees_are_the_trees, trees_are_kept }
@@ -149,12 +150,6 @@ pub fn Index.path(self, subtree: Subtree) -> List<Int> {
   @forest.path(@forest.node(subtree))
 }
 
-fn Index.check_is_own(self, subtree: Subtree) {
-  claim @has(subtree) and @forest.spec_has(subtree)
-
-  if not @forest.has(subtree) { panic("the subtree is from another index") }
-}
-
 // Works out which subtrees are eligible, for any number of later searches. `verdict_on` is given a
 // subtree and its root's label. It's called once for each, by tree and then in preorder, but never
 // inside one that it has shut out. Its failure is passed on.
@@ -172,13 +167,6 @@ pub fn Index.scope<Label: Key + Copy + Owned, E>(
   proof tree_sizes_are_right(self)
   proof ancestry_is_right(self)
   Scope.of(@forest, @dictionary, verdict_on, @trees)
-}
-
-fn Index.check_fits(self, scope: read Scope?) {
-  claim @suits(scope) and @lines_up_with(scope)
-
-  proof tree_sizes_are_right(self)
-  if scope is some(given) and not given.fits(@forest) { panic("the scope is from another index") }
 }
 
 // What to search for: any tree, or a subtree of the index. A subtree doesn't match itself, its
@@ -237,10 +225,6 @@ pub fn Index.within(
   hits.map(hit => @explain(hit, target))
 }
 
-// Narrow searches are much cheaper, so they're tried first. The last of these admits every subtree
-// that shares a fragment.
-const widening_distances: List<Distance> = [0.1, 0.25, 0.5, 0.75, 1.0 - F64.epsilon()]
-
 // Returns the `count` nearest subtrees that don't overlap each other, nearest first. There are
 // fewer if too few share any fragment with the query. With a scope, only eligible subtrees count.
 pub fn Index.nearest(
@@ -276,46 +260,21 @@ pub fn Index.nearest(
   hits.map(hit => @explain(hit, target))
 }
 
-fn Index.nearest_hits(
-  self,
-  probe: Probe,
-  count: Size,
-  scope: read Scope?,
-  query: ProofOnly<Query<Label>>,
-) -> List<Hit> {
-  proved require @is_probe_for(probe, query) and @lines_up_with(scope)
-  claim @are_nearest_within(result, query, count, 1.0 - F64.epsilon(), scope)
-
-  var searcher = @searcher(), nearest = List<Hit>()
-  for at, max_distance in widening_distances {
-    invariant if at == 0 {
-      nearest.is_empty()
-    } else {
-      @are_nearest_within(nearest, query, count, widening_distances[at - 1], scope)
-    }
-
-    if nearest.size == count { break }
-    proof matches_are_right(self, probe, query, max_distance)
-    nearest = nearest_apart(searcher.hits(probe, max_distance, scope), count)
-    prove @are_nearest_within(nearest, query, count, max_distance, scope)
-  }
-
-  nearest
-}
-
-// A subtree and its near copies. The copies are what a search for the center finds, so their
-// distances and unshared fragments are measured from it.
+// A subtree, called the center, and the near copies that `Index.families` lists for it, nearest
+// first. Their distances and unshared fragments are measured from the center.
 pub data Family<Label: Owned> { center: Subtree, copies: List<Match<Label>> }
 
 // Returns the families of near copies, largest center first, among the subtrees that have at least
-// `min_size` nodes. No center is in or inside another family, and every subtree that has a near
-// copy is in or inside some family. With a scope, only eligible subtrees count.
+// `min_size` nodes. A center's copies are the outermost subtrees that are within `max_distance` of
+// it and don't overlap it. No center is in or inside another family, and every subtree that has a
+// near copy is in or inside some family. With a scope, only eligible subtrees count.
 //
 // A focus lists trees by number. Only their subtrees are tried as centers, so only they are sure to
 // be covered. Copies still come from every tree, and may be larger than their center.
 //
 // With `across_trees`, a subtree is a center, or is sure to be covered, only if it has a near copy
-// in another tree. A family still lists the copies in its center's own tree.
+// in another tree. A family lists the copies in its center's own tree too, but leaves out one
+// that's around an earlier family's center. Any copies inside that one are listed instead.
 pub fn Index.families(
   self,
   max_distance: Distance,
@@ -356,151 +315,6 @@ pub fn Index.families(
   proof families_are_right(self, asked, focus, found, all)
   proof copies_are_measured(self, asked, found)
   all
-}
-
-fn Index.check_has_trees(self, focus: [Int]?) {
-  claim @has_trees(focus)
-
-  numbers = focus else return
-  for number in numbers {
-    if not 0 <= number < @forest.roots.size {
-      panic("the focus names a tree that isn't in the index")
-    }
-  }
-}
-
-fn Index.family(self, group: Group) -> Family<Label> {
-  claim is_made_from(result, group)
-  claim every at, found in result.copies {
-    if @is_measured(group.copies[at], :subtree(group.center)) {
-      @is_explained(found, :subtree(group.center))
-    }
-  }
-
-  target = @own_target(group.center)
-  Family { center: group.center, copies: group.copies.map(hit => @explain(hit, target)) }
-}
-
-fn Index.searcher(self) -> Searcher {
-  claim identical(result.forest, @forest) and result.runs.cover(@forest, 0, none)
-
-  Searcher.new(@forest, @runs, @postings)
-}
-
-// A query in the index's terms. No subtree of the index has any of its `unknown` fragments.
-type Target<Label: Owned> {
-  probe: Probe,
-  unknown: List<Unshared<Label>>,
-  query: ProofOnly<Query<Label>>,
-}
-
-fn Index.target(self, query: Query<Label>) -> Target<Label> {
-  claim if succeeds { @is_target_for(result, query) }
-  claim fails == @is_too_large(query)
-
-  match query {
-    :tree(outside) => @outside_target(outside)
-    :subtree(own) => @own_target(own)
-  }
-}
-
-fn Index.own_target(self, query: Subtree) -> Target<Label> {
-  claim @is_target_for(result, :subtree(query))
-
-  @check_is_own(query)
-  probe = Probe.of(@forest, query)
-  proof own_probe_is_right(self, probe, query)
-  proof subtree_has_ids(self, query, probe.profile)
-  Target { probe, unknown: [], query: proof_only(:subtree(query)) }
-}
-
-// The query gets a dictionary of its own, so that a search doesn't change the index.
-fn Index.outside_target(self, query: Tree<Label>) -> Target<Label> {
-  claim if succeeds { @is_target_for(result, :tree(query)) }
-  claim fails == @is_too_large(:tree(query))
-
-  var own = Dictionary<Label>.new(@dictionary.shape), alone = Forest.new()
-  root = alone.add(query, edit own)
-  counted = alone.profile(root)
-  proof whole_tree_is_right(alone, own, 0, query, root, counted)
-  proof meanings_are_distinct(@dictionary)
-  proof meanings_are_distinct(own)
-  spec (all, from, to) = (grams(query, 0, own.shape), own.meanings(), @dictionary.meanings())
-
-  var known = Profile.new(), unknown = List<Unshared<Label>>()
-  for own_id, count in counted.counts {
-    invariant has_only_true_counts(known, to, all)
-    invariant every done, _ in counted.counts {
-      _rest.has(done) or is_translated(from, done, known, to)
-    }
-
-    invariant are_differences(unknown, all, [], @dictionary.shape)
-    invariant every item in unknown {
-      not has_id(to, item.gram()) and any id: u32 {
-        id < from.size and identical(from[id], item.gram()) and not _rest.has(id)
-      }
-    }
-
-    invariant every done, _ in counted.counts {
-      _rest.has(done)
-        or (done < from.size and (has_id(to, from[done]) or is_listed(unknown, from[done])))
-    }
-
-    found = own.fragment(own_id)
-    match @dictionary.find(found) {
-      some(id) => known.set(id, count)
-      none => unknown.push(Unshared { fragment: found, count })
-    }
-  }
-
-  proof translation_is_whole(counted, from, known, to, all)
-  proof unknown_are_all(unknown, counted, from, all, @dictionary)
-  probe = Probe { profile: known, fragment_count: alone.fragment_count(root) }
-  Target { probe, unknown, query: proof_only(:tree(query)) }
-}
-
-fn Index.explain(self, hit: Hit, target: Target<Label>) -> Match<Label> {
-  spec query = target.query
-
-  claim result.subtree == hit.subtree and identical(result.distance, hit.distance)
-  claim if @is_measured(hit, query) and @is_target_for(target, query) {
-    @is_explained(result, query)
-  }
-
-  // Counting an exact copy's fragments would take time for its whole size, to report none of them.
-  if hit.distance == 0.0 {
-    same = Match<Label> { subtree: hit.subtree, distance: hit.distance, missing: [], extra: [] }
-    proof if @is_measured(hit, query) and @is_target_for(target, query) {
-      nothing_is_unshared_at_zero(self, target.probe, query, same)
-    }
-
-    return same
-  }
-
-  found = @forest.profile(@forest.node(hit.subtree))
-  missing = surplus(target.probe.profile, found, @dictionary)
-  extra = surplus(found, target.probe.profile, @dictionary)
-  proof if @has(hit.subtree) and @is_target_for(target, query) {
-    (wanted, theirs) = (@query_grams(query), @grams(hit.subtree))
-    subtree_has_ids(self, hit.subtree, found)
-    known_surplus_is_right(extra, found, target.probe.profile, theirs, wanted, @dictionary)
-    parts_make_a_surplus(missing, target.unknown, wanted, theirs, @dictionary)
-  }
-
-  Match { subtree: hit.subtree, distance: hit.distance, missing: missing + target.unknown, extra }
-}
-
-fn surplus<Label: Key + Copy + Owned>(
-  more: Profile,
-  fewer: Profile,
-  dictionary: Dictionary<Label>,
-) -> List<Unshared<Label>> {
-  claim is_surplus_of_ids(result, more, fewer, dictionary)
-
-  counts = more.surplus(fewer)
-  listed = counts.map((id, count) => Unshared { fragment: dictionary.fragment(id), count })
-  proof counts_are_spelled_out(listed, counts, more, fewer, dictionary)
-  listed
 }
 
 // No two matches have a node in common.
