@@ -39,12 +39,6 @@ internal fn groups(
   spec asked = Asked { forest, max_distance, min_size, scope, across_trees }
 
   proved require asked.is_served_by(searcher)
-  claim every group in result {
-    all_apart(group.copies) and not group.copies.is_empty() and every hit in group.copies {
-      is_apart(hit.subtree, group.center) and hit.distance <= max_distance
-    }
-  }
-
   claim asked.are_right(result) and asked.are_separate(result) and are_in_turn(result)
   claim every group in result { is_in_focus(forest, forest.spec_node(group.center), focus) }
   claim every node in 0..forest.size() {

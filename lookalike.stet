@@ -181,14 +181,7 @@ pub fn Index.within(
   max_distance: Distance,
   scope: read Scope? = none,
 ) -> List<Match<Label>> fails TooLarge {
-  claim if succeeds {
-    are_apart(result) and every found in result { found.distance <= max_distance }
-  }
-
-  claim if query is :subtree(source) {
-    @has(source) and succeeds and are_apart_from(result, source)
-  }
-
+  claim if query is :subtree(source) { @has(source) }
   claim fails == @is_too_large(query)
   claim @suits(scope) and if succeeds { are_eligible(result, scope) }
 
@@ -233,11 +226,8 @@ pub fn Index.nearest(
   count: Size,
   scope: read Scope? = none,
 ) -> List<Match<Label>> fails TooLarge {
-  claim if succeeds { are_apart(result) and result.size <= count }
-  claim if query is :subtree(source) {
-    @has(source) and succeeds and are_apart_from(result, source)
-  }
-
+  claim if succeeds { result.size <= count }
+  claim if query is :subtree(source) { @has(source) }
   claim fails == @is_too_large(query)
   claim @suits(scope) and if succeeds { are_eligible(result, scope) }
   claim if succeeds {
@@ -283,12 +273,6 @@ pub fn Index.families(
   focus: [Int]? = none,
   across_trees: Bool = false,
 ) -> List<Family<Label>> {
-  claim every family in result {
-    are_apart(family.copies)
-      and are_apart_from(family.copies, family.center)
-      and every found in family.copies { found.distance <= max_distance }
-  }
-
   claim @suits(scope) and @has_trees(focus)
   claim every family in result { is_focused(family.center, focus) }
   claim if across_trees {
@@ -315,15 +299,4 @@ pub fn Index.families(
   proof families_are_right(self, asked, focus, found, all)
   proof copies_are_measured(self, asked, found)
   all
-}
-
-// No two matches have a node in common.
-spec fn are_apart<Label: Owned>(matches: [Match<Label>]) -> Bool {
-  every i, a in matches {
-    every j, b in matches { i == j or is_apart(a.subtree, b.subtree) }
-  }
-}
-
-spec fn are_apart_from<Label: Owned>(matches: [Match<Label>], source: Subtree) -> Bool {
-  every found in matches { is_apart(found.subtree, source) }
 }

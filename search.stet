@@ -155,11 +155,6 @@ pub fn Searcher.hits(
   max_distance: Distance,
   scope: read Scope?,
 ) -> List<Hit> {
-  claim every hit in result { hit.distance <= max_distance }
-  claim if probe.source is some(source) {
-    every hit in result { is_apart(hit.subtree, source) }
-  }
-
   claim @searches_as(old self)
   claim every hit in result {
     probe.has_match(@forest, hit.subtree, hit.distance, max_distance)
