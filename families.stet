@@ -6,13 +6,14 @@ import ./fingerprints { Fingerprints }
 import ./forest { Forest, Node, homes_are_the_trees, node_has_a_subtree, trees_are_apart }
 import ./grams { common_is_symmetric, distance_between }
 import ./postings { Postings }
+import ./probe { Probe, own_probe_finds_copies }
 import ./profile { Distance }
 import ./runs { Runs, push_rest_of_run, run_from_is_a_run }
 import ./scope {
   Scope, focused_nodes, has_copy, is_in_focus, is_in_scope, qualifies, spec_is_in_scope,
   spec_qualifies,
 }
-import ./search { Probe, Searcher, own_probe_finds_copies }
+import ./search { Searcher }
 import ./strips { Strips }
 import ./subtree { Hit, Subtree, all_apart, is_apart, is_nearest_first, outermost }
 import ./twins { Twins }

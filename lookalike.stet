@@ -16,10 +16,11 @@ import ./grams {
   the_same_grams_are_at_zero,
 }
 import ./postings { Postings }
+import ./probe { Probe }
 import ./profile { Profile, common_ids_are_common_grams, ids_count_as_grams, shared_is_common }
 import ./runs { Runs }
 import ./scope as scopes { has_verdict, is_in_focus, spec_is_in_scope }
-import ./search { Probe, Searcher }
+import ./search { Searcher }
 import ./subtree {
   Hit, all_apart, is_apart, is_nearest_first, is_outdone, nearest_apart, outermost,
 }

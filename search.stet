@@ -7,106 +7,21 @@ part proofs/search
 import ./cores { Cores, is_outside_core, leaves_little, spec_count_common }
 import ./forest {
   Forest, all_ids_have_each, descendants_share_a_home, homes_are_the_trees, node_has_a_subtree,
-  subtree_is_inside,
 }
 import ./fragment { FragmentId }
-import ./grams { common, distance_between, unshared_part }
-import ./postings { Posting, Postings, count_in_run, cover_runs, in_order }
-import ./profile {
-  Distance, Profile, distance, shared_by_steps, shared_is_bounded, shared_is_common_of_ids,
-}
-import ./runs { RunId, Runs, is_stretch, scale_floor, scales_are_in_order, spec_scale_floor }
+import ./grams { common }
+import ./postings { Posting, Postings, cover_runs, in_order }
+import ./probe { Near, Probe, are_matches }
+import ./profile { Distance, Profile, shared_by_steps, shared_is_bounded, shared_is_common_of_ids }
+import ./runs { RunId, Runs, is_stretch, scale_floor, spec_scale_floor }
 import ./scope { Scope, has_copy, is_in_scope, spec_is_in_scope }
 import ./sieve {
-  FragmentCount, Sieve, bounds_pass_too, closer_is_within_loosened, loosened,
-  match_makes_up_the_rest, matches_pass,
+  Sieve, bounds_pass_too, closer_is_within_loosened, loosened, match_makes_up_the_rest,
+  matches_pass,
 }
 import ./strips { Skip, Strips, skip_of, skips }
-import ./subtree { Hit, Subtree, is_apart }
+import ./subtree { Hit, Subtree }
 import ./tally { Tally }
-import ./twins { Twins }
-
-// What a search looks for. The fragment count includes those that the forest doesn't have, which
-// the profile leaves out. If the query is in the forest, nothing that overlaps its `source`
-// matches.
-pub data Probe { profile: Profile, fragment_count: FragmentCount, source: Subtree? = none }
-
-pub spec fn Probe.distance_to(self, forest: Forest, node: Int) -> F64 {
-  ids = forest.ids(node)
-  unshared_part(@profile.shared(ids), @fragment_count + ids.size)
-}
-
-// Whether a search should find a subtree.
-pub spec fn Probe.matches(self, forest: Forest, subtree: Subtree, max_distance: F64) -> Bool {
-  forest.spec_has(subtree)
-    and @distance_to(forest, forest.spec_node(subtree)) <= max_distance
-    and if @source is some(source) { is_apart(subtree, source) }
-}
-
-// Whether a subtree should be found, and this is its distance.
-pub spec fn Probe.has_match(
-  self,
-  forest: Forest,
-  subtree: Subtree,
-  apart: F64,
-  max_distance: F64,
-) -> Bool {
-  @matches(forest, subtree, max_distance)
-    and identical(apart, @distance_to(forest, forest.spec_node(subtree)))
-}
-
-pub spec fn Probe.is_of(self, forest: Forest, source: Subtree) -> Bool {
-  ids = forest.ids(forest.spec_node(source))
-  @profile.counts_all(ids) and @fragment_count == ids.size and @source == source
-}
-
-pub fn Probe.of(forest: Forest, source: Subtree) -> Probe {
-  claim result.is_of(forest, source)
-
-  node = forest.node(source)
-  Probe { profile: forest.profile(node), fragment_count: forest.fragment_count(node), source }
-}
-
-// Returns those of some subtrees that are near enough. It needs no postings, and measures just one
-// of any that are identical.
-internal fn Probe.hits_among(
-  self,
-  forest: Forest,
-  edit twins: Twins,
-  nodes: [Int],
-  max_distance: Distance,
-) -> List<Hit> {
-  proved require every node in nodes { 0 <= node < forest.size() }
-  proved require identical(twins.forest, forest)
-  claim identical(twins.forest, forest)
-  claim every hit in result { @has_match(forest, hit.subtree, hit.distance, max_distance) }
-  claim every hit in result { nodes.has(forest.spec_node(hit.subtree)) }
-  claim every subtree: Subtree {
-    if @matches(forest, subtree, max_distance) and nodes.has(forest.spec_node(subtree)) {
-      any hit in result { hit.subtree == subtree }
-    }
-  }
-
-  var found = List<Near>(), shared_by_twin = Map<Int, Int>()
-  for at, node in nodes {
-    invariant every twin, shared in shared_by_twin { shared == @profile.shared(forest.ids(twin)) }
-    invariant every done in nodes[..at] { @is_found(found, forest, done, max_distance) }
-    invariant are_matches(found, self, forest, max_distance)
-    invariant every near in found { nodes.has(forest.spec_node(near.subtree)) }
-
-    twin = twins.first(node)
-    shared = shared_by_twin.get_or_insert_by(twin, () => @shared_with(forest, twin))
-    if @judge(forest, node, shared, max_distance) is some(near) { found.push(near) }
-  }
-
-  found.map(near => Hit { subtree: near.subtree, distance: near.distance })
-}
-
-fn Probe.shared_with(self, forest: Forest, node: Int) -> Int {
-  claim result == @profile.shared(forest.ids(node))
-
-  @profile.shared_with(forest.profile(node))
-}
 
 // Holds the scratch space for a series of searches. It's all zeros between them. `work` counts
 // the postings that they've had to read, and roughly the fragments that they've measured.
@@ -289,9 +204,6 @@ fn Searcher.estimate_turned_up(
 // A search that turns up nothing costs about as much as measuring this many runs.
 const runs_per_search = 16
 
-// Unlike a Hit's, this distance can be negative, since `may_have_copy` understates a probe's count.
-data Near { subtree: Subtree, distance: F64 }
-
 fn Searcher.near(
   edit self,
   probe: Probe,
@@ -315,7 +227,7 @@ fn Searcher.near(
   @tally.load(probe.profile)
   for done, run in candidates {
     invariant every other in candidates[..done] {
-      probe.are_found(found, @forest, @runs.spec_members(other), max_distance, scope)
+      are_found(probe, found, @forest, @runs.spec_members(other), max_distance, scope)
     }
 
     invariant @tally.is_loaded_with(probe.profile)
@@ -329,7 +241,7 @@ fn Searcher.near(
     spec before = found
     for at, node in members {
       invariant before.is_prefix_of(found)
-        and probe.are_found(found, @forest, members[..at], max_distance, scope)
+        and are_found(probe, found, @forest, members[..at], max_distance, scope)
       invariant are_matches(found, probe, @forest, max_distance)
       invariant are_allowed(found, @forest, scope)
 
@@ -341,38 +253,6 @@ fn Searcher.near(
   @tally.unload(probe.profile)
   proof all_are_found(probe, @forest, @runs, candidates, found, max_distance, scope, skip)
   found
-}
-
-// Returns a subtree and its distance, if it's a match.
-inline fn Probe.judge(
-  self,
-  forest: Forest,
-  node: Int,
-  shared: Int,
-  max_distance: Distance,
-) -> Near? {
-  proved require 0 <= node < forest.size() and shared == @profile.shared(forest.ids(node))
-  claim match result {
-    some(near) => forest.spec_node(near.subtree) == node
-      and @has_match(forest, near.subtree, near.distance, max_distance)
-    none => not @matches_at(forest, node, max_distance)
-  }
-
-  proof far_nodes_dont_match(self, forest, node, max_distance)
-  proof subtree_is_inside(forest, node)
-  proof shared_is_bounded(@profile, forest.ids(node))
-  apart = distance(shared, @fragment_count + forest.fragment_count(node))
-  if apart > max_distance { return none }
-  subtree = forest.subtree(node)
-  proof match_is_the_nodes(self, forest, subtree, max_distance)
-  if @source is some(source) and subtree.overlaps(source) { return none }
-  Near { subtree, distance: apart }
-}
-
-spec fn are_matches(found: [Near], probe: Probe, forest: Forest, max_distance: F64) -> Bool {
-  every near in found {
-    probe.has_match(forest, near.subtree, near.distance, max_distance)
-  }
 }
 
 spec fn are_allowed(found: [Near], forest: Forest, scope: read Scope?) -> Bool {
@@ -391,7 +271,7 @@ fn Searcher.candidates(
 ) -> List<RunId> {
   claim identical(self, Searcher { ..old self, shared_by_run: @shared_by_run, work: @work })
   claim every run in 0..@runs.size() {
-    if probe.reaches(@forest, @runs, run, max_distance) { skips(skip, run) or result.has(run) }
+    if reaches(probe, @forest, @runs, run, max_distance) { skips(skip, run) or result.has(run) }
   }
 
   if skip is some(own) and own.is_everything() { return [] }
@@ -410,7 +290,7 @@ fn Searcher.candidates(
     invariant assumed >= 0 and lists_all(touched, @shared_by_run)
     invariant unread == terms[at..].sum(later => later.count)
     invariant every run in start..end {
-      if probe.reaches(@forest, @runs, run, max_distance) and not skips(skip, run) {
+      if reaches(probe, @forest, @runs, run, max_distance) and not skips(skip, run) {
         most_shared(terms[..at], run_ids(@forest, @runs, run))
           <= most_counted(shared_at(@shared_by_run, run), assumed)
       }

@@ -11,12 +11,12 @@ spec fn run_ids(forest: Forest, runs: Runs, run: Int) -> List<FragmentId> {
 }
 
 // The most that any subtree of a run shares with a probe.
-spec fn Probe.bound(self, forest: Forest, runs: Runs, run: Int) -> Int {
-  @profile.shared(run_ids(forest, runs, run))
+spec fn most_in_run(probe: Probe, forest: Forest, runs: Runs, run: Int) -> Int {
+  probe.profile.shared(run_ids(forest, runs, run))
 }
 
-spec fn Probe.reaches(self, forest: Forest, runs: Runs, run: Int, max_distance: F64) -> Bool {
-  any node in runs.spec_members(run) { @distance_to(forest, node) <= max_distance }
+spec fn reaches(probe: Probe, forest: Forest, runs: Runs, run: Int, max_distance: F64) -> Bool {
+  any node in runs.spec_members(run) { probe.distance_to(forest, node) <= max_distance }
 }
 
 proof fn terms_are_the_profile(terms: [Term], profile: Profile, fragments: [FragmentId]) {
@@ -85,7 +85,7 @@ proof fn rarest_shared_is_in_core(
 
   require cores.are_for(forest, runs, postings), are_rarest_first(terms, probe.profile, postings)
   require sieve.is_for(probe.fragment_count, max_distance),
-    probe.reaches(forest, runs, run, max_distance)
+    reaches(probe, forest, runs, run, max_distance)
   require most_shared(terms, ids) == probe.profile.shared(ids)
 
   claim not (is_first_shared(terms, at, ids)
@@ -207,7 +207,7 @@ proof fn matches_turn_up(
   require if cores is some(known) { known.are_for(forest, runs, postings) }
   require are_rarest_first(terms, probe.profile, postings)
   require every run in 0..runs.size() {
-    most_shared(terms, run_ids(forest, runs, run)) == probe.bound(forest, runs, run)
+    most_shared(terms, run_ids(forest, runs, run)) == most_in_run(probe, forest, runs, run)
   }
 
   require sieve.is_for(probe.fragment_count, max_distance)
@@ -215,7 +215,7 @@ proof fn matches_turn_up(
   require ends_the_small(id, suitable, small, unread, sieve, runs, cores)
 
   claim every run in start..end {
-    if probe.reaches(forest, runs, run, max_distance) {
+    if reaches(probe, forest, runs, run, max_distance) {
       is_next_term(terms, at, suitable, small, run, run_ids(forest, runs, run))
     }
   } by {
@@ -285,9 +285,9 @@ proof fn reached_runs_pass(
   require runs.are_in(forest),
     0 <= run < runs.size(),
     sieve.is_for(probe.fragment_count, max_distance)
-  require probe.reaches(forest, runs, run, max_distance)
+  require reaches(probe, forest, runs, run, max_distance)
 
-  spec bound = probe.bound(forest, runs, run)
+  spec bound = most_in_run(probe, forest, runs, run)
   claim bound >= sieve.least and sieve.spec_passes(bound, runs.spec_smallest(run))
   claim sieve.least
     <= forest.ids(runs.spec_members(run)[0]).size
@@ -305,8 +305,8 @@ proof fn reached_runs_pass(
   }
 }
 
-spec fn Probe.is_in_range(
-  self,
+spec fn is_in_range(
+  probe: Probe,
   forest: Forest,
   runs: Runs,
   sieve: Sieve,
@@ -315,8 +315,8 @@ spec fn Probe.is_in_range(
   max_distance: F64,
 ) -> Bool {
   every run in 0..runs.size() {
-    if @reaches(forest, runs, run, max_distance) {
-      bound = @bound(forest, runs, run)
+    if reaches(probe, forest, runs, run, max_distance) {
+      bound = most_in_run(probe, forest, runs, run)
       start <= run < end
         and runs.spec_members(run).size > 0
         and forest.ids(runs.spec_members(run)[0]).size >= sieve.least
@@ -347,11 +347,11 @@ proof fn reached_runs_are_in_range(
   require runs.are_in(forest), sieve.is_for(probe.fragment_count, max_distance)
   require are_suitable(runs, sieve, all, start, end)
 
-  claim probe.is_in_range(forest, runs, sieve, start, end, max_distance)
+  claim is_in_range(probe, forest, runs, sieve, start, end, max_distance)
 
   prove every run in 0..runs.size() {
-    if probe.reaches(forest, runs, run, max_distance) {
-      bound = probe.bound(forest, runs, run)
+    if reaches(probe, forest, runs, run, max_distance) {
+      bound = most_in_run(probe, forest, runs, run)
       start <= run < end
         and runs.spec_members(run).size > 0
         and forest.ids(runs.spec_members(run)[0]).size >= sieve.least
@@ -383,8 +383,8 @@ spec fn could_match(runs: Runs, run: Int, shared: Int, assumed: Int, sieve: Siev
 }
 
 // Whether each of these nodes was found, if it's an eligible match.
-spec fn Probe.are_found(
-  self,
+spec fn are_found(
+  probe: Probe,
   found: [Near],
   forest: Forest,
   nodes: [u32],
@@ -392,33 +392,7 @@ spec fn Probe.are_found(
   scope: read Scope?,
 ) -> Bool {
   every node in nodes {
-    not spec_is_in_scope(scope, node) or @is_found(found, forest, node, max_distance)
-  }
-}
-
-spec fn Probe.is_found(self, found: [Near], forest: Forest, node: Int, max_distance: F64) -> Bool {
-  (any near in found { forest.spec_node(near.subtree) == node })
-    or not @matches_at(forest, node, max_distance)
-}
-
-spec fn Probe.matches_at(self, forest: Forest, node: Int, max_distance: F64) -> Bool {
-  opaque
-
-  any subtree: Subtree {
-    forest.spec_node(subtree) == node and @matches(forest, subtree, max_distance)
-  }
-}
-
-proof fn match_is_the_nodes(probe: Probe, forest: Forest, own: Subtree, max_distance: F64) {
-  require forest.spec_has(own)
-  claim if probe.matches_at(forest, forest.spec_node(own), max_distance) {
-    probe.matches(forest, own, max_distance)
-  }
-}
-
-proof fn far_nodes_dont_match(probe: Probe, forest: Forest, node: Int, max_distance: F64) {
-  claim if probe.matches_at(forest, node, max_distance) {
-    probe.distance_to(forest, node) <= max_distance
+    not spec_is_in_scope(scope, node) or probe.is_found(found, forest, node, max_distance)
   }
 }
 
@@ -456,11 +430,11 @@ proof fn all_are_found(
 ) {
   require runs.are_in(forest), are_matches(found, probe, forest, max_distance)
   require every run in 0..runs.size() {
-    if probe.reaches(forest, runs, run, max_distance) { skips(skip, run) or candidates.has(run) }
+    if reaches(probe, forest, runs, run, max_distance) { skips(skip, run) or candidates.has(run) }
   }
 
   require every run in candidates {
-    probe.are_found(found, forest, runs.spec_members(run), max_distance, scope)
+    are_found(probe, found, forest, runs.spec_members(run), max_distance, scope)
   }
 
   claim every subtree: Subtree {
@@ -480,11 +454,11 @@ proof fn all_are_found(
   }
 }
 
-spec fn Probe.is_joint(self, forest: Forest, nested: [u32], across_trees: Bool) -> Bool {
+spec fn is_joint(probe: Probe, forest: Forest, nested: [u32], across_trees: Bool) -> Bool {
   is_stretch(forest, nested)
-    and (every node in nested { @profile.has_all(forest.ids(node)) })
-    and @fragment_count == forest.ids(nested[nested.size - 1]).size
-    and @source is some(source)
+    and (every node in nested { probe.profile.has_all(forest.ids(node)) })
+    and probe.fragment_count == forest.ids(nested[nested.size - 1]).size
+    and probe.source is some(source)
     and forest.spec_has(source)
     and if across_trees {
       source.tree == forest.home(nested[nested.size - 1]) and source.position == 0
@@ -502,7 +476,7 @@ proof fn joint_probe_finds_copies(
   scope: read Scope?,
   across_trees: Bool,
 ) {
-  require probe.is_joint(forest, nested, across_trees)
+  require is_joint(probe, forest, nested, across_trees)
 
   spec tree = forest.home(nested[nested.size - 1])
   claim every at, node in nested {
@@ -546,7 +520,7 @@ proof fn joint_probe_finds_a_copy(
   max_distance: Distance,
   across_trees: Bool,
 ) {
-  require probe.is_joint(forest, nested, across_trees),
+  require is_joint(probe, forest, nested, across_trees),
     0 <= at < nested.size,
     forest.spec_has(other)
   require if across_trees { other.tree != forest.home(nested[nested.size - 1]) }
@@ -563,28 +537,4 @@ proof fn joint_probe_finds_a_copy(
     probe.fragment_count + theirs.size,
     max_distance,
   )
-}
-
-// A search for one of the forest's own subtrees finds just its copies.
-pub proof fn own_probe_finds_copies(
-  probe: Probe,
-  forest: Forest,
-  source: Subtree,
-  max_distance: F64,
-) {
-  require forest.spec_has(source), probe.is_of(forest, source)
-
-  spec node = forest.spec_node(source)
-  claim every other: Subtree {
-    if forest.spec_has(other) {
-      probe.matches(forest, other, max_distance)
-          == forest.are_copies(node, forest.spec_node(other), max_distance)
-        and identical(
-          probe.distance_to(forest, forest.spec_node(other)),
-          distance_between(forest.ids(node), forest.ids(forest.spec_node(other))),
-        )
-    }
-  } by {
-    shared_is_common_of_ids(probe.profile, forest.ids(node), forest.ids(forest.spec_node(other)))
-  }
 }
