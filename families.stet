@@ -124,7 +124,7 @@ fn Progress.try_centers(
   while @tried < centers.size {
     invariant @is_right(asked, centers, focus)
 
-    if max_work is some(limit) and searcher.work > limit { return }
+    if max_work is some(limit) and searcher.work() > limit { return }
     center = centers[@tried]
     @tried += 1
     if @is_settled[center] { continue }

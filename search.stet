@@ -15,6 +15,7 @@ import ./probe { Near, Probe, are_matches }
 import ./profile { Distance, Profile, shared_by_steps, shared_is_bounded, shared_is_common_of_ids }
 import ./runs { RunId, Runs, is_stretch, scale_floor, spec_scale_floor }
 import ./scope { Scope, has_copy, is_in_scope, spec_is_in_scope }
+import ./shortlist { Shortlist }
 import ./sieve {
   Sieve, bounds_pass_too, closer_is_within_loosened, loosened, match_makes_up_the_rest,
   matches_pass,
@@ -23,20 +24,19 @@ import ./strips { Skip, Strips, skip_of, skips }
 import ./subtree { Hit, Subtree }
 import ./tally { Tally }
 
-// Holds the scratch space for a series of searches. It's all zeros between them. `work` counts
-// the postings that they've had to read, and roughly the fragments that they've measured.
+// Holds the scratch space for a series of searches. It's empty between them.
 pub type Searcher {
   pub readonly forest: read Forest,
   pub readonly runs: read Runs,
   pub readonly postings: read Postings,
   cores: Cores? = none,
   tally: Tally,
-  shared_by_run: List<u32>,
-  pub readonly work: Int = 0,
+  shortlist: Shortlist,
+  measured: Int = 0,
 }
   claim @runs.are_in(@forest) and @postings.cover(@forest, @runs)
   claim if @cores is some(known) { known.are_for(@forest, @runs, @postings) }
-  claim @tally.is_empty() and every shared in @shared_by_run { shared == 0 }
+  claim @tally.is_empty() and @shortlist.is_empty()
 
 pub spec fn Searcher.searches_as(self, other: Searcher) -> Bool {
   identical(@forest, other.forest) and identical(@runs, other.runs)
@@ -47,8 +47,12 @@ internal fn Searcher.new(forest: Forest, runs: Runs, postings: Postings) -> Sear
   claim identical(result.forest, forest) and identical(result.runs, runs)
 
   tally = Tally.new(postings.distinct_fragments())
-  Searcher { forest, runs, postings, tally, shared_by_run: List.filled(runs.size(), u32(0)) }
+  Searcher { forest, runs, postings, tally, shortlist: Shortlist.new(runs) }
 }
+
+// Counts the postings that the searches have had to read, and roughly the fragments that they've
+// measured.
+pub fn Searcher.work(self) -> Int { @shortlist.work + @measured }
 
 // Reads every run several times, to speed up later searches at this threshold.
 pub fn Searcher.find_cores(edit self, max_distance: Distance) {
@@ -153,7 +157,7 @@ internal fn Searcher.count_to_screen(
   if end - start <= runs_per_search { return nested.size }
 
   sketch = sketch_of(@forest.joint_profile(nested), @postings)
-  terms = terms_of(sketch, @forest, @runs, @postings)
+  terms = terms_of(sketch, @postings)
   skip = skip_of(across, @forest.tree_of(nested[0]))
   var count = nested.size, best = count, least_cost = F64.infinity()
   while count >= 1 and F64(runs_per_search) / F64(count) < least_cost {
@@ -187,15 +191,15 @@ fn Searcher.estimate_turned_up(
   sieve: Sieve,
   skip: Skip?,
 ) -> Int {
-  var unread = 0, most = 0
+  var remaining = 0, most = 0
   for term in reverse terms {
     if term.commonness <= max(most, runs_per_search) { break }
-    unread += term.count
+    remaining += term.count
     suitable = @postings.between(term.id, start, end)
-    small = count_to_turn_up(term.id, suitable, unread, sieve, @runs, @cores)
-    if skip is some(own) and own.leaves_at_most(runs_per_search, suitable[..small]) { continue }
+    cutoff = count_to_turn_up(term.id, suitable, remaining, sieve, @runs, @cores)
+    if skip is some(own) and own.leaves_at_most(runs_per_search, suitable[..cutoff]) { continue }
 
-    most = max(most, small)
+    most = max(most, cutoff)
   }
 
   most
@@ -234,7 +238,7 @@ fn Searcher.near(
       and are_matches(found, probe, @forest, max_distance)
       and are_allowed(found, @forest, scope)
 
-    @work += @runs.smallest(run)
+    @measured += @runs.smallest(run)
     members = @runs.members(run)
     if not members.any(node => is_in_scope(scope, node)) { continue }
     @tally.measure(@forest, members, edit shared)
@@ -269,7 +273,7 @@ fn Searcher.candidates(
   max_distance: Distance,
   skip: Skip?,
 ) -> List<RunId> {
-  claim identical(self, Searcher { ..old self, shared_by_run: @shared_by_run, work: @work })
+  claim identical(self, Searcher { ..old self, shortlist: @shortlist })
   claim every run in 0..@runs.size() {
     if reaches(probe, @forest, @runs, run, max_distance) { skips(skip, run) or result.has(run) }
   }
@@ -281,88 +285,84 @@ fn Searcher.candidates(
   (start, end) = suitable_runs(@runs, sieve, probe.profile.total())
   proof reached_runs_are_in_range(probe, @forest, @runs, sieve, start, end, max_distance)
 
-  // A run turns up under the rarest fragment that it shares, and can then share at most the
-  // `unread` ones. So the commoner a fragment is, the smaller the runs that it has to turn up.
-  terms = terms_of(probe.profile, @forest, @runs, @postings)
-  var unread = terms.sum(term => term.count), assumed = 0, touched = List<RunId>()
-  var was_read = true
+  terms = terms_of(probe.profile, @postings)
+  proof terms_bound_the_runs(probe, terms, @forest, @runs)
+
+  // This counts the fragments of the term in hand, and of all the commoner ones.
+  var remaining = terms.sum(term => term.count)
   for at, term in terms {
-    invariant assumed >= 0 and lists_all(touched, @shared_by_run)
-    invariant unread == terms[at..].sum(later => later.count)
+    invariant remaining == terms[at..].sum(later => later.count)
     invariant every run in start..end {
       if reaches(probe, @forest, @runs, run, max_distance) and not skips(skip, run) {
-        most_shared(terms[..at], run_ids(@forest, @runs, run))
-          <= most_counted(shared_at(@shared_by_run, run), assumed)
+        most_shared(terms[..at], run_ids(@forest, @runs, run)) <= @shortlist.most(run)
       }
-    }
-
-    // The terms that are left can turn up nothing, and are commoner than one that wasn't read.
-    if unread < sieve.least and not was_read {
-      prove every run in start..end {
-        ids = run_ids(@forest, @runs, run)
-        most_shared(terms, ids) <= most_shared(terms[..at], ids) + unread
-      } by {
-        later_terms_add_their_counts(terms, at, run_ids(@forest, @runs, run))
-      }
-
-      break
     }
 
     suitable = @postings.between(term.id, start, end)
-    small = count_to_turn_up(term.id, suitable, unread, sieve, @runs, @cores)
+    cutoff = count_to_turn_up(term.id, suitable, remaining, sieve, @runs, @cores)
     proof matches_turn_up(
-      probe, terms, at, suitable, small, @forest, @runs, @postings, @cores, start, end, sieve,
+      probe, terms, at, suitable, cutoff, @forest, @runs, @postings, @cores, start, end, sieve,
       max_distance,
     )
 
-    (first, rest) = (suitable[..small], suitable[small..])
-    if skip is some(own) {
-      others = own.others(first)
-      @work += others.size
-      add_postings(others, term.count, edit @shared_by_run, edit touched)
-    } else {
-      @work += first.size
-      add_postings(first, term.count, edit @shared_by_run, edit touched)
+    match skip {
+      some(own) => @shortlist.turn_up(own.others(suitable[..cutoff]), term.count)
+      none => @shortlist.turn_up(suitable[..cutoff], term.count)
     }
 
-    was_read = is_worth_reading(rest.size, touched.size, unread, sieve)
-    if was_read { top_up(rest, term.count, edit @shared_by_run) } else { assumed += term.count }
+    rest = suitable[cutoff..]
+    if is_worth_reading(rest.size, @shortlist.size(), remaining, sieve) {
+      @shortlist.top_up(rest, term.count)
+    } else if remaining - term.count >= sieve.least {
+      @shortlist.assume(term.count)
+    } else {
+      // The later terms can turn up nothing, and are even less worth reading.
+      prove every run in start..end {
+        ids = run_ids(@forest, @runs, run)
+        most_shared(terms, ids) <= most_shared(terms[..at + 1], ids) + remaining - term.count
+      } by {
+        later_terms_add_their_counts(terms, at + 1, run_ids(@forest, @runs, run))
+      }
 
-    unread -= term.count
+      @shortlist.assume(remaining)
+      break
+    }
+
+    remaining -= term.count
   }
 
   // `start` is where a scale begins, so some of the runs after it are still too small.
-  passing(touched, assumed + unread, sieve, @runs, edit @shared_by_run)
+  @shortlist.take_passing(sieve, @runs)
     .into_filtered(run => @forest.fragment_count(@runs.members(run)[0]) >= sieve.least)
 }
 
-// Counts the postings whose runs could match by sharing just the `unread` fragments, of which `id`
-// is the rarest. They come first.
+// Counts the postings whose runs could match by sharing just the `remaining` fragments, of which
+// `id` is the rarest. They come first.
 fn count_to_turn_up(
   id: FragmentId,
   postings: [Posting],
-  unread: Int,
+  remaining: Int,
   sieve: Sieve,
   runs: Runs,
   cores: Cores?,
 ) -> Int {
-  claim ends_the_small(id, postings, result, unread, sieve, runs, cores)
+  claim is_cutoff(id, postings, result, remaining, sieve, runs, cores)
 
-  if unread < sieve.least { return 0 }
-  small = postings.partition_point(posting => sieve.passes(unread, runs.smallest(posting.run)))
-  if cores is some(known) and sieve.asks_more_of_match(unread, known.likeness) {
+  if remaining < sieve.least { return 0 }
+  cutoff = postings.partition_point(posting => sieve.passes(remaining, runs.smallest(posting.run)))
+  if cores is some(known) and sieve.asks_more_of_match(remaining, known.likeness) {
     end = known.end(id)
-    return min(small, postings.partition_point(posting => posting.run < end))
+    return min(cutoff, postings.partition_point(posting => posting.run < end))
   }
 
-  small
+  cutoff
 }
 
 // Postings that turn up no run can only rule out the `candidates` that others have. It may be
 // cheaper to assume that those have the fragment, and measure them. Either way gives the same
 // matches, and the numbers were tuned on syntax trees.
-fn is_worth_reading(postings: Int, candidates: Int, unread: Int, sieve: Sieve) -> Bool {
-  postings <= 16 * candidates and unread > sieve.least * 3 / 4
+fn is_worth_reading(postings: Int, candidates: Int, remaining: Int, sieve: Sieve) -> Bool {
+  postings <= 16 * candidates and remaining > sieve.least * 3 / 4
 }
 
 // A run can be too small to share enough, or too large even if it has `all` of the probe.
@@ -376,11 +376,8 @@ fn suitable_runs(runs: Runs, sieve: Sieve, all: Int) -> (RunId, RunId) {
 }
 
 // Returns a term for each of a profile's fragments, rarest first.
-fn terms_of(profile: Profile, forest: Forest, runs: Runs, postings: Postings) -> List<Term> {
-  claim are_rarest_first(result, profile, postings)
-  claim every run in 0..runs.size() {
-    most_shared(result, run_ids(forest, runs, run)) == profile.shared(run_ids(forest, runs, run))
-  }
+fn terms_of(profile: Profile, postings: Postings) -> List<Term> {
+  claim are_rarest_first(result, profile, postings) and share_as(result, profile)
 
   var terms = List<Term>()
   for at in 0..profile.counts.size {
@@ -390,81 +387,9 @@ fn terms_of(profile: Profile, forest: Forest, runs: Runs, postings: Postings) ->
 
   spec unsorted = terms
   terms.sort_by_int(term => term.commonness)
-  prove every run in 0..runs.size() {
-    most_shared(terms, run_ids(forest, runs, run)) == profile.shared(run_ids(forest, runs, run))
-  } by {
-    terms_are_the_profile(unsorted, profile, run_ids(forest, runs, run))
+  prove every other: Fragments { most_shared(terms, other.ids) == profile.shared(other.ids) } by {
+    terms_are_the_profile(unsorted, profile, other.ids)
   }
 
   terms
-}
-
-// Adds what each run could share of one fragment, and lists the runs that had nothing before.
-fn add_postings(
-  postings: [Posting],
-  count: Int,
-  edit shared_by_run: [u32],
-  edit touched: List<RunId>,
-) {
-  proved require lists_all(touched, shared_by_run)
-  claim lists_all(touched, shared_by_run)
-  claim every run, shared in shared_by_run { shared >= (old shared_by_run)[run] }
-  claim every posting in postings {
-    shared_at(shared_by_run, posting.run)
-      >= shared_at(old shared_by_run, posting.run) + min(count, Int(posting.count))
-  }
-
-  for posting in postings {
-    edit shared = shared_by_run[posting.run]
-    if shared == 0 { touched.push(posting.run) }
-    shared += u32(min(count, Int(posting.count)))
-  }
-}
-
-// The same, but only for the runs that already have something.
-fn top_up(postings: [Posting], count: Int, edit shared_by_run: [u32]) {
-  claim every run, shared in shared_by_run {
-    shared >= (old shared_by_run)[run] and (shared == 0) == ((old shared_by_run)[run] == 0)
-  }
-
-  claim every posting in postings {
-    before = shared_at(old shared_by_run, posting.run)
-    before == 0 or shared_at(shared_by_run, posting.run) >= before + min(count, Int(posting.count))
-  }
-
-  for posting in postings {
-    edit shared = shared_by_run[posting.run]
-    shared += u32(min(count, Int(posting.count)) * Int(shared > 0))
-  }
-}
-
-// Returns the runs that could share enough, and puts every count back to 0.
-fn passing(
-  touched: [RunId],
-  assumed: Int,
-  sieve: Sieve,
-  runs: Runs,
-  edit shared_by_run: [u32],
-) -> List<RunId> {
-  proved require lists_all(touched, shared_by_run)
-  claim every shared in shared_by_run { shared == 0 }
-  claim every run, shared in old shared_by_run {
-    if could_match(runs, run, shared, assumed, sieve) { result.has(run) }
-  }
-
-  var kept = List<RunId>()
-  for run in touched {
-    invariant every other, shared in old shared_by_run {
-      shared_by_run[other] == shared
-        or kept.has(other)
-        or not could_match(runs, other, shared, assumed, sieve)
-    }
-
-    most = assumed + replace(edit shared_by_run[run], 0)
-    if most >= sieve.least and sieve.passes(most, runs.smallest(run)) { kept.push(run) }
-  }
-
-  // Measuring them in the forest's order reads its fragments from one end to the other.
-  kept.sort_by_int(run => runs.place(run))
-  kept
 }

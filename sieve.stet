@@ -46,8 +46,11 @@ pub spec fn spec_is_enough(shared: Int, count: Int, likeness: Int) -> Bool {
   count * likeness <= whole * shared
 }
 
-// Whether a match that shares at most so many has to share `likeness` of its own fragments. It does
-// if that's less than the query's part.
+// Whether a match that shares at most `most` fragments must be sharing `likeness` of its own.
+//
+// Two subtrees have to share the sieve's likeness of their average fragment count. So if they share
+// less than that part of the query, they must share more than that part of the match. At 80%, say,
+// a query that shares only 70 of its 100 fragments can only match a subtree of 75 or fewer.
 pub fn Sieve.asks_more_of_match(self, most: Int, likeness: Portion) -> Bool {
   claim result == @spec_asks_more_of_match(most, likeness)
 

@@ -30,25 +30,50 @@ proof fn terms_are_the_profile(terms: [Term], profile: Profile, fragments: [Frag
   claim most_shared(terms, fragments) == profile.shared(fragments)
 }
 
-// Whether the posting at `small`, if there is one, is for a run that needs to share more.
-spec fn ends_the_small(
+// Unlike a plain List, this lets an `every` cover fragments of any number.
+spec data Fragments { ids: List<FragmentId> }
+
+// Whether some terms share as much with any fragments as a profile does.
+spec fn share_as(terms: [Term], profile: Profile) -> Bool {
+  every other: Fragments { most_shared(terms, other.ids) == profile.shared(other.ids) }
+}
+
+proof fn terms_bound_the_runs(probe: Probe, terms: [Term], forest: Forest, runs: Runs) {
+  require share_as(terms, probe.profile)
+  claim every run in 0..runs.size() {
+    most_shared(terms, run_ids(forest, runs, run)) == most_in_run(probe, forest, runs, run)
+  } by {
+    other = Fragments { ids: run_ids(forest, runs, run) }
+    prove most_shared(terms, other.ids) == probe.profile.shared(other.ids)
+  }
+}
+
+// Whether the posting at `cutoff`, if there is one, is for a run that needs to share more.
+spec fn is_cutoff(
   id: FragmentId,
   postings: [Posting],
-  small: Int,
-  unread: Int,
+  cutoff: Int,
+  remaining: Int,
   sieve: Sieve,
   runs: Runs,
   cores: Cores?,
 ) -> Bool {
-  0 <= small <= postings.size
-    and (small == postings.size
-      or unread < sieve.least
-      or not sieve.spec_passes(unread, runs.spec_smallest(postings[small].run))
-      or (cores is some(known) and is_past_cores(known, id, postings[small].run, unread, sieve)))
+  0 <= cutoff <= postings.size
+    and (cutoff == postings.size
+      or remaining < sieve.least
+      or not sieve.spec_passes(remaining, runs.spec_smallest(postings[cutoff].run))
+      or (cores is some(known)
+        and is_past_cores(known, id, postings[cutoff].run, remaining, sieve)))
 }
 
-spec fn is_past_cores(cores: Cores, id: FragmentId, run: Int, unread: Int, sieve: Sieve) -> Bool {
-  sieve.spec_asks_more_of_match(unread, cores.likeness) and run >= cores.spec_end(id)
+spec fn is_past_cores(
+  cores: Cores,
+  id: FragmentId,
+  run: Int,
+  remaining: Int,
+  sieve: Sieve,
+) -> Bool {
+  sieve.spec_asks_more_of_match(remaining, cores.likeness) and run >= cores.spec_end(id)
 }
 
 // Whether there's a term for each of a profile's fragments, in order of how many runs have it.
@@ -81,7 +106,7 @@ proof fn rarest_shared_is_in_core(
 ) {
   require 0 <= at < terms.size, runs.are_in(forest), 0 <= run < runs.size()
 
-  spec (ids, unread) = (run_ids(forest, runs, run), terms[at..].sum(later => later.count))
+  spec (ids, remaining) = (run_ids(forest, runs, run), terms[at..].sum(later => later.count))
 
   require cores.are_for(forest, runs, postings), are_rarest_first(terms, probe.profile, postings)
   require sieve.is_for(probe.fragment_count, max_distance),
@@ -89,11 +114,11 @@ proof fn rarest_shared_is_in_core(
   require most_shared(terms, ids) == probe.profile.shared(ids)
 
   claim not (is_first_shared(terms, at, ids)
-    and is_past_cores(cores, terms[at].id, run, unread, sieve))
+    and is_past_cores(cores, terms[at].id, run, remaining, sieve))
 
   members = runs.spec_members(run)
   if is_first_shared(terms, at, ids)
-      and is_past_cores(cores, terms[at].id, run, unread, sieve)
+      and is_past_cores(cores, terms[at].id, run, remaining, sieve)
       and members.find_where(node => probe.distance_to(forest, node) <= max_distance)
         is some(near) {
     own = forest.ids(members[near])
@@ -121,7 +146,7 @@ proof fn rarest_shared_is_in_core(
         sieve,
         shared,
         own.size,
-        unread,
+        remaining,
         spec_count_common(own, limit, postings),
         cores.likeness,
       )
@@ -163,13 +188,13 @@ proof fn only_common_ones_are_shared(
   }
 }
 
-// Whether a run has a posting for what it shares of a term, which is among the `small` ones if it
+// Whether a run has a posting for what it shares of a term, which is before the `cutoff` if it
 // shares no earlier term.
 spec fn is_next_term(
   terms: [Term],
   at: Int,
   postings: [Posting],
-  small: Int,
+  cutoff: Int,
   run: Int,
   ids: [FragmentId],
 ) -> Bool {
@@ -181,7 +206,7 @@ spec fn is_next_term(
     and (after == before or any slot, posting in postings {
       posting.run == run
         and after == before + min(terms[at].count, Int(posting.count))
-        and (before > 0 or slot < small)
+        and (before > 0 or slot < cutoff)
     })
 }
 
@@ -190,7 +215,7 @@ proof fn matches_turn_up(
   terms: [Term],
   at: Int,
   suitable: [Posting],
-  small: Int,
+  cutoff: Int,
   forest: Forest,
   runs: Runs,
   postings: Postings,
@@ -202,7 +227,7 @@ proof fn matches_turn_up(
 ) {
   require 0 <= at < terms.size, runs.are_in(forest), 0 <= start, end <= runs.size()
 
-  spec (id, unread) = (terms[at].id, terms[at..].sum(later => later.count))
+  spec (id, remaining) = (terms[at].id, terms[at..].sum(later => later.count))
 
   require if cores is some(known) { known.are_for(forest, runs, postings) }
   require are_rarest_first(terms, probe.profile, postings)
@@ -212,11 +237,11 @@ proof fn matches_turn_up(
 
   require sieve.is_for(probe.fragment_count, max_distance)
   require in_order(suitable), cover_runs(suitable, forest, runs, id, start, end)
-  require ends_the_small(id, suitable, small, unread, sieve, runs, cores)
+  require is_cutoff(id, suitable, cutoff, remaining, sieve, runs, cores)
 
   claim every run in start..end {
     if reaches(probe, forest, runs, run, max_distance) {
-      is_next_term(terms, at, suitable, small, run, run_ids(forest, runs, run))
+      is_next_term(terms, at, suitable, cutoff, run, run_ids(forest, runs, run))
     }
   } by {
     reached_runs_pass(probe, forest, runs, run, sieve, max_distance)
@@ -226,7 +251,7 @@ proof fn matches_turn_up(
       )
     }
 
-    one_more_term(terms, at, suitable, small, forest, runs, cores, run, sieve)
+    one_more_term(terms, at, suitable, cutoff, forest, runs, cores, run, sieve)
   }
 }
 
@@ -234,7 +259,7 @@ proof fn one_more_term(
   terms: [Term],
   at: Int,
   postings: [Posting],
-  small: Int,
+  cutoff: Int,
   forest: Forest,
   runs: Runs,
   cores: Cores?,
@@ -244,25 +269,25 @@ proof fn one_more_term(
   require 0 <= at < terms.size, runs.are_in(forest), 0 <= run < runs.size()
 
   spec (term, ids) = (terms[at], run_ids(forest, runs, run))
-  spec (all, unread) = (most_shared(terms, ids), terms[at..].sum(later => later.count))
+  spec (all, remaining) = (most_shared(terms, ids), terms[at..].sum(later => later.count))
 
   require all >= sieve.least, sieve.spec_passes(all, runs.spec_smallest(run))
   require in_order(postings), cover_runs(postings, forest, runs, term.id, run, run + 1)
-  require ends_the_small(term.id, postings, small, unread, sieve, runs, cores)
+  require is_cutoff(term.id, postings, cutoff, remaining, sieve, runs, cores)
   require if cores is some(known) and is_first_shared(terms, at, ids) {
-    not is_past_cores(known, term.id, run, unread, sieve)
+    not is_past_cores(known, term.id, run, remaining, sieve)
   }
 
-  claim is_next_term(terms, at, postings, small, run, ids)
+  claim is_next_term(terms, at, postings, cutoff, run, ids)
 
   later_terms_add_their_counts(terms, at, ids)
-  if all <= unread and small < postings.size and postings[small].run <= run {
+  if all <= remaining and cutoff < postings.size and postings[cutoff].run <= run {
     bounds_pass_too(
       sieve,
       all,
       runs.spec_smallest(run),
-      unread,
-      runs.spec_smallest(postings[small].run),
+      remaining,
+      runs.spec_smallest(postings[cutoff].run),
     )
   }
 }
@@ -361,25 +386,6 @@ proof fn reached_runs_are_in_range(
   } by {
     reached_runs_pass(probe, forest, runs, run, sieve, max_distance)
   }
-}
-
-// Whether every run whose count isn't 0 is listed.
-spec fn lists_all(touched: [Int], shared_by_run: [u32]) -> Bool {
-  every run, shared in shared_by_run { shared == 0 or touched.has(run) }
-}
-
-spec fn shared_at(shared_by_run: [u32], run: Int) -> Int {
-  if 0 <= run < shared_by_run.size { shared_by_run[run] } else { 0 }
-}
-
-// A run that hasn't turned up isn't assumed to have anything.
-spec fn most_counted(shared: Int, assumed: Int) -> Int {
-  if shared == 0 { 0 } else { shared + assumed }
-}
-
-spec fn could_match(runs: Runs, run: Int, shared: Int, assumed: Int, sieve: Sieve) -> Bool {
-  most = assumed + shared
-  shared > 0 and most >= sieve.least and sieve.spec_passes(most, runs.spec_smallest(run))
 }
 
 // Whether each of these nodes was found, if it's an eligible match.
