@@ -2,9 +2,9 @@
 part of lookalike
 
 fn Index.searcher(self) -> Searcher {
-  claim identical(result.forest, @forest) and result.runs.cover(@forest, 0, none)
+  claim identical(result.catalog.forest, @forest) and result.catalog.runs.cover(@forest, 0, none)
 
-  Searcher.new(@forest, @runs, @postings)
+  Searcher.new(Catalog.new(@forest, @runs, @postings))
 }
 
 // Narrow searches are much cheaper, so they're tried first. The last of these admits every subtree

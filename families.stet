@@ -1,7 +1,9 @@
 // Gathers a forest's near copies into families.
 part proofs/families
 
+import ./catalog { Catalog }
 import ./centers { Centers }
+import ./cores { Cores }
 import ./fingerprints { Fingerprints }
 import ./forest { Forest, Node, homes_are_the_trees, node_has_a_subtree, trees_are_apart }
 import ./grams { common_is_symmetric, distance_between }
@@ -14,6 +16,7 @@ import ./scope {
   spec_qualifies,
 }
 import ./search { Searcher }
+import ./sieve { loosened }
 import ./strips { Strips }
 import ./subtree { Hit, Subtree, all_apart, is_apart, is_nearest_first, outermost }
 import ./twins { Twins }
@@ -69,9 +72,9 @@ internal fn groups(
   // index of just the subtrees that can.
   if progress.tried < centers.size {
     runs = Runs.new(forest, min_size, scope)
-    postings = Postings.new(forest, runs, searcher.postings.distinct_fragments())
-    var narrow = Searcher.new(forest, runs, postings)
-    narrow.find_cores(max_distance)
+    postings = Postings.new(forest, runs, searcher.catalog.postings.distinct_fragments())
+    cores = Cores.new(forest, runs, postings, loosened(max_distance))
+    var narrow = Searcher.new(Catalog.new(forest, runs, postings, cores))
     progress.try_centers(
       forest,
       edit narrow,
@@ -202,7 +205,7 @@ fn group_around(
 
   proved require asked.is_served_by(searcher) and forest.spec_end(center) - center >= min_size
   proved require spec_is_in_scope(scope, center)
-  claim searcher.searches_as(old searcher)
+  claim identical(searcher.catalog, old searcher.catalog)
   claim asked.is_group_around(center, earlier.all, result)
 
   subtree = forest.subtree(center)
@@ -365,13 +368,13 @@ fn without_copies(
   scope: read Scope?,
   across: read Strips?,
 ) -> List<u32> {
-  proved require 0 <= top < forest.size() and identical(searcher.forest, forest)
-  proved require searcher.runs.cover(forest, min_size, scope)
+  proved require 0 <= top < forest.size() and identical(searcher.catalog.forest, forest)
+  proved require searcher.catalog.runs.cover(forest, min_size, scope)
   proved require if across is some(strips) {
-    strips.are_for(forest, searcher.runs, min_size, scope)
+    strips.are_for(forest, searcher.catalog.runs, min_size, scope)
   }
 
-  claim searcher.searches_as(old searcher)
+  claim identical(searcher.catalog, old searcher.catalog)
   claim every node in result {
     not has_copy(forest, node, max_distance, min_size, scope, across is not none)
   }

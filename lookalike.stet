@@ -6,6 +6,7 @@ pub module
 // and rules.stet defines the words that their claims use.
 part arguments, answers, rules, proofs/lookalike
 
+import ./catalog { Catalog }
 import ./families { Asked, Group, are_in_turn, groups, has_node, is_left_out }
 import ./forest { Forest, homes_are_the_trees, max_nodes, subtrees_are_the_trees, trees_are_kept }
 import ./fragment { Dictionary, meanings_are_distinct, spells }

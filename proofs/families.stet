@@ -31,7 +31,8 @@ spec fn are_largest_first(
 }
 
 spec fn Asked.is_served_by(self, searcher: Searcher) -> Bool {
-  identical(searcher.forest, @forest) and searcher.runs.cover(@forest, @min_size, @scope)
+  identical(searcher.catalog.forest, @forest)
+    and searcher.catalog.runs.cover(@forest, @min_size, @scope)
 }
 
 spec fn Progress.is_right(self, asked: Asked, centers: [Int], focus: [Int]?) -> Bool {
