@@ -10,16 +10,24 @@ import ./grams { common_is_symmetric, distance_between }
 import ./postings { Postings }
 import ./probe { Probe, own_probe_finds_copies }
 import ./profile { Distance }
-import ./runs { Runs, push_rest_of_run, run_from_is_a_run }
+import ./runs { Runs }
 import ./scope {
-  Scope, focused_nodes, has_copy, is_in_focus, is_in_scope, qualifies, spec_is_in_scope,
-  spec_qualifies,
+  Scope, focused_nodes, is_in_focus, is_in_scope, qualifies, spec_is_in_scope, spec_qualifies,
 }
+import ./screen { Screen }
 import ./search { Searcher }
 import ./sieve { loosened }
-import ./strips { Strips }
 import ./subtree { Hit, Subtree, all_apart, is_apart, is_nearest_first, outermost }
 import ./twins { Twins }
+
+// What a family search was asked for, apart from the focus, which only chooses centers.
+pub data Asked {
+  forest: read Forest,
+  max_distance: Distance,
+  min_size: Size,
+  scope: read Scope?,
+  across_trees: Bool,
+}
 
 // `earlier` has the centers of the groups before this one.
 pub data Group { center: Subtree, copies: List<Hit>, earlier: ProofOnly<List<Subtree>> }
@@ -31,21 +39,14 @@ pub data Group { center: Subtree, copies: List<Hit>, earlier: ProofOnly<List<Sub
 // the same focused tree and have a near copy, so it would already have been in or inside a group
 // when the center's turn came. Across trees, that doesn't follow for a copy in its center's own
 // tree, which may have no copy in another. So `hits_across` leaves out one that's around a center.
-internal fn groups(
-  forest: Forest,
-  edit searcher: Searcher,
-  max_distance: Distance,
-  min_size: Size,
-  scope: read Scope?,
-  focus: [Int]?,
-  across_trees: Bool,
-) -> List<Group> {
-  spec asked = Asked { forest, max_distance, min_size, scope, across_trees }
-
-  proved require asked.is_served_by(searcher)
+internal fn groups(asked: Asked, focus: [Int]?, edit searcher: Searcher) -> List<Group> {
+  proved require asked.is_served_by(searcher.catalog)
   claim asked.are_right(result) and asked.are_separate(result) and are_in_turn(result)
-  claim every group in result { is_in_focus(forest, forest.spec_node(group.center), focus) }
-  claim every node in 0..forest.size() {
+  claim every group in result {
+    is_in_focus(asked.forest, asked.forest.spec_node(group.center), focus)
+  }
+
+  claim every node in 0..asked.forest.size() {
     if asked.wants(node, focus) { asked.is_covered(result, node) }
   }
 
@@ -53,39 +54,23 @@ internal fn groups(
     every i in 0..j { result[i].center.size >= result[j].center.size }
   }
 
-  centers = largest_first(forest, min_size, scope, focus)
-  var progress = Progress { is_settled: List.filled(forest.size(), false), earlier: Centers.new() }
-  max_work = work_before_narrowing * forest.size()
-  progress.try_centers(
-    forest,
-    edit searcher,
-    centers,
-    max_work,
-    max_distance,
-    min_size,
-    scope,
-    across_trees,
-    proof_only(focus),
-  )
+  centers = largest_first(asked.forest, asked.min_size, asked.scope, focus)
+  var progress = Progress {
+    is_settled: List.filled(asked.forest.size(), false),
+    earlier: Centers.new(),
+  }
+
+  max_work = work_before_narrowing * asked.forest.size()
+  progress.try_centers(asked, edit searcher, centers, max_work, proof_only(focus))
 
   // Each of many centers may be meeting the same many copies that can't count. So carry on with an
   // index of just the subtrees that can.
   if progress.tried < centers.size {
-    runs = Runs.new(forest, min_size, scope)
-    postings = Postings.new(forest, runs, searcher.catalog.postings.distinct_fragments())
-    cores = Cores.new(forest, runs, postings, loosened(max_distance))
-    var narrow = Searcher.new(Catalog.new(forest, runs, postings, cores))
-    progress.try_centers(
-      forest,
-      edit narrow,
-      centers,
-      none,
-      max_distance,
-      min_size,
-      scope,
-      across_trees,
-      proof_only(focus),
-    )
+    runs = Runs.new(asked.forest, asked.min_size, asked.scope)
+    postings = Postings.new(asked.forest, runs, searcher.catalog.postings.distinct_fragments())
+    cores = Cores.new(asked.forest, runs, postings, loosened(asked.max_distance))
+    var narrow = Searcher.new(Catalog.new(asked.forest, runs, postings, cores))
+    progress.try_centers(asked, edit narrow, centers, none, proof_only(focus))
   }
 
   progress.found
@@ -100,30 +85,24 @@ data Progress { tried: Int = 0, found: List<Group> = [], is_settled: List<Bool>,
 // Goes on through the centers, until they run out or the searcher has done more than `max_work`.
 fn Progress.try_centers(
   edit self,
-  forest: Forest,
+  asked: Asked,
   edit searcher: Searcher,
   centers: [Node],
   max_work: Int?,
-  max_distance: Distance,
-  min_size: Size,
-  scope: read Scope?,
-  across_trees: Bool,
   focus: ProofOnly<List<Int>?>,
 ) {
-  spec asked = Asked { forest, max_distance, min_size, scope, across_trees }
-
-  proved require asked.is_served_by(searcher) and @is_right(asked, centers, focus)
-  proved require are_largest_first(forest, centers, min_size, scope, focus)
+  proved require asked.is_served_by(searcher.catalog) and @is_right(asked, centers, focus)
+  proved require are_largest_first(asked.forest, centers, asked.min_size, asked.scope, focus)
   claim @is_right(asked, centers, focus) and if max_work is none { @tried == centers.size }
 
-  fingerprints = if max_distance == 0.0 { some(Fingerprints.new(forest)) } else { none }
-  across = if across_trees and max_distance > 0.0 {
-    some(searcher.strips(min_size, scope))
+  fingerprints = if asked.max_distance == 0.0 { some(Fingerprints.new(asked.forest)) } else { none }
+  screen = if asked.max_distance > 0.0 {
+    some(Screen.new(asked, searcher.catalog.runs))
   } else {
     none
   }
 
-  var twins = Twins.new(forest)
+  var twins = Twins.new(asked.forest)
   while @tried < centers.size {
     invariant @is_right(asked, centers, focus)
 
@@ -132,42 +111,29 @@ fn Progress.try_centers(
     @tried += 1
     if @is_settled[center] { continue }
     around = if fingerprints is some(known) {
-      if across_trees {
-        settle_each(confined_to_one_tree(forest, known, center, scope), edit @is_settled)
+      if asked.across_trees {
+        settle_each(
+          confined_to_one_tree(asked.forest, known, center, asked.scope),
+          edit @is_settled,
+        )
         if @is_settled[center] { continue }
       }
 
-      exact_group_around(
-        forest,
-        known,
-        edit twins,
-        center,
-        max_distance,
-        min_size,
-        scope,
-        across_trees,
-        @earlier,
-      )
+      exact_group_around(asked, known, edit twins, center, @earlier)
     } else {
-      lone = without_copies(forest, edit searcher, center, max_distance, min_size, scope, across)
-      settle_each(lone.map(node => Int(node)), edit @is_settled)
+      if screen is some(given) {
+        lone = given.without_copies(edit searcher, center)
+        settle_each(lone.map(node => Int(node)), edit @is_settled)
+      }
+
       if @is_settled[center] { continue }
-      group_around(
-        forest,
-        edit searcher,
-        center,
-        max_distance,
-        min_size,
-        scope,
-        across_trees,
-        @earlier,
-      )
+      group_around(asked, edit searcher, center, @earlier)
     }
 
     group = around else continue
     proof new_group_is_separate(asked, @found, centers, @tried - 1, group, focus)
 
-    settle(forest, group, edit @is_settled)
+    settle(asked.forest, group, edit @is_settled)
     @earlier.add(group.center)
     @found.push(group)
   }
@@ -191,93 +157,74 @@ fn largest_first(forest: Forest, min_size: Size, scope: read Scope?, focus: [Int
 }
 
 // Returns a subtree and its largest near copies, if it has any.
-fn group_around(
-  forest: Forest,
-  edit searcher: Searcher,
-  center: Node,
-  max_distance: Distance,
-  min_size: Size,
-  scope: read Scope?,
-  across_trees: Bool,
-  earlier: Centers,
-) -> Group? {
-  spec asked = Asked { forest, max_distance, min_size, scope, across_trees }
-
-  proved require asked.is_served_by(searcher) and forest.spec_end(center) - center >= min_size
-  proved require spec_is_in_scope(scope, center)
+fn group_around(asked: Asked, edit searcher: Searcher, center: Node, earlier: Centers) -> Group? {
+  proved require asked.is_served_by(searcher.catalog)
+  proved require spec_qualifies(asked.forest, center, asked.min_size, asked.scope)
   claim identical(searcher.catalog, old searcher.catalog)
   claim asked.is_group_around(center, earlier.all, result)
 
-  subtree = forest.subtree(center)
-  probe = Probe.of(forest, subtree)
-  hits = searcher.hits(probe, max_distance, scope)
-  group_of(subtree, hits, min_size, across_trees, earlier, proof_only(asked), proof_only(probe))
+  subtree = asked.forest.subtree(center)
+  probe = Probe.of(asked.forest, subtree)
+  hits = searcher.hits(probe, asked.max_distance, asked.scope)
+  group_of(asked, subtree, hits, earlier, proof_only(probe))
 }
 
 // The same, at a distance of 0. Screening is no use there, since it can't rule out the subtrees of
 // two deep trees that differ only at the foot, and searching for each would take quadratic time.
 fn exact_group_around(
-  forest: Forest,
+  asked: Asked,
   fingerprints: Fingerprints,
   edit twins: Twins,
   center: Node,
-  max_distance: Distance,
-  min_size: Size,
-  scope: read Scope?,
-  across_trees: Bool,
   earlier: Centers,
 ) -> Group? {
-  spec asked = Asked { forest, max_distance, min_size, scope, across_trees }
-
-  proved require identical(fingerprints.forest, forest) and max_distance == 0.0
-  proved require forest.spec_end(center) - center >= min_size
-  proved require spec_is_in_scope(scope, center) and identical(twins.forest, forest)
-  claim identical(twins.forest, forest)
+  proved require identical(fingerprints.forest, asked.forest) and asked.max_distance == 0.0
+  proved require identical(twins.forest, asked.forest)
+  proved require spec_qualifies(asked.forest, center, asked.min_size, asked.scope)
+  claim identical(twins.forest, asked.forest)
   claim asked.is_group_around(center, earlier.all, result)
 
+  forest = asked.forest
   alike = fingerprints.like(center)
   prove every node in 0..forest.size() {
     if forest.are_copies(center, node, 0.0) { alike.has(node) }
   }
 
-  candidates = alike.filter(node => node != center and is_in_scope(scope, node))
+  others = alike.filter(node => node != center and is_in_scope(asked.scope, node))
   prove every node in 0..forest.size() {
-    if forest.are_copies(center, node, max_distance) and spec_is_in_scope(scope, node) {
-      candidates.has(node)
+    if forest.are_copies(center, node, asked.max_distance) and spec_is_in_scope(asked.scope, node) {
+      others.has(node)
     }
   }
 
-  if candidates.is_empty() { return none }
+  if others.is_empty() { return none }
 
   subtree = forest.subtree(center)
   probe = Probe.of(forest, subtree)
-  proof own_probe_finds_copies(probe, forest, subtree, max_distance)
-  hits = probe.hits_among(forest, edit twins, candidates, max_distance)
-  group_of(subtree, hits, min_size, across_trees, earlier, proof_only(asked), proof_only(probe))
+  proof own_probe_finds_copies(probe, forest, subtree, asked.max_distance)
+  hits = probe.hits_among(forest, edit twins, others, asked.max_distance)
+  group_of(asked, subtree, hits, earlier, proof_only(probe))
 }
 
 // Keeps the largest of a center's hits.
 fn group_of(
+  asked: Asked,
   center: Subtree,
   take hits: List<Hit>,
-  min_size: Size,
-  across_trees: Bool,
   earlier: Centers,
-  asked: ProofOnly<Asked>,
   probe: ProofOnly<Probe>,
 ) -> Group? {
   spec forest = asked.forest
 
   proved require forest.spec_has(center) and probe.is_of(forest, center)
-  proved require center.size >= min_size and asked.min_size == min_size
-  proved require asked.across_trees == across_trees
-  proved require spec_is_in_scope(asked.scope, forest.spec_node(center))
-    and asked.are_all_hits(probe, hits)
+  proved require spec_qualifies(forest, forest.spec_node(center), asked.min_size, asked.scope)
+  proved require asked.are_all_hits(probe, hits)
   claim asked.is_group_around(forest.spec_node(center), earlier.all, result)
 
-  large = hits.into_filtered(hit => hit.subtree.size >= min_size)
+  large = hits.into_filtered(hit => hit.subtree.size >= asked.min_size)
   proof hits_show_a_copy(asked, probe, center, large)
-  copies = outermost(if across_trees { try hits_across(center, large, earlier) } else { large })
+  kept = if asked.across_trees { try hits_across(center, large, earlier) } else { large }
+  copies = outermost(kept)
   proof hits_are_the_copies(asked, probe, center, copies, earlier.all)
   if copies.is_empty() { none } else { Group { center, copies, earlier: proof_only(earlier.all) } }
 }
@@ -353,70 +300,23 @@ fn confined_to_one_tree(
   if is_shared { [] } else { alike }
 }
 
-// A shorter stretch is cheaper to search one subtree at a time.
-const shortest_stretch = 8
-
-// Returns a stretch of subtrees, from `top` down its run, that have no near copies. It may be
-// empty. Without this, a search for each subtree of a deep tree would take quadratic time in all.
-// With strips to search `across`, only a copy in another tree counts.
-fn without_copies(
-  forest: Forest,
-  edit searcher: Searcher,
-  top: Node,
-  max_distance: Distance,
-  min_size: Size,
-  scope: read Scope?,
-  across: read Strips?,
-) -> List<u32> {
-  proved require 0 <= top < forest.size() and identical(searcher.catalog.forest, forest)
-  proved require searcher.catalog.runs.cover(forest, min_size, scope)
-  proved require if across is some(strips) {
-    strips.are_for(forest, searcher.catalog.runs, min_size, scope)
+// Whether a subtree has a near copy that qualifies. Across trees, it has to be in another tree.
+pub spec fn Asked.has_copy(self, node: Node) -> Bool {
+  any other in 0..@forest.size() {
+    @forest.are_copies(node, other, @max_distance)
+      and spec_qualifies(@forest, other, @min_size, @scope)
+      and if @across_trees { @forest.home(other) != @forest.home(node) }
   }
-
-  claim identical(searcher.catalog, old searcher.catalog)
-  claim every node in result {
-    not has_copy(forest, node, max_distance, min_size, scope, across is not none)
-  }
-
-  var stretch = List<u32>()
-  push_rest_of_run(forest, top, edit stretch)
-  proof run_from_is_a_run(forest, top)
-  if stretch.size >= shortest_stretch {
-    stretch.truncate(searcher.count_to_screen(stretch, max_distance, across))
-    loop {
-      if not searcher.may_have_copy(stretch, max_distance, min_size, scope, across) {
-        return stretch
-      }
-
-      if stretch.size / 2 < shortest_stretch { break }
-
-      stretch.truncate(stretch.size / 2)
-    }
-  }
-
-  // A full search would also find all of the subtree's copies in its own tree, for nothing.
-  if across is not none {
-    stretch.truncate(1)
-    if not searcher.may_have_copy(stretch, max_distance, min_size, scope, across) { return stretch }
-  }
-
-  []
 }
 
-// What was asked of `groups`, apart from the focus, which only chooses centers.
-pub spec data Asked {
-  forest: Forest,
-  max_distance: F64,
-  min_size: Int,
-  scope: Scope?,
-  across_trees: Bool,
+// Whether a catalog has every subtree that qualifies.
+pub spec fn Asked.is_served_by(self, catalog: Catalog) -> Bool {
+  identical(catalog.forest, @forest) and catalog.runs.cover(@forest, @min_size, @scope)
 }
 
 // Whether a subtree has to be in or inside a group.
 pub spec fn Asked.wants(self, node: Node, focus: [Int]?) -> Bool {
-  may_be_center(@forest, node, @min_size, @scope, focus)
-    and has_copy(@forest, node, @max_distance, @min_size, @scope, @across_trees)
+  may_be_center(@forest, node, @min_size, @scope, focus) and @has_copy(node)
 }
 
 pub spec fn has_node(forest: Forest, subtree: Subtree, node: Node) -> Bool {

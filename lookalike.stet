@@ -295,9 +295,9 @@ pub fn Index.families(
   @check_fits(scope)
   @check_has_trees(focus)
   var searcher = @searcher()
-  found = groups(@forest, edit searcher, max_distance, min_size, scope, focus, across_trees)
+  asked = Asked { forest: @forest, max_distance, min_size, scope, across_trees }
+  found = groups(asked, focus, edit searcher)
   all = found.map(group => @family(group))
-  spec asked = Asked { forest: @forest, max_distance, min_size, scope, across_trees }
   proof families_are_right(self, asked, focus, found, all)
   proof copies_are_measured(self, asked, found)
   all

@@ -140,19 +140,3 @@ internal spec fn is_in_focus(forest: Forest, node: Int, focus: [Int]?) -> Bool {
   trees = focus else return true
   any tree in trees { forest.is_in_tree(node, tree) }
 }
-
-// Whether a subtree has a near copy that qualifies. Across trees, it has to be in another tree.
-internal spec fn has_copy(
-  forest: Forest,
-  node: Node,
-  max_distance: F64,
-  min_size: Int,
-  scope: read Scope?,
-  across_trees: Bool,
-) -> Bool {
-  any other in 0..forest.size() {
-    forest.are_copies(node, other, max_distance)
-      and spec_qualifies(forest, other, min_size, scope)
-      and if across_trees { forest.home(other) != forest.home(node) }
-  }
-}

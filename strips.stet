@@ -42,8 +42,6 @@ internal fn Strips.new(forest: Forest, runs: Runs, min_size: Size, scope: read S
 // One tree's strips, which a search is to jump over.
 pub data Skip { strips: read Strips, tree: Int }
 
-pub fn skip_of(across: read Strips?, tree: Int) -> Skip? { Skip { strips: try across, tree } }
-
 pub fn Skip.is_everything(self) -> Bool {
   claim if result {
     every run: Int { @has(run) }

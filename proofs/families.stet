@@ -30,11 +30,6 @@ spec fn are_largest_first(
     }
 }
 
-spec fn Asked.is_served_by(self, searcher: Searcher) -> Bool {
-  identical(searcher.catalog.forest, @forest)
-    and searcher.catalog.runs.cover(@forest, @min_size, @scope)
-}
-
 spec fn Progress.is_right(self, asked: Asked, centers: [Int], focus: [Int]?) -> Bool {
   0 <= @tried <= centers.size
     and asked.are_right(@found)
@@ -80,7 +75,7 @@ spec fn Asked.is_group_around(self, center: Int, earlier: [Subtree], around: Gro
   match around {
     some(group) =>
       @forest.spec_node(group.center) == center and group.earlier == earlier and @is_right(group)
-    none => not has_copy(@forest, center, @max_distance, @min_size, @scope, @across_trees)
+    none => not @has_copy(center)
   }
 }
 
@@ -110,14 +105,7 @@ proof fn hits_show_a_copy(asked: Asked, probe: Probe, center: Subtree, hits: [Hi
     }
   }
 
-  claim if has_copy(
-    forest,
-    forest.spec_node(center),
-    asked.max_distance,
-    asked.min_size,
-    asked.scope,
-    asked.across_trees,
-  ) {
+  claim if asked.has_copy(forest.spec_node(center)) {
     any hit in hits { not asked.across_trees or hit.subtree.tree != center.tree }
   }
 
