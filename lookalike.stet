@@ -7,7 +7,7 @@ pub module
 part arguments, answers, rules, proofs/lookalike
 
 import ./catalog { Catalog }
-import ./families { Asked, Group, are_in_turn, groups, has_node, is_left_out }
+import ./families { groups }
 import ./forest { Forest, homes_are_the_trees, max_nodes, subtrees_are_the_trees, trees_are_kept }
 import ./fragment { Dictionary, meanings_are_distinct, spells }
 import ./grams {
@@ -16,6 +16,7 @@ import ./grams {
   only_the_same_grams_are_at_zero, rooted_and_inner_are_all, stored_grams,
   the_same_grams_are_at_zero,
 }
+import ./group { Asked, Group, are_in_turn, has_node, is_left_out }
 import ./postings { Postings }
 import ./probe { Probe }
 import ./profile { Profile, common_ids_are_common_grams, ids_count_as_grams, shared_is_common }

@@ -6,10 +6,10 @@
 part proofs/screen
 
 import ./catalog { Catalog, Term, suitable_runs, terms_of }
-import ./families { Asked }
 import ./forest { Forest, Node, descendants_share_a_home, homes_are_the_trees, node_has_a_subtree }
 import ./fragment { FragmentId }
 import ./grams { common }
+import ./group { Asked }
 import ./postings { Postings }
 import ./probe { Probe }
 import ./profile { Distance, Profile, shared_is_bounded, shared_is_common_of_ids }

@@ -1,15 +1,5 @@
 part of families
 
-spec fn may_be_center(
-  forest: Forest,
-  node: Int,
-  min_size: Int,
-  scope: read Scope?,
-  focus: [Int]?,
-) -> Bool {
-  spec_qualifies(forest, node, min_size, scope) and is_in_focus(forest, node, focus)
-}
-
 spec fn are_largest_first(
   forest: Forest,
   nodes: [Int],
@@ -34,11 +24,11 @@ spec fn Progress.is_right(self, asked: Asked, centers: [Int], focus: [Int]?) -> 
   0 <= @tried <= centers.size
     and asked.are_right(@found)
     and asked.are_separate(@found)
-    and asked.are_settled(@found, @is_settled, focus)
-    and asked.are_highest(@found, focus)
+    and are_settled(asked, @found, @is_settled, focus)
+    and are_highest(asked, @found, focus)
     and are_in_turn(@found)
     and are_first_centers(@earlier.all, @found, @found.size)
-    and (every node in centers[..@tried] { asked.is_done(@found, node, focus) })
+    and (every node in centers[..@tried] { is_done(asked, @found, node, focus) })
     and (every group in @found {
       any node in centers[..@tried] { group.center.size == asked.forest.spec_end(node) - node }
     })
@@ -47,110 +37,30 @@ spec fn Progress.is_right(self, asked: Asked, centers: [Int], focus: [Int]?) -> 
     }
 }
 
-spec fn Asked.is_done(self, found: [Group], node: Int, focus: [Int]?) -> Bool {
-  @is_covered(found, node) or not @wants(node, focus)
+spec fn is_done(asked: Asked, found: [Group], node: Int, focus: [Int]?) -> Bool {
+  asked.is_covered(found, node) or not asked.wants(node, focus)
 }
 
-spec fn Asked.are_settled(self, found: [Group], is_settled: [Bool], focus: [Int]?) -> Bool {
-  is_settled.size == @forest.size() and every node, is_marked in is_settled {
-    if is_marked { @is_done(found, node, focus) } else { not @is_covered(found, node) }
+spec fn are_settled(asked: Asked, found: [Group], is_settled: [Bool], focus: [Int]?) -> Bool {
+  is_settled.size == asked.forest.size() and every node, is_marked in is_settled {
+    if is_marked { is_done(asked, found, node, focus) } else { not asked.is_covered(found, node) }
   }
 }
 
 // Whether each center is focused, and has no eligible ancestor with a near copy.
-spec fn Asked.are_highest(self, found: [Group], focus: [Int]?) -> Bool {
+spec fn are_highest(asked: Asked, found: [Group], focus: [Int]?) -> Bool {
   every group in found {
-    top = @forest.spec_node(group.center)
-    is_in_focus(@forest, top, focus) and @is_highest(top, focus)
+    top = asked.forest.spec_node(group.center)
+    is_in_focus(asked.forest, top, focus) and is_highest(asked, top, focus)
   }
 }
 
-spec fn Asked.is_highest(self, node: Int, focus: [Int]?) -> Bool {
+spec fn is_highest(asked: Asked, node: Int, focus: [Int]?) -> Bool {
   opaque
 
-  every above in 0..node { @forest.spec_end(above) <= node or not @wants(above, focus) }
-}
-
-spec fn Asked.is_group_around(self, center: Int, earlier: [Subtree], around: Group?) -> Bool {
-  match around {
-    some(group) =>
-      @forest.spec_node(group.center) == center and group.earlier == earlier and @is_right(group)
-    none => not @has_copy(center)
+  every above in 0..node {
+    asked.forest.spec_end(above) <= node or not asked.wants(above, focus)
   }
-}
-
-spec fn Asked.are_all_hits(self, probe: Probe, hits: [Hit]) -> Bool {
-  (every hit in hits {
-    probe.has_match(@forest, hit.subtree, hit.distance, @max_distance)
-      and spec_is_in_scope(@scope, @forest.spec_node(hit.subtree))
-  })
-    and every subtree: Subtree {
-      if probe.matches(@forest, subtree, @max_distance)
-          and subtree.size >= @min_size
-          and spec_is_in_scope(@scope, @forest.spec_node(subtree)) {
-        any hit in hits { hit.subtree == subtree }
-      }
-    }
-}
-
-proof fn hits_show_a_copy(asked: Asked, probe: Probe, center: Subtree, hits: [Hit]) {
-  spec forest = asked.forest
-
-  require forest.spec_has(center), probe.is_of(forest, center)
-  require every other: Subtree {
-    if probe.matches(forest, other, asked.max_distance)
-        and other.size >= asked.min_size
-        and spec_is_in_scope(asked.scope, forest.spec_node(other)) {
-      any hit in hits { hit.subtree == other }
-    }
-  }
-
-  claim if asked.has_copy(forest.spec_node(center)) {
-    any hit in hits { not asked.across_trees or hit.subtree.tree != center.tree }
-  }
-
-  own_probe_finds_copies(probe, forest, center, asked.max_distance)
-  homes_are_the_trees(forest)
-  prove every node in 0..forest.size() {
-    any subtree: Subtree {
-      forest.spec_has(subtree) and forest.spec_node(subtree) == node
-    }
-  } by {
-    node_has_a_subtree(forest, node)
-  }
-}
-
-proof fn hits_are_the_copies(
-  asked: Asked,
-  probe: Probe,
-  center: Subtree,
-  copies: [Hit],
-  earlier: [Subtree],
-) {
-  spec forest = asked.forest
-
-  require forest.spec_has(center),
-    probe.is_of(forest, center),
-    all_apart(copies),
-    is_nearest_first(copies)
-  require every hit in copies {
-    probe.has_match(forest, hit.subtree, hit.distance, asked.max_distance)
-      and hit.subtree.size >= asked.min_size
-      and spec_is_in_scope(asked.scope, forest.spec_node(hit.subtree))
-  }
-
-  require every other: Subtree {
-    if probe.matches(forest, other, asked.max_distance)
-        and other.size >= asked.min_size
-        and spec_is_in_scope(asked.scope, forest.spec_node(other))
-        and not (asked.across_trees and is_left_out(other, center, earlier)) {
-      any hit in copies { hit.subtree.contains(other) }
-    }
-  }
-
-  claim asked.are_copies_of(center, copies, earlier)
-
-  own_probe_finds_copies(probe, forest, center, asked.max_distance)
 }
 
 proof fn copies_are_mutual(forest: Forest, a: Int, b: Int, max_distance: F64) {
@@ -176,9 +86,9 @@ proof fn center_is_highest(asked: Asked, found: [Group], centers: [Int], at: Int
   require are_largest_first(forest, centers, asked.min_size, asked.scope, focus),
     0 <= at < centers.size
   require asked.are_right(found), not asked.is_covered(found, centers[at])
-  require every node in centers[..at] { asked.is_done(found, node, focus) }
+  require every node in centers[..at] { is_done(asked, found, node, focus) }
 
-  claim asked.is_highest(centers[at], focus)
+  claim is_highest(asked, centers[at], focus)
 
   center = centers[at]
   prove every above in 0..center {
@@ -201,7 +111,7 @@ proof fn earlier_center_is_outside(asked: Asked, earlier: Group, group: Group, f
     asked.is_right(group),
     is_in_focus(forest, old_top, focus),
     is_in_focus(forest, top, focus),
-    asked.is_highest(old_top, focus),
+    is_highest(asked, old_top, focus),
     not earlier.covers(forest, top),
     group.earlier.has(earlier.center)
 
@@ -227,14 +137,14 @@ proof fn new_group_is_separate(
 
   require are_largest_first(forest, centers, asked.min_size, asked.scope, focus),
     0 <= at < centers.size
-  require asked.are_right(found), asked.are_separate(found), asked.are_highest(found, focus)
-  require every node in centers[..at] { asked.is_done(found, node, focus) }
+  require asked.are_right(found), asked.are_separate(found), are_highest(asked, found, focus)
+  require every node in centers[..at] { is_done(asked, found, node, focus) }
   require asked.is_right(group),
     forest.spec_node(group.center) == centers[at],
     are_first_centers(group.earlier, found, found.size),
     not asked.is_covered(found, centers[at])
 
-  claim asked.are_separate(found + [group]) and asked.are_highest(found + [group], focus)
+  claim asked.are_separate(found + [group]) and are_highest(asked, found + [group], focus)
   claim group.center.size == forest.spec_end(centers[at]) - centers[at]
 
   center_is_highest(asked, found, centers, at, focus)
