@@ -80,19 +80,13 @@ pub spec fn Asked.is_served_by(self, catalog: Catalog) -> Bool {
   identical(catalog.forest, @forest) and catalog.runs.cover(@forest, @min_size, @scope)
 }
 
-pub spec fn may_be_center(
-  forest: Forest,
-  node: Int,
-  min_size: Int,
-  scope: read Scope?,
-  focus: [Int]?,
-) -> Bool {
-  spec_qualifies(forest, node, min_size, scope) and is_in_focus(forest, node, focus)
+pub spec fn Asked.may_be_center(self, node: Node, focus: [Int]?) -> Bool {
+  spec_qualifies(@forest, node, @min_size, @scope) and is_in_focus(@forest, node, focus)
 }
 
 // Whether a subtree has to be in or inside a group.
 pub spec fn Asked.wants(self, node: Node, focus: [Int]?) -> Bool {
-  may_be_center(@forest, node, @min_size, @scope, focus) and @has_copy(node)
+  @may_be_center(node, focus) and @has_copy(node)
 }
 
 pub spec fn has_node(forest: Forest, subtree: Subtree, node: Node) -> Bool {
@@ -179,4 +173,22 @@ pub spec fn Asked.is_group_around(self, center: Int, earlier: [Subtree], around:
       @forest.spec_node(group.center) == center and group.earlier == earlier and @is_right(group)
     none => not @has_copy(center)
   }
+}
+
+pub spec fn have_largest_centers_first(found: [Group]) -> Bool {
+  every j in 0..found.size {
+    every i in 0..j { found[i].center.size >= found[j].center.size }
+  }
+}
+
+// Whether these are the groups that a whole search should return.
+pub spec fn Asked.is_answered_by(self, found: [Group], focus: [Int]?) -> Bool {
+  @are_right(found)
+    and @are_separate(found)
+    and are_in_turn(found)
+    and have_largest_centers_first(found)
+    and (every group in found { is_in_focus(@forest, @forest.spec_node(group.center), focus) })
+    and every node in 0..@forest.size() {
+      if @wants(node, focus) { @is_covered(found, node) }
+    }
 }

@@ -1,18 +1,11 @@
-part of families
+part of progress
 
-spec fn are_largest_first(
-  forest: Forest,
-  nodes: [Int],
-  min_size: Int,
-  scope: read Scope?,
-  focus: [Int]?,
-) -> Bool {
+spec fn are_largest_first(asked: Asked, nodes: [Int], focus: [Int]?) -> Bool {
+  forest = asked.forest
   (every node in nodes {
-    0 <= node < forest.size() and may_be_center(forest, node, min_size, scope, focus)
+    0 <= node < forest.size() and asked.may_be_center(node, focus)
   })
-    and (every node in 0..forest.size() {
-      not may_be_center(forest, node, min_size, scope, focus) or nodes.has(node)
-    })
+    and (every node in 0..forest.size() { not asked.may_be_center(node, focus) or nodes.has(node) })
     and every j in 0..nodes.size {
       every i in 0..j {
         forest.spec_end(nodes[i]) - nodes[i] >= forest.spec_end(nodes[j]) - nodes[j]
@@ -20,30 +13,17 @@ spec fn are_largest_first(
     }
 }
 
-spec fn Progress.is_right(self, asked: Asked, centers: [Int], focus: [Int]?) -> Bool {
-  0 <= @tried <= centers.size
-    and asked.are_right(@found)
-    and asked.are_separate(@found)
-    and are_settled(asked, @found, @is_settled, focus)
-    and are_highest(asked, @found, focus)
-    and are_in_turn(@found)
-    and are_first_centers(@earlier.all, @found, @found.size)
-    and (every node in centers[..@tried] { is_done(asked, @found, node, focus) })
-    and (every group in @found {
-      any node in centers[..@tried] { group.center.size == asked.forest.spec_end(node) - node }
-    })
-    and every j in 0..@found.size {
-      every i in 0..j { @found[i].center.size >= @found[j].center.size }
-    }
-}
-
 spec fn is_done(asked: Asked, found: [Group], node: Int, focus: [Int]?) -> Bool {
   asked.is_covered(found, node) or not asked.wants(node, focus)
 }
 
-spec fn are_settled(asked: Asked, found: [Group], is_settled: [Bool], focus: [Int]?) -> Bool {
-  is_settled.size == asked.forest.size() and every node, is_marked in is_settled {
-    if is_marked { is_done(asked, found, node, focus) } else { not asked.is_covered(found, node) }
+spec fn are_true(statuses: [Status], asked: Asked, found: [Group]) -> Bool {
+  statuses.size == asked.forest.size() and every node, status in statuses {
+    match status {
+      :open => not asked.is_covered(found, node)
+      :in_group => asked.is_covered(found, node)
+      :without_copy => lacks_copy(asked, node)
+    }
   }
 }
 
@@ -80,17 +60,16 @@ proof fn descendants_are_covered(asked: Asked, group: Group, above: Int, node: I
 
 // A center's eligible ancestors were all tried before it, and one with a copy would have settled
 // it.
-proof fn center_is_highest(asked: Asked, found: [Group], centers: [Int], at: Int, focus: [Int]?) {
+proof fn center_is_highest(asked: Asked, found: [Group], queue: [Int], at: Int, focus: [Int]?) {
   spec forest = asked.forest
 
-  require are_largest_first(forest, centers, asked.min_size, asked.scope, focus),
-    0 <= at < centers.size
-  require asked.are_right(found), not asked.is_covered(found, centers[at])
-  require every node in centers[..at] { is_done(asked, found, node, focus) }
+  require are_largest_first(asked, queue, focus), 0 <= at < queue.size
+  require asked.are_right(found), not asked.is_covered(found, queue[at])
+  require every node in queue[..at] { is_done(asked, found, node, focus) }
 
-  claim is_highest(asked, centers[at], focus)
+  claim is_highest(asked, queue[at], focus)
 
-  center = centers[at]
+  center = queue[at]
   prove every above in 0..center {
     if center < forest.spec_end(above) { not asked.wants(above, focus) }
   } by {
@@ -128,26 +107,25 @@ proof fn earlier_center_is_outside(asked: Asked, earlier: Group, group: Group, f
 proof fn new_group_is_separate(
   asked: Asked,
   found: [Group],
-  centers: [Int],
+  queue: [Int],
   at: Int,
   group: Group,
   focus: [Int]?,
 ) {
   spec forest = asked.forest
 
-  require are_largest_first(forest, centers, asked.min_size, asked.scope, focus),
-    0 <= at < centers.size
+  require are_largest_first(asked, queue, focus), 0 <= at < queue.size
   require asked.are_right(found), asked.are_separate(found), are_highest(asked, found, focus)
-  require every node in centers[..at] { is_done(asked, found, node, focus) }
+  require every node in queue[..at] { is_done(asked, found, node, focus) }
   require asked.is_right(group),
-    forest.spec_node(group.center) == centers[at],
+    forest.spec_node(group.center) == queue[at],
     are_first_centers(group.earlier, found, found.size),
-    not asked.is_covered(found, centers[at])
+    not asked.is_covered(found, queue[at])
 
   claim asked.are_separate(found + [group]) and are_highest(asked, found + [group], focus)
-  claim group.center.size == forest.spec_end(centers[at]) - centers[at]
+  claim group.center.size == forest.spec_end(queue[at]) - queue[at]
 
-  center_is_highest(asked, found, centers, at, focus)
+  center_is_highest(asked, found, queue, at, focus)
   prove every earlier in found { not group.covers(forest, forest.spec_node(earlier.center)) } by {
     earlier_center_is_outside(asked, earlier, group, focus)
   }
