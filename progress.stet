@@ -76,11 +76,11 @@ pub fn Progress.next_center(edit self) -> Node? {
   claim @continues(old self)
   claim match result {
     some(center) =>
-      @is_at(center) and 0 <= center < @asked.forest.size() and @asked.may_be_center(center, @focus)
+      @is_at(center) and @spec_is_open(center) and @asked.may_be_center(center, @focus)
     none => @is_finished()
   }
 
-  while not @is_finished() {
+  while @tried < @queue.size {
     center = @queue[@tried]
     if @is_open(center) { return center }
     @tried += 1
@@ -89,7 +89,15 @@ pub fn Progress.next_center(edit self) -> Node? {
   none
 }
 
-pub fn Progress.is_open(self, node: Node) -> Bool { @statuses[node] is :open }
+pub fn Progress.is_open(self, node: Node) -> Bool {
+  claim result == @spec_is_open(node)
+
+  @statuses[node] is :open
+}
+
+pub spec fn Progress.spec_is_open(self, node: Node) -> Bool {
+  0 <= node < @statuses.size and @statuses[node] is :open
+}
 
 pub fn Progress.is_finished(self) -> Bool { @tried == @queue.size }
 
@@ -153,7 +161,7 @@ pub spec fn Progress.is_at(self, center: Node) -> Bool { @queue.get(@tried) == c
 // Whether the next center is open, and this is what trying it gives.
 pub spec fn Progress.is_outcome(self, around: Group?) -> Bool {
   @queue.get(@tried) is some(center)
-    and @statuses.get(center) == Status.open
+    and @spec_is_open(center)
     and @asked.is_group_around(center, @centers.all, around)
 }
 
