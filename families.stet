@@ -117,7 +117,7 @@ const work_before_narrowing = 50
 // Starts with the index's own catalog. If that's slow, many centers may each be meeting the same
 // many copies that don't qualify. So the search *narrows* to a catalog of just those that do.
 fn find_near_groups(edit progress: Progress, edit searcher: Searcher) {
-  from constants
+  from constants  // Neither argument keeps a borrow from the other.
   proved require progress.asked.is_served_by(searcher.catalog)
   claim progress.continues(old progress) and progress.is_finished()
 
@@ -134,7 +134,7 @@ fn find_near_groups(edit progress: Progress, edit searcher: Searcher) {
 
 // Goes on until the centers run out, or the searcher has done more than `max_work`.
 fn try_centers(edit progress: Progress, edit searcher: Searcher, max_work: Int?) {
-  from constants
+  from constants  // Neither argument keeps a borrow from the other.
   proved require progress.asked.is_served_by(searcher.catalog)
   claim progress.continues(old progress) and if max_work is none { progress.is_finished() }
 

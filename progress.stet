@@ -95,10 +95,6 @@ pub fn Progress.is_open(self, node: Node) -> Bool {
   @statuses[node] is :open
 }
 
-pub spec fn Progress.spec_is_open(self, node: Node) -> Bool {
-  0 <= node < @statuses.size and @statuses[node] is :open
-}
-
 pub fn Progress.is_finished(self) -> Bool { @tried == @queue.size }
 
 // Saves some subtrees that have no copies from being tried.
@@ -152,6 +148,11 @@ internal fn Progress.into_groups(take self) -> List<Group> {
   @found
 }
 
+pub spec fn Progress.spec_is_open(self, node: Node) -> Bool {
+  0 <= node < @statuses.size and @statuses[node] is :open
+}
+
+// Whether this is a later state of the same search.
 pub spec fn Progress.continues(self, before: Progress) -> Bool {
   identical(@asked, before.asked) and identical(@focus, before.focus)
 }

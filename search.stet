@@ -61,7 +61,8 @@ pub fn Searcher.hits(
     .map(near => Hit { subtree: near.subtree, distance: near.distance })
 }
 
-// The same, for any probe, and it needn't return the subtrees of the runs to `skip`.
+// The same, but it allows a probe whose count is understated, and needn't search the runs to
+// `skip`.
 pub fn Searcher.near(
   edit self,
   probe: Probe,

@@ -148,7 +148,7 @@ test "families agree with the model when most copies can't count" (
     == model.families(eligible, threshold, min_size, across_trees: across_trees)
 }
 
-// The search narrows its index among the larger records, before it reaches the one with a copy.
+// The 5,000 larger records are all tried before the one that has a copy.
 test "the one family is found among many copies that are shut out" {
   common = "rec({List.filled_by(20, at => "f{at}").join(" ")}) ".repeat(5000)
   rare = "rec({List.filled_by(19, at => "g{at}").join(" ")})"
