@@ -39,8 +39,6 @@ fn find_exact_groups(edit progress: Progress) {
   fingerprints = Fingerprints.new(asked.forest)
   var twins = Twins.new(asked.forest)
   while progress.next_center() is some(center) {
-    invariant progress.continues(old progress) and identical(twins.forest, asked.forest)
-
     if asked.across_trees {
       progress.rule_out(confined_to_one_tree(asked.forest, fingerprints, center, asked.scope))
       if not progress.is_open(center) { continue }
@@ -141,8 +139,6 @@ fn try_centers(edit progress: Progress, edit searcher: Searcher, max_work: Int?)
   asked = progress.asked
   screen = Screen.new(asked, searcher.catalog.runs)
   while progress.next_center() is some(center) {
-    invariant progress.continues(old progress) and screen.can_use(searcher.catalog)
-
     if max_work is some(limit) and searcher.work() > limit { return }
     progress.rule_out(screen.without_copies(edit searcher, center).map(node => Int(node)))
     if not progress.is_open(center) { continue }

@@ -102,11 +102,7 @@ internal fn Progress.rule_out(edit self, nodes: [Node]) {
   proved require every node in nodes { lacks_copy(@asked, node) }
   claim identical(self, Progress { ..old self, statuses: @statuses })
 
-  for node in nodes {
-    invariant are_true(@statuses, @asked, @found)
-
-    @statuses[node] = :without_copy
-  }
+  for node in nodes { @statuses[node] = :without_copy }
 }
 
 // Records the next center's group, or that it has none.

@@ -42,9 +42,6 @@ proof fn terms_bound_the_runs(probe: Probe, terms: [Term], forest: Forest, runs:
   require share_as(terms, probe.profile)
   claim every run in 0..runs.size() {
     most_shared(terms, run_ids(forest, runs, run)) == most_in_run(probe, forest, runs, run)
-  } by {
-    other = Fragments { ids: run_ids(forest, runs, run) }
-    prove most_shared(terms, other.ids) == probe.profile.shared(other.ids)
   }
 }
 
@@ -280,7 +277,6 @@ proof fn one_more_term(
 
   claim is_next_term(terms, at, postings, cutoff, run, ids)
 
-  later_terms_add_their_counts(terms, at, ids)
   if all <= remaining and cutoff < postings.size and postings[cutoff].run <= run {
     bounds_pass_too(
       sieve,
