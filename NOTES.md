@@ -30,8 +30,8 @@
   6 unshared of 20 is within 0.3, and a match is within its own reported distance.
 - Labels match only if they're equal. The order of children matters as far as the fragments show it,
   so not at all if a fragment has just one sibling.
-- Matches at the same distance are listed larger first, and then by tree and position. Centers of the
-  same size are tried by tree and position, whatever the order of the focus or its repeats.
+- Matches at the same distance are listed larger first, and then by tree and position. Centers of
+  the same size are tried by tree and position, whatever the order of the focus or its repeats.
 - A `:tree` query has no place in the index, so it matches its own copy there, if it was indexed. A
   `:subtree` query needn't be eligible.
 - Across trees, a subtree that has no copy in another tree hides nothing, and may still be another

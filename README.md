@@ -98,17 +98,17 @@ families = index.families(max_distance: 0.4, min_size: 3, scope: functions, focu
 ```
 
 **A scope** says which subtrees are *eligible* to be reported by any of the three searches. Its test
-is given a subtree and its root's label. `:accept` makes that subtree eligible, `:pass_over` doesn't,
-and `:shut_out` also rules out everything inside it, untested. The test runs only while the scope is
-made, once for each subtree, by tree and then in preorder, and its failure is passed on. A scope
-changes no distance, and can serve any number of searches.
+is given a subtree and its root's label. `:accept` makes that subtree eligible, `:pass_over`
+doesn't, and `:shut_out` also rules out everything inside it, untested. The test runs only while the
+scope is made, once for each subtree, by tree and then in preorder, and its failure is passed on. A
+scope changes no distance, and can serve any number of searches.
 
 **A focus** lists the trees whose subtrees may be centers, so an empty one gives no families. Copies
 still come from every tree, and may be larger than their center.
 
-**`across_trees: true`** has `families` find just what's copied between trees. A subtree then becomes
-a center only if it has an eligible, large enough copy in another tree, focused or not. Its family
-lists the copies in its own tree too, except one that's around an earlier family's center.
+**`across_trees: true`** has `families` find just what's copied between trees. A subtree then
+becomes a center only if it has an eligible, large enough copy in another tree, focused or not. Its
+family lists the copies in its own tree too, except one that's around an earlier family's center.
 
 ## Speed and limits
 Indexing takes time in step with the forest's size, and `families` usually does too. These times are
@@ -138,14 +138,15 @@ These are the other limits:
   nothing pairs the two functions. Search at 0 as well to see them.
 - **A distance of 0 doesn't prove two trees identical,** since different trees can have the same
   fragments.
-- **Long labels multiply in an answer,** since each unshared fragment has its own copy. One of 100 KB,
-  in a center with 9,999 copies, takes 3.9 GB, unless the labels are `Frozen`.
+- **Long labels multiply in an answer,** since each unshared fragment has its own copy. One of 100
+  KB, in a center with 9,999 copies, takes 3.9 GB, unless the labels are `Frozen`.
 - **An answer can be quadratic in size.** 1,000 centers that share 1,000 copies take 1 GB. A slow
   family search also builds a second, smaller index while it runs.
-- **Every `within` or `nearest` takes some time in proportion to the index,** however small its query.
+- **Every `within` or `nearest` takes some time in proportion to the index,** however small its
+  query.
 - **A label has to be a Map's key that borrows nothing,** so a `Text` will do and a `Str` won't.
-- **An index holds up to 536 million nodes** with the default shape, and fails with `TooLarge` beyond
-  that. Trees can be of any depth or width, but mustn't have cycles.
+- **An index holds up to 536 million nodes** with the default shape, and fails with `TooLarge`
+  beyond that. Trees can be of any depth or width, but mustn't have cycles.
 - **An index never changes.** To add trees, make another, and new scopes for it. A subtree or scope
   from another index panics only if it doesn't fit, and is otherwise taken for this one's own.
 
@@ -160,8 +161,9 @@ threshold, scope and focus. Two subtrees overlap if they're the same, or one is 
 - **`within` misses nothing.** Its matches are within the threshold, nearest first. Every eligible
   subtree that's within it is a match or is inside one, unless it overlaps the query.
 - **`nearest` passes over nothing nearer.** It returns at most `count` matches, nearest first, that
-  each share a fragment with the query. Another eligible one is left out only if it overlaps the
-  query or a match that's at least as near, or there are `count` matches that are at least as near.
+  each share a fragment with the query. An eligible subtree that shares one is left out only if it
+  overlaps the query or a match that's at least as near, or there are `count` matches that are at
+  least as near.
 - **Whatever has a near copy is in a family, or inside a member of one,** if both are eligible and
   large enough, and its tree is focused. Across trees, the copy has to be in another tree.
 - **A family lists its center's largest copies.** They're just the outermost eligible, large enough
@@ -169,11 +171,11 @@ threshold, scope and focus. Two subtrees overlap if they're the same, or one is 
   one. Across trees, one that's around an earlier center doesn't count.
 - **No center is in or inside another family,** and the largest centers come first. Across trees,
   every family has members in at least two trees.
-- **Nothing ineligible is reported,** and each center is in a focused tree. A subtree is eligible just
-  if the scope's test accepts it and shuts out none of its ancestors. That's proved for a test that
-  has no side effects and can't fail.
-- **Only what's too large fails with `TooLarge`,** and a subtree, scope or focus that doesn't fit the
-  index gets no answer.
+- **Nothing ineligible is reported,** and each center is in a focused tree. A subtree is eligible
+  just if the scope's test accepts it and shuts out none of its ancestors. That's proved for a test
+  that has no side effects and can't fail.
+- **Only what's too large fails with `TooLarge`,** and a subtree, scope or focus that doesn't fit
+  the index gets no answer.
 
 The rest is only tested, mostly against a slow model on generated forests:
 - `Tree.new` and `Tree.unfold` copy your trees faithfully. The proofs start from the copy.
@@ -196,7 +198,7 @@ List bounds, overflow and a threshold's being from 0 to 1 are checked at run tim
 | catalog, shortlist, sieve, cores | They choose which runs are worth measuring. |
 | families, progress, group, centers | They try each center in turn, and gather its copies. |
 | fingerprints, twins, screen, strips | They speed that up. The first two work at 0, and the others above it. |
-| grams, rules, proved, proofs/ | The first two define the words of the public claims. proved.stet has those proved for Int and Text, and proofs/ has each module's lemmas. |
+| grams, rules, proved, proofs/ | The first two define the words of the public claims. proved.stet makes the prover check them for Int and Text, and proofs/ has each module's lemmas. |
 | tests/ | These check answers on small forests, and `stet test` runs them. Their helpers are model, samples, answers and panics. |
 | test/ | These scripts time large forests, and `stet test --scripts` runs them. A timing goes in the script for its kind of forest, and the helpers are in test/support/. |
 
